@@ -1,0 +1,36 @@
+// The shops that sell machines. Only admins can list or name them.
+import calls { Edit }
+import unicode
+import extra/text_order
+import server/backend { Staff, Tx }
+import ./state { Name, State }
+
+pub data Dealership { key id: Text, name: Name }
+
+export query list(_: Staff, db: State) -> List<Dealership> {
+  var all = db.dealerships.all().map(row => Dealership { id: row.key(), name: row.value() })
+  text_order.sort_by(edit all, dealership => dealership.name)
+  all
+}
+
+export mutation add(_: Staff, edit db: State, edit tx: Tx, name: Name) -> Text {
+  id = tx.new_id()
+  check_name_is_free(db, id, name)
+  db.dealerships.insert(id, name)
+  id
+}
+
+export mutation rename(_: Staff, edit db: State, id: Text, name: Edit<Name>) -> Name {
+  new_name = name.over(db.dealerships.get(id) else fail calls.not_found())
+  check_name_is_free(db, id, new_name)
+  db.dealerships.put(id, new_name)
+  new_name
+}
+
+fn check_name_is_free(db: State, id: Str, name: Str) {
+  for row in db.dealerships.all() {
+    if row.key() != id and unicode.name_key(row.value()) == unicode.name_key(name) {
+      fail calls.invalid("There's already a dealership with that name.", field: "name")
+    }
+  }
+}
