@@ -7,6 +7,12 @@
 .account-button { height: auto; text-align: start; line-height: 1.2 }
 .account-button small { display: block; font-weight: 400; color: var(--muted-foreground) }
 
+/* Shared by several screens */
+.two-lines { display: grid; line-height: 1.35 }
+.two-lines small { color: var(--muted-foreground); font-weight: 400 }
+.badges { display: flex; flex-wrap: wrap; gap: .375rem }
+.form-dialog { width: 36rem }
+
 /* Signing in */
 .sign-in { width: 100%; max-width: 24rem; margin-inline: auto }
 .signed-out { visibility: hidden }

@@ -3,7 +3,7 @@ import server/scenarios { anonymous }
 import server/two_worlds
 import ./account { joined, signed_in }
 import ./main { play }
-import ./people { invited }
+import ./people { Invitation, Position, invited }
 
 // This fails if a user can see or change what's another's, or use what isn't for their role. It
 // finds each export by itself.
@@ -22,11 +22,20 @@ test "only an admin can tell what someone's email address is" with scenarios {
   set_time_limit(5m)
   two_worlds.run(play, worlds => {
     (admin, (bo, _)) = (signed_in("admin"), invited("bo"))
+    position = Position { role: :technician }
     _ = worlds.secretly_either(
       owner: admin,
       outsiders: [bo, anonymous()],
-      () => admin.post_call(Server.people.invite("Ann", "ann@example.com", :technician)),
-      () => admin.post_call(Server.people.invite("Ann", "amy@example.com", :technician)),
+      () => admin.post_call(Server.people.invite(Invitation {
+        name: "Ann",
+        email: "ann@example.com",
+        position,
+      })),
+      () => admin.post_call(Server.people.invite(Invitation {
+        name: "Ann",
+        email: "amy@example.com",
+        position,
+      })),
     )
   })
 }

@@ -10,10 +10,19 @@ pub type UserName = state.Name
 
 pub fn name_of(db: State, user_id: Str) -> Text { db.names.get(user_id) else "" }
 
-pub data Profile { name: Text, role: Role }
+// The name of the dealership that a dealer works for.
+pub fn dealership_of(db: State, user_id: Str) -> Text? {
+  db.dealerships.get(try db.dealers.get(user_id))
+}
+
+pub data Profile { name: Text, role: Role, dealership: Text? }
 
 export query profile(user: User, db: State) -> Profile {
-  Profile { name: name_of(db, user.id), role: roles.with_rank(user.role) }
+  Profile {
+    name: name_of(db, user.id),
+    role: roles.with_rank(user.role),
+    dealership: dealership_of(db, user.id),
+  }
 }
 
 // The page calls this twice: the first call mails a code, and the second brings it. Without that, a

@@ -3,6 +3,8 @@
 //
 // Nothing here sets a password or an address, since whoever can do that can sign in as anyone, and
 // read what's private to them. People choose their own passwords, by a link that's mailed to them.
+import calls { Edit }
+import fields
 import server/backend { After, Staff, Tx }
 import server/members
 import server/password_reset
@@ -25,42 +27,53 @@ pub fn add_first_admin() {
   )
 }
 
+// Only a dealer has a dealership.
+pub data Position { role: Role, dealership_id: Text? = none }
+
 pub data Person {
   key id: Text,
   name: Text,
   email: Text,
-  role: Role,
+  position: Position,
+  dealership: Text?,
   is_invited: Bool,
   is_disabled: Bool,
   may_change: Bool,
 }
+
+pub Person is fields.Fields
 
 export query list(staff: Staff) -> List<Person> {
   database.members().list().items.map(member => Person {
     id: member.id,
     name: account.name_of(database.state(), member.id),
     email: member.name,
-    role: roles.with_rank(member.role),
+    position: position_of(database.state(), member),
+    dealership: account.dealership_of(database.state(), member.id),
     is_invited: member.invited,
     is_disabled: member.disabled,
     may_change: member.id != staff.id,
   })
 }
 
+fn position_of(db: State, member: members.Member) -> Position {
+  Position { role: roles.with_rank(member.role), dealership_id: db.dealers.get(member.id) }
+}
+
 // Adds a member, and mails them a link. Until they've used it, inviting them again sends a new one.
 // Checking the mail settings needs a port, which a transaction can't use. So this returns `After`,
 // and Invitation's `save` is the transaction.
-export mutation invite(_: Staff, name: UserName, email: Text, role: Role) -> After<Invitation, ()> {
+export mutation invite(_: Staff, invitation: Invitation) -> After<Invitation, ()> {
   account_mail.check_can_send()
-  After(Invitation { name, email, role })
+  After(invitation)
 }
 
-data Invitation { name: UserName, email: Text, role: Role }
+pub data Invitation { name: UserName, email: Text, position: Position }
 
 Invitation is backend.Change {
   fn save(self, staff: Staff, edit db: State, edit tx: Tx) {
     member = password_reset.invite(edit tx, @email, members.as_staff(staff), database)
-    members.set_role(edit tx, member.id, @role.rank(), members.as_staff(staff), database)
+    _ = appoint(staff, edit db, edit tx, member.id, @position)
     db.names.put(member.id, @name)
   }
 }
@@ -69,10 +82,36 @@ Invitation is backend.Change {
 export mutation withdraw(staff: Staff, edit db: State, edit tx: Tx, id: Text) {
   members.withdraw_invitation(edit tx, id, members.as_staff(staff), database)
   db.names.remove(id)
+  db.dealers.remove(id)
 }
 
-export mutation set_role(staff: Staff, edit _db: State, edit tx: Tx, id: Text, role: Role) {
-  members.set_role(edit tx, id, role.rank(), members.as_staff(staff), database)
+export mutation set_position(
+  staff: Staff,
+  edit db: State,
+  edit tx: Tx,
+  id: Text,
+  change: Edit<Position>,
+) -> Position {
+  member = tx.members.get(id) else fail calls.not_found("That account has been removed.")
+  position = change.over(position_of(db, member))
+  appoint(staff, edit db, edit tx, id, position)
+}
+
+// Returns the position as it's saved.
+fn appoint(staff: Staff, edit db: State, edit tx: Tx, id: Str, position: Position) -> Position {
+  members.set_role(edit tx, id, position.role.rank(), members.as_staff(staff), database)
+
+  // The replies that are kept for repeated calls may show machines that are no longer theirs.
+  tx.withhold_stored_responses(id)
+  if position.role is not :dealer {
+    db.dealers.remove(id)
+  } else if position.dealership_id is some(dealership_id) and db.dealerships.has(dealership_id) {
+    db.dealers.put(id, dealership_id)
+  } else {
+    fail calls.invalid("Choose the dealership that they work for.")
+  }
+
+  Position { role: position.role, dealership_id: db.dealers.get(id) }
 }
 
 // For someone who has left. They're signed out and can't sign in, and their rows stay.

@@ -1,15 +1,21 @@
-import test_tabs { open_tab }
+import test_tabs { css }
 import server/scenarios { TestClient, anonymous, checkpoint }
-import ./account { mailed_code, signed_in }
+import ./account { joined, mailed_code, signed_in }
 import ./main { play }
 import ./people
 import ./reset
 import ./roles { Role }
+import ./dealerships
 
 // Returns someone whom the admin has invited, and their account's id.
-pub fn invited(name: Str, role: Role = :waiting) -> (TestClient, Text) {
+pub fn invited(
+  name: Str,
+  role: Role = :waiting,
+  dealership_id: Text? = none,
+) -> (TestClient, Text) {
   (admin, since) = (signed_in("admin"), checkpoint())
-  admin.send(Server.people.invite(name, "{name}@example.com", role))
+  position = Position { role, dealership_id }
+  admin.send(Server.people.invite(Invitation { name, email: "{name}@example.com", position }))
   anonymous().send(Server.reset.set_password(mailed_code(name, since), "a-password"))
   (signed_in(name), id_of(admin, name))
 }
@@ -19,35 +25,65 @@ fn id_of(staff: TestClient, name: Str) -> Text {
   copy (everyone.first_where(it => it.email == "{name}@example.com") else panic("not listed")).id
 }
 
-test "an admin invites someone as an admin, demotes them, and disables them"
+test "an admin invites a dealer to a dealership, and later disables them"
     with scenarios, test_tabs {
   play(() => {
-    (office, since) = (signed_in("admin").open_tab("/account"), checkpoint())
-    office.click("People")
+    (admin, since) = (signed_in("admin"), checkpoint())
+    _ = admin.send(Server.dealerships.add("Northgate"))
+    office = admin.open_tab("/people")
+    office.click("Invite someone")
     office.type("Their name", "ann")
     office.type("Their email", "ann@example.com")
-    office.type("Their role", "admin")
-    office.click("Invite")
+    office.click("Send invitation")
+    expect office.is_visible("Choose the dealership that they work for.")
+    office.type("Their dealership", "Northgate")
+    office.click("Send invitation")
     anonymous().send(Server.reset.set_password(mailed_code("ann", since), "a-password"))
 
     ann = signed_in("ann")
-    expect ann.send(Server.people.list()).size == 2
-    office.click("Make ann@example.com waiting")
-    expect ann.send(Server.people.list()) fails e and e.kind is :forbidden
-    office.click("Disable ann@example.com")
-    expect ann.send(Server.people.list()) fails e and e.kind is :signed_out
+    profile = ann.send(Server.account.profile())
+    expect profile.role is :dealer and profile.dealership == "Northgate"
+    office.click("Manage ann@example.com")
+    office.click("Disable")
+    expect ann.send(Server.account.profile()) fails e and e.kind is :signed_out
+  })
+}
+
+test "a dealer who becomes a technician leaves their dealership" with scenarios, test_tabs {
+  play(() => {
+    admin = signed_in("admin")
+    (ann, _) = invited("ann", :dealer, admin.send(Server.dealerships.add("Northgate")))
+    office = admin.open_tab("/people")
+    office.click("Manage ann@example.com")
+    office.click("Change role")
+    office.type("Their role", "Technician")
+    office.click("Save")
+    expect office.texts(css("tbody .badge")) == ["Technician", "Admin"]
+    profile = ann.send(Server.account.profile())
+    expect profile.role is :technician and profile.dealership is none
   })
 }
 
 test "a technician can't invite anyone, give a role or disable an account" with scenarios {
   play(() => {
-    ((ann, _), _) = (invited("ann", :technician), invited("bo", :technician))
-    inviting = Server.people.invite("cy", "cy@example.com", :technician)
+    ((ann, _), _) = (invited("ann", :technician), joined("bo"))
+    position = Position { role: :admin }
+    inviting = Server.people.invite(Invitation { name: "cy", email: "cy@example.com", position })
     expect ann.send(inviting) fails e and e.kind is :forbidden
     for person in signed_in("admin").send(Server.people.list()) {
-      expect ann.send(Server.people.set_role(person.id, :admin)) fails e and e.kind is :forbidden
+      promoting = Server.people.set_position(person.id, Edit.of(person.position, position))
+      expect ann.send(promoting) fails e and e.kind is :forbidden
       expect ann.send(Server.people.set_disabled(person.id, true)) fails e and e.kind is :forbidden
     }
+  })
+}
+
+test "an admin can't make themselves a technician" with scenarios {
+  play(() => {
+    admin = signed_in("admin")
+    change = Edit.of(Position { role: :admin }, Position { role: :technician })
+    expect admin.send(Server.people.set_position(id_of(admin, "admin"), change)) fails e
+      and e.kind is :forbidden
   })
 }
 

@@ -13,6 +13,7 @@ pub type State {
   // By user id. Show these to others, and not email addresses.
   pub names: store.Table<Text, Name> = store.Table(),
   pub dealerships: store.Table<Text, Name> = store.Table(),  // by id
+  pub dealers: store.Table<Text, Text> = store.Table(),  // from a user's id to their dealership's
 }
 
 pub State is store.Tables
@@ -38,14 +39,18 @@ pub State is saved_state.Stored {
   // This runs after every change, whichever mutation, job or sign-up made it. If a rule is broken,
   // nothing is saved. Each `proved require` shows that no mutation can break that rule.
   fn rules(before: State, after: State, edit tx: saved_state.Tx) {
-    State { names, dealerships } = after
+    State { names, dealerships, dealers } = after
     is_admin = tx.role >= Role.admin.rank()
 
     only_own_name = names.all_changes(before.names, (user_id, _, _) => user_id == tx.user_id)
     tx.guard_rule("only an admin can set someone else's name", only_own_name or is_admin)
 
     admin_runs_dealerships = dealerships.all_changes(before.dealerships, (_, _, _) => is_admin)
-    kept_dealerships = tx.keeps_rule("only an admin changes dealerships", admin_runs_dealerships)
+      and dealers.all_changes(before.dealers, (_, _, _) => is_admin)
+    kept_dealerships = tx.keeps_rule(
+      "only an admin changes dealerships, or who works for them",
+      admin_runs_dealerships,
+    )
     proved require kept_dealerships
   }
 }

@@ -21,6 +21,7 @@ test "only an admin can set someone else's name" (role: Role) {
   expect is_allowed("bo", role, db => db.names.put("ann", "Ann")) == (role is :admin)
 }
 
-test "only an admin changes dealerships" (role: Role) {
+test "only an admin changes dealerships, or who works for them" (role: Role) {
+  expect is_allowed("ann", role, db => db.dealers.put("ann", "north")) == (role is :admin)
   expect is_allowed("ann", role, db => db.dealerships.put("north", "Mine")) == (role is :admin)
 }

@@ -58,7 +58,7 @@ view AccountMenu(me: Profile) {
   <menus.Menu class="ghost account-button" aria-label="Account menu">
     view label() {
       <Avatar name={me.name}/>
-      <span class="wide-only">{me.name} <small>{me.role.label}</small></span>
+      <span class="wide-only">{me.name} <small>{me.dealership else me.role.label}</small></span>
     }
     <menus.MenuLink href="/account">"Your account"</menus.MenuLink>
     <menus.MenuItem on.click={Server.sign_out("/")}>"Sign out"</menus.MenuItem>

@@ -1,75 +1,81 @@
 // The admin's list of accounts. For anyone else the query is refused, and they get the error page.
-import ../../src/account
+import icons { Icon }
+import extra/data_table { DataTable }
+import widgets/menus
 import ../../src/people { Person }
-import ../../src/roles { Role }
-import ./layout { Field, Shell }
+import ./layout { Shell }
+import ./people_forms { InviteDialog, RoleDialog }
+import ../../src/dealerships
 
 view PeopleScreen() at "/people" in Shell {
   live everyone = await Server.people.list()
+  live dealerships = await Server.dealerships.list()
+  live columns = [
+    data_table.column("name", "Name", also_shows: ["email"]),
+    data_table.column("position.role", "Role"),
+    data_table.column("dealership", "Dealership"),
+    data_table.actions_column("Actions"),
+  ]
+  live table =
+    data_table.table(@everyone, person => person.id, @columns, default_sort: "position.role")
+  var is_inviting = false
+  var editing_id: Text? = none
 
   <title>"People"</title>
   <main class="flow">
-    <h1>"People"</h1>
-    <ul class="list">
-      for person in @everyone { <PersonRow person={person}/> }
-    </ul>
-    <h2>"Invite someone"</h2>
-    <form
-      class="card"
-      on.submit={
-        await Server.people.invite(form)
-        form.reset()
-      }
-    >
-      <Field label="Their name" name="name" required autocomplete="off"/>
-      <Field label="Their email" name="email" type="email" required autocomplete="off"/>
-      <label>
-        "Their role"
-        <select name="role">
-          for role in Role.all key role {
-            <option value={role}>{role.name}</option>
+    <header>
+      <hgroup>
+        <h1>"People"</h1>
+        <p>"Someone who joins without an invitation sees nothing until you give them a role."</p>
+      </hgroup>
+      <button class="primary" on.click={@is_inviting = true}>
+        <Icon name={icons.plus}/>"Invite someone"
+      </button>
+    </header>
+    <DataTable table={@table} label="People">
+      view cell(person, field) {
+        match field {
+          "name" => <div class="two-lines">
+            <strong>{person.name}</strong><small>{person.email}</small>
+          </div>
+          "position.role" => <RoleBadges person={person}/>
+          "actions" => if person.may_change {
+            <PersonMenu person={person} on.change_role={@editing_id = person.id}/>
           }
-        </select>
-      </label>
-      <p class="muted">"An admin can demote or disable any other admin, including you."</p>
-      <button class="primary">"Invite"</button>
-    </form>
+          else => "{@table.cell_text(person, field)}"
+        }
+      }
+    </DataTable>
   </main>
+  if @is_inviting {
+    <InviteDialog dealerships={@dealerships} on.close={@is_inviting = false}/>
+  }
+  if @everyone.first_where(it => it.id == @editing_id) is some(person) {
+    <RoleDialog person={person} dealerships={@dealerships} on.close={@editing_id = none}/>
+  }
 }
 
-view PersonRow(person: Person) {
-  <li tabindex="-1">
-    <div>
-      "{person.name} ({person.email})"
-      <small>
-        {person.role.name}
-        if person.is_invited { ", invited" }
-      </small>
-    </div>
-    if person.may_change {
-      for role in Role.all.filter(it => it != person.role) key role {
-        <button
-          aria-label="Make {person.email} {role.name}"
-          on.click={await Server.people.set_role(person.id, role)}
-        >
-          "Make {role.name}"
-        </button>
-      }
-      verb = if person.is_disabled { "Enable" } else { "Disable" }
-      <button
-        aria-label="{verb} {person.email}"
-        on.click={await Server.people.set_disabled(person.id, not person.is_disabled)}
-      >
-        {verb}
-      </button>
-      if person.is_invited {
-        <button
-          aria-label="Delete {person.email}"
-          on.click={await Server.people.withdraw(person.id)}
-        >
-          "Delete"
-        </button>
-      }
+view RoleBadges(person: Person) {
+  <div class="badges">
+    <span class="badge" class.warning={person.position.role is :waiting}>
+      {person.position.role.label}
+    </span>
+    if person.is_invited { <span class="badge primary">"Invited"</span> }
+    if person.is_disabled { <span class="badge danger">"Disabled"</span> }
+  </div>
+}
+
+view PersonMenu(person: Person, on.change_role) {
+  <menus.Menu class="ghost icon" aria-label="Manage {person.email}">
+    view label() { <Icon name={icons.ellipsis}/> }
+    <menus.MenuItem on.click={on.change_role()}>"Change role"</menus.MenuItem>
+    <menus.MenuItem on.click={await Server.people.set_disabled(person.id, not person.is_disabled)}>
+      if person.is_disabled { "Enable" } else { "Disable" }
+    </menus.MenuItem>
+    if person.is_invited {
+      <menus.MenuItem on.click={await Server.people.withdraw(person.id)}>
+        "Withdraw invitation"
+      </menus.MenuItem>
     }
-  </li>
+  </menus.Menu>
 }
