@@ -1,0 +1,129 @@
+// Adding a machine's days in the workshop back to a warranty. Days are plain numbers here, and
+// coverage.stet turns them into dates.
+//
+// Think of a warranty as a stock of days. Each day at the customer's home uses one up, and a day in
+// the workshop doesn't. The machine is covered for as long as there's one left. `has_days_left`
+// says just that, and `extend` is proved to agree with it.
+
+// A run of days, which includes both ends.
+pub data Span { first: Int, last: Int } where first <= last
+
+// What one stay did to the end date. A stay that began too late adds nothing, and one that overlaps
+// an earlier stay adds only the rest of its days.
+pub data Step { stay: Span, is_too_late: Bool, added: Int, last_day: Int }
+
+pub data Extension { last_day: Int, steps: List<Step> }
+
+pub spec fn is_in_workshop(stays: [Span], day: Int) -> Bool {
+  any stay in stays { stay.first <= day <= stay.last }
+}
+
+// How many of the days from `start` up to `day`, but not including it, the machine spent at home.
+pub spec fn days_at_home(stays: [Span], start: Int, day: Int) -> Int {
+  claim result >= 0
+  decreases max(0, day - start)
+
+  if day <= start { return 0 }
+  days_at_home(stays, start, day - 1) + (if is_in_workshop(stays, day - 1) { 0 } else { 1 })
+}
+
+pub spec fn has_days_left(stays: [Span], start: Int, length: Int, day: Int) -> Bool {
+  days_at_home(stays, start, day) < length
+}
+
+// Works out the last covered day of a warranty of `length` days, one stay at a time.
+pub fn extend(start: Int, length: Size, stays: [Span]) -> Extension {
+  claim every day: Int {
+    if day >= start {
+      (day <= result.last_day) == has_days_left(stays, start, length, day)
+    }
+  }
+
+  // The working that's shown has a line for each stay, and adds up.
+  claim result.steps.size == stays.size
+  claim result.last_day == start + length - 1 + result.steps.sum(step => step.added)
+
+  // No stay, however odd, costs the customer any of the warranty that they bought.
+  claim result.last_day >= start + length - 1
+
+  var last_day = start + length - 1, first_uncounted = start, steps = List<Step>()
+  in_order = stays.sorted_by(stay => stay.first)
+  for at, stay in in_order {
+    invariant start <= first_uncounted <= last_day + 1
+    invariant days_at_home(stays, start, first_uncounted) + last_day + 1 - first_uncounted == length
+
+    // Each earlier stay has been counted to its end, or else was too late.
+    invariant every i in 0..at {
+      in_order[i].last < first_uncounted or max(in_order[i].first, first_uncounted) > last_day
+    }
+
+    invariant first_uncounted <= last_day or first_uncounted == start
+
+    first_new = max(stay.first, first_uncounted)
+    is_too_late = first_new > last_day
+    added = if is_too_late { 0 } else { max(0, stay.last + 1 - first_new) }
+    if added > 0 {
+      proof days_at_home_use_it_up(stays, start, first_uncounted, first_new)
+      proof workshop_days_are_free(stays, start, first_new, stay.last + 1)
+      first_uncounted = stay.last + 1
+      last_day += added
+    }
+
+    steps.push(Step { stay, is_too_late, added, last_day })
+  }
+
+  proof runs_out_after(stays, start, length, first_uncounted, last_day)
+  Extension { last_day, steps }
+}
+
+// ## Lemmas
+
+proof fn days_at_home_use_it_up(stays: [Span], start: Int, from: Int, to: Int) {
+  require start <= from <= to
+    and every stay in stays { stay.last < from or stay.first >= to or from == to }
+  claim days_at_home(stays, start, to) == days_at_home(stays, start, from) + to - from
+  decreases to - from
+
+  if from < to { days_at_home_use_it_up(stays, start, from, to - 1) }
+}
+
+proof fn workshop_days_are_free(stays: [Span], start: Int, from: Int, to: Int) {
+  require from <= to and any stay in stays { stay.first <= from and to <= stay.last + 1 }
+  claim days_at_home(stays, start, to) == days_at_home(stays, start, from)
+  decreases to - from
+
+  if from < to { workshop_days_are_free(stays, start, from, to - 1) }
+}
+
+proof fn used_days_never_come_back(stays: [Span], start: Int, from: Int, to: Int) {
+  claim if from <= to {
+    days_at_home(stays, start, from) <= days_at_home(stays, start, to)
+  }
+
+  decreases max(0, to - from)
+
+  if from < to { used_days_never_come_back(stays, start, from, to - 1) }
+}
+
+// If the days from `from` through `last_day` are spent at home, and use up just what was left, then
+// `last_day` is the last covered day.
+proof fn runs_out_after(stays: [Span], start: Int, length: Int, from: Int, last_day: Int) {
+  require start <= from <= last_day or start == from == last_day + 1
+  require every stay in stays { stay.last < from or max(stay.first, from) > last_day }
+  require days_at_home(stays, start, from) + last_day + 1 - from == length
+  claim every day: Int {
+    if day >= start {
+      (day <= last_day) == has_days_left(stays, start, length, day)
+    }
+  }
+
+  days_at_home_use_it_up(stays, start, from, last_day + 1)
+  prove every day: Int {
+    if day >= start {
+      (day <= last_day) == has_days_left(stays, start, length, day)
+    }
+  } by {
+    used_days_never_come_back(stays, start, day, last_day)
+    used_days_never_come_back(stays, start, last_day + 1, day)
+  }
+}
