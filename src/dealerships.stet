@@ -3,7 +3,8 @@ import calls { Edit }
 import unicode
 import extra/text_order
 import server/backend { Staff, Tx }
-import ./state { Name, State }
+import ./records { Name }
+import ./state { State }
 
 pub data Dealership { key id: Text, name: Name }
 

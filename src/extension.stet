@@ -76,6 +76,29 @@ pub fn extend(start: Int, length: Size, stays: [Span]) -> Extension {
   Extension { last_day, steps }
 }
 
+// All that matters is which days were spent in the workshop, and not how many stays include each.
+pub proof fn same_days_count_the_same(stays: [Span], other_stays: [Span], start: Int, to: Int) {
+  require every day in start..to {
+    is_in_workshop(stays, day) == is_in_workshop(other_stays, day)
+  }
+
+  claim days_at_home(stays, start, to) == days_at_home(other_stays, start, to)
+  decreases max(0, to - start)
+
+  if start < to { same_days_count_the_same(stays, other_stays, start, to - 1) }
+}
+
+// Once coverage has ended, stays that begin from then on don't bring it back for any later day.
+pub proof fn never_revived(stays: [Span], more_stays: [Span], start: Int, length: Int, ended: Int, day: Int) {
+  require not has_days_left(stays, start, length, ended) and ended <= day
+  require every stay in stays { more_stays.has(stay) }
+  require every stay in more_stays { stays.has(stay) or stay.first >= ended }
+  claim not has_days_left(more_stays, start, length, day)
+
+  same_days_count_the_same(stays, more_stays, start, ended)
+  used_days_never_come_back(more_stays, start, ended, day)
+}
+
 // ## Lemmas
 
 proof fn days_at_home_use_it_up(stays: [Span], start: Int, from: Int, to: Int) {

@@ -3,11 +3,8 @@
 import server/members
 import server/saved_state
 import server/store
+import ./records { Name }
 import ./roles { Role }
-
-// A form shows the message that follows each `where`.
-pub type Name = Text
-  where not it.is_blank() and it.char_count() <= 100, "Enter a name of up to 100 characters."
 
 pub type State {
   // By user id. Show these to others, and not email addresses.

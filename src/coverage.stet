@@ -1,0 +1,126 @@
+// When a warranty ends, how that date was reached, and who pays for a fault.
+import time { Date, DayNumber }
+import ./extension { Span, has_days_left, is_in_workshop }
+import ./records { Months, Stay }
+
+// One line of the working. `first` to `last` is as much of a stay as had happened by then.
+pub data Step { first: Date, last: Date, days: Int, added: Int, is_too_late: Bool, ends_on: Date }
+
+// The warranty for either parts or labor. Both end dates are covered days.
+pub data Coverage { months: Months, original_end: Date, steps: List<Step>, ends_on: Date }
+
+pub type Payer = warranty | customer
+
+// Who pays, and the coverage as it stood when the fault was reported.
+pub data Verdict { payer: Payer, coverage: Coverage }
+
+// The last covered day, before any workshop days are added. With no months, it's the day before the
+// sale.
+pub fn original_end(sold_on: Date, months: Months) -> Date {
+  anniversary = sold_on.plus_months(months) else panic("no sale is in the future")
+  is_short_month = anniversary.day < sold_on.day
+  if is_short_month { anniversary } else { Date.from_day_number(anniversary.day_number() - 1) }
+}
+
+fn length_in_days(sold_on: Date, months: Months) -> Size {
+  original_end(sold_on, months).day_number() + 1 - sold_on.day_number()
+}
+
+spec fn includes(stay: Stay, day: Int) -> Bool {
+  stay.arrived_on.day_number() <= day
+    and (if stay.left_on is some(left_on) { day <= left_on.day_number() } else { true })
+}
+
+// The days that the machine had spent in the workshop by the end of the day `through`.
+fn workshop_days(stays: [Stay], through: Int) -> List<Span> {
+  claim every day: Int {
+    is_in_workshop(result, day) == (day <= through and any stay in stays { includes(stay, day) })
+  }
+
+  var spans = List<Span>()
+  for stay in stays {
+    first = stay.arrived_on.day_number()
+    last = min(stay.left_on?.day_number() else through, through)
+    if first <= last { spans.push(Span { first, last }) }
+  }
+
+  spans
+}
+
+fn counted_through(sold_on: Date, months: Months, stays: [Stay], through: Int) -> Coverage {
+  extended = extension.extend(
+    sold_on.day_number(),
+    length_in_days(sold_on, months),
+    workshop_days(stays, through),
+  )
+  Coverage {
+    months,
+    original_end: original_end(sold_on, months),
+    steps: extended.steps.map(dated),
+    ends_on: Date.from_day_number(extended.last_day),
+  }
+}
+
+fn dated(step: extension.Step) -> Step {
+  Step {
+    first: Date.from_day_number(step.stay.first),
+    last: Date.from_day_number(step.stay.last),
+    days: step.stay.last + 1 - step.stay.first,
+    added: step.added,
+    is_too_late: step.is_too_late,
+    ends_on: Date.from_day_number(step.last_day),
+  }
+}
+
+// The coverage with every workshop day so far added back, including today's.
+pub fn as_of(today: Date, sold_on: Date, months: Months, stays: [Stay]) -> Coverage {
+  spec start = sold_on.day_number()
+  claim every day: Int {
+    if day >= start {
+      (day <= result.ends_on.day_number()) == has_days_left(
+        workshop_days(stays, today.day_number()),
+        start,
+        length_in_days(sold_on, months),
+        day,
+      )
+    }
+  }
+
+  counted_through(sold_on, months, stays, today.day_number())
+}
+
+spec fn is_covered_on(day: DayNumber, start: Int, length: Int, stays: [Stay]) -> Bool {
+  day >= start and has_days_left(workshop_days(stays, day - 1), start, length, day)
+}
+
+// `stays` are all of the machine's, and not just this fault's.
+pub fn judge(reported_on: Date, sold_on: Date, months: Months, stays: [Stay]) -> Verdict {
+  spec length = length_in_days(sold_on, months)
+  claim (result.payer is :warranty)
+    == is_covered_on(reported_on.day_number(), sold_on.day_number(), length, stays)
+
+  reported = reported_on.day_number()
+  coverage = counted_through(sold_on, months, stays, reported - 1)
+  is_covered = sold_on.day_number() <= reported <= coverage.ends_on.day_number()
+  Verdict { payer: if is_covered { :warranty } else { :customer }, coverage }
+}
+
+// Nothing that happens from the day of a report onward changes who pays. So a slow repair can't
+// cost a customer their claim, and a fault's own stay can't bring it under warranty.
+pub proof fn only_earlier_days_matter(
+  reported: DayNumber,
+  start: Int,
+  length: Int,
+  stays: [Stay],
+  others: [Stay],
+) {
+  require every day in start..reported {
+    (any stay in stays { includes(stay, day) }) == (any stay in others { includes(stay, day) })
+  }
+
+  claim is_covered_on(reported, start, length, stays)
+    == is_covered_on(reported, start, length, others)
+
+  (days, other_days) = (workshop_days(stays, reported - 1), workshop_days(others, reported - 1))
+  extension.same_days_count_the_same(days, other_days, start, reported)
+}
