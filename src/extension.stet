@@ -89,7 +89,14 @@ pub proof fn same_days_count_the_same(stays: [Span], other_stays: [Span], start:
 }
 
 // Once coverage has ended, stays that begin from then on don't bring it back for any later day.
-pub proof fn never_revived(stays: [Span], more_stays: [Span], start: Int, length: Int, ended: Int, day: Int) {
+pub proof fn never_revived(
+  stays: [Span],
+  more_stays: [Span],
+  start: Int,
+  length: Int,
+  ended: Int,
+  day: Int,
+) {
   require not has_days_left(stays, start, length, ended) and ended <= day
   require every stay in stays { more_stays.has(stay) }
   require every stay in more_stays { stays.has(stay) or stay.first >= ended }

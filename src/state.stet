@@ -1,9 +1,10 @@
 // What the server saves, and the rules that it follows. Rows are held in memory, and each change is
 // synced to a log on disk before the reply is sent.
 import server/members
+import server/private_rows { Private }
 import server/saved_state
 import server/store
-import ./records { Name }
+import ./records { Fault, Name, Sale }
 import ./roles { Role }
 
 pub type State {
@@ -11,9 +12,29 @@ pub type State {
   pub names: store.Table<Text, Name> = store.Table(),
   pub dealerships: store.Table<Text, Name> = store.Table(),  // by id
   pub dealers: store.Table<Text, Text> = store.Table(),  // from a user's id to their dealership's
+
+  // Each of these rows is owned by the dealership that sold the machine.
+  // by machine id
+  pub sales: store.Table<Text, Private<Sale>, store.InMemory, SaleIndexes> = store.Table(),
+  pub faults: store.Table<(Text, Text), Private<Fault>> = store.Table(),  // by machine id and id
 }
 
 pub State is store.Tables
+
+pub data SaleIndexes {
+  dealership: store.Index<Text>,
+  serial: store.Index<Text>,
+  serial_at_dealership: store.Index<(Text, Text)>,
+}
+
+pub SaleIndexes is store.Indexes<Text, Private<Sale>> {
+  fn add_keys(edit self, _id: Text, stored: Private<Sale>) {
+    serial_key = records.serial_key(stored.read_for_index(@serial).serial)
+    @dealership.add(stored.owner)
+    @serial.add(serial_key)
+    @serial_at_dealership.add_unique((stored.owner, serial_key))
+  }
+}
 
 pub const database = saved_state.Database<State>.new()
 
@@ -36,7 +57,7 @@ pub State is saved_state.Stored {
   // This runs after every change, whichever mutation, job or sign-up made it. If a rule is broken,
   // nothing is saved. Each `proved require` shows that no mutation can break that rule.
   fn rules(before: State, after: State, edit tx: saved_state.Tx) {
-    State { names, dealerships, dealers } = after
+    State { names, dealerships, dealers, sales, faults } = after
     is_admin = tx.role >= Role.admin.rank()
 
     only_own_name = names.all_changes(before.names, (user_id, _, _) => user_id == tx.user_id)
@@ -49,5 +70,75 @@ pub State is saved_state.Stored {
       admin_runs_dealerships,
     )
     proved require kept_dealerships
+
+    is_technician = tx.role == Role.technician.rank()
+    only_technicians = faults.all_changes(before.faults, (_, _, _) => is_technician)
+    kept_faults =
+      tx.keeps_rule("only technicians change faults and workshop dates", only_technicians)
+    proved require kept_faults
+
+    own_dealership = if tx.role == Role.dealer.rank() {
+      before.dealers.get(tx.user_id)
+    } else {
+      none
+    }
+
+    stays_with_seller = sales.all_changes(before.sales, (_, old_sale, new_sale) => {
+      sale = new_sale else return true
+      if old_sale is some(previous) {
+        sale.owner == previous.owner
+      } else {
+        own_dealership == sale.owner
+      }
+    })
+
+    kept_seller = tx.keeps_rule(
+      "only a dealer registers a sale, and it stays with their dealership",
+      stays_with_seller,
+    )
+    proved require kept_seller
+
+    may_correct = sales.all_changes(before.sales, (id, old_sale, _) => {
+      previous = old_sale else return true
+      is_admin or (own_dealership == previous.owner and before.faults.count_under(id) == 0)
+    })
+
+    kept_corrections = tx.keeps_rule(
+      "a sale is changed only by an admin, or by its dealer while it has no faults",
+      may_correct,
+    )
+    proved require kept_corrections
   }
+
+  // These are also tested on the rows that a new release starts with.
+  fn invariants(before: State, after: State, edit checks: saved_state.Checks) {
+    State { sales, faults, .. } = after
+
+    none_left_behind =
+      sales.all_changes(before.sales, (id, _, _) => sales.has(id) or faults.count_under(id) == 0)
+    kept_machines =
+      checks.keeps_rule("a machine that has faults is never removed", none_left_behind)
+    proved require kept_machines
+
+    same_owner = faults.all_changes(
+      before.faults,
+      (key, _, fault) => fault is none or sales.get(key.0)?.owner == fault?.owner,
+    )
+    kept_owner = checks.keeps_rule("a fault belongs to its machine's dealership", same_owner)
+    proved require kept_owner
+
+    // Either date can be the one that moves.
+    in_order = faults.all_changes(before.faults, (key, _, _) => after.has_dates_in_order(key.0))
+      and sales.all_changes(before.sales, (id, _, _) => after.has_dates_in_order(id))
+    checks.guard_rule("no fault is reported before its machine was sold", in_order)
+  }
+}
+
+fn State.has_dates_in_order(self, machine_id: Str) -> Bool {
+  stored_sale = @sales.get(machine_id) else return true
+  reader = private_rows.read_as(stored_sale.owner)
+  sale = stored_sale.read(reader) else return false
+  @faults.all().under(machine_id).values().all(stored => {
+    stored.read(reader) is some(fault) and fault.reported_on >= sale.sold_on
+  })
 }

@@ -1,10 +1,39 @@
 // These tests break each rule on purpose. The mutations never do, so nothing else would notice if a
 // rule were weakened or removed.
+import ./coverage { day, stay }
 
+// Ann works for Northgate and Bo for Harbor. Northgate has sold a washer, which has a fault, and an
+// oven, which has none.
 fn sample_state() -> State {
   var sample = State {}
   sample.dealerships.insert("north", "Northgate")
+  sample.dealerships.insert("harbor", "Harbor")
+  sample.dealers.insert("ann", "north")
+  sample.dealers.insert("bo", "harbor")
+  sample.sales.insert("washer", sold("W1"))
+  sample.sales.insert("oven", sold("O1"))
+  sample.faults.insert(("washer", "leak"), leak())
   sample
+}
+
+fn sold(serial: Str, sold_on: Str = "2026-03-10", owner: Str = "north") -> Private<Sale> {
+  Private(owner, Sale {
+    serial,
+    product: "Machine",
+    customer: "Cy",
+    sold_on: day(sold_on),
+    parts_months: 24,
+    labor_months: 12,
+  })
+}
+
+fn leak(
+  reported_on: Str = "2026-06-01",
+  left_on: Str = "",
+  owner: Str = "north",
+) -> Private<Fault> {
+  stays: List<records.Stay> = [stay("2026-06-02", left_on)]
+  Private(owner, Fault { description: "Leak", reported_on: day(reported_on), stays })
 }
 
 // Returns whether the rules let this user make this edit to the sample.
@@ -22,6 +51,63 @@ test "only an admin can set someone else's name" (role: Role) {
 }
 
 test "only an admin changes dealerships, or who works for them" (role: Role) {
-  expect is_allowed("ann", role, db => db.dealers.put("ann", "north")) == (role is :admin)
+  expect is_allowed("ann", role, db => db.dealers.put("ann", "harbor")) == (role is :admin)
   expect is_allowed("ann", role, db => db.dealerships.put("north", "Mine")) == (role is :admin)
+}
+
+test "only technicians change faults and workshop dates" (role: Role) {
+  is_technician = role is :technician
+  ended = leak(left_on: "2026-06-09")
+  expect is_allowed("ann", role, db => db.faults.put(("washer", "leak"), ended)) == is_technician
+  expect is_allowed("ann", role, db => db.faults.put(("oven", "new"), leak())) == is_technician
+  expect is_allowed("ann", role, db => db.faults.remove(("washer", "leak"))) == is_technician
+}
+
+test "only a dealer registers a sale, and it stays with their dealership" (role: Role) {
+  expect is_allowed("ann", role, db => db.sales.put("new", sold("N1"))) == (role is :dealer)
+  expect not is_allowed("bo", role, db => db.sales.put("new", sold("N1")))
+  expect not is_allowed(
+    each("ann", "bo"),
+    role,
+    db => db.sales.put("oven", sold("O1", owner: "harbor")),
+  )
+}
+
+test "a sale is changed only by an admin, or by its dealer while it has no faults" (role: Role) {
+  expect is_allowed("ann", role, db => db.sales.put("oven", sold("O2")))
+    == (role is :admin | :dealer)
+  expect is_allowed("ann", role, db => db.sales.put("washer", sold("W2"))) == (role is :admin)
+  expect is_allowed("bo", role, db => db.sales.remove("oven")) == (role is :admin)
+}
+
+test "a machine that has faults is never removed" {
+  expect not is_allowed("di", :admin, db => db.sales.remove("washer"))
+}
+
+test "a fault belongs to its machine's dealership" {
+  expect not is_allowed(
+    "ed",
+    :technician,
+    db => db.faults.put(("oven", "new"), leak(owner: "harbor")),
+  )
+  expect not is_allowed("ed", :technician, db => db.faults.put(("nothing", "new"), leak()))
+}
+
+test "no fault is reported before its machine was sold" {
+  expect is_allowed(
+    "ed",
+    :technician,
+    db => db.faults.put(("oven", "new"), leak(reported_on: "2026-03-10")),
+  )
+  expect not is_allowed(
+    "ed",
+    :technician,
+    db => db.faults.put(("oven", "new"), leak(reported_on: "2026-03-09")),
+  )
+  expect is_allowed("di", :admin, db => db.sales.put("washer", sold("W1", sold_on: "2026-06-01")))
+  expect not is_allowed(
+    "di",
+    :admin,
+    db => db.sales.put("washer", sold("W1", sold_on: "2026-06-02")),
+  )
 }
