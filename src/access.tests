@@ -1,9 +1,13 @@
+import calls { Edit }
 import server/access_test { Customer }
 import server/scenarios { anonymous }
 import server/two_worlds
 import ./account { joined, signed_in }
+import ./desk { washer }
 import ./main { play }
 import ./people { Invitation, Position, invited }
+import ./sales
+import ./dealerships
 
 // This fails if a user can see or change what's another's, or use what isn't for their role. It
 // finds each export by itself.
@@ -40,19 +44,29 @@ test "only an admin can tell what someone's email address is" with scenarios {
   })
 }
 
+// This lists what they may use, so that a route that's added later has to refuse them too.
+const not_for_newcomers =
+  "/_calls/* except /_calls/account/* /_calls/reset/* /_calls/session /_calls/sign_out"
+
 // This is called for each of two users, on one server. If the test can't make an export work, it
 // prints a line to add here, and a release waits for that.
 fn set_up_users(name: Str) -> Customer {
-  (user, signed_out, admin) = (joined(name), joined("old-{name}"), signed_in("admin"))
+  (signed_out, admin) = (joined("old-{name}"), signed_in("admin"))
+  dealership_id = admin.send(Server.dealerships.add("{name} shop"))
+  (user, user_id) = invited(name, :dealer, dealership_id)
+  position = Position { role: :dealer, dealership_id }
+  _ = admin.send(Server.people.set_position(user_id, Edit.of(position, position)))
   expect signed_out.post("/_calls/sign_out", "").status() == 204
   ((technician, _), (leaver, leaver_id)) =
     (invited("technician-{name}", :technician), invited("left-{name}", :admin))
+  _ = user.send(Server.sales.register(washer("{name}-1")))
   Customer {
     people: [user],
     staff: [copy admin, copy technician],  // They may see every user's data.
     staff_only: ["/_calls/people/*", "/_calls/dealerships/*"],
     refused: [
       (signed_out, "/_calls/account/profile"),
+      (joined("new-{name}"), not_for_newcomers),
       (technician, "/_calls/people/* /_calls/dealerships/*"),
     ],
     leavers: [(leaver, admin.new_call(Server.people.set_disabled(leaver_id, true)))],

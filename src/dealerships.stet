@@ -8,6 +8,10 @@ import ./state { State }
 
 pub data Dealership { key id: Text, name: Name }
 
+pub fn name_of(db: State, id: Str) -> Text {
+  db.dealerships.get(id) else panic("a dealership is never removed")
+}
+
 export query list(_: Staff, db: State) -> List<Dealership> {
   var all = db.dealerships.all().map(row => Dealership { id: row.key(), name: row.value() })
   text_order.sort_by(edit all, dealership => dealership.name)

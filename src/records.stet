@@ -1,4 +1,8 @@
 // What dealers and technicians write down. A form shows the message that follows each `where`.
+//
+// A Sale and a Fault go to and from the page whole, so they hold only what a form may set. Whose
+// they are is kept outside them.
+import json { Json }
 import time
 
 // The limit catches a year that was typed with two digits.
@@ -26,6 +30,8 @@ pub data Sale {
   labor_months: Months,
 }
 
+pub Sale is Json
+
 // This only tells a fault's stays apart, so that a form can match two people's edits.
 pub type StayId = Text where it.size <= 64
 
@@ -38,6 +44,8 @@ pub type Stays = List<Stay> where it.size <= 20, "A fault can have at most 20 st
 pub data Fault { description: Description, reported_on: Day, stays: Stays = [] }
   where stays.all(stay => stay.arrived_on >= reported_on),
     "A stay can't begin before its fault was reported."
+
+pub Fault is Json
 
 // People copy a serial number from a plate with or without its spaces, hyphens and capitals.
 pub fn serial_key(serial: Str) -> Text {

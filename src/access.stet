@@ -1,0 +1,106 @@
+// Who may see and do what. Queries and mutations get their rows from these functions, and don't
+// test the user themselves.
+import calls
+import server/backend { User }
+import server/private_rows { Private }
+import ./machine { Machine, SavedFault }
+import ./records
+import ./roles { Role }
+import ./state { State }
+
+// A user who has been given a role. Only `viewer_for` can make one.
+pub check Viewer { role: Role, dealership_id: Text? }
+
+pub fn viewer_for(db: State, user: User) -> Viewer {
+  claim if succeeds {
+    result.role.rank() == user.role and result.dealership_id == db.dealers.row(user.id)
+  }
+
+  role = roles.with_rank(user.role)
+  if role is :waiting {
+    fail calls.forbidden("You've joined. Now ask an admin to give you a role.")
+  }
+
+  Viewer { role, dealership_id: db.dealers.get(user.id) }
+}
+
+// ## Seeing
+
+pub fn Viewer.sees_every_dealership(self) -> Bool { @role is :technician | :admin }
+
+// This is an export's only way to look inside a private row, as main.stet claims.
+pub fn open<T>(viewer: Viewer, stored: Private<T>) -> read T? {
+  from stored
+
+  claim (result is not none)
+    == (viewer.role is :technician | :admin
+      or (viewer.role is :dealer and viewer.dealership_id == stored.owner))
+
+  is_seller = viewer.role is :dealer and viewer.dealership_id == stored.owner
+  if not is_seller and not viewer.sees_every_dealership() { return none }
+  stored.read(private_rows.read_as(stored.owner))
+}
+
+fn find_machine(db: State, viewer: Viewer, id: Str) -> Machine? {
+  stored = try db.sales.get(id)
+  sale = try open(viewer, stored)
+  var faults = List<SavedFault>()
+  for row in db.faults.all().under(id) {
+    stored_fault = row.value()
+    fault = open(viewer, stored_fault) else panic("a fault belongs to its machine's dealership")
+    faults.push(SavedFault { id: row.key().1, fault })
+  }
+
+  Machine { id, dealership_id: stored.owner, sale, faults }
+}
+
+// Another dealership's machine is refused in the same words as one that doesn't exist.
+const no_such_machine = "That machine isn't on your list. It may have been removed."
+
+pub fn visible_machine(db: State, viewer: Viewer, id: Str) -> Machine {
+  claim if succeeds { db.sales.row(id)?.owner == result.dealership_id }
+
+  find_machine(db, viewer, id) else fail calls.not_found(no_such_machine)
+}
+
+pub fn machines_with_serial(db: State, viewer: Viewer, serial: Str) -> List<Machine> {
+  ids = db.sales.all_with_key(it => it.serial, records.serial_key(serial)).keys()
+  ids.filter_map(id => find_machine(db, viewer, id))
+}
+
+// ## Doing
+
+pub type Action = correct_sale | remove_sale | repair
+
+// Gives the reason why someone may not do this to a machine that they can see, or none if they may.
+// The first row that matches wins.
+table refusal(action: Action, role: Role, has_faults: Bool) -> Str? {
+  :repair       | :technician | _     => none
+  :repair       | _           | _     => "Only technicians can change faults and workshop dates."
+  :remove_sale  | _           | true  => "A machine that has faults can't be removed."
+  _             | :admin      | _     => none
+  _             | :dealer     | false => none
+  :correct_sale | :dealer     | true  => "This machine has a fault, so only an admin can correct its sale."
+  _             | _           | _     => "Only its dealer or an admin can change a sale."
+}
+
+// The page offers just these.
+pub fn allowed_actions(viewer: Viewer, found: Machine) -> List<Action> {
+  Action.all.filter(action => refusal(action, viewer.role, not found.faults.is_empty()) is none)
+}
+
+// Returns the machine if the user may do this to it. Otherwise the page shows why they may not.
+pub fn machine_to(action: Action, db: State, user: User, id: Str) -> Machine {
+  viewer = viewer_for(db, user)
+  found = visible_machine(db, viewer, id)
+  has_faults = db.faults.count_under(id) > 0
+  if refusal(action, viewer.role, has_faults) is some(reason) { fail calls.forbidden(reason) }
+  found
+}
+
+// The id of the dealership that the user registers sales for.
+pub fn seller(db: State, user: User) -> Text {
+  viewer = viewer_for(db, user)
+  if viewer.role is :dealer and viewer.dealership_id is some(id) { return id }
+  fail calls.forbidden("Only dealers can register a sale.")
+}

@@ -1,0 +1,57 @@
+// All that's shown about one machine.
+import time { Date }
+import server/backend { Now, ServerZone, User }
+import ./access { Action }
+import ./calendar
+import ./coverage { Coverage, Verdict }
+import ./dealerships
+import ./machine { Both, Machine }
+import ./records { Fault, Sale }
+import ./state { State }
+
+pub data JudgedFault { key id: Text, fault: Fault, verdicts: Both<Verdict> }
+
+// Another dealership's machine that has the same serial number. A dealer never sees one.
+pub data Double { key id: Text, dealership: Text }
+
+pub data MachineDetails {
+  id: Text,
+  sale: Sale,
+  dealership: Text,
+  today: Date,
+  coverage: Both<Coverage>,
+  in_workshop_since: Date?,
+  faults: List<JudgedFault>,  // newest first
+  doubles: List<Double>,
+  allowed: List<Action>,
+}
+
+export query get(user: User, db: State, now: Now, zone: ServerZone, id: Text) -> MachineDetails {
+  viewer = access.viewer_for(db, user)
+  found = access.visible_machine(db, viewer, id)
+  today = calendar.today(now, zone)
+  others = access.machines_with_serial(db, viewer, found.sale.serial).filter(it => it.id != id)
+  MachineDetails {
+    id,
+    sale: found.sale,
+    dealership: dealerships.name_of(db, found.dealership_id),
+    today,
+    coverage: found.coverage_on(today),
+    in_workshop_since: found.in_workshop_since(),
+    faults: judged_faults(found),
+    doubles: others.map(it => Double {
+      id: it.id,
+      dealership: dealerships.name_of(db, it.dealership_id),
+    }),
+    allowed: access.allowed_actions(viewer, found),
+  }
+}
+
+fn judged_faults(found: Machine) -> List<JudgedFault> {
+  newest_first = found.faults.sorted_by(saved => saved.fault.reported_on).reversed()
+  newest_first.map(saved => JudgedFault {
+    id: saved.id,
+    fault: saved.fault,
+    verdicts: found.judge(saved.fault),
+  })
+}

@@ -1,0 +1,63 @@
+// Registering a sale, and correcting or removing one.
+import calls { Edit, Seen }
+import time { Date }
+import server/backend { Now, ServerZone, Tx, User }
+import server/private_rows { Private }
+import ./access
+import ./calendar
+import ./records { Sale }
+import ./state { State }
+
+// Returns the new machine's id.
+// allow(mass-assignment): a dealer sets all of a sale.
+export mutation register(
+  user: User,
+  edit db: State,
+  edit tx: Tx,
+  zone: ServerZone,
+  sale: Sale,
+) -> Text {
+  dealership_id = access.seller(db, user)
+  id = tx.new_id()
+  check_sale(db, dealership_id, id, sale, calendar.today(tx.now, zone))
+  db.sales.insert(id, Private(dealership_id, sale))
+  id
+}
+
+// allow(mass-assignment): any part of a sale may be corrected.
+export mutation correct(
+  user: User,
+  edit db: State,
+  edit tx: Tx,
+  zone: ServerZone,
+  id: Text,
+  change: Edit<Sale>,
+) -> Sale {
+  machine = access.machine_to(:correct_sale, db, user, id)
+  sale = change.over(machine.sale)
+  check_sale(db, machine.dealership_id, id, sale, calendar.today(tx.now, zone))
+  if machine.faults.any(saved => saved.fault.reported_on < sale.sold_on) {
+    fail calls.invalid("A sale can't be dated after the machine's first fault.")
+  }
+
+  db.sales.put(id, Private(machine.dealership_id, sale))
+  sale
+}
+
+// allow(mass-assignment): what was seen is only compared.
+export mutation remove(user: User, edit db: State, id: Text, seen: Seen<Sale>) {
+  machine = access.machine_to(:remove_sale, db, user, id)
+  seen.check_unchanged(machine.sale)
+  db.sales.remove(id)
+}
+
+fn check_sale(db: State, dealership_id: Str, id: Str, sale: Sale, today: Date) {
+  calendar.check_has_happened("A sale", sale.sold_on, today)
+  key = (Text(dealership_id), records.serial_key(sale.serial))
+  if db.sales.find(it => it.serial_at_dealership, key) is some((other_id, _)) and other_id != id {
+    fail calls.invalid(
+      "This dealership has already registered that serial number.",
+      field: "serial",
+    )
+  }
+}

@@ -1,0 +1,114 @@
+import tasks
+import server/scenarios { anonymous, kill, start }
+import ./account { joined, signed_in }
+import ./desk { dealer, details, technician, washer }
+import ./main { play }
+import ./people { Position, invited }
+import ./dealerships
+
+with scenarios
+
+test "a machine is seen by its dealership and the desk, and by nobody else" {
+  play(() => {
+    admin = signed_in("admin")
+    north = admin.send(Server.dealerships.add("Northgate"))
+    id = invited("ann", :dealer, north).0.send(Server.sales.register(washer()))
+    for client in [invited("al", :dealer, north).0, technician("tess"), admin] {
+      expect details(client, id).sale == washer()
+    }
+
+    bo = dealer("bo", "Harbor")
+    expect details(bo, id) fails e and e.kind is :not_found
+    expect bo.send(Server.sales.correct(id, Edit.of(washer(), washer("X")))) fails e
+      and e.kind is :not_found
+    expect bo.send(Server.sales.remove(id, Seen.of(washer()))) fails e and e.kind is :not_found
+    expect details(joined("mal"), id) fails e and e.kind is :forbidden
+    expect details(anonymous(), id) fails e and e.kind is :signed_out
+  })
+}
+
+test "a dealer who moves to another dealership leaves their machines behind" {
+  play(() => {
+    admin = signed_in("admin")
+    (north, harbor) = (
+      admin.send(Server.dealerships.add("Northgate")),
+      admin.send(Server.dealerships.add("Harbor")),
+    )
+    (ann, ann_id) = invited("ann", :dealer, north)
+    id = ann.send(Server.sales.register(washer()))
+    move = Edit.of(
+      Position { role: :dealer, dealership_id: north },
+      Position { role: :dealer, dealership_id: harbor },
+    )
+    _ = admin.send(Server.people.set_position(ann_id, move))
+    expect details(ann, id) fails e and e.kind is :not_found
+  })
+}
+
+test "only a dealer registers a sale, and a technician can't change one" {
+  play(() => {
+    (id, tess) =
+      (dealer("ann", "Northgate").send(Server.sales.register(washer())), technician("tess"))
+    for client in [copy tess, signed_in("admin")] {
+      expect client.send(Server.sales.register(washer())) fails e
+        and e.message == "Only dealers can register a sale."
+    }
+
+    expect tess.send(Server.sales.correct(id, Edit.of(washer(), washer("X")))) fails e
+      and e.kind is :forbidden
+    expect tess.send(Server.sales.remove(id, Seen.of(washer()))) fails e and e.kind is :forbidden
+  })
+}
+
+test "of several tries at once to register a serial number, however it's written, one succeeds" {
+  play(() => {
+    ann = dealer("ann", "Northgate")
+    serials = ["WM-1001", "wm1001", " WM 10 01"]
+    replies = simulate(
+      only: [],
+      () => tasks.map_index(3, i => ann.post_call(Server.sales.register(washer(serials[i])))),
+    )
+    expect replies.count(reply => reply.status() == 200) == 1
+    expect replies.count(reply => reply.contains("already registered that serial number")) == 2
+  })
+}
+
+test "only the desk is told when two dealerships register the same serial number" {
+  play(() => {
+    ann = dealer("ann", "Northgate")
+    _ = dealer("bo", "Harbor").send(Server.sales.register(washer("wm 1001")))
+    id = ann.send(Server.sales.register(washer()))
+    expect details(ann, id).doubles.is_empty()
+    expect details(technician("tess"), id).doubles.map(it => it.dealership) == ["Harbor"]
+  })
+}
+
+test "a sale can't be dated after today, which goes by the server's time zone" {
+  play(() => {
+    ann = dealer("ann", "Northgate")
+    _ = ann.send(Server.sales.register(washer("A", sold_on: "2027-03-01")))
+    for sold_on in ["2027-03-02", "9999-12-31"] {
+      expect ann.send(Server.sales.register(washer("B", sold_on))) fails e
+        and e.message == "A sale can't be dated after today."
+    }
+
+    kill()
+    start(["TZ=HST10"])  // In Hawaii, it's still February 28.
+    expect ann.send(Server.sales.register(washer("C", sold_on: "2027-03-01"))) fails e
+      and e.kind is :invalid
+  })
+}
+
+test "a sale isn't corrected or removed from a screen that's out of date" {
+  play(() => {
+    ann = dealer("ann", "Northgate")
+    id = ann.send(Server.sales.register(washer()))
+    _ = signed_in("admin").send(Server.sales.correct(id, Edit.of(washer(), washer("WM-2"))))
+    expect ann.send(Server.sales.correct(id, Edit.of(washer(), washer("WM-3")))) fails e
+      and e.code == "changed_elsewhere"
+    expect ann.send(Server.sales.remove(id, Seen.of(washer()))) fails e
+      and e.code == "changed_elsewhere"
+    ann.send(Server.sales.remove(id, Seen.of(washer("WM-2"))))
+    expect details(ann, id) fails e and e.kind is :not_found
+  })
+}
