@@ -58,7 +58,9 @@ fn find_machine(db: State, viewer: Viewer, id: Str) -> Machine? {
 const no_such_machine = "That machine isn't on your list. It may have been removed."
 
 pub fn visible_machine(db: State, viewer: Viewer, id: Str) -> Machine {
-  claim if succeeds { db.sales.row(id)?.owner == result.dealership_id }
+  claim if succeeds {
+    result.id == id and db.sales.row(id)?.owner == result.dealership_id
+  }
 
   find_machine(db, viewer, id) else fail calls.not_found(no_such_machine)
 }

@@ -1,13 +1,15 @@
-import calls { Edit }
+import calls { Edit, Seen }
 import server/access_test { Customer }
-import server/scenarios { anonymous }
+import server/scenarios { TestClient, anonymous }
 import server/two_worlds
 import ./account { joined, signed_in }
-import ./desk { washer }
+import ./coverage { stay }
+import ./desk { details, leak, washer }
 import ./main { play }
 import ./people { Invitation, Position, invited }
 import ./sales
 import ./dealerships
+import ./faults
 
 // This fails if a user can see or change what's another's, or use what isn't for their role. It
 // finds each export by itself.
@@ -53,17 +55,22 @@ const not_for_newcomers =
 fn set_up_users(name: Str) -> Customer {
   (signed_out, admin) = (joined("old-{name}"), signed_in("admin"))
   dealership_id = admin.send(Server.dealerships.add("{name} shop"))
-  (user, user_id) = invited(name, :dealer, dealership_id)
-  position = Position { role: :dealer, dealership_id }
-  _ = admin.send(Server.people.set_position(user_id, Edit.of(position, position)))
+  (user, _) = invited(name, :dealer, dealership_id)
+  (_, mover_id) = invited("mover-{name}", :dealer, dealership_id)
+  as_dealer = Position { role: :dealer, dealership_id }
+  for other in [Position { role: :technician }, Position { role: :admin }] {
+    _ = admin.send(Server.people.set_position(mover_id, Edit.of(as_dealer, other)))
+    _ = admin.send(Server.people.set_position(mover_id, Edit.of(other, as_dealer)))
+  }
+
   expect signed_out.post("/_calls/sign_out", "").status() == 204
   ((technician, _), (leaver, leaver_id)) =
     (invited("technician-{name}", :technician), invited("left-{name}", :admin))
-  _ = user.send(Server.sales.register(washer("{name}-1")))
+  add_machines(name, user, technician)
   Customer {
     people: [user],
     staff: [copy admin, copy technician],  // They may see every user's data.
-    staff_only: ["/_calls/people/*", "/_calls/dealerships/*"],
+    staff_only: ["/_calls/people/*", "/_calls/dealerships/*", "/_calls/faults/*"],
     refused: [
       (signed_out, "/_calls/account/profile"),
       (joined("new-{name}"), not_for_newcomers),
@@ -71,4 +78,23 @@ fn set_up_users(name: Str) -> Customer {
     ],
     leavers: [(leaver, admin.new_call(Server.people.set_disabled(leaver_id, true)))],
   }
+}
+
+// Leaves one machine with no faults, and one that's in the workshop.
+fn add_machines(name: Str, seller: TestClient, repairer: TestClient) {
+  (mistake, spare) = (washer("{name}-1"), washer("{name}-2"))
+  seller.send(Server.sales.remove(seller.send(Server.sales.register(mistake)), Seen.of(mistake)))
+  _ = seller.send(
+    Server.sales.correct(seller.send(Server.sales.register(spare)), Edit.of(spare, spare))
+  )
+
+  (id, rattle) = (
+    seller.send(Server.sales.register(washer("{name}-3"))),
+    leak("2027-01-07", [], "{name} rattle"),
+  )
+  repairer.send(Server.faults.record(id, leak("2027-01-05", [stay("2027-01-06")], "{name} leak")))
+  repairer.send(Server.faults.record(id, rattle))
+  _ = repairer.send(
+    Server.faults.correct(id, details(seller, id).faults[0].id, Edit.of(rattle, rattle))
+  )
 }

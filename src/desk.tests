@@ -5,7 +5,7 @@ import ./coverage { day }
 import ./dealerships
 import ./machine_details { MachineDetails }
 import ./people { invited }
-import ./records { Sale }
+import ./records { Fault, Sale, Stay }
 
 // Someone who works for a new dealership.
 pub fn dealer(name: Str, dealership: Str) -> TestClient {
@@ -24,6 +24,10 @@ pub fn washer(serial: Str = "WM-1001", sold_on: Str = "2026-02-10") -> Sale {
     parts_months: 24,
     labor_months: 12,
   }
+}
+
+pub fn leak(reported_on: Str, stays: [Stay] = [], description: Str = "Door seal leaks") -> Fault {
+  Fault { description, reported_on: day(reported_on), stays }
 }
 
 pub fn details(client: TestClient, id: Str) -> MachineDetails {

@@ -4,6 +4,7 @@ import server/http
 import ./account
 import ./account_mail
 import ./dealerships
+import ./faults
 import ./machine_details
 import ./people
 import ./reset
@@ -21,6 +22,7 @@ pub fn config() -> http.Config {
 pub fn add(edit router: backend.Router) {
   account.add_routes(edit router)
   dealerships.add_routes(edit router)
+  faults.add_routes(edit router)
   machine_details.add_routes(edit router)
   people.add_routes(edit router)
   reset.add_routes(edit router)

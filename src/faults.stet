@@ -1,0 +1,121 @@
+// What technicians record: faults, and a machine's stays in the workshop.
+import calls { Edit, Seen }
+import time { Date }
+import server/backend { ServerZone, Tx, User }
+import server/private_rows { Private }
+import ./access
+import ./calendar
+import ./machine { Machine }
+import ./records { Fault, Stay, Stays }
+import ./state { State }
+
+// allow(mass-assignment): a technician sets all of a fault.
+export mutation record(
+  user: User,
+  edit db: State,
+  edit tx: Tx,
+  zone: ServerZone,
+  machine_id: Text,
+  fault: Fault,
+) {
+  found = access.machine_to(:repair, db, user, machine_id)
+  check_fault(found, fault, calendar.today(tx.now, zone))
+  id = tx.new_id()
+  save(edit db, found, id, fault)
+}
+
+// allow(mass-assignment): any part of a fault may be corrected.
+export mutation correct(
+  user: User,
+  edit db: State,
+  edit tx: Tx,
+  zone: ServerZone,
+  machine_id: Text,
+  id: Text,
+  change: Edit<Fault>,
+) -> Fault {
+  found = access.machine_to(:repair, db, user, machine_id)
+  fault = change.over(fault_of(found, id))
+  check_fault(found, fault, calendar.today(tx.now, zone))
+  save(edit db, found, id, fault)
+  fault
+}
+
+// allow(mass-assignment): what was seen is only compared.
+export mutation remove(user: User, edit db: State, machine_id: Text, id: Text, seen: Seen<Fault>) {
+  found = access.machine_to(:repair, db, user, machine_id)
+  seen.check_unchanged(fault_of(found, id))
+  db.faults.remove((machine_id, id))
+}
+
+// Begins a stay for this fault today.
+export mutation check_in(
+  user: User,
+  edit db: State,
+  edit tx: Tx,
+  zone: ServerZone,
+  machine_id: Text,
+  id: Text,
+) {
+  found = access.machine_to(:repair, db, user, machine_id)
+  fault = fault_of(found, id)
+  if fault.stays.any(stay => stay.left_on is none) {
+    fail calls.invalid("The machine is already in the workshop for this fault.")
+  }
+
+  today = calendar.today(tx.now, zone)
+  check_is_past(fault, today)
+  stays = Stays.of(fault.stays + [Stay { id: tx.new_id(), arrived_on: today }])
+    else fail calls.invalid("This fault can't have any more stays. Record a new one.")
+  save(edit db, found, id, Fault { ..fault, stays })
+}
+
+// Ends all of a machine's open stays today. `seen_since` is the day that the technician saw it had
+// arrived on, so that an old screen can't end a later visit.
+export mutation hand_back(
+  user: User,
+  edit db: State,
+  edit tx: Tx,
+  zone: ServerZone,
+  machine_id: Text,
+  seen_since: Seen<Date>,
+) {
+  found = access.machine_to(:repair, db, user, machine_id)
+  since =
+    found.in_workshop_since() else fail calls.invalid("That machine has already been handed back.")
+  seen_since.check_unchanged(since)
+  today = calendar.today(tx.now, zone)
+  for saved in found.faults {
+    check_is_past(saved.fault, today)
+    stays = saved.fault.stays.map(stay => Stay { ..stay, left_on: stay.left_on else today })
+    save(edit db, found, saved.id, Fault { ..saved.fault, stays })
+  }
+}
+
+fn fault_of(found: Machine, id: Str) -> Fault {
+  found.faults.first_where(saved => saved.id == id)?.fault
+    else fail calls.not_found("That fault has been removed.")
+}
+
+fn check_fault(found: Machine, fault: Fault, today: Date) {
+  check_is_past(fault, today)
+  if fault.reported_on < found.sale.sold_on {
+    fail calls.invalid("A fault can't be reported before the machine was sold.")
+  }
+
+  if Set.of(fault.stays.map(stay => stay.id)).size < fault.stays.size {
+    fail calls.invalid("The same stay is listed twice.")
+  }
+}
+
+// Even a saved fault can fail this, if the server's clock or its time zone has been put back.
+fn check_is_past(fault: Fault, today: Date) {
+  calendar.check_has_happened("A report", fault.reported_on, today)
+  for stay in fault.stays {
+    calendar.check_has_happened("A stay", stay.left_on else stay.arrived_on, today)
+  }
+}
+
+fn save(edit db: State, found: Machine, id: Str, fault: Fault) {
+  db.faults.put((found.id, id), Private(found.dealership_id, fault))
+}

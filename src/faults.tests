@@ -1,0 +1,146 @@
+import tasks
+import server/scenarios { kill, start, wait }
+import ./account { signed_in }
+import ./coverage { day, stay }
+import ./desk { dealer, details, leak, technician, washer }
+import ./main { play }
+import ./sales
+
+with scenarios
+
+test "neither its dealer nor an admin can touch a machine's faults or workshop dates" {
+  play(() => {
+    (ann, tess) = (dealer("ann", "Northgate"), technician("tess"))
+    (id, fault) =
+      (ann.send(Server.sales.register(washer())), leak("2027-01-05", [stay("2027-01-06")]))
+    tess.send(Server.faults.record(id, fault))
+    fault_id = copy details(ann, id).faults[0].id
+    for client in [copy ann, signed_in("admin")] {
+      replies = [
+        client.post_call(Server.faults.record(id, fault)),
+        client.post_call(Server.faults.correct(id, fault_id, Edit.of(fault, leak("2027-01-05")))),
+        client.post_call(Server.faults.remove(id, fault_id, Seen.of(fault))),
+        client.post_call(Server.faults.check_in(id, fault_id)),
+        client.post_call(Server.faults.hand_back(id, Seen.of(day("2027-01-06")))),
+      ]
+      expect replies.all(reply => reply.status() == 403 and reply.contains("Only technicians"))
+    }
+  })
+}
+
+test "once a machine has a fault, only an admin corrects its sale, and nobody removes it" {
+  play(() => {
+    (ann, admin) = (dealer("ann", "Northgate"), signed_in("admin"))
+    id = ann.send(Server.sales.register(washer()))
+    technician("tess").send(Server.faults.record(id, leak("2026-06-01")))
+    for client in [copy ann, copy admin] {
+      expect client.send(Server.sales.remove(id, Seen.of(washer()))) fails e
+        and e.message == "A machine that has faults can't be removed."
+    }
+
+    too_late = Edit.of(washer(), washer(sold_on: "2026-06-02"))
+    expect admin.send(Server.sales.correct(id, too_late)) fails e and e.kind is :invalid
+    same_day = Edit.of(washer(), washer(sold_on: "2026-06-01"))
+    expect ann.send(Server.sales.correct(id, same_day)) fails e and e.kind is :forbidden
+    expect admin.send(Server.sales.correct(id, same_day)).sold_on == day("2026-06-01")
+  })
+}
+
+test "a fault's dates have to be between the sale and today" {
+  play(() => {
+    (id, tess) =
+      (dealer("ann", "Northgate").send(Server.sales.register(washer())), technician("tess"))
+    widest = leak("2026-02-10", [stay("2026-02-10", "2027-03-01")])
+    tess.send(Server.faults.record(id, widest))
+    fault_id = copy details(tess, id).faults[0].id
+    mistakes = [
+      (leak("2026-02-09"), "A fault can't be reported before the machine was sold."),
+      (leak("2027-03-02"), "A report can't be dated after today."),
+      (leak("2027-01-01", [stay("2027-03-02")]), "A stay can't be dated after today."),
+      (
+        leak("2027-01-01", [stay("2027-01-01", "9999-12-31")]),
+        "A stay can't be dated after today.",
+      ),
+      (
+        leak("2027-01-01", [stay("2027-01-01"), stay("2027-01-01")]),
+        "The same stay is listed twice.",
+      ),
+    ]
+    for (fault, reason) in mistakes {
+      expect tess.send(Server.faults.record(id, fault)) fails e and e.message == reason
+      expect tess.send(Server.faults.correct(id, fault_id, Edit.of(widest, fault))) fails e
+        and e.message == reason
+    }
+  })
+}
+
+test "of two technicians who check a machine in at once, one succeeds" {
+  play(() => {
+    (id, both) = (
+      dealer("ann", "Northgate").send(Server.sales.register(washer())),
+      [technician("tess"), technician("tom")],
+    )
+    both[0].send(Server.faults.record(id, leak("2027-02-27")))
+    checking_in = Server.faults.check_in(id, details(both[0], id).faults[0].id)
+    replies = simulate(only: [], () => tasks.map_index(2, i => both[i].post_call(checking_in)))
+    expect replies.count(reply => reply.contains("already in the workshop")) == 1
+    expect details(both[0], id).faults[0].fault.stays.map(it => it.arrived_on)
+      == [day("2027-03-01")]
+  })
+}
+
+test "handing a machine back ends all of its open stays, and leaves the others alone" {
+  play(() => {
+    (id, tess) =
+      (dealer("ann", "Northgate").send(Server.sales.register(washer())), technician("tess"))
+    tess.send(Server.faults.record(id, leak("2027-01-01", [
+      stay("2027-01-01", "2027-01-02"), stay("2027-02-25"),
+    ])))
+    tess.send(Server.faults.record(id, leak("2027-02-27", [stay("2027-02-27")])))
+    expect tess.send(Server.faults.hand_back(id, Seen.of(day("2027-01-01")))) fails e
+      and e.code == "changed_elsewhere"
+
+    wait(24h)
+    handing_back = Server.faults.hand_back(id, Seen.of(day("2027-02-25")))
+    tess.send(handing_back)
+    wait(24h)
+    expect tess.send(handing_back) fails e
+      and e.message == "That machine has already been handed back."
+
+    // That's 2 days in January, and 6 from February 25 through March 2.
+    expect details(tess, id).coverage.parts.ends_on == day("2028-02-17")
+  })
+}
+
+test "a fault isn't corrected or removed from a screen that's out of date" {
+  play(() => {
+    (id, tess) =
+      (dealer("ann", "Northgate").send(Server.sales.register(washer())), technician("tess"))
+    (first, second) = (leak("2027-01-01"), leak("2027-01-02"))
+    tess.send(Server.faults.record(id, first))
+    fault_id = copy details(tess, id).faults[0].id
+    _ = technician("tom").send(Server.faults.correct(id, fault_id, Edit.of(first, second)))
+    expect tess.send(
+      Server.faults.correct(id, fault_id, Edit.of(first, leak("2027-01-03")))
+    ) fails e and e.code == "changed_elsewhere"
+    expect tess.send(Server.faults.remove(id, fault_id, Seen.of(first))) fails e
+      and e.code == "changed_elsewhere"
+    tess.send(Server.faults.remove(id, fault_id, Seen.of(second)))
+    expect tess.send(Server.faults.check_in(id, fault_id)) fails e
+      and e.message == "That fault has been removed."
+  })
+}
+
+test "a fault is saved once, even if the server crashes or its disk fails" {
+  play(() => {
+    (id, tess) =
+      (dealer("ann", "Northgate").send(Server.sales.register(washer())), technician("tess"))
+    (same_call, fault) =
+      (tess.with_header("idempotency-key", "k1"), leak("2027-01-01", [stay("2027-01-02")]))
+    _ = simulate(() => same_call.post_call(Server.faults.record(id, fault)))
+    kill()
+    start([])
+    same_call.send(Server.faults.record(id, fault))
+    expect details(tess, id).faults.map(it => it.fault) == [fault]
+  })
+}
