@@ -55,17 +55,20 @@ const not_for_newcomers =
 fn set_up_users(name: Str) -> Customer {
   (signed_out, admin) = (joined("old-{name}"), signed_in("admin"))
   dealership_id = admin.send(Server.dealerships.add("{name} shop"))
-  (user, _) = invited(name, :dealer, dealership_id)
-  (_, mover_id) = invited("mover-{name}", :dealer, dealership_id)
-  as_dealer = Position { role: :dealer, dealership_id }
-  for other in [Position { role: :technician }, Position { role: :admin }] {
-    _ = admin.send(Server.people.set_position(mover_id, Edit.of(as_dealer, other)))
-    _ = admin.send(Server.people.set_position(mover_id, Edit.of(other, as_dealer)))
+  (user, user_id) = invited(name, :dealer, dealership_id)
+  expect signed_out.post("/_calls/sign_out", "").status() == 204
+  (technician, technician_id) = invited("technician-{name}", :technician)
+  (leaver, leaver_id) = invited("left-{name}", :admin)
+
+  // The test can't make up a working change of position by itself.
+  for person in admin.send(Server.people.list()) {
+    if person.id == user_id or person.id == technician_id or person.id == leaver_id {
+      _ = admin.send(
+        Server.people.set_position(person.id, Edit.of(person.position, person.position))
+      )
+    }
   }
 
-  expect signed_out.post("/_calls/sign_out", "").status() == 204
-  ((technician, _), (leaver, leaver_id)) =
-    (invited("technician-{name}", :technician), invited("left-{name}", :admin))
   add_machines(name, user, technician)
   Customer {
     people: [user],

@@ -2,9 +2,9 @@
 import calls { Edit, Seen }
 import time { Date }
 import server/backend { ServerZone, Tx, User }
-import server/private_rows { Private }
 import ./access
 import ./calendar
+import ./history
 import ./machine { Machine }
 import ./records { Fault, Stay, Stays }
 import ./state { State }
@@ -21,7 +21,7 @@ export mutation record(
   found = access.machine_to(:repair, db, user, machine_id)
   check_fault(found, fault, calendar.today(tx.now, zone))
   id = tx.new_id()
-  save(edit db, found, id, fault)
+  history.change_fault(edit db, tx, found, id, fault)
 }
 
 // allow(mass-assignment): any part of a fault may be corrected.
@@ -37,15 +37,22 @@ export mutation correct(
   found = access.machine_to(:repair, db, user, machine_id)
   fault = change.over(fault_of(found, id))
   check_fault(found, fault, calendar.today(tx.now, zone))
-  save(edit db, found, id, fault)
+  history.change_fault(edit db, tx, found, id, fault)
   fault
 }
 
 // allow(mass-assignment): what was seen is only compared.
-export mutation remove(user: User, edit db: State, machine_id: Text, id: Text, seen: Seen<Fault>) {
+export mutation remove(
+  user: User,
+  edit db: State,
+  edit tx: Tx,
+  machine_id: Text,
+  id: Text,
+  seen: Seen<Fault>,
+) {
   found = access.machine_to(:repair, db, user, machine_id)
   seen.check_unchanged(fault_of(found, id))
-  db.faults.remove((machine_id, id))
+  history.change_fault(edit db, tx, found, id, after: none)
 }
 
 // Begins a stay for this fault today.
@@ -67,7 +74,7 @@ export mutation check_in(
   check_is_past(fault, today)
   stays = Stays.of(fault.stays + [Stay { id: tx.new_id(), arrived_on: today }])
     else fail calls.invalid("This fault can't have any more stays. Record a new one.")
-  save(edit db, found, id, Fault { ..fault, stays })
+  history.change_fault(edit db, tx, found, id, Fault { ..fault, stays })
 }
 
 // Ends all of a machine's open stays today. `seen_since` is the day that the technician saw it had
@@ -85,16 +92,23 @@ export mutation hand_back(
     found.in_workshop_since() else fail calls.invalid("That machine has already been handed back.")
   seen_since.check_unchanged(since)
   today = calendar.today(tx.now, zone)
+  spec (old_faults, old_entries) = (db.faults, db.history.count_in(:under(machine_id)))
   for saved in found.faults {
+    // Only this machine's faults have changed, and its history has grown if any has.
+    invariant db.history.count_in(:under(machine_id)) >= old_entries
+    invariant every key: (Text, Text) {
+      db.faults.row(key) == old_faults.row(key)
+        or (key.0 == machine_id and db.history.count_in(:under(machine_id)) > old_entries)
+    }
+
     check_is_past(saved.fault, today)
     stays = saved.fault.stays.map(stay => Stay { ..stay, left_on: stay.left_on else today })
-    save(edit db, found, saved.id, Fault { ..saved.fault, stays })
+    history.change_fault(edit db, tx, found, saved.id, Fault { ..saved.fault, stays })
   }
 }
 
 fn fault_of(found: Machine, id: Str) -> Fault {
-  found.faults.first_where(saved => saved.id == id)?.fault
-    else fail calls.not_found("That fault has been removed.")
+  found.fault(id) else fail calls.not_found("That fault has been removed.")
 }
 
 fn check_fault(found: Machine, fault: Fault, today: Date) {
@@ -114,8 +128,4 @@ fn check_is_past(fault: Fault, today: Date) {
   for stay in fault.stays {
     calendar.check_has_happened("A stay", stay.left_on else stay.arrived_on, today)
   }
-}
-
-fn save(edit db: State, found: Machine, id: Str, fault: Fault) {
-  db.faults.put((found.id, id), Private(found.dealership_id, fault))
 }

@@ -10,6 +10,10 @@ pub data Machine { id: Text, dealership_id: Text, sale: Sale, faults: List<Saved
 // Parts and labor have separate warranties, so most answers come in pairs.
 pub data Both<T: Owned> { parts: T, labor: T }
 
+pub fn Machine.fault(self, id: Str) -> Fault? {
+  @faults.first_where(saved => saved.id == id)?.fault
+}
+
 pub fn Machine.stays(self) -> List<Stay> { @faults.flat_map(saved => saved.fault.stays) }
 
 pub fn Machine.coverage_on(self, today: Date) -> Both<Coverage> {

@@ -1,18 +1,21 @@
 // All that's shown about one machine.
 import time { Date }
 import server/backend { Now, ServerZone, User }
-import ./access { Action }
+import ./access { Action, Viewer }
+import ./account
 import ./calendar
 import ./coverage { Coverage, Verdict }
 import ./dealerships
 import ./machine { Both, Machine }
-import ./records { Fault, Sale }
+import ./records { Change, Fault, Sale }
 import ./state { State }
 
 pub data JudgedFault { key id: Text, fault: Fault, verdicts: Both<Verdict> }
 
 // Another dealership's machine that has the same serial number. A dealer never sees one.
 pub data Double { key id: Text, dealership: Text }
+
+pub data Event { key number: Int, author: Text, at: Moment, change: Change }
 
 pub data MachineDetails {
   id: Text,
@@ -22,6 +25,7 @@ pub data MachineDetails {
   coverage: Both<Coverage>,
   in_workshop_since: Date?,
   faults: List<JudgedFault>,  // newest first
+  history: List<Event>,       // newest first
   doubles: List<Double>,
   allowed: List<Action>,
 }
@@ -39,6 +43,7 @@ export query get(user: User, db: State, now: Now, zone: ServerZone, id: Text) ->
     coverage: found.coverage_on(today),
     in_workshop_since: found.in_workshop_since(),
     faults: judged_faults(found),
+    history: events(db, viewer, id),
     doubles: others.map(it => Double {
       id: it.id,
       dealership: dealerships.name_of(db, it.dealership_id),
@@ -53,5 +58,12 @@ fn judged_faults(found: Machine) -> List<JudgedFault> {
     id: saved.id,
     fault: saved.fault,
     verdicts: found.judge(saved.fault),
+  })
+}
+
+fn events(db: State, viewer: Viewer, id: Str) -> List<Event> {
+  db.history.all().under(id).reversed().to_list().filter_map(((key, entry)) => {
+    change = try access.open(viewer, entry.change)
+    Event { number: key.1, author: account.name_of(db, entry.author_id), at: entry.at, change }
   })
 }

@@ -47,6 +47,11 @@ pub data Fault { description: Description, reported_on: Day, stays: Stays = [] }
 
 pub Fault is Json
 
+// `before` is none for something that was added, and `after` for something that was removed.
+pub type Change = sale(before: Sale?, after: Sale?) | fault(before: Fault?, after: Fault?)
+
+pub Change is Json
+
 // People copy a serial number from a plate with or without its spaces, hyphens and capitals.
 pub fn serial_key(serial: Str) -> Text {
   var key = ""

@@ -1,10 +1,10 @@
 // Registering a sale, and correcting or removing one.
 import calls { Edit, Seen }
 import time { Date }
-import server/backend { Now, ServerZone, Tx, User }
-import server/private_rows { Private }
+import server/backend { ServerZone, Tx, User }
 import ./access
 import ./calendar
+import ./history
 import ./records { Sale }
 import ./state { State }
 
@@ -20,7 +20,7 @@ export mutation register(
   dealership_id = access.seller(db, user)
   id = tx.new_id()
   check_sale(db, dealership_id, id, sale, calendar.today(tx.now, zone))
-  db.sales.insert(id, Private(dealership_id, sale))
+  history.add_sale(edit db, tx, dealership_id, id, sale)
   id
 }
 
@@ -40,15 +40,15 @@ export mutation correct(
     fail calls.invalid("A sale can't be dated after the machine's first fault.")
   }
 
-  db.sales.put(id, Private(machine.dealership_id, sale))
+  history.change_sale(edit db, tx, machine, after: sale)
   sale
 }
 
 // allow(mass-assignment): what was seen is only compared.
-export mutation remove(user: User, edit db: State, id: Text, seen: Seen<Sale>) {
+export mutation remove(user: User, edit db: State, edit tx: Tx, id: Text, seen: Seen<Sale>) {
   machine = access.machine_to(:remove_sale, db, user, id)
   seen.check_unchanged(machine.sale)
-  db.sales.remove(id)
+  history.change_sale(edit db, tx, machine, after: none)
 }
 
 fn check_sale(db: State, dealership_id: Str, id: Str, sale: Sale, today: Date) {

@@ -4,8 +4,10 @@ import server/members
 import server/private_rows { Private }
 import server/saved_state
 import server/store
-import ./records { Fault, Name, Sale }
+import ./records { Change, Fault, Name, Sale }
 import ./roles { Role }
+
+pub data HistoryEntry { author_id: Text, at: Moment, change: Private<Change> }
 
 pub type State {
   // By user id. Show these to others, and not email addresses.
@@ -17,6 +19,7 @@ pub type State {
   // by machine id
   pub sales: store.Table<Text, Private<Sale>, store.InMemory, SaleIndexes> = store.Table(),
   pub faults: store.Table<(Text, Text), Private<Fault>> = store.Table(),  // by machine id and id
+  pub history: store.Table<(Text, Int), HistoryEntry> = store.Table(),    // by machine id, in order
 }
 
 pub State is store.Tables
@@ -57,7 +60,7 @@ pub State is saved_state.Stored {
   // This runs after every change, whichever mutation, job or sign-up made it. If a rule is broken,
   // nothing is saved. Each `proved require` shows that no mutation can break that rule.
   fn rules(before: State, after: State, edit tx: saved_state.Tx) {
-    State { names, dealerships, dealers, sales, faults } = after
+    State { names, dealerships, dealers, sales, faults, history } = after
     is_admin = tx.role >= Role.admin.rank()
 
     only_own_name = names.all_changes(before.names, (user_id, _, _) => user_id == tx.user_id)
@@ -108,6 +111,24 @@ pub State is saved_state.Stored {
       may_correct,
     )
     proved require kept_corrections
+
+    is_recorded = sales.all_changes(
+      before.sales,
+      (id, _, _) => history.count_under(id) > before.history.count_under(id),
+    )
+      and faults.all_changes(
+        before.faults,
+        (key, _, _) => history.count_under(key.0) > before.history.count_under(key.0),
+      )
+    kept_record = tx.keeps_rule("every change is written in the machine's history", is_recorded)
+    proved require kept_record
+
+    only_grows = history.all_changes(before.history, (_, old_entry, new_entry) => {
+      old_entry is none and new_entry?.author_id == tx.user_id
+    })
+
+    kept_history = tx.keeps_rule("the history is only added to, in one's own name", only_grows)
+    proved require kept_history
   }
 
   // These are also tested on the rows that a new release starts with.

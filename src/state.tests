@@ -13,7 +13,12 @@ fn sample_state() -> State {
   sample.sales.insert("washer", sold("W1"))
   sample.sales.insert("oven", sold("O1"))
   sample.faults.insert(("washer", "leak"), leak())
+  sample.history.insert(("washer", 0), entry_by("ann"))
   sample
+}
+
+fn entry_by(author_id: Str) -> HistoryEntry {
+  HistoryEntry { author_id, at: Moment.epoch(), change: Private("north", Change.sale(none, none)) }
 }
 
 fn sold(serial: Str, sold_on: Str = "2026-03-10", owner: Str = "north") -> Private<Sale> {
@@ -37,12 +42,21 @@ fn leak(
 }
 
 // Returns whether the rules let this user make this edit to the sample.
-fn is_allowed(user_id: Str, role: Role, make_edit: fn(edit State)) -> Bool {
+fn passes_rules(user_id: Str, role: Role, make_edit: fn(edit State)) -> Bool {
   before = sample_state()
   var after = copy before, tx = saved_state.fake_tx(user_id, Moment.epoch(), role.rank())
   make_edit(edit after)
   saved_state.run_rules(before, after, edit tx)
   tx.broken_rule is none
+}
+
+// The same, with the edit written in each machine's history, so that only another rule can refuse
+// it.
+fn is_allowed(user_id: Str, role: Role, make_edit: fn(edit State)) -> Bool {
+  passes_rules(user_id, role, db => {
+    make_edit(edit db)
+    for id in ["washer", "oven", "new"] { db.history.insert((id, 1), entry_by(user_id)) }
+  })
 }
 
 test "only an admin can set someone else's name" (role: Role) {
@@ -90,7 +104,7 @@ test "a fault belongs to its machine's dealership" {
     :technician,
     db => db.faults.put(("oven", "new"), leak(owner: "harbor")),
   )
-  expect not is_allowed("ed", :technician, db => db.faults.put(("nothing", "new"), leak()))
+  expect not is_allowed("ed", :technician, db => db.faults.put(("new", "new"), leak()))
 }
 
 test "no fault is reported before its machine was sold" {
@@ -110,4 +124,15 @@ test "no fault is reported before its machine was sold" {
     :admin,
     db => db.sales.put("washer", sold("W1", sold_on: "2026-06-02")),
   )
+}
+
+test "every change is written in the machine's history" {
+  expect not passes_rules("ann", :dealer, db => db.sales.put("oven", sold("O2")))
+  expect not passes_rules("ed", :technician, db => db.faults.remove(("washer", "leak")))
+}
+
+test "the history is only added to, in one's own name" (role: Role) {
+  expect not is_allowed("ann", role, db => db.history.remove(("washer", 0)))
+  expect not is_allowed("bo", role, db => db.history.put(("washer", 0), entry_by("bo")))
+  expect not is_allowed("bo", role, db => db.history.put(("washer", 2), entry_by("ann")))
 }

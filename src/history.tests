@@ -1,0 +1,28 @@
+import calls { Edit, Seen }
+import server/scenarios
+import ./coverage { day, stay }
+import ./desk { dealer, details, leak, technician, washer }
+import ./faults
+import ./main { play }
+import ./sales
+
+test "the history has each real change, with its author, newest first" with scenarios {
+  play(() => {
+    (ann, tess) = (dealer("ann", "Northgate"), technician("tess"))
+    id = ann.send(Server.sales.register(washer()))
+    _ = ann.send(Server.sales.correct(id, Edit.of(washer(), washer())))
+    (untouched, open) = (leak("2027-01-01"), leak("2027-02-01", [stay("2027-02-02")]))
+    tess.send(Server.faults.record(id, untouched))
+    tess.send(Server.faults.record(id, open))
+    technician("tom").send(Server.faults.hand_back(id, Seen.of(day("2027-02-02"))))
+
+    shown = details(ann, id)
+    expect shown.history.map(it => it.author) == ["tom", "tess", "tess", "ann"]
+    expect shown.history.map(it => it.change) == [
+      Change.fault(open, shown.faults[0].fault),
+      Change.fault(none, open),
+      Change.fault(none, untouched),
+      Change.sale(none, washer()),
+    ]
+  })
+}
