@@ -3,6 +3,9 @@
 /* The build works out the page's colors from this one, the blue of a technician's overalls. */
 @palette { color: #1f5fa8; gray: cool }
 
+/* Days in the workshop have this color wherever they're shown. */
+:root { --workshop: light-dark(#e8890c, #f5a83d); --workshop-text: light-dark(#9a4f00, #f5b85f) }
+
 /* The frame */
 .account-button { height: auto; text-align: start; line-height: 1.2 }
 .account-button small { display: block; font-weight: 400; color: var(--muted-foreground) }
@@ -11,6 +14,12 @@
 .two-lines { display: grid; line-height: 1.35 }
 .two-lines small { color: var(--muted-foreground); font-weight: 400 }
 .badges { display: flex; flex-wrap: wrap; gap: .375rem }
+.pair { display: grid; grid-template-columns: repeat(auto-fit, minmax(min(100%, 22rem), 1fr)); gap: 1rem }
+.serial { font-family: var(--font-mono, ui-monospace, monospace) }
+.facts { display: flex; flex-wrap: wrap; gap: .125rem 1.25rem; margin: 0; padding: 0; list-style: none; color: var(--muted-foreground) }
+.facts li { display: flex; align-items: center; gap: .375rem; margin: 0 }
+.notice { display: flex; flex-wrap: wrap; align-items: center; gap: .5rem .75rem }
+.notice > p { flex: 1 1 14rem }
 .form-dialog { width: 36rem }
 
 /* Signing in */

@@ -89,6 +89,30 @@ pub fn as_of(today: Date, sold_on: Date, months: Months, stays: [Stay]) -> Cover
   counted_through(sold_on, months, stays, today.day_number())
 }
 
+pub table Status | label: Str {
+  covered        | "Covered"
+  ending_soon    | "Ending soon"
+  ended          | "Ended"
+  not_included   | "Not included"
+}
+
+// `days_left` includes today, so it's 0 on the day after the end, and negative from then on.
+pub data Standing { status: Status, days_left: Int, ends_on: Date }
+
+const ending_soon_days = 30
+
+pub fn Coverage.standing(self, today: Date) -> Standing {
+  days_left = @ends_on.day_number() + 1 - today.day_number()
+  status: Status = match days_left {
+    _ if @months == 0 => :not_included
+    left if left <= 0 => :ended
+    left if left <= ending_soon_days => :ending_soon
+    else => :covered
+  }
+
+  Standing { status, days_left, ends_on: @ends_on }
+}
+
 spec fn is_covered_on(day: DayNumber, start: Int, length: Int, stays: [Stay]) -> Bool {
   day >= start and has_days_left(workshop_days(stays, day - 1), start, length, day)
 }

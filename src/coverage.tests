@@ -67,3 +67,10 @@ test "the working is in order, and tells an overlap from a stay that was too lat
     "0 of 2, true, 2027-03-16",
   ]
 }
+
+test "coverage is ending soon for its last 30 days" {
+  year = as_of(day("2027-01-01"), day("2026-03-10"), 12, [])
+  expect year.standing(day("2027-02-07")).status is :covered
+  expect year.standing(day(each("2027-02-08", "2027-03-09"))).status is :ending_soon
+  expect year.standing(day("2027-03-10")).status is :ended
+}

@@ -1,6 +1,6 @@
 // A machine with all of its faults, and what follows from them.
 import time { Date }
-import ./coverage { Coverage, Verdict }
+import ./coverage { Coverage, Standing, Verdict }
 import ./records { Fault, Sale, Stay }
 
 pub data SavedFault { key id: Text, fault: Fault }
@@ -22,6 +22,11 @@ pub fn Machine.coverage_on(self, today: Date) -> Both<Coverage> {
     parts: coverage.as_of(today, @sale.sold_on, @sale.parts_months, stays),
     labor: coverage.as_of(today, @sale.sold_on, @sale.labor_months, stays),
   }
+}
+
+pub fn Machine.standing_on(self, today: Date) -> Both<Standing> {
+  Both { parts, labor } = @coverage_on(today)
+  Both { parts: parts.standing(today), labor: labor.standing(today) }
 }
 
 pub fn Machine.judge(self, fault: Fault) -> Both<Verdict> {

@@ -4,7 +4,7 @@ import server/backend { Now, ServerZone, User }
 import ./access { Action, Viewer }
 import ./account
 import ./calendar
-import ./coverage { Coverage, Verdict }
+import ./coverage { Coverage, Standing, Verdict }
 import ./dealerships
 import ./machine { Both, Machine }
 import ./records { Change, Fault, Sale }
@@ -23,6 +23,7 @@ pub data MachineDetails {
   dealership: Text,
   today: Date,
   coverage: Both<Coverage>,
+  standing: Both<Standing>,
   in_workshop_since: Date?,
   faults: List<JudgedFault>,  // newest first
   history: List<Event>,       // newest first
@@ -41,6 +42,7 @@ export query get(user: User, db: State, now: Now, zone: ServerZone, id: Text) ->
     dealership: dealerships.name_of(db, found.dealership_id),
     today,
     coverage: found.coverage_on(today),
+    standing: found.standing_on(today),
     in_workshop_since: found.in_workshop_since(),
     faults: judged_faults(found),
     history: events(db, viewer, id),

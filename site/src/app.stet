@@ -5,6 +5,7 @@ import site
 import ./layout { Layout }
 import ./account_screen
 import ./dealerships_screen
+import ./machine_screen
 import ./machines_screen
 import ./people_screen
 import ./reset_screens

@@ -1,0 +1,64 @@
+// How much of a warranty is left, and how its end date was reached.
+import locale
+import time { Date }
+import ../../src/coverage { Coverage, Standing, Status, Step }
+import ./wording
+
+pub view CoverageCard(title: Str, sold_on: Date, coverage: Coverage, standing: Standing) {
+  <article class="card coverage" aria-label={title}>
+    <header>
+      <h2>{title}</h2>
+      <span class="badge {tone(standing.status)}">{standing.status.label}</span>
+    </header>
+    if standing.status is :not_included {
+      <p class="muted">"The sale came with no warranty for this."</p>
+    } else {
+      <p class="remaining" class.muted={standing.status is :ended}>{remaining(standing)}</p>
+      <Working sold_on={sold_on} coverage={coverage} total_label="Last covered day"/>
+    }
+  </article>
+}
+
+pub table tone(status: Status) -> Literal {
+  :covered                => "success"
+  :ending_soon            => "warning"
+  :ended or :not_included => "muted"
+}
+
+pub fn remaining(standing: Standing) -> Text {
+  match standing.days_left {
+    0 => "Ended yesterday"
+    1 => "Ends today"
+    left if left > 0 => "{wording.days(left)} left"
+    left => "Ended {wording.days(1 - left)} ago"
+  }
+}
+
+// The sum that gives an end date, with a line for each stay.
+pub view Working(sold_on: Date, coverage: Coverage, total_label: Str) {
+  <ol class="working">
+    <li>
+      <span>"{wording.months(coverage.months)} from {locale.date(sold_on)}"</span>
+      <span class="date">{locale.date(coverage.original_end)}</span>
+    </li>
+    for i, step in coverage.steps key i {
+      <li>
+        <span>"Workshop, {wording.date_range(step.first, step.last)}"</span>
+        <span class="added" class.nothing={step.added == 0}>"+{wording.days(step.added)}"</span>
+        <span class="date">{locale.date(step.ends_on)}</span>
+        if shortfall(step) is some(reason) { <small>{reason}</small> }
+      </li>
+    }
+    <li class="total">
+      <span>{total_label}</span>
+      <span class="date">{locale.date(coverage.ends_on)}</span>
+    </li>
+  </ol>
+}
+
+// Says why a stay didn't add all of its days.
+fn shortfall(step: Step) -> Text? {
+  if step.is_too_late { return "Began after the coverage had ended" }
+  if step.added == step.days { return none }
+  "Overlaps an earlier stay by {wording.days(step.days - step.added)}"
+}

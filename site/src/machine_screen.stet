@@ -1,0 +1,74 @@
+// One machine: what's left of its warranty, and who pays for each of its faults.
+import icons { Icon }
+import locale
+import ../../src/machine_details { MachineDetails }
+import ./coverage_cards { CoverageCard }
+import ./fault_cards { FaultCard }
+import ./layout { Shell }
+
+view MachineScreen(id: Text) at "/machines/{id}" in Shell {
+  live machine = await Server.machine_details.get(id)
+  live sold_on = @machine.sale.sold_on
+
+  <title>"{@machine.sale.product}, {@machine.sale.serial}"</title>
+  <main class="flow">
+    <header>
+      <Heading machine={@machine}/>
+    </header>
+    <Alerts machine={@machine}/>
+    <div class="pair">
+      <CoverageCard
+        title="Parts"
+        sold_on={@sold_on}
+        coverage={@machine.coverage.parts}
+        standing={@machine.standing.parts}
+      />
+      <CoverageCard
+        title="Labor"
+        sold_on={@sold_on}
+        coverage={@machine.coverage.labor}
+        standing={@machine.standing.labor}
+      />
+    </div>
+    <section tabindex="-1">
+      <h2>"Faults"</h2>
+      if @machine.faults.is_empty() {
+        <p class="empty">"No fault has been reported for this machine."</p>
+      }
+      for judged in @machine.faults { <FaultCard machine={@machine} judged={judged}/> }
+    </section>
+  </main>
+}
+
+view Heading(machine: MachineDetails) {
+  <hgroup>
+    <h1>{machine.sale.product}</h1>
+    <ul class="facts">
+      <li class="serial"><Icon name={icons.barcode}/>{machine.sale.serial}</li>
+      <li><Icon name={icons.user}/>{machine.sale.customer}</li>
+      <li>
+        <Icon name={icons.store}/>"Sold {locale.date(machine.sale.sold_on)} by {machine.dealership}"
+      </li>
+    </ul>
+  </hgroup>
+}
+
+view Alerts(machine: MachineDetails) {
+  for double in machine.doubles {
+    <div class="alert warning notice">
+      <Icon name={icons.triangle_alert}/>
+      <p>
+        "{double.dealership} has registered this serial number too. Check the customer's receipt."
+      </p>
+      <a href="/machines/{double.id}">"See that sale"</a>
+    </div>
+  }
+  if machine.in_workshop_since is some(since) {
+    <div class="alert primary notice">
+      <Icon name={icons.wrench}/>
+      <p>
+        "In the workshop since {locale.date(since)}. Any coverage that it arrived with is paused."
+      </p>
+    </div>
+  }
+}

@@ -1,0 +1,23 @@
+// Phrases that several screens use.
+import locale
+import time { Date }
+import ../../src/records { Stay }
+
+pub fn days(count: Int) -> Text { count.with_noun("day", "days") }
+pub fn months(count: Int) -> Text { count.with_noun("month", "months") }
+
+// This counts both ends.
+pub fn days_from(first: Date, last: Date) -> Text {
+  days(last.day_number() + 1 - first.day_number())
+}
+
+pub fn date_range(first: Date, last: Date) -> Text {
+  if first == last { return locale.date(last) }
+  start = locale.date(first, if first.year == last.year { :month_and_day } else { :medium })
+  "{start} – {locale.date(last)}"
+}
+
+pub fn stay_dates(stay: Stay) -> Text {
+  left_on = stay.left_on else return "since {locale.date(stay.arrived_on)}"
+  date_range(stay.arrived_on, left_on)
+}

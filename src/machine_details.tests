@@ -1,0 +1,91 @@
+// These read a machine's screen, and compare it with dates that were worked out by hand.
+import test_tabs { BrowserTab, css }
+import server/scenarios { wait }
+import ./coverage { stay }
+import ./desk { dealer, leak, technician, washer }
+import ./faults
+import ./main { play }
+import ./sales
+
+with scenarios, test_tabs
+
+// Opens the screen of a new machine, as its dealer.
+pub fn screen_of(sale: Sale, reported: [Fault]) -> BrowserTab {
+  (ann, tess) = (dealer("ann", "Northgate"), technician("tess"))
+  id = ann.send(Server.sales.register(sale))
+  for fault in reported { tess.send(Server.faults.record(id, fault)) }
+  ann.open_tab("/machines/{id}")
+}
+
+// June's stays add 7 days, so the washer's labor runs through February 16. The pump is reported on
+// that day, and arrives a day too late.
+fn busy_year() -> List<Fault> {
+  [
+    leak("2027-02-16", [stay("2027-02-17", "2027-02-19")], "Pump"),
+    leak("2026-06-01", [stay("2026-06-01", "2026-06-05")], "Seal"),
+    leak("2027-02-17", [], "Hose"),
+    leak("2026-06-04", [stay("2026-06-04", "2026-06-07")], "Belt"),
+  ]
+}
+
+test "the screen shows what's left of each warranty, and how its end date was reached" {
+  play(() => {
+    tab = screen_of(washer(), busy_year())
+    expect tab.texts(css(".remaining")) == ["356 days left", "Ended 13 days ago"]
+    expect tab.texts(css("[aria-label=Parts] .date"))
+      == ["Feb 9, 2028", "Feb 14, 2028", "Feb 16, 2028", "Feb 19, 2028", "Feb 19, 2028"]
+    expect tab.texts(css("[aria-label=Labor] li > *")) == [
+      "12 months from Feb 10, 2026", "Feb 9, 2027",
+      "Workshop, Jun 1 – Jun 5, 2026", "+5 days", "Feb 14, 2027",
+      "Workshop, Jun 4 – Jun 7, 2026", "+2 days", "Feb 16, 2027",
+      "Overlaps an earlier stay by 2 days",
+      "Workshop, Feb 17 – Feb 19, 2027", "+0 days", "Feb 16, 2027",
+      "Began after the coverage had ended",
+      "Last covered day", "Feb 16, 2027",
+    ]
+  })
+}
+
+test "each fault shows who pays, by the end dates as they stood when it was reported" {
+  play(() => {
+    tab = screen_of(washer(), busy_year())
+    expect tab.texts(css(".fault h3")) == ["Hose", "Pump", "Belt", "Seal"]
+    expect tab.texts(css("[aria-label=Hose] .verdict > header > *"))
+      == ["Parts", "Warranty pays", "Labor", "Customer pays"]
+    expect tab.texts(css("[aria-label=Hose] .verdict > p"))
+      == ["Reported 364 days before the end date.", "Reported 1 day after the end date."]
+    expect tab.texts(css("[aria-label=Pump] .badge")) == ["Warranty pays", "Warranty pays"]
+    expect tab.has_text(css("[aria-label=Pump]"), "Reported on the last covered day.")
+    expect tab.texts(css("[aria-label=Pump] .facts li"))
+      == ["Reported Feb 16, 2027", "Workshop Feb 17 – Feb 19, 2027 (3 days)"]
+    expect tab.texts(css("[aria-label=Belt] .total .date")) == ["Feb 12, 2028", "Feb 12, 2027"]
+    expect tab.texts(css("[aria-label=Seal] .total .date")) == ["Feb 9, 2028", "Feb 9, 2027"]
+  })
+}
+
+test "the days left stand still while a machine is in the workshop" {
+  play(() => {
+    tab = screen_of(washer(), [leak("2027-02-01", [stay("2027-02-05")])])
+    expect tab.texts(css(".remaining")) == ["371 days left", "6 days left"]
+    wait(48h)
+    tab.reload()
+    expect tab.texts(css(".remaining")) == ["371 days left", "6 days left"]
+    expect tab.texts(css(".coverage .total .date")) == ["Mar 7, 2028", "Mar 8, 2027"]
+  })
+}
+
+test "a sale with no labor warranty says so" {
+  play(() => {
+    tab = screen_of(Sale { ..washer(), labor_months: 0 }, [leak("2026-02-10")])
+    expect tab.texts(css(".coverage .badge")) == ["Covered", "Not included"]
+    expect tab.texts(css(".verdict .badge")) == ["Warranty pays", "Customer pays"]
+  })
+}
+
+test "another dealer who follows a link to a machine is told that it isn't theirs" {
+  play(() => {
+    address = screen_of(washer(), []).address()
+    tab = dealer("bo", "Harbor").open_tab(address)
+    expect tab.is_visible("That machine isn't on your list. It may have been removed.")
+  })
+}
