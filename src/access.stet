@@ -3,6 +3,7 @@
 import calls
 import server/backend { User }
 import server/private_rows { Private }
+import ./dealerships { Dealership }
 import ./machine { Machine, SavedFault }
 import ./records
 import ./roles { Role }
@@ -26,7 +27,7 @@ pub fn viewer_for(db: State, user: User) -> Viewer {
 
 // ## Seeing
 
-pub fn Viewer.sees_every_dealership(self) -> Bool { @role is :technician | :admin }
+fn Viewer.sees_every_dealership(self) -> Bool { @role is :technician | :admin }
 
 // This is an export's only way to look inside a private row, as main.stet claims.
 pub fn open<T>(viewer: Viewer, stored: Private<T>) -> read T? {
@@ -63,6 +64,21 @@ pub fn visible_machine(db: State, viewer: Viewer, id: Str) -> Machine {
   }
 
   find_machine(db, viewer, id) else fail calls.not_found(no_such_machine)
+}
+
+pub fn visible_machines(db: State, viewer: Viewer) -> List<Machine> {
+  ids = if viewer.sees_every_dealership() {
+    db.sales.all().keys()
+  } else {
+    db.sales.all_with_key(it => it.dealership, viewer.dealership_id else return []).keys()
+  }
+
+  ids.filter_map(id => find_machine(db, viewer, id))
+}
+
+pub fn visible_dealerships(db: State, viewer: Viewer) -> List<Dealership> {
+  dealerships.by_name(db)
+    .filter(it => viewer.sees_every_dealership() or it.id == viewer.dealership_id)
 }
 
 pub fn machines_with_serial(db: State, viewer: Viewer, serial: Str) -> List<Machine> {

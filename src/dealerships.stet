@@ -12,7 +12,9 @@ pub fn name_of(db: State, id: Str) -> Text {
   db.dealerships.get(id) else panic("a dealership is never removed")
 }
 
-export query list(_: Staff, db: State) -> List<Dealership> {
+export query list(_: Staff, db: State) -> List<Dealership> { by_name(db) }
+
+pub fn by_name(db: State) -> List<Dealership> {
   var all = db.dealerships.all().map(row => Dealership { id: row.key(), name: row.value() })
   text_order.sort_by(edit all, dealership => dealership.name)
   all

@@ -6,6 +6,7 @@ import ./account_mail
 import ./dealerships
 import ./faults
 import ./machine_details
+import ./machine_list
 import ./people
 import ./reset
 import ./sales
@@ -24,6 +25,7 @@ pub fn add(edit router: backend.Router) {
   dealerships.add_routes(edit router)
   faults.add_routes(edit router)
   machine_details.add_routes(edit router)
+  machine_list.add_routes(edit router)
   people.add_routes(edit router)
   reset.add_routes(edit router)
   sales.add_routes(edit router)

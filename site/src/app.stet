@@ -2,7 +2,7 @@
 // import that file here.
 import calls { CallError }
 import site
-import ./layout { Layout }
+import ./layout { Layout, Masthead }
 import ./account_screen
 import ./dealerships_screen
 import ./machine_screen
@@ -17,13 +17,20 @@ const config = site.Config {}
 // This takes a screen's place if there's no such address, or if a query that the screen awaits is
 // refused.
 view ErrorPage(error: CallError) at else in Layout {
-  <main class="flow narrow">
+  <main class="flow doorway">
+    <Masthead/>
     // If a session has just ended, the layout is already offering a sign-in.
     if error.kind is :signed_out and not Server.session_ended {
       <SignInForm/>
     } else {
-      <h1>{error.message}</h1>
-      <a href="/">"Go to the machines"</a>
+      <div class="card stack sign-in">
+        <h2>{error.message}</h2>
+        <div class="row">
+          // This loads the page afresh, so it also serves someone who was waiting for a role.
+          <a class="button primary" href="/" rel="external">"Go to the machines"</a>
+          <button on.click={Server.sign_out("/")}>"Sign out"</button>
+        </div>
+      </div>
     }
   </main>
 }

@@ -30,6 +30,11 @@ pub view Shell(children: view()) in Layout {
     <header>
       <a class="brand" href="/"><Icon name={icons.shield_check}/>"Warranty Time"</a>
       <nav>
+        if @me.role is not :waiting {
+          <a href="/" aria-current={if current_section() == "machines" { "page" }}>
+            <Icon name={icons.washing_machine}/>"Machines"
+          </a>
+        }
         if @me.role is :admin {
           <SectionLink section="people"><Icon name={icons.users}/>"People"</SectionLink>
           <SectionLink section="dealerships"><Icon name={icons.store}/>"Dealerships"</SectionLink>
@@ -45,11 +50,24 @@ pub view Shell(children: view()) in Layout {
 
 // Goes around the forms that a visitor uses to get in.
 pub view Doorway(children: view()) in Layout {
-  <main class="flow narrow">children()</main>
+  <main class="flow doorway">
+    <Masthead/>
+    children()
+  </main>
 }
 
+pub view Masthead() {
+  <div class="masthead">
+    <Icon name={icons.shield_check}/>
+    <strong>"Warranty Time Remaining"</strong>
+    <p class="muted">"Is it still covered, once its days in the workshop are added back?"</p>
+  </div>
+}
+
+fn current_section() -> Text { router.segments().first() else "machines" }
+
 view SectionLink(section: Str, children: view()) {
-  <a href="/{section}" aria-current={if router.segments().first() == section { "page" }}>
+  <a href="/{section}" aria-current={if current_section() == section { "page" }}>
     children()
   </a>
 }
