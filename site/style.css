@@ -21,6 +21,7 @@
 .notice { display: flex; flex-wrap: wrap; align-items: center; gap: .5rem .75rem }
 .notice > p { flex: 1 1 14rem }
 .form-dialog { width: 36rem }
+.fields { display: grid; grid-template-columns: repeat(auto-fit, minmax(9.5rem, 1fr)); gap: .75rem; align-items: start }
 
 /* Signing in */
 .doorway { max-width: 28rem; padding: 10vh 2rem 2rem }

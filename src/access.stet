@@ -116,9 +116,11 @@ pub fn machine_to(action: Action, db: State, user: User, id: Str) -> Machine {
   found
 }
 
+pub fn may_register(viewer: Viewer) -> Bool { viewer.role is :dealer }
+
 // The id of the dealership that the user registers sales for.
 pub fn seller(db: State, user: User) -> Text {
   viewer = viewer_for(db, user)
-  if viewer.role is :dealer and viewer.dealership_id is some(id) { return id }
+  if may_register(viewer) and viewer.dealership_id is some(id) { return id }
   fail calls.forbidden("Only dealers can register a sale.")
 }

@@ -41,6 +41,8 @@ pub data MachineList {
   page: ServerPage<MachineRow>,
   counts: List<GroupCount>,
   dealerships: List<Dealership>,
+  may_register: Bool,
+  today: Date,
 }
 
 export query find(user: User, db: State, now: Now, zone: ServerZone, query: Query) -> MachineList {
@@ -65,6 +67,8 @@ export query find(user: User, db: State, now: Now, zone: ServerZone, query: Quer
     page: query.page_of(rows),
     counts,
     dealerships: access.visible_dealerships(db, viewer),
+    may_register: access.may_register(viewer),
+    today,
   }
 }
 

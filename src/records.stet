@@ -5,7 +5,7 @@
 import json { Json }
 import time
 
-// The limit catches a year that was typed with two digits.
+// The limit catches a mistyped year.
 pub type Day = time.Date where it.year >= 1990, "Enter a date in 1990 or later."
 
 pub type Months = Int where 0 <= it <= 240, "Enter 0 to 240 months."
@@ -13,7 +13,8 @@ pub type Months = Int where 0 <= it <= 240, "Enter 0 to 240 months."
 pub type Serial = Text
   where it.size <= 40
       and it.bytes.any(c => c is '0'..='9' | 'A'..='Z' | 'a'..='z')
-      and it.bytes.all(c => c is ' '..='~'), "Enter up to 40 characters, with no accents."
+      and it.bytes.all(c => c is ' '..='~'),
+    "Enter a serial number of up to 40 characters, with no accents."
 
 pub type Name = Text
   where not it.is_blank() and it.char_count() <= 100, "Enter a name of up to 100 characters."

@@ -1,10 +1,12 @@
 import tasks
-import server/scenarios { anonymous, kill, start }
+import test_tabs { BrowserTab, css }
+import server/scenarios { anonymous, kill, start, wait }
 import ./account { joined, signed_in }
-import ./desk { dealer, details, technician, washer }
+import ./desk { dealer, details, leak, technician, washer }
 import ./main { play }
 import ./people { Position, invited }
 import ./dealerships
+import ./faults
 
 with scenarios
 
@@ -110,5 +112,79 @@ test "a sale isn't corrected or removed from a screen that's out of date" {
       and e.code == "changed_elsewhere"
     ann.send(Server.sales.remove(id, Seen.of(washer("WM-2"))))
     expect details(ann, id) fails e and e.kind is :not_found
+  })
+}
+
+// ## Through the page
+
+fn fill_in_sale(tab: BrowserTab) {
+  tab.click("Register a sale")
+  tab.type("Serial number", "WM-1001")
+  tab.type("Product", "Aqua 700 washer")
+  tab.type("Customer's name", "Rosa Marin")
+  tab.type("Parts warranty, in months", "24")
+  tab.type("Labor warranty, in months", "1")
+}
+
+test "a dealer registers today's sale once, whatever the network does" with test_tabs {
+  play(() => {
+    tab = dealer("ann", "Northgate").open_tab("/")
+    fill_in_sale(tab)
+    tab.set_network(each(:ok, :lost_reply(1)))
+    tab.click("Register")
+    wait(45s)
+    expect tab.texts(css(".remaining")) == ["731 days left", "31 days left"]
+    tab.click("Machines")
+    expect tab.texts(css(".serial")) == ["WM-1001"]
+  })
+}
+
+test "each mistake in a sale is explained, and what was typed stays" with test_tabs {
+  play(() => {
+    ann = dealer("ann", "Northgate")
+    _ = ann.send(Server.sales.register(washer()))
+    tab = ann.open_tab("/")
+    fill_in_sale(tab)
+    mistakes = [
+      ("Serial number", "wm1001", "This dealership has already registered that serial number."),
+      ("Sold on", "2027-03-02", "A sale can't be dated after today."),
+      ("Sold on", "0027-03-01", "Enter the year in full."),
+      ("Sold on", "1927-03-01", "Enter a date in 1990 or later."),
+      ("Parts warranty, in months", "365", "Enter 0 to 240 months."),
+    ]
+    for (field, typed, reason) in mistakes {
+      tab.type(field, typed)
+      tab.click("Register")
+      expect tab.is_visible(reason) and tab.value("Product") == "Aqua 700 washer"
+    }
+  })
+}
+
+test "a dealer corrects a sale, and then removes it" with test_tabs {
+  play(() => {
+    ann = dealer("ann", "Northgate")
+    tab = ann.open_tab("/machines/{ann.send(Server.sales.register(washer()))}")
+    tab.click("Correct sale")
+    tab.type("Labor warranty, in months", "13")
+    tab.click("Save")
+    expect tab.texts(css(".remaining")) == ["346 days left", "9 days left"]
+    tab.click("Remove sale")
+    tab.click("Remove")
+    expect tab.address() == "/" and tab.is_visible("No sale has been registered yet.")
+  })
+}
+
+test "a dealer is told if a fault is recorded while they're correcting the sale" with test_tabs {
+  play(() => {
+    ann = dealer("ann", "Northgate")
+    id = ann.send(Server.sales.register(washer()))
+    tab = ann.open_tab("/machines/{id}")
+    tab.click("Correct sale")
+    tab.type("Labor warranty, in months", "13")
+    technician("tess").send(Server.faults.record(id, leak("2027-03-01")))
+    tab.click("Save")
+    expect tab.is_visible("This machine has a fault, so only an admin can correct its sale.")
+    tab.click("Cancel")
+    expect not tab.is_visible("Correct sale") and not tab.is_visible("Remove sale")
   })
 }

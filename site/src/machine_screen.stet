@@ -1,10 +1,16 @@
 // One machine: what's left of its warranty, and who pays for each of its faults.
+import calls
 import icons { Icon }
 import locale
+import router
+import widgets/dialog
+import widgets/toasts
 import ../../src/machine_details { MachineDetails }
 import ./coverage_cards { CoverageCard }
 import ./fault_cards { FaultCard }
 import ./layout { Shell }
+import ./sale_forms { CorrectSaleDialog }
+import ../../src/sales
 
 view MachineScreen(id: Text) at "/machines/{id}" in Shell {
   live machine = await Server.machine_details.get(id)
@@ -14,6 +20,7 @@ view MachineScreen(id: Text) at "/machines/{id}" in Shell {
   <main class="flow">
     <header>
       <Heading machine={@machine}/>
+      <Toolbar machine={@machine}/>
     </header>
     <Alerts machine={@machine}/>
     <div class="pair">
@@ -51,6 +58,34 @@ view Heading(machine: MachineDetails) {
       </li>
     </ul>
   </hgroup>
+}
+
+view Toolbar(machine: MachineDetails) {
+  live decision = calls.deciding_on(machine.sale)
+  var is_correcting = false
+
+  action remove() {
+    skip if running
+
+    detail = "The machine will no longer be listed for anyone."
+    if await dialog.confirm("Remove this sale?", detail, accept: "Remove", is_destructive: true) {
+      await Server.sales.remove(machine.id, @decision.seen)
+      toasts.show("The sale has been removed.")
+      router.replace("/")
+    }
+  }
+
+  <div class="row tools">
+    if machine.allowed.has(:remove_sale) {
+      <button class="ghost" on.click={remove()}><Icon name={icons.trash_2}/>"Remove sale"</button>
+    }
+    if machine.allowed.has(:correct_sale) {
+      <button on.click={@is_correcting = true}><Icon name={icons.pencil}/>"Correct sale"</button>
+    }
+  </div>
+  if @is_correcting {
+    <CorrectSaleDialog machine={machine} on.close={@is_correcting = false}/>
+  }
 }
 
 view Alerts(machine: MachineDetails) {

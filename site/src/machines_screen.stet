@@ -1,10 +1,12 @@
 // The first screen: the machines that this person may see, and what's left of their warranties.
+import icons { Icon }
 import locale
 import extra/data_table { DataTable, FilterOption, Query }
 import ../../src/coverage { Standing }
 import ../../src/machine_list { GroupCount, MachineRow }
 import ./coverage_cards
 import ./layout { Shell }
+import ./sale_forms { NewSaleDialog }
 import ../../src/account
 
 view MachinesScreen(
@@ -43,6 +45,7 @@ view MachinesScreen(
     own_filters: ["group"],
     on.query: (@search, @filter, @sort, @page, @page_size) = value.parts(),
   )
+  var is_registering = false
 
   <title>"Machines"</title>
   <main class="flow">
@@ -53,6 +56,11 @@ view MachinesScreen(
           "Sold by {@me.dealership else "any dealership"}. Search by serial number, product or customer."
         </p>
       </hgroup>
+      if @found.may_register {
+        <button class="primary" on.click={@is_registering = true}>
+          <Icon name={icons.plus}/>"Register a sale"
+        </button>
+      }
     </header>
     <GroupTiles
       counts={@found.counts}
@@ -66,6 +74,9 @@ view MachinesScreen(
       cell={MachineCell}
     />
   </main>
+  if @is_registering {
+    <NewSaleDialog today={@found.today} on.close={@is_registering = false}/>
+  }
 }
 
 // A dealer has only one dealership, so they need no column for it.
