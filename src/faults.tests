@@ -1,5 +1,6 @@
 import tasks
-import server/scenarios { kill, start, wait }
+import test_tabs { BrowserTab, css }
+import server/scenarios { becomes_true, kill, start, wait }
 import ./account { signed_in }
 import ./coverage { day, stay }
 import ./desk { dealer, details, leak, technician, washer }
@@ -142,5 +143,76 @@ test "a fault is saved once, even if the server crashes or its disk fails" {
     start([])
     same_call.send(Server.faults.record(id, fault))
     expect details(tess, id).faults.map(it => it.fault) == [fault]
+  })
+}
+
+// ## Through the page
+
+// Returns a technician's tab, with a fault half entered.
+fn begin_fault() -> BrowserTab {
+  id = dealer("ann", "Northgate").send(Server.sales.register(washer()))
+  tab = technician("tess").open_tab("/machines/{id}")
+  tab.click("Record a fault")
+  tab.type("What's wrong?", "Pump")
+  tab.type("Reported on", "2027-02-01")
+  tab.click("Add a stay")
+  tab.type("Arrived, stay 1", "2027-02-02")
+  tab
+}
+
+test "a technician records a fault, hands the machine back, and checks it in again" with test_tabs {
+  play(() => {
+    tab = begin_fault()
+    tab.set_network(each(:ok, :lost_reply(1)))
+    tab.click("Record")
+    wait(45s)
+    tab.click("Hand back today: WM-1001")
+    tab.click("Check in today for Pump")
+    expect tab.texts(css(".fault .facts li")) == [
+      "Reported Feb 1, 2027",
+      "Workshop Feb 2 – Mar 1, 2027 (28 days)",
+      "Workshop since Mar 1, 2027 (1 day)",
+    ]
+
+    // Today is in both stays, and is added once.
+    expect tab.texts(css(".coverage .total .date")) == ["Mar 8, 2028", "Mar 9, 2027"]
+  })
+}
+
+test "a stay that's back to front, or begins before the report, is refused in words"
+    with test_tabs {
+  play(() => {
+    tab = begin_fault()
+    tab.type("Left, stay 1", "2027-02-01")
+    tab.click("Record")
+    expect tab.is_visible("A machine can't leave before it arrives.")
+    tab.type("Arrived, stay 1", "2027-01-31")
+    tab.click("Record")
+    expect tab.is_visible("A stay can't begin before its fault was reported.")
+  })
+}
+
+test "correcting or removing a stay changes who pays for a later fault, on the dealer's screen too"
+    with test_tabs {
+  play(() => {
+    (ann, tess) = (dealer("ann", "Northgate"), technician("tess"))
+    id = ann.send(Server.sales.register(washer()))
+    tess.send(
+      Server.faults.record(id, leak("2026-06-01", [stay("2026-06-01", "2026-06-02")], "Seal"))
+    )
+    tess.send(Server.faults.record(id, leak("2027-02-12", [], "Pump")))
+    (shop, bench) = (ann.open_tab("/machines/{id}"), tess.open_tab("/machines/{id}"))
+    payers = css("[aria-label=Pump] .badge")
+    expect shop.texts(payers) == ["Warranty pays", "Customer pays"]
+    expect shop.count(css(".fault button")) == 0 and not shop.is_visible("Record a fault")
+
+    bench.click("Edit Seal")
+    bench.type("Left, stay 1", "2026-06-03")
+    bench.click("Save")
+    expect becomes_true(15s, () => shop.texts(payers) == ["Warranty pays", "Warranty pays"])
+
+    bench.click("Remove Seal")
+    bench.click("Remove")
+    expect becomes_true(15s, () => shop.texts(payers) == ["Warranty pays", "Customer pays"])
   })
 }

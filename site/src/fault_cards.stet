@@ -5,6 +5,7 @@ import time { Date }
 import ../../src/coverage { Payer, Verdict }
 import ../../src/machine_details { JudgedFault, MachineDetails }
 import ./coverage_cards { Working }
+import ./fault_buttons { FaultButtons }
 import ./wording
 
 pub view FaultCard(machine: MachineDetails, judged: JudgedFault) {
@@ -23,6 +24,7 @@ pub view FaultCard(machine: MachineDetails, judged: JudgedFault) {
           }
         </ul>
       </div>
+      if machine.allowed.has(:repair) { <FaultButtons machine={machine} judged={judged}/> }
     </header>
     <div class="pair">
       <VerdictPanel

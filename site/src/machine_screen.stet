@@ -7,7 +7,9 @@ import widgets/dialog
 import widgets/toasts
 import ../../src/machine_details { MachineDetails }
 import ./coverage_cards { CoverageCard }
+import ./fault_buttons { HandBackButton }
 import ./fault_cards { FaultCard }
+import ./fault_forms { NewFaultDialog }
 import ./layout { Shell }
 import ./sale_forms { CorrectSaleDialog }
 import ../../src/sales
@@ -63,6 +65,7 @@ view Heading(machine: MachineDetails) {
 view Toolbar(machine: MachineDetails) {
   live decision = calls.deciding_on(machine.sale)
   var is_correcting = false
+  var is_recording = false
 
   action remove() {
     skip if running
@@ -82,7 +85,15 @@ view Toolbar(machine: MachineDetails) {
     if machine.allowed.has(:correct_sale) {
       <button on.click={@is_correcting = true}><Icon name={icons.pencil}/>"Correct sale"</button>
     }
+    if machine.allowed.has(:repair) {
+      <button class="primary" on.click={@is_recording = true}>
+        <Icon name={icons.plus}/>"Record a fault"
+      </button>
+    }
   </div>
+  if @is_recording {
+    <NewFaultDialog machine={machine} on.close={@is_recording = false}/>
+  }
   if @is_correcting {
     <CorrectSaleDialog machine={machine} on.close={@is_correcting = false}/>
   }
@@ -104,6 +115,9 @@ view Alerts(machine: MachineDetails) {
       <p>
         "In the workshop since {locale.date(since)}. Any coverage that it arrived with is paused."
       </p>
+      if machine.allowed.has(:repair) {
+        <HandBackButton machine_id={machine.id} serial={machine.sale.serial} since={since}/>
+      }
     </div>
   }
 }
