@@ -89,3 +89,16 @@ test "another dealer who follows a link to a machine is told that it isn't their
     expect tab.is_visible("That machine isn't on your list. It may have been removed.")
   })
 }
+
+// The parts run for 90 days from December 21, and 10 are added, so each day is 1% of the drawing.
+test "the timeline draws each period where it belongs" {
+  play(() => {
+    sale = Sale { ..washer(sold_on: "2026-12-21"), parts_months: 3, labor_months: 0 }
+    tab = screen_of(sale, [leak("2026-12-31", [stay("2027-01-10", "2027-01-19")])])
+    expect tab.attribute(css(".lane .bought"), "style") == "width: 90%;"
+    expect tab.attribute(css(".lane .added-back"), "style") == "left: 90%; width: 10%;"
+    expect tab.attribute(css(".lane .report"), "style") == "left: 10%;"
+    expect tab.attribute(css(".lane .stay"), "style") == "left: 20%; width: 10%;"
+    expect tab.attribute(css(".today"), "style") == "left: 70%;"
+  })
+}

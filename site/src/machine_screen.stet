@@ -12,6 +12,7 @@ import ./fault_cards { FaultCard }
 import ./fault_forms { NewFaultDialog }
 import ./layout { Shell }
 import ./sale_forms { CorrectSaleDialog }
+import ./timeline { Timeline }
 import ../../src/sales
 
 view MachineScreen(id: Text) at "/machines/{id}" in Shell {
@@ -39,6 +40,7 @@ view MachineScreen(id: Text) at "/machines/{id}" in Shell {
         standing={@machine.standing.labor}
       />
     </div>
+    <Timeline machine={@machine}/>
     <section tabindex="-1">
       <h2>"Faults"</h2>
       if @machine.faults.is_empty() {
