@@ -19,9 +19,13 @@
 .facts { display: flex; flex-wrap: wrap; gap: .125rem 1.25rem; margin: 0; padding: 0; list-style: none; color: var(--muted-foreground) }
 .facts li { display: flex; align-items: center; gap: .375rem; margin: 0 }
 .notice { display: flex; flex-wrap: wrap; align-items: center; gap: .5rem .75rem }
-.notice > p { flex: 1 1 14rem }
+.notice > p { flex: 1 1 14rem; max-width: none }
+.outlined { border: 1px solid var(--border); background-color: var(--card) }
+.row-link { font-weight: 600 }
 .form-dialog { width: 36rem }
 .fields { display: grid; grid-template-columns: repeat(auto-fit, minmax(9.5rem, 1fr)); gap: .75rem; align-items: start }
+
+@media print { .screen-only { display: none } }
 
 /* Signing in */
 .doorway { max-width: 28rem; padding: 10vh 2rem 2rem }

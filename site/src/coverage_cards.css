@@ -1,4 +1,5 @@
 .coverage { display: flex; flex-direction: column; gap: .5rem }
+.coverage > * { margin: 0 }
 .coverage > header { display: flex; align-items: center; justify-content: space-between }
 .coverage h2 { font-size: 1rem }
 .remaining { font-size: 1.875rem; font-weight: 650; letter-spacing: -.02em; line-height: 1.2 }

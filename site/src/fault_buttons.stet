@@ -22,7 +22,7 @@ pub view FaultButtons(machine: MachineDetails, judged: JudgedFault) {
     }
   }
 
-  <div class="row tools">
+  <div class="row screen-only">
     if judged.fault.stays.all(stay => stay.left_on is not none) {
       <button
         class="ghost small"
@@ -48,7 +48,7 @@ pub view HandBackButton(machine_id: Str, serial: Str, since: Date) {
   live decision = calls.deciding_on(since)
 
   <button
-    class="small tools"
+    class="outlined screen-only"
     aria-label="Hand back today: {serial}"
     on.click={
       await Server.faults.hand_back(machine_id, @decision.seen)

@@ -10,6 +10,7 @@ import ./coverage_cards { CoverageCard }
 import ./fault_buttons { HandBackButton }
 import ./fault_cards { FaultCard }
 import ./fault_forms { NewFaultDialog }
+import ./history_list { HistoryList }
 import ./layout { Shell }
 import ./sale_forms { CorrectSaleDialog }
 import ./timeline { Timeline }
@@ -45,8 +46,16 @@ view MachineScreen(id: Text) at "/machines/{id}" in Shell {
       <h2>"Faults"</h2>
       if @machine.faults.is_empty() {
         <p class="empty">"No fault has been reported for this machine."</p>
+      } else {
+        <p class="muted">
+          "Each is judged on the day it was reported, by the workshop days before then."
+        </p>
       }
       for judged in @machine.faults { <FaultCard machine={@machine} judged={judged}/> }
+    </section>
+    <section class="screen-only">
+      <h2>"History"</h2>
+      <HistoryList events={@machine.history}/>
     </section>
   </main>
 }
@@ -80,7 +89,10 @@ view Toolbar(machine: MachineDetails) {
     }
   }
 
-  <div class="row tools">
+  <div class="row screen-only">
+    <button class="ghost wide-only" on.click={Window.print()}>
+      <Icon name={icons.printer}/>"Print"
+    </button>
     if machine.allowed.has(:remove_sale) {
       <button class="ghost" on.click={remove()}><Icon name={icons.trash_2}/>"Remove sale"</button>
     }

@@ -10,7 +10,8 @@ data Scale { first: Date, last: Date }
 
 // How much of the width the days from `first` through `last` take, in percent.
 fn Scale.width(self, first: Date, last: Date) -> F64 {
-  100.0 * F64(last.day_number() + 1 - first.day_number()) / F64(@last.day_number() + 1 - @first.day_number())
+  100.0 * F64(last.day_number() + 1 - first.day_number())
+    / F64(@last.day_number() + 1 - @first.day_number())
 }
 
 fn Scale.end_of(self, day: Date) -> F64 { @width(@first, day) }
@@ -18,7 +19,10 @@ fn Scale.start_of(self, day: Date) -> F64 { @end_of(day) - @width(day, day) }
 
 fn scale_for(machine: MachineDetails) -> Scale {
   latest_end = max(machine.coverage.parts.ends_on, machine.coverage.labor.ends_on)
-  Scale { first: machine.sale.sold_on, last: max(max(machine.sale.sold_on, machine.today), latest_end) }
+  Scale {
+    first: machine.sale.sold_on,
+    last: max(max(machine.sale.sold_on, machine.today), latest_end),
+  }
 }
 
 pub view Timeline(machine: MachineDetails) {
@@ -26,12 +30,16 @@ pub view Timeline(machine: MachineDetails) {
 
   <figure class="card timeline" aria-label="A timeline of the dates on this page">
     <div class="lanes">
-      <div class="today-lane"><div class="today" style.left="{@scale.start_of(machine.today)}%"><span>"Today"</span></div></div>
+      <div class="today-lane">
+        <div class="today" style.left="{@scale.start_of(machine.today)}%"><span>"Today"</span></div>
+      </div>
       <CoverageLane title="Parts" coverage={machine.coverage.parts} scale={@scale}/>
       <CoverageLane title="Labor" coverage={machine.coverage.labor} scale={@scale}/>
       <RepairLane machine={machine} scale={@scale}/>
     </div>
-    <div class="axis"><span>{locale.date(@scale.first)}</span><span>{locale.date(@scale.last)}</span></div>
+    <div class="axis">
+      <span>{locale.date(@scale.first)}</span><span>{locale.date(@scale.last)}</span>
+    </div>
     <figcaption>
       <span><i class="bought"></i>"Warranty as sold"</span>
       <span><i class="added-back"></i>"Days added back"</span>
@@ -47,7 +55,11 @@ view CoverageLane(title: Str, coverage: Coverage, scale: Scale) {
   <span>{title}</span>
   <div class="lane">
     if coverage.months > 0 {
-      <div class="bought" style.width="{@bought}%" data-tip="As sold, through {locale.date(coverage.original_end)}"></div>
+      <div
+        class="bought"
+        style.width="{@bought}%"
+        data-tip="As sold, through {locale.date(coverage.original_end)}"
+      ></div>
     }
     if coverage.ends_on > coverage.original_end {
       <div
