@@ -66,7 +66,7 @@ export mutation check_in(
 ) {
   found = access.machine_to(:repair, db, user, machine_id)
   fault = fault_of(found, id)
-  if fault.stays.any(stay => stay.left_on is none) {
+  if fault.has_open_stay() {
     fail calls.invalid("The machine is already in the workshop for this fault.")
   }
 

@@ -48,6 +48,8 @@ pub data Fault { description: Description, reported_on: Day, stays: Stays = [] }
 
 pub Fault is Json
 
+pub fn Fault.has_open_stay(self) -> Bool { @stays.any(stay => stay.left_on is none) }
+
 // `before` is none for something that was added, and `after` for something that was removed.
 pub type Change = sale(before: Sale?, after: Sale?) | fault(before: Fault?, after: Fault?)
 

@@ -4,6 +4,7 @@ import server/http
 import ./account
 import ./account_mail
 import ./dealerships
+import ./fault_list
 import ./faults
 import ./machine_details
 import ./machine_list
@@ -23,6 +24,7 @@ pub fn config() -> http.Config {
 pub fn add(edit router: backend.Router) {
   account.add_routes(edit router)
   dealerships.add_routes(edit router)
+  fault_list.add_routes(edit router)
   faults.add_routes(edit router)
   machine_details.add_routes(edit router)
   machine_list.add_routes(edit router)

@@ -5,11 +5,13 @@ import site
 import ./layout { Layout, Masthead }
 import ./account_screen
 import ./dealerships_screen
+import ./faults_screen
 import ./machine_screen
 import ./machines_screen
 import ./people_screen
 import ./reset_screens
 import ./sign_in { SignInForm }
+import ./workshop_screen
 
 // The page's settings, which an ordinary app leaves as they are.
 const config = site.Config {}

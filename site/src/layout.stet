@@ -35,6 +35,8 @@ pub view Shell(children: view()) in Layout {
           <a href="/" aria-current={if current_section() == "machines" { "page" }}>
             <Icon name={icons.washing_machine}/>"Machines"
           </a>
+          <SectionLink section="faults"><Icon name={icons.flag}/>"Faults"</SectionLink>
+          <SectionLink section="workshop"><Icon name={icons.wrench}/>"Workshop"</SectionLink>
         }
         if @me.role is :admin {
           <SectionLink section="people"><Icon name={icons.users}/>"People"</SectionLink>

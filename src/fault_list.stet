@@ -1,0 +1,95 @@
+// The faults of every machine that a user may see, with who pays for each.
+import fields
+import time { Date }
+import extra/data_table { Query, ServerPage }
+import server/backend { Now, ServerZone, User }
+import ./access
+import ./calendar
+import ./coverage { Payer }
+import ./machine { Machine, SavedFault }
+import ./search
+import ./state { State }
+
+pub data FaultRow {
+  key id: Text,
+  machine_id: Text,
+  product: Text,
+  serial: Text,
+  customer: Text,
+  description: Text,
+  reported_on: Date,
+  parts: Payer,
+  labor: Payer,
+}
+
+pub FaultRow is fields.Fields
+
+export query find(user: User, db: State, query: Query) -> ServerPage<FaultRow> {
+  words = query.search_words()
+  var rows = List<FaultRow>()
+  for found in access.visible_machines(db, access.viewer_for(db, user)) {
+    for saved in found.faults {
+      if search.matches(words, found.sale, saved.fault.description) {
+        rows.push(row_for(found, saved))
+      }
+    }
+  }
+
+  (parts, labor) = (query.filter_values("parts"), query.filter_values("labor"))
+  rows.retain(row => is_ticked(row.parts, parts) and is_ticked(row.labor, labor))
+  rows.sort_by(row => row.reported_on)
+  if query.order("-reported_on").is_descending { rows.reverse() }
+  query.page_of(rows)
+}
+
+fn is_ticked(payer: Payer, ticked: [Text]) -> Bool { ticked.is_empty() or ticked.has(payer.name) }
+
+fn row_for(found: Machine, saved: SavedFault) -> FaultRow {
+  verdicts = found.judge(saved.fault)
+  FaultRow {
+    id: saved.id,
+    machine_id: found.id,
+    product: found.sale.product,
+    serial: found.sale.serial,
+    customer: found.sale.customer,
+    description: saved.fault.description,
+    reported_on: saved.fault.reported_on,
+    parts: verdicts.parts.payer,
+    labor: verdicts.labor.payer,
+  }
+}
+
+// ## In the workshop
+
+// A machine that's in the workshop now, and the faults that it's there for.
+pub data Visit {
+  key machine_id: Text,
+  product: Text,
+  serial: Text,
+  customer: Text,
+  since: Date,
+  days: Int,
+  faults: List<FaultRow>,
+  may_hand_back: Bool,
+}
+
+// The machine that has waited longest is first.
+export query in_workshop(user: User, db: State, now: Now, zone: ServerZone) -> List<Visit> {
+  (viewer, today) = (access.viewer_for(db, user), calendar.today(now, zone))
+  var visits = List<Visit>()
+  for found in access.visible_machines(db, viewer) {
+    since = found.in_workshop_since() else continue
+    visits.push(Visit {
+      machine_id: found.id,
+      product: found.sale.product,
+      serial: found.sale.serial,
+      customer: found.sale.customer,
+      since,
+      days: today.day_number() + 1 - since.day_number(),
+      faults: found.faults.filter(it => it.fault.has_open_stay()).map(it => row_for(found, it)),
+      may_hand_back: access.allowed_actions(viewer, found).has(:repair),
+    })
+  }
+
+  visits.sorted_by(visit => visit.since)
+}
