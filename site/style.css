@@ -14,6 +14,7 @@
 .two-lines { display: grid; line-height: 1.35 }
 .two-lines small { color: var(--muted-foreground); font-weight: 400 }
 .badges { display: flex; flex-wrap: wrap; align-items: center; gap: .25rem .5rem }
+main h1, .facts { overflow-wrap: anywhere }
 .pair { display: grid; grid-template-columns: repeat(auto-fit, minmax(min(100%, 22rem), 1fr)); gap: 1rem }
 .serial { font-family: var(--font-mono, ui-monospace, monospace) }
 .facts { display: flex; flex-wrap: wrap; gap: .125rem 1.25rem; margin: 0; padding: 0; list-style: none; color: var(--muted-foreground) }
@@ -31,7 +32,7 @@
 .doorway { max-width: 28rem; padding: 10vh 2rem 2rem }
 .masthead { display: grid; justify-items: center; gap: .375rem; text-align: center; text-wrap: balance }
 .masthead svg { width: 3rem; height: 3rem; color: var(--primary-text) }
-.masthead strong { font-size: 1.5rem; letter-spacing: -.02em }
+.masthead :is(strong, h1) { font-size: 1.5rem; letter-spacing: -.02em }
 .sign-in { width: 100%; max-width: 24rem; margin-inline: auto }
 .signed-out { visibility: hidden }
 .sign-in-again { width: 26rem; border: 0; background: none; box-shadow: none }

@@ -1,6 +1,6 @@
-import test_tabs { BrowserTab, css }
-import server/scenarios { TestClient, wait }
-import ./account { joined }
+import test_tabs { BrowserTab, css, open_tab }
+import server/scenarios { TestClient, becomes_true, wait }
+import ./account { join_by_form, signed_in }
 import ./coverage { stay }
 import ./desk { dealer, leak, technician, washer }
 import ./faults
@@ -89,11 +89,18 @@ test "the list is sorted, narrowed to a dealership, and cut into pages" {
   })
 }
 
-test "an empty list says so, and a newcomer is told to wait" {
+test "a newcomer is told to wait, and gets the list as soon as they have a role" {
   play(() => {
-    expect technician("tess").open_tab("/").is_visible("No sale has been registered yet.")
-    expect joined("mal")
-      .open_tab("/")
-      .is_visible("You've joined. Now ask an admin to give you a role.")
+    newcomer = open_tab("/")
+    join_by_form(newcomer, "tess")
+    expect newcomer.is_visible("You've joined. Now ask an admin to give you a role.")
+
+    office = signed_in("admin").open_tab("/people")
+    office.click("Manage tess@example.com")
+    office.click("Change role")
+    office.type("Their role", "Technician")
+    office.click("Save")
+    expect becomes_true(15s, () => newcomer.is_visible("No sale has been registered yet."))
+    expect not newcomer.is_visible("Register a sale")
   })
 }

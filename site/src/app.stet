@@ -1,6 +1,8 @@
 // The page. Each screen is a view with an address. To add one, write it in a file of its own and
 // import that file here.
 import calls { CallError }
+import icons { Icon }
+import router
 import site
 import ./layout { Layout, Masthead }
 import ./account_screen
@@ -19,20 +21,19 @@ const config = site.Config {}
 // This takes a screen's place if there's no such address, or if a query that the screen awaits is
 // refused.
 view ErrorPage(error: CallError) at else in Layout {
-  <main class="flow doorway">
-    <Masthead/>
-    // If a session has just ended, the layout is already offering a sign-in.
-    if error.kind is :signed_out and not Server.session_ended {
+  // If a session has just ended, the layout is already offering a sign-in.
+  if error.kind is :signed_out and not Server.session_ended {
+    <main class="flow doorway">
+      <Masthead/>
       <SignInForm/>
-    } else {
-      <div class="card stack sign-in">
-        <h2>{error.message}</h2>
-        <div class="row">
-          // This loads the page afresh, so it also serves someone who was waiting for a role.
-          <a class="button primary" href="/" rel="external">"Go to the machines"</a>
-          <button on.click={Server.sign_out("/")}>"Sign out"</button>
-        </div>
+    </main>
+  } else {
+    <main class="flow doorway">
+      <div class="masthead">
+        <Icon name={if error.kind is :forbidden { icons.lock } else { icons.search_x }}/>
+        <h1>{error.message}</h1>
+        if not router.segments().is_empty() { <a href="/">"Go to the machines"</a> }
       </div>
-    }
-  </main>
+    </main>
+  }
 }

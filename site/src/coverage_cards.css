@@ -12,3 +12,9 @@
 .date { grid-column: 3; text-align: end; color: var(--muted-foreground); white-space: nowrap }
 .working .total { margin-top: .25rem; padding-block: .5rem 0; border-top: 1px solid var(--border); font-weight: 600 }
 .total .date { color: inherit }
+
+/* On a phone, a stay's dates get a line to themselves. */
+@media (width < 30rem) {
+  .working li { grid-template-columns: 1fr auto auto; column-gap: .25rem }
+  .working li:has(.added) > :first-child { grid-column: 1 / -1 }
+}

@@ -7,3 +7,5 @@
 .verdict { padding: .875rem 1rem; border-radius: var(--radius); background: color-mix(in srgb, var(--muted) 55%, transparent) }
 .verdict > header { display: flex; align-items: center; justify-content: space-between }
 .verdict > p { margin-block: .25rem .5rem; font-size: .875rem; color: var(--muted-foreground) }
+
+@media (width < 30rem) { .fault, .verdict { padding: .75rem } }

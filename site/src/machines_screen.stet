@@ -53,7 +53,7 @@ view MachinesScreen(
       <hgroup>
         <h1>"Machines"</h1>
         <p>
-          "Sold by {@me.dealership else "any dealership"}. Search by serial number, product or customer."
+          "Everything sold by {@me.dealership else "our dealers"}. Search by serial number, product or customer."
         </p>
       </hgroup>
       if @found.may_register {
