@@ -4,7 +4,7 @@ import server/scenarios { TestClient, anonymous }
 import server/two_worlds
 import ./account { joined, signed_in }
 import ./coverage { stay }
-import ./desk { details, leak, washer }
+import ./desk { dealer, details, leak, technician, washer }
 import ./main { play }
 import ./people { Invitation, Position, invited }
 import ./sales
@@ -21,9 +21,34 @@ test "each route keeps users apart" with scenarios {
   ])
 }
 
-// The test above lets a `:shared` route send anything. This one plays a scene twice, changing only
-// a secret, and fails if any route then sends an outsider something different. Copy it for each
-// thing that your app hides, such as a private title or a bid.
+// This plays a scene twice, with a secret and without it, and fails if any route then sends an
+// outsider something different.
+test "a dealer can't tell what another dealership has sold, or what went wrong with it"
+    with scenarios {
+  set_time_limit(5m)
+  two_worlds.run(play, worlds => {
+    (ann, bo, tess) = (dealer("ann", "Northgate"), dealer("bo", "Harbor"), technician("tess"))
+    id = ann.send(Server.sales.register(washer("KNOWN-1")))
+    _ = worlds.secretly(owner: ann, outsiders: [bo, anonymous()], () => {
+      tess.send(Server.faults.record(id, leak("2027-01-05", [stay("2027-01-06")])))
+      ann.post_call(Server.sales.register(washer("SECRET-2")))
+    })
+
+    _ = details(bo, bo.send(Server.sales.register(washer("SECRET-2"))))
+    _ = bo.post_call(Server.sales.remove(id, Seen.of(washer("KNOWN-1"))))
+    try_to_repair([bo, anonymous()], id)
+  })
+}
+
+// two_worlds can't make up a valid fault by itself.
+fn try_to_repair(outsiders: [TestClient], id: Str) {
+  fault = leak("2027-01-05")
+  for outsider in outsiders {
+    _ = outsider.post_call(Server.faults.record(id, fault))
+    _ = outsider.post_call(Server.faults.correct(id, id, Edit.of(fault, fault)))
+  }
+}
+
 test "only an admin can tell what someone's email address is" with scenarios {
   set_time_limit(5m)
   two_worlds.run(play, worlds => {
@@ -43,6 +68,8 @@ test "only an admin can tell what someone's email address is" with scenarios {
         position,
       })),
     )
+
+    try_to_repair([bo, anonymous()], "unknown")
   })
 }
 
@@ -57,27 +84,27 @@ fn set_up_users(name: Str) -> Customer {
   dealership_id = admin.send(Server.dealerships.add("{name} shop"))
   (user, user_id) = invited(name, :dealer, dealership_id)
   expect signed_out.post("/_calls/sign_out", "").status() == 204
-  (technician, technician_id) = invited("technician-{name}", :technician)
+  (repairer, repairer_id) = invited("technician-{name}", :technician)
   (leaver, leaver_id) = invited("left-{name}", :admin)
 
   // The test can't make up a working change of position by itself.
   for person in admin.send(Server.people.list()) {
-    if person.id == user_id or person.id == technician_id or person.id == leaver_id {
+    if person.id == user_id or person.id == repairer_id or person.id == leaver_id {
       _ = admin.send(
         Server.people.set_position(person.id, Edit.of(person.position, person.position))
       )
     }
   }
 
-  add_machines(name, user, technician)
+  add_machines(name, user, repairer)
   Customer {
     people: [user],
-    staff: [copy admin, copy technician],  // They may see every user's data.
+    staff: [copy admin, copy repairer],  // They may see every user's data.
     staff_only: ["/_calls/people/*", "/_calls/dealerships/*", "/_calls/faults/*"],
     refused: [
       (signed_out, "/_calls/account/profile"),
       (joined("new-{name}"), not_for_newcomers),
-      (technician, "/_calls/people/* /_calls/dealerships/*"),
+      (repairer, "/_calls/people/* /_calls/dealerships/*"),
     ],
     leavers: [(leaver, admin.new_call(Server.people.set_disabled(leaver_id, true)))],
   }

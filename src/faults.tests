@@ -216,3 +216,15 @@ test "correcting or removing a stay changes who pays for a later fault, on the d
     expect becomes_true(15s, () => shop.texts(payers) == ["Warranty pays", "Customer pays"])
   })
 }
+
+test "a screen that's left open overnight offers the new day for a report" with test_tabs {
+  play(() => {
+    id = dealer("ann", "Northgate").send(Server.sales.register(washer()))
+    wait(14h + 50m)
+    tab = technician("tess").open_tab("/machines/{id}")
+    expect tab.is_visible("346 days left")
+    wait(20m)
+    tab.click("Record a fault")
+    expect tab.value("Reported on") == "2027-03-02"
+  })
+}
