@@ -1,0 +1,101 @@
+#!/usr/bin/env python3
+"""Fills the built server with years of sales, and checks and times its lists."""
+import http.client
+import json
+import os
+import re
+import subprocess
+import time
+from concurrent.futures import ThreadPoolExecutor
+from datetime import date, timedelta
+
+MACHINES = int(os.environ.get("MACHINES", 5000))
+PORT = int(os.environ["PORT"])
+PASSWORD = "a-password"
+
+
+def post(cookie, export, **arguments):
+    connection = http.client.HTTPConnection("127.0.0.1", PORT, timeout=60)
+    headers = {"content-type": "application/json", "origin": os.environ["URL"], "cookie": cookie}
+    connection.request("POST", f"/_calls/{export}", json.dumps(arguments), headers)
+    reply = connection.getresponse()
+    body = reply.read()
+    connection.close()
+    assert reply.status == 200, (export, reply.status, body)
+    return reply, json.loads(body)
+
+
+def call(cookie, export, **arguments):
+    return post(cookie, export, **arguments)[1]
+
+
+def timed(cookie, export, **arguments):
+    started = time.monotonic()
+    result = call(cookie, export, **arguments)
+    print(f"{export} {arguments}: {(time.monotonic() - started) * 1000:.0f} ms")
+    return result
+
+
+def wait_for_log(pattern, count=1):
+    for _ in range(600):
+        with open("server.log") as log:
+            found = re.findall(pattern, log.read())
+        if len(found) >= count:
+            return found[-1]
+        time.sleep(0.1)
+    raise TimeoutError(pattern)
+
+
+def sign_in(name):
+    reply, _ = post("", "account/sign_in", email=f"{name}@example.com", password=PASSWORD)
+    return "; ".join(cookie.split(";")[0] for cookie in reply.headers.get_all("set-cookie"))
+
+
+def invite(admin, name, number, **position):
+    invitation = {"name": name, "email": f"{name}@example.com", "position": position}
+    call(admin, "people/invite", invitation=invitation)
+    code = wait_for_log(r"/reset#([\w.-]+)", number)
+    call("", "reset/set_password", code=code, password=PASSWORD)
+    return sign_in(name)
+
+
+def add_machine(dealer, technician, number):
+    """Every tenth machine gets a fault with the most stays allowed, which cover 21 days."""
+    sale = {
+        "serial": f"WM-{number:06}", "product": "Washer", "customer": f"Customer {number}",
+        "sold_on": "2020-01-01", "parts_months": 240, "labor_months": 12,
+    }
+    machine_id = call(dealer, "sales/register", sale=sale)
+    if number % 10 == 0:
+        days = [str(date(2020, 6, 1) + timedelta(n)) for n in range(21)]
+        stays = [{"id": str(n), "arrived_on": days[n], "left_on": days[n + 1]} for n in range(20)]
+        fault = {"description": "x" * 300, "reported_on": days[0], "stays": stays}
+        call(technician, "faults/record", machine_id=machine_id, fault=fault)
+    return machine_id
+
+
+def check():
+    wait_for_log("listening")
+    admin = sign_in("admin")
+    dealership_id = call(admin, "dealerships/add", name="Northgate")
+    dealer = invite(admin, "ann", 1, role="dealer", dealership_id=dealership_id)
+    technician = invite(admin, "tess", 2, role="technician")
+    with ThreadPoolExecutor(8) as pool:
+        ids = list(pool.map(lambda n: add_machine(dealer, technician, n), range(MACHINES)))
+
+    for query, total in [({}, MACHINES), ({"sort": "customer"}, MACHINES), ({"search": "wm000010"}, 1)]:
+        assert timed(technician, "machine_list/find", query=query)["page"]["total"] == total
+    assert timed(technician, "fault_list/find", query={})["total"] == MACHINES // 10
+    assert timed(technician, "fault_list/in_workshop") == []
+    coverage = timed(dealer, "machine_details/get", id=ids[0])["coverage"]
+    assert (coverage["parts"]["ends_on"], coverage["labor"]["ends_on"]) == ("2040-01-21", "2021-01-21")
+
+
+settings = dict(os.environ, ADMIN_EMAIL="admin@example.com", ADMIN_PASSWORD=PASSWORD, SMTP="log")
+with open("server.log", "w") as output:
+    server = subprocess.Popen([os.environ["PROGRAM"]], env=settings, stdout=output, stderr=output)
+try:
+    check()
+finally:
+    server.terminate()
+    server.wait()
