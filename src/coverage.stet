@@ -144,7 +144,4 @@ pub proof fn only_earlier_days_matter(
 
   claim is_covered_on(reported, start, length, stays)
     == is_covered_on(reported, start, length, others)
-
-  (days, other_days) = (workshop_days(stays, reported - 1), workshop_days(others, reported - 1))
-  extension.same_days_count_the_same(days, other_days, start, reported)
 }

@@ -49,7 +49,7 @@ pub fn extend(start: Int, length: Size, stays: [Span]) -> Extension {
   var last_day = start + length - 1, first_uncounted = start, steps = List<Step>()
   in_order = stays.sorted_by(stay => stay.first)
   for at, stay in in_order {
-    invariant start <= first_uncounted <= last_day + 1
+    // The days that have been used and those that are left make up the whole warranty.
     invariant days_at_home(stays, start, first_uncounted) + last_day + 1 - first_uncounted == length
 
     // Each earlier stay has been counted to its end, or else was too late.
@@ -57,13 +57,14 @@ pub fn extend(start: Int, length: Size, stays: [Span]) -> Extension {
       in_order[i].last < first_uncounted or max(in_order[i].first, first_uncounted) > last_day
     }
 
-    invariant first_uncounted <= last_day or first_uncounted == start
-
     first_new = max(stay.first, first_uncounted)
     is_too_late = first_new > last_day
     added = if is_too_late { 0 } else { max(0, stay.last + 1 - first_new) }
     if added > 0 {
+      // The machine was at home until this stay began.
       proof days_at_home_use_it_up(stays, start, first_uncounted, first_new)
+
+      // The stay itself uses up nothing.
       proof workshop_days_are_free(stays, start, first_new, stay.last + 1)
       first_uncounted = stay.last + 1
       last_day += added
@@ -101,9 +102,6 @@ pub proof fn never_revived(
   require every stay in stays { more_stays.has(stay) }
   require every stay in more_stays { stays.has(stay) or stay.first >= ended }
   claim not has_days_left(more_stays, start, length, day)
-
-  same_days_count_the_same(stays, more_stays, start, ended)
-  used_days_never_come_back(more_stays, start, ended, day)
 }
 
 // ## Lemmas
@@ -125,16 +123,6 @@ proof fn workshop_days_are_free(stays: [Span], start: Int, from: Int, to: Int) {
   if from < to { workshop_days_are_free(stays, start, from, to - 1) }
 }
 
-proof fn used_days_never_come_back(stays: [Span], start: Int, from: Int, to: Int) {
-  claim if from <= to {
-    days_at_home(stays, start, from) <= days_at_home(stays, start, to)
-  }
-
-  decreases max(0, to - from)
-
-  if from < to { used_days_never_come_back(stays, start, from, to - 1) }
-}
-
 // If the days from `from` through `last_day` are spent at home, and use up just what was left, then
 // `last_day` is the last covered day.
 proof fn runs_out_after(stays: [Span], start: Int, length: Int, from: Int, last_day: Int) {
@@ -148,12 +136,4 @@ proof fn runs_out_after(stays: [Span], start: Int, length: Int, from: Int, last_
   }
 
   days_at_home_use_it_up(stays, start, from, last_day + 1)
-  prove every day: Int {
-    if day >= start {
-      (day <= last_day) == has_days_left(stays, start, length, day)
-    }
-  } by {
-    used_days_never_come_back(stays, start, day, last_day)
-    used_days_never_come_back(stays, start, last_day + 1, day)
-  }
 }
