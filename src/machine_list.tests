@@ -104,3 +104,17 @@ test "a newcomer is told to wait, and gets the list as soon as they have a role"
     expect not newcomer.is_visible("Register a sale")
   })
 }
+
+test "a warranty for parts alone is counted on its last day, and not on the next" {
+  play(() => {
+    ann = dealer("ann", "Northgate")
+    for sold_on in ["2025-03-01", "2025-03-02"] {
+      _ = ann.send(Server.sales.register(Sale {
+        ..washer("WM {sold_on}", sold_on),
+        labor_months: 0,
+      }))
+    }
+
+    expect ann.open_tab("/").texts(css(".tile strong")) == ["1", "1", "0", "1"]
+  })
+}
