@@ -21,9 +21,9 @@ Open the address that it prints, and sign in. Add a dealership, and then invite 
 
 ## What's proved
 For any sale and any stays, in any order:
-- The end date is the one you'd get by crossing off a day of warranty for each day that the machine wasn't in the workshop. So overlapping stays add a day once, and no stay revives coverage that had ended.
+- A machine's end date is the one you'd get by crossing off a day of warranty for each day that the machine wasn't in the workshop. So overlapping stays add a day once, and no stay revives coverage that had ended.
 - The warranty pays exactly when a fault was reported on a day that's covered by that count. No workshop day from the report onward changes who pays.
-- The working has as many steps as there were stays to count, and the days that they add come to the end date.
+- The working adds up: the original end date plus the days on its lines is the end date that's given. The rest of what a line says is only tested.
 
 Those take the warranty's length in days as given. Turning months into days is only tested, and so are gathering a machine's stays and picking its parts or labor months.
 

@@ -53,10 +53,18 @@ fn counted_through(sold_on: Date, months: Months, stays: [Stay], through: Int) -
     length_in_days(sold_on, months),
     workshop_days(stays, through),
   )
+
+  var steps = List<Step>()
+  for at, step in extended.steps {
+    invariant steps.sum(it => it.added) == extended.steps[..at].sum(it => it.added)
+
+    steps.push(dated(step))
+  }
+
   Coverage {
     months,
     original_end: original_end(sold_on, months),
-    steps: extended.steps.map(dated),
+    steps,
     ends_on: Date.from_day_number(extended.last_day),
   }
 }
@@ -72,6 +80,10 @@ fn dated(step: extension.Step) -> Step {
   }
 }
 
+spec fn Coverage.adds_up(self) -> Bool {
+  @ends_on.day_number() == @original_end.day_number() + @steps.sum(step => step.added)
+}
+
 // The coverage with every workshop day so far added back, including today's.
 pub fn as_of(today: Date, sold_on: Date, months: Months, stays: [Stay]) -> Coverage {
   spec start = sold_on.day_number()
@@ -85,6 +97,8 @@ pub fn as_of(today: Date, sold_on: Date, months: Months, stays: [Stay]) -> Cover
       )
     }
   }
+
+  claim result.adds_up()
 
   counted_through(sold_on, months, stays, today.day_number())
 }
@@ -122,6 +136,7 @@ pub fn judge(reported_on: Date, sold_on: Date, months: Months, stays: [Stay]) ->
   spec length = length_in_days(sold_on, months)
   claim (result.payer is :warranty)
     == is_covered_on(reported_on.day_number(), sold_on.day_number(), length, stays)
+  claim result.coverage.adds_up()
 
   reported = reported_on.day_number()
   coverage = counted_through(sold_on, months, stays, reported - 1)
