@@ -14,12 +14,38 @@ pub type Payer = warranty | customer
 // Who pays, and the coverage as it stood when the fault was reported.
 pub data Verdict { payer: Payer, coverage: Coverage }
 
+// Whether `date` comes before the day on which `months` whole months have passed since the sale.
+spec fn is_within_months(date: Date, sold_on: Date, months: Int) -> Bool {
+  months_on = (date.year - sold_on.year) * 12 + date.month - sold_on.month
+  months_on < months or (months_on == months and date.day < sold_on.day)
+}
+
+spec fn is_original_end(end: Date, sold_on: Date, months: Int) -> Bool {
+  every date: Date {
+    (date.day_number() <= end.day_number()) == is_within_months(date, sold_on, months)
+  }
+}
+
 // The last covered day, before any workshop days are added. With no months, it's the day before the
 // sale.
 pub fn original_end(sold_on: Date, months: Months) -> Date {
+  claim is_original_end(result, sold_on, months)
+
+  // Whatever the day of the sale, no month is worth less than February or more than January.
+  claim 28 * months <= result.day_number() + 1 - sold_on.day_number() <= 31 * months
+
   anniversary = sold_on.plus_months(months) else panic("no sale is in the future")
   is_short_month = anniversary.day < sold_on.day
   if is_short_month { anniversary } else { Date.from_day_number(anniversary.day_number() - 1) }
+}
+
+// Nobody's warranty ends sooner because they bought later, or bought more months.
+pub proof fn more_is_never_less(sold_on: Date, months: Months, later: Date, more_months: Months) {
+  require sold_on <= later and months <= more_months
+  claim if original_end(sold_on, months) returns end
+      and original_end(later, more_months) returns other_end {
+    end <= other_end
+  }
 }
 
 fn length_in_days(sold_on: Date, months: Months) -> Size {

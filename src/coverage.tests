@@ -19,6 +19,14 @@ test "a warranty runs through the eve of its anniversary, or the end of a month 
   expect original_end(day("2026-03-10"), 0) == day("2026-03-09")
 }
 
+test "a sale on any of a month's last days runs through the end of a shorter month" {
+  expect original_end(day(each("2026-01-29", "2026-01-30", "2026-02-01")), 1) == day("2026-02-28")
+  expect original_end(day("2028-01-29"), 1) == day("2028-02-28")
+  expect original_end(day("2028-01-30"), 1) == day("2028-02-29")
+  expect original_end(day("2026-10-31"), 6) == day("2027-04-30")
+  expect original_end(day("2080-02-29"), 240) == day("2100-02-28")  // 2100 isn't a leap year.
+}
+
 // Without any stays, this warranty runs through March 9, 2027.
 fn payer(reported_on: Str, stays: [Stay], months: Months = 12) -> Payer {
   judge(day(reported_on), day("2026-03-10"), months, stays).payer
