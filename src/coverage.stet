@@ -57,11 +57,21 @@ spec fn includes(stay: Stay, day: Int) -> Bool {
     and (if stay.left_on is some(left_on) { day <= left_on.day_number() } else { true })
 }
 
-// The days that the machine had spent in the workshop by the end of the day `through`.
-fn workshop_days(stays: [Stay], through: Int) -> List<Span> {
+// As much of each stay as had happened by the end of the day `through`.
+spec fn stays_so_far(stays: [Stay], through: Int) -> [Span] {
   claim every day: Int {
     is_in_workshop(result, day) == (day <= through and any stay in stays { includes(stay, day) })
   }
+
+  stays.filter(stay => stay.arrived_on.day_number() <= through).map(stay => Span {
+    first: stay.arrived_on.day_number(),
+    last: if stay.left_on is some(left_on) { min(left_on.day_number(), through) } else { through },
+  })
+}
+
+// The days that the machine had spent in the workshop by the end of the day `through`.
+fn workshop_days(stays: [Stay], through: Int) -> List<Span> {
+  claim result == stays_so_far(stays, through)
 
   var spans = List<Span>()
   for stay in stays {
@@ -74,6 +84,8 @@ fn workshop_days(stays: [Stay], through: Int) -> List<Span> {
 }
 
 fn counted_through(sold_on: Date, months: Months, stays: [Stay], through: Int) -> Coverage {
+  claim result.follows_from(sold_on, months, stays, through)
+
   extended = extension.extend(
     sold_on.day_number(),
     length_in_days(sold_on, months),
@@ -110,21 +122,33 @@ spec fn Coverage.adds_up(self) -> Bool {
   @ends_on.day_number() == @original_end.day_number() + @steps.sum(step => step.added)
 }
 
-// The coverage with every workshop day so far added back, including today's.
-pub fn as_of(today: Date, sold_on: Date, months: Months, stays: [Stay]) -> Coverage {
-  spec start = sold_on.day_number()
-  claim every day: Int {
+// This is the coverage that these months give, with the workshop days up to `through` added back.
+pub spec fn Coverage.follows_from(
+  self,
+  sold_on: Date,
+  months: Int,
+  stays: [Stay],
+  through: Int,
+) -> Bool {
+  start = sold_on.day_number()
+  length = @original_end.day_number() + 1 - start
+  spans = stays_so_far(stays, through)
+  ends_when_used_up = every day: Int {
     if day >= start {
-      (day <= result.ends_on.day_number()) == has_days_left(
-        workshop_days(stays, today.day_number()),
-        start,
-        length_in_days(sold_on, months),
-        day,
-      )
+      (day <= @ends_on.day_number()) == has_days_left(spans, start, length, day)
     }
   }
 
-  claim result.adds_up()
+  @months == months
+    and is_original_end(@original_end, sold_on, months)
+    and ends_when_used_up
+    and @ends_on.day_number() >= @original_end.day_number()
+    and @adds_up()
+}
+
+// The coverage with every workshop day so far added back, including today's.
+pub fn as_of(today: Date, sold_on: Date, months: Months, stays: [Stay]) -> Coverage {
+  claim result.follows_from(sold_on, months, stays, today.day_number())
 
   counted_through(sold_on, months, stays, today.day_number())
 }
@@ -154,15 +178,27 @@ pub fn Coverage.standing(self, today: Date) -> Standing {
 }
 
 spec fn is_covered_on(day: DayNumber, start: Int, length: Int, stays: [Stay]) -> Bool {
-  day >= start and has_days_left(workshop_days(stays, day - 1), start, length, day)
+  day >= start and has_days_left(stays_so_far(stays, day - 1), start, length, day)
+}
+
+// The end date is the one that the workshop days before the report give, and the warranty pays
+// exactly if that day was covered.
+pub spec fn Verdict.follows_from(
+  self,
+  reported_on: Date,
+  sold_on: Date,
+  months: Int,
+  stays: [Stay],
+) -> Bool {
+  (start, reported) = (sold_on.day_number(), reported_on.day_number())
+  length = @coverage.original_end.day_number() + 1 - start
+  @coverage.follows_from(sold_on, months, stays, reported - 1)
+    and (@payer is :warranty) == is_covered_on(reported, start, length, stays)
 }
 
 // `stays` are all of the machine's, and not just this fault's.
 pub fn judge(reported_on: Date, sold_on: Date, months: Months, stays: [Stay]) -> Verdict {
-  spec length = length_in_days(sold_on, months)
-  claim (result.payer is :warranty)
-    == is_covered_on(reported_on.day_number(), sold_on.day_number(), length, stays)
-  claim result.coverage.adds_up()
+  claim result.follows_from(reported_on, sold_on, months, stays)
 
   reported = reported_on.day_number()
   coverage = counted_through(sold_on, months, stays, reported - 1)

@@ -52,6 +52,14 @@ test "a fault's own stay doesn't bring it under warranty" {
   expect payer("2027-03-10", [stay("2027-03-10", "2027-03-20")]) is :customer
 }
 
+test "a fault's end date counts the workshop days through the eve of its report" {
+  stays = [stay("2026-06-01", each("2026-06-05", ""))]
+  ends = ["2026-06-01", "2026-06-02", "2026-06-06"].map(
+    reported_on => judge(day(reported_on), day("2026-03-10"), 12, stays).coverage.ends_on
+  )
+  expect ends == [day("2027-03-09"), day("2027-03-10"), day("2027-03-14")]
+}
+
 test "a warranty of no months covers nothing" {
   expect payer(each("2026-03-10", "2026-03-11"), [stay("2026-03-10")], months: 0) is :customer
 }
