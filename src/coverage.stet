@@ -1,6 +1,6 @@
 // When a warranty ends, how that date was reached, and who pays for a fault.
 import time { Date, DayNumber }
-import ./extension { Span, has_days_left, is_in_workshop }
+import ./extension { Span, by_arrival, has_days_left, is_in_workshop, new_days }
 import ./records { Months, Stay }
 
 // One line of the working. `first` to `last` is as much of a stay as had happened by then.
@@ -95,6 +95,7 @@ fn counted_through(sold_on: Date, months: Months, stays: [Stay], through: Int) -
   var steps = List<Step>()
   for at, step in extended.steps {
     invariant steps.sum(it => it.added) == extended.steps[..at].sum(it => it.added)
+    invariant steps.size == at and every i, line in steps { says_the_same(line, extended.steps[i]) }
 
     steps.push(dated(step))
   }
@@ -107,7 +108,16 @@ fn counted_through(sold_on: Date, months: Months, stays: [Stay], through: Int) -
   }
 }
 
+spec fn says_the_same(line: Step, step: extension.Step) -> Bool {
+  (line.first.day_number(), line.last.day_number()) == (step.stay.first, step.stay.last)
+    and line.days == step.stay.last + 1 - step.stay.first
+    and (line.added, line.is_too_late) == (step.added, step.is_too_late)
+    and line.ends_on.day_number() == step.last_day
+}
+
 fn dated(step: extension.Step) -> Step {
+  claim says_the_same(result, step)
+
   Step {
     first: Date.from_day_number(step.stay.first),
     last: Date.from_day_number(step.stay.last),
@@ -120,6 +130,23 @@ fn dated(step: extension.Step) -> Step {
 
 spec fn Coverage.adds_up(self) -> Bool {
   @ends_on.day_number() == @original_end.day_number() + @steps.sum(step => step.added)
+}
+
+// The line at `at` gives its stay's dates and length. It's too late just if no day of the warranty
+// was left when the stay began. If not, it adds the days that no line above it has, so the rest of
+// its days are its overlap.
+spec fn Coverage.has_right_line(self, at: Int, spans: [Span], start: Int, length: Int) -> Bool {
+  require 0 <= at < @steps.size == spans.size
+
+  (step, stay) = (@steps[at], by_arrival(spans)[at])
+  end_before = if at == 0 { @original_end } else { @steps[at - 1].ends_on }
+  step.first.day_number() == stay.first
+    and step.last.day_number() == stay.last
+    and step.days == stay.last + 1 - stay.first
+    and step.is_too_late == not has_days_left(spans, start, length, stay.first)
+    and step.added
+      == (if step.is_too_late { 0 } else { new_days(stay, by_arrival(spans)[..at], start) })
+    and step.ends_on.day_number() == end_before.day_number() + step.added
 }
 
 // This is the coverage that these months give, with the workshop days up to `through` added back.
@@ -144,6 +171,8 @@ pub spec fn Coverage.follows_from(
     and ends_when_used_up
     and @ends_on.day_number() >= @original_end.day_number()
     and @adds_up()
+    and @steps.size == spans.size
+    and every at in 0..@steps.size { @has_right_line(at, spans, start, length) }
 }
 
 // The coverage with every workshop day so far added back, including today's.

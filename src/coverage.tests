@@ -84,6 +84,22 @@ test "the working is in order, and tells an overlap from a stay that was too lat
   ]
 }
 
+test "the working copes with a tie, a stay in the added days, and late stays that overlap" {
+  stays = [
+    stay("2027-03-09", "2027-03-10"), stay("2027-03-09", "2027-03-12"),
+    stay("2027-03-13", "2027-03-13"),
+    stay("2027-03-15", "2027-03-16"), stay("2027-03-16", "2027-03-18"),
+  ]
+  steps = as_of(day("2027-06-01"), day("2026-03-10"), 12, stays).steps
+  expect steps.map(step => "{step.added} of {step.days}, {step.is_too_late}, {step.ends_on}") == [
+    "2 of 2, false, 2027-03-11",
+    "2 of 4, false, 2027-03-13",
+    "1 of 1, false, 2027-03-14",
+    "0 of 2, true, 2027-03-14",
+    "0 of 3, true, 2027-03-14",
+  ]
+}
+
 test "coverage is ending soon for its last 30 days" {
   year = as_of(day("2027-01-01"), day("2026-03-10"), 12, [])
   expect year.standing(day("2027-02-07")).status is :covered

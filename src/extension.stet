@@ -31,6 +31,14 @@ pub spec fn has_days_left(stays: [Span], start: Int, length: Int, day: Int) -> B
   days_at_home(stays, start, day) < length
 }
 
+// The working has a line for each stay, in this order.
+pub spec fn by_arrival(stays: [Span]) -> [Span] { stays.sorted_by(stay => stay.first) }
+
+// How many of a stay's days, from `start` on, are in none of the `earlier` stays.
+pub spec fn new_days(stay: Span, earlier: [Span], start: Int) -> Int {
+  days_at_home(earlier, max(stay.first, start), stay.last + 1)
+}
+
 // Works out the last covered day of a warranty of `length` days, one stay at a time.
 pub fn extend(start: Int, length: Size, stays: [Span]) -> Extension {
   claim every day: Int {
@@ -42,6 +50,17 @@ pub fn extend(start: Int, length: Size, stays: [Span]) -> Extension {
   // The working that's shown has a line for each stay, and adds up.
   claim result.steps.size == stays.size
   claim result.last_day == start + length - 1 + result.steps.sum(step => step.added)
+
+  // A stay is too late if no day was left when it began. Otherwise it adds those of its days that
+  // no line above it has, and moves the end date on by as many.
+  claim every at, step in result.steps {
+    step.stay == by_arrival(stays)[at]
+      and step.is_too_late == not has_days_left(stays, start, length, step.stay.first)
+      and step.added
+        == (if step.is_too_late { 0 } else { new_days(step.stay, by_arrival(stays)[..at], start) })
+      and step.last_day
+        == step.added + (if at == 0 { start + length - 1 } else { result.steps[at - 1].last_day })
+  }
 
   // No stay, however odd, costs the customer any of the warranty that they bought.
   claim result.last_day >= start + length - 1
@@ -57,9 +76,30 @@ pub fn extend(start: Int, length: Size, stays: [Span]) -> Extension {
       in_order[i].last < first_uncounted or max(in_order[i].first, first_uncounted) > last_day
     }
 
+    // Counting has got as far as the end of some earlier stay.
+    invariant first_uncounted == start
+      or any earlier in in_order[..at] { earlier.last + 1 == first_uncounted }
+    invariant steps.size == at
+    invariant start <= first_uncounted <= last_day or start == first_uncounted == last_day + 1
+    invariant last_day == (if at == 0 { start + length - 1 } else { steps[at - 1].last_day })
+    invariant every i, step in steps { step.stay == in_order[i] }
+    invariant every step in steps { step.is_too_late == (max(step.stay.first, start) > last_day) }
+    invariant every i, step in steps {
+      step.added == (if step.is_too_late { 0 } else { new_days(step.stay, in_order[..i], start) })
+    }
+
+    invariant every i, step in steps {
+      step.last_day
+        == step.added + (if i == 0 { start + length - 1 } else { steps[i - 1].last_day })
+    }
+
     first_new = max(stay.first, first_uncounted)
     is_too_late = first_new > last_day
     added = if is_too_late { 0 } else { max(0, stay.last + 1 - first_new) }
+    prove if not is_too_late { added == new_days(stay, in_order[..at], start) } by {
+      only_the_rest_is_new(stay, in_order[..at], start, first_uncounted)
+    }
+
     if added > 0 {
       // The machine was at home until this stay began.
       proof days_at_home_use_it_up(stays, start, first_uncounted, first_new)
@@ -121,6 +161,24 @@ proof fn workshop_days_are_free(stays: [Span], start: Int, from: Int, to: Int) {
   decreases to - from
 
   if from < to { workshop_days_are_free(stays, start, from, to - 1) }
+}
+
+// If the earlier stays all began by a stay's first day, then its new days are those after the last
+// of them ended.
+proof fn only_the_rest_is_new(stay: Span, earlier: [Span], start: Int, first_uncounted: Int) {
+  require start <= first_uncounted
+  require every other in earlier { other.first <= stay.first and other.last < first_uncounted }
+  require first_uncounted == start or any other in earlier { other.last + 1 == first_uncounted }
+  claim new_days(stay, earlier, start) == max(0, stay.last + 1 - max(stay.first, first_uncounted))
+
+  (from, to) = (max(stay.first, start), stay.last + 1)
+  if from < min(first_uncounted, to) {
+    workshop_days_are_free(earlier, from, from, min(first_uncounted, to))
+  }
+
+  if max(from, first_uncounted) < to {
+    days_at_home_use_it_up(earlier, from, max(from, first_uncounted), to)
+  }
 }
 
 // If the days from `from` through `last_day` are spent at home, and use up just what was left, then

@@ -58,6 +58,13 @@ pub view Working(sold_on: Date, coverage: Coverage, total_label: Str) {
 
 // Says why a stay didn't add all of its days.
 fn shortfall(step: Step) -> Text? {
+  spec overlap = step.days - step.added
+  claim (result == "Began after the coverage had ended") == step.is_too_late
+  claim (result is none) == (not step.is_too_late and overlap == 0)
+  claim if not step.is_too_late and overlap > 0 {
+    result == "Overlaps an earlier stay by {wording.days(overlap)}"
+  }
+
   if step.is_too_late { return "Began after the coverage had ended" }
   if step.added == step.days { return none }
   "Overlaps an earlier stay by {wording.days(step.days - step.added)}"
