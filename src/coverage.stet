@@ -194,7 +194,20 @@ pub data Standing { status: Status, days_left: Int, ends_on: Date }
 
 const ending_soon_days = 30
 
+pub spec fn Standing.sums_up(self, coverage: Coverage, today: Date) -> Bool {
+  @ends_on == coverage.ends_on
+    and today.day_number() + @days_left - 1 == @ends_on.day_number()
+    and match @status {
+      :not_included => coverage.months == 0
+      :ended => coverage.months > 0 and @ends_on < today
+      :ending_soon => coverage.months > 0 and 1 <= @days_left <= 30
+      :covered => coverage.months > 0 and @days_left > 30
+    }
+}
+
 pub fn Coverage.standing(self, today: Date) -> Standing {
+  claim result.sums_up(self, today)
+
   days_left = @ends_on.day_number() + 1 - today.day_number()
   status: Status = match days_left {
     _ if @months == 0 => :not_included
