@@ -7,7 +7,7 @@ import ./dealerships { Dealership }
 import ./machine { Machine, SavedFault }
 import ./records
 import ./roles { Role }
-import ./state { State }
+import ./state { State, inside }
 
 // A user who has been given a role. Only `viewer_for` can make one.
 pub check Viewer { role: Role, dealership_id: Text? }
@@ -42,11 +42,44 @@ pub fn open<T>(viewer: Viewer, stored: Private<T>) -> read T? {
   stored.read(private_rows.read_as(stored.owner))
 }
 
+// The machine has the sale that's saved under its id, and each of the faults, once.
+pub spec fn is_as_saved(found: Machine, db: State) -> Bool {
+  sale = db.sales.row(found.id)
+  inside(sale) == found.sale
+    and sale?.owner == found.dealership_id
+    and (every saved in found.faults { inside(db.faults.row((found.id, saved.id))) == saved.fault })
+    and (every id: Text {
+      if db.faults.row((found.id, id)) is not none {
+        any saved in found.faults { saved.id == id }
+      }
+    })
+    and every at, saved in found.faults {
+      every i in 0..at { found.faults[i].id != saved.id }
+    }
+}
+
 fn find_machine(db: State, viewer: Viewer, id: Str) -> Machine? {
+  claim if result is some(found) { found.id == id and is_as_saved(found, db) }
+
   stored = try db.sales.get(id)
   sale = try open(viewer, stored)
   var faults = List<SavedFault>()
   for row in db.faults.all().under(id) {
+    invariant every saved in faults {
+      inside(db.faults.row((id, saved.id))) == saved.fault
+        and not _rest.rows_left().has((id, saved.id))
+    }
+
+    invariant every fault_id: Text {
+      if db.faults.row((id, fault_id)) is not none {
+        _rest.rows_left().has((id, fault_id)) or any saved in faults { saved.id == fault_id }
+      }
+    }
+
+    invariant every at, saved in faults {
+      every i in 0..at { faults[i].id != saved.id }
+    }
+
     stored_fault = row.value()
     fault = open(viewer, stored_fault) else panic("a fault belongs to its machine's dealership")
     faults.push(SavedFault { id: row.key().1, fault })
@@ -59,14 +92,14 @@ fn find_machine(db: State, viewer: Viewer, id: Str) -> Machine? {
 const no_such_machine = "That machine isn't on your list. It may have been removed."
 
 pub fn visible_machine(db: State, viewer: Viewer, id: Str) -> Machine {
-  claim if succeeds {
-    result.id == id and db.sales.row(id)?.owner == result.dealership_id
-  }
+  claim if succeeds { result.id == id and is_as_saved(result, db) }
 
   find_machine(db, viewer, id) else fail calls.not_found(no_such_machine)
 }
 
 pub fn visible_machines(db: State, viewer: Viewer) -> List<Machine> {
+  claim every found in result { is_as_saved(found, db) }
+
   ids = if viewer.sees_every_dealership() {
     db.sales.all().keys()
   } else {

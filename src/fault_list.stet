@@ -5,8 +5,8 @@ import extra/data_table { Query, ServerPage }
 import server/backend { Now, ServerZone, User }
 import ./access
 import ./calendar
-import ./coverage { Payer }
-import ./machine { Machine, SavedFault }
+import ./coverage { Payer, Verdict }
+import ./machine { Both, Machine, SavedFault }
 import ./search
 import ./state { State }
 
@@ -24,11 +24,33 @@ pub data FaultRow {
 
 pub FaultRow is fields.Fields
 
+spec fn FaultRow.is_right_about(self, found: Machine) -> Bool {
+  @machine_id == found.id
+    and (any saved in found.faults { saved.id == @id and saved.fault.reported_on == @reported_on })
+    and any verdicts: Both<Verdict> {
+      found.has_verdicts(verdicts, @reported_on)
+        and @parts == verdicts.parts.payer
+        and @labor == verdicts.labor.payer
+    }
+}
+
+spec fn FaultRow.is_right(self, db: State) -> Bool {
+  any found: Machine { access.is_as_saved(found, db) and @is_right_about(found) }
+}
+
 export query find(user: User, db: State, query: Query) -> ServerPage<FaultRow> {
+  claim if succeeds {
+    every row in result.rows { row.is_right(db) }
+  }
+
   words = query.search_words()
   var rows = List<FaultRow>()
   for found in access.visible_machines(db, access.viewer_for(db, user)) {
+    invariant every row in rows { row.is_right(db) }
+
     for saved in found.faults {
+      invariant every row in rows { row.is_right(db) }
+
       if search.matches(words, found.sale, saved.fault.description) {
         rows.push(row_for(found, saved))
       }
@@ -45,6 +67,8 @@ export query find(user: User, db: State, query: Query) -> ServerPage<FaultRow> {
 fn is_ticked(payer: Payer, ticked: [Text]) -> Bool { ticked.is_empty() or ticked.has(payer.name) }
 
 fn row_for(found: Machine, saved: SavedFault) -> FaultRow {
+  claim if found.faults.has(saved) { result.is_right_about(found) }
+
   verdicts = found.judge(saved.fault)
   FaultRow {
     id: saved.id,
@@ -75,6 +99,12 @@ pub data Visit {
 
 // The machine that has waited longest is first.
 export query in_workshop(user: User, db: State, now: Now, zone: ServerZone) -> List<Visit> {
+  claim if succeeds {
+    every visit in result {
+      every row in visit.faults { row.is_right(db) and row.machine_id == visit.machine_id }
+    }
+  }
+
   (viewer, today) = (access.viewer_for(db, user), calendar.today(now, zone))
   var visits = List<Visit>()
   for found in access.visible_machines(db, viewer) {

@@ -31,7 +31,30 @@ pub data MachineDetails {
   allowed: List<Action>,
 }
 
+spec fn MachineDetails.is_right_about(self, found: Machine) -> Bool {
+  (@id, @sale) == (found.id, found.sale)
+    and found.has_coverage(@coverage, @today)
+    and found.has_standing(@standing.parts, @standing.labor, @today)
+    and judges_each_fault(@faults, found)
+}
+
+spec fn judges_each_fault(judged: [JudgedFault], found: Machine) -> Bool {
+  judged.size == found.faults.size
+    and (every saved in found.faults {
+      any it in judged { it.id == saved.id and it.fault == saved.fault }
+    })
+    and every it in judged { found.has_verdicts(it.verdicts, it.fault.reported_on) }
+}
+
 export query get(user: User, db: State, now: Now, zone: ServerZone, id: Text) -> MachineDetails {
+  claim if succeeds {
+    result.id == id and any found: Machine {
+      access.is_as_saved(found, db) and result.is_right_about(found)
+    }
+  }
+
+  claim if succeeds { result.today == zone.to_local(now).date }
+
   viewer = access.viewer_for(db, user)
   found = access.visible_machine(db, viewer, id)
   today = calendar.today(now, zone)
@@ -55,6 +78,8 @@ export query get(user: User, db: State, now: Now, zone: ServerZone, id: Text) ->
 }
 
 fn judged_faults(found: Machine) -> List<JudgedFault> {
+  claim judges_each_fault(result, found)
+
   newest_first = found.faults.sorted_by(saved => saved.fault.reported_on).reversed()
   newest_first.map(saved => JudgedFault {
     id: saved.id,

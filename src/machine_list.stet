@@ -45,13 +45,25 @@ pub data MachineList {
   today: Date,
 }
 
+spec fn MachineRow.is_right(self, db: State, today: Date) -> Bool {
+  any found: Machine {
+    found.id == @id and access.is_as_saved(found, db) and found.has_standing(@parts, @labor, today)
+  }
+}
+
 export query find(user: User, db: State, now: Now, zone: ServerZone, query: Query) -> MachineList {
+  claim if succeeds {
+    every row in result.page.rows { row.is_right(db, zone.to_local(now).date) }
+  }
+
   (viewer, today) = (access.viewer_for(db, user), calendar.today(now, zone))
   (words, sellers) = (query.search_words(), query.filter_values("dealership"))
   group = Group.from_name(query.filter_value("group"))
 
   var rows = List<MachineRow>(), counts = Group.all.map(it => GroupCount { group: it, count: 0 })
   for found in access.visible_machines(db, viewer) {
+    invariant every listed in rows { listed.is_right(db, today) }
+
     row = row_for(db, found, today)
     for edit counted in counts {
       if row.is_in(counted.group) { counted.count += 1 }
@@ -73,6 +85,8 @@ export query find(user: User, db: State, now: Now, zone: ServerZone, query: Quer
 }
 
 fn row_for(db: State, found: Machine, today: Date) -> MachineRow {
+  claim if access.is_as_saved(found, db) { result.is_right(db, today) }
+
   Both { parts, labor } = found.standing_on(today)
   MachineRow {
     id: found.id,
@@ -98,6 +112,8 @@ fn MachineRow.is_in(self, group: Group) -> Bool {
 }
 
 fn sort(edit rows: List<MachineRow>, order: data_table.Sort) {
+  claim every row in rows { (old rows).has(row) }
+
   match order.field {
     "product" => text_order.sort_by(edit rows, row => row.product)
     "customer" => text_order.sort_by(edit rows, row => row.customer)

@@ -24,6 +24,12 @@ pub type State {
 
 pub State is store.Tables
 
+// What's inside a private row. Only claims can call this.
+pub spec fn inside<T>(row: Private<T>?) -> T? {
+  stored = try row
+  stored.read(private_rows.read_as(stored.owner))
+}
+
 pub data SaleIndexes {
   dealership: store.Index<Text>,
   serial: store.Index<Text>,
