@@ -13,6 +13,7 @@ import ./state { State, inside }
 pub check Viewer { role: Role, dealership_id: Text? }
 
 pub fn viewer_for(db: State, user: User) -> Viewer {
+  claim fails == (roles.with_rank(user.role) is :waiting)
   claim if succeeds {
     result.role.rank() == user.role and result.dealership_id == db.dealers.row(user.id)
   }
@@ -26,6 +27,20 @@ pub fn viewer_for(db: State, user: User) -> Viewer {
 }
 
 // ## Seeing
+
+// The machine exists, and the user is at the repair desk or works for the dealership that sold it.
+pub spec fn may_see(user: User, db: State, machine_id: Str) -> Bool {
+  role_sees(roles.with_rank(user.role), db.dealers.row(user.id), db, machine_id)
+}
+
+spec fn role_sees(role: Role, dealership_id: Text?, db: State, machine_id: Str) -> Bool {
+  db.sales.row(machine_id) is some(sale)
+    and (role is :technician | :admin or (role is :dealer and dealership_id == sale.owner))
+}
+
+spec fn Viewer.sees(self, db: State, machine_id: Str) -> Bool {
+  role_sees(@role, @dealership_id, db, machine_id)
+}
 
 fn Viewer.sees_every_dealership(self) -> Bool { @role is :technician | :admin }
 
@@ -59,6 +74,7 @@ pub spec fn is_as_saved(found: Machine, db: State) -> Bool {
 }
 
 fn find_machine(db: State, viewer: Viewer, id: Str) -> Machine? {
+  claim (result is not none) == viewer.sees(db, id)
   claim if result is some(found) { found.id == id and is_as_saved(found, db) }
 
   stored = try db.sales.get(id)
@@ -98,7 +114,12 @@ pub fn visible_machine(db: State, viewer: Viewer, id: Str) -> Machine {
 }
 
 pub fn visible_machines(db: State, viewer: Viewer) -> List<Machine> {
-  claim every found in result { is_as_saved(found, db) }
+  claim every found in result { viewer.sees(db, found.id) and is_as_saved(found, db) }
+  claim every id: Text {
+    if viewer.sees(db, id) {
+      any found in result { found.id == id }
+    }
+  }
 
   ids = if viewer.sees_every_dealership() {
     db.sales.all().keys()

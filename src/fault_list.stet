@@ -34,22 +34,23 @@ spec fn FaultRow.is_right_about(self, found: Machine) -> Bool {
     }
 }
 
-spec fn FaultRow.is_right(self, db: State) -> Bool {
-  any found: Machine { access.is_as_saved(found, db) and @is_right_about(found) }
+spec fn FaultRow.is_right_for(self, user: User, db: State) -> Bool {
+  access.may_see(user, db, @machine_id)
+    and any found: Machine { access.is_as_saved(found, db) and @is_right_about(found) }
 }
 
 export query find(user: User, db: State, query: Query) -> ServerPage<FaultRow> {
   claim if succeeds {
-    every row in result.rows { row.is_right(db) }
+    every row in result.rows { row.is_right_for(user, db) }
   }
 
   words = query.search_words()
   var rows = List<FaultRow>()
   for found in access.visible_machines(db, access.viewer_for(db, user)) {
-    invariant every row in rows { row.is_right(db) }
+    invariant every row in rows { row.is_right_for(user, db) }
 
     for saved in found.faults {
-      invariant every row in rows { row.is_right(db) }
+      invariant every row in rows { row.is_right_for(user, db) }
 
       if search.matches(words, found.sale, saved.fault.description) {
         rows.push(row_for(found, saved))
@@ -101,7 +102,9 @@ pub data Visit {
 export query in_workshop(user: User, db: State, now: Now, zone: ServerZone) -> List<Visit> {
   claim if succeeds {
     every visit in result {
-      every row in visit.faults { row.is_right(db) and row.machine_id == visit.machine_id }
+      access.may_see(user, db, visit.machine_id) and every row in visit.faults {
+        row.is_right_for(user, db) and row.machine_id == visit.machine_id
+      }
     }
   }
 

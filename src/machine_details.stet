@@ -47,6 +47,11 @@ spec fn judges_each_fault(judged: [JudgedFault], found: Machine) -> Bool {
 }
 
 export query get(user: User, db: State, now: Now, zone: ServerZone, id: Text) -> MachineDetails {
+  claim succeeds == access.may_see(user, db, id)
+  claim if succeeds {
+    every double in result.doubles { access.may_see(user, db, double.id) }
+  }
+
   claim if succeeds {
     result.id == id and any found: Machine {
       access.is_as_saved(found, db) and result.is_right_about(found)

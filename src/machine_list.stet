@@ -53,7 +53,9 @@ spec fn MachineRow.is_right(self, db: State, today: Date) -> Bool {
 
 export query find(user: User, db: State, now: Now, zone: ServerZone, query: Query) -> MachineList {
   claim if succeeds {
-    every row in result.page.rows { row.is_right(db, zone.to_local(now).date) }
+    every row in result.page.rows {
+      access.may_see(user, db, row.id) and row.is_right(db, zone.to_local(now).date)
+    }
   }
 
   (viewer, today) = (access.viewer_for(db, user), calendar.today(now, zone))
@@ -62,7 +64,9 @@ export query find(user: User, db: State, now: Now, zone: ServerZone, query: Quer
 
   var rows = List<MachineRow>(), counts = Group.all.map(it => GroupCount { group: it, count: 0 })
   for found in access.visible_machines(db, viewer) {
-    invariant every listed in rows { listed.is_right(db, today) }
+    invariant every listed in rows {
+      access.may_see(user, db, listed.id) and listed.is_right(db, today)
+    }
 
     row = row_for(db, found, today)
     for edit counted in counts {
