@@ -163,6 +163,8 @@ pub fn allowed_actions(viewer: Viewer, found: Machine) -> List<Action> {
 
 // Returns the machine if the user may do this to it. Otherwise the page shows why they may not.
 pub fn machine_to(action: Action, db: State, user: User, id: Str) -> Machine {
+  claim if succeeds { result.id == id and is_as_saved(result, db) }
+
   viewer = viewer_for(db, user)
   found = visible_machine(db, viewer, id)
   has_faults = db.faults.count_under(id) > 0

@@ -6,8 +6,8 @@ import ./access
 import ./calendar
 import ./history
 import ./machine { Machine }
-import ./records { Fault, Stay, Stays }
-import ./state { State }
+import ./records { Change, Fault, Stay, Stays }
+import ./state { State, inside, is_real, is_written }
 
 // allow(mass-assignment): a technician sets all of a fault.
 export mutation record(
@@ -92,13 +92,37 @@ export mutation hand_back(
     found.in_workshop_since() else fail calls.invalid("That machine has already been handed back.")
   seen_since.check_unchanged(since)
   today = calendar.today(tx.now, zone)
-  spec (old_faults, old_entries) = (db.faults, db.history.count_in(:under(machine_id)))
-  for saved in found.faults {
-    // Only this machine's faults have changed, and its history has grown if any has.
+  spec (before, old_entries) = (db, db.history.count_in(:under(machine_id)))
+  for at, saved in found.faults {
     invariant db.history.count_in(:under(machine_id)) >= old_entries
+
+    // The faults that are still to come are as they were found.
+    invariant every i in at..found.faults.size {
+      db.faults.row((machine_id, found.faults[i].id))
+        == before.faults.row((machine_id, found.faults[i].id))
+    }
+
+    // Only this machine's faults have changed, and each that has is in its history.
     invariant every key: (Text, Text) {
-      db.faults.row(key) == old_faults.row(key)
-        or (key.0 == machine_id and db.history.count_in(:under(machine_id)) > old_entries)
+      db.faults.row(key) == before.faults.row(key)
+        or (key.0 == machine_id
+          and is_written(
+            before,
+            db,
+            machine_id,
+            Change.fault(inside(before.faults.row(key)), inside(db.faults.row(key))),
+          ))
+    }
+
+    // Each new entry is one of those changes.
+    invariant every key: (Text, Int) {
+      db.history.row(key) == before.history.row(key)
+        or (key.0 == machine_id
+          and old_entries <= key.1 < db.history.count_in(:under(machine_id))
+          and db.history.row(key) is some(entry)
+          and entry.change.owner == found.dealership_id
+          and inside(entry.change) is some(change)
+          and is_real(before, db, machine_id, change))
     }
 
     check_is_past(saved.fault, today)

@@ -118,23 +118,49 @@ pub State is saved_state.Stored {
     )
     proved require kept_corrections
 
-    is_recorded = sales.all_changes(
-      before.sales,
-      (id, _, _) => history.count_under(id) > before.history.count_under(id),
-    )
-      and faults.all_changes(
-        before.faults,
-        (key, _, _) => history.count_under(key.0) > before.history.count_under(key.0),
-      )
-    kept_record = tx.keeps_rule("every change is written in the machine's history", is_recorded)
-    proved require kept_record
-
     only_grows = history.all_changes(before.history, (_, old_entry, new_entry) => {
       old_entry is none and new_entry?.author_id == tx.user_id
     })
 
     kept_history = tx.keeps_rule("the history is only added to, in one's own name", only_grows)
     proved require kept_history
+
+    is_dated_now = history.all_new_values(before.history, entry => entry.at, at => at == tx.now)
+    kept_time = tx.keeps_rule("an entry has the time of its change", is_dated_now)
+    proved require kept_time
+
+    // These compare a mutation's start with its end, so it can change each row only once.
+    sales_recorded = sales.all_changes(before.sales, (id, old_sale, new_sale) => {
+      has_new_entry(before, after, id, :sale(opened(old_sale), opened(new_sale)))
+    })
+
+    faults_recorded = faults.all_changes(before.faults, (key, old_fault, new_fault) => {
+      has_new_entry(before, after, key.0, :fault(opened(old_fault), opened(new_fault)))
+    })
+
+    kept_record = tx.keeps_rule(
+      "every change is written in the machine's history",
+      sales_recorded and faults_recorded,
+    )
+    proved require kept_record
+
+    is_truthful = history.all_changes(before.history, (key, _, entry) => {
+      opened(entry?.change) is some(change) and has_happened(before, after, key.0, change)
+    })
+
+    kept_truth = tx.keeps_rule("the history has only changes that were really made", is_truthful)
+    proved require kept_truth
+
+    is_in_place = history.all_changes(before.history, ((id, number), _, entry) => {
+      before.history.count_under(id) <= number < history.count_under(id)
+        and entry?.change.owner == (sales.get(id)?.owner else before.sales.get(id)?.owner)
+    })
+
+    kept_place = tx.keeps_rule(
+      "an entry goes at the end of its machine's history, and belongs to its dealership",
+      is_in_place,
+    )
+    proved require kept_place
   }
 
   // These are also tested on the rows that a new release starts with.
@@ -168,4 +194,69 @@ fn State.has_dates_in_order(self, machine_id: Str) -> Bool {
   @faults.all().under(machine_id).values().all(stored => {
     stored.read(reader) is some(fault) and fault.reported_on >= sale.sold_on
   })
+}
+
+// ## Comparing the history with the rows
+
+// Only the rules may call this, as main.stet claims.
+fn opened<T: Copy + Owned>(row: Private<T>?) -> T? {
+  claim identical(result, inside(row))
+
+  stored = try row
+  copy try stored.read(private_rows.read_as(stored.owner))
+}
+
+fn has_new_entry(before: State, after: State, machine_id: Str, change: Change) -> Bool {
+  claim result == is_written(before, after, machine_id, change)
+
+  for number in before.history.count_under(machine_id)..after.history.count_under(machine_id) {
+    if opened(after.history.get((machine_id, number))?.change) == change { return true }
+  }
+
+  false
+}
+
+// One of the entries that the machine's history has gained holds this change.
+pub spec fn is_written(before: State, after: State, machine_id: Str, change: Change) -> Bool {
+  first = before.history.count_in(:under(machine_id))
+  any number: Int {
+    first <= number < after.history.count_in(:under(machine_id))
+      and inside(after.history.row((machine_id, number))?.change) == change
+  }
+}
+
+fn has_happened(before: State, after: State, machine_id: Str, change: Change) -> Bool {
+  claim result == is_real(before, after, machine_id, change)
+
+  match change {
+    :sale(was, now) => was != now
+      and was == opened(before.sales.get(machine_id))
+      and now == opened(after.sales.get(machine_id))
+    :fault(was, now) => {
+      keys = if was is none {
+        after.faults.all().under(machine_id).keys()
+      } else {
+        before.faults.all().under(machine_id).keys()
+      }
+
+      was != now
+        and keys.any(
+          key => was == opened(before.faults.get(key)) and now == opened(after.faults.get(key))
+        )
+    }
+  }
+}
+
+// The machine's sale, or one of its faults, went from just what the change says was there before to
+// just what it says is there now.
+pub spec fn is_real(before: State, after: State, machine_id: Str, change: Change) -> Bool {
+  match change {
+    :sale(was, now) => was != now
+      and was == inside(before.sales.row(machine_id))
+      and now == inside(after.sales.row(machine_id))
+    :fault(was, now) => was != now and any id: Text {
+      was == inside(before.faults.row((machine_id, id)))
+        and now == inside(after.faults.row((machine_id, id)))
+    }
+  }
 }

@@ -13,12 +13,12 @@ fn sample_state() -> State {
   sample.sales.insert("washer", sold("W1"))
   sample.sales.insert("oven", sold("O1"))
   sample.faults.insert(("washer", "leak"), leak())
-  sample.history.insert(("washer", 0), entry_by("ann"))
+  sample.history.insert(("washer", 0), entry_by("ann", :sale(none, opened(sold("W1")))))
   sample
 }
 
-fn entry_by(author_id: Str) -> HistoryEntry {
-  HistoryEntry { author_id, at: Moment.epoch(), change: Private("north", Change.sale(none, none)) }
+fn entry_by(author_id: Str, change: Change, owner: Str = "north") -> HistoryEntry {
+  HistoryEntry { author_id, at: Moment.epoch(), change: Private(owner, change) }
 }
 
 fn sold(serial: Str, sold_on: Str = "2026-03-10", owner: Str = "north") -> Private<Sale> {
@@ -41,22 +41,42 @@ fn leak(
   Private(owner, Fault { description: "Leak", reported_on: day(reported_on), stays })
 }
 
-// Returns whether the rules let this user make this edit to the sample.
-fn passes_rules(user_id: Str, role: Role, make_edit: fn(edit State)) -> Bool {
+// Returns the first rule that refuses this user's edit to the sample.
+fn broken_rule(user_id: Str, role: Role, make_edit: fn(edit State)) -> Text? {
   before = sample_state()
   var after = copy before, tx = saved_state.fake_tx(user_id, Moment.epoch(), role.rank())
   make_edit(edit after)
   saved_state.run_rules(before, after, edit tx)
-  tx.broken_rule is none
+  tx.broken_rule.map(rule => "{rule.text()}")
 }
 
-// The same, with the edit written in each machine's history, so that only another rule can refuse
-// it.
+// The edit is written in the history as it should be, so only another rule can refuse it.
 fn is_allowed(user_id: Str, role: Role, make_edit: fn(edit State)) -> Bool {
-  passes_rules(user_id, role, db => {
+  broken = broken_rule(user_id, role, db => {
     make_edit(edit db)
-    for id in ["washer", "oven", "new"] { db.history.insert((id, 1), entry_by(user_id)) }
+    write_history(edit db, user_id)
   })
+
+  broken is none
+}
+
+// Adds an entry for each sale and fault that isn't as it was in the sample.
+fn write_history(edit db: State, user_id: Str) {
+  sample = sample_state()
+  for id in ["washer", "oven", "new"] {
+    var changes = List<Change>()
+    (old_sale, new_sale) = (sample.sales.get(id), db.sales.get(id))
+    if old_sale != new_sale { changes.push(:sale(opened(old_sale), opened(new_sale))) }
+    for fault_id in ["leak", "new"] {
+      (old_fault, new_fault) = (sample.faults.get((id, fault_id)), db.faults.get((id, fault_id)))
+      if old_fault != new_fault { changes.push(:fault(opened(old_fault), opened(new_fault))) }
+    }
+
+    owner = new_sale?.owner else old_sale?.owner else "north"
+    for change in changes {
+      db.history.insert((id, db.history.count_under(id)), entry_by(user_id, change, owner))
+    }
+  }
 }
 
 test "only an admin can set someone else's name" (role: Role) {
@@ -126,13 +146,91 @@ test "no fault is reported before its machine was sold" {
   )
 }
 
+// ## The history
+
+const unrecorded = "every change is written in the machine's history"
+const untrue = "the history has only changes that were really made"
+const misplaced = "an entry goes at the end of its machine's history, and belongs to its dealership"
+const rewritten = "the history is only added to, in one's own name"
+
 test "every change is written in the machine's history" {
-  expect not passes_rules("ann", :dealer, db => db.sales.put("oven", sold("O2")))
-  expect not passes_rules("ed", :technician, db => db.faults.remove(("washer", "leak")))
+  expect broken_rule("ann", :dealer, db => db.sales.put("oven", sold("O2"))) == unrecorded
+  expect broken_rule("ed", :technician, db => db.faults.remove(("washer", "leak"))) == unrecorded
+}
+
+// Ann corrects the oven's serial number from O1 to O2, and writes these numbered entries.
+fn correcting_oven(entries: [(Int, HistoryEntry)]) -> Text? {
+  broken_rule("ann", :dealer, db => {
+    db.sales.put("oven", sold("O2"))
+    for (number, entry) in entries { db.history.put(("oven", number), entry) }
+  })
+}
+
+fn renumbered(from: Str, to: Str) -> Change { :sale(opened(sold(from)), opened(sold(to))) }
+
+test "a sale's entry has to hold what was there before and after, and no other may join it" {
+  right = entry_by("ann", renumbered("O1", "O2"))
+  wrong = entry_by(
+    "ann",
+    each(
+      renumbered("O2", "O1"),
+      renumbered("O2", "O2"),
+      renumbered("O3", "O2"),
+      renumbered("O1", "O3"),
+      Change.sale(none, opened(sold("O2"))),
+      Change.sale(opened(sold("O1")), none),
+      Change.fault(none, none),
+    ),
+  )
+  expect correcting_oven([(0, right)]) is none
+  expect correcting_oven([(0, wrong)]) == unrecorded
+  expect correcting_oven([(0, right), (1, wrong)]) == untrue
+}
+
+// Ed ends the stay of the washer's leak, and writes these changes in its history.
+fn ending_stay(changes: [Change]) -> Text? {
+  broken_rule("ed", :technician, db => {
+    db.faults.put(("washer", "leak"), leak(left_on: "2026-06-09"))
+    for at, change in changes { db.history.put(("washer", at + 1), entry_by("ed", change)) }
+  })
+}
+
+test "a fault's entry has to hold what was there before and after, and no other may join it" {
+  (open, ended) = (opened(leak()), opened(leak(left_on: "2026-06-09")))
+  wrong = each(
+    Change.fault(ended, open),
+    Change.fault(ended, ended),
+    Change.fault(none, ended),
+    Change.fault(open, none),
+    Change.fault(open, opened(leak(left_on: "2026-06-10"))),
+    renumbered("W1", "W1"),
+  )
+  expect ending_stay([:fault(open, ended)]) is none
+  expect ending_stay([wrong]) == unrecorded
+  expect ending_stay([:fault(open, ended), wrong]) == untrue
+}
+
+test "an entry goes at the end of its machine's history, and belongs to its dealership" {
+  change = renumbered("O1", "O2")
+  (entry, elsewhere) = (entry_by("ann", change), each(-1, 2))
+  expect correcting_oven([(elsewhere, entry)]) == unrecorded
+  expect correcting_oven([(0, entry), (elsewhere, entry)]) == misplaced
+  expect correcting_oven([(0, entry_by("ann", change, owner: "harbor"))]) == misplaced
+}
+
+test "an entry has the time of its change" {
+  entry = HistoryEntry {
+    ..entry_by("ann", renumbered("O1", "O2")),
+    at: Moment.epoch() + each(-1s, 1s),
+  }
+
+  expect correcting_oven([(0, entry)]) == "an entry has the time of its change"
 }
 
 test "the history is only added to, in one's own name" (role: Role) {
-  expect not is_allowed("ann", role, db => db.history.remove(("washer", 0)))
-  expect not is_allowed("bo", role, db => db.history.put(("washer", 0), entry_by("bo")))
-  expect not is_allowed("bo", role, db => db.history.put(("washer", 2), entry_by("ann")))
+  (by_ann, by_bo) =
+    (entry_by("ann", renumbered("W0", "W1")), entry_by("bo", renumbered("W0", "W1")))
+  expect broken_rule("ann", role, db => db.history.remove(("washer", 0))) == rewritten
+  expect broken_rule("bo", role, db => db.history.put(("washer", 0), by_bo)) == rewritten
+  expect broken_rule("bo", role, db => db.history.put(("washer", 1), by_ann)) == rewritten
 }
