@@ -38,7 +38,7 @@ spec fn role_sees(role: Role, dealership_id: Text?, db: State, machine_id: Str) 
     and (role is :technician | :admin or (role is :dealer and dealership_id == sale.owner))
 }
 
-spec fn Viewer.sees(self, db: State, machine_id: Str) -> Bool {
+pub spec fn Viewer.sees(self, db: State, machine_id: Str) -> Bool {
   role_sees(@role, @dealership_id, db, machine_id)
 }
 

@@ -8,7 +8,7 @@ import ./coverage { Coverage, Standing, Verdict }
 import ./dealerships
 import ./machine { Both, Machine }
 import ./records { Change, Fault, Sale }
-import ./state { State }
+import ./state { State, inside }
 
 pub data JudgedFault { key id: Text, fault: Fault, verdicts: Both<Verdict> }
 
@@ -46,6 +46,27 @@ spec fn judges_each_fault(judged: [JudgedFault], found: Machine) -> Bool {
     and every it in judged { found.has_verdicts(it.verdicts, it.fault.reported_on) }
 }
 
+// Each of the machine's entries is shown as it was saved, and nothing else is.
+spec fn tells_history(shown: [Event], db: State, id: Str) -> Bool {
+  (every event in shown { event.is_as_saved(db, id) }) and every number: Int {
+    if has_entry(db, id, number) {
+      any event in shown { event.number == number }
+    }
+  }
+}
+
+spec fn Event.is_as_saved(self, db: State, id: Str) -> Bool {
+  db.history.row((id, @number)) is some(entry)
+    and @change == inside(entry.change)
+    and @at == entry.at
+    and @author == (db.names.row(entry.author_id) else "")
+}
+
+// The store's rules give every entry this owner.
+spec fn has_entry(db: State, id: Str, number: Int) -> Bool {
+  db.history.row((id, number)) is some(entry) and entry.change.owner == db.sales.row(id)?.owner
+}
+
 export query get(user: User, db: State, now: Now, zone: ServerZone, id: Text) -> MachineDetails {
   claim succeeds == access.may_see(user, db, id)
   claim if succeeds {
@@ -58,6 +79,7 @@ export query get(user: User, db: State, now: Now, zone: ServerZone, id: Text) ->
     }
   }
 
+  claim if succeeds { tells_history(result.history, db, id) }
   claim if succeeds { result.today == zone.to_local(now).date }
 
   viewer = access.viewer_for(db, user)
@@ -94,8 +116,23 @@ fn judged_faults(found: Machine) -> List<JudgedFault> {
 }
 
 fn events(db: State, viewer: Viewer, id: Str) -> List<Event> {
-  db.history.all().under(id).reversed().to_list().filter_map(((key, entry)) => {
-    change = try access.open(viewer, entry.change)
-    Event { number: key.1, author: account.name_of(db, entry.author_id), at: entry.at, change }
-  })
+  proved require viewer.sees(db, id)
+  claim tells_history(result, db, id)
+
+  var shown = List<Event>()
+  for row in db.history.all().under(id).reversed() {
+    invariant every event in shown { event.is_as_saved(db, id) }
+    invariant every number: Int {
+      if has_entry(db, id, number) {
+        _rest.rows_left().has((id, number)) or any event in shown { event.number == number }
+      }
+    }
+
+    entry = row.value()
+    change = access.open(viewer, entry.change) else continue
+    author = account.name_of(db, entry.author_id)
+    shown.push(Event { number: row.key().1, author, at: entry.at, change })
+  }
+
+  shown
 }
