@@ -1,0 +1,344 @@
+// Runs generated days at the desk on both the server and a plain model, and compares them. The
+// claims start from what's saved, and a server that refused every change would keep them all. This
+// tests the rest: that what's valid is accepted, is saved as it was sent, and reaches every list.
+//
+// The model is written from NOTES.md, and calls none of the server's arithmetic.
+import calls { Edit, Seen }
+import time { Date }
+import extra/data_table { Query }
+import server/scenarios { TestClient, kill, move_clock, start }
+import ./account { signed_in }
+import ./coverage { Payer, day }
+import ./desk { dealer, details, technician, washer }
+import ./fault_list
+import ./faults
+import ./machine { SavedFault }
+import ./machine_list
+import ./main { play }
+import ./records { Change, Fault, Sale, Stay }
+import ./sales
+
+// ## The model
+
+data Appliance {
+  id: Text,
+  shop: Shop,
+  sale: Sale,
+  faults: List<SavedFault> = [],
+  history: List<(Text, Change)> = [],
+}
+
+fn after(date: Date, days: Int) -> Date { date.plus_days(days) else panic("that's too far off") }
+
+fn Appliance.stays(self) -> List<Stay> { @faults.flat_map(it => it.fault.stays) }
+
+// Crosses off the warranty's days one at a time, skipping those in the workshop up to `through`.
+fn Appliance.end_date(self, months: Int, through: Date) -> Date {
+  (sold_on, stays) = (@sale.sold_on, @stays())
+  anniversary = (sold_on.year * 12 + sold_on.month + months, sold_on.day)
+  var days_left = sold_on.through(after(sold_on, 31 * months))
+    .count(date => (date.year * 12 + date.month, date.day) < anniversary)
+  var end = after(sold_on, -1)
+  while days_left > 0 {
+    end = after(end, 1)
+    is_away = end <= through and stays.any(it => it.arrived_on <= end <= (it.left_on else end))
+    if not is_away { days_left -= 1 }
+  }
+
+  end
+}
+
+// For parts, and then for labor.
+fn Appliance.end_dates(self, through: Date) -> List<Date> {
+  [@end_date(@sale.parts_months, through), @end_date(@sale.labor_months, through)]
+}
+
+fn Appliance.payers(self, fault: Fault) -> List<Payer> {
+  @end_dates(after(fault.reported_on, -1))
+    .map(end => if fault.reported_on <= end { Payer.warranty } else { Payer.customer })
+}
+
+fn Appliance.away_since(self) -> Date? {
+  @stays().filter(it => it.left_on is none).map(it => it.arrived_on).min()
+}
+
+fn Appliance.set_fault(edit self, at: Int, fault: Fault) {
+  if fault != @faults[at].fault { @history.push(("tess", :fault(@faults[at].fault, fault))) }
+  @faults[at].fault = fault
+}
+
+// ## What people do
+// The warranties are short and the sales recent, so that reports and stays fall near the end dates.
+
+type Shop = ann | bo
+type FewMonths = Int where 0 <= it <= 2
+type FewDays = Int where 0 <= it <= 9
+type DaysAgo = Int where 0 <= it <= 40
+
+data Terms { days_ago: DaysAgo, parts_months: FewMonths, labor_months: FewMonths }
+
+fn Terms.sale(self, serial: Str, today: Date) -> Sale {
+  sold_on = after(today, -25 - @days_ago)
+  Sale { ..washer(serial), sold_on, parts_months: @parts_months, labor_months: @labor_months }
+}
+
+// A stay begins `delay` days after its report, and is still open if it has no length.
+data Trip { delay: FewDays, length: FewDays? }
+type Trips = List<Trip> where it.size <= 3
+data Report { days_ago: DaysAgo, trips: Trips }
+
+fn Report.fault(self, today: Date) -> Fault {
+  reported_on = after(today, -@days_ago)
+  var stays = List<Stay>()
+  for at, trip in @trips {
+    arrived_on = after(reported_on, trip.delay)
+    stays.push(Stay {
+      id: "{at}",
+      arrived_on,
+      left_on: trip.length.map(it => after(arrived_on, it)),
+    })
+  }
+
+  Fault { description: "Leak", reported_on, stays }
+}
+
+fn Appliance.accepts(self, fault: Fault, today: Date) -> Bool {
+  fault.reported_on >= @sale.sold_on
+    and fault.stays.all(it => (it.left_on else it.arrived_on) <= today)
+}
+
+// Which machine or fault, counting round those that there are.
+type Pick = Int where 0 <= it <= 2
+
+type FaultAction = correct(Report) | remove | check_in
+
+type Action =
+  | register(Shop, Terms)
+  | correct_sale(Pick, Terms)
+  | remove_sale(Pick)
+  | record(Pick, Report)
+  | change_fault(Pick, Pick, FaultAction)
+  | hand_back(Pick)
+  | next_day
+  | restart
+
+type Desk {
+  dealers: List<TestClient>,
+  tess: TestClient,
+  admin: TestClient,
+  today: Date,
+  machines: List<Appliance> = [],
+  sales_made: Int = 0,
+}
+
+fn Desk.new() -> Desk {
+  Desk {
+    dealers: [dealer("ann", "Northgate"), dealer("bo", "Harbor")],
+    tess: technician("tess"),
+    admin: signed_in("admin"),
+    today: day("2027-03-01"),
+  }
+}
+
+fn Desk.act(edit self, action: Action) {
+  count = @machines.size
+  match action {
+    :register(shop, terms) => @register(shop, terms)
+    :next_day => {
+      move_clock(24h)
+      @today = after(@today, 1)
+    }
+    :restart => {
+      kill()
+      start([])
+    }
+    _ if count == 0 => return
+    :correct_sale(pick, terms) => @correct_sale(pick % count, terms)
+    :remove_sale(pick) => @remove_sale(pick % count)
+    :record(pick, report) => @record(pick % count, report.fault(@today))
+    :change_fault(pick, fault_pick, change) => @change_fault(pick % count, fault_pick, change)
+    :hand_back(pick) => @hand_back(pick % count)
+  }
+}
+
+fn Desk.register(edit self, shop: Shop, terms: Terms) {
+  @sales_made += 1
+  sale = terms.sale("WM-{@sales_made}", @today)
+  id = @dealers[Int(shop)].send(Server.sales.register(sale))
+  @machines.push(Appliance { id, shop, sale, history: [(shop.name, :sale(none, sale))] })
+}
+
+fn Desk.correct_sale(edit self, at: Int, terms: Terms) {
+  edit sold = @machines[at]
+  sale = terms.sale(sold.sale.serial, @today)
+  call = Server.sales.correct(sold.id, Edit.of(sold.sale, sale))
+  if sold.faults.any(it => it.fault.reported_on < sale.sold_on) {
+    expect @admin.send(call) fails e and e.kind is :invalid
+    return
+  }
+
+  expect @admin.send(call) == sale
+  if sale != sold.sale { sold.history.push(("Admin", :sale(sold.sale, sale))) }
+  sold.sale = sale
+}
+
+fn Desk.remove_sale(edit self, at: Int) {
+  sold = @machines[at]
+  (seller, call) = (@dealers[Int(sold.shop)], Server.sales.remove(sold.id, Seen.of(sold.sale)))
+  if sold.faults.is_empty() {
+    seller.send(call)
+    @machines.remove(at)
+  } else {
+    expect seller.send(call) fails e and e.kind is :forbidden
+  }
+}
+
+fn Desk.record(edit self, at: Int, fault: Fault) {
+  edit sold = @machines[at]
+  call = Server.faults.record(sold.id, fault)
+  if not sold.accepts(fault, @today) {
+    expect @tess.send(call) fails e and e.kind is :invalid
+    return
+  }
+
+  @tess.send(call)
+  id = details(@tess, sold.id).faults.map(it => it.id).max() else panic("it wasn't saved")
+  sold.faults.push(SavedFault { id, fault })
+  sold.history.push(("tess", :fault(none, fault)))
+}
+
+fn Desk.change_fault(edit self, machine_at: Int, pick: Int, action: FaultAction) {
+  edit sold = @machines[machine_at]
+  if sold.faults.is_empty() { return }
+  at = pick % sold.faults.size
+  SavedFault { id, fault } = copy sold.faults[at]
+  match action {
+    :correct(report) => {
+      corrected = report.fault(@today)
+      call = Server.faults.correct(sold.id, id, Edit.of(fault, corrected))
+      if sold.accepts(corrected, @today) {
+        expect @tess.send(call) == corrected
+        sold.set_fault(at, corrected)
+      } else {
+        expect @tess.send(call) fails e and e.kind is :invalid
+      }
+    }
+    :remove => {
+      @tess.send(Server.faults.remove(sold.id, id, Seen.of(fault)))
+      sold.faults.remove(at)
+      sold.history.push(("tess", :fault(fault, none)))
+    }
+    :check_in if fault.stays.any(it => it.left_on is none) => {
+      expect @tess.send(Server.faults.check_in(sold.id, id)) fails e and e.kind is :invalid
+    }
+    :check_in => {
+      @tess.send(Server.faults.check_in(sold.id, id))
+
+      // The server chooses the stay's id.
+      saved = details(@tess, sold.id).faults.first_where(it => it.id == id) else panic("it's gone")
+      stay = Stay { id: saved.fault.stays.last()?.id else "", arrived_on: @today }
+      sold.set_fault(at, Fault { ..fault, stays: fault.stays + [stay] })
+    }
+  }
+}
+
+fn Desk.hand_back(edit self, machine_at: Int) {
+  edit sold = @machines[machine_at]
+  call = Server.faults.hand_back(sold.id, Seen.of(sold.away_since() else @today))
+  if sold.away_since() is none {
+    expect @tess.send(call) fails e and e.kind is :invalid
+    return
+  }
+
+  @tess.send(call)
+  for at, saved in copy sold.faults {
+    stays = saved.fault.stays.map(it => Stay { ..it, left_on: it.left_on else @today })
+    sold.set_fault(at, Fault { ..saved.fault, stays })
+  }
+}
+
+// ## What they then see
+
+fn Desk.compare(self) {
+  for sold in @machines { compare_screen(@dealers[Int(sold.shop)], sold, @today) }
+  compare_lists(@tess, @machines, @today)
+  for shop in Shop.all {
+    compare_lists(@dealers[Int(shop)], @machines.filter(it => it.shop == shop), @today)
+  }
+}
+
+fn compare_screen(client: TestClient, sold: Appliance, today: Date) {
+  shown = details(client, sold.id)
+  expect shown.sale == sold.sale and shown.in_workshop_since == sold.away_since()
+  expect sold.end_dates(today) == [shown.coverage.parts.ends_on, shown.coverage.labor.ends_on]
+  expect shown.history.map(it => (it.author, it.change)) == sold.history.reversed()
+  expect shown.faults.map(it => SavedFault { id: it.id, fault: it.fault })
+    == sold.faults.sorted_by(it => it.fault.reported_on).reversed()
+  for judged in shown.faults {
+    verdicts = [judged.verdicts.parts, judged.verdicts.labor]
+    expect verdicts.map(it => it.payer) == sold.payers(judged.fault)
+    expect verdicts.map(it => it.coverage.ends_on)
+      == sold.end_dates(after(judged.fault.reported_on, -1))
+  }
+}
+
+fn compare_lists(client: TestClient, visible: [Appliance], today: Date) {
+  listed = client.send(Server.machine_list.find(Query {}))
+  reported = client.send(Server.fault_list.find(Query {}))
+  visits = client.send(Server.fault_list.in_workshop())
+  days_left = visible.map(it => it.end_dates(today).map(end => time.days_between(today, end) + 1))
+  for at, sold in visible {
+    row = listed.page.rows.first_where(it => it.id == sold.id) else panic("a machine is missing")
+    expect days_left[at] == [row.parts.days_left, row.labor.days_left]
+    for saved in sold.faults {
+      line = reported.rows.first_where(it => it.id == saved.id) else panic("a fault is missing")
+      expect sold.payers(saved.fault) == [line.parts, line.labor]
+    }
+
+    visit = visits.first_where(it => it.machine_id == sold.id)
+    expect visit?.since == sold.away_since()
+    expect visit?.days == sold.away_since().map(since => since.through(today).size)
+  }
+
+  expect listed.page.total == visible.size
+  expect reported.total == visible.sum(it => it.faults.size)
+  expect visits.size == visible.count(it => it.away_since() is not none)
+  expect listed.counts.map(it => it.count) == [
+    days_left.count(both => both.any(left => left > 0)),
+    days_left.count(both => both.any(left => 1 <= left <= 30)),
+    visits.size,
+    days_left.count(both => both.all(left => left <= 0)),
+  ]
+}
+
+fn play_both(actions: [Action]) {
+  play(() => {
+    var office = Desk()
+    for action in actions {
+      office.act(action)
+      office.compare()
+    }
+  })
+}
+
+type Actions = List<Action> where it.size <= 16
+
+test "the server agrees with a plain model" (terms: Terms, report: Report, actions: Actions)
+    with scenarios {
+  set_time_limit(5m)
+  play_both([Action.register(:ann, terms), :record(0, report)] + actions)
+}
+
+test "two faults that are just alike each get an entry when their machine is handed back"
+    with scenarios {
+  report = Report { days_ago: 3, trips: [Trip { delay: 1, length: none }] }
+  play_both([
+    :register(:ann, Terms { days_ago: 5, parts_months: 2, labor_months: 1 }),
+    :record(0, report),
+    :record(0, report),
+    :hand_back(0),
+    :change_fault(0, 1, :check_in),
+    :next_day,
+    :hand_back(0),
+  ])
+}
