@@ -175,10 +175,6 @@ proof fn only_the_rest_is_new(stay: Span, earlier: [Span], start: Int, first_unc
   if from < min(first_uncounted, to) {
     workshop_days_are_free(earlier, from, from, min(first_uncounted, to))
   }
-
-  if max(from, first_uncounted) < to {
-    days_at_home_use_it_up(earlier, from, max(from, first_uncounted), to)
-  }
 }
 
 // If the days from `from` through `last_day` are spent at home, and use up just what was left, then
