@@ -5,40 +5,37 @@ import ./machine { Machine }
 import ./records { Change, Fault, Sale }
 import ./state { HistoryEntry, State, inside, is_real, is_written }
 
-// The change has been made, and the machine's history has gained just one entry, which holds it.
-spec fn is_made_and_written(
+// The machine's history has gained just one entry, which holds the change.
+spec fn is_appended(
   before: State,
   after: State,
   machine_id: Str,
-  stored: Private<Change>,
+  owner: Str,
+  change: Change,
 ) -> Bool {
-  change = inside(stored) else return false
   number = before.history.count_in(:under(machine_id))
-  is_real(before, after, machine_id, change)
+  after.history.count_in(:under(machine_id)) == number + 1
     and is_written(before, after, machine_id, change)
-    and after.history.count_in(:under(machine_id)) == number + 1
     and after.history.differs_only_at(before.history, (machine_id, number))
-    and after.history.row((machine_id, number))?.change == stored
+    and after.history.row((machine_id, number))?.change.owner == owner
 }
 
 pub fn add_sale(edit db: State, tx: Tx, dealership_id: Str, id: Str, sale: Sale) {
-  claim is_made_and_written(old db, db, id, Private(dealership_id, Change.sale(none, sale)))
+  spec change = Change.sale(none, sale)
+  claim is_real(old db, db, id, change) and is_appended(old db, db, id, dealership_id, change)
 
   db.sales.insert(id, Private(dealership_id, sale))
-  add_entry(edit db, tx, id, Private(dealership_id, Change.sale(none, sale)))
+  add_entry(edit db, tx, id, dealership_id, :sale(none, sale))
 }
 
 // `after` is none for a sale that's being removed. `found` can't be out of date, since the history
 // takes what was there before from it.
 pub fn change_sale(edit db: State, tx: Tx, found: Machine, after: Sale?) {
   proved require inside(db.sales.row(found.id)) == found.sale
+  spec change = Change.sale(found.sale, after)
+  claim if after != found.sale { is_real(old db, db, found.id, change) }
   claim if after != found.sale {
-    is_made_and_written(
-      old db,
-      db,
-      found.id,
-      Private(found.dealership_id, Change.sale(found.sale, after)),
-    )
+    is_appended(old db, db, found.id, found.dealership_id, change)
   }
 
   if after == found.sale { return }
@@ -47,26 +44,20 @@ pub fn change_sale(edit db: State, tx: Tx, found: Machine, after: Sale?) {
     none => db.sales.remove(found.id)
   }
 
-  add_entry(edit db, tx, found.id, Private(found.dealership_id, Change.sale(found.sale, after)))
-
-  // The proof is slow without this.
-  prove is_written(old db, db, found.id, :sale(found.sale, after))
+  add_entry(edit db, tx, found.id, found.dealership_id, :sale(found.sale, after))
 }
 
 // The same for a fault, which may also be a new one.
 pub fn change_fault(edit db: State, tx: Tx, found: Machine, id: Str, after: Fault?) {
-  proved require inside(db.faults.row((found.id, id))) == found.fault(id)
-  spec saved = inside((old db).faults.row((found.id, id)))
+  spec was = found.fault(id)
+  proved require inside(db.faults.row((found.id, id))) == was
   claim inside(db.faults.row((found.id, id))) == after
-  claim if after == saved {
+  claim if after == was {
     identical(db, old db)
   } else {
-    is_made_and_written(
-      old db,
-      db,
-      found.id,
-      Private(found.dealership_id, Change.fault(saved, after)),
-    ) and db.faults.differs_only_at((old db).faults, (found.id, id))
+    is_real(old db, db, found.id, :fault(was, after))
+      and is_appended(old db, db, found.id, found.dealership_id, :fault(was, after))
+      and db.faults.differs_only_at((old db).faults, (found.id, id))
   }
 
   before = found.fault(id)
@@ -76,16 +67,16 @@ pub fn change_fault(edit db: State, tx: Tx, found: Machine, id: Str, after: Faul
     none => db.faults.remove((found.id, id))
   }
 
-  add_entry(edit db, tx, found.id, Private(found.dealership_id, Change.fault(before, after)))
+  add_entry(edit db, tx, found.id, found.dealership_id, :fault(before, after))
 }
 
-fn add_entry(edit db: State, tx: Tx, machine_id: Str, take change: Private<Change>) {
-  claim inside(change) is some(written) and is_written(old db, db, machine_id, written)
+fn add_entry(edit db: State, tx: Tx, machine_id: Str, owner: Str, change: Change) {
+  claim is_appended(old db, db, machine_id, owner, change)
 
   number = db.history.count_under(machine_id)
   db.history.insert((machine_id, number), HistoryEntry {
     author_id: tx.user_id,
     at: tx.now,
-    change,
+    change: Private(owner, change),
   })
 }
