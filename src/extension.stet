@@ -79,8 +79,10 @@ pub fn extend(start: Int, length: Size, stays: [Span]) -> Extension {
     // Counting has got as far as the end of some earlier stay.
     invariant first_uncounted == start
       or any earlier in in_order[..at] { earlier.last + 1 == first_uncounted }
-    invariant steps.size == at
     invariant start <= first_uncounted <= last_day or start == first_uncounted == last_day + 1
+
+    // The lines so far are right. The end date never moves again after a stay that's too late.
+    invariant steps.size == at
     invariant last_day == (if at == 0 { start + length - 1 } else { steps[at - 1].last_day })
     invariant every i, step in steps { step.stay == in_order[i] }
     invariant every step in steps { step.is_too_late == (max(step.stay.first, start) > last_day) }

@@ -6,7 +6,7 @@ import ./access
 import ./calendar
 import ./history
 import ./machine { Machine }
-import ./records { Change, Fault, Stay, Stays }
+import ./records { Fault, Stay, Stays }
 import ./state { State, inside, is_real, is_written }
 
 // allow(mass-assignment): a technician sets all of a fault.
@@ -64,6 +64,17 @@ export mutation check_in(
   machine_id: Text,
   id: Text,
 ) {
+  // The fault keeps every stay that it had, and gains one that's open.
+  claim if succeeds {
+    saved_fault(old db, machine_id, id) is some(was)
+      and saved_fault(db, machine_id, id) is some(now)
+      and (now.description, now.reported_on) == (was.description, was.reported_on)
+      and now.stays.last() is some(added)
+      and now.stays == was.stays + [added]
+      and added.arrived_on == zone.to_local((old tx).now).date
+      and added.left_on is none
+  }
+
   found = access.machine_to(:repair, db, user, machine_id)
   fault = fault_of(found, id)
   if fault.has_open_stay() {
@@ -110,7 +121,7 @@ export mutation hand_back(
             before,
             db,
             machine_id,
-            Change.fault(inside(before.faults.row(key)), inside(db.faults.row(key))),
+            :fault(inside(before.faults.row(key)), inside(db.faults.row(key))),
           ))
     }
 
@@ -129,6 +140,10 @@ export mutation hand_back(
     stays = saved.fault.stays.map(stay => Stay { ..stay, left_on: stay.left_on else today })
     history.change_fault(edit db, tx, found, saved.id, Fault { ..saved.fault, stays })
   }
+}
+
+spec fn saved_fault(db: State, machine_id: Str, id: Str) -> Fault? {
+  inside(db.faults.row((machine_id, id)))
 }
 
 fn fault_of(found: Machine, id: Str) -> Fault {

@@ -90,6 +90,21 @@ test "of two technicians who check a machine in at once, one succeeds" {
   })
 }
 
+test "a machine is checked in for a fault's twentieth stay, and not for another" {
+  play(() => {
+    (id, tess) =
+      (dealer("ann", "Northgate").send(Server.sales.register(washer())), technician("tess"))
+    stays = day("2027-01-01").through(day("2027-01-19")).map(date => stay("{date}", "{date}"))
+    tess.send(Server.faults.record(id, leak("2027-01-01", stays)))
+    checking_in = Server.faults.check_in(id, details(tess, id).faults[0].id)
+    tess.send(checking_in)
+    tess.send(Server.faults.hand_back(id, Seen.of(day("2027-03-01"))))
+    expect tess.send(checking_in) fails e
+      and e.message == "This fault can't have any more stays. Record a new one."
+    expect details(tess, id).coverage.parts.ends_on == day("2028-02-29")
+  })
+}
+
 test "handing a machine back ends all of its open stays, and leaves the others alone" {
   play(() => {
     (id, tess) =
