@@ -37,7 +37,7 @@ The spec leaves these open. Each has the answer that the app gives today.
 - A dealership never has the same serial number twice.
 - No fault is reported before its machine was sold. No stay begins before its fault was reported, or ends before it begins.
 - A machine that has faults is never removed.
-- Every change to a sale or a fault is written in the machine's history, under the name of whoever made it. The history is never rewritten.
+- Every change to a sale or a fault is written in the machine's history, under the name of whoever made it, with what was there before and after. The history has nothing else, and is never rewritten.
 
 ## Other rules that a user would notice
 - The day of the sale is the first covered day, so 12 months from March 10 run through March 9. If the last month is too short to have that date, they run through its last day.

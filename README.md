@@ -20,26 +20,42 @@ Open the address that it prints, and sign in. Add a dealership, and then invite 
     stet accept                        # records the saved types, after they change
 
 ## What's proved
-For any sale and any stays, in any order:
-- A machine's end date is the one you'd get by crossing off a day of warranty for each day that the machine wasn't in the workshop. So overlapping stays add a day once, and no stay revives coverage that had ended.
-- The warranty pays exactly when a fault was reported on a day that's covered by that count. No workshop day from the report onward changes who pays.
-- The working adds up: the original end date plus the days on its lines is the end date that's given. The rest of what a line says is only tested.
+The proofs cover calls that return, so they don't rule out a panic. They take the store's word that it keeps and finds rows as it says.
 
-Those take the warranty's length in days as given. Turning months into days is only tested, and so are gathering a machine's stays and picking its parts or labor months.
+### End dates, and who pays
+These hold for any saved sale and faults, from the rows in the store to what the queries send to the page. Each answer uses the stays of all of the machine's faults, with the parts months for parts and the labor months for labor.
+- **The original end date** is the eve of the same date that many months on, or the last day of a month that has no such date. It gives 28 to 31 days for each month, and is never earlier for a later sale or for more months.
+- **The end date** is the one you'd get by crossing off a day of warranty for each day that the machine wasn't in the workshop. So overlapping stays add a day once, and no stay revives coverage that had ended. The days left, and a status such as "Ending soon", follow from it.
+- **A fault's "End date when reported"** is the one that the workshop days before its report give. The warranty pays exactly when the day of the report is covered by that count, so no workshop day from then on changes who pays.
+- **The working** has a line for each stay that had begun, in order of arrival, and adds up. A line says "Began after the coverage had ended", and adds nothing, exactly when no day was left. Any other adds the days that no line above it has, and says "Overlaps an earlier stay" if that isn't all of them. Its end date is the one above it plus those days. A day before the sale would be called an overlap too, but the checks at run time keep such a stay from being saved.
 
+A machine's screen is sent every one of its faults. In the three lists, each row has the right end dates, days left or payers. That a list leaves no row out is only tested.
+
+### Changes
 For every mutation, including any that's added later:
 - Only technicians change faults and workshop dates.
 - Only a dealer registers a sale, and it and its faults stay with their dealership.
 - A sale is changed only by an admin, or by its dealership while it has no faults. A machine that has faults is never removed.
 - Only an admin changes dealerships, or who works for them.
-- Each change to a sale or a fault adds to the machine's history, in the caller's name, and no entry is changed or removed. What the entry says is only tested.
+- Each change to a sale or a fault has a new entry in its machine's history, which holds just what was there before and after. Each new entry is a change that was really made, and has the caller's name and the time. No entry is changed or removed.
 
-Queries and mutations can look inside a saved sale, fault or change through just one function, which opens it for technicians, admins and the dealership that sold the machine, and nobody else. That a count, a search or a refusal gives nothing else away is only tested. Ids begin with a counter, so a dealer could estimate how busy the whole desk is.
+Each change that goes through src/history.stet, as all of today's do, gets exactly one entry. The rules alone would let other code write an entry twice, or write one for two faults that are just alike. A machine's screen is sent all of its entries as they were saved, though their order is only tested.
+
+Checking a machine in keeps the fault's earlier stays, and adds one that's open from today. That the other mutations save what they were sent, and that any valid change is accepted, is only tested.
+
+### Who sees what
+A machine's screen opens for technicians, admins and the dealership that sold it, and for nobody else. No list, and no warning of a double, has a row for a machine that the user may not open. Queries and mutations can look inside a saved sale, fault or change through just one function, which opens it for those same people.
+
+That a count, a search or a refusal gives nothing else away is only tested. Ids begin with a counter, so a dealer could estimate how busy the whole desk is.
+
+## What's checked at run time
+- The store checks on every change that no fault is dated before its sale, that no dealership has a serial number twice, and that only an admin sets someone else's name.
+- As a fault comes in, it's checked that no stay begins before the report, or ends before it begins.
 
 ## What's only tested
-- The store checks on every change that no fault is dated before its sale, and that no dealership has a serial number twice. A stay's dates are checked as they come in.
-- Future dates, the days left, the lists, their counts and searches, and accounts.
-- All of the page. Scenes read its figures back, and compare them with dates worked out by hand.
+- That valid changes are accepted and saved as they were sent, that future dates are refused, and that the lists and their counts are complete. src/model.tests compares the server with a plain model after each of a generated run of sales, faults, corrections, new days and restarts.
+- Searches, sorting, how long a machine has been in the workshop, and accounts.
+- All of the page, apart from which remark a line of the working gets. Scenes read its figures back, and compare them with dates worked out by hand.
 - People acting at once, screens that are out of date, lost replies, crashes and restarts.
 
 The lists work out each visible machine afresh, and open screens do that again after each save. With 50,000 machines, a list took 0.1 to 0.25 s, and the server 114 MB (test/busy_desk.py, with MACHINES=50000).
@@ -48,6 +64,7 @@ The lists work out each visible machine afresh, and open screens do that again a
 | | |
 |-|-|
 | src/extension.stet, coverage.stet | The warranty's arithmetic. Start here |
+| src/machine.stet | A machine's answers, and what the claims mean by a right one |
 | src/records.stet, state.stet, history.stet | What's saved, and the rules for changing it |
 | src/access.stet | Who may see and do what |
 | src/sales.stet, faults.stet | What dealers and technicians do |
