@@ -243,3 +243,42 @@ test "a screen that's left open overnight offers the new day for a report" with 
     expect tab.value("Reported on") == "2027-03-02"
   })
 }
+
+// ## Presses that arrive late
+
+// Tess opens a machine that has these faults, on a slow network. This returns its id and her tab.
+fn slow_screen(reported: [Fault]) -> (Text, BrowserTab) {
+  (id, tess) =
+    (dealer("ann", "Northgate").send(Server.sales.register(washer())), technician("tess"))
+  for fault in reported { tess.send(Server.faults.record(id, fault)) }
+  tab = tess.open_tab("/machines/{id}")
+  tab.set_network(:late_request(5s))
+  (id, tab)
+}
+
+test "a late hand-back doesn't end a second visit on the same day" with test_tabs {
+  play(() => {
+    (id, slow) = slow_screen([leak("2027-03-01", [stay("2027-03-01")], "Pump")])
+    tom = technician("tom")
+    bench = tom.open_tab("/machines/{id}")
+    slow.click("Hand back today: WM-1001")
+    bench.click("Hand back today: WM-1001")
+    bench.click("Check in today for Pump")
+    wait(20s)
+    expect details(tom, id).faults[0].fault.stays.map(it => it.left_on is none) == [false, true]
+  })
+}
+
+test "a late check-in doesn't put back a machine that has been repaired and has gone home"
+    with test_tabs {
+  play(() => {
+    (id, slow) = slow_screen([leak("2027-03-01", [], "Pump")])
+    tom = technician("tom")
+    bench = tom.open_tab("/machines/{id}")
+    slow.click("Check in today for Pump")
+    bench.click("Check in today for Pump")
+    bench.click("Hand back today: WM-1001")
+    wait(20s)
+    expect details(tom, id).faults[0].fault.stays.map(it => it.left_on is none) == [false]
+  })
+}
