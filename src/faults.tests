@@ -4,6 +4,7 @@ import server/scenarios { becomes_true, kill, start, wait }
 import ./account { signed_in }
 import ./coverage { day, stay }
 import ./desk { dealer, details, leak, technician, washer }
+import ./machine_details { MachineDetails }
 import ./main { play }
 import ./sales
 
@@ -280,5 +281,64 @@ test "a late check-in doesn't put back a machine that has been repaired and has 
     bench.click("Hand back today: WM-1001")
     wait(20s)
     expect details(tom, id).faults[0].fault.stays.map(it => it.left_on is none) == [false]
+  })
+}
+
+type Press = hand_back | check_in_pump | check_in_seal | reword_pump | remove_pump
+
+// This does nothing if the screen has no such button.
+fn Press.make(self, tab: BrowserTab) {
+  button = match self {
+    :hand_back => "Hand back today: WM-1001"
+    :check_in_pump => "Check in today for Pump"
+    :check_in_seal => "Check in today for Seal"
+    :reword_pump => "Edit Pump"
+    :remove_pump => "Remove Pump"
+  }
+
+  if not tab.is_visible(button) { return }
+  tab.click(button)
+  if self is :remove_pump { tab.click("Remove") }
+  if self is :reword_pump {
+    tab.type("What's wrong?", "Motor")
+    tab.click("Save")
+  }
+}
+
+// Whether what this press acts on is the same on both screens.
+fn Press.finds_no_change(self, shown: MachineDetails, current: MachineDetails) -> Bool {
+  screens = [shown, current]
+  pump = screens.map(it => it.faults.first_where(judged => judged.id == shown.faults[0].id)?.fault)
+  open = screens.map(
+    it => it.faults
+      .map(judged => judged.fault.stays)
+      .flat_map(stays => stays.filter(stay => stay.left_on is none))
+  )
+  match self {
+    :hand_back => open[0] == open[1]
+    :check_in_pump => pump[0]?.stays == pump[1]?.stays
+    :check_in_seal => shown.faults.last()?.fault.stays == current.faults.last()?.fault.stays
+    :reword_pump | :remove_pump => pump[0] == pump[1]
+  }
+}
+
+test "a late press is saved just if a colleague hasn't changed what it acts on" with test_tabs {
+  set_time_limit(5m)
+  late = each(Press.hand_back, :check_in_seal, :reword_pump, :remove_pump)
+  meanwhile = [Press.all[each(0..5)], Press.all[each(0..3)]]
+  play(() => {
+    (id, slow) = slow_screen([
+      leak("2027-03-01", [stay("2027-03-01")], "Pump"),
+      leak("2027-02-01", [], "Seal"),
+    ])
+    tom = technician("tom")
+    (bench, shown) = (tom.open_tab("/machines/{id}"), details(tom, id))
+    late.make(slow)
+    for press in meanwhile { press.make(bench) }
+    current = details(tom, id)
+    expect current.history.count(it => it.author == "tess") == 2  // Her press is still on its way.
+    wait(20s)
+    is_saved = details(tom, id).history.size > current.history.size
+    expect is_saved == late.finds_no_change(shown, current)
   })
 }
