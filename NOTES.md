@@ -45,6 +45,7 @@ The spec leaves these open. Each has the answer that the app gives today.
 - "Days left" includes today. Coverage is "ending soon" with 30 days left or fewer.
 - A stay with no leaving date counts through today, so the end date moves each day until the machine is handed back.
 - Handing a machine back ends all of its open stays, whichever faults they're for.
+- A check-in or a hand-back is refused if a colleague has changed the stays that it's about since the screen showed them. The technician can then press again.
 - A fault shows each end date as it stood when the fault was reported, so it counts only the workshop days before then.
 - No date can be entered that's after today or before 1990. "Today" is the server's, in the time zone TZ.
 - Serial numbers are compared by their letters and digits alone, whatever their case.

@@ -124,7 +124,7 @@ fn add_machines(name: Str, seller: TestClient, repairer: TestClient) {
   )
   repairer.send(Server.faults.record(id, leak("2027-01-05", [stay("2027-01-06")], "{name} leak")))
   repairer.send(Server.faults.record(id, rattle))
-  _ = repairer.send(
-    Server.faults.correct(id, details(seller, id).faults[0].id, Edit.of(rattle, rattle))
-  )
+  rattle_id = copy details(seller, id).faults[0].id
+  _ = repairer.send(Server.faults.correct(id, rattle_id, Edit.of(rattle, rattle)))
+  repairer.send(Server.faults.check_in(id, rattle_id, Seen.of(rattle.stays)))
 }

@@ -7,6 +7,7 @@ import ./access
 import ./calendar
 import ./coverage { Payer, Verdict }
 import ./machine { Both, Machine, SavedFault }
+import ./records { Stay }
 import ./search
 import ./state { State }
 
@@ -94,6 +95,7 @@ pub data Visit {
   customer: Text,
   since: Date,
   days: Int,
+  open_stays: List<Stay>,
   faults: List<FaultRow>,
   may_hand_back: Bool,
 }
@@ -119,6 +121,7 @@ export query in_workshop(user: User, db: State, now: Now, zone: ServerZone) -> L
       customer: found.sale.customer,
       since,
       days: today.day_number() + 1 - since.day_number(),
+      open_stays: found.open_stays(),
       faults: found.faults.filter(it => it.fault.has_open_stay()).map(it => row_for(found, it)),
       may_hand_back: access.allowed_actions(viewer, found).has(:repair),
     })

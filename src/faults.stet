@@ -55,7 +55,9 @@ export mutation remove(
   history.change_fault(edit db, tx, found, id, after: none)
 }
 
-// Begins a stay for this fault today.
+// Begins a stay for this fault today. `seen` is the stays that the technician saw it had, so that
+// an old screen can't put back a machine that has been and gone.
+// allow(mass-assignment): what was seen is only compared.
 export mutation check_in(
   user: User,
   edit db: State,
@@ -63,6 +65,7 @@ export mutation check_in(
   zone: ServerZone,
   machine_id: Text,
   id: Text,
+  seen: Seen<Stays>,
 ) {
   // The fault keeps every stay that it had, and gains one that's open.
   claim if succeeds {
@@ -81,6 +84,7 @@ export mutation check_in(
     fail calls.invalid("The machine is already in the workshop for this fault.")
   }
 
+  seen.check_unchanged(fault.stays)
   today = calendar.today(tx.now, zone)
   check_is_past(fault, today)
   stays = Stays.of(fault.stays + [Stay { id: tx.new_id(), arrived_on: today }])
@@ -88,20 +92,24 @@ export mutation check_in(
   history.change_fault(edit db, tx, found, id, Fault { ..fault, stays })
 }
 
-// Ends all of a machine's open stays today. `seen_since` is the day that the technician saw it had
-// arrived on, so that an old screen can't end a later visit.
+// Ends all of a machine's open stays today. `seen` is the ones that the technician saw, so that an
+// old screen can't end a later visit.
+// allow(mass-assignment): what was seen is only compared.
 export mutation hand_back(
   user: User,
   edit db: State,
   edit tx: Tx,
   zone: ServerZone,
   machine_id: Text,
-  seen_since: Seen<Date>,
+  seen: Seen<List<Stay>>,
 ) {
   found = access.machine_to(:repair, db, user, machine_id)
-  since =
-    found.in_workshop_since() else fail calls.invalid("That machine has already been handed back.")
-  seen_since.check_unchanged(since)
+  open_stays = found.open_stays()
+  if open_stays.is_empty() {
+    fail calls.invalid("That machine has already been handed back.")
+  }
+
+  seen.check_unchanged(open_stays)
   today = calendar.today(tx.now, zone)
   spec (before, old_entries) = (db, db.history.count_in(:under(machine_id)))
   for at, saved in found.faults {

@@ -22,8 +22,8 @@ test "neither its dealer nor an admin can touch a machine's faults or workshop d
         client.post_call(Server.faults.record(id, fault)),
         client.post_call(Server.faults.correct(id, fault_id, Edit.of(fault, leak("2027-01-05")))),
         client.post_call(Server.faults.remove(id, fault_id, Seen.of(fault))),
-        client.post_call(Server.faults.check_in(id, fault_id)),
-        client.post_call(Server.faults.hand_back(id, Seen.of(day("2027-01-06")))),
+        client.post_call(Server.faults.check_in(id, fault_id, Seen.of(fault.stays))),
+        client.post_call(Server.faults.hand_back(id, Seen.of(fault.stays))),
       ]
       expect replies.all(reply => reply.status() == 403 and reply.contains("Only technicians"))
     }
@@ -83,7 +83,7 @@ test "of two technicians who check a machine in at once, one succeeds" {
       [technician("tess"), technician("tom")],
     )
     both[0].send(Server.faults.record(id, leak("2027-02-27")))
-    checking_in = Server.faults.check_in(id, details(both[0], id).faults[0].id)
+    checking_in = Server.faults.check_in(id, details(both[0], id).faults[0].id, Seen.of([]))
     replies = simulate(only: [], () => tasks.map_index(2, i => both[i].post_call(checking_in)))
     expect replies.count(reply => reply.contains("already in the workshop")) == 1
     expect details(both[0], id).faults[0].fault.stays.map(it => it.arrived_on)
@@ -97,10 +97,10 @@ test "a machine is checked in for a fault's twentieth stay, and not for another"
       (dealer("ann", "Northgate").send(Server.sales.register(washer())), technician("tess"))
     stays = day("2027-01-01").through(day("2027-01-19")).map(date => stay("{date}", "{date}"))
     tess.send(Server.faults.record(id, leak("2027-01-01", stays)))
-    checking_in = Server.faults.check_in(id, details(tess, id).faults[0].id)
-    tess.send(checking_in)
-    tess.send(Server.faults.hand_back(id, Seen.of(day("2027-03-01"))))
-    expect tess.send(checking_in) fails e
+    tess.send(Server.faults.check_in(id, details(tess, id).faults[0].id, Seen.of(stays)))
+    tess.send(Server.faults.hand_back(id, Seen.of(details(tess, id).open_stays)))
+    full = copy details(tess, id).faults[0]
+    expect tess.send(Server.faults.check_in(id, full.id, Seen.of(full.fault.stays))) fails e
       and e.message == "This fault can't have any more stays. Record a new one."
     expect details(tess, id).coverage.parts.ends_on == day("2028-02-29")
   })
@@ -114,11 +114,11 @@ test "handing a machine back ends all of its open stays, and leaves the others a
       stay("2027-01-01", "2027-01-02"), stay("2027-02-25"),
     ])))
     tess.send(Server.faults.record(id, leak("2027-02-27", [stay("2027-02-27")])))
-    expect tess.send(Server.faults.hand_back(id, Seen.of(day("2027-01-01")))) fails e
+    expect tess.send(Server.faults.hand_back(id, Seen.of([stay("2027-02-25")]))) fails e
       and e.code == "changed_elsewhere"
 
     wait(24h)
-    handing_back = Server.faults.hand_back(id, Seen.of(day("2027-02-25")))
+    handing_back = Server.faults.hand_back(id, Seen.of([stay("2027-02-25"), stay("2027-02-27")]))
     tess.send(handing_back)
     wait(24h)
     expect tess.send(handing_back) fails e
@@ -143,7 +143,7 @@ test "a fault isn't corrected or removed from a screen that's out of date" {
     expect tess.send(Server.faults.remove(id, fault_id, Seen.of(first))) fails e
       and e.code == "changed_elsewhere"
     tess.send(Server.faults.remove(id, fault_id, Seen.of(second)))
-    expect tess.send(Server.faults.check_in(id, fault_id)) fails e
+    expect tess.send(Server.faults.check_in(id, fault_id, Seen.of(second.stays))) fails e
       and e.message == "That fault has been removed."
   })
 }
@@ -267,6 +267,12 @@ test "a late hand-back doesn't end a second visit on the same day" with test_tab
     bench.click("Check in today for Pump")
     wait(20s)
     expect details(tom, id).faults[0].fault.stays.map(it => it.left_on is none) == [false, true]
+
+    // She's told, and can press again.
+    expect slow.screen().contains("That didn't go through")
+    slow.set_network(:ok)
+    slow.click("Hand back today: WM-1001")
+    expect details(tom, id).in_workshop_since is none
   })
 }
 

@@ -15,7 +15,7 @@ test "the history has each real change, with its author, newest first" with scen
     (untouched, open) = (leak("2027-01-01"), leak("2027-02-01", [stay("2027-02-02")]))
     tess.send(Server.faults.record(id, untouched))
     tess.send(Server.faults.record(id, open))
-    technician("tom").send(Server.faults.hand_back(id, Seen.of(day("2027-02-02"))))
+    technician("tom").send(Server.faults.hand_back(id, Seen.of([stay("2027-02-02")])))
 
     shown = details(ann, id)
     expect shown.history.map(it => it.author) == ["tom", "tess", "tess", "ann"]
@@ -34,7 +34,7 @@ test "the screen says what each change was" with scenarios, test_tabs {
     id = ann.send(Server.sales.register(washer()))
     _ = ann.send(Server.sales.correct(id, Edit.of(washer(), Sale { ..washer(), labor_months: 18 })))
     tess.send(Server.faults.record(id, leak("2027-02-01", [stay("2027-02-02")], "Pump")))
-    tess.send(Server.faults.hand_back(id, Seen.of(day("2027-02-02"))))
+    tess.send(Server.faults.hand_back(id, Seen.of([stay("2027-02-02")])))
     expect ann.open_tab("/machines/{id}").texts(css(".history div > *")) == [
       "tess updated “Pump”",
       "Workshop: since Feb 2, 2027 → Feb 2 – Mar 1, 2027",

@@ -47,6 +47,8 @@ pub fn Machine.judge(self, fault: Fault) -> Both<Verdict> {
   }
 }
 
+pub fn Machine.open_stays(self) -> List<Stay> { @stays().filter(stay => stay.left_on is none) }
+
 // This is none if the machine is with its customer.
 pub fn Machine.in_workshop_since(self) -> Date? {
   spec open = @stays_of_every_fault().filter(stay => stay.left_on is none)
@@ -56,7 +58,7 @@ pub fn Machine.in_workshop_since(self) -> Date? {
       and every stay in open { since <= stay.arrived_on }
   }
 
-  @stays().filter(stay => stay.left_on is none).map(stay => stay.arrived_on).min()
+  @open_stays().map(stay => stay.arrived_on).min()
 }
 
 // ## What the claims mean by a right answer

@@ -7,7 +7,7 @@ import ./calendar
 import ./coverage { Coverage, Standing, Verdict }
 import ./dealerships
 import ./machine { Both, Machine }
-import ./records { Change, Fault, Sale }
+import ./records { Change, Fault, Sale, Stay }
 import ./state { State, inside }
 
 pub data JudgedFault { key id: Text, fault: Fault, verdicts: Both<Verdict> }
@@ -25,6 +25,7 @@ pub data MachineDetails {
   coverage: Both<Coverage>,
   standing: Both<Standing>,
   in_workshop_since: Date?,
+  open_stays: List<Stay>,
   faults: List<JudgedFault>,  // newest first
   history: List<Event>,       // newest first
   doubles: List<Double>,
@@ -94,6 +95,7 @@ export query get(user: User, db: State, now: Now, zone: ServerZone, id: Text) ->
     coverage: found.coverage_on(today),
     standing: found.standing_on(today),
     in_workshop_since: found.in_workshop_since(),
+    open_stays: found.open_stays(),
     faults: judged_faults(found),
     history: events(db, viewer, id),
     doubles: others.map(it => Double {

@@ -229,10 +229,11 @@ fn Desk.change_fault(edit self, machine_at: Int, pick: Int, action: FaultAction)
       sold.history.push(("tess", :fault(fault, none)))
     }
     :check_in if fault.stays.any(it => it.left_on is none) => {
-      expect @tess.send(Server.faults.check_in(sold.id, id)) fails e and e.kind is :invalid
+      expect @tess.send(Server.faults.check_in(sold.id, id, Seen.of(fault.stays))) fails e
+        and e.kind is :invalid
     }
     :check_in => {
-      @tess.send(Server.faults.check_in(sold.id, id))
+      @tess.send(Server.faults.check_in(sold.id, id, Seen.of(fault.stays)))
 
       // The server chooses the stay's id.
       saved = details(@tess, sold.id).faults.first_where(it => it.id == id) else panic("it's gone")
@@ -244,7 +245,7 @@ fn Desk.change_fault(edit self, machine_at: Int, pick: Int, action: FaultAction)
 
 fn Desk.hand_back(edit self, machine_at: Int) {
   edit sold = @machines[machine_at]
-  call = Server.faults.hand_back(sold.id, Seen.of(sold.away_since() else @today))
+  call = Server.faults.hand_back(sold.id, Seen.of(sold.stays().filter(it => it.left_on is none)))
   if sold.away_since() is none {
     expect @tess.send(call) fails e and e.kind is :invalid
     return

@@ -1,16 +1,17 @@
 // The buttons that only a technician gets.
 import calls
 import icons { Icon }
-import time { Date }
 import widgets/dialog
 import widgets/toasts
 import ../../src/faults
 import ../../src/machine_details { JudgedFault, MachineDetails }
+import ../../src/records { Stay }
 import ./fault_forms { EditFaultDialog }
 
 pub view FaultButtons(machine: MachineDetails, judged: JudgedFault) {
   live name = judged.fault.description
-  live decision = calls.deciding_on(judged.fault)
+  live removal = calls.deciding_on(judged.fault)
+  live check_in = calls.deciding_on(judged.fault.stays)
   var is_editing = false
 
   action remove() {
@@ -18,7 +19,7 @@ pub view FaultButtons(machine: MachineDetails, judged: JudgedFault) {
 
     detail = "Its workshop days go with it, which can change who pays for later faults."
     if await dialog.confirm("Remove this fault?", detail, accept: "Remove", is_destructive: true) {
-      await Server.faults.remove(machine.id, judged.id, @decision.seen)
+      await Server.faults.remove(machine.id, judged.id, @removal.seen)
     }
   }
 
@@ -27,7 +28,7 @@ pub view FaultButtons(machine: MachineDetails, judged: JudgedFault) {
       <button
         class="ghost small"
         aria-label="Check in today for {@name}"
-        on.click={await Server.faults.check_in(machine.id, judged.id)}
+        on.click={await Server.faults.check_in(machine.id, judged.id, @check_in.seen)}
       >
         <Icon name={icons.log_in}/>"Check in today"
       </button>
@@ -44,8 +45,8 @@ pub view FaultButtons(machine: MachineDetails, judged: JudgedFault) {
   }
 }
 
-pub view HandBackButton(machine_id: Str, serial: Str, since: Date) {
-  live decision = calls.deciding_on(since)
+pub view HandBackButton(machine_id: Str, serial: Str, open_stays: List<Stay>) {
+  live decision = calls.deciding_on(open_stays)
 
   <button
     class="outlined screen-only"

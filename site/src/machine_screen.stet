@@ -130,7 +130,11 @@ view Alerts(machine: MachineDetails) {
         "In the workshop since {locale.date(since)}. Any coverage that it arrived with is paused."
       </p>
       if machine.allowed.has(:repair) {
-        <HandBackButton machine_id={machine.id} serial={machine.sale.serial} since={since}/>
+        <HandBackButton
+          machine_id={machine.id}
+          serial={machine.sale.serial}
+          open_stays={machine.open_stays}
+        />
       }
     </div>
   }

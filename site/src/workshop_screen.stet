@@ -47,7 +47,11 @@ view VisitCard(visit: Visit) {
     <footer>
       <span class="muted">"Since {locale.date(visit.since)}"</span>
       if visit.may_hand_back {
-        <HandBackButton machine_id={visit.machine_id} serial={visit.serial} since={visit.since}/>
+        <HandBackButton
+          machine_id={visit.machine_id}
+          serial={visit.serial}
+          open_stays={visit.open_stays}
+        />
       }
     </footer>
   </article>
