@@ -14,13 +14,18 @@ PORT = int(os.environ["PORT"])
 PASSWORD = "a-password"
 
 
-def post(cookie, export, **arguments):
+def send(cookie, export, **arguments):
     connection = http.client.HTTPConnection("127.0.0.1", PORT, timeout=60)
     headers = {"content-type": "application/json", "origin": os.environ["URL"], "cookie": cookie}
     connection.request("POST", f"/_calls/{export}", json.dumps(arguments), headers)
     reply = connection.getresponse()
     body = reply.read()
     connection.close()
+    return reply, body
+
+
+def post(cookie, export, **arguments):
+    reply, body = send(cookie, export, **arguments)
     assert reply.status == 200, (export, reply.status, body)
     return reply, json.loads(body)
 
@@ -74,6 +79,22 @@ def add_machine(dealer, technician, number):
     return machine_id
 
 
+def check_long_queries(dealer):
+    """However long a list's query is, it's answered promptly."""
+    numbers = [str(n) for n in range(100_000)]
+    for export, column in [("machine_list/find", "dealership"), ("fault_list/find", "parts")]:
+        for part, text in [
+            ("search", "ж" * 300_000),
+            ("search", " ".join(numbers)),
+            ("sort", ",".join(numbers)),
+            ("filter", ",".join(f"{column}:{n}" for n in numbers)),
+        ]:
+            started = time.monotonic()
+            send(dealer, export, query={part: text})
+            seconds = time.monotonic() - started
+            assert seconds < 5, f"a long {part} kept {export} busy for {seconds:.0f} s"
+
+
 def check():
     wait_for_log("listening")
     admin = sign_in("admin")
@@ -89,6 +110,7 @@ def check():
     assert timed(technician, "fault_list/in_workshop") == []
     coverage = timed(dealer, "machine_details/get", id=ids[0])["coverage"]
     assert (coverage["parts"]["ends_on"], coverage["labor"]["ends_on"]) == ("2040-01-21", "2021-01-21")
+    check_long_queries(dealer)
 
 
 settings = dict(os.environ, ADMIN_EMAIL="admin@example.com", ADMIN_PASSWORD=PASSWORD, SMTP="log")
