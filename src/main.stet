@@ -4,6 +4,7 @@
 import cores
 import settings
 import system
+import extra/data_table { Query }
 import server/backend
 import server/built_page
 import server/compression
@@ -13,6 +14,7 @@ import server/http
 import server/private_rows
 import server/saved_state
 import ./access
+import ./list_query { is_short }
 import ./people
 import ./routes
 import ./state { database }
@@ -23,6 +25,13 @@ claim never uses private_rows.read_as except [
   state.State.rules,
   state.State.invariants,
 ]
+
+// No export reads a list's query that's long enough to keep the server busy.
+claim before Query.search_words(query) { is_short(query) }
+claim before Query.filter_value(query, _) { is_short(query) }
+claim before Query.filter_values(query, _) { is_short(query) }
+claim before Query.order(query, _) { is_short(query) }
+claim before Query.orders(query, _) { is_short(query) }
 
 fn main() {
   system.private_file_modes()  // so that this machine's other users can't read what it saves

@@ -1,0 +1,14 @@
+// The limits on what a list may be asked. Reading a query takes time that grows with the square of
+// its length, and then each machine is compared with it.
+import extra/data_table { Query }
+
+// These are in bytes. The filter has room for 700 ticked dealerships.
+const max_search = 200
+const max_sort = 200
+const max_filter = 32_000
+
+pub spec fn is_short(query: Query) -> Bool {
+  query.search.size <= max_search
+    and query.sort.size <= max_sort
+    and query.filter.size <= max_filter
+}
