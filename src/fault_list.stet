@@ -6,6 +6,7 @@ import server/backend { Now, ServerZone, User }
 import ./access
 import ./calendar
 import ./coverage { Payer, Verdict }
+import ./list_query
 import ./machine { Both, Machine, SavedFault }
 import ./records { Stay }
 import ./search
@@ -45,9 +46,10 @@ export query find(user: User, db: State, query: Query) -> ServerPage<FaultRow> {
     every row in result.rows { row.is_right_for(user, db) }
   }
 
-  words = query.search_words()
+  (viewer, asked) = (access.viewer_for(db, user), list_query.shortened(query))
+  words = asked.search_words()
   var rows = List<FaultRow>()
-  for found in access.visible_machines(db, access.viewer_for(db, user)) {
+  for found in access.visible_machines(db, viewer) {
     invariant every row in rows { row.is_right_for(user, db) }
 
     for saved in found.faults {
@@ -59,10 +61,10 @@ export query find(user: User, db: State, query: Query) -> ServerPage<FaultRow> {
     }
   }
 
-  (parts, labor) = (query.filter_values("parts"), query.filter_values("labor"))
+  (parts, labor) = (asked.filter_values("parts"), asked.filter_values("labor"))
   rows.retain(row => is_ticked(row.parts, parts) and is_ticked(row.labor, labor))
   rows.sort_by(row => row.reported_on)
-  if query.order("-reported_on").is_descending { rows.reverse() }
+  if asked.order("-reported_on").is_descending { rows.reverse() }
   query.page_of(rows)
 }
 

@@ -72,3 +72,14 @@ test "of two technicians who hand a machine back, the second is told that it's d
     expect becomes_true(5s, () => tom.is_visible("That machine has already been handed back."))
   })
 }
+
+test "a fault is found by pasting in the longest description, whole" {
+  play(() => {
+    (ann, tess) = repairs()
+    (id, description) = (ann.send(Server.sales.register(washer("N-2"))), "Тече вода ".repeat(30))
+    tess.send(Server.faults.record(id, leak("2027-01-01", [], description)))
+    tab = tess.open_tab("/faults")
+    tab.type(css("input[type=search]"), description)
+    expect becomes_true(5s, () => tab.texts(css("tbody .serial")) == ["N-2"])
+  })
+}

@@ -8,6 +8,7 @@ import ./access
 import ./calendar
 import ./coverage { Standing }
 import ./dealerships { Dealership }
+import ./list_query
 import ./machine { Both, Machine }
 import ./search
 import ./state { State }
@@ -59,8 +60,9 @@ export query find(user: User, db: State, now: Now, zone: ServerZone, query: Quer
   }
 
   (viewer, today) = (access.viewer_for(db, user), calendar.today(now, zone))
-  (words, sellers) = (query.search_words(), query.filter_values("dealership"))
-  group = Group.from_name(query.filter_value("group"))
+  asked = list_query.shortened(query)
+  (words, sellers) = (asked.search_words(), Set.of(asked.filter_values("dealership")))
+  group = Group.from_name(asked.filter_value("group"))
 
   var rows = List<MachineRow>(), counts = Group.all.map(it => GroupCount { group: it, count: 0 })
   for found in access.visible_machines(db, viewer) {
@@ -78,7 +80,7 @@ export query find(user: User, db: State, now: Now, zone: ServerZone, query: Quer
     if search.matches(words, found.sale) { rows.push(row) }
   }
 
-  sort(edit rows, query.order("-sold_on"))
+  sort(edit rows, asked.order("-sold_on"))
   MachineList {
     page: query.page_of(rows),
     counts,

@@ -90,9 +90,10 @@ def check_long_queries(dealer):
             ("filter", ",".join(f"{column}:{n}" for n in numbers)),
         ]:
             started = time.monotonic()
-            send(dealer, export, query={part: text})
+            reply, _ = send(dealer, export, query={part: text})
             seconds = time.monotonic() - started
             assert seconds < 5, f"a long {part} kept {export} busy for {seconds:.0f} s"
+            assert reply.status == (200 if part == "search" else 400)
 
 
 def check():
