@@ -61,7 +61,8 @@ test "a search finds a serial number however it's written, or a customer" {
   play(() => {
     tab = stock().1.open_tab("/")
     for (typed, serial) in [
-      ("mid22", "MID-22"), ("mi-d2", "MID-22"), ("new 4", "NEW-4"), ("zoe aqua", "OLD-1"),
+      ("mid22", "MID-22"), ("mi-d2", "MID-22"), ("new 4", "NEW-4"), ("mid / 22", "MID-22"),
+      ("zoe aqua", "OLD-1"),
     ] {
       tab.type(css("input[type=search]"), typed)
       wait(1s)
