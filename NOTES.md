@@ -48,6 +48,6 @@ The spec leaves these open. Each has the answer that the app gives today.
 - A check-in or a hand-back is refused if a colleague has changed the stays that it's about since the screen showed them. The technician can then press again.
 - A fault shows each end date as it stood when the fault was reported, so it counts only the workshop days before then.
 - No date can be entered that's after today or before 1990. "Today" is the server's, in the time zone TZ.
-- Serial numbers are compared by their letters and digits alone, whatever their case.
+- Serial numbers are compared by their letters and digits alone, whatever their case. So in a search, a word that has no letter or digit rules nothing out.
 - A search goes by its first 200 bytes. A list refuses a sort of over 200 bytes, or a filter of over 32,000, which is about 700 ticked dealerships.
 - A fault has at most 20 stays.
