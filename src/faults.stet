@@ -67,11 +67,12 @@ export mutation check_in(
   id: Text,
   seen: Seen<Stays>,
 ) {
-  // The fault keeps every stay that it had, and gains one that's open.
+  // The fault had just the stays that the technician saw. It keeps them, and gains one that's open.
   claim if succeeds {
     saved_fault(old db, machine_id, id) is some(was)
       and saved_fault(db, machine_id, id) is some(now)
       and (now.description, now.reported_on) == (was.description, was.reported_on)
+      and was.stays == seen.value
       and now.stays.last() is some(added)
       and now.stays == was.stays + [added]
       and added.arrived_on == zone.to_local((old tx).now).date
@@ -103,6 +104,16 @@ export mutation hand_back(
   machine_id: Text,
   seen: Seen<List<Stay>>,
 ) {
+  // Each open stay was one that the technician saw, and ends today. No other date moves.
+  claim if succeeds {
+    every id: Text {
+      if saved_fault(old db, machine_id, id) is some(was) {
+        is_handed_back(was, saved_fault(db, machine_id, id), zone.to_local((old tx).now).date)
+          and every stay in was.stays { stay.left_on is not none or seen.value.has(stay) }
+      }
+    }
+  }
+
   found = access.machine_to(:repair, db, user, machine_id)
   open_stays = found.open_stays()
   if open_stays.is_empty() {
@@ -114,6 +125,10 @@ export mutation hand_back(
   spec (before, old_entries) = (db, db.history.count_in(:under(machine_id)))
   for at, saved in found.faults {
     invariant db.history.count_in(:under(machine_id)) >= old_entries
+
+    invariant every i in 0..at {
+      is_handed_back(found.faults[i].fault, saved_fault(db, machine_id, found.faults[i].id), today)
+    }
 
     // The faults that are still to come are as they were found.
     invariant every i in at..found.faults.size {
@@ -148,6 +163,16 @@ export mutation hand_back(
     stays = saved.fault.stays.map(stay => Stay { ..stay, left_on: stay.left_on else today })
     history.change_fault(edit db, tx, found, saved.id, Fault { ..saved.fault, stays })
   }
+}
+
+spec fn is_handed_back(was: Fault, saved: Fault?, today: Date) -> Bool {
+  saved is some(now)
+    and (now.description, now.reported_on) == (was.description, was.reported_on)
+    and now.stays.size == was.stays.size
+    and every i, stay in was.stays {
+      now.stays[i].arrived_on == stay.arrived_on
+        and now.stays[i].left_on == (stay.left_on else today)
+    }
 }
 
 spec fn saved_fault(db: State, machine_id: Str, id: Str) -> Fault? {
