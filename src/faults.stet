@@ -18,6 +18,11 @@ export mutation record(
   machine_id: Text,
   fault: Fault,
 ) {
+  claim if succeeds {
+    is_dated_by(fault, zone.to_local((old tx).now).date)
+      and any new_id: Text { saved_fault(db, machine_id, new_id) == fault }
+  }
+
   found = access.machine_to(:repair, db, user, machine_id)
   check_fault(found, fault, calendar.today(tx.now, zone))
   id = tx.new_id()
@@ -34,6 +39,11 @@ export mutation correct(
   id: Text,
   change: Edit<Fault>,
 ) -> Fault {
+  claim if succeeds {
+    is_dated_by(result, zone.to_local((old tx).now).date)
+      and saved_fault(db, machine_id, id) == result
+  }
+
   found = access.machine_to(:repair, db, user, machine_id)
   fault = change.over(fault_of(found, id))
   check_fault(found, fault, calendar.today(tx.now, zone))
@@ -50,6 +60,10 @@ export mutation remove(
   id: Text,
   seen: Seen<Fault>,
 ) {
+  claim if succeeds {
+    saved_fault(old db, machine_id, id) == seen.value and saved_fault(db, machine_id, id) is none
+  }
+
   found = access.machine_to(:repair, db, user, machine_id)
   seen.check_unchanged(fault_of(found, id))
   history.change_fault(edit db, tx, found, id, after: none)
@@ -175,6 +189,12 @@ spec fn is_handed_back(was: Fault, saved: Fault?, today: Date) -> Bool {
     }
 }
 
+spec fn is_dated_by(fault: Fault, today: Date) -> Bool {
+  fault.reported_on <= today and every stay in fault.stays {
+    stay.arrived_on <= today and (stay.left_on else today) <= today
+  }
+}
+
 spec fn saved_fault(db: State, machine_id: Str, id: Str) -> Fault? {
   inside(db.faults.row((machine_id, id)))
 }
@@ -196,6 +216,8 @@ fn check_fault(found: Machine, fault: Fault, today: Date) {
 
 // Even a saved fault can fail this, if the server's clock or its time zone has been put back.
 fn check_is_past(fault: Fault, today: Date) {
+  claim succeeds == is_dated_by(fault, today)
+
   calendar.check_has_happened("A report", fault.reported_on, today)
   for stay in fault.stays {
     calendar.check_has_happened("A stay", stay.left_on else stay.arrived_on, today)

@@ -6,7 +6,7 @@ import ./access
 import ./calendar
 import ./history
 import ./records { Sale }
-import ./state { State }
+import ./state { State, inside }
 
 // Returns the new machine's id.
 // allow(mass-assignment): a dealer sets all of a sale.
@@ -17,6 +17,10 @@ export mutation register(
   zone: ServerZone,
   sale: Sale,
 ) -> Text {
+  claim if succeeds {
+    sale.sold_on <= zone.to_local((old tx).now).date and inside(db.sales.row(result)) == sale
+  }
+
   dealership_id = access.seller(db, user)
   id = tx.new_id()
   check_sale(db, dealership_id, id, sale, calendar.today(tx.now, zone))
@@ -33,6 +37,10 @@ export mutation correct(
   id: Text,
   change: Edit<Sale>,
 ) -> Sale {
+  claim if succeeds {
+    result.sold_on <= zone.to_local((old tx).now).date and inside(db.sales.row(id)) == result
+  }
+
   machine = access.machine_to(:correct_sale, db, user, id)
   sale = change.over(machine.sale)
   check_sale(db, machine.dealership_id, id, sale, calendar.today(tx.now, zone))
@@ -46,6 +54,10 @@ export mutation correct(
 
 // allow(mass-assignment): what was seen is only compared.
 export mutation remove(user: User, edit db: State, edit tx: Tx, id: Text, seen: Seen<Sale>) {
+  claim if succeeds {
+    inside((old db).sales.row(id)) == seen.value and db.sales.row(id) is none
+  }
+
   machine = access.machine_to(:remove_sale, db, user, id)
   seen.check_unchanged(machine.sale)
   history.change_sale(edit db, tx, machine, after: none)
