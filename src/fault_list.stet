@@ -10,7 +10,7 @@ import ./list_query
 import ./machine { Both, Machine, SavedFault }
 import ./records { Stay }
 import ./search
-import ./state { State }
+import ./state { State, inside }
 
 pub data FaultRow {
   key id: Text,
@@ -102,19 +102,44 @@ pub data Visit {
   may_hand_back: Bool,
 }
 
+spec fn Visit.is_right_for(self, user: User, db: State) -> Bool {
+  access.may_see(user, db, @machine_id)
+    and every row in @faults { row.is_right_for(user, db) and row.machine_id == @machine_id }
+}
+
+spec fn is_in_workshop(db: State, machine_id: Str) -> Bool {
+  any id: Text {
+    inside(db.faults.row((machine_id, id))) is some(fault)
+      and any stay in fault.stays { stay.left_on is none }
+  }
+}
+
 // The machine that has waited longest is first.
 export query in_workshop(user: User, db: State, now: Now, zone: ServerZone) -> List<Visit> {
   claim if succeeds {
-    every visit in result {
-      access.may_see(user, db, visit.machine_id) and every row in visit.faults {
-        row.is_right_for(user, db) and row.machine_id == visit.machine_id
+    every visit in result { visit.is_right_for(user, db) }
+  }
+
+  // No machine that's in the workshop is left out, where it would gain days unnoticed.
+  claim if succeeds {
+    every id: Text {
+      if access.may_see(user, db, id) and is_in_workshop(db, id) {
+        any visit in result { visit.machine_id == id }
       }
     }
   }
 
   (viewer, today) = (access.viewer_for(db, user), calendar.today(now, zone))
   var visits = List<Visit>()
-  for found in access.visible_machines(db, viewer) {
+  machines = access.visible_machines(db, viewer)
+  for at, found in machines {
+    invariant every visit in visits { visit.is_right_for(user, db) }
+    invariant every i in 0..at {
+      if is_in_workshop(db, machines[i].id) {
+        any visit in visits { visit.machine_id == machines[i].id }
+      }
+    }
+
     since = found.in_workshop_since() else continue
     visits.push(Visit {
       machine_id: found.id,
