@@ -161,6 +161,23 @@ pub State is saved_state.Stored {
       is_in_place,
     )
     proved require kept_place
+
+    // The rules above can't tell alike entries, or alike faults, apart.
+    var changed_rows = 0
+    _ = sales.all_changes(before.sales, (_, _, _) => {
+      changed_rows += 1
+      true
+    })
+
+    _ = faults.all_changes(before.faults, (_, _, _) => {
+      changed_rows += 1
+      true
+    })
+
+    tx.guard_rule(
+      "the history has as many new entries as there were changes",
+      history.size() - before.history.size() == changed_rows,
+    )
   }
 
   // These are also tested on the rows that a new release starts with.

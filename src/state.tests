@@ -151,6 +151,7 @@ test "no fault is reported before its machine was sold" {
 const unrecorded = "every change is written in the machine's history"
 const untrue = "the history has only changes that were really made"
 const misplaced = "an entry goes at the end of its machine's history, and belongs to its dealership"
+const miscounted = "the history has as many new entries as there were changes"
 const rewritten = "the history is only added to, in one's own name"
 
 test "every change is written in the machine's history" {
@@ -216,6 +217,21 @@ test "an entry goes at the end of its machine's history, and belongs to its deal
   expect correcting_oven([(elsewhere, entry)]) == unrecorded
   expect correcting_oven([(0, entry), (elsewhere, entry)]) == misplaced
   expect correcting_oven([(0, entry_by("ann", change, owner: "harbor"))]) == misplaced
+}
+
+test "the history has as many new entries as there were changes" {
+  entry = entry_by("ann", renumbered("O1", "O2"))
+  expect correcting_oven([(0, entry), (1, entry)]) == miscounted
+
+  entries = each(1..=3)
+  broken = broken_rule("ed", :technician, db => {
+    for id in ["first", "second"] { db.faults.put(("oven", id), leak()) }
+    for at in 0..entries {
+      db.history.put(("oven", at), entry_by("ed", :fault(none, opened(leak()))))
+    }
+  })
+
+  expect if entries == 2 { broken is none } else { broken == miscounted }
 }
 
 test "an entry has the time of its change" {
