@@ -50,7 +50,7 @@ spec fn judges_each_fault(judged: [JudgedFault], found: Machine) -> Bool {
 // Each of the machine's entries is shown as it was saved, and nothing else is.
 spec fn tells_history(shown: [Event], db: State, id: Str) -> Bool {
   (every event in shown { event.is_as_saved(db, id) }) and every number: Int {
-    if has_entry(db, id, number) {
+    if db.history.row((id, number)) is not none {
       any event in shown { event.number == number }
     }
   }
@@ -61,11 +61,6 @@ spec fn Event.is_as_saved(self, db: State, id: Str) -> Bool {
     and @change == inside(entry.change)
     and @at == entry.at
     and @author == (db.names.row(entry.author_id) else "")
-}
-
-// The store's rules give every entry this owner.
-spec fn has_entry(db: State, id: Str, number: Int) -> Bool {
-  db.history.row((id, number)) is some(entry) and entry.change.owner == db.sales.row(id)?.owner
 }
 
 export query get(user: User, db: State, now: Now, zone: ServerZone, id: Text) -> MachineDetails {
@@ -125,13 +120,14 @@ fn events(db: State, viewer: Viewer, id: Str) -> List<Event> {
   for row in db.history.all().under(id).reversed() {
     invariant every event in shown { event.is_as_saved(db, id) }
     invariant every number: Int {
-      if has_entry(db, id, number) {
+      if db.history.row((id, number)) is not none {
         _rest.rows_left().has((id, number)) or any event in shown { event.number == number }
       }
     }
 
     entry = row.value()
-    change = access.open(viewer, entry.change) else continue
+    change =
+      access.open(viewer, entry.change) else panic("an entry belongs to its machine's dealership")
     author = account.name_of(db, entry.author_id)
     shown.push(Event { number: row.key().1, author, at: entry.at, change })
   }
