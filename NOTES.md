@@ -9,6 +9,11 @@ The spec leaves these open. Each has the answer that the app gives today.
 4. **Is a dealer a person or a shop?** A shop. Each dealer's account belongs to one dealership, and colleagues share its machines.
 5. **May two dealerships register the same serial number?** Yes, since refusing would tell one what the other has sold. The repair desk is warned of the double.
 6. **Who pays when a fault is covered?** The app says "Warranty", and doesn't say whether the seller or the maker bears that.
+7. **May a dealer change a warranty after the customer has complained?** Yes, until a technician records the fault. So a dealer who hears first can lengthen a warranty that has ended, and it then pays. The history shows the change. The alternative is that only an admin corrects a sale, some days after it was registered.
+8. **Should anyone be able to read a removed sale's history?** Nobody can, though it's kept. So a dealer who removes a sale and registers it again, with other terms, leaves nothing on any screen but the new time of registering. The alternative is to show it with any later sale of that serial number.
+9. **Do two sales of one serial number share their workshop days?** No. A stay extends only the sale that it was recorded under, so choosing the wrong one costs the customer those days.
+10. **Does a leaving date that's typed for one fault end another fault's open stay?** No, only "Hand back today" ends them all. A stay that's left open goes on adding days, and the machine stays on the Workshop screen until someone ends it.
+11. **Is there a limit on what one account may save?** No. A dealer's script could fill the server with sales, or correct one until its screen no longer opens, and a technician could do the same with hundreds of faults. The alternative is a quota, which would need the busiest dealer's figures.
 
 ## Rules that must always hold
 

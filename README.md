@@ -29,7 +29,7 @@ These hold for any saved sale and faults, from the rows in the store to what the
 - **A fault's "End date when reported"** is the one that the workshop days before its report give. The warranty pays exactly when the day of the report is covered by that count, so no workshop day from then on changes who pays.
 - **The working** has a line for each stay that had begun, in order of arrival, and adds up. A line says "Began after the coverage had ended", and adds nothing, exactly when no day was left. Any other adds the days that no line above it has, and says "Overlaps an earlier stay" if that isn't all of them. Its end date is the one above it plus those days. A day before the sale would be called an overlap too, but the checks at run time keep such a stay from being saved.
 
-A machine's screen is sent every one of its faults. In the three lists, each row has the right end dates, days left or payers. That a list leaves no row out is only tested.
+A machine's screen is sent every one of its faults. In the three lists, each row has the right end dates, days left or payers. The workshop's list has every machine that's there and that the user may see. That the other two leave no row out is only tested, and so are the names and serial numbers in the rows.
 
 ### Changes
 For every mutation, including any that's added later:
@@ -39,26 +39,37 @@ For every mutation, including any that's added later:
 - Only an admin changes dealerships, or who works for them.
 - Each change to a sale or a fault has a new entry in its machine's history, which holds just what was there before and after. Each new entry is a change that was really made, and has the caller's name and the time. No entry is changed or removed.
 
-Each change that goes through src/history.stet, as all of today's do, gets exactly one entry. The rules alone would let other code write an entry twice, or write one for two faults that are just alike. A machine's screen is sent all of its entries as they were saved, though their order is only tested.
+Each change that goes through src/history.stet, as all of today's do, gets exactly one entry. A machine's screen is sent all of its entries as they were saved, though their order is only tested.
 
-Checking a machine in keeps the fault's earlier stays, and adds one that's open from today. That the other mutations save what they were sent, and that any valid change is accepted, is only tested.
+For each of today's mutations, if it succeeds:
+- A new sale or fault is saved as it was sent, and a correction as it's sent back to the form. None of their dates is after today. That a correction is what was typed is only tested.
+- A sale or a fault that's removed was just as the person saw it, and is gone.
+- A check-in found just the stays that the technician saw. It keeps them, and adds one that's open from today.
+- A hand-back ends all of the machine's open stays today, each of which the technician saw, and moves none of its faults' other dates.
+
+That any valid change is accepted is only tested.
 
 ### Who sees what
 A machine's screen opens for technicians, admins and the dealership that sold it, and for nobody else. No list, and no warning of a double, has a row for a machine that the user may not open. Queries and mutations can look inside a saved sale, fault or change through just one function, which opens it for those same people.
 
-That a count, a search or a refusal gives nothing else away is only tested. Ids begin with a counter, so a dealer could estimate how busy the whole desk is.
+That a count, a search or a refusal gives nothing else away is only tested. The same goes for the index of serial numbers, which any query could read. An id shows when it was made.
+
+### Long queries
+No list goes by a search, a sort or a filter that's over the limits in src/list_query.stet. That those limits keep it quick is only tested.
 
 ## What's checked at run time
-- The store checks on every change that no fault is dated before its sale, that no dealership has a serial number twice, and that only an admin sets someone else's name.
+- The store checks on every change that no fault is dated before its sale, that no dealership has a serial number twice, that the history gains as many entries as there were changes, and that only an admin sets someone else's name.
 - As a fault comes in, it's checked that no stay begins before the report, or ends before it begins.
 
 ## What's only tested
-- That valid changes are accepted and saved as they were sent, that future dates are refused, and that the lists and their counts are complete. src/model.tests compares the server with a plain model after each of a generated run of sales, faults, corrections, new days and restarts.
+- That valid changes are accepted, that corrections are saved as they were typed, and that the lists and their counts are complete. src/model.tests compares the server with a plain model after each of a generated run of sales, faults, corrections, new days and restarts.
 - Searches, sorting, how long a machine has been in the workshop, and accounts.
 - All of the page, apart from which remark a line of the working gets. Scenes read its figures back, and compare them with dates worked out by hand.
 - People acting at once, screens that are out of date, lost replies, crashes and restarts.
 
 The lists work out each visible machine afresh, and open screens do that again after each save. With 50,000 machines, a list took 0.1 to 0.25 s, and the server 114 MB (test/busy_desk.py, with MACHINES=50000).
+
+A machine's screen is sent whole, and each fault's working lists every earlier stay. With 100 faults of 20 stays each it was 22 MB, and with 300 it didn't open. Nor did it after 70,000 corrections of a sale with the longest names (NOTES.md, question 11).
 
 ## Where things are
 | | |
@@ -69,6 +80,7 @@ The lists work out each visible machine afresh, and open screens do that again a
 | src/access.stet | Who may see and do what |
 | src/sales.stet, faults.stet | What dealers and technicians do |
 | src/machine_list.stet, machine_details.stet, fault_list.stet | What the screens read |
+| src/search.stet, list_query.stet | Searching a list, and how much it may be asked |
 | site/src/ | The page, which starts in app.stet |
 
 The page uses Stet's look, data tables, dialogs, menus, toasts, tooltips, avatars and icons. It leaves out three parts that might have fit:
