@@ -6,7 +6,7 @@ A repair desk's web app. It tells whether an appliance is still covered once its
 - **Technicians** look up any machine, record its faults, check it in and hand it back.
 - **Admins** give roles, name dealerships and correct sales. They can demote or disable each other.
 
-[NOTES.md](NOTES.md) has the rules, and the questions that the spec left open.
+[NOTES.md](NOTES.md) has the rules.
 
 ## Starting it
 You need Stet, and Node 22.15 or later.
@@ -69,7 +69,7 @@ No list goes by a search, a sort or a filter that's over the limits in src/list_
 
 The lists work out each visible machine afresh, and open screens do that again after each save. With 50,000 machines, a list took 0.1 to 0.25 s, and the server 114 MB (test/busy_desk.py, with MACHINES=50000).
 
-A machine's screen is sent whole, and each fault's working lists every earlier stay. With 100 faults of 20 stays each it was 22 MB, and with 300 it didn't open. Nor did it after 70,000 corrections of a sale with the longest names (NOTES.md, question 11).
+A machine's screen is sent whole, and each fault's working lists every earlier stay. With 100 faults of 20 stays each it was 22 MB, and with 300 it didn't open. Nor did it after 70,000 corrections of a sale with the longest names.
 
 ## Where things are
 | | |
