@@ -1,18 +1,25 @@
 // These measure the screens in Chromium, in a window that's 1,280 pixels wide.
 import test_tabs { BrowserTab, css }
+import extra/data_table { Query }
 import server/scenarios
+import ./account { signed_in }
 import ./coverage { stay }
+import ./dealerships
 import ./desk { dealer, leak, technician, washer }
 import ./faults
+import ./machine_list
 import ./main { play }
+import ./people { Invitation, Position, invited }
 import ./records { Sale }
 import ./sales
 
 with scenarios, test_tabs
 
-// Nothing spills out of its box, is cut off or has to be scrolled to.
+// No text or column spills out of its box, is cut off or has to be scrolled to.
 fn fits(tab: BrowserTab) -> Bool {
-  not tab.overflows_horizontally(css("html, nav, main, main :is(div, article, li, p, td)"))
+  not tab.overflows_horizontally(
+    css("html, nav, main, div:has(> table), article, li, p, td, h1, h3")
+  )
 }
 
 test "a machine with the longest names hides nothing in the technician's lists" {
@@ -34,5 +41,42 @@ test "a machine with the longest names hides nothing in the technician's lists" 
     expect tab.texts(css(".visit :is(.days, .badge, button)"))
       == ["1 day", "Warranty pays", "Customer pays", "Hand back today"]
     expect fits(tab)
+  })
+}
+
+// This follows each link in the header, so it also covers a list that's added later.
+test "with every text at its longest, each screen fits, and a machine's shows them whole" {
+  set_time_limit(2m)
+  pattern = each("W", "李", "WWWWWWWWW ")
+  (name, description) =
+    (pattern.repeat(100 / pattern.char_count()), pattern.repeat(300 / pattern.char_count()))
+  sale = Sale { ..washer("W".repeat(40)), product: name, customer: name }
+  play(() => {
+    admin = signed_in("admin")
+    dealership_id = admin.send(Server.dealerships.add(name))
+    position = Position { role: :dealer, dealership_id }
+    admin.send(Server.people.invite(Invitation { name, email: "cy@example.com", position }))
+
+    // This dealer's name is in their address too, which limits it.
+    (seller, tess) = (invited("w".repeat(64), :dealer, dealership_id).0, technician("tess"))
+    _ = dealer("bo", "Harbor").send(Server.sales.register(washer(sale.serial)))
+    id = seller.send(Server.sales.register(sale))
+    tess.send(Server.faults.record(id, leak("2027-03-01", [stay("2027-03-01")], description)))
+
+    for client in [tess, admin, seller] {
+      tab = client.open_tab("/")
+      for section in tab.texts(css("header nav a")) {
+        tab.click(css("header nav a", text: section))
+        expect fits(tab)
+      }
+
+      for row in client.send(Server.machine_list.find(Query {})).page.rows {
+        tab.visit("/machines/{row.id}")
+        expect fits(tab)
+      }
+
+      tab.visit("/machines/{id}")
+      for text in [sale.serial, name, description] { expect tab.is_visible(text.trim()) }
+    }
   })
 }
