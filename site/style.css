@@ -8,13 +8,16 @@
 
 /* The frame */
 .account-button { height: auto; text-align: start; line-height: 1.2 }
+.account-button :is(.wide-only, small) { max-width: 14rem; overflow: hidden; text-overflow: ellipsis; white-space: nowrap }
 .account-button small { display: block; font-weight: 400; color: var(--muted-foreground) }
+
+/* A name may be one long word, which would push whatever is beside it out of view. */
+main { overflow-wrap: anywhere }
 
 /* Shared by several screens */
 .two-lines { display: grid; line-height: 1.35 }
 .two-lines small { color: var(--muted-foreground); font-weight: 400 }
 .badges { display: flex; flex-wrap: wrap; align-items: center; gap: .25rem .5rem }
-main h1, .facts { overflow-wrap: anywhere }
 .pair { display: grid; grid-template-columns: repeat(auto-fit, minmax(min(100%, 22rem), 1fr)); gap: 1rem }
 .serial { font-family: var(--font-mono, ui-monospace, monospace) }
 .facts { display: flex; flex-wrap: wrap; gap: .125rem 1.25rem; margin: 0; padding: 0; list-style: none; color: var(--muted-foreground) }

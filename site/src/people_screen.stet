@@ -11,9 +11,9 @@ view PeopleScreen() at "/people" in Shell {
   live everyone = await Server.people.list()
   live dealerships = await Server.dealerships.list()
   live columns = [
-    data_table.column("name", "Name", also_shows: ["email"]),
+    data_table.column("name", "Name", cell_class: "wrap", also_shows: ["email"]),
     data_table.column("position.role", "Role"),
-    data_table.column("dealership", "Dealership"),
+    data_table.column("dealership", "Dealership", cell_class: "wrap"),
     data_table.actions_column("Actions"),
   ]
   live table =

@@ -1,5 +1,5 @@
 .visits { display: grid; grid-template-columns: repeat(auto-fill, minmax(min(100%, 21rem), 1fr)); gap: 1rem }
-.visit { display: flex; flex-direction: column; gap: .75rem; overflow-wrap: anywhere }
+.visit { display: flex; flex-direction: column; gap: .75rem }
 .visit > * { margin: 0 }
 .visit > :is(header, footer) { display: flex; flex-wrap: nowrap; align-items: baseline; justify-content: space-between; gap: .75rem }
 .visit > footer { align-items: center; margin-top: auto; padding-top: .75rem; border-top: 1px solid var(--border) }
