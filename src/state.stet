@@ -72,6 +72,23 @@ pub State is saved_state.Stored {
     only_own_name = names.all_changes(before.names, (user_id, _, _) => user_id == tx.user_id)
     tx.guard_rule("only an admin can set someone else's name", only_own_name or is_admin)
 
+    // Name's own `where` can't say this, since names that were saved earlier have to open.
+    are_plain = names.all_new_values(before.names, name => name, name => not name.has_controls())
+      and dealerships.all_new_values(
+        before.dealerships,
+        name => name,
+        name => not name.has_controls(),
+      )
+      and sales.all_changes(before.sales, (_, old_sale, new_sale) => {
+        was = opened(old_sale)
+        sale = opened(new_sale) else return true
+        (was?.product == sale.product or not sale.product.has_controls())
+          and (was?.customer == sale.customer or not sale.customer.has_controls())
+      })
+
+    kept_names = tx.keeps_rule("no new or changed name has a control character", are_plain)
+    proved require kept_names
+
     admin_runs_dealerships = dealerships.all_changes(before.dealerships, (_, _, _) => is_admin)
       and dealers.all_changes(before.dealers, (_, _, _) => is_admin)
     kept_dealerships = tx.keeps_rule(

@@ -84,6 +84,17 @@ test "only an admin can set someone else's name" (role: Role) {
   expect is_allowed("bo", role, db => db.names.put("ann", "Ann")) == (role is :admin)
 }
 
+test "no new or changed name has a control character" {
+  name = each("Cy", "C\ty")
+  oven = opened(sold("O1")) else panic("it's there")
+  expect is_allowed("di", :admin, db => db.names.put("cy", name)) == (name == "Cy")
+  expect is_allowed("di", :admin, db => db.dealerships.put("north", name)) == (name == "Cy")
+  for sale in [Sale { ..oven, product: name }, Sale { ..oven, customer: name }] {
+    expect is_allowed("di", :admin, db => db.sales.put("oven", Private("north", sale)))
+      == (name == "Cy")
+  }
+}
+
 test "only an admin changes dealerships, or who works for them" (role: Role) {
   expect is_allowed("ann", role, db => db.dealers.put("ann", "harbor")) == (role is :admin)
   expect is_allowed("ann", role, db => db.dealerships.put("north", "Mine")) == (role is :admin)
