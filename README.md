@@ -37,6 +37,7 @@ For every mutation, including any that's added later:
 - Only a dealer registers a sale, and it and its faults stay with their dealership.
 - A sale is changed only by an admin, or by its dealership while it has no faults. A machine that has faults is never removed.
 - Only an admin changes dealerships, or who works for them.
+- No new or changed name of a product, customer, dealership or person has a control character.
 - Each change to a sale or a fault has a new entry in its machine's history, which holds just what was there before and after. Each new entry is a change that was really made, and has the caller's name and the time. No entry is changed or removed.
 
 Each change that goes through src/history.stet, as all of today's do, gets exactly one entry. A machine's screen is sent all of its entries as they were saved, though their order is only tested.
@@ -81,6 +82,7 @@ A machine's screen is sent whole, and each fault's working lists every earlier s
 | src/sales.stet, faults.stet | What dealers and technicians do |
 | src/machine_list.stet, machine_details.stet, fault_list.stet | What the screens read |
 | src/search.stet, list_query.stet | Searching a list, and how much it may be asked |
+| test/earlier_data/ | What an earlier release saved, which src/earlier_data.tests starts from |
 | site/src/ | The page, which starts in app.stet |
 
 The page uses Stet's look, data tables, dialogs, menus, toasts, tooltips, avatars and icons. It leaves out three parts that might have fit:

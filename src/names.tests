@@ -1,3 +1,4 @@
+import test_tabs { BrowserTab, css, open_tab }
 import extra/data_table { Query }
 import server/scenarios
 import ./account { signed_in }
@@ -34,5 +35,64 @@ test "a name with a control character is refused, and nothing is saved" with sce
 
     sale = Sale { ..washer(), customer: "Zoë O'Neil-李" }
     expect details(ann, ann.send(Server.sales.register(sale))).sale == sale
+  })
+}
+
+test "just U+0000 to U+001F and U+007F to U+009F are refused" {
+  for code in 0..0x2100 {
+    is_refused = {
+      check_plain("name", "C{Char(code)}y")
+      false
+    } catch _ {
+      true
+    }
+
+    expect is_refused == (code is 0..=0x1f | 0x7f..=0x9f)
+  }
+}
+
+fn expect_refusal(tab: BrowserTab, field: Str, button: Str) {
+  tab.type(field, "")
+  tab.paste(field, "C\u{7}y")
+  tab.click(button)
+  expect tab.texts(css(".field-error")) == [reason]
+    and tab.attribute(field, "aria-invalid") == "true"
+  tab.type(field, "Cy")
+}
+
+test "each form refuses such a name beside its field" with scenarios, test_tabs {
+  play(() => {
+    ann = dealer("ann", "Northgate")
+    shop = ann.open_tab("/")
+    shop.click("Register a sale")
+    for field in [
+      "Serial number",
+      "Product",
+      "Customer's name",
+      "Parts warranty, in months",
+      "Labor warranty, in months",
+    ] {
+      shop.type(field, "12")
+    }
+
+    for field in ["Product", "Customer's name"] { expect_refusal(shop, field, "Register") }
+    shop.click("Register")
+    shop.click("Correct sale")
+    for field in ["Product", "Customer's name"] { expect_refusal(shop, field, "Save") }
+
+    office = signed_in("admin").open_tab("/dealerships")
+    expect_refusal(office, "New dealership", "Add")
+    office.click("Rename Northgate")
+    expect_refusal(office, "Name", "Save")
+    office.click("People")
+    office.click("Invite someone")
+    office.type("Their email", "cy@example.com")
+    expect_refusal(office, "Their name", "Send invitation")
+
+    door = open_tab("/")
+    door.click("Create an account")
+    door.type("Email", "cy@example.com")
+    door.type("Password", "a-password")
+    expect_refusal(door, "Name", "Join")
   })
 }

@@ -11,6 +11,7 @@ import server/password_reset
 import ./account
 import ./account { UserName }
 import ./account_mail
+import ./names
 import ./roles
 import ./roles { Role }
 import ./state { database, State }
@@ -73,6 +74,7 @@ pub data Invitation { name: UserName, email: Text, position: Position }
 Invitation is backend.Change {
   fn save(self, staff: Staff, edit db: State, edit tx: Tx) {
     member = password_reset.invite(edit tx, @email, members.as_staff(staff), database)
+    names.check_plain("name", @name, saved: db.names.get(member.id))
     _ = appoint(staff, edit db, edit tx, member.id, @position)
     db.names.put(member.id, @name)
   }

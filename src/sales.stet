@@ -5,6 +5,7 @@ import server/backend { ServerZone, Tx, User }
 import ./access
 import ./calendar
 import ./history
+import ./names
 import ./records { Sale }
 import ./state { State, inside }
 
@@ -24,6 +25,7 @@ export mutation register(
   dealership_id = access.seller(db, user)
   id = tx.new_id()
   check_sale(db, dealership_id, id, sale, calendar.today(tx.now, zone))
+  check_names(sale, saved: none)
   history.add_sale(edit db, tx, dealership_id, id, sale)
   id
 }
@@ -44,6 +46,7 @@ export mutation correct(
   machine = access.machine_to(:correct_sale, db, user, id)
   sale = change.over(machine.sale)
   check_sale(db, machine.dealership_id, id, sale, calendar.today(tx.now, zone))
+  check_names(sale, saved: machine.sale)
   if machine.faults.any(saved => saved.fault.reported_on < sale.sold_on) {
     fail calls.invalid("A sale can't be dated after the machine's first fault.")
   }
@@ -72,4 +75,9 @@ fn check_sale(db: State, dealership_id: Str, id: Str, sale: Sale, today: Date) {
       field: "serial",
     )
   }
+}
+
+fn check_names(sale: Sale, saved: Sale?) {
+  names.check_plain("product", sale.product, saved?.product)
+  names.check_plain("customer", sale.customer, saved?.customer)
 }

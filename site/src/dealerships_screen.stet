@@ -51,16 +51,34 @@ view DealershipRow(dealership: Dealership) {
 view RenameForm(dealership: Dealership, on.close) {
   var draft = Draft.of(dealership.name)
 
+  // A draft of one text has no named field, so Stet can't put the server's reason beside it.
+  var refusal: Text? = none
+
   <form
     class="row"
     edits={edit @draft}
     key={dealership.id}
     on.submit={
-      await Server.dealerships.rename(dealership.id, form)
+      await Server.dealerships.rename(dealership.id, form) catch error {
+        if error.field != "name" { fail error }
+        @refusal = error.message
+        return
+      }
+
       on.close()
     }
   >
-    <div><input aria-label="Name" value={edit @draft} required autofocus/></div>
+    <div>
+      <input
+        aria-label="Name"
+        aria-invalid={if @refusal is not none { "true" }}
+        value={edit @draft}
+        on.input={@refusal = none}
+        required
+        autofocus
+      />
+      if @refusal is some(refusal) { <small class="field-error" role="alert">{refusal}</small> }
+    </div>
     <button class="primary">"Save"</button>
     <button type="button" on.click={on.close()}>"Cancel"</button>
   </form>

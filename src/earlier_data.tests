@@ -1,0 +1,62 @@
+// These start from what an earlier release really saved, on January 8, 2027. Ann, of "North\tgate",
+// registered a washer, removed it, and registered it again as `tabbed`. "C\ty" was invited.
+import calls { Edit }
+import test_tabs
+import extra/data_table { Query }
+import server/scenarios { TestClient, anonymous, checkpoint }
+import ./account { mailed_code, signed_in }
+import ./dealerships
+import ./desk { details, washer }
+import ./machine_list
+import ./main { play_on }
+import ./people { Invitation, Position }
+import ./records { Sale }
+import ./reset
+import ./sales
+
+with scenarios, test_tabs
+
+const first_file: [u8] = embed "../test/earlier_data/state.0"
+const second_file: [u8] = embed "../test/earlier_data/state.1"
+
+fn tabbed() -> Sale {
+  Sale { ..washer(), product: "Aqua\n700", customer: "Rosa\tMarin" }
+}
+
+// The scene is given the machine's id.
+fn play_on_earlier_data(scene: fn(Str)) {
+  play_on([("data/state.0", first_file), ("data/state.1", second_file)], () => {
+    // No password matches a hash that was made outside the tests.
+    for name in ["admin", "ann"] {
+      since = checkpoint()
+      anonymous().send(Server.reset.send_link("{name}@example.com"))
+      anonymous().send(Server.reset.set_password(mailed_code(name, since), "a-password"))
+    }
+
+    scene(signed_in("ann").send(Server.machine_list.find(Query {})).page.rows[0].id)
+  })
+}
+
+test "saved names that have control characters still open, and block no other change" {
+  play_on_earlier_data(id => {
+    admin = signed_in("admin")
+    tab = admin.open_tab("/machines/{id}")
+    tab.click("Correct sale")
+    tab.type("Labor warranty, in months", "24")
+    tab.click("Save")
+    longer = Sale { ..tabbed(), labor_months: 24 }
+    expect details(admin, id).sale == longer
+
+    (still_odd, mended) =
+      (Sale { ..longer, customer: "Rosa\tPark" }, Sale { ..longer, customer: "Rosa Park" })
+    expect admin.send(Server.sales.correct(id, Edit.of(longer, still_odd))) fails e
+      and e.field == "customer"
+    expect admin.send(Server.sales.correct(id, Edit.of(longer, mended))) == mended
+
+    shop = copy admin.send(Server.dealerships.list())[0]
+    expect admin.send(Server.dealerships.rename(shop.id, Edit.of(shop.name, shop.name)))
+      == "North\tgate"
+    position = Position { role: :dealer, dealership_id: shop.id }
+    admin.send(Server.people.invite(Invitation { name: "C\ty", email: "cy@example.com", position }))
+  })
+}
