@@ -1,7 +1,7 @@
 // Who may see and do what. Queries and mutations get their rows from these functions, and don't
 // test the user themselves.
 import calls
-import server/backend { User }
+import server/backend { ServerZone, User }
 import server/private_rows { Private }
 import ./dealerships { Dealership }
 import ./machine { Machine, SavedFault }
@@ -146,29 +146,47 @@ pub type Action = correct_sale | remove_sale | repair
 
 // Gives the reason why someone may not do this to a machine that they can see, or none if they may.
 // The first row that matches wins.
-table refusal(action: Action, role: Role, has_faults: Bool) -> Str? {
-  :repair       | :technician | _     => none
-  :repair       | _           | _     => "Only technicians can change faults and workshop dates."
-  :remove_sale  | _           | true  => "A machine that has faults can't be removed."
-  _             | :admin      | _     => none
-  _             | :dealer     | false => none
-  :correct_sale | :dealer     | true  => "This machine has a fault, so only an admin can correct its sale."
-  _             | _           | _     => "Only its dealer or an admin can change a sale."
+table refusal(action: Action, role: Role, has_faults: Bool, is_settled: Bool) -> Str? {
+  :repair       | :technician | _     | _    => none
+  :repair       | _           | _     | _    => "Only technicians can change faults and workshop dates."
+  _             | :dealer     | _     | true => "The last day for corrections has passed. Ask an admin to change this sale."
+  :remove_sale  | _           | true  | _    => "A machine that has faults can't be removed."
+  _             | :admin      | _     | _    => none
+  _             | :dealer     | false | _    => none
+  :correct_sale | :dealer     | true  | _    => "This machine has a fault, so only an admin can correct its sale."
+  _             | _           | _     | _    => "Only its dealer or an admin can change a sale."
 }
 
 // The page offers just these.
-pub fn allowed_actions(viewer: Viewer, found: Machine) -> List<Action> {
-  Action.all.filter(action => refusal(action, viewer.role, not found.faults.is_empty()) is none)
+pub fn allowed_actions(
+  db: State,
+  viewer: Viewer,
+  found: Machine,
+  now: Moment,
+  zone: ServerZone,
+) -> List<Action> {
+  (has_faults, is_settled) = (not found.faults.is_empty(), db.is_settled(found.id, now, zone))
+  Action.all.filter(action => refusal(action, viewer.role, has_faults, is_settled) is none)
 }
 
 // Returns the machine if the user may do this to it. Otherwise the page shows why they may not.
-pub fn machine_to(action: Action, db: State, user: User, id: Str) -> Machine {
+pub fn machine_to(
+  action: Action,
+  db: State,
+  user: User,
+  id: Str,
+  now: Moment,
+  zone: ServerZone,
+) -> Machine {
   claim if succeeds { result.id == id and is_as_saved(result, db) }
 
   viewer = viewer_for(db, user)
   found = visible_machine(db, viewer, id)
-  has_faults = db.faults.count_under(id) > 0
-  if refusal(action, viewer.role, has_faults) is some(reason) { fail calls.forbidden(reason) }
+  (has_faults, is_settled) = (db.faults.count_under(id) > 0, db.is_settled(id, now, zone))
+  if refusal(action, viewer.role, has_faults, is_settled) is some(reason) {
+    fail calls.forbidden(reason)
+  }
+
   found
 }
 

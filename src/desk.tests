@@ -1,5 +1,6 @@
 // The people and records that scenes share. Each scene begins on March 1, 2027.
-import server/scenarios { TestClient }
+import time
+import server/scenarios { TestClient, checkpoint, move_clock }
 import ./account { signed_in }
 import ./coverage { day }
 import ./dealerships
@@ -26,10 +27,20 @@ pub fn washer(serial: Str = "WM-1001", sold_on: Str = "2026-02-10") -> Sale {
   }
 }
 
+// Both of its warranties run through March 9, 2027.
+pub fn year_old_washer(serial: Str = "WM-100") -> Sale {
+  Sale { ..washer(serial, "2026-03-10"), parts_months: 12 }
+}
+
 pub fn leak(reported_on: Str, stays: [Stay] = [], description: Str = "Door seal leaks") -> Fault {
   Fault { description, reported_on: day(reported_on), stays }
 }
 
 pub fn details(client: TestClient, id: Str) -> MachineDetails {
   client.send(Server.machine_details.get(id))
+}
+
+pub fn set_clock(to: Str) {
+  moment = time.parse(to) else panic("that's no time")
+  move_clock(Duration.from_ms(moment.ms() - checkpoint().at))
 }

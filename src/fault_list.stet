@@ -150,7 +150,7 @@ export query in_workshop(user: User, db: State, now: Now, zone: ServerZone) -> L
       days: today.day_number() + 1 - since.day_number(),
       open_stays: found.open_stays(),
       faults: found.faults.filter(it => it.fault.has_open_stay()).map(it => row_for(found, it)),
-      may_hand_back: access.allowed_actions(viewer, found).has(:repair),
+      may_hand_back: access.allowed_actions(db, viewer, found, now, zone).has(:repair),
     })
   }
 

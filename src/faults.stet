@@ -23,7 +23,7 @@ export mutation record(
       and any new_id: Text { saved_fault(db, machine_id, new_id) == fault }
   }
 
-  found = access.machine_to(:repair, db, user, machine_id)
+  found = access.machine_to(:repair, db, user, machine_id, tx.now, zone)
   check_fault(found, fault, calendar.today(tx.now, zone))
   id = tx.new_id()
   history.change_fault(edit db, tx, found, id, fault)
@@ -44,7 +44,7 @@ export mutation correct(
       and saved_fault(db, machine_id, id) == result
   }
 
-  found = access.machine_to(:repair, db, user, machine_id)
+  found = access.machine_to(:repair, db, user, machine_id, tx.now, zone)
   fault = change.over(fault_of(found, id))
   check_fault(found, fault, calendar.today(tx.now, zone))
   history.change_fault(edit db, tx, found, id, fault)
@@ -56,6 +56,7 @@ export mutation remove(
   user: User,
   edit db: State,
   edit tx: Tx,
+  zone: ServerZone,
   machine_id: Text,
   id: Text,
   seen: Seen<Fault>,
@@ -64,7 +65,7 @@ export mutation remove(
     saved_fault(old db, machine_id, id) == seen.value and saved_fault(db, machine_id, id) is none
   }
 
-  found = access.machine_to(:repair, db, user, machine_id)
+  found = access.machine_to(:repair, db, user, machine_id, tx.now, zone)
   seen.check_unchanged(fault_of(found, id))
   history.change_fault(edit db, tx, found, id, after: none)
 }
@@ -93,7 +94,7 @@ export mutation check_in(
       and added.left_on is none
   }
 
-  found = access.machine_to(:repair, db, user, machine_id)
+  found = access.machine_to(:repair, db, user, machine_id, tx.now, zone)
   fault = fault_of(found, id)
   if fault.has_open_stay() {
     fail calls.invalid("The machine is already in the workshop for this fault.")
@@ -128,7 +129,7 @@ export mutation hand_back(
     }
   }
 
-  found = access.machine_to(:repair, db, user, machine_id)
+  found = access.machine_to(:repair, db, user, machine_id, tx.now, zone)
   open_stays = found.open_stays()
   if open_stays.is_empty() {
     fail calls.invalid("That machine has already been handed back.")

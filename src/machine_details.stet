@@ -97,7 +97,7 @@ export query get(user: User, db: State, now: Now, zone: ServerZone, id: Text) ->
       id: it.id,
       dealership: dealerships.name_of(db, it.dealership_id),
     }),
-    allowed: access.allowed_actions(viewer, found),
+    allowed: access.allowed_actions(db, viewer, found, now, zone),
   }
 }
 

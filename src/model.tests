@@ -24,6 +24,7 @@ data Appliance {
   id: Text,
   shop: Shop,
   sale: Sale,
+  registered_on: Date,
   faults: List<SavedFault> = [],
   history: List<(Text, Change)> = [],
 }
@@ -60,6 +61,10 @@ fn Appliance.payers(self, fault: Fault) -> List<Payer> {
 
 fn Appliance.away_since(self) -> Date? {
   @stays().filter(it => it.left_on is none).map(it => it.arrived_on).min()
+}
+
+fn Appliance.is_open_to_dealer(self, today: Date) -> Bool {
+  @faults.is_empty() and time.days_between(@registered_on, today) <= 14
 }
 
 fn Appliance.set_fault(edit self, at: Int, fault: Fault) {
@@ -115,11 +120,13 @@ type FaultAction = correct(Report) | remove | check_in
 type Action =
   | register(Shop, Terms)
   | correct_sale(Pick, Terms)
+  | correct_own_sale(Pick, Terms)
   | remove_sale(Pick)
   | record(Pick, Report)
   | change_fault(Pick, Pick, FaultAction)
   | hand_back(Pick)
   | next_day
+  | two_weeks_later
   | restart
 
 type Desk {
@@ -144,16 +151,15 @@ fn Desk.act(edit self, action: Action) {
   count = @machines.size
   match action {
     :register(shop, terms) => @register(shop, terms)
-    :next_day => {
-      move_clock(24h)
-      @today = after(@today, 1)
-    }
+    :next_day => @let_days_pass(1)
+    :two_weeks_later => @let_days_pass(14)
     :restart => {
       kill()
       start([])
     }
     _ if count == 0 => return
-    :correct_sale(pick, terms) => @correct_sale(pick % count, terms)
+    :correct_sale(pick, terms) => @correct_sale(pick % count, terms, by_dealer: false)
+    :correct_own_sale(pick, terms) => @correct_sale(pick % count, terms, by_dealer: true)
     :remove_sale(pick) => @remove_sale(pick % count)
     :record(pick, report) => @record(pick % count, report.fault(@today))
     :change_fault(pick, fault_pick, change) => @change_fault(pick % count, fault_pick, change)
@@ -161,31 +167,52 @@ fn Desk.act(edit self, action: Action) {
   }
 }
 
+// Everyone signs in again, since their sessions may have ended.
+fn Desk.let_days_pass(edit self, days: Int) {
+  move_clock(24h * days)
+  @today = after(@today, days)
+  (@tess, @admin) = (signed_in("tess"), signed_in("admin"))
+  @dealers = Shop.all.map(shop => signed_in(shop.name))
+}
+
 fn Desk.register(edit self, shop: Shop, terms: Terms) {
   @sales_made += 1
   sale = terms.sale("WM-{@sales_made}", @today)
   id = @dealers[Int(shop)].send(Server.sales.register(sale))
-  @machines.push(Appliance { id, shop, sale, history: [(shop.name, :sale(none, sale))] })
+  @machines.push(Appliance {
+    id,
+    shop,
+    sale,
+    registered_on: @today,
+    history: [(shop.name, :sale(none, sale))],
+  })
 }
 
-fn Desk.correct_sale(edit self, at: Int, terms: Terms) {
+fn Desk.correct_sale(edit self, at: Int, terms: Terms, by_dealer: Bool) {
   edit sold = @machines[at]
   sale = terms.sale(sold.sale.serial, @today)
   call = Server.sales.correct(sold.id, Edit.of(sold.sale, sale))
-  if sold.faults.any(it => it.fault.reported_on < sale.sold_on) {
-    expect @admin.send(call) fails e and e.kind is :invalid
+  client = if by_dealer { @dealers[Int(sold.shop)] } else { @admin }
+  if by_dealer and not sold.is_open_to_dealer(@today) {
+    expect client.send(call) fails e and e.kind is :forbidden
     return
   }
 
-  expect @admin.send(call) == sale
-  if sale != sold.sale { sold.history.push(("Admin", :sale(sold.sale, sale))) }
+  if sold.faults.any(it => it.fault.reported_on < sale.sold_on) {
+    expect client.send(call) fails e and e.kind is :invalid
+    return
+  }
+
+  expect client.send(call) == sale
+  author = if by_dealer { sold.shop.name } else { "Admin" }
+  if sale != sold.sale { sold.history.push((author, :sale(sold.sale, sale))) }
   sold.sale = sale
 }
 
 fn Desk.remove_sale(edit self, at: Int) {
   sold = @machines[at]
   (seller, call) = (@dealers[Int(sold.shop)], Server.sales.remove(sold.id, Seen.of(sold.sale)))
-  if sold.faults.is_empty() {
+  if sold.is_open_to_dealer(@today) {
     seller.send(call)
     @machines.remove(at)
   } else {

@@ -43,7 +43,7 @@ export mutation correct(
     result.sold_on <= zone.to_local((old tx).now).date and inside(db.sales.row(id)) == result
   }
 
-  machine = access.machine_to(:correct_sale, db, user, id)
+  machine = access.machine_to(:correct_sale, db, user, id, tx.now, zone)
   sale = change.over(machine.sale)
   check_sale(db, machine.dealership_id, id, sale, calendar.today(tx.now, zone))
   check_names(sale, saved: machine.sale)
@@ -56,12 +56,19 @@ export mutation correct(
 }
 
 // allow(mass-assignment): what was seen is only compared.
-export mutation remove(user: User, edit db: State, edit tx: Tx, id: Text, seen: Seen<Sale>) {
+export mutation remove(
+  user: User,
+  edit db: State,
+  edit tx: Tx,
+  zone: ServerZone,
+  id: Text,
+  seen: Seen<Sale>,
+) {
   claim if succeeds {
     inside((old db).sales.row(id)) == seen.value and db.sales.row(id) is none
   }
 
-  machine = access.machine_to(:remove_sale, db, user, id)
+  machine = access.machine_to(:remove_sale, db, user, id, tx.now, zone)
   seen.check_unchanged(machine.sale)
   history.change_sale(edit db, tx, machine, after: none)
 }

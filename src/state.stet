@@ -1,9 +1,12 @@
 // What the server saves, and the rules that it follows. Rows are held in memory, and each change is
 // synced to a log on disk before the reply is sent.
+import time { Date }
+import server/backend { ServerZone }
 import server/members
 import server/private_rows { Private }
 import server/saved_state
 import server/store
+import ./calendar
 import ./records { Change, Fault, Name, Sale }
 import ./roles { Role }
 
@@ -28,6 +31,16 @@ pub State is store.Tables
 pub spec fn inside<T>(row: Private<T>?) -> T? {
   stored = try row
   stored.read(private_rows.read_as(stored.owner))
+}
+
+// The last day on which its dealer may correct or remove a sale.
+pub fn State.last_day_to_correct(self, machine_id: Str, zone: ServerZone) -> Date {
+  registering = @history.get((machine_id, 0)) else panic("a history begins with its sale")
+  calendar.today(registering.at, zone).plus_days(14) else panic("the clock is past the year 9999")
+}
+
+pub fn State.is_settled(self, machine_id: Str, now: Moment, zone: ServerZone) -> Bool {
+  calendar.today(now, zone) > @last_day_to_correct(machine_id, zone)
 }
 
 pub data SaleIndexes {

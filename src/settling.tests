@@ -1,0 +1,75 @@
+// A dealer's 14 days for correcting a sale.
+import calls { Edit, Seen }
+import tzdata
+import server/scenarios { start }
+import ./account { signed_in }
+import ./coverage { day }
+import ./desk { dealer, details, leak, set_clock, technician, year_old_washer }
+import ./faults
+import ./main { play, play_on }
+import ./records { Sale }
+import ./sales
+
+with scenarios
+
+// Early on March 2 in Auckland it's still March 1 in UTC, and late in Los Angeles it's March 3.
+// The clocks there go forward on March 14.
+test "a dealer can change a sale through the 14th day after its registering, in the desk's zone" {
+  (zone, registered, last_minute, too_late) = each(
+    ("UTC", "03-01T09:30:00Z", "03-15T23:59:00Z", "03-16T00:00:00Z"),
+    ("Pacific/Auckland", "03-01T22:30:00+13:00", "03-15T23:59:00+13:00", "03-16T00:00:00+13:00"),
+    ("Pacific/Auckland", "03-02T00:00:00+13:00", "03-16T23:59:00+13:00", "03-17T00:00:00+13:00"),
+    ("America/Los_Angeles", "03-02T23:59:00-08:00", "03-16T23:59:00-07:00", "03-17T00:00:00-07:00"),
+  )
+  zone_file = tzdata.tzif(zone) else panic("that's no zone")
+  play_on([("/usr/share/zoneinfo/{zone}", zone_file)], () => {
+    start(["TZ={zone}"])
+    set_clock("2027-{registered}")
+    id = dealer("ann", "Northgate").send(Server.sales.register(year_old_washer()))
+
+    set_clock("2027-{last_minute}")
+    (ann, sale) = (signed_in("ann"), Sale { ..year_old_washer(), customer: "Rosa Park" })
+    expect ann.send(Server.sales.correct(id, Edit.of(year_old_washer(), sale))) == sale
+
+    set_clock("2027-{too_late}")
+    for changed in [
+      Sale { ..sale, parts_months: 24 },
+      Sale { ..sale, labor_months: 24 },
+      Sale { ..sale, sold_on: day("2026-04-10") },
+      Sale { ..sale, serial: "WM-101" },
+      Sale { ..sale, product: "Oven" },
+      Sale { ..sale, customer: "Cy" },
+    ] {
+      expect ann.send(Server.sales.correct(id, Edit.of(sale, changed))) fails e
+        and e.message == advice
+    }
+
+    expect ann.send(Server.sales.remove(id, Seen.of(sale))) fails e and e.message == advice
+    expect details(ann, id).sale == sale and details(ann, id).history.size == 2
+    signed_in("admin").send(Server.sales.remove(id, Seen.of(sale)))
+  })
+}
+
+const advice = "The last day for corrections has passed. Ask an admin to change this sale."
+
+test "after the 14 days, only an admin can lengthen a warranty that has ended" {
+  play(() => {
+    (sale, longer) = (year_old_washer(), Sale { ..year_old_washer(), labor_months: 24 })
+    id = dealer("ann", "Northgate").send(Server.sales.register(sale))
+    set_clock("2027-03-16T09:00:00Z")
+    (ann, tess) = (signed_in("ann"), technician("tess"))
+    expect ann.send(Server.sales.correct(id, Edit.of(sale, longer))) fails e and e.message == advice
+    tess.send(Server.faults.record(id, leak("2027-03-16")))
+    judged = copy details(tess, id).faults[0]
+    expect judged.verdicts.parts.payer is :customer and judged.verdicts.labor.payer is :customer
+
+    _ = signed_in("admin").send(Server.sales.correct(id, Edit.of(sale, longer)))
+    shown = details(tess, id)
+    expect shown.coverage.labor.ends_on == day("2028-03-09")
+    expect shown.faults[0].verdicts.parts.payer is :customer
+    expect shown.faults[0].verdicts.labor.payer is :warranty
+
+    tess.send(Server.faults.remove(id, judged.id, Seen.of(judged.fault)))
+    expect ann.send(Server.sales.correct(id, Edit.of(longer, sale))) fails e and e.message == advice
+  })
+}
