@@ -1,6 +1,7 @@
 // Who may see and do what. Queries and mutations get their rows from these functions, and don't
 // test the user themselves.
 import calls
+import time { Date }
 import server/backend { ServerZone, User }
 import server/private_rows { Private }
 import ./dealerships { Dealership }
@@ -167,6 +168,12 @@ pub fn allowed_actions(
 ) -> List<Action> {
   (has_faults, is_settled) = (not found.faults.is_empty(), db.is_settled(found.id, now, zone))
   Action.all.filter(action => refusal(action, viewer.role, has_faults, is_settled) is none)
+}
+
+// The last day on which they may correct the sale. Only a dealer has one.
+pub fn deadline(db: State, viewer: Viewer, found: Machine, zone: ServerZone) -> Date? {
+  if viewer.role is not :dealer { return none }
+  db.last_day_to_correct(found.id, zone)
 }
 
 // Returns the machine if the user may do this to it. Otherwise the page shows why they may not.

@@ -1,7 +1,7 @@
 // These start from what an earlier release really saved, on January 8, 2027. Ann, of "North\tgate",
 // registered a washer, removed it, and registered it again as `tabbed`. "C\ty" was invited.
 import calls { Edit }
-import test_tabs
+import test_tabs { css }
 import extra/data_table { Query }
 import server/scenarios { TestClient, anonymous, checkpoint }
 import ./account { mailed_code, signed_in }
@@ -58,5 +58,15 @@ test "saved names that have control characters still open, and block no other ch
       == "North\tgate"
     position = Position { role: :dealer, dealership_id: shop.id }
     admin.send(Server.people.invite(Invitation { name: "C\ty", email: "cy@example.com", position }))
+  })
+}
+
+test "a saved sale's 14 days count from when it was registered" {
+  play_on_earlier_data(id => {
+    ann = signed_in("ann")
+    expect ann.open_tab("/machines/{id}")
+      .has_text(css(".deadline"), "corrections was Jan 22, 2027.")
+    expect ann.send(Server.sales.correct(id, Edit.of(tabbed(), washer()))) fails e
+      and e.kind is :forbidden
   })
 }

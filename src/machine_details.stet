@@ -30,6 +30,7 @@ pub data MachineDetails {
   history: List<Event>,       // newest first
   doubles: List<Double>,
   allowed: List<Action>,
+  last_day_to_correct: Date?,
 }
 
 spec fn MachineDetails.is_right_about(self, found: Machine) -> Bool {
@@ -98,6 +99,7 @@ export query get(user: User, db: State, now: Now, zone: ServerZone, id: Text) ->
       dealership: dealerships.name_of(db, it.dealership_id),
     }),
     allowed: access.allowed_actions(db, viewer, found, now, zone),
+    last_day_to_correct: access.deadline(db, viewer, found, zone),
   }
 }
 

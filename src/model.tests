@@ -299,6 +299,9 @@ fn compare_screen(client: TestClient, sold: Appliance, today: Date) {
   shown = details(client, sold.id)
   expect shown.sale == sold.sale and shown.in_workshop_since == sold.away_since()
   expect sold.end_dates(today) == [shown.coverage.parts.ends_on, shown.coverage.labor.ends_on]
+  expect shown.last_day_to_correct == after(sold.registered_on, 14)
+  expect shown.allowed
+    == if sold.is_open_to_dealer(today) { [:correct_sale, :remove_sale] } else { [] }
   expect shown.history.map(it => (it.author, it.change)) == sold.history.reversed()
   expect shown.faults.map(it => SavedFault { id: it.id, fault: it.fault })
     == sold.faults.sorted_by(it => it.fault.reported_on).reversed()

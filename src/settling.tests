@@ -1,5 +1,6 @@
 // A dealer's 14 days for correcting a sale.
 import calls { Edit, Seen }
+import test_tabs { BrowserTab, css }
 import tzdata
 import server/scenarios { start }
 import ./account { signed_in }
@@ -30,6 +31,7 @@ test "a dealer can change a sale through the 14th day after its registering, in 
     set_clock("2027-{last_minute}")
     (ann, sale) = (signed_in("ann"), Sale { ..year_old_washer(), customer: "Rosa Park" })
     expect ann.send(Server.sales.correct(id, Edit.of(year_old_washer(), sale))) == sale
+    expect details(ann, id).last_day_to_correct == day("2027-{last_minute[..5]}")
 
     set_clock("2027-{too_late}")
     for changed in [
@@ -71,5 +73,49 @@ test "after the 14 days, only an admin can lengthen a warranty that has ended" {
 
     tess.send(Server.faults.remove(id, judged.id, Seen.of(judged.fault)))
     expect ann.send(Server.sales.correct(id, Edit.of(longer, sale))) fails e and e.message == advice
+  })
+}
+
+// ## Through the page
+
+fn buttons(tab: BrowserTab) -> List<Text> { tab.texts(css("main > header button")) }
+
+test "a machine's screen tells its dealer the last day, and afterwards to ask an admin"
+    with test_tabs {
+  play(() => {
+    ann = dealer("ann", "Northgate")
+    address = "/machines/{ann.send(Server.sales.register(year_old_washer()))}"
+    expect ann.open_tab(address).is_visible("The last day for corrections is Mar 15, 2027.")
+
+    set_clock("2027-03-15T23:59:00Z")
+    shop = signed_in("ann").open_tab(address, browser: "shop")
+    expect shop.is_visible("The last day for corrections is Mar 15, 2027.")
+    expect buttons(shop) == ["Print", "Remove sale", "Correct sale"]
+
+    set_clock("2027-03-16T00:00:00Z")
+    shop.reload()
+    expect shop.is_visible(
+      "The last day for corrections was Mar 15, 2027. Ask an admin to change this sale."
+    )
+    expect buttons(shop) == ["Print"]
+
+    office = signed_in("admin").open_tab(address)
+    expect buttons(office) == ["Print", "Remove sale", "Correct sale"]
+    expect office.count(css(".deadline")) == 0
+  })
+}
+
+test "a form that was left open past the last day is refused with the same advice" with test_tabs {
+  play(() => {
+    id = dealer("ann", "Northgate").send(Server.sales.register(year_old_washer()))
+    set_clock("2027-03-15T23:59:00Z")
+    ann = signed_in("ann")
+    tab = ann.open_tab("/machines/{id}")
+    (opener, button) = each(("Correct sale", "Save"), ("Remove sale", "Remove"))
+    tab.click(opener)
+    if button == "Save" { tab.type("Labor warranty, in months", "24") }
+    set_clock("2027-03-16T00:00:00Z")
+    tab.click(button)
+    expect tab.has_text(css("body"), advice) and details(ann, id).history.size == 1
   })
 }

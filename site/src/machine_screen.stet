@@ -3,6 +3,7 @@ import calls
 import icons { Icon }
 import locale
 import router
+import time { Date }
 import widgets/dialog
 import widgets/toasts
 import ../../src/machine_details { MachineDetails }
@@ -70,7 +71,21 @@ view Heading(machine: MachineDetails) {
         <Icon name={icons.store}/>"Sold {locale.date(machine.sale.sold_on)} by {machine.dealership}"
       </li>
     </ul>
+    if machine.last_day_to_correct is some(last_day) {
+      <p class="deadline screen-only">{deadline_advice(machine, last_day)}</p>
+    }
   </hgroup>
+}
+
+fn deadline_advice(machine: MachineDetails, last_day: Date) -> Text {
+  date = locale.date(last_day)
+  if machine.today > last_day {
+    "The last day for corrections was {date}. Ask an admin to change this sale."
+  } else if machine.faults.is_empty() {
+    "The last day for corrections is {date}."
+  } else {
+    "The last day for corrections is {date}, but while this machine has a fault, ask an admin."
+  }
 }
 
 view Toolbar(machine: MachineDetails) {
