@@ -141,6 +141,18 @@ pub fn machines_with_serial(db: State, viewer: Viewer, serial: Str) -> List<Mach
   ids.filter_map(id => find_machine(db, viewer, id))
 }
 
+// The ids of the removed sales of this machine's dealership that ever had its serial number.
+// Whoever may see the machine may see these.
+pub fn removed_sale_ids(db: State, found: Machine) -> Set<Text> {
+  key = (found.dealership_id, records.serial_key(found.sale.serial))
+  var ids = Set<Text>()
+  for (id, _) in db.history.all_with_key(it => it.earlier_serial, key).keys() {
+    if not db.sales.has(id) { ids.add(id) }
+  }
+
+  ids
+}
+
 // ## Doing
 
 pub type Action = correct_sale | remove_sale | repair

@@ -31,6 +31,8 @@ test "a dealer can't tell what another dealership has sold, or what went wrong w
     id = ann.send(Server.sales.register(washer("KNOWN-1")))
     _ = worlds.secretly(owner: ann, outsiders: [bo, anonymous()], () => {
       tess.send(Server.faults.record(id, leak("2027-01-05", [stay("2027-01-06")])))
+      mistake = washer("SECRET-2")
+      ann.send(Server.sales.remove(ann.send(Server.sales.register(mistake)), Seen.of(mistake)))
       ann.post_call(Server.sales.register(washer("SECRET-2")))
     })
 

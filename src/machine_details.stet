@@ -17,6 +17,9 @@ pub data Double { key id: Text, dealership: Text }
 
 pub data Event { key number: Int, author: Text, at: Moment, change: Change }
 
+// Its history is newest first, so that begins with the removal.
+pub data RemovedSale { key id: Text, history: List<Event> }
+
 pub data MachineDetails {
   id: Text,
   sale: Sale,
@@ -26,8 +29,9 @@ pub data MachineDetails {
   standing: Both<Standing>,
   in_workshop_since: Date?,
   open_stays: List<Stay>,
-  faults: List<JudgedFault>,  // newest first
-  history: List<Event>,       // newest first
+  faults: List<JudgedFault>,         // newest first
+  history: List<Event>,              // newest first
+  removed_sales: List<RemovedSale>,  // the latest removal first
   doubles: List<Double>,
   allowed: List<Action>,
   last_day_to_correct: Date?,
@@ -94,6 +98,7 @@ export query get(user: User, db: State, now: Now, zone: ServerZone, id: Text) ->
     open_stays: found.open_stays(),
     faults: judged_faults(found),
     history: events(db, viewer, id),
+    removed_sales: removed_sales(db, viewer, found),
     doubles: others.map(it => Double {
       id: it.id,
       dealership: dealerships.name_of(db, it.dealership_id),
@@ -114,8 +119,19 @@ fn judged_faults(found: Machine) -> List<JudgedFault> {
   })
 }
 
+fn removed_sales(db: State, viewer: Viewer, found: Machine) -> List<RemovedSale> {
+  var removed = List<RemovedSale>()
+  for id in access.removed_sale_ids(db, found) {
+    removed.push(RemovedSale { id, history: events(db, viewer, id) })
+  }
+
+  removed.sort_by(sale => sale.history[0].at)
+  removed.reverse()
+  removed
+}
+
 fn events(db: State, viewer: Viewer, id: Str) -> List<Event> {
-  proved require viewer.sees(db, id)
+  proved require viewer.sees(db, id) or db.sales.row(id) is none
   claim tells_history(result, db, id)
 
   var shown = List<Event>()

@@ -22,7 +22,9 @@ pub type State {
   // by machine id
   pub sales: store.Table<Text, Private<Sale>, store.InMemory, SaleIndexes> = store.Table(),
   pub faults: store.Table<(Text, Text), Private<Fault>> = store.Table(),  // by machine id and id
-  pub history: store.Table<(Text, Int), HistoryEntry> = store.Table(),    // by machine id, in order
+  // by machine id, in order
+  pub history: store.Table<(Text, Int), HistoryEntry, store.InMemory, HistoryIndexes> =
+    store.Table(),
 }
 
 pub State is store.Tables
@@ -55,6 +57,18 @@ pub SaleIndexes is store.Indexes<Text, Private<Sale>> {
     @dealership.add(stored.owner)
     @serial.add(serial_key)
     @serial_at_dealership.add_unique((stored.owner, serial_key))
+  }
+}
+
+// Finds the entries that corrected or removed a sale, by its dealership and the serial number that
+// it had until then. A removed sale is thus found by each number that it ever had.
+pub data HistoryIndexes { earlier_serial: store.Index<(Text, Text)> }
+
+pub HistoryIndexes is store.Indexes<(Text, Int), HistoryEntry> {
+  fn add_keys(edit self, _key: (Text, Int), entry: HistoryEntry) {
+    if entry.change.read_for_index(@earlier_serial) is :sale(some(was), _) {
+      @earlier_serial.add((entry.change.owner, records.serial_key(was.serial)))
+    }
   }
 }
 
