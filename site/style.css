@@ -7,6 +7,7 @@
 :root { --workshop: light-dark(#e8890c, #f5a83d); --workshop-text: light-dark(#9a4f00, #f5b85f) }
 
 /* The frame */
+section[id] { scroll-margin-top: 4rem }  /* so that a link doesn't leave it under the header */
 .account-button { height: auto; text-align: start; line-height: 1.2 }
 .account-button :is(.wide-only, small) { max-width: 14rem; overflow: hidden; text-overflow: ellipsis; white-space: nowrap }
 .account-button small { display: block; font-weight: 400; color: var(--muted-foreground) }

@@ -10,7 +10,7 @@ import ./desk { details, washer }
 import ./machine_list
 import ./main { play_on }
 import ./people { Invitation, Position }
-import ./records { Sale }
+import ./records { Change, Sale }
 import ./reset
 import ./sales
 
@@ -68,5 +68,13 @@ test "a saved sale's 14 days count from when it was registered" {
       .has_text(css(".deadline"), "corrections was Jan 22, 2027.")
     expect ann.send(Server.sales.correct(id, Edit.of(tabbed(), washer()))) fails e
       and e.kind is :forbidden
+  })
+}
+
+test "a sale that an earlier release removed is shown too" {
+  play_on_earlier_data(id => {
+    shown = details(signed_in("ann"), id).removed_sales
+    expect shown.map(it => it.history.map(event => event.change))
+      == [[Change.sale(washer(), none), Change.sale(none, washer())]]
   })
 }

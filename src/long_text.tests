@@ -1,4 +1,5 @@
 // These measure the screens in Chromium, in a window that's 1,280 pixels wide.
+import calls { Seen }
 import test_tabs { BrowserTab, css }
 import extra/data_table { Query }
 import server/scenarios
@@ -60,6 +61,7 @@ test "with every text at its longest, each screen fits, and a machine's shows th
     // This dealer's name is in their address too, which limits it.
     (seller, tess) = (invited("w".repeat(64), :dealer, dealership_id).0, technician("tess"))
     _ = dealer("bo", "Harbor").send(Server.sales.register(washer(sale.serial)))
+    seller.send(Server.sales.remove(seller.send(Server.sales.register(sale)), Seen.of(sale)))
     id = seller.send(Server.sales.register(sale))
     tess.send(Server.faults.record(id, leak("2027-03-01", [stay("2027-03-01")], description)))
 

@@ -1,13 +1,102 @@
 // The removed sales that a machine's screen shows.
 import calls { Edit, Seen }
-import server/scenarios { kill, start, wait }
+import test_tabs { css }
+import server/scenarios { TestClient, kill, start, wait }
 import ./account { signed_in }
-import ./desk { dealer, details, technician, year_old_washer }
+import ./desk { dealer, details, leak, set_clock, technician, year_old_washer }
+import ./faults
 import ./main { play }
 import ./records { Change, Sale }
 import ./sales
 
 with scenarios
+
+const notice = "1 removed sale also had this serial number, perhaps with other terms."
+
+fn register(seller: TestClient, sale: Sale) -> Text { seller.send(Server.sales.register(sale)) }
+
+test "a sale that's registered again shows its earlier terms to everyone who may see it"
+    with test_tabs {
+  play(() => {
+    old_id = register(dealer("ann", "Northgate"), year_old_washer())
+    set_clock("2027-03-12T10:00:00Z")
+    ann = signed_in("ann")
+    ann.send(Server.sales.remove(old_id, Seen.of(year_old_washer())))
+    id = register(ann, Sale { ..year_old_washer("wm 100"), parts_months: 24, labor_months: 24 })
+
+    old_terms = "Serial: WM-100 · Product: Aqua 700 washer · Customer: Rosa Marin · Sold: Mar 10, 2026 · Parts: 12 months · Labor: 12 months"
+    for client in [copy ann, technician("tess"), signed_in("admin")] {
+      tab = client.open_tab("/machines/{id}")
+      expect tab.is_visible(notice)
+      expect tab.texts(css("section > .history p")) == ["ann registered the sale"]
+      expect tab.texts(css(".removed-sale :is(.badge, p, small, time)")) == [
+        "Removed",
+        "ann removed the sale", old_terms, "Mar 12, 2027, 10:00 AM",
+        "ann registered the sale", old_terms, "Mar 1, 2027, 9:00 AM",
+      ]
+      expect tab.texts(css(".coverage .total .date")) == ["Mar 9, 2028", "Mar 9, 2028"]
+      tab.click("Machines")
+      expect tab.texts(css("tbody .serial")) == ["wm 100"]
+      expect tab.texts(css(".tile strong")) == ["1", "0", "0", "0"]
+    }
+
+    expect ann.open_tab("/machines/{id}")
+      .is_visible("The last day for corrections is Mar 26, 2027.")
+  })
+}
+
+test "a sale isn't hidden by giving it another serial number before it's removed" with test_tabs {
+  play(() => {
+    ann = dealer("ann", "Northgate")
+    (old_id, junk) = (register(ann, year_old_washer()), year_old_washer("JUNK-1"))
+    set_clock("2027-03-02T09:00:00Z")
+    _ = ann.send(Server.sales.correct(old_id, Edit.of(year_old_washer(), junk)))
+    tab = technician("tess").open_tab("/machines/{register(ann, year_old_washer())}")
+    expect tab.count(css(".notice, #removed-sales")) == 0
+
+    ann.send(Server.sales.remove(old_id, Seen.of(junk)))
+    wait(5s)
+    expect tab.is_visible(notice)
+    expect tab.texts(css(".removed-sale p"))
+      == ["ann removed the sale", "ann corrected the sale", "ann registered the sale"]
+  })
+}
+
+test "another dealership's removed sale isn't shown, whoever looks" with test_tabs {
+  play(() => {
+    (ann, bo) = (dealer("ann", "Northgate"), dealer("bo", "Southgate"))
+    old_id = register(ann, year_old_washer())
+    set_clock("2027-03-02T09:00:00Z")
+    ann.send(Server.sales.remove(old_id, Seen.of(year_old_washer())))
+    id = register(bo, year_old_washer())
+    for client in [bo, technician("tess"), signed_in("admin")] {
+      tab = client.open_tab("/machines/{id}")
+      expect tab.texts(css(".history p")) == ["bo registered the sale"]
+      expect tab.count(css(".notice, #removed-sales")) == 0
+    }
+  })
+}
+
+test "each removed sale is set apart with its whole history, the latest removal first"
+    with test_tabs {
+  play(() => {
+    (ann, tess, sale) = (dealer("ann", "Northgate"), technician("tess"), year_old_washer())
+    first_id = register(ann, sale)
+    tess.send(Server.faults.record(first_id, leak("2027-03-01")))
+    judged = copy details(tess, first_id).faults[0]
+    tess.send(Server.faults.remove(first_id, judged.id, Seen.of(judged.fault)))
+    ann.send(Server.sales.remove(first_id, Seen.of(sale)))
+    signed_in("admin").send(Server.sales.remove(register(ann, sale), Seen.of(sale)))
+
+    tab = ann.open_tab("/machines/{register(ann, sale)}")
+    expect tab.has_text(css(".notice"), "2 removed sales also had this serial number")
+    expect tab.texts(css(".removed-sale :is(.badge, p)")) == [
+      "Removed", "Admin removed the sale", "ann registered the sale",
+      "Removed", "ann removed the sale", "tess removed a fault", "tess recorded a fault",
+      "ann registered the sale",
+    ]
+  })
+}
 
 // ## Against a plain model
 // The sales share three serial numbers, so that they often take each other's.

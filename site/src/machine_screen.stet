@@ -58,6 +58,7 @@ view MachineScreen(id: Text) at "/machines/{id}" in Shell {
       <h2>"History"</h2>
       <HistoryList events={@machine.history}/>
     </section>
+    if not @machine.removed_sales.is_empty() { <RemovedSales machine={@machine}/> }
   </main>
 }
 
@@ -128,7 +129,28 @@ view Toolbar(machine: MachineDetails) {
   }
 }
 
+view RemovedSales(machine: MachineDetails) {
+  <section id="removed-sales" class="screen-only" tabindex="-1">
+    <h2>"Removed sales"</h2>
+    <p class="muted">"Each once had this serial number. None changes an end date, or who pays."</p>
+    for removed in machine.removed_sales {
+      <article class="card removed-sale" aria-label="Removed sale">
+        <span class="badge danger"><Icon name={icons.trash_2}/>"Removed"</span>
+        <HistoryList events={removed.history}/>
+      </article>
+    }
+  </section>
+}
+
 view Alerts(machine: MachineDetails) {
+  if not machine.removed_sales.is_empty() {
+    count = machine.removed_sales.size.with_noun("removed sale", "removed sales")
+    <div class="alert warning notice screen-only">
+      <Icon name={icons.history}/>
+      <p>"{count} also had this serial number, perhaps with other terms."</p>
+      <a href="#removed-sales">"See what was removed"</a>
+    </div>
+  }
   for double in machine.doubles {
     <div class="alert warning notice">
       <Icon name={icons.triangle_alert}/>
