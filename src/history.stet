@@ -1,8 +1,9 @@
 // Changing a sale or a fault, and writing that in its machine's history.
-import server/backend { Tx }
+import server/backend { ServerZone, Tx, User }
 import server/private_rows { Private }
 import ./machine { Machine }
 import ./records { Change, Fault, Sale }
+import ./roles { Role }
 import ./state { HistoryEntry, State, inside, is_real, is_written }
 
 // The machine's history has gained just one entry, which holds the change.
@@ -24,13 +25,21 @@ pub fn add_sale(edit db: State, tx: Tx, dealership_id: Str, id: Str, sale: Sale)
   spec change = Change.sale(none, sale)
   claim is_real(old db, db, id, change) and is_appended(old db, db, id, dealership_id, change)
 
-  db.sales.insert(id, Private(dealership_id, sale))
+  db.insert_sale(id, Private(dealership_id, sale))
   add_entry(edit db, tx, id, dealership_id, :sale(none, sale))
 }
 
 // `after` is none for a sale that's being removed. `found` can't be out of date, since the history
 // takes what was there before from it.
-pub fn change_sale(edit db: State, tx: Tx, found: Machine, after: Sale?) {
+pub fn change_sale(
+  edit db: State,
+  user: User,
+  tx: Tx,
+  zone: ServerZone,
+  found: Machine,
+  after: Sale?,
+) {
+  proved require user.role == Role.admin.rank() or db.is_in_time(found.id, tx.now, zone)
   proved require inside(db.sales.row(found.id)) == found.sale
   spec change = Change.sale(found.sale, after)
   claim if after != found.sale { is_real(old db, db, found.id, change) }
@@ -39,11 +48,7 @@ pub fn change_sale(edit db: State, tx: Tx, found: Machine, after: Sale?) {
   }
 
   if after == found.sale { return }
-  match after {
-    some(sale) => db.sales.put(found.id, Private(found.dealership_id, sale))
-    none => db.sales.remove(found.id)
-  }
-
+  db.replace_sale(user, tx, zone, found.id, after.map(sale => Private(found.dealership_id, sale)))
   add_entry(edit db, tx, found.id, found.dealership_id, :sale(found.sale, after))
 }
 

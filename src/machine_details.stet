@@ -8,6 +8,7 @@ import ./coverage { Coverage, Standing, Verdict }
 import ./dealerships
 import ./machine { Both, Machine }
 import ./records { Change, Fault, Sale, Stay }
+import ./roles
 import ./state { State, inside }
 
 pub data JudgedFault { key id: Text, fault: Fault, verdicts: Both<Verdict> }
@@ -82,6 +83,13 @@ export query get(user: User, db: State, now: Now, zone: ServerZone, id: Text) ->
 
   claim if succeeds { tells_history(result.history, db, id) }
   claim if succeeds { result.today == zone.to_local(now).date }
+  claim if succeeds and roles.with_rank(user.role) is :dealer {
+    result.last_day_to_correct is some(last_day)
+      and db.days_registered(id, last_day, zone) == 14
+      and every action in [Action.correct_sale, :remove_sale] {
+        result.allowed.has(action) == (db.is_in_time(id, now, zone) and result.faults.is_empty())
+      }
+  }
 
   viewer = access.viewer_for(db, user)
   found = access.visible_machine(db, viewer, id)

@@ -51,7 +51,7 @@ export mutation correct(
     fail calls.invalid("A sale can't be dated after the machine's first fault.")
   }
 
-  history.change_sale(edit db, tx, machine, after: sale)
+  history.change_sale(edit db, user, tx, zone, machine, after: sale)
   sale
 }
 
@@ -70,7 +70,7 @@ export mutation remove(
 
   machine = access.machine_to(:remove_sale, db, user, id, tx.now, zone)
   seen.check_unchanged(machine.sale)
-  history.change_sale(edit db, tx, machine, after: none)
+  history.change_sale(edit db, user, tx, zone, machine, after: none)
 }
 
 fn check_sale(db: State, dealership_id: Str, id: Str, sale: Sale, today: Date) {

@@ -1,7 +1,7 @@
 // What the server saves, and the rules that it follows. Rows are held in memory, and each change is
 // synced to a log on disk before the reply is sent.
 import time { Date }
-import server/backend { ServerZone }
+import server/backend { ServerZone, User }
 import server/members
 import server/private_rows { Private }
 import server/saved_state
@@ -19,8 +19,8 @@ pub type State {
   pub dealers: store.Table<Text, Text> = store.Table(),  // from a user's id to their dealership's
 
   // Each of these rows is owned by the dealership that sold the machine.
-  // by machine id
-  pub sales: store.Table<Text, Private<Sale>, store.InMemory, SaleIndexes> = store.Table(),
+  // By machine id. Other modules edit it with `insert_sale` and `replace_sale`.
+  pub readonly sales: store.Table<Text, Private<Sale>, store.InMemory, SaleIndexes> = store.Table(),
   pub faults: store.Table<(Text, Text), Private<Fault>> = store.Table(),  // by machine id and id
   // by machine id, in order
   pub history: store.Table<(Text, Int), HistoryEntry, store.InMemory, HistoryIndexes> =
@@ -35,14 +35,48 @@ pub spec fn inside<T>(row: Private<T>?) -> T? {
   stored.read(private_rows.read_as(stored.owner))
 }
 
+// How many days `date` is after the one on which the sale was registered, at the desk.
+pub spec fn State.days_registered(self, machine_id: Str, date: Date, zone: ServerZone) -> Int? {
+  registering = try @history.row((machine_id, 0))
+  date.day_number() - zone.to_local(registering.at).date.day_number()
+}
+
 // The last day on which its dealer may correct or remove a sale.
 pub fn State.last_day_to_correct(self, machine_id: Str, zone: ServerZone) -> Date {
+  claim @days_registered(machine_id, result, zone) == 14
+
   registering = @history.get((machine_id, 0)) else panic("a history begins with its sale")
   calendar.today(registering.at, zone).plus_days(14) else panic("the clock is past the year 9999")
 }
 
 pub fn State.is_settled(self, machine_id: Str, now: Moment, zone: ServerZone) -> Bool {
+  claim result != @is_in_time(machine_id, now, zone)
+
   calendar.today(now, zone) > @last_day_to_correct(machine_id, zone)
+}
+
+pub fn State.insert_sale(edit self, id: Str, sale: Private<Sale>) { @sales.insert(id, sale) }
+
+// The only way to change a sale, or with none to remove it. The deadline is proved here, of every
+// caller, since `rules` isn't given the desk's time zone.
+pub fn State.replace_sale(
+  edit self,
+  user: User,
+  tx: saved_state.Tx,
+  zone: ServerZone,
+  id: Str,
+  sale: Private<Sale>?,
+) {
+  proved require user.role == Role.admin.rank() or @is_in_time(id, tx.now, zone)
+
+  match sale {
+    some(row) => @sales.put(id, row)
+    none => @sales.remove(id)
+  }
+}
+
+pub spec fn State.is_in_time(self, machine_id: Str, now: Moment, zone: ServerZone) -> Bool {
+  @days_registered(machine_id, zone.to_local(now).date, zone) is some(days) and days <= 14
 }
 
 pub data SaleIndexes {
