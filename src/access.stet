@@ -43,15 +43,17 @@ pub spec fn Viewer.sees(self, db: State, machine_id: Str) -> Bool {
   role_sees(@role, @dealership_id, db, machine_id)
 }
 
+pub spec fn Viewer.sees_rows_of(self, owner: Str) -> Bool {
+  @role is :technician | :admin or (@role is :dealer and @dealership_id == owner)
+}
+
 fn Viewer.sees_every_dealership(self) -> Bool { @role is :technician | :admin }
 
 // This is an export's only way to look inside a private row, as main.stet claims.
 pub fn open<T>(viewer: Viewer, stored: Private<T>) -> read T? {
   from stored
 
-  claim (result is not none)
-    == (viewer.role is :technician | :admin
-      or (viewer.role is :dealer and viewer.dealership_id == stored.owner))
+  claim (result is not none) == viewer.sees_rows_of(stored.owner)
 
   is_seller = viewer.role is :dealer and viewer.dealership_id == stored.owner
   if not is_seller and not viewer.sees_every_dealership() { return none }
@@ -141,16 +143,27 @@ pub fn machines_with_serial(db: State, viewer: Viewer, serial: Str) -> List<Mach
   ids.filter_map(id => find_machine(db, viewer, id))
 }
 
-// The ids of the removed sales of this machine's dealership that ever had its serial number.
+// The sale `id` has been removed. It was this machine's dealership's, and had its serial number
+// until then, or until a correction.
+pub spec fn is_removed_sale_of(found: Machine, db: State, id: Str) -> Bool {
+  db.sales.row(id) is none and any number: Int { had_serial_of(found, db, (id, number)) }
+}
+
+spec fn had_serial_of(found: Machine, db: State, entry_key: (Text, Int)) -> Bool {
+  db.history.row(entry_key) is some(entry)
+    and entry.change.owner == found.dealership_id
+    and inside(entry.change) is some(:sale(some(was), _))
+    and records.serial_key(was.serial) == records.serial_key(found.sale.serial)
+}
+
 // Whoever may see the machine may see these.
 pub fn removed_sale_ids(db: State, found: Machine) -> Set<Text> {
-  key = (found.dealership_id, records.serial_key(found.sale.serial))
-  var ids = Set<Text>()
-  for (id, _) in db.history.all_with_key(it => it.earlier_serial, key).keys() {
-    if not db.sales.has(id) { ids.add(id) }
-  }
+  claim every id: Text { result.has(id) == is_removed_sale_of(found, db, id) }
 
-  ids
+  key = (found.dealership_id, records.serial_key(found.sale.serial))
+  entries = db.history.all_with_key(it => it.earlier_serial, key).keys()
+  prove every entry: (Text, Int) { entries.has(entry) == had_serial_of(found, db, entry) }
+  Set.of(entries.map(entry => entry.0).filter(id => not db.sales.has(id)))
 }
 
 // ## Doing

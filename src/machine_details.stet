@@ -69,15 +69,43 @@ spec fn Event.is_as_saved(self, db: State, id: Str) -> Bool {
     and @author == (db.names.row(entry.author_id) else "")
 }
 
+// Each of the machine's removed sales is shown with its whole history, and no other is.
+spec fn tells_removed_sales(shown: [RemovedSale], db: State, found: Machine) -> Bool {
+  (every sale in shown {
+    access.is_removed_sale_of(found, db, sale.id) and tells_history(sale.history, db, sale.id)
+  })
+    and every id: Text {
+      if access.is_removed_sale_of(found, db, id) {
+        any sale in shown { sale.id == id }
+      }
+    }
+}
+
+spec fn Event.is_for(self, viewer: Viewer, db: State, id: Str) -> Bool {
+  db.history.row((id, @number)) is some(entry) and viewer.sees_rows_of(entry.change.owner)
+}
+
+spec fn owns_history(dealership_id: Text?, db: State, id: Str) -> Bool {
+  every number: Int {
+    if db.history.row((id, number)) is some(entry) { dealership_id == entry.change.owner }
+  }
+}
+
 export query get(user: User, db: State, now: Now, zone: ServerZone, id: Text) -> MachineDetails {
   claim succeeds == access.may_see(user, db, id)
   claim if succeeds {
     every double in result.doubles { access.may_see(user, db, double.id) }
   }
 
+  claim if succeeds and roles.with_rank(user.role) is :dealer {
+    every sale in result.removed_sales { owns_history(db.dealers.row(user.id), db, sale.id) }
+  }
+
   claim if succeeds {
     result.id == id and any found: Machine {
-      access.is_as_saved(found, db) and result.is_right_about(found)
+      access.is_as_saved(found, db)
+        and result.is_right_about(found)
+        and tells_removed_sales(result.removed_sales, db, found)
     }
   }
 
@@ -128,8 +156,20 @@ fn judged_faults(found: Machine) -> List<JudgedFault> {
 }
 
 fn removed_sales(db: State, viewer: Viewer, found: Machine) -> List<RemovedSale> {
+  claim tells_removed_sales(result, db, found)
+  claim every sale in result {
+    every event in sale.history { event.is_for(viewer, db, sale.id) }
+  }
+
   var removed = List<RemovedSale>()
-  for id in access.removed_sale_ids(db, found) {
+  ids = access.removed_sale_ids(db, found)
+  for id in ids {
+    invariant every other: Text {
+      if access.is_removed_sale_of(found, db, other) {
+        _rest.has(other) or any sale in removed { sale.id == other }
+      }
+    }
+
     removed.push(RemovedSale { id, history: events(db, viewer, id) })
   }
 
@@ -141,10 +181,11 @@ fn removed_sales(db: State, viewer: Viewer, found: Machine) -> List<RemovedSale>
 fn events(db: State, viewer: Viewer, id: Str) -> List<Event> {
   proved require viewer.sees(db, id) or db.sales.row(id) is none
   claim tells_history(result, db, id)
+  claim every event in result { event.is_for(viewer, db, id) }
 
   var shown = List<Event>()
   for row in db.history.all().under(id).reversed() {
-    invariant every event in shown { event.is_as_saved(db, id) }
+    invariant every event in shown { event.is_as_saved(db, id) and event.is_for(viewer, db, id) }
     invariant every number: Int {
       if db.history.row((id, number)) is not none {
         _rest.rows_left().has((id, number)) or any event in shown { event.number == number }
