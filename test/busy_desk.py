@@ -96,6 +96,18 @@ def check_long_queries(dealer):
             assert reply.status == (200 if part == "search" else 400)
 
 
+def check_removed_sales(dealer, count=500):
+    """A machine still opens after its sale, with the longest names, was removed many times."""
+    sale = {
+        "serial": "W" * 40, "product": "𝕎" * 100, "customer": "𝕎" * 100,
+        "sold_on": "2020-01-01", "parts_months": 240, "labor_months": 240,
+    }
+    for _ in range(count):
+        call(dealer, "sales/remove", id=call(dealer, "sales/register", sale=sale), seen=sale)
+    machine = timed(dealer, "machine_details/get", id=call(dealer, "sales/register", sale=sale))
+    assert [len(removed["history"]) for removed in machine["removed_sales"]] == [2] * count
+
+
 def check():
     wait_for_log("listening")
     admin = sign_in("admin")
@@ -112,6 +124,7 @@ def check():
     coverage = timed(dealer, "machine_details/get", id=ids[0])["coverage"]
     assert (coverage["parts"]["ends_on"], coverage["labor"]["ends_on"]) == ("2040-01-21", "2021-01-21")
     check_long_queries(dealer)
+    check_removed_sales(dealer)
 
 
 settings = dict(os.environ, ADMIN_EMAIL="admin@example.com", ADMIN_PASSWORD=PASSWORD, SMTP="log")
