@@ -2,14 +2,14 @@
 
 A repair desk's web app. It tells whether an appliance is still covered once its days in the workshop are added back, who pays for the parts and the labor of each fault, and how each end date was reached.
 
-- **Dealers** register sales, and see only what their dealership sold.
+- **Dealers** register sales, have 14 days to correct them, and see only what their dealership sold.
 - **Technicians** look up any machine, record its faults, check it in and hand it back.
 - **Admins** give roles, name dealerships and correct sales. They can demote or disable each other.
 
 [NOTES.md](NOTES.md) has the rules.
 
 ## Starting it
-You need Stet, and Node 22.15 or later.
+You need Stet, and Node 22.15 or later. The tests also need Chromium.
 
     ADMIN_EMAIL=you@example.com ADMIN_PASSWORD=choose-one stet run --watch
 
@@ -36,6 +36,7 @@ For every mutation, including any that's added later:
 - Only technicians change faults and workshop dates.
 - Only a dealer registers a sale, and it and its faults stay with their dealership.
 - A sale is changed only by an admin, or by its dealership while it has no faults. A machine that has faults is never removed.
+- After the 14th day from a sale's registering, only an admin changes or removes it. That goes by the time of the first entry in its history, and by the zone that the mutation passes. That today's pass the desk's zone is only tested.
 - Only an admin changes dealerships, or who works for them.
 - No new or changed name of a product, customer, dealership or person has a control character.
 - Each change to a sale or a fault has a new entry in its machine's history, which holds just what was there before and after. Each new entry is a change that was really made, and has the caller's name and the time. No entry is changed or removed.
@@ -48,12 +49,15 @@ For each of today's mutations, if it succeeds:
 - A check-in found just the stays that the technician saw. It keeps them, and adds one that's open from today.
 - A hand-back ends all of the machine's open stays today, each of which the technician saw, and moves none of its faults' other dates.
 
-That any valid change is accepted is only tested.
+A dealer's screen is sent the last day for corrections, and allows correcting and removing exactly while that hasn't passed and the machine has no faults. That any valid change is accepted is only tested.
+
+### Removed sales
+A machine's screen is sent the whole history of every removed sale of its dealership that ever had its serial number, and of no other. No end date or verdict depends on them, and no list has a row for one. It's only tested that each is sent once, with the latest removal first, that the counts leave them out, and that serial numbers are compared by just their letters and digits.
 
 ### Who sees what
-A machine's screen opens for technicians, admins and the dealership that sold it, and for nobody else. No list, and no warning of a double, has a row for a machine that the user may not open. Queries and mutations can look inside a saved sale, fault or change through just one function, which opens it for those same people.
+A machine's screen opens for technicians, admins and the dealership that sold it, and for nobody else. No list, and no warning of a double, has a row for a machine that the user may not open. Every entry of a removed sale that a dealer is sent is their own dealership's. Queries and mutations can look inside a saved sale, fault or change through just one function, which opens it for those same people.
 
-That a count, a search or a refusal gives nothing else away is only tested. The same goes for the index of serial numbers, which any query could read. An id shows when it was made.
+That a count, a search or a refusal gives nothing else away is only tested. The same goes for the indexes of present and earlier serial numbers, which any query could read. An id shows when it was made.
 
 ### Long queries
 No list goes by a search, a sort or a filter that's over the limits in src/list_query.stet. That those limits keep it quick is only tested.
@@ -66,11 +70,13 @@ No list goes by a search, a sort or a filter that's over the limits in src/list_
 - That valid changes are accepted, that corrections are saved as they were typed, and that the lists and their counts are complete. src/model.tests compares the server with a plain model after each of a generated run of sales, faults, corrections, new days and restarts.
 - Searches, sorting, how long a machine has been in the workshop, and accounts.
 - All of the page, apart from which remark a line of the working gets. Scenes read its figures back, and compare them with dates worked out by hand.
+- That no text, however long, pushes a column out of view. src/long_text.tests measures each role's screens in Chromium, at 1,280 pixels.
+- That what an earlier release saved still opens, and that a control character in one of its names blocks no other change.
 - People acting at once, screens that are out of date, lost replies, crashes and restarts.
 
 The lists work out each visible machine afresh, and open screens do that again after each save. With 50,000 machines, a list took 0.1 to 0.25 s, and the server 114 MB (test/busy_desk.py, with MACHINES=50000).
 
-A machine's screen is sent whole, and each fault's working lists every earlier stay. With 100 faults of 20 stays each it was 22 MB, and with 300 it didn't open. Nor did it after 70,000 corrections of a sale with the longest names.
+A machine's screen is sent whole, and each fault's working lists every earlier stay. With 100 faults of 20 stays each it was 22 MB, and with 300 it didn't open. Nor did it after 70,000 corrections of a sale with the longest names. Its removed sales are sent whole too, and their entries count toward the same limit. With the longest names, 1,000 of them were 2 MB and 50,000 were 105 MB, and with 60,000 the server refused. 600 faults of 20 stays on one machine slowed the desk's fault lists to 1.2 s.
 
 ## Where things are
 | | |
@@ -79,6 +85,7 @@ A machine's screen is sent whole, and each fault's working lists every earlier s
 | src/machine.stet | A machine's answers, and what the claims mean by a right one |
 | src/records.stet, state.stet, history.stet | What's saved, and the rules for changing it |
 | src/access.stet | Who may see and do what |
+| src/names.stet | What a new name may hold |
 | src/sales.stet, faults.stet | What dealers and technicians do |
 | src/machine_list.stet, machine_details.stet, fault_list.stet | What the screens read |
 | src/search.stet, list_query.stet | Searching a list, and how much it may be asked |
