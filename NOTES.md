@@ -9,14 +9,15 @@ None.
 | | Sees | Does |
 |-|-|-|
 | Someone who has just joined | Nothing | Waits for an admin to give them a role |
-| Dealer | The machines that their dealership sold, with their faults and history | Registers its sales. Corrects or removes one that has no faults, within its 14 days |
-| Technician | Every machine | Records, corrects and removes faults and workshop dates |
-| Admin | Every machine, and everyone's account | Gives roles and names dealerships. Corrects any sale, and removes one that has no faults |
+| Dealer | The machines that their dealership sold, with their faults, history and bills, and its statements | Registers its sales. Corrects or removes one that has no faults and was never billed, within its 14 days |
+| Technician | Every machine, bill and statement, and the overview | Records, corrects and removes faults and workshop dates. Closes and reopens faults |
+| Admin | The same, and everyone's account | Gives roles and names dealerships. Corrects any sale, and removes one that has no faults and was never billed |
 
-- A dealer never sees or learns anything of another dealership's sales, removed or not.
-- Only technicians change faults and workshop dates. Not even an admin can.
+- A dealer never sees or learns anything of another dealership's sales, removed or not, or of its bills.
+- Only technicians change faults and workshop dates, or close or reopen a fault. Not even an admin can.
 - Only a dealer registers a sale, and it stays with their dealership.
 - Once a machine has a fault, only an admin can correct its sale, since that can change who pays.
+- Once a machine has been billed, its sale is never removed, and only an admin corrects it, even if the bill was reversed and its fault removed.
 - Once a sale's 14 days are over, nobody but an admin can change or remove it, by any route.
 - Only an admin decides who works for which dealership.
 
@@ -33,6 +34,14 @@ None.
 - A machine that has faults is never removed.
 - Every change to a sale or a fault is written in the machine's history, under the name of whoever made it, with what was there before and after. The history has nothing else, and is never rewritten.
 - Removing a sale and registering it again never hides its earlier terms from those who may see the new one.
+
+### Bills
+- Once issued, a bill or a credit note never changes or disappears, and is on exactly one statement.
+- No repair is charged twice: to the cent, a fault's bills less its credit notes come to its costs while it's closed, and to nothing for either payer otherwise.
+- Each cost goes whole to whoever its verdict names when the fault is closed. The dealership that sold the machine bears the warranty's share.
+- Each dealership's bills and credit notes share one run of numbers, from 1, with no gaps or repeats.
+- A closed fault has no open stay, and can't be edited, removed or checked in. Its stays still extend coverage.
+- Closing and reopening are changes to a fault, so they're in its machine's history.
 
 ## Other rules that a user would notice
 
@@ -57,8 +66,20 @@ None.
 - Handing a machine back ends all of its open stays, whichever faults they're for. A leaving date that's typed for one fault doesn't end another's stay.
 - A check-in or a hand-back is refused if a colleague has changed the stays that it's about since the screen showed them. The technician can then press again.
 - A fault shows each end date as it stood when the fault was reported, so it counts only the workshop days before then.
+- A line of the working gives its stay's true dates, or says that the machine is still in the workshop. If the stay ran into the day of the report, the line says that only the days before the report count, unless it began too late for any to count.
+
+### Closing, reopening and statements
+- Closing a fault issues a bill, dated today at the desk. It keeps the dealership, customer, product, serial number, fault, report day, costs, payers and both end dates when reported, as they then were. A warranty of 0 months has no end date, and the bill says "Not included".
+- Closing is refused if the fault or its payers have changed since the technician saw them. Being closed and reopened meanwhile counts as a change.
+- Reopening a fault issues a credit note, dated today, with the bill's number and the reason. It repeats the bill's names and dates, whatever has been corrected since. It's refused unless the technician saw the bill that now stands.
+- A closed fault is marked "Bill out of date" while a verdict differs from its bill's payer, for a cost above zero. Nothing is issued until a technician reopens it.
+- A fault is just one of not closed, billed and bill out of date, so the filter "Billed" leaves out those that are marked.
+- A machine's screen lists all of its bills and credit notes by number, even those of a removed fault. Each opens on a screen of its own, for printing.
+- A statement lists by number the bills and credit notes that are dated in its calendar month, with credit notes negative. Its heading has the dealership's present name, and its lines have the names on their bills.
+- The overview has every dealership, even one that owes nothing for the month.
 
 ### What can be entered
+- A cost is 0 to 99,999.99, with two decimals at most, and has no currency or tax. A reason for reopening is up to 300 characters, and isn't blank.
 - No date can be entered that's after today or before 1990. "Today" is the server's, in the time zone TZ.
 - Serial numbers are compared by their letters and digits alone, whatever their case. So in a search, a word that has no letter or digit rules nothing out.
 - A search goes by its first 200 bytes. A list refuses a sort of over 200 bytes, or a filter of over 32,000, which is about 700 ticked dealerships.
