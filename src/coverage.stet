@@ -3,8 +3,9 @@ import time { Date, DayNumber }
 import ./extension { Span, by_arrival, has_days_left, is_in_workshop, new_days }
 import ./records { Months, Stay }
 
-// One line of the working. `first` to `last` is as much of a stay as had happened by then.
-pub data Step { first: Date, last: Date, days: Int, added: Int, is_too_late: Bool, ends_on: Date }
+// One line of the working. `first` and `last` are its stay's true dates, so an open one has no
+// `last`. `days` is as much of the stay as had happened by then.
+pub data Step { first: Date, last: Date?, days: Int, added: Int, is_too_late: Bool, ends_on: Date }
 
 // The warranty for either parts or labor. Both end dates are covered days.
 pub data Coverage { months: Months, original_end: Date, steps: List<Step>, ends_on: Date }
@@ -66,6 +67,7 @@ spec fn stays_so_far(stays: [Stay], through: Int) -> [Span] {
   stays.filter(stay => stay.arrived_on.day_number() <= through).map(stay => Span {
     first: stay.arrived_on.day_number(),
     last: if stay.left_on is some(left_on) { min(left_on.day_number(), through) } else { through },
+    left_on: stay.left_on,
   })
 }
 
@@ -77,7 +79,7 @@ fn workshop_days(stays: [Stay], through: Int) -> List<Span> {
   for stay in stays {
     first = stay.arrived_on.day_number()
     last = min(stay.left_on?.day_number() else through, through)
-    if first <= last { spans.push(Span { first, last }) }
+    if first <= last { spans.push(Span { first, last, left_on: stay.left_on }) }
   }
 
   spans
@@ -109,7 +111,7 @@ fn counted_through(sold_on: Date, months: Months, stays: [Stay], through: Int) -
 }
 
 spec fn says_the_same(line: Step, step: extension.Step) -> Bool {
-  (line.first.day_number(), line.last.day_number()) == (step.stay.first, step.stay.last)
+  (line.first.day_number(), line.last) == (step.stay.first, step.stay.left_on)
     and line.days == step.stay.last + 1 - step.stay.first
     and (line.added, line.is_too_late) == (step.added, step.is_too_late)
     and line.ends_on.day_number() == step.last_day
@@ -120,7 +122,7 @@ fn dated(step: extension.Step) -> Step {
 
   Step {
     first: Date.from_day_number(step.stay.first),
-    last: Date.from_day_number(step.stay.last),
+    last: step.stay.left_on,
     days: step.stay.last + 1 - step.stay.first,
     added: step.added,
     is_too_late: step.is_too_late,
@@ -132,16 +134,16 @@ spec fn Coverage.adds_up(self) -> Bool {
   @ends_on.day_number() == @original_end.day_number() + @steps.sum(step => step.added)
 }
 
-// The line at `at` gives its stay's dates and length. It's too late just if no day of the warranty
-// was left when the stay began. If not, it adds the days that no line above it has, so the rest of
-// its days are its overlap.
+// The line at `at` gives its stay's true dates, and its length so far. It's too late just if no day
+// of the warranty was left when the stay began. If not, it adds the days that no line above it has,
+// so the rest of its days are its overlap.
 spec fn Coverage.has_right_line(self, at: Int, spans: [Span], start: Int, length: Int) -> Bool {
   require 0 <= at < @steps.size == spans.size
 
   (step, stay) = (@steps[at], by_arrival(spans)[at])
   end_before = if at == 0 { @original_end } else { @steps[at - 1].ends_on }
   step.first.day_number() == stay.first
-    and step.last.day_number() == stay.last
+    and step.last == stay.left_on
     and step.days == stay.last + 1 - stay.first
     and step.is_too_late == not has_days_left(spans, start, length, stay.first)
     and step.added

@@ -4,9 +4,11 @@
 // Think of a warranty as a stock of days. Each day at the customer's home uses one up, and a day in
 // the workshop doesn't. The machine is covered for as long as there's one left. `has_days_left`
 // says just that, and `extend` is proved to agree with it.
+import time { Date }
 
-// A run of days, which includes both ends.
-pub data Span { first: Int, last: Int } where first <= last
+// The days of a stay that are counted, which include both ends. The stay may have gone on for
+// longer, so its own `left_on` is carried along for the working.
+pub data Span { first: Int, last: Int, left_on: Date? = none } where first <= last
 
 // What one stay did to the end date. A stay that began too late adds nothing, and one that overlaps
 // an earlier stay adds only the rest of its days.

@@ -63,6 +63,52 @@ test "each fault shows who pays, by the end dates as they stood when it was repo
   })
 }
 
+test "a stay that's counted only up to a report keeps its true dates, and its line says so" {
+  cut = "Only the days before the report count"
+  (left_on, dates, remarks) = each(
+    ("2026-06-07", "Jun 1 – Jun 7, 2026", cut),
+    ("2026-06-04", "Jun 1 – Jun 4, 2026", cut),
+    ("2026-06-03", "Jun 1 – Jun 3, 2026", ""),
+    ("", "since Jun 1, 2026", "Still in the workshop; {cut}"),
+  )
+  play(() => {
+    tab = screen_of(washer(), [
+      leak("2026-06-01", [stay("2026-06-01", left_on)]),
+      leak("2026-06-04", [], "Hose"),
+    ])
+    labor = "[aria-label=Hose] .verdict:last-child"
+    expect tab.texts(css("{labor} li > span")) == [
+      "12 months from Feb 10, 2026", "Feb 9, 2027",
+      "Workshop, {dates}", "+3 days", "Feb 12, 2027",
+      "End date when reported", "Feb 12, 2027",
+    ]
+    expect tab.texts(css("{labor} small")).join("; ") == remarks
+  })
+}
+
+test "an open stay's line says that the machine is still in the workshop" {
+  play(() => {
+    tab = screen_of(washer(), [
+      leak("2026-06-01", [stay("2026-06-01", "2026-06-07")]),
+      leak("2027-02-16", [stay("2027-02-17", "2027-02-19")]),
+      leak("2027-02-24", [stay("2027-02-25")]),
+      leak("2027-02-27", [], "Hose"),
+    ])
+    expect tab.texts(css("[aria-label=Parts] li > *")) == [
+      "24 months from Feb 10, 2026", "Feb 9, 2028",
+      "Workshop, Jun 1 – Jun 7, 2026", "+7 days", "Feb 16, 2028",
+      "Workshop, Feb 17 – Feb 19, 2027", "+3 days", "Feb 19, 2028",
+      "Workshop, since Feb 25, 2027", "+5 days", "Feb 24, 2028", "Still in the workshop",
+      "Last covered day", "Feb 24, 2028",
+    ]
+
+    // For the labor it began too late, so not even its days before Hose's report count.
+    late = "Began after the coverage had ended"
+    expect tab.texts(css("[aria-label=Hose] .verdict:last-child small"))
+      == [late, "Still in the workshop", late]
+  })
+}
+
 test "the days left stand still while a machine is in the workshop" {
   play(() => {
     tab = screen_of(washer(), [leak("2027-02-01", [stay("2027-02-05")])])

@@ -14,7 +14,7 @@ pub view CoverageCard(title: Str, sold_on: Date, coverage: Coverage, standing: S
       <p class="muted">"The sale came with no warranty for this."</p>
     } else {
       <p class="remaining" class.muted={standing.status is :ended}>{remaining(standing)}</p>
-      <Working sold_on={sold_on} coverage={coverage} total_label="Last covered day"/>
+      <Working sold_on={sold_on} coverage={coverage}/>
     }
   </article>
 }
@@ -35,7 +35,7 @@ pub fn remaining(standing: Standing) -> Text {
 }
 
 // The sum that gives an end date, with a line for each stay.
-pub view Working(sold_on: Date, coverage: Coverage, total_label: Str) {
+pub view Working(sold_on: Date, coverage: Coverage, is_for_report: Bool = false) {
   <ol class="working">
     <li>
       <span>"{wording.months(coverage.months)} from {locale.date(sold_on)}"</span>
@@ -46,14 +46,25 @@ pub view Working(sold_on: Date, coverage: Coverage, total_label: Str) {
         <span>"Workshop, {wording.date_range(step.first, step.last)}"</span>
         <span class="added" class.nothing={step.added == 0}>"+{wording.days(step.added)}"</span>
         <span class="date">{locale.date(step.ends_on)}</span>
+        if step.last is none { <small>"Still in the workshop"</small> }
+        if is_for_report and is_cut_short(step) {
+          <small>"Only the days before the report count"</small>
+        }
         if shortfall(step) is some(reason) { <small>{reason}</small> }
       </li>
     }
     <li class="total">
-      <span>{total_label}</span>
+      <span>if is_for_report { "End date when reported" } else { "Last covered day" }</span>
       <span class="date">{locale.date(coverage.ends_on)}</span>
     </li>
   </ol>
+}
+
+// Whether only its first days count. Of a stay that began too late, none do.
+fn is_cut_short(step: Step) -> Bool {
+  if step.is_too_late { return false }
+  last = step.last else return true
+  step.days < last.day_number() + 1 - step.first.day_number()
 }
 
 // Says why a stay didn't add all of its days.

@@ -48,7 +48,7 @@ view VerdictPanel(title: Str, verdict: Verdict, sold_on: Date, reported_on: Date
     <header><h4>{title}</h4><PayerBadge payer={verdict.payer}/></header>
     <p>{reason(verdict, reported_on)}</p>
     if verdict.coverage.months > 0 {
-      <Working sold_on={sold_on} coverage={verdict.coverage} total_label="End date when reported"/>
+      <Working sold_on={sold_on} coverage={verdict.coverage} is_for_report={true}/>
     }
   </div>
 }

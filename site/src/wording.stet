@@ -11,13 +11,11 @@ pub fn days_from(first: Date, last: Date) -> Text {
   days(last.day_number() + 1 - first.day_number())
 }
 
-pub fn date_range(first: Date, last: Date) -> Text {
+pub fn date_range(first: Date, end: Date?) -> Text {
+  last = end else return "since {locale.date(first)}"
   if first == last { return locale.date(last) }
   start = locale.date(first, if first.year == last.year { :month_and_day } else { :medium })
   "{start} – {locale.date(last)}"
 }
 
-pub fn stay_dates(stay: Stay) -> Text {
-  left_on = stay.left_on else return "since {locale.date(stay.arrived_on)}"
-  date_range(stay.arrived_on, left_on)
-}
+pub fn stay_dates(stay: Stay) -> Text { date_range(stay.arrived_on, stay.left_on) }
