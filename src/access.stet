@@ -168,13 +168,15 @@ pub fn removed_sale_ids(db: State, found: Machine) -> Set<Text> {
 
 // ## Doing
 
-pub type Action = correct_sale | remove_sale | repair
+pub type Action = correct_sale | remove_sale | repair | bill
 
 // Gives the reason why someone may not do this to a machine that they can see, or none if they may.
 // The first row that matches wins.
 table refusal(action: Action, role: Role, has_faults: Bool, is_settled: Bool) -> Str? {
   :repair       | :technician | _     | _    => none
   :repair       | _           | _     | _    => "Only technicians can change faults and workshop dates."
+  :bill | :technician | _ | _ => none
+  :bill | _ | _ | _ => "Only technicians can close or reopen a fault."
   _             | :dealer     | _     | true => "The last day for corrections has passed. Ask an admin to change this sale."
   :remove_sale  | _           | true  | _    => "A machine that has faults can't be removed."
   _             | :admin      | _     | _    => none

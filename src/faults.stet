@@ -200,7 +200,7 @@ spec fn saved_fault(db: State, machine_id: Str, id: Str) -> Fault? {
   inside(db.faults.row((machine_id, id)))
 }
 
-fn fault_of(found: Machine, id: Str) -> Fault {
+pub fn fault_of(found: Machine, id: Str) -> Fault {
   found.fault(id) else fail calls.not_found("That fault has been removed.")
 }
 

@@ -1,6 +1,7 @@
 // Changing a sale or a fault, and writing that in its machine's history.
 import server/backend { ServerZone, Tx, User }
 import server/private_rows { Private }
+import ./documents { Document }
 import ./machine { Machine }
 import ./records { Change, Fault, Sale }
 import ./roles { Role }
@@ -73,6 +74,13 @@ pub fn change_fault(edit db: State, tx: Tx, found: Machine, id: Str, after: Faul
   }
 
   add_entry(edit db, tx, found.id, found.dealership_id, :fault(before, after))
+}
+
+// Closes a fault with its bill.
+pub fn issue(edit db: State, tx: Tx, document: Document) {
+  db.documents.insert(document.key(), Private(document.dealership_id, document))
+  db.closed.put(document.fault_key(), document.key())
+  add_entry(edit db, tx, document.repair.machine_id, document.dealership_id, :issued(document))
 }
 
 fn add_entry(edit db: State, tx: Tx, machine_id: Str, owner: Str, change: Change) {

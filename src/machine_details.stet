@@ -11,7 +11,7 @@ import ./records { Change, Fault, Sale, Stay }
 import ./roles
 import ./state { State, inside }
 
-pub data JudgedFault { key id: Text, fault: Fault, verdicts: Both<Verdict> }
+pub data JudgedFault { key id: Text, fault: Fault, verdicts: Both<Verdict>, document_count: Int }
 
 // Another dealership's machine that has the same serial number. A dealer never sees one.
 pub data Double { key id: Text, dealership: Text }
@@ -132,7 +132,7 @@ export query get(user: User, db: State, now: Now, zone: ServerZone, id: Text) ->
     standing: found.standing_on(today),
     in_workshop_since: found.in_workshop_since(),
     open_stays: found.open_stays(),
-    faults: judged_faults(found),
+    faults: judged_faults(db, found),
     history: events(db, viewer, id),
     removed_sales: removed_sales(db, viewer, found),
     doubles: others.map(it => Double {
@@ -144,7 +144,7 @@ export query get(user: User, db: State, now: Now, zone: ServerZone, id: Text) ->
   }
 }
 
-fn judged_faults(found: Machine) -> List<JudgedFault> {
+fn judged_faults(db: State, found: Machine) -> List<JudgedFault> {
   claim judges_each_fault(result, found)
 
   newest_first = found.faults.sorted_by(saved => saved.fault.reported_on).reversed()
@@ -152,6 +152,7 @@ fn judged_faults(found: Machine) -> List<JudgedFault> {
     id: saved.id,
     fault: saved.fault,
     verdicts: found.judge(saved.fault),
+    document_count: db.document_count((found.id, saved.id)),
   })
 }
 

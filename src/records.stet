@@ -4,6 +4,7 @@
 // they are is kept outside them.
 import json { Json }
 import time
+import ./documents { Document }
 
 // The limit catches a mistyped year.
 pub type Day = time.Date where it.year >= 1990, "Enter a date in 1990 or later."
@@ -50,8 +51,12 @@ pub Fault is Json
 
 pub fn Fault.has_open_stay(self) -> Bool { @stays.any(stay => stay.left_on is none) }
 
-// `before` is none for something that was added, and `after` for something that was removed.
-pub type Change = sale(before: Sale?, after: Sale?) | fault(before: Fault?, after: Fault?)
+// `before` is none for something that was added, and `after` for something that was removed. A
+// fault is closed by issuing a bill.
+pub type Change =
+  | sale(before: Sale?, after: Sale?)
+  | fault(before: Fault?, after: Fault?)
+  | issued(Document)
 
 pub Change is Json
 

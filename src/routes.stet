@@ -3,6 +3,7 @@ import server/backend
 import server/http
 import ./account
 import ./account_mail
+import ./bills
 import ./dealerships
 import ./fault_list
 import ./faults
@@ -23,6 +24,7 @@ pub fn config() -> http.Config {
 // A file's add_routes serves its queries and mutations.
 pub fn add(edit router: backend.Router) {
   account.add_routes(edit router)
+  bills.add_routes(edit router)
   dealerships.add_routes(edit router)
   fault_list.add_routes(edit router)
   faults.add_routes(edit router)

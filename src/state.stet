@@ -7,6 +7,7 @@ import server/private_rows { Private }
 import server/saved_state
 import server/store
 import ./calendar
+import ./documents { Document }
 import ./records { Change, Fault, Name, Sale }
 import ./roles { Role }
 
@@ -25,6 +26,12 @@ pub type State {
   // by machine id, in order
   pub history: store.Table<(Text, Int), HistoryEntry, store.InMemory, HistoryIndexes> =
     store.Table(),
+  // Bills and credit notes, by dealership id and number.
+  pub documents: store.Table<(Text, Int), Private<Document>, store.InMemory, DocumentIndexes> =
+    store.Table(),
+
+  // From the key of each closed fault to that of its bill.
+  pub closed: store.Table<(Text, Text), (Text, Int)> = store.Table(),
 }
 
 pub State is store.Tables
@@ -106,6 +113,19 @@ pub HistoryIndexes is store.Indexes<(Text, Int), HistoryEntry> {
   }
 }
 
+pub data DocumentIndexes { fault: store.Index<(Text, Text)> }
+
+pub DocumentIndexes is store.Indexes<(Text, Int), Private<Document>> {
+  fn add_keys(edit self, _key: (Text, Int), stored: Private<Document>) {
+    document = stored.read_for_index(@fault)
+    @fault.add(document.fault_key())
+  }
+}
+
+pub fn State.document_count(self, fault_key: (Text, Text)) -> Int {
+  @documents.count_by(it => it.fault, fault_key)
+}
+
 pub const database = saved_state.Database<State>.new()
 
 // Users sign in with an email address that they've shown is theirs. Their session is in a cookie.
@@ -127,7 +147,7 @@ pub State is saved_state.Stored {
   // This runs after every change, whichever mutation, job or sign-up made it. If a rule is broken,
   // nothing is saved. Each `proved require` shows that no mutation can break that rule.
   fn rules(before: State, after: State, edit tx: saved_state.Tx) {
-    State { names, dealerships, dealers, sales, faults, history } = after
+    State { names, dealerships, dealers, sales, faults, history, documents, closed } = after
     is_admin = tx.role >= Role.admin.rank()
 
     only_own_name = names.all_changes(before.names, (user_id, _, _) => user_id == tx.user_id)
@@ -196,6 +216,38 @@ pub State is saved_state.Stored {
     )
     proved require kept_corrections
 
+    technicians_bill = documents.all_changes(before.documents, (_, _, _) => is_technician)
+      and closed.all_changes(before.closed, (_, _, _) => is_technician)
+    kept_billers = tx.keeps_rule("only technicians close and reopen faults", technicians_bill)
+    proved require kept_billers
+
+    are_final = documents.all_old_rows(before.documents, _ => false)
+    kept_documents = tx.keeps_rule("a document never changes or disappears", are_final)
+    proved require kept_documents
+
+    are_numbered = documents.all_changes(before.documents, ((owner, number), _, row) => {
+      document = opened(row) else return false
+      before.documents.count_under(owner) < number <= documents.count_under(owner)
+        and document.key() == (owner, number)
+        and row?.owner == owner
+        and sales.get(document.repair.machine_id)?.owner == owner
+    })
+
+    kept_numbers =
+      tx.keeps_rule("a document has the next number of its machine's dealership", are_numbered)
+    proved require kept_numbers
+
+    are_due = documents.all_changes(before.documents, (_, _, row) => {
+      opened(row) is some(document) and closes_or_reopens(before, after, document)
+    })
+
+    one_each = closed.all_changes(before.closed, (key, _, _) => {
+      after.document_count(key) == before.document_count(key) + 1
+    })
+
+    kept_charges = tx.keeps_rule("closing issues one bill", are_due and one_each)
+    proved require kept_charges
+
     only_grows = history.all_changes(before.history, (_, old_entry, new_entry) => {
       old_entry is none and new_entry?.author_id == tx.user_id
     })
@@ -216,9 +268,14 @@ pub State is saved_state.Stored {
       has_new_entry(before, after, key.0, :fault(opened(old_fault), opened(new_fault)))
     })
 
+    documents_recorded = documents.all_changes(before.documents, (_, _, row) => {
+      opened(row) is some(document)
+        and has_new_entry(before, after, document.repair.machine_id, :issued(document))
+    })
+
     kept_record = tx.keeps_rule(
       "every change is written in the machine's history",
-      sales_recorded and faults_recorded,
+      sales_recorded and faults_recorded and documents_recorded,
     )
     proved require kept_record
 
@@ -241,7 +298,7 @@ pub State is saved_state.Stored {
     proved require kept_place
 
     // The rules above can't tell alike entries, or alike faults, apart.
-    var changed_rows = 0
+    var changed_rows = documents.size() - before.documents.size()
     _ = sales.all_changes(before.sales, (_, _, _) => {
       changed_rows += 1
       true
@@ -289,6 +346,13 @@ fn State.has_dates_in_order(self, machine_id: Str) -> Bool {
   @faults.all().under(machine_id).values().all(stored => {
     stored.read(reader) is some(fault) and fault.reported_on >= sale.sold_on
   })
+}
+
+fn closes_or_reopens(before: State, after: State, document: Document) -> Bool {
+  (was, now) = (before.closed.get(document.fault_key()), after.closed.get(document.fault_key()))
+  match document.kind {
+    :bill => was is none and now == document.key()
+  }
 }
 
 // ## Comparing the history with the rows
@@ -339,11 +403,13 @@ fn has_happened(before: State, after: State, machine_id: Str, change: Change) ->
           key => was == opened(before.faults.get(key)) and now == opened(after.faults.get(key))
         )
     }
+    :issued(document) => not before.documents.has(document.key())
+      and opened(after.documents.get(document.key())) == document
   }
 }
 
 // The machine's sale, or one of its faults, went from just what the change says was there before to
-// just what it says is there now.
+// just what it says is there now. Or else just that document was issued.
 pub spec fn is_real(before: State, after: State, machine_id: Str, change: Change) -> Bool {
   match change {
     :sale(was, now) => was != now
@@ -353,5 +419,7 @@ pub spec fn is_real(before: State, after: State, machine_id: Str, change: Change
       was == inside(before.faults.row((machine_id, id)))
         and now == inside(after.faults.row((machine_id, id)))
     }
+    :issued(document) => before.documents.row(document.key()) is none
+      and inside(after.documents.row(document.key())) == document
   }
 }

@@ -1,9 +1,10 @@
 // These tests break each rule on purpose. The mutations never do, so nothing else would notice if a
 // rule were weakened or removed.
 import ./coverage { day, stay }
+import ./documents { Charge, Cost, Repair }
 
-// Ann works for Northgate and Bo for Harbor. Northgate has sold a washer, which has a fault, and an
-// oven, which has none.
+// Ann works for Northgate and Bo for Harbor. Northgate has sold a washer, which has a fault, an
+// oven, which has none, and a dryer, one of whose two faults was closed with bill 1.
 fn sample_state() -> State {
   var sample = State {}
   sample.dealerships.insert("north", "Northgate")
@@ -14,7 +15,38 @@ fn sample_state() -> State {
   sample.sales.insert("oven", sold("O1"))
   sample.faults.insert(("washer", "leak"), leak())
   sample.history.insert(("washer", 0), entry_by("ann", :sale(none, opened(sold("W1")))))
+  sample.sales.insert("dryer", sold("D1"))
+  sample.faults.insert(("dryer", "leak"), leak(left_on: "2026-06-03"))
+  sample.faults.insert(("dryer", "drum"), leak(left_on: "2026-06-04"))
+  file(edit sample, bill(1, "leak"))
   sample
+}
+
+fn bill(number: Int, fault_id: Str, machine_id: Str = "dryer", cost: Cost = 10) -> Document {
+  charge = Charge { cost, payer: :warranty, ends_on: day("2027-03-09") }
+  Document {
+    dealership_id: "north",
+    number,
+    issued_on: day("2026-07-01"),
+    kind: :bill,
+    repair: Repair {
+      machine_id,
+      fault_id,
+      dealership: "Northgate",
+      customer: "Cy",
+      product: "Machine",
+      serial: "D1",
+      description: "Leak",
+      reported_on: day("2026-06-01"),
+      parts: charge,
+      labor: charge,
+    },
+  }
+}
+
+fn file(edit db: State, document: Document) {
+  db.documents.put(document.key(), Private(document.dealership_id, document))
+  db.closed.put(document.fault_key(), document.key())
 }
 
 fn entry_by(author_id: Str, change: Change, owner: Str = "north") -> HistoryEntry {
@@ -51,25 +83,33 @@ fn broken_rule(user_id: Str, role: Role, make_edit: fn(edit State)) -> Text? {
 }
 
 // The edit is written in the history as it should be, so only another rule can refuse it.
-fn is_allowed(user_id: Str, role: Role, make_edit: fn(edit State)) -> Bool {
-  broken = broken_rule(user_id, role, db => {
+fn refusing_rule(user_id: Str, role: Role, make_edit: fn(edit State)) -> Text? {
+  broken_rule(user_id, role, db => {
     make_edit(edit db)
     write_history(edit db, user_id)
   })
-
-  broken is none
 }
 
-// Adds an entry for each sale and fault that isn't as it was in the sample.
+fn is_allowed(user_id: Str, role: Role, make_edit: fn(edit State)) -> Bool {
+  refusing_rule(user_id, role, make_edit) is none
+}
+
+// Adds an entry for each sale, fault and document that isn't as it was in the sample.
 fn write_history(edit db: State, user_id: Str) {
   sample = sample_state()
-  for id in ["washer", "oven", "new"] {
+  for id in ["washer", "oven", "dryer", "new"] {
     var changes = List<Change>()
     (old_sale, new_sale) = (sample.sales.get(id), db.sales.get(id))
     if old_sale != new_sale { changes.push(:sale(opened(old_sale), opened(new_sale))) }
     for fault_id in ["leak", "new"] {
       (old_fault, new_fault) = (sample.faults.get((id, fault_id)), db.faults.get((id, fault_id)))
       if old_fault != new_fault { changes.push(:fault(opened(old_fault), opened(new_fault))) }
+    }
+
+    for key in db.documents.all().keys().filter(it => not sample.documents.has(it)) {
+      if opened(db.documents.get(key)) is some(document) and document.repair.machine_id == id {
+        changes.push(:issued(document))
+      }
     }
 
     owner = new_sale?.owner else old_sale?.owner else "north"
@@ -157,6 +197,45 @@ test "no fault is reported before its machine was sold" {
   )
 }
 
+// ## Bills
+
+const misnumbered = "a document has the next number of its machine's dealership"
+const mischarged = "closing issues one bill"
+
+fn filing(filed: [Document]) -> Text? {
+  refusing_rule("ed", :technician, db => {
+    for document in filed { file(edit db, document) }
+  })
+}
+
+test "only technicians close and reopen faults" (role: Role) {
+  expect is_allowed("ann", role, db => file(edit db, bill(2, "drum"))) == (role is :technician)
+}
+
+test "a document never changes or disappears" {
+  rule = "a document never changes or disappears"
+  expect filing([bill(1, "leak", cost: 10.01)]) == rule
+  expect refusing_rule("ed", :technician, db => db.documents.remove(("north", 1))) == rule
+}
+
+test "a document has the next number of its machine's dealership" {
+  expect filing([bill(each(-1, 0, 3), "drum")]) == misnumbered
+  expect filing([Document { ..bill(1, "drum"), dealership_id: "harbor" }]) == misnumbered
+  for row in [Private("harbor", bill(2, "drum")), Private("north", bill(1, "drum"))] {
+    expect refusing_rule("ed", :technician, db => db.documents.put(("north", 2), row))
+      == misnumbered
+  }
+}
+
+test "a fault isn't billed twice, billed and left open, or closed with no bill" {
+  expect filing([bill(2, "leak")]) == mischarged
+  expect filing([bill(2, "drum"), bill(3, "drum")]) == mischarged
+  row = Private("north", bill(2, "drum"))
+  expect refusing_rule("ed", :technician, db => db.documents.put(("north", 2), row)) == mischarged
+  expect refusing_rule("ed", :technician, db => db.closed.put(("dryer", "drum"), ("north", 1)))
+    == mischarged
+}
+
 // ## The history
 
 const unrecorded = "every change is written in the machine's history"
@@ -168,6 +247,12 @@ const rewritten = "the history is only added to, in one's own name"
 test "every change is written in the machine's history" {
   expect broken_rule("ann", :dealer, db => db.sales.put("oven", sold("O2"))) == unrecorded
   expect broken_rule("ed", :technician, db => db.faults.remove(("washer", "leak"))) == unrecorded
+  expect broken_rule("ed", :technician, db => file(edit db, bill(2, "drum"))) == unrecorded
+}
+
+test "the history can't tell of a bill that wasn't issued just then" {
+  entry = entry_by("ed", :issued(each(bill(1, "leak"), bill(2, "drum"))))
+  expect broken_rule("ed", :technician, db => db.history.put(("dryer", 0), entry)) == untrue
 }
 
 // Ann corrects the oven's serial number from O1 to O2, and writes these numbered entries.

@@ -1,5 +1,6 @@
 // Who changed what about a machine, in words.
 import locale
+import ../../src/documents { Charge, Document }
 import ../../src/machine_details { Event }
 import ../../src/records { Change, Fault, Sale }
 import ./wording
@@ -26,6 +27,7 @@ fn summary(change: Change) -> Text {
     :fault(none, _) => "recorded a fault"
     :fault(_, none) => "removed a fault"
     :fault(_, some(fault)) => "updated “{fault.description}”"
+    :issued(document) => "closed “{document.repair.description}”"
   }
 }
 
@@ -36,6 +38,7 @@ fn differences(change: Change) -> List<Text> {
   (before, after) = match change {
     :sale(old_sale, new_sale) => (sale_facts(old_sale), sale_facts(new_sale))
     :fault(old_fault, new_fault) => (fault_facts(old_fault), fault_facts(new_fault))
+    :issued(document) => (List<Fact>(), document_facts(document))
   }
 
   if before.is_empty() or after.is_empty() {
@@ -70,4 +73,16 @@ fn fault_facts(saved: Fault?) -> List<Fact> {
     Fact { label: "Reported", value: locale.date(fault.reported_on) },
     Fact { label: "Workshop", value: if stays.is_empty() { "none" } else { stays } },
   ]
+}
+
+fn document_facts(document: Document) -> List<Fact> {
+  [
+    Fact { label: "Bill", value: "{document.number}" },
+    charge_fact("Parts", document.repair.parts),
+    charge_fact("Labor", document.repair.labor),
+  ]
+}
+
+fn charge_fact(label: Str, charge: Charge) -> Fact {
+  Fact { label, value: "{wording.money(charge.cost)} ({charge.payer.name})" }
 }

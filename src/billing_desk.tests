@@ -1,0 +1,64 @@
+// Where the scenes about bills begin: Northgate's washer, with three faults. The warranty pays for
+// all of Pump, and for just the parts of Belt.
+import calls { Edit, Seen }
+import server/scenarios { TestClient }
+import ./account { signed_in }
+import ./bills { Quote }
+import ./coverage { stay }
+import ./dealerships
+import ./desk { details, leak, technician, washer }
+import ./documents { Cost, Costs, Document }
+import ./faults
+import ./machine { Both }
+import ./machine_details { JudgedFault }
+import ./people { invited }
+import ./sales
+
+pub data Washer { id: Text, dealership_id: Text, dealer: TestClient, tess: TestClient }
+
+pub fn Washer.new() -> Washer {
+  dealership_id = signed_in("admin").send(Server.dealerships.add("Northgate"))
+  (dealer, tess) = (invited("ann", :dealer, dealership_id).0, technician("tess"))
+  id = dealer.send(Server.sales.register(washer()))
+  for fault in [
+    leak("2026-06-01", [stay("2026-06-01", "2026-06-07")], "Door seal"),
+    leak("2027-02-16", [stay("2027-02-17", "2027-02-19")], "Pump"),
+    leak("2027-02-24", [], "Belt"),
+  ] {
+    tess.send(Server.faults.record(id, fault))
+  }
+
+  Washer { id, dealership_id, dealer, tess }
+}
+
+pub fn Washer.fault(self, name: Str) -> JudgedFault {
+  details(@tess, @id).faults.first_where(it => it.fault.description == name)
+    else panic("there's no such fault")
+}
+
+pub fn quote(judged: JudgedFault) -> Seen<Quote> {
+  Seen.of(Quote {
+    fault: judged.fault,
+    payers: Both { parts: judged.verdicts.parts.payer, labor: judged.verdicts.labor.payer },
+    document_count: judged.document_count,
+  })
+}
+
+pub fn Washer.close(self, name: Str, parts: Cost, labor: Cost) -> Int {
+  judged = @fault(name)
+  @tess.send(Server.bills.close(@id, judged.id, quote(judged), Costs { parts, labor }))
+}
+
+// This makes Pump's labor the customer's.
+pub fn Washer.shorten_first_stay(self) {
+  seal = @fault("Door seal")
+  shorter = leak("2026-06-01", [stay("2026-06-01", "2026-06-06")], "Door seal")
+  _ = @tess.send(Server.faults.correct(@id, seal.id, Edit.of(seal.fault, shorter)))
+}
+
+// What its history says was issued, oldest first.
+pub fn Washer.issued(self) -> List<Document> {
+  details(@tess, @id).history.reversed().filter_map(event => {
+    if event.change is :issued(document) { some(copy document) } else { none }
+  })
+}

@@ -1,0 +1,37 @@
+// Bills and credit notes, and what each comes to for each payer.
+import json { Json }
+import time { Date }
+import ./coverage { Payer }
+
+pub type Money = Decimal(2)
+
+pub type Cost = Money where 0 <= it <= 99_999.99, "Enter 0 to 99,999.99, with two decimals at most."
+
+pub data Costs { parts: Cost, labor: Cost }
+
+// `ends_on` is the end date when the fault was reported, or none if the sale had no such warranty.
+pub data Charge { cost: Cost, payer: Payer, ends_on: Date? }
+
+// A fault and its machine, as they were when it was closed.
+pub data Repair {
+  machine_id: Text,
+  fault_id: Text,
+  dealership: Text,
+  customer: Text,
+  product: Text,
+  serial: Text,
+  description: Text,
+  reported_on: Date,
+  parts: Charge,
+  labor: Charge,
+}
+
+pub type Kind = | bill
+
+pub data Document { dealership_id: Text, number: Int, issued_on: Date, kind: Kind, repair: Repair }
+
+pub Document is Json
+
+pub fn Document.key(self) -> (Text, Int) { (@dealership_id, @number) }
+
+pub fn Document.fault_key(self) -> (Text, Text) { (@repair.machine_id, @repair.fault_id) }
