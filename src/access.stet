@@ -5,6 +5,7 @@ import time { Date }
 import server/backend { ServerZone, User }
 import server/private_rows { Private }
 import ./dealerships { Dealership }
+import ./documents { Document }
 import ./machine { Machine, SavedFault }
 import ./records
 import ./roles { Role }
@@ -164,6 +165,12 @@ pub fn removed_sale_ids(db: State, found: Machine) -> Set<Text> {
   entries = db.history.all_with_key(it => it.earlier_serial, key).keys()
   prove every entry: (Text, Int) { entries.has(entry) == had_serial_of(found, db, entry) }
   Set.of(entries.map(entry => entry.0).filter(id => not db.sales.has(id)))
+}
+
+// The bill that a fault of a visible machine is closed with, or none if it isn't closed.
+pub fn standing_bill(db: State, viewer: Viewer, fault_key: (Text, Text)) -> Document? {
+  stored = db.documents.get(try db.closed.get(fault_key)) else panic("a bill never disappears")
+  copy (open(viewer, stored) else panic("a bill belongs to its machine's dealership"))
 }
 
 // ## Doing

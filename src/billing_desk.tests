@@ -49,6 +49,11 @@ pub fn Washer.close(self, name: Str, parts: Cost, labor: Cost) -> Int {
   @tess.send(Server.bills.close(@id, judged.id, quote(judged), Costs { parts, labor }))
 }
 
+pub fn Washer.reopen(self, name: Str) -> Int {
+  judged = @fault(name)
+  @tess.send(Server.bills.reopen(@id, judged.id, Seen.of(judged.bill_number), "Wrong leaving date"))
+}
+
 // This makes Pump's labor the customer's.
 pub fn Washer.shorten_first_stay(self) {
   seal = @fault("Door seal")

@@ -1,11 +1,11 @@
-// Closing a fault with a bill.
+// Closing a fault with a bill, and reopening it with a credit note.
 import calls { Seen }
 import server/backend { ServerZone, Tx, User }
 import ./access
 import ./calendar
 import ./coverage { Payer, Verdict }
 import ./dealerships
-import ./documents { Charge, Cost, Costs, Document, Kind, Repair }
+import ./documents { Charge, Cost, Costs, Document, Kind, Reason, Repair }
 import ./faults
 import ./history
 import ./machine { Both, Machine }
@@ -56,6 +56,24 @@ export mutation close(
   }
 
   issue_next(edit db, tx, zone, found, :bill, repair)
+}
+
+// `seen` is the number of the bill that the technician saw. Returns the credit note's.
+export mutation reopen(
+  user: User,
+  edit db: State,
+  edit tx: Tx,
+  zone: ServerZone,
+  machine_id: Text,
+  id: Text,
+  seen: Seen<Int?>,
+  reason: Reason,
+) -> Int {
+  found = access.machine_to(:bill, db, user, machine_id, tx.now, zone)
+  bill = access.standing_bill(db, access.viewer_for(db, user), (machine_id, id))
+    else fail calls.invalid("This fault isn't closed. It may have been reopened already.")
+  seen.check_unchanged(bill.number)
+  issue_next(edit db, tx, zone, found, :credit_note(bill.number, reason), bill.repair)
 }
 
 fn charge(cost: Cost, verdict: Verdict) -> Charge {

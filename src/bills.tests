@@ -1,6 +1,6 @@
 import calls { Edit }
 import tasks
-import server/scenarios { kill, start }
+import server/scenarios { kill, start, wait }
 import ./account { signed_in }
 import ./billing_desk { Washer, quote }
 import ./coverage { day }
@@ -42,13 +42,19 @@ test "closing a fault issues a bill that keeps what it was closed on, and moves 
   })
 }
 
-test "neither a dealer nor an admin can close a fault" {
+test "neither a dealer nor an admin can close or reopen a fault" {
   play(() => {
     sold = Washer()
-    pump = sold.fault("Pump")
+    _ = sold.close("Belt", 1, 1)
+    (pump, belt) = (sold.fault("Pump"), sold.fault("Belt"))
     for client in [copy sold.dealer, signed_in("admin")] {
-      expect client.send(Server.bills.close(sold.id, pump.id, quote(pump), pump_costs)) fails e
-        and e.message == "Only technicians can close or reopen a fault."
+      for call in [
+        Server.bills.close(sold.id, pump.id, quote(pump), pump_costs),
+        Server.bills.reopen(sold.id, belt.id, Seen.of(belt.bill_number), "Too dear"),
+      ] {
+        expect client.send(call) fails e
+          and e.message == "Only technicians can close or reopen a fault."
+      }
     }
   })
 }
@@ -105,5 +111,61 @@ test "a closing that's sent again issues one bill, even if the server crashes or
     start([])
     expect same_call.send(closing) == 1
     expect sold.issued().size == 1
+  })
+}
+
+// ## Reopening
+
+test "a credit note repeats its bill, whatever has changed, and closing again issues a new bill" {
+  play(() => {
+    sold = Washer()
+    _ = (sold.close("Pump", 120.50, 80), sold.close("Belt", 19.99, 45.1))
+    (first_two, admin) = (sold.issued(), signed_in("admin"))
+    sold.shorten_first_stay()
+    renamed = Sale { ..washer("WM-2"), customer: "Rosa Park" }
+    _ = admin.send(Server.sales.correct(sold.id, Edit.of(washer(), renamed)))
+    _ = admin.send(Server.dealerships.rename(sold.dealership_id, Edit.of("Northgate", "North")))
+    wait(24h)
+    expect sold.reopen("Pump") == 3
+    expect sold.close("Pump", 120.50, 80) == 4
+
+    issued = sold.issued()
+    expect issued[..2] == first_two
+    expect issued[2] == Document {
+      ..issued[0],
+      number: 3,
+      issued_on: day("2027-03-02"),
+      kind: :credit_note(1, "Wrong leaving date"),
+    }
+
+    Repair { dealership, customer, serial, labor, .. } = issued[3].repair
+    expect [dealership, customer, serial] == ["North", "Rosa Park", "WM-2"]
+    expect labor == Charge { cost: 80, payer: :customer, ends_on: day("2027-02-15") }
+  })
+}
+
+test "a late closing doesn't undo a reopening, and a late reopening doesn't reverse a newer bill" {
+  play(() => {
+    sold = Washer()
+    pump = sold.fault("Pump")
+    closing = Server.bills.close(sold.id, pump.id, quote(pump), pump_costs)
+    reopening = Server.bills.reopen(sold.id, pump.id, Seen.of(some(1)), "Too dear")
+    expect sold.tess.send(closing) == 1 and sold.tess.send(reopening) == 2
+    expect sold.tess.send(closing) fails e and e.code == "changed_elsewhere"
+    expect sold.close("Pump", 120.50, 80) == 3
+    expect sold.tess.send(reopening) fails e and e.code == "changed_elsewhere"
+    expect sold.fault("Pump").bill_number == 3
+  })
+}
+
+test "of two technicians who reopen a fault at once, one succeeds" {
+  play(() => {
+    sold = Washer()
+    seen = Seen.of(some(sold.close("Pump", 120.50, 80)))
+    both = [copy sold.tess, technician("tom")]
+    reopening = Server.bills.reopen(sold.id, sold.fault("Pump").id, seen, "Too dear")
+    replies = simulate(only: [], () => tasks.map_index(2, i => both[i].post_call(reopening)))
+    expect replies.count(reply => reply.contains("reopened already")) == 1
+    expect sold.issued().size == 2
   })
 }

@@ -26,7 +26,11 @@ pub data Repair {
   labor: Charge,
 }
 
-pub type Kind = | bill
+pub type Reason = Text
+  where not it.is_blank() and it.char_count() <= 300, "Give a reason of up to 300 characters."
+
+// A credit note has the same Repair as the bill that it reverses.
+pub type Kind = bill | credit_note(bill_number: Int, reason: Reason)
 
 pub data Document { dealership_id: Text, number: Int, issued_on: Date, kind: Kind, repair: Repair }
 

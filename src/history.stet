@@ -76,10 +76,14 @@ pub fn change_fault(edit db: State, tx: Tx, found: Machine, id: Str, after: Faul
   add_entry(edit db, tx, found.id, found.dealership_id, :fault(before, after))
 }
 
-// Closes a fault with its bill.
+// Closes a fault with a bill, or reopens it with a credit note.
 pub fn issue(edit db: State, tx: Tx, document: Document) {
   db.documents.insert(document.key(), Private(document.dealership_id, document))
-  db.closed.put(document.fault_key(), document.key())
+  match document.kind {
+    :bill => db.closed.put(document.fault_key(), document.key())
+    :credit_note(_, _) => db.closed.remove(document.fault_key())
+  }
+
   add_entry(edit db, tx, document.repair.machine_id, document.dealership_id, :issued(document))
 }
 

@@ -11,7 +11,7 @@ import ./records { Change, Fault, Sale, Stay }
 import ./roles
 import ./state { State, inside }
 
-pub data JudgedFault { key id: Text, fault: Fault, verdicts: Both<Verdict>, document_count: Int }
+pub data JudgedFault { key id: Text, fault: Fault, verdicts: Both<Verdict>, bill_number: Int?, document_count: Int }
 
 // Another dealership's machine that has the same serial number. A dealer never sees one.
 pub data Double { key id: Text, dealership: Text }
@@ -152,6 +152,7 @@ fn judged_faults(db: State, found: Machine) -> List<JudgedFault> {
     id: saved.id,
     fault: saved.fault,
     verdicts: found.judge(saved.fault),
+    bill_number: db.closed.get((found.id, saved.id))?.1,
     document_count: db.document_count((found.id, saved.id)),
   })
 }

@@ -52,7 +52,7 @@ pub Fault is Json
 pub fn Fault.has_open_stay(self) -> Bool { @stays.any(stay => stay.left_on is none) }
 
 // `before` is none for something that was added, and `after` for something that was removed. A
-// fault is closed by issuing a bill.
+// fault is closed by issuing a bill, and reopened by issuing a credit note.
 pub type Change =
   | sale(before: Sale?, after: Sale?)
   | fault(before: Fault?, after: Fault?)

@@ -245,7 +245,8 @@ pub State is saved_state.Stored {
       after.document_count(key) == before.document_count(key) + 1
     })
 
-    kept_charges = tx.keeps_rule("closing issues one bill", are_due and one_each)
+    kept_charges =
+      tx.keeps_rule("closing issues one bill, and reopening reverses it", are_due and one_each)
     proved require kept_charges
 
     only_grows = history.all_changes(before.history, (_, old_entry, new_entry) => {
@@ -352,6 +353,12 @@ fn closes_or_reopens(before: State, after: State, document: Document) -> Bool {
   (was, now) = (before.closed.get(document.fault_key()), after.closed.get(document.fault_key()))
   match document.kind {
     :bill => was is none and now == document.key()
+    :credit_note(bill_number, _) => {
+      bill_key = (copy document.dealership_id, bill_number)
+      was == bill_key
+        and now is none
+        and opened(before.documents.get(bill_key))?.repair == document.repair
+    }
   }
 }
 

@@ -46,7 +46,8 @@ fn bill(number: Int, fault_id: Str, machine_id: Str = "dryer", cost: Cost = 10) 
 
 fn file(edit db: State, document: Document) {
   db.documents.put(document.key(), Private(document.dealership_id, document))
-  db.closed.put(document.fault_key(), document.key())
+  db.closed.remove(document.fault_key())
+  if document.kind is :bill { db.closed.put(document.fault_key(), document.key()) }
 }
 
 fn entry_by(author_id: Str, change: Change, owner: Str = "north") -> HistoryEntry {
@@ -200,7 +201,16 @@ test "no fault is reported before its machine was sold" {
 // ## Bills
 
 const misnumbered = "a document has the next number of its machine's dealership"
-const mischarged = "closing issues one bill"
+const mischarged = "closing issues one bill, and reopening reverses it"
+
+fn credit_note(
+  number: Int,
+  fault_id: Str = "leak",
+  bill_number: Int = 1,
+  cost: Cost = 10,
+) -> Document {
+  Document { ..bill(number, fault_id, cost: cost), kind: :credit_note(bill_number, "Too dear") }
+}
 
 fn filing(filed: [Document]) -> Text? {
   refusing_rule("ed", :technician, db => {
@@ -209,7 +219,8 @@ fn filing(filed: [Document]) -> Text? {
 }
 
 test "only technicians close and reopen faults" (role: Role) {
-  expect is_allowed("ann", role, db => file(edit db, bill(2, "drum"))) == (role is :technician)
+  document = each(bill(2, "drum"), credit_note(2))
+  expect is_allowed("ann", role, db => file(edit db, document)) == (role is :technician)
 }
 
 test "a document never changes or disappears" {
@@ -234,6 +245,16 @@ test "a fault isn't billed twice, billed and left open, or closed with no bill" 
   expect refusing_rule("ed", :technician, db => db.documents.put(("north", 2), row)) == mischarged
   expect refusing_rule("ed", :technician, db => db.closed.put(("dryer", "drum"), ("north", 1)))
     == mischarged
+}
+
+test "reopening takes one credit note, which exactly reverses the bill that stands" {
+  expect filing([credit_note(2, cost: each(9.99, 10.01))]) == mischarged
+  expect filing([credit_note(2, bill_number: 2)]) == mischarged
+  expect filing([credit_note(2, "drum")]) == mischarged
+  expect filing([credit_note(2), credit_note(3)]) == mischarged
+  row = Private("north", credit_note(2))
+  expect refusing_rule("ed", :technician, db => db.documents.put(("north", 2), row)) == mischarged
+  expect refusing_rule("ed", :technician, db => db.closed.remove(("dryer", "leak"))) == mischarged
 }
 
 // ## The history

@@ -27,7 +27,8 @@ fn summary(change: Change) -> Text {
     :fault(none, _) => "recorded a fault"
     :fault(_, none) => "removed a fault"
     :fault(_, some(fault)) => "updated “{fault.description}”"
-    :issued(document) => "closed “{document.repair.description}”"
+    :issued(document) if document.kind is :bill => "closed “{document.repair.description}”"
+    :issued(document) => "reopened “{document.repair.description}”"
   }
 }
 
@@ -76,11 +77,17 @@ fn fault_facts(saved: Fault?) -> List<Fact> {
 }
 
 fn document_facts(document: Document) -> List<Fact> {
-  [
-    Fact { label: "Bill", value: "{document.number}" },
-    charge_fact("Parts", document.repair.parts),
-    charge_fact("Labor", document.repair.labor),
-  ]
+  match document.kind {
+    :bill => [
+      Fact { label: "Bill", value: "{document.number}" },
+      charge_fact("Parts", document.repair.parts),
+      charge_fact("Labor", document.repair.labor),
+    ]
+    :credit_note(bill_number, reason) => [
+      Fact { label: "Credit note", value: "{document.number}, for bill {bill_number}" },
+      Fact { label: "Reason", value: reason },
+    ]
+  }
 }
 
 fn charge_fact(label: Str, charge: Charge) -> Fact {
