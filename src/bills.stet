@@ -29,8 +29,7 @@ export mutation close(
   costs: Costs,
 ) -> Int {
   found = access.machine_to(:bill, db, user, machine_id, tx.now, zone)
-  fault = faults.fault_of(found, id)
-  if db.closed.has((machine_id, id)) { fail calls.invalid("This fault has already been closed.") }
+  fault = faults.unclosed_fault(db, found, id)
   if fault.has_open_stay() {
     fail calls.invalid("The machine is still in the workshop for this fault. Hand it back first.")
   }

@@ -42,6 +42,24 @@ test "closing a fault issues a bill that keeps what it was closed on, and moves 
   })
 }
 
+test "a closed fault can't be edited, removed or checked in until it's reopened" {
+  play(() => {
+    sold = Washer()
+    (pump, motor) = (sold.fault("Pump"), leak("2027-02-16", [], "Motor"))
+    correcting = Server.faults.correct(sold.id, pump.id, Edit.of(pump.fault, motor))
+    _ = sold.close("Pump", 120.50, 80)
+    replies = [
+      sold.tess.post_call(correcting),
+      sold.tess.post_call(Server.faults.remove(sold.id, pump.id, Seen.of(pump.fault))),
+      sold.tess.post_call(Server.faults.check_in(sold.id, pump.id, Seen.of(pump.fault.stays))),
+    ]
+    expect replies.all(reply => reply.status() == 400 and reply.contains("already been closed"))
+
+    _ = sold.reopen("Pump")
+    expect sold.tess.send(correcting) == motor
+  })
+}
+
 test "neither a dealer nor an admin can close or reopen a fault" {
   play(() => {
     sold = Washer()

@@ -45,7 +45,7 @@ export mutation correct(
   }
 
   found = access.machine_to(:repair, db, user, machine_id, tx.now, zone)
-  fault = change.over(fault_of(found, id))
+  fault = change.over(unclosed_fault(db, found, id))
   check_fault(found, fault, calendar.today(tx.now, zone))
   history.change_fault(edit db, tx, found, id, fault)
   fault
@@ -66,7 +66,7 @@ export mutation remove(
   }
 
   found = access.machine_to(:repair, db, user, machine_id, tx.now, zone)
-  seen.check_unchanged(fault_of(found, id))
+  seen.check_unchanged(unclosed_fault(db, found, id))
   history.change_fault(edit db, tx, found, id, after: none)
 }
 
@@ -95,7 +95,7 @@ export mutation check_in(
   }
 
   found = access.machine_to(:repair, db, user, machine_id, tx.now, zone)
-  fault = fault_of(found, id)
+  fault = unclosed_fault(db, found, id)
   if fault.has_open_stay() {
     fail calls.invalid("The machine is already in the workshop for this fault.")
   }
@@ -200,7 +200,11 @@ spec fn saved_fault(db: State, machine_id: Str, id: Str) -> Fault? {
   inside(db.faults.row((machine_id, id)))
 }
 
-pub fn fault_of(found: Machine, id: Str) -> Fault {
+pub fn unclosed_fault(db: State, found: Machine, id: Str) -> Fault {
+  if db.closed.has((found.id, id)) {
+    fail calls.invalid("This fault has already been closed. Reopen it to change it.")
+  }
+
   found.fault(id) else fail calls.not_found("That fault has been removed.")
 }
 

@@ -249,6 +249,12 @@ pub State is saved_state.Stored {
       tx.keeps_rule("closing issues one bill, and reopening reverses it", are_due and one_each)
     proved require kept_charges
 
+    none_closed = faults.all_changes(
+      before.faults,
+      (key, _, _) => not before.closed.has(key) and not closed.has(key),
+    )
+    tx.guard_rule("a closed fault is never changed or removed", none_closed)
+
     only_grows = history.all_changes(before.history, (_, old_entry, new_entry) => {
       old_entry is none and new_entry?.author_id == tx.user_id
     })
@@ -318,7 +324,7 @@ pub State is saved_state.Stored {
 
   // These are also tested on the rows that a new release starts with.
   fn invariants(before: State, after: State, edit checks: saved_state.Checks) {
-    State { sales, faults, .. } = after
+    State { sales, faults, closed, .. } = after
 
     none_left_behind =
       sales.all_changes(before.sales, (id, _, _) => sales.has(id) or faults.count_under(id) == 0)
@@ -332,6 +338,13 @@ pub State is saved_state.Stored {
     )
     kept_owner = checks.keeps_rule("a fault belongs to its machine's dealership", same_owner)
     proved require kept_owner
+
+    are_finished = closed.all_changes(before.closed, (key, _, bill) => {
+      bill is none or (opened(faults.get(key)) is some(fault) and not fault.has_open_stay())
+    })
+
+    kept_finished = checks.keeps_rule("a closed fault exists, and has no open stay", are_finished)
+    proved require kept_finished
 
     // Either date can be the one that moves.
     in_order = faults.all_changes(before.faults, (key, _, _) => after.has_dates_in_order(key.0))

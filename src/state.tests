@@ -257,6 +257,17 @@ test "reopening takes one credit note, which exactly reverses the bill that stan
   expect refusing_rule("ed", :technician, db => db.closed.remove(("dryer", "leak"))) == mischarged
 }
 
+test "a closed fault is never changed or removed" {
+  (rule, longer) = ("a closed fault is never changed or removed", leak(left_on: "2026-06-09"))
+  expect refusing_rule("ed", :technician, db => db.faults.put(("dryer", "leak"), longer)) == rule
+  expect refusing_rule("ed", :technician, db => db.faults.remove(("dryer", "leak"))) == rule
+}
+
+test "a closed fault exists, and has no open stay" {
+  expect filing([bill(2, each("leak", "new"), "washer")])
+    == "a closed fault exists, and has no open stay"
+}
+
 // ## The history
 
 const unrecorded = "every change is written in the machine's history"
