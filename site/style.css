@@ -30,7 +30,8 @@ main { overflow-wrap: anywhere }
 .form-dialog { width: 36rem }
 .fields { display: grid; grid-template-columns: repeat(auto-fit, minmax(9.5rem, 1fr)); gap: .75rem; align-items: start }
 
-@media print { .screen-only { display: none } }
+/* A customer's bill doesn't say who was signed in. */
+@media print { .screen-only, .shell:has(.document) > header { display: none } }
 
 /* Signing in */
 .doorway { max-width: 28rem; padding: 10vh 2rem 2rem }

@@ -167,6 +167,14 @@ pub fn removed_sale_ids(db: State, found: Machine) -> Set<Text> {
   Set.of(entries.map(entry => entry.0).filter(id => not db.sales.has(id)))
 }
 
+// Another dealership's document is refused in the same words as one that doesn't exist.
+const no_such_document = "That bill or credit note isn't on your list."
+
+pub fn visible_document(db: State, viewer: Viewer, key: (Text, Int)) -> Document {
+  stored = db.documents.get(key) else fail calls.not_found(no_such_document)
+  open(viewer, stored) else fail calls.not_found(no_such_document)
+}
+
 // The bill that a fault of a visible machine is closed with, or none if it isn't closed.
 pub fn standing_bill(db: State, viewer: Viewer, fault_key: (Text, Text)) -> Document? {
   stored = db.documents.get(try db.closed.get(fault_key)) else panic("a bill never disappears")

@@ -67,3 +67,5 @@ pub fn Washer.issued(self) -> List<Document> {
     if event.change is :issued(document) { some(copy document) } else { none }
   })
 }
+
+pub fn Washer.bill_address(self, number: Int) -> Text { "/bills/{@dealership_id}/{number}" }

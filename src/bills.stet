@@ -5,7 +5,7 @@ import ./access
 import ./calendar
 import ./coverage { Payer, Verdict }
 import ./dealerships
-import ./documents { Charge, Cost, Costs, Document, Kind, Reason, Repair }
+import ./documents { Charge, Cost, Costs, Document, Kind, Line, Reason, Repair }
 import ./faults
 import ./history
 import ./machine { Both, Machine }
@@ -73,6 +73,13 @@ export mutation reopen(
     else fail calls.invalid("This fault isn't closed. It may have been reopened already.")
   seen.check_unchanged(bill.number)
   issue_next(edit db, tx, zone, found, :credit_note(bill.number, reason), bill.repair)
+}
+
+pub data DocumentDetails { document: Document, line: Line }
+
+export query get(user: User, db: State, dealership_id: Text, number: Int) -> DocumentDetails {
+  document = access.visible_document(db, access.viewer_for(db, user), (dealership_id, number))
+  DocumentDetails { document, line: document.line() }
 }
 
 fn charge(cost: Cost, verdict: Verdict) -> Charge {

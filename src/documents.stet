@@ -1,4 +1,5 @@
 // Bills and credit notes, and what each comes to for each payer.
+import fields
 import json { Json }
 import time { Date }
 import ./coverage { Payer }
@@ -39,3 +40,46 @@ pub Document is Json
 pub fn Document.key(self) -> (Text, Int) { (@dealership_id, @number) }
 
 pub fn Document.fault_key(self) -> (Text, Text) { (@repair.machine_id, @repair.fault_id) }
+
+// The dealership's parts and labor, and all of the customer's share.
+pub data Shares { parts: Money, labor: Money, customer: Money }
+
+pub Shares is fields.Fields
+
+// What a list shows of a document.
+pub data Line {
+  dealership_id: Text,
+  key number: Int,
+  is_credit_note: Bool,
+  issued_on: Date,
+  product: Text,
+  serial: Text,
+  description: Text,
+  shares: Shares,
+}
+
+pub Line is fields.Fields
+
+fn Charge.share_of(self, payer: Payer) -> Money {
+  if @payer == payer { @cost } else { 0 }
+}
+
+pub fn Document.line(self) -> Line {
+  Repair { product, serial, description, parts, labor, .. } = @repair
+  is_credit_note = @kind is not :bill
+  sign = if is_credit_note { -1 } else { 1 }
+  Line {
+    dealership_id: @dealership_id,
+    number: @number,
+    is_credit_note,
+    issued_on: @issued_on,
+    product,
+    serial,
+    description,
+    shares: Shares {
+      parts: parts.share_of(:warranty) * sign,
+      labor: labor.share_of(:warranty) * sign,
+      customer: (parts.share_of(:customer) + labor.share_of(:customer)) * sign,
+    },
+  }
+}

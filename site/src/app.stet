@@ -7,6 +7,7 @@ import site
 import ./layout { Layout, Masthead }
 import ./account_screen
 import ./dealerships_screen
+import ./document_screen
 import ./faults_screen
 import ./machine_screen
 import ./machines_screen

@@ -87,6 +87,12 @@ view AccountMenu(me: Profile) {
   </menus.Menu>
 }
 
+pub view PrintButton() {
+  <button class="ghost wide-only" on.click={Window.print()}>
+    <Icon name={icons.printer}/>"Print"
+  </button>
+}
+
 // An input and its label. If what's typed is refused, Stet puts the reason after the label, inside
 // the div.
 pub view Field(label: Str, ...input) {<div><label>{label} <input .../></label></div>}

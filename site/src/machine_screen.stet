@@ -12,7 +12,7 @@ import ./fault_buttons { HandBackButton }
 import ./fault_cards { FaultCard }
 import ./fault_forms { NewFaultDialog }
 import ./history_list { HistoryList }
-import ./layout { Shell }
+import ./layout { PrintButton, Shell }
 import ./sale_forms { CorrectSaleDialog }
 import ./timeline { Timeline }
 import ../../src/sales
@@ -106,9 +106,7 @@ view Toolbar(machine: MachineDetails) {
   }
 
   <div class="row screen-only">
-    <button class="ghost wide-only" on.click={Window.print()}>
-      <Icon name={icons.printer}/>"Print"
-    </button>
+    <PrintButton/>
     if machine.allowed.has(:remove_sale) {
       <button class="ghost" on.click={remove()}><Icon name={icons.trash_2}/>"Remove sale"</button>
     }

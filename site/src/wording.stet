@@ -1,12 +1,16 @@
 // Phrases that several screens use.
 import locale
 import time { Date }
-import ../../src/documents { Money }
+import ../../src/documents { Line, Money }
 import ../../src/records { Stay }
 
 pub fn days(count: Int) -> Text { count.with_noun("day", "days") }
 pub fn months(count: Int) -> Text { count.with_noun("month", "months") }
 pub fn money(amount: Money) -> Text { locale.number(amount, decimals: 2) }
+
+pub fn document_name(line: Line) -> Text {
+  if line.is_credit_note { "Credit note {line.number}" } else { "Bill {line.number}" }
+}
 
 // This counts both ends.
 pub fn days_from(first: Date, last: Date) -> Text {

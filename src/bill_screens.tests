@@ -1,0 +1,70 @@
+// These read bills and credit notes back from the page, and compare them with sums done by hand.
+import calls { Edit }
+import test_tabs { BrowserTab, css }
+import server/scenarios
+import ./account { signed_in }
+import ./billing_desk { Washer }
+import ./desk { dealer, washer }
+import ./main { play }
+import ./records { Sale }
+import ./sales
+
+with scenarios, test_tabs
+
+fn totals(tab: BrowserTab) -> List<Text> { tab.texts(css(".stats div > *")) }
+
+test "a bill shows all that it keeps, and prints by itself" {
+  play(() => {
+    sold = Washer()
+    _ = (sold.close("Pump", 120.50, 80), sold.close("Belt", 19.99, 45.1))
+    tab = sold.dealer.open_tab(sold.bill_address(1))
+    expect totals(tab) == ["Northgate pays", "200.50", "Rosa Marin pays", "0.00"]
+
+    tab.visit(sold.bill_address(2))
+    tab.set_printing(true)
+    expect tab.texts(css("hgroup > *")) == ["Bill 2", "Issued Mar 1, 2027"]
+    expect tab.texts(css(".particulars dd"))
+      == ["Northgate", "Rosa Marin", "Aqua 700 washer", "WM-1001", "Belt", "Feb 24, 2027"]
+    expect tab.texts(css("tbody tr > *")) == [
+      "Parts", "Feb 19, 2028", "Dealership, under warranty", "19.99",
+      "Labor", "Feb 16, 2027", "Customer", "45.10",
+    ]
+    expect totals(tab) == ["Northgate pays", "19.99", "Rosa Marin pays", "45.10"]
+    expect tab.texts(css("a, button")) == []
+  })
+}
+
+test "a credit note names its bill, and shows it reversed" {
+  play(() => {
+    sold = Washer()
+    _ = sold.close("Pump", 99_999.99, 99_999.99)
+    tab = sold.dealer.open_tab(sold.bill_address(sold.reopen("Pump")))
+    expect tab.texts(css("h1, .reversal"))
+      == ["Credit note 2", "This reverses bill 1. Reason: Wrong leaving date"]
+    expect tab.texts(css("tbody tr > :last-child")) == ["-99,999.99", "-99,999.99"]
+    expect totals(tab) == ["Northgate pays", "-199,999.98", "Rosa Marin pays", "0.00"]
+    tab.click("bill 1")
+    expect totals(tab) == ["Northgate pays", "199,999.98", "Rosa Marin pays", "0.00"]
+  })
+}
+
+test "a bill gives no end date for a warranty that the sale didn't include" {
+  play(() => {
+    sold = Washer()
+    no_parts = Edit.of(washer(), Sale { ..washer(), parts_months: 0 })
+    _ = signed_in("admin").send(Server.sales.correct(sold.id, no_parts))
+    tab = sold.tess.open_tab(sold.bill_address(sold.close("Belt", 0.1, 0.2)))
+    expect tab.texts(css("tbody tr:first-child > *"))
+      == ["Parts", "Not included", "Customer", "0.10"]
+    expect totals(tab) == ["Northgate pays", "0.00", "Rosa Marin pays", "0.30"]
+  })
+}
+
+test "another dealer is told the same of a bill as of one that doesn't exist" {
+  play(() => {
+    sold = Washer()
+    _ = sold.close("Pump", 120.50, 80)
+    tab = dealer("bo", "Southgate").open_tab(sold.bill_address(each(1, 2)))
+    expect tab.is_visible("That bill or credit note isn't on your list.")
+  })
+}
