@@ -175,10 +175,18 @@ pub fn visible_document(db: State, viewer: Viewer, key: (Text, Int)) -> Document
   open(viewer, stored) else fail calls.not_found(no_such_document)
 }
 
+pub fn documents_of(db: State, viewer: Viewer, found: Machine) -> List<Document> {
+  db.documents.all_with_key(it => it.machine, found.id).values().map(it => opened(viewer, it))
+}
+
 // The bill that a fault of a visible machine is closed with, or none if it isn't closed.
 pub fn standing_bill(db: State, viewer: Viewer, fault_key: (Text, Text)) -> Document? {
   stored = db.documents.get(try db.closed.get(fault_key)) else panic("a bill never disappears")
-  copy (open(viewer, stored) else panic("a bill belongs to its machine's dealership"))
+  opened(viewer, stored)
+}
+
+fn opened(viewer: Viewer, stored: Private<Document>) -> Document {
+  open(viewer, stored) else panic("a document belongs to its machine's dealership")
 }
 
 // ## Doing
@@ -187,17 +195,18 @@ pub type Action = correct_sale | remove_sale | repair | bill
 
 // Gives the reason why someone may not do this to a machine that they can see, or none if they may.
 // The first row that matches wins.
-table refusal(action: Action, role: Role, has_faults: Bool, is_settled: Bool) -> Str? {
-  :repair       | :technician | _     | _    => none
-  :repair       | _           | _     | _    => "Only technicians can change faults and workshop dates."
-  :bill | :technician | _ | _ => none
-  :bill | _ | _ | _ => "Only technicians can close or reopen a fault."
-  _             | :dealer     | _     | true => "The last day for corrections has passed. Ask an admin to change this sale."
-  :remove_sale  | _           | true  | _    => "A machine that has faults can't be removed."
-  _             | :admin      | _     | _    => none
-  _             | :dealer     | false | _    => none
-  :correct_sale | :dealer     | true  | _    => "This machine has a fault, so only an admin can correct its sale."
-  _             | _           | _     | _    => "Only its dealer or an admin can change a sale."
+table refusal(action: Action, role: Role, has_faults: Bool, is_settled: Bool, is_billed: Bool) -> Str? {
+  :repair or :bill | :technician | _ | _ | _ => none
+  :repair | _ | _ | _ | _ => "Only technicians can change faults and workshop dates."
+  :bill | _ | _ | _ | _ => "Only technicians can close or reopen a fault."
+  :remove_sale | _ | _ | _ | true => "A machine that has been billed can't be removed."
+  :correct_sale | :dealer | _ | _ | true => "This machine has been billed, so only an admin can correct its sale."
+  _             | :dealer     | _     | true | _ => "The last day for corrections has passed. Ask an admin to change this sale."
+  :remove_sale  | _           | true  | _    | _ => "A machine that has faults can't be removed."
+  _             | :admin      | _     | _    | _ => none
+  _             | :dealer     | false | _    | _ => none
+  :correct_sale | :dealer     | true  | _    | _ => "This machine has a fault, so only an admin can correct its sale."
+  _             | _           | _     | _    | _ => "Only its dealer or an admin can change a sale."
 }
 
 // The page offers just these.
@@ -209,7 +218,8 @@ pub fn allowed_actions(
   zone: ServerZone,
 ) -> List<Action> {
   (has_faults, is_settled) = (not found.faults.is_empty(), db.is_settled(found.id, now, zone))
-  Action.all.filter(action => refusal(action, viewer.role, has_faults, is_settled) is none)
+  is_billed = db.is_billed(found.id)
+  Action.all.filter(action => refusal(action, viewer.role, has_faults, is_settled, is_billed) is none)
 }
 
 // The last day on which they may correct the sale. Only a dealer has one.
@@ -232,7 +242,7 @@ pub fn machine_to(
   viewer = viewer_for(db, user)
   found = visible_machine(db, viewer, id)
   (has_faults, is_settled) = (db.faults.count_under(id) > 0, db.is_settled(id, now, zone))
-  if refusal(action, viewer.role, has_faults, is_settled) is some(reason) {
+  if refusal(action, viewer.role, has_faults, is_settled, db.is_billed(id)) is some(reason) {
     fail calls.forbidden(reason)
   }
 

@@ -1,10 +1,11 @@
 // These read bills and credit notes back from the page, and compare them with sums done by hand.
-import calls { Edit }
+import calls { Edit, Seen }
 import test_tabs { BrowserTab, css }
 import server/scenarios
 import ./account { signed_in }
 import ./billing_desk { Washer }
 import ./desk { dealer, washer }
+import ./faults
 import ./main { play }
 import ./records { Sale }
 import ./sales
@@ -66,5 +67,46 @@ test "another dealer is told the same of a bill as of one that doesn't exist" {
     _ = sold.close("Pump", 120.50, 80)
     tab = dealer("bo", "Southgate").open_tab(sold.bill_address(each(1, 2)))
     expect tab.is_visible("That bill or credit note isn't on your list.")
+  })
+}
+
+// ## On the machine's screen
+
+test "a removed fault's bills stay listed, and keep the sale from its dealer and from removal" {
+  play(() => {
+    (sold, admin) = (Washer(), signed_in("admin"))
+    _ = (sold.close("Belt", 19.99, 45.1), sold.reopen("Belt"))
+    for name in ["Door seal", "Pump", "Belt"] {
+      judged = sold.fault(name)
+      sold.tess.send(Server.faults.remove(sold.id, judged.id, Seen.of(judged.fault)))
+    }
+
+    tab = sold.dealer.open_tab("/machines/{sold.id}")
+    machine = "Aqua 700 washer WM-1001"
+    expect tab.texts(css("tbody tr > *")) == [
+      "Bill 1", "Mar 1, 2027", machine, "Belt", "19.99", "0.00", "45.10",
+      "Credit note 2", "Mar 1, 2027", machine, "Belt", "-19.99", "0.00", "-45.10",
+    ]
+    expect tab.texts(css(".history li > div > *"))[6..10] == [
+      "tess reopened “Belt”",
+      "Credit note: 2, for bill 1 · Reason: Wrong leaving date",
+      "tess closed “Belt”",
+      "Bill: 1 · Parts: 19.99 (warranty) · Labor: 45.10 (customer)",
+    ]
+    expect tab.texts(css(".history time"))[3..5].all(it => it.starts_with("Mar 1, 2027, 9:00"))
+    expect tab.texts(css("main > header :is(.deadline, button)"))
+      == ["This machine has been billed. Ask an admin to correct its sale.", "Print"]
+
+    for client in [copy sold.dealer, copy admin] {
+      expect client.send(Server.sales.remove(sold.id, Seen.of(washer()))) fails e
+        and e.message == "A machine that has been billed can't be removed."
+    }
+
+    correcting = Server.sales.correct(sold.id, Edit.of(washer(), washer("WM-2")))
+    expect sold.dealer.send(correcting) fails e
+      and e.message == "This machine has been billed, so only an admin can correct its sale."
+    expect admin.send(correcting).serial == "WM-2"
+    tab.click("Credit note 2")
+    expect tab.texts(css("h1, .serial")) == ["Credit note 2", "WM-1001"]
   })
 }

@@ -6,6 +6,7 @@ import ./account
 import ./calendar
 import ./coverage { Coverage, Standing, Verdict }
 import ./dealerships
+import ./documents { Line }
 import ./machine { Both, Machine }
 import ./records { Change, Fault, Sale, Stay }
 import ./roles
@@ -31,6 +32,7 @@ pub data MachineDetails {
   in_workshop_since: Date?,
   open_stays: List<Stay>,
   faults: List<JudgedFault>,         // newest first
+  documents: List<Line>,  // by number
   history: List<Event>,              // newest first
   removed_sales: List<RemovedSale>,  // the latest removal first
   doubles: List<Double>,
@@ -115,7 +117,7 @@ export query get(user: User, db: State, now: Now, zone: ServerZone, id: Text) ->
     result.last_day_to_correct is some(last_day)
       and db.days_registered(id, last_day, zone) == 14
       and every action in [Action.correct_sale, :remove_sale] {
-        result.allowed.has(action) == (db.is_in_time(id, now, zone) and result.faults.is_empty())
+        result.allowed.has(action) == (db.is_in_time(id, now, zone) and result.faults.is_empty() and result.documents.is_empty())
       }
   }
 
@@ -133,6 +135,7 @@ export query get(user: User, db: State, now: Now, zone: ServerZone, id: Text) ->
     in_workshop_since: found.in_workshop_since(),
     open_stays: found.open_stays(),
     faults: judged_faults(db, found),
+    documents: access.documents_of(db, viewer, found).map(it => it.line()),
     history: events(db, viewer, id),
     removed_sales: removed_sales(db, viewer, found),
     doubles: others.map(it => Double {

@@ -113,13 +113,19 @@ pub HistoryIndexes is store.Indexes<(Text, Int), HistoryEntry> {
   }
 }
 
-pub data DocumentIndexes { fault: store.Index<(Text, Text)> }
+pub data DocumentIndexes { machine: store.Index<Text>, fault: store.Index<(Text, Text)> }
 
 pub DocumentIndexes is store.Indexes<(Text, Int), Private<Document>> {
   fn add_keys(edit self, _key: (Text, Int), stored: Private<Document>) {
     document = stored.read_for_index(@fault)
+    @machine.add(document.repair.machine_id)
     @fault.add(document.fault_key())
   }
+}
+
+// This stays true after the bill is reversed, or its fault removed.
+pub fn State.is_billed(self, machine_id: Str) -> Bool {
+  @documents.count_by(it => it.machine, machine_id) > 0
 }
 
 pub fn State.document_count(self, fault_key: (Text, Text)) -> Int {
@@ -254,6 +260,16 @@ pub State is saved_state.Stored {
       (key, _, _) => not before.closed.has(key) and not closed.has(key),
     )
     tx.guard_rule("a closed fault is never changed or removed", none_closed)
+
+    respects_bills = sales.all_changes(before.sales, (id, old_sale, new_sale) => {
+      old_sale is none or not after.is_billed(id) or (is_admin and new_sale is not none)
+    })
+
+    kept_billed_sales = tx.keeps_rule(
+      "a billed machine's sale is never removed, and only an admin corrects it",
+      respects_bills,
+    )
+    proved require kept_billed_sales
 
     only_grows = history.all_changes(before.history, (_, old_entry, new_entry) => {
       old_entry is none and new_entry?.author_id == tx.user_id

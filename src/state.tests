@@ -268,6 +268,17 @@ test "a closed fault exists, and has no open stay" {
     == "a closed fault exists, and has no open stay"
 }
 
+test "a billed machine's sale is never removed, and only an admin corrects it" (role: Role) {
+  var before = sample_state()
+  before.documents.put(("north", 2), Private("north", bill(2, "removed", "oven")))
+  sale = each(none, some(sold("O2")))
+  var after = copy before, tx = saved_state.fake_tx("ann", Moment.epoch(), role.rank())
+  if sale is some(row) { after.sales.put("oven", row) } else { after.sales.remove("oven") }
+  after.history.put(("oven", 0), entry_by("ann", :sale(opened(sold("O1")), opened(sale))))
+  saved_state.run_rules(before, after, edit tx)
+  expect (tx.broken_rule is none) == (role is :admin and sale is not none)
+}
+
 // ## The history
 
 const unrecorded = "every change is written in the machine's history"

@@ -8,6 +8,7 @@ import widgets/dialog
 import widgets/toasts
 import ../../src/machine_details { MachineDetails }
 import ./coverage_cards { CoverageCard }
+import ./document_table { DocumentTable }
 import ./fault_buttons { HandBackButton }
 import ./fault_cards { FaultCard }
 import ./fault_forms { NewFaultDialog }
@@ -54,6 +55,12 @@ view MachineScreen(id: Text) at "/machines/{id}" in Shell {
       }
       for judged in @machine.faults { <FaultCard machine={@machine} judged={judged}/> }
     </section>
+    if not @machine.documents.is_empty() {
+      <section>
+        <h2>"Bills and credit notes"</h2>
+        <DocumentTable lines={@machine.documents}/>
+      </section>
+    }
     <section class="screen-only">
       <h2>"History"</h2>
       <HistoryList events={@machine.history}/>
@@ -80,7 +87,9 @@ view Heading(machine: MachineDetails) {
 
 fn deadline_advice(machine: MachineDetails, last_day: Date) -> Text {
   date = locale.date(last_day)
-  if machine.today > last_day {
+  if not machine.documents.is_empty() {
+    "This machine has been billed. Ask an admin to correct its sale."
+  } else if machine.today > last_day {
     "The last day for corrections was {date}. Ask an admin to change this sale."
   } else if machine.faults.is_empty() {
     "The last day for corrections is {date}."

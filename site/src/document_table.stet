@@ -1,0 +1,48 @@
+// A table of bills and credit notes, in which each row opens its own.
+import locale
+import extra/data_table
+import ../../src/documents { Line }
+import ./wording
+
+pub view DocumentTable(lines: List<Line>) {
+  live columns = [
+    data_table.column("number", "Number", sortable: false, has_data: false),
+    data_table.column("issued_on", "Date", sortable: false),
+    data_table.column("product", "Machine", sortable: false, cell_class: "wrap"),
+    data_table.column("description", "Fault", sortable: false, cell_class: "wrap"),
+    data_table.column("shares.parts", "Dealership's parts", sortable: false),
+    data_table.column("shares.labor", "Dealership's labor", sortable: false),
+    data_table.column("shares.customer", "Customer's share", sortable: false),
+  ]
+  live table = data_table.table(lines, line => "{line.number}", @columns, is_paged: false)
+
+  <data_table.Table table={@table} label="Bills and credit notes">
+    // This draws every row, since the table's own body prints no more than 10,000.
+    view body() {
+      <tbody>
+        for index, position in @table.positions key position {
+          row = @table.row_at(position) else panic("each position has a row")
+          <data_table.TableRow table={@table} index={index} row={row} cell={LineCell}/>
+        }
+      </tbody>
+    }
+  </data_table.Table>
+}
+
+view LineCell(line: Line, field: Text) {
+  match field {
+    "number" => {
+      <a class="row-link" href="/bills/{line.dealership_id}/{line.number}">
+        {wording.document_name(line)}
+      </a>
+    }
+    "issued_on" => "{locale.date(line.issued_on)}"
+    "product" => {
+      <div class="two-lines">{line.product}<small class="serial">{line.serial}</small></div>
+    }
+    "description" => "{line.description}"
+    "shares.parts" => "{wording.money(line.shares.parts)}"
+    "shares.labor" => "{wording.money(line.shares.labor)}"
+    else => "{wording.money(line.shares.customer)}"
+  }
+}
