@@ -195,18 +195,24 @@ pub type Action = correct_sale | remove_sale | repair | bill
 
 // Gives the reason why someone may not do this to a machine that they can see, or none if they may.
 // The first row that matches wins.
-table refusal(action: Action, role: Role, has_faults: Bool, is_settled: Bool, is_billed: Bool) -> Str? {
-  :repair or :bill | :technician | _ | _ | _ => none
-  :repair | _ | _ | _ | _ => "Only technicians can change faults and workshop dates."
-  :bill | _ | _ | _ | _ => "Only technicians can close or reopen a fault."
-  :remove_sale | _ | _ | _ | true => "A machine that has been billed can't be removed."
-  :correct_sale | :dealer | _ | _ | true => "This machine has been billed, so only an admin can correct its sale."
-  _             | :dealer     | _     | true | _ => "The last day for corrections has passed. Ask an admin to change this sale."
-  :remove_sale  | _           | true  | _    | _ => "A machine that has faults can't be removed."
-  _             | :admin      | _     | _    | _ => none
-  _             | :dealer     | false | _    | _ => none
-  :correct_sale | :dealer     | true  | _    | _ => "This machine has a fault, so only an admin can correct its sale."
-  _             | _           | _     | _    | _ => "Only its dealer or an admin can change a sale."
+table refusal(
+  action: Action,
+  role: Role,
+  has_faults: Bool,
+  is_settled: Bool,
+  is_billed: Bool,
+) -> Str? {
+  :repair or :bill | :technician | _     | _    | _    => none
+  :repair          | _           | _     | _    | _    => "Only technicians can change faults and workshop dates."
+  :bill            | _           | _     | _    | _    => "Only technicians can close or reopen a fault."
+  :remove_sale     | _           | _     | _    | true => "A machine that has been billed can't be removed."
+  :correct_sale    | :dealer     | _     | _    | true => "This machine has been billed, so only an admin can correct its sale."
+  _                | :dealer     | _     | true | _    => "The last day for corrections has passed. Ask an admin to change this sale."
+  :remove_sale     | _           | true  | _    | _    => "A machine that has faults can't be removed."
+  _                | :admin      | _     | _    | _    => none
+  _                | :dealer     | false | _    | _    => none
+  :correct_sale    | :dealer     | true  | _    | _    => "This machine has a fault, so only an admin can correct its sale."
+  _                | _           | _     | _    | _    => "Only its dealer or an admin can change a sale."
 }
 
 // The page offers just these.
@@ -219,7 +225,9 @@ pub fn allowed_actions(
 ) -> List<Action> {
   (has_faults, is_settled) = (not found.faults.is_empty(), db.is_settled(found.id, now, zone))
   is_billed = db.is_billed(found.id)
-  Action.all.filter(action => refusal(action, viewer.role, has_faults, is_settled, is_billed) is none)
+  Action.all.filter(
+    action => refusal(action, viewer.role, has_faults, is_settled, is_billed) is none
+  )
 }
 
 // The last day on which they may correct the sale. Only a dealer has one.

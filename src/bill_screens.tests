@@ -1,7 +1,7 @@
 // These read bills and credit notes back from the page, and compare them with sums done by hand.
 import calls { Edit, Seen }
 import test_tabs { BrowserTab, css }
-import server/scenarios
+import server/scenarios { becomes_true }
 import ./account { signed_in }
 import ./billing_desk { Washer }
 import ./desk { dealer, washer }
@@ -108,5 +108,50 @@ test "a removed fault's bills stay listed, and keep the sale from its dealer and
     expect admin.send(correcting).serial == "WM-2"
     tab.click("Credit note 2")
     expect tab.texts(css("h1, .serial")) == ["Credit note 2", "WM-1001"]
+  })
+}
+
+// ## Bills that are out of date
+
+// For Belt, Pump and Door seal.
+fn marks(tab: BrowserTab) -> List<Text> { tab.texts(css(".billing")) }
+
+test "the Faults list shows each fault's billing, and filters by it" {
+  play(() => {
+    sold = Washer()
+    _ = (sold.close("Pump", 120.50, 80), sold.close("Belt", 19.99, 45.1))
+    sold.shorten_first_stay()
+    tab = sold.dealer.open_tab("/faults")
+    expect marks(tab) == ["Billed", "Bill out of date", "Not closed"]
+    for (value, name) in [
+      ("billed", "Belt"), ("out_of_date", "Pump"), ("not_closed", "Door seal"),
+    ] {
+      tab.visit("/faults?filter=billing:{value}")
+      expect tab.texts(css("tbody tr > :nth-child(3)")) == [name]
+    }
+
+    _ = (sold.reopen("Pump"), sold.close("Pump", 120.50, 80))
+    tab.visit("/faults")
+    expect marks(tab) == ["Billed", "Billed", "Not closed"]
+  })
+}
+
+test "a fault is marked just while a verdict differs from its bill, for a cost above zero" {
+  is_free = each(false, true)
+  play(() => {
+    (sold, admin) = (Washer(), signed_in("admin"))
+    _ = (sold.close("Pump", 120.50, 80), sold.close("Belt", 19.99, if is_free { 0 } else { 45.1 }))
+    longer = Sale { ..washer(), labor_months: 24, customer: "Rosa Park" }
+    _ = admin.send(Server.sales.correct(sold.id, Edit.of(washer(), longer)))
+    tab = sold.dealer.open_tab("/machines/{sold.id}")
+    expect marks(tab)
+      == [if is_free { "Billed" } else { "Bill out of date" }, "Billed", "Not closed"]
+    tab.click("See bill 2")
+    expect totals(tab)[2..] == ["Rosa Marin pays", if is_free { "0.00" } else { "45.10" }]
+
+    tab.click("See the machine")
+    _ = admin.send(Server.sales.correct(sold.id, Edit.of(longer, washer())))
+    expect becomes_true(15s, () => marks(tab) == ["Billed", "Billed", "Not closed"])
+    expect sold.issued().size == 2
   })
 }

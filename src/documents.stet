@@ -2,7 +2,8 @@
 import fields
 import json { Json }
 import time { Date }
-import ./coverage { Payer }
+import ./coverage { Payer, Verdict }
+import ./machine { Both }
 
 pub type Money = Decimal(2)
 
@@ -40,6 +41,21 @@ pub Document is Json
 pub fn Document.key(self) -> (Text, Int) { (@dealership_id, @number) }
 
 pub fn Document.fault_key(self) -> (Text, Text) { (@repair.machine_id, @repair.fault_id) }
+
+pub table Billing | label: Str {
+  not_closed      | "Not closed"
+  billed          | "Billed"
+  out_of_date     | "Bill out of date"
+}
+
+// `bill` is the one that the fault is closed with, and `verdicts` are as they stand now.
+pub fn billing(bill: Document?, verdicts: Both<Verdict>) -> Billing {
+  repair = bill?.repair else return :not_closed
+  is_right = repair.parts.agrees_with(verdicts.parts) and repair.labor.agrees_with(verdicts.labor)
+  if is_right { :billed } else { :out_of_date }
+}
+
+fn Charge.agrees_with(self, verdict: Verdict) -> Bool { @cost == 0 or @payer == verdict.payer }
 
 // The dealership's parts and labor, and all of the customer's share.
 pub data Shares { parts: Money, labor: Money, customer: Money }

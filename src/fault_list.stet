@@ -3,9 +3,10 @@ import fields
 import time { Date }
 import extra/data_table { Query, ServerPage }
 import server/backend { Now, ServerZone, User }
-import ./access
+import ./access { Viewer }
 import ./calendar
 import ./coverage { Payer, Verdict }
+import ./documents { Billing }
 import ./list_query
 import ./machine { Both, Machine, SavedFault }
 import ./records { Stay }
@@ -22,6 +23,7 @@ pub data FaultRow {
   reported_on: Date,
   parts: Payer,
   labor: Payer,
+  billing: Billing,
 }
 
 pub FaultRow is fields.Fields
@@ -56,21 +58,26 @@ export query find(user: User, db: State, query: Query) -> ServerPage<FaultRow> {
       invariant every row in rows { row.is_right_for(user, db) }
 
       if search.matches(words, found.sale, saved.fault.description) {
-        rows.push(row_for(found, saved))
+        rows.push(row_for(db, viewer, found, saved))
       }
     }
   }
 
   (parts, labor) = (asked.filter_values("parts"), asked.filter_values("labor"))
-  rows.retain(row => is_ticked(row.parts, parts) and is_ticked(row.labor, labor))
+  billing = asked.filter_values("billing")
+  rows.retain(
+    row => is_ticked(row.parts.name, parts)
+      and is_ticked(row.labor.name, labor)
+      and is_ticked(row.billing.name, billing)
+  )
   rows.sort_by(row => row.reported_on)
   if asked.order("-reported_on").is_descending { rows.reverse() }
   query.page_of(rows)
 }
 
-fn is_ticked(payer: Payer, ticked: [Text]) -> Bool { ticked.is_empty() or ticked.has(payer.name) }
+fn is_ticked(value: Str, ticked: [Text]) -> Bool { ticked.is_empty() or ticked.has(value) }
 
-fn row_for(found: Machine, saved: SavedFault) -> FaultRow {
+fn row_for(db: State, viewer: Viewer, found: Machine, saved: SavedFault) -> FaultRow {
   claim if found.faults.has(saved) { result.is_right_about(found) }
 
   verdicts = found.judge(saved.fault)
@@ -84,6 +91,7 @@ fn row_for(found: Machine, saved: SavedFault) -> FaultRow {
     reported_on: saved.fault.reported_on,
     parts: verdicts.parts.payer,
     labor: verdicts.labor.payer,
+    billing: documents.billing(access.standing_bill(db, viewer, (found.id, saved.id)), verdicts),
   }
 }
 
@@ -149,7 +157,9 @@ export query in_workshop(user: User, db: State, now: Now, zone: ServerZone) -> L
       since,
       days: today.day_number() + 1 - since.day_number(),
       open_stays: found.open_stays(),
-      faults: found.faults.filter(it => it.fault.has_open_stay()).map(it => row_for(found, it)),
+      faults: found.faults
+        .filter(it => it.fault.has_open_stay())
+        .map(it => row_for(db, viewer, found, it)),
       may_hand_back: access.allowed_actions(db, viewer, found, now, zone).has(:repair),
     })
   }

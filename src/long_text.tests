@@ -36,7 +36,7 @@ test "a machine with the longest names hides nothing in the technician's lists" 
     expect fits(tab)
     tab.click("Faults")
     expect tab.texts(css("thead th"))
-      == ["Machine", "Customer", "Fault", "Reported", "Parts", "Labor"]
+      == ["Machine", "Customer", "Fault", "Reported", "Parts", "Labor", "Billing"]
     expect fits(tab)
     tab.click("Workshop")
     expect tab.texts(css(".visit :is(.days, .badge, button)"))

@@ -6,13 +6,20 @@ import ./account
 import ./calendar
 import ./coverage { Coverage, Standing, Verdict }
 import ./dealerships
-import ./documents { Line }
+import ./documents { Billing, Line }
 import ./machine { Both, Machine }
 import ./records { Change, Fault, Sale, Stay }
 import ./roles
 import ./state { State, inside }
 
-pub data JudgedFault { key id: Text, fault: Fault, verdicts: Both<Verdict>, bill_number: Int?, document_count: Int }
+pub data JudgedFault {
+  key id: Text,
+  fault: Fault,
+  verdicts: Both<Verdict>,
+  billing: Billing,
+  bill_number: Int?,
+  document_count: Int,
+}
 
 // Another dealership's machine that has the same serial number. A dealer never sees one.
 pub data Double { key id: Text, dealership: Text }
@@ -32,7 +39,7 @@ pub data MachineDetails {
   in_workshop_since: Date?,
   open_stays: List<Stay>,
   faults: List<JudgedFault>,         // newest first
-  documents: List<Line>,  // by number
+  documents: List<Line>,             // by number
   history: List<Event>,              // newest first
   removed_sales: List<RemovedSale>,  // the latest removal first
   doubles: List<Double>,
@@ -117,7 +124,10 @@ export query get(user: User, db: State, now: Now, zone: ServerZone, id: Text) ->
     result.last_day_to_correct is some(last_day)
       and db.days_registered(id, last_day, zone) == 14
       and every action in [Action.correct_sale, :remove_sale] {
-        result.allowed.has(action) == (db.is_in_time(id, now, zone) and result.faults.is_empty() and result.documents.is_empty())
+        result.allowed.has(action)
+          == (db.is_in_time(id, now, zone)
+            and result.faults.is_empty()
+            and result.documents.is_empty())
       }
   }
 
@@ -134,7 +144,7 @@ export query get(user: User, db: State, now: Now, zone: ServerZone, id: Text) ->
     standing: found.standing_on(today),
     in_workshop_since: found.in_workshop_since(),
     open_stays: found.open_stays(),
-    faults: judged_faults(db, found),
+    faults: judged_faults(db, viewer, found),
     documents: access.documents_of(db, viewer, found).map(it => it.line()),
     history: events(db, viewer, id),
     removed_sales: removed_sales(db, viewer, found),
@@ -147,16 +157,22 @@ export query get(user: User, db: State, now: Now, zone: ServerZone, id: Text) ->
   }
 }
 
-fn judged_faults(db: State, found: Machine) -> List<JudgedFault> {
+fn judged_faults(db: State, viewer: Viewer, found: Machine) -> List<JudgedFault> {
   claim judges_each_fault(result, found)
 
   newest_first = found.faults.sorted_by(saved => saved.fault.reported_on).reversed()
-  newest_first.map(saved => JudgedFault {
-    id: saved.id,
-    fault: saved.fault,
-    verdicts: found.judge(saved.fault),
-    bill_number: db.closed.get((found.id, saved.id))?.1,
-    document_count: db.document_count((found.id, saved.id)),
+  newest_first.map(saved => {
+    key = (found.id, saved.id)
+    verdicts = found.judge(saved.fault)
+    bill = access.standing_bill(db, viewer, key)
+    JudgedFault {
+      id: saved.id,
+      fault: saved.fault,
+      verdicts,
+      billing: documents.billing(bill, verdicts),
+      bill_number: bill?.number,
+      document_count: db.document_count(key),
+    }
   })
 }
 

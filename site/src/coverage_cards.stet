@@ -54,7 +54,9 @@ pub view Working(sold_on: Date, coverage: Coverage, is_for_report: Bool = false)
       </li>
     }
     <li class="total">
-      <span>if is_for_report { "End date when reported" } else { "Last covered day" }</span>
+      <span>
+        if is_for_report { "End date when reported" } else { "Last covered day" }
+      </span>
       <span class="date">{locale.date(coverage.ends_on)}</span>
     </li>
   </ol>

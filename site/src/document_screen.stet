@@ -7,7 +7,10 @@ import ../../src/documents { Charge, Repair }
 import ./layout { PrintButton, Shell }
 import ./wording
 
-view DocumentScreen(dealership_id: Text, number: Int) at "/bills/{dealership_id}/{number}" in Shell {
+view DocumentScreen(
+  dealership_id: Text,
+  number: Int,
+) at "/bills/{dealership_id}/{number}" in Shell {
   live shown = await Server.bills.get(dealership_id, number)
   live repair = @shown.document.repair
   live shares = @shown.line.shares
@@ -41,7 +44,9 @@ view DocumentScreen(dealership_id: Text, number: Int) at "/bills/{dealership_id}
     </dl>
     <Charges repair={@repair} is_credit_note={@shown.line.is_credit_note}/>
     <dl class="stats">
-      <div><dt>"{@repair.dealership} pays"</dt><dd>{wording.money(@shares.parts + @shares.labor)}</dd></div>
+      <div>
+        <dt>"{@repair.dealership} pays"</dt><dd>{wording.money(@shares.parts + @shares.labor)}</dd>
+      </div>
       <div><dt>"{@repair.customer} pays"</dt><dd>{wording.money(@shares.customer)}</dd></div>
     </dl>
   </main>

@@ -3,6 +3,7 @@ import icons { Icon }
 import locale
 import time { Date }
 import ../../src/coverage { Payer, Verdict }
+import ../../src/documents { Billing }
 import ../../src/machine_details { JudgedFault, MachineDetails }
 import ./coverage_cards { Working }
 import ./fault_buttons { FaultButtons }
@@ -15,7 +16,13 @@ pub view FaultCard(machine: MachineDetails, judged: JudgedFault) {
   <article class="card fault" aria-label={@fault.description} tabindex="-1">
     <header>
       <div>
-        <h3>{@fault.description}</h3>
+        <div class="badges">
+          <h3>{@fault.description}</h3>
+          <BillingMark billing={judged.billing}/>
+          if machine.documents.first_where(it => it.number == judged.bill_number) is some(bill) {
+            <a href="/bills/{bill.dealership_id}/{bill.number}">"See bill {bill.number}"</a>
+          }
+        </div>
         <ul class="facts">
           <li><Icon name={icons.flag}/>"Reported {locale.date(@fault.reported_on)}"</li>
           for stay in @fault.stays {
@@ -58,6 +65,16 @@ pub view PayerBadge(payer: Payer) {
     :warranty => <span class="badge success"><Icon name={icons.shield_check}/>"Warranty pays"</span>
     :customer => <span class="badge danger"><Icon name={icons.wallet}/>"Customer pays"</span>
   }
+}
+
+pub view BillingMark(billing: Billing) {
+  <span class="status billing {tone(billing)}">{billing.label}</span>
+}
+
+table tone(billing: Billing) -> Literal {
+  :not_closed  => "muted"
+  :billed      => "success"
+  :out_of_date => "warning"
 }
 
 fn reason(verdict: Verdict, reported_on: Date) -> Text {

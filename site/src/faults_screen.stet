@@ -1,8 +1,9 @@
 // Every fault that this person may see, with who pays for it.
 import locale
 import extra/data_table { DataTable, FilterOption, Query }
+import ../../src/documents { Billing }
 import ../../src/fault_list { FaultRow }
-import ./fault_cards { PayerBadge }
+import ./fault_cards { BillingMark, PayerBadge }
 import ./layout { Shell }
 import ./machines_screen { MachineLink }
 
@@ -10,6 +11,8 @@ const payers = [
   FilterOption { value: "warranty", label: "Warranty pays" },
   FilterOption { value: "customer", label: "Customer pays" },
 ]
+
+const billings = Billing.all.map(it => FilterOption { value: it.name, label: it.label })
 
 view FaultsScreen(
   edit search: Text = "",
@@ -41,6 +44,7 @@ view FaultsScreen(
     data_table.column("reported_on", "Reported"),
     data_table.column("parts", "Parts", sortable: false, options: payers),
     data_table.column("labor", "Labor", sortable: false, options: payers),
+    data_table.column("billing", "Billing", sortable: false, options: billings),
   ]
   live table = data_table.table(
     @found.rows,
@@ -77,6 +81,7 @@ view FaultCell(row: FaultRow, field: Text) {
     "description" => "{row.description}"
     "parts" => <PayerBadge payer={row.parts}/>
     "labor" => <PayerBadge payer={row.labor}/>
+    "billing" => <BillingMark billing={row.billing}/>
     else => "{locale.date(row.reported_on)}"
   }
 }
