@@ -19,12 +19,10 @@ pub view DocumentTable(lines: List<Line>) {
   <data_table.Table table={@table} label="Bills and credit notes">
     // This draws every row, since the table's own body prints no more than 10,000.
     view body() {
-      <tbody>
-        for index, position in @table.positions key position {
-          row = @table.row_at(position) else panic("each position has a row")
-          <data_table.TableRow table={@table} index={index} row={row} cell={LineCell}/>
-        }
-      </tbody>
+      for index, position in @table.positions key position {
+        row = @table.row_at(position) else panic("each position has a row")
+        <data_table.TableRow table={@table} index={index} row={row} cell={LineCell}/>
+      }
     }
   </data_table.Table>
 }
