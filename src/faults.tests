@@ -290,7 +290,14 @@ test "a late check-in doesn't put back a machine that has been repaired and has 
   })
 }
 
-type Press = hand_back | check_in_pump | check_in_seal | reword_pump | remove_pump
+type Press =
+  | hand_back
+  | check_in_pump
+  | check_in_seal
+  | reword_pump
+  | remove_pump
+  | close_pump
+  | reopen_pump
 
 // This does nothing if the screen has no such button.
 fn Press.make(self, tab: BrowserTab) {
@@ -300,6 +307,8 @@ fn Press.make(self, tab: BrowserTab) {
     :check_in_seal => "Check in today for Seal"
     :reword_pump => "Edit Pump"
     :remove_pump => "Remove Pump"
+    :close_pump => "Close and bill Pump"
+    :reopen_pump => "Reopen Pump"
   }
 
   if not tab.is_visible(button) { return }
@@ -309,12 +318,24 @@ fn Press.make(self, tab: BrowserTab) {
     tab.type("What's wrong?", "Motor")
     tab.click("Save")
   }
+
+  if self is :close_pump {
+    for field in ["Parts cost", "Labor cost"] { tab.type(field, "10") }
+    tab.click("Issue bill")
+  }
+
+  if self is :reopen_pump {
+    tab.type("Reason", "Too dear")
+    tab.click("Issue credit note")
+  }
 }
 
 // Whether what this press acts on is the same on both screens.
 fn Press.finds_no_change(self, shown: MachineDetails, current: MachineDetails) -> Bool {
   screens = [shown, current]
-  pump = screens.map(it => it.faults.first_where(judged => judged.id == shown.faults[0].id)?.fault)
+  pump = screens.map(it => it.faults.first_where(judged => judged.id == shown.faults[0].id))
+  is_open = pump[1]?.bill_number is none
+  nothing_issued = shown.documents == current.documents
   open = screens.map(
     it => it.faults
       .map(judged => judged.fault.stays)
@@ -322,9 +343,11 @@ fn Press.finds_no_change(self, shown: MachineDetails, current: MachineDetails) -
   )
   match self {
     :hand_back => open[0] == open[1]
-    :check_in_pump => pump[0]?.stays == pump[1]?.stays
+    :check_in_pump => is_open and pump[0]?.fault.stays == pump[1]?.fault.stays
     :check_in_seal => shown.faults.last()?.fault.stays == current.faults.last()?.fault.stays
-    :reword_pump | :remove_pump => pump[0] == pump[1]
+    :reword_pump | :remove_pump => is_open and pump[0]?.fault == pump[1]?.fault
+    :close_pump => nothing_issued and pump[0]?.fault == pump[1]?.fault
+    :reopen_pump => nothing_issued
   }
 }
 
@@ -332,13 +355,36 @@ test "a late press is saved just if a colleague hasn't changed what it acts on" 
   set_time_limit(5m)
   late = each(Press.hand_back, :check_in_seal, :reword_pump, :remove_pump)
   meanwhile = [Press.all[each(0..5)], Press.all[each(0..3)]]
+  check_late_press([], late, meanwhile)
+}
+
+test "the same goes for a late press on a fault that's being closed or reopened" with test_tabs {
+  set_time_limit(5m)
+  late = each(Press.check_in_pump, :reword_pump, :remove_pump, :close_pump, :reopen_pump)
+  choices: List<List<Press>> = [
+    [:close_pump, :reopen_pump],
+    [:reopen_pump, :close_pump],
+    [:reword_pump],
+    [:check_in_seal],
+  ]
+  earlier: List<Press> = if late is :reopen_pump { [:hand_back, :close_pump] } else { [:hand_back] }
+  check_late_press(earlier, late, choices[each(0..4)])
+}
+
+fn check_late_press(earlier: [Press], late: Press, meanwhile: [Press]) {
   play(() => {
     (id, slow) = slow_screen([
       leak("2027-03-01", [stay("2027-03-01")], "Pump"),
       leak("2027-02-01", [], "Seal"),
     ])
     tom = technician("tom")
-    (bench, shown) = (tom.open_tab("/machines/{id}"), details(tom, id))
+    bench = tom.open_tab("/machines/{id}")
+    for press in earlier {
+      press.make(bench)
+      slow.reload()
+    }
+
+    shown = details(tom, id)
     late.make(slow)
     for press in meanwhile { press.make(bench) }
     current = details(tom, id)
