@@ -1,7 +1,7 @@
 // Who may see and do what. Queries and mutations get their rows from these functions, and don't
 // test the user themselves.
 import calls
-import time { Date }
+import time { Date, YearMonth }
 import server/backend { ServerZone, User }
 import server/private_rows { Private }
 import ./dealerships { Dealership }
@@ -167,6 +167,8 @@ pub fn removed_sale_ids(db: State, found: Machine) -> Set<Text> {
   Set.of(entries.map(entry => entry.0).filter(id => not db.sales.has(id)))
 }
 
+// ## Bills and statements
+
 // Another dealership's document is refused in the same words as one that doesn't exist.
 const no_such_document = "That bill or credit note isn't on your list."
 
@@ -177,6 +179,31 @@ pub fn visible_document(db: State, viewer: Viewer, key: (Text, Int)) -> Document
 
 pub fn documents_of(db: State, viewer: Viewer, found: Machine) -> List<Document> {
   db.documents.all_with_key(it => it.machine, found.id).values().map(it => opened(viewer, it))
+}
+
+pub fn documents_in(
+  db: State,
+  viewer: Viewer,
+  dealership_id: Text,
+  month: YearMonth,
+) -> List<Document> {
+  is_own = viewer.role is :dealer and viewer.dealership_id == dealership_id
+  if not (is_own or viewer.sees_every_dealership()) or not db.dealerships.has(dealership_id) {
+    fail calls.not_found("That statement isn't on your list.")
+  }
+
+  db.documents
+    .all_with_key(it => it.statement, (dealership_id, month))
+    .values()
+    .map(it => opened(viewer, it))
+}
+
+pub fn dealerships_in_overview(db: State, viewer: Viewer) -> List<Dealership> {
+  if not viewer.sees_every_dealership() {
+    fail calls.forbidden("Only technicians and admins can see what each dealership owes.")
+  }
+
+  dealerships.by_name(db)
 }
 
 // The bill that a fault of a visible machine is closed with, or none if it isn't closed.

@@ -1,6 +1,6 @@
 // What the server saves, and the rules that it follows. Rows are held in memory, and each change is
 // synced to a log on disk before the reply is sent.
-import time { Date }
+import time { Date, YearMonth }
 import server/backend { ServerZone, User }
 import server/members
 import server/private_rows { Private }
@@ -113,13 +113,18 @@ pub HistoryIndexes is store.Indexes<(Text, Int), HistoryEntry> {
   }
 }
 
-pub data DocumentIndexes { machine: store.Index<Text>, fault: store.Index<(Text, Text)> }
+pub data DocumentIndexes {
+  machine: store.Index<Text>,
+  fault: store.Index<(Text, Text)>,
+  statement: store.Index<(Text, YearMonth)>,
+}
 
 pub DocumentIndexes is store.Indexes<(Text, Int), Private<Document>> {
   fn add_keys(edit self, _key: (Text, Int), stored: Private<Document>) {
     document = stored.read_for_index(@fault)
     @machine.add(document.repair.machine_id)
     @fault.add(document.fault_key())
+    @statement.add((stored.owner, document.issued_on.year_month()))
   }
 }
 

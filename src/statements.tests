@@ -1,0 +1,107 @@
+import calls { Seen }
+import tzdata
+import server/scenarios { TestClient, kill, start }
+import ./account { signed_in }
+import ./billing_desk { Washer }
+import ./desk { leak, set_clock, year_old_washer }
+import ./faults
+import ./main { play, play_on }
+import ./people { invited }
+import ./sales
+
+with scenarios
+
+const february = YearMonth { year: 2027, month: 2 }
+const march = YearMonth { year: 2027, month: 3 }
+
+// The numbers on the dealer's statement, then its three totals and what's owed.
+fn summary(sold: Washer, month: YearMonth? = none) -> Text {
+  Statement { lines, totals, owed, .. } =
+    sold.dealer.send(Server.statements.get(sold.dealership_id, month))
+  numbers = lines.map(it => "{it.number}").join(" ")
+  "[{numbers}] {totals.parts} {totals.labor} {totals.customer}, owes {owed}"
+}
+
+// Everyone signs in again, since their sessions may have ended.
+fn move_on(edit sold: Washer, to: Str) {
+  set_clock(to)
+  (sold.dealer, sold.tess) = (signed_in("ann"), signed_in("tess"))
+}
+
+// Two faults are billed in March, and in April one of those bills is put right.
+fn two_months() -> Washer {
+  var sold = Washer()
+  _ = (sold.close("Pump", 120.50, 80), sold.close("Belt", 19.99, 45.1))
+  move_on(edit sold, "2027-04-02T09:00:00Z")
+  sold.shorten_first_stay()
+  _ = (sold.reopen("Pump"), sold.close("Pump", 120.50, 80))
+  sold
+}
+
+test "putting a bill right changes the present month's statement, and no earlier one" {
+  play(() => {
+    sold = two_months()
+    for _ in 0..2 {
+      expect summary(sold, february) == "[] 0.00 0.00 0.00, owes 0.00"
+      expect summary(sold, march) == "[1 2] 140.49 80.00 45.10, owes 220.49"
+      expect summary(sold) == "[3 4] 0.00 -80.00 80.00, owes -80.00"
+      expect summary(sold, YearMonth { ..march, year: 2026 }) == summary(sold, february)
+      kill()
+      start([])
+    }
+  })
+}
+
+test "a removed fault's bills and credit notes stay on the statement by number, and cancel out" {
+  play(() => {
+    sold = Washer()
+    for _ in 0..6 { _ = (sold.close("Belt", 19.99, 45.1), sold.reopen("Belt")) }
+    belt = sold.fault("Belt")
+    sold.tess.send(Server.faults.remove(sold.id, belt.id, Seen.of(belt.fault)))
+    expect summary(sold) == "[1 2 3 4 5 6 7 8 9 10 11 12] 0.00 0.00 0.00, owes 0.00"
+  })
+}
+
+fn southgate(tess: TestClient) -> Washer {
+  dealership_id = signed_in("admin").send(Server.dealerships.add("Southgate"))
+  dealer = invited("bo", :dealer, dealership_id).0
+  id = dealer.send(Server.sales.register(year_old_washer()))
+  tess.send(Server.faults.record(id, leak("2027-03-01", [], "Hose")))
+  Washer { id, dealership_id, dealer, tess }
+}
+
+test "a month ends at the desk's midnight, and each dealership has its own numbers and statement" {
+  zone_file = tzdata.tzif("Pacific/Auckland") else panic("that's no zone")
+  play_on([("/usr/share/zoneinfo/Pacific/Auckland", zone_file)], () => {
+    start(["TZ=Pacific/Auckland"])
+    var north = Washer()
+    move_on(edit north, "2027-03-31T23:59:00+13:00")
+    south = southgate(north.tess)
+    expect north.close("Pump", 120.50, 80) == 1 and south.close("Hose", 10, 5) == 1
+    set_clock("2027-04-01T00:00:00+13:00")
+    expect north.close("Belt", 19.99, 45.1) == 2
+
+    expect summary(north, march) == "[1] 120.50 80.00 0.00, owes 200.50"
+    expect summary(north) == "[2] 19.99 0.00 45.10, owes 19.99"
+    expect summary(south, march) == "[1] 10.00 5.00 0.00, owes 15.00"
+    for client in [copy north.tess, signed_in("admin")] {
+      for (month, expected) in [
+        (some(march), "Northgate 200.50, Southgate 15.00"),
+        (none, "Northgate 19.99, Southgate 0.00"),
+      ] {
+        debts = client.send(Server.statements.overview(month)).debts
+        expect debts.map(it => "{it.dealership} {it.owed}").join(", ") == expected
+      }
+    }
+
+    expect south.dealer.send(Server.statements.overview(march)) fails e and e.kind is :forbidden
+    for (client, id) in [
+      (south.dealer, north.dealership_id),
+      (south.dealer, "none"),
+      (north.tess, "none"),
+    ] {
+      expect client.send(Server.statements.get(id, march)) fails e
+        and e.message == "That statement isn't on your list."
+    }
+  })
+}
