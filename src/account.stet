@@ -17,12 +17,13 @@ pub fn dealership_of(db: State, user_id: Str) -> Text? {
   db.dealerships.get(try db.dealers.get(user_id))
 }
 
-pub data Profile { name: Text, role: Role, dealership: Text? }
+pub data Profile { name: Text, role: Role, dealership_id: Text?, dealership: Text? }
 
 export query profile(user: User, db: State) -> Profile {
   Profile {
     name: name_of(db, user.id),
     role: roles.with_rank(user.role),
+    dealership_id: db.dealers.get(user.id),
     dealership: dealership_of(db, user.id),
   }
 }

@@ -1,9 +1,12 @@
 import calls { Seen }
+import test_tabs { css }
 import tzdata
 import server/scenarios { TestClient, kill, start }
 import ./account { signed_in }
-import ./billing_desk { Washer }
+import ./billing_desk { Washer, quote }
+import ./bills { Quote }
 import ./desk { leak, set_clock, year_old_washer }
+import ./documents { Costs }
 import ./faults
 import ./main { play, play_on }
 import ./people { invited }
@@ -103,5 +106,68 @@ test "a month ends at the desk's midnight, and each dealership has its own numbe
       expect client.send(Server.statements.get(id, march)) fails e
         and e.message == "That statement isn't on your list."
     }
+  })
+}
+
+// ## Through the page
+
+test "a dealer's statement opens on the present month, and each line opens its document"
+    with test_tabs {
+  play(() => {
+    tab = two_months().dealer.open_tab("/")
+    tab.click("Statements")
+    expect tab.texts(css("hgroup > *")) == ["Statement for April 2027", "Northgate"]
+    machine = "Aqua 700 washer WM-1001"
+    expect tab.texts(css("tbody tr > *")) == [
+      "Credit note 3", "Apr 2, 2027", machine, "Pump", "-120.50", "-80.00", "0.00",
+      "Bill 4", "Apr 2, 2027", machine, "Pump", "120.50", "0.00", "80.00",
+    ]
+    expect tab.texts(css(".stats div > *")) == [
+      "Dealership's parts", "0.00", "Dealership's labor", "-80.00",
+      "Customers' share", "80.00", "Northgate owes", "-80.00",
+    ]
+
+    tab.type("Month", "2027-02")
+    expect tab.is_visible("No bill or credit note was issued in this month.")
+    expect tab.texts(css(".stats dd")) == ["0.00", "0.00", "0.00", "0.00"]
+    tab.click("Next month")
+    tab.reload()
+    expect tab.texts(css(".stats dd")) == ["140.49", "80.00", "45.10", "220.49"]
+    tab.click("Bill 1")
+    expect tab.texts(css("h1, .stats dd")) == ["Bill 1", "200.50", "0.00"]
+  })
+}
+
+test "the overview leads to each dealership's statement for the same month" with test_tabs {
+  play(() => {
+    tab = southgate(two_months().tess).tess.open_tab("/")
+    tab.click("Statements")
+    expect tab.texts(css("tbody tr > *")) == ["Northgate", "-80.00", "Southgate", "0.00"]
+    tab.click("Previous month")
+    expect tab.texts(css("tbody tr > *")) == ["Northgate", "220.49", "Southgate", "0.00"]
+    tab.click("Northgate")
+    expect tab.texts(css("hgroup > *")) == ["Statement for March 2027", "Northgate"]
+  })
+}
+
+test "a statement of 2,000 lines prints them all, within the width of a sheet" with test_tabs {
+  set_time_limit(5m)
+  play(() => {
+    sold = Washer()
+    (belt, costs) = (sold.fault("Belt"), Costs { parts: 99_999.99, labor: 99_999.99 })
+    for document_count in 0..2000 by 2 {
+      seen = Seen.of(Quote { ..quote(belt).value, document_count })
+      number = sold.tess.send(Server.bills.close(sold.id, belt.id, seen, costs))
+      _ = sold.tess.send(Server.bills.reopen(sold.id, belt.id, Seen.of(some(number)), "Too dear"))
+    }
+
+    tab = sold.dealer.open_tab("/statements/{sold.dealership_id}")
+    expect tab.count(css(".row-link")) < 100  // Only those near the window are drawn.
+    tab.resize(680, 1000)
+    tab.set_printing(true)
+    expect tab.texts(css(".row-link"))
+      == List.filled_by(2000, i => "{if i % 2 == 0 { "Bill" } else { "Credit note" }} {i + 1}")
+    expect not tab.overflows_horizontally(css("html, main, div:has(> table), th, td"))
+    expect tab.bounding_boxes(css("tr:has(.row-link)")).all(row => row.height < 70.0)
   })
 }

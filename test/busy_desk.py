@@ -108,6 +108,40 @@ def check_removed_sales(dealer, count=500):
     assert [len(removed["history"]) for removed in machine["removed_sales"]] == [2] * count
 
 
+def closing(technician, machine_id):
+    """The arguments that close a machine's fault, apart from its costs."""
+    judged = call(technician, "machine_details/get", id=machine_id)["faults"][0]
+    payers = {name: verdict["payer"] for name, verdict in judged["verdicts"].items()}
+    seen = {"fault": judged["fault"], "payers": payers, "document_count": judged["document_count"]}
+    return {"machine_id": machine_id, "id": judged["id"], "seen": seen}
+
+
+def bill_three_times(technician, machine_id):
+    """Leaves five documents, which come to 99,999.99 for parts and 0.01 for labor."""
+    for labor in [99_999.99, 0, 0.01]:
+        fault = closing(technician, machine_id)
+        number = call(technician, "bills/close", **fault, costs={"parts": 99_999.99, "labor": labor})
+        if labor != 0.01:
+            call(technician, "bills/reopen", **fault | {"seen": number}, reason="𝕎" * 300)
+
+
+def check_statement(dealer, technician, dealership_id, ids):
+    """A statement of 2,500 lines, issued eight at a time, has each number and every cent."""
+    for cost in [-1, 100_000, 1.005, "ten", None]:
+        costs = {"parts": cost, "labor": 1}
+        assert send(technician, "bills/close", **closing(technician, ids[0]), costs=costs)[0].status == 400
+
+    # The month may end while this runs.
+    months = {call(technician, "statements/overview")["month"]}
+    with ThreadPoolExecutor(8) as pool:
+        list(pool.map(lambda machine_id: bill_three_times(technician, machine_id), ids))
+    months.add(timed(technician, "statements/overview")["month"])
+    statements = [timed(dealer, "statements/get", dealership_id=dealership_id, month=m) for m in sorted(months)]
+    assert [line["number"] for it in statements for line in it["lines"]] == list(range(1, 5 * len(ids) + 1))
+    assert sum(round(it["owed"] * 100) for it in statements) == 10_000_000 * len(ids)
+    assert timed(technician, "fault_list/find", query={"filter": "billing:billed"})["total"] == len(ids)
+
+
 def check():
     wait_for_log("listening")
     admin = sign_in("admin")
@@ -125,6 +159,7 @@ def check():
     assert (coverage["parts"]["ends_on"], coverage["labor"]["ends_on"]) == ("2040-01-21", "2021-01-21")
     check_long_queries(dealer)
     check_removed_sales(dealer)
+    check_statement(dealer, technician, dealership_id, ids[::10])
 
 
 settings = dict(os.environ, ADMIN_EMAIL="admin@example.com", ADMIN_PASSWORD=PASSWORD, SMTP="log")

@@ -14,6 +14,7 @@ import ./machines_screen
 import ./people_screen
 import ./reset_screens
 import ./sign_in { SignInForm }
+import ./statement_screens
 import ./workshop_screen
 
 // The page's settings, which an ordinary app leaves as they are.

@@ -4,27 +4,33 @@ import extra/data_table
 import ../../src/documents { Line }
 import ./wording
 
+const label = "Bills and credit notes"
+
 pub view DocumentTable(lines: List<Line>) {
   live columns = [
-    data_table.column("number", "Number", sortable: false, has_data: false),
-    data_table.column("issued_on", "Date", sortable: false),
+    data_table.column("number", "Number", sortable: false, width: 150, has_data: false),
+    data_table.column("issued_on", "Date", sortable: false, width: 120),
     data_table.column("product", "Machine", sortable: false, cell_class: "wrap"),
     data_table.column("description", "Fault", sortable: false, cell_class: "wrap"),
-    data_table.column("shares.parts", "Dealership's parts", sortable: false),
-    data_table.column("shares.labor", "Dealership's labor", sortable: false),
-    data_table.column("shares.customer", "Customer's share", sortable: false),
+    data_table.column("shares.parts", "Dealership's parts", sortable: false, width: 140),
+    data_table.column("shares.labor", "Dealership's labor", sortable: false, width: 140),
+    data_table.column("shares.customer", "Customer's share", sortable: false, width: 130),
   ]
   live table = data_table.table(lines, line => "{line.number}", @columns, is_paged: false)
 
-  <data_table.Table table={@table} label="Bills and credit notes">
-    // This draws every row, since the table's own body prints no more than 10,000.
-    view body() {
-      for index, position in @table.positions key position {
-        row = @table.row_at(position) else panic("each position has a row")
-        <data_table.TableRow table={@table} index={index} row={row} cell={LineCell}/>
+  // The table's own body is quick, since it draws just the rows in view, but it prints only 10,000.
+  if lines.size <= 10_000 {
+    <data_table.Table class="documents" table={@table} label={label} cell={LineCell}/>
+  } else {
+    <data_table.Table class="documents" table={@table} label={label}>
+      view body() {
+        for index, position in @table.positions key position {
+          row = @table.row_at(position) else panic("each position has a row")
+          <data_table.TableRow table={@table} index={index} row={row} cell={LineCell}/>
+        }
       }
-    }
-  </data_table.Table>
+    </data_table.Table>
+  }
 }
 
 view LineCell(line: Line, field: Text) {

@@ -37,6 +37,12 @@ pub view Shell(children: view()) in Layout {
           </a>
           <SectionLink section="faults"><Icon name={icons.flag}/>"Faults"</SectionLink>
           <SectionLink section="workshop"><Icon name={icons.wrench}/>"Workshop"</SectionLink>
+          <a
+            href={if @me.dealership_id is some(id) { "/statements/{id}" } else { "/statements" }}
+            aria-current={if current_section() == "statements" { "page" }}
+          >
+            <Icon name={icons.receipt_text}/>"Statements"
+          </a>
         }
         if @me.role is :admin {
           <SectionLink section="people"><Icon name={icons.users}/>"People"</SectionLink>
