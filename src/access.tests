@@ -3,8 +3,12 @@ import server/access_test { Customer }
 import server/scenarios { TestClient, anonymous }
 import server/two_worlds
 import ./account { joined, signed_in }
+import ./billing_desk { Washer, bill_and_credit, quote }
+import ./bills { Quote }
 import ./coverage { stay }
 import ./desk { dealer, details, leak, technician, washer }
+import ./documents { Costs }
+import ./machine { Both }
 import ./main { play }
 import ./people { Invitation, Position, invited }
 import ./sales
@@ -42,12 +46,34 @@ test "a dealer can't tell what another dealership has sold, or what went wrong w
   })
 }
 
+test "a dealer can't tell that another dealership has been billed, even by their own numbers"
+    with scenarios {
+  set_time_limit(5m)
+  two_worlds.run(play, worlds => {
+    (sold, bo) = (Washer(), dealer("bo", "Southgate"))
+    id = bo.send(Server.sales.register(washer()))
+    sold.tess.send(Server.faults.record(id, leak("2027-01-05")))
+    belt = sold.fault("Belt")
+    closing = Server.bills.close(sold.id, belt.id, quote(belt), Costs { parts: 19.99, labor: 45.1 })
+    _ = worlds.secretly(owner: sold.dealer, outsiders: [bo, anonymous()], () => {
+      _ = (sold.close("Pump", 120.50, 80), sold.reopen("Pump"))
+      sold.tess.post_call(closing)
+    })
+
+    bill_and_credit(sold.tess, id, "Too dear")
+    try_to_repair([bo, anonymous()], sold.id)
+  })
+}
+
 // two_worlds can't make up a valid fault by itself.
 fn try_to_repair(outsiders: [TestClient], id: Str) {
   fault = leak("2027-01-05")
+  seen =
+    Seen.of(Quote { fault, payers: Both { parts: :warranty, labor: :warranty }, document_count: 0 })
   for outsider in outsiders {
     _ = outsider.post_call(Server.faults.record(id, fault))
     _ = outsider.post_call(Server.faults.correct(id, id, Edit.of(fault, fault)))
+    _ = outsider.post_call(Server.bills.close(id, id, seen, Costs { parts: 1, labor: 1 }))
   }
 }
 
@@ -98,21 +124,25 @@ fn set_up_users(name: Str) -> Customer {
     }
   }
 
+  newcomer = joined("new-{name}")
   add_machines(name, user, repairer)
   Customer {
     people: [user],
     staff: [copy admin, copy repairer],  // They may see every user's data.
-    staff_only: ["/_calls/people/*", "/_calls/dealerships/*", "/_calls/faults/*"],
+    staff_only: [
+      "/_calls/people/*", "/_calls/dealerships/*", "/_calls/faults/*", "/_calls/bills/close",
+      "/_calls/bills/reopen", "/_calls/statements/overview",
+    ],
     refused: [
       (signed_out, "/_calls/account/profile"),
-      (joined("new-{name}"), not_for_newcomers),
+      (newcomer, not_for_newcomers),
       (repairer, "/_calls/people/* /_calls/dealerships/*"),
     ],
     leavers: [(leaver, admin.new_call(Server.people.set_disabled(leaver_id, true)))],
   }
 }
 
-// Leaves one machine with no faults, and one that's in the workshop.
+// Leaves one machine with no faults, and one that has been billed and is in the workshop.
 fn add_machines(name: Str, seller: TestClient, repairer: TestClient) {
   (mistake, spare) = (washer("{name}-1"), washer("{name}-2"))
   seller.send(Server.sales.remove(seller.send(Server.sales.register(mistake)), Seen.of(mistake)))
@@ -122,11 +152,17 @@ fn add_machines(name: Str, seller: TestClient, repairer: TestClient) {
 
   (id, rattle) = (
     seller.send(Server.sales.register(washer("{name}-3"))),
-    leak("2027-01-07", [], "{name} rattle"),
+    leak(
+      "2027-01-07",
+      [stay("2027-01-07", "2027-01-08"), stay("2027-01-09", "2027-01-10")],
+      "{name} rattle",
+    ),
   )
   repairer.send(Server.faults.record(id, leak("2027-01-05", [stay("2027-01-06")], "{name} leak")))
   repairer.send(Server.faults.record(id, rattle))
   rattle_id = copy details(seller, id).faults[0].id
   _ = repairer.send(Server.faults.correct(id, rattle_id, Edit.of(rattle, rattle)))
+  bill_and_credit(repairer, id, "{name} reason")
+  repairer.send(Server.faults.hand_back(id, Seen.of(details(repairer, id).open_stays)))
   repairer.send(Server.faults.check_in(id, rattle_id, Seen.of(rattle.stays)))
 }

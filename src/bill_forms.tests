@@ -41,6 +41,7 @@ test "the form shows who will pay what, and issues one bill even if its reply is
 }
 
 test "a cost that's out of range, too exact or no number is refused beside its field" {
+  set_time_limit(2m)
   play(() => {
     sold = Washer()
     tab = pressing(sold, "Close and bill Pump")

@@ -54,6 +54,14 @@ pub fn Washer.reopen(self, name: Str) -> Int {
   @tess.send(Server.bills.reopen(@id, judged.id, Seen.of(judged.bill_number), "Wrong leaving date"))
 }
 
+// Closes a machine's latest fault at the highest costs, and reopens it.
+pub fn bill_and_credit(repairer: TestClient, id: Str, reason: Str) {
+  judged = copy details(repairer, id).faults[0]
+  costs = Costs { parts: 99_999.99, labor: 99_999.99 }
+  number = repairer.send(Server.bills.close(id, judged.id, quote(judged), costs))
+  _ = repairer.send(Server.bills.reopen(id, judged.id, Seen.of(some(number)), reason))
+}
+
 // This makes Pump's labor the customer's.
 pub fn Washer.shorten_first_stay(self) {
   seal = @fault("Door seal")

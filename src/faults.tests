@@ -359,7 +359,7 @@ test "a late press is saved just if a colleague hasn't changed what it acts on" 
 }
 
 test "the same goes for a late press on a fault that's being closed or reopened" with test_tabs {
-  set_time_limit(5m)
+  set_time_limit(10m)
   late = each(Press.check_in_pump, :reword_pump, :remove_pump, :close_pump, :reopen_pump)
   choices: List<List<Press>> = [
     [:close_pump, :reopen_pump],

@@ -1,9 +1,10 @@
-// These measure the screens in Chromium, in a window that's 1,280 pixels wide.
+// These measure the screens in Chromium, in a window that's 1,280 pixels wide, or 680 for paper.
 import calls { Seen }
 import test_tabs { BrowserTab, css }
 import extra/data_table { Query }
 import server/scenarios
 import ./account { signed_in }
+import ./billing_desk { bill_and_credit }
 import ./coverage { stay }
 import ./dealerships
 import ./desk { dealer, leak, technician, washer }
@@ -19,7 +20,7 @@ with scenarios, test_tabs
 // No text or column spills out of its box, is cut off or has to be scrolled to.
 fn fits(tab: BrowserTab) -> Bool {
   not tab.overflows_horizontally(
-    css("html, nav, main, div:has(> table), article, li, p, td, h1, h3")
+    css("html, nav, main, div:has(> table), article, li, p, td, dt, dd, h1, h3, dialog")
   )
 }
 
@@ -47,7 +48,7 @@ test "a machine with the longest names hides nothing in the technician's lists" 
 
 // This follows each link in the header, so it also covers a list that's added later.
 test "with every text at its longest, each screen fits, and a machine's shows them whole" {
-  set_time_limit(2m)
+  set_time_limit(5m)
   pattern = each("W", "李", "WWWWWWWWW ")
   (name, description) =
     (pattern.repeat(100 / pattern.char_count()), pattern.repeat(300 / pattern.char_count()))
@@ -63,7 +64,21 @@ test "with every text at its longest, each screen fits, and a machine's shows th
     _ = dealer("bo", "Harbor").send(Server.sales.register(washer(sale.serial)))
     seller.send(Server.sales.remove(seller.send(Server.sales.register(sale)), Seen.of(sale)))
     id = seller.send(Server.sales.register(sale))
+    tess.send(Server.faults.record(id, leak("2027-02-28", [], description)))
+    bill_and_credit(tess, id, description)
     tess.send(Server.faults.record(id, leak("2027-03-01", [stay("2027-03-01")], description)))
+
+    bench = tess.open_tab("/machines/{id}")
+    bench.click(css("button", text: "Close and bill"))
+    expect fits(bench)
+    for address in ["/bills/{dealership_id}/2", "/statements/{dealership_id}"] {
+      bench.visit(address)
+      for (width, is_paper) in [(680, true), (1280, false)] {
+        bench.resize(width, 800)
+        bench.set_printing(is_paper)
+        expect fits(bench) and bench.is_visible(description.trim())
+      }
+    }
 
     for client in [tess, admin, seller] {
       tab = client.open_tab("/")
