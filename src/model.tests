@@ -8,15 +8,18 @@ import time { Date }
 import extra/data_table { Query }
 import server/scenarios { TestClient, kill, move_clock, start }
 import ./account { signed_in }
+import ./bills { Quote }
 import ./coverage { Payer, day }
 import ./desk { dealer, details, technician, washer }
+import ./documents { Billing, Costs, Line }
 import ./fault_list
 import ./faults
-import ./machine { SavedFault }
+import ./machine { Both, SavedFault }
 import ./machine_list
 import ./main { play }
 import ./records { Change, Fault, Sale, Stay }
 import ./sales
+import ./statements
 
 // ## The model
 
@@ -27,6 +30,32 @@ data Appliance {
   registered_on: Date,
   faults: List<SavedFault> = [],
   history: List<(Text, Change)> = [],
+  papers: List<Paper> = [],
+}
+
+// A bill, or with negative cents a credit note. Each list is for parts, and then for labor.
+data Paper { number: Int, date: Date, fault_id: Text, cents: List<Int>, payers: List<Payer> }
+
+// The dealership's parts and labor, and the rest.
+fn Paper.columns(self) -> List<Int> {
+  covered = [0, 1].map(at => if @payers[at] is :warranty { @cents[at] } else { 0 })
+  covered + [@cents.sum() - covered.sum()]
+}
+
+fn Appliance.papers_for(self, fault_id: Str) -> List<Paper> {
+  @papers.filter(it => it.fault_id == fault_id)
+}
+
+// A fault's papers take turns, beginning with a bill.
+fn Appliance.bill_for(self, fault_id: Str) -> Paper? {
+  papers = @papers_for(fault_id)
+  if papers.size % 2 == 1 { papers.last() } else { none }
+}
+
+fn Appliance.billing(self, id: Str, fault: Fault) -> Billing {
+  bill = @bill_for(id) else return :not_closed
+  has_moved = [0, 1].any(at => bill.cents[at] > 0 and bill.payers[at] != @payers(fault)[at])
+  if has_moved { :out_of_date } else { :billed }
 }
 
 fn after(date: Date, days: Int) -> Date { date.plus_days(days) else panic("that's too far off") }
@@ -64,7 +93,7 @@ fn Appliance.away_since(self) -> Date? {
 }
 
 fn Appliance.is_open_to_dealer(self, today: Date) -> Bool {
-  @faults.is_empty() and time.days_between(@registered_on, today) <= 14
+  @faults.is_empty() and @papers.is_empty() and time.days_between(@registered_on, today) <= 14
 }
 
 fn Appliance.set_fault(edit self, at: Int, fault: Fault) {
@@ -125,6 +154,7 @@ type Action =
   | record(Pick, Report)
   | change_fault(Pick, Pick, FaultAction)
   | hand_back(Pick)
+  | close_or_reopen(Pick, Pick, Costs)
   | next_day
   | two_weeks_later
   | restart
@@ -164,6 +194,7 @@ fn Desk.act(edit self, action: Action) {
     :record(pick, report) => @record(pick % count, report.fault(@today))
     :change_fault(pick, fault_pick, change) => @change_fault(pick % count, fault_pick, change)
     :hand_back(pick) => @hand_back(pick % count)
+    :close_or_reopen(pick, fault_pick, costs) => @close_or_reopen(pick % count, fault_pick, costs)
   }
 }
 
@@ -239,23 +270,28 @@ fn Desk.change_fault(edit self, machine_at: Int, pick: Int, action: FaultAction)
   if sold.faults.is_empty() { return }
   at = pick % sold.faults.size
   SavedFault { id, fault } = copy sold.faults[at]
+  is_closed = sold.bill_for(id) is not none
   match action {
     :correct(report) => {
       corrected = report.fault(@today)
       call = Server.faults.correct(sold.id, id, Edit.of(fault, corrected))
-      if sold.accepts(corrected, @today) {
+      if not is_closed and sold.accepts(corrected, @today) {
         expect @tess.send(call) == corrected
         sold.set_fault(at, corrected)
       } else {
         expect @tess.send(call) fails e and e.kind is :invalid
       }
     }
+    :remove if is_closed => {
+      expect @tess.send(Server.faults.remove(sold.id, id, Seen.of(fault))) fails e
+        and e.kind is :invalid
+    }
     :remove => {
       @tess.send(Server.faults.remove(sold.id, id, Seen.of(fault)))
       sold.faults.remove(at)
       sold.history.push(("tess", :fault(fault, none)))
     }
-    :check_in if fault.stays.any(it => it.left_on is none) => {
+    :check_in if is_closed or fault.stays.any(it => it.left_on is none) => {
       expect @tess.send(Server.faults.check_in(sold.id, id, Seen.of(fault.stays))) fails e
         and e.kind is :invalid
     }
@@ -285,6 +321,47 @@ fn Desk.hand_back(edit self, machine_at: Int) {
   }
 }
 
+fn Desk.close_or_reopen(edit self, machine_at: Int, pick: Int, costs: Costs) {
+  number = papers_of(@machines[machine_at].shop, @machines).size + 1
+  edit sold = @machines[machine_at]
+  if sold.faults.is_empty() { return }
+  SavedFault { id, fault } = copy sold.faults[pick % sold.faults.size]
+  if sold.bill_for(id) is some(bill) {
+    expect @tess.send(Server.bills.reopen(sold.id, id, Seen.of(some(bill.number)), "Wrong"))
+      == number
+    sold.papers.push(Paper { ..bill, number, date: @today, cents: bill.cents.map(it => -it) })
+  } else {
+    payers = sold.payers(fault)
+    seen = Seen.of(Quote {
+      fault,
+      payers: Both { parts: payers[0], labor: payers[1] },
+      document_count: sold.papers_for(id).size,
+    })
+
+    call = Server.bills.close(sold.id, id, seen, costs)
+    if fault.stays.any(it => it.left_on is none) {
+      expect @tess.send(call) fails e and e.kind is :invalid
+      return
+    }
+
+    expect @tess.send(call) == number
+    cents: List<Int> = [costs.parts.units, costs.labor.units]
+    sold.papers.push(Paper { number, date: @today, fault_id: id, cents, payers })
+  }
+
+  // The history has to go on showing the document just as it reads now.
+  shown = @tess.send(Server.bills.get(dealership_of(@dealers[Int(sold.shop)]), number))
+  sold.history.push(("tess", :issued(shown.document)))
+}
+
+fn papers_of(shop: Shop, machines: [Appliance]) -> List<Paper> {
+  machines.filter(it => it.shop == shop).flat_map(it => it.papers).sorted_by(it => it.number)
+}
+
+fn dealership_of(client: TestClient) -> Text {
+  client.send(Server.account.profile()).dealership_id else panic("that's no dealer")
+}
+
 // ## What they then see
 
 fn Desk.compare(self) {
@@ -292,6 +369,25 @@ fn Desk.compare(self) {
   compare_lists(@tess, @machines, @today)
   for shop in Shop.all {
     compare_lists(@dealers[Int(shop)], @machines.filter(it => it.shop == shop), @today)
+    compare_statements(@dealers[Int(shop)], papers_of(shop, @machines), @today)
+  }
+}
+
+fn compare_lines(lines: [Line], papers: [Paper]) {
+  expect lines.map(it => (it.number, it.issued_on)) == papers.map(it => (it.number, it.date))
+  for at, line in lines {
+    shares = [line.shares.parts, line.shares.labor, line.shares.customer]
+    expect shares.map(it => it.units) == papers[at].columns()
+  }
+}
+
+fn compare_statements(client: TestClient, papers: [Paper], today: Date) {
+  dealership_id = dealership_of(client)
+  for month in day("2027-03-01").year_month().through(today.year_month()) {
+    shown = client.send(Server.statements.get(dealership_id, month))
+    due = papers.filter(it => month.first_day() <= it.date <= month.last_day())
+    compare_lines(shown.lines, due)
+    expect shown.owed.units == due.sum(it => it.columns()[..2].sum())
   }
 }
 
@@ -305,7 +401,9 @@ fn compare_screen(client: TestClient, sold: Appliance, today: Date) {
   expect shown.history.map(it => (it.author, it.change)) == sold.history.reversed()
   expect shown.faults.map(it => SavedFault { id: it.id, fault: it.fault })
     == sold.faults.sorted_by(it => it.fault.reported_on).reversed()
+  compare_lines(shown.documents, sold.papers)
   for judged in shown.faults {
+    expect judged.billing == sold.billing(judged.id, judged.fault)
     verdicts = [judged.verdicts.parts, judged.verdicts.labor]
     expect verdicts.map(it => it.payer) == sold.payers(judged.fault)
     expect verdicts.map(it => it.coverage.ends_on)
@@ -324,6 +422,7 @@ fn compare_lists(client: TestClient, visible: [Appliance], today: Date) {
     for saved in sold.faults {
       line = reported.rows.first_where(it => it.id == saved.id) else panic("a fault is missing")
       expect sold.payers(saved.fault) == [line.parts, line.labor]
+      expect line.billing == sold.billing(saved.id, saved.fault)
     }
 
     visit = visits.first_where(it => it.machine_id == sold.id)
@@ -358,6 +457,17 @@ test "the server agrees with a plain model" (terms: Terms, report: Report, actio
     with scenarios {
   set_time_limit(5m)
   play_both([Action.register(:ann, terms), :record(0, report)] + actions)
+}
+
+test "it also agrees once a fault has been billed" (terms: Terms, costs: Costs, actions: Actions)
+    with scenarios {
+  set_time_limit(5m)
+  billed: List<Action> = [
+    :register(:ann, terms),
+    :record(0, Report { days_ago: 3, trips: [Trip { delay: 1, length: 1 }] }),
+    :close_or_reopen(0, 0, costs),
+  ]
+  play_both(billed + actions)
 }
 
 test "two faults that are just alike each get an entry when their machine is handed back"
