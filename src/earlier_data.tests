@@ -23,16 +23,17 @@ fn tabbed() -> Sale {
   Sale { ..washer(), product: "Aqua\n700", customer: "Rosa\tMarin" }
 }
 
+// No password matches a hash that was made outside the tests.
+fn reset_password(name: Str) {
+  since = checkpoint()
+  anonymous().send(Server.reset.send_link("{name}@example.com"))
+  anonymous().send(Server.reset.set_password(mailed_code(name, since), "a-password"))
+}
+
 // The scene is given the machine's id.
 fn play_on_earlier_data(scene: fn(Str)) {
   play_on([("data/state.0", first_file), ("data/state.1", second_file)], () => {
-    // No password matches a hash that was made outside the tests.
-    for name in ["admin", "ann"] {
-      since = checkpoint()
-      anonymous().send(Server.reset.send_link("{name}@example.com"))
-      anonymous().send(Server.reset.set_password(mailed_code(name, since), "a-password"))
-    }
-
+    for name in ["admin", "ann"] { reset_password(name) }
     scene(signed_in("ann").send(Server.machine_list.find(Query {})).page.rows[0].id)
   })
 }
@@ -76,5 +77,23 @@ test "a sale that an earlier release removed is shown too" {
     shown = details(signed_in("ann"), id).removed_sales
     expect shown.map(it => it.history.map(event => event.change))
       == [[Change.sale(washer(), none), Change.sale(none, washer())]]
+  })
+}
+
+// The last release before bills saved these. They have the washer, and a fault that Tess recorded.
+const first_faults_file: [u8] = embed "../test/earlier_faults/state.0"
+const second_faults_file: [u8] = embed "../test/earlier_faults/state.1"
+
+test "a fault that an earlier release saved isn't closed, and can be billed" {
+  play_on([("data/state.0", first_faults_file), ("data/state.1", second_faults_file)], () => {
+    reset_password("tess")
+    tab = signed_in("tess").open_tab("/faults")
+    expect tab.texts(css(".billing")) == ["Not closed"]
+    tab.click("Aqua 700 washer")
+    tab.click("Close and bill Door seal")
+    for field in ["Parts cost", "Labor cost"] { tab.type(field, "10") }
+    tab.click("Issue bill")
+    tab.click("See bill 1")
+    expect tab.texts(css(".stats dd")) == ["20.00", "0.00"]
   })
 }
