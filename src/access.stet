@@ -35,6 +35,12 @@ pub spec fn may_see(user: User, db: State, machine_id: Str) -> Bool {
   role_sees(roles.with_rank(user.role), db.dealers.row(user.id), db, machine_id)
 }
 
+// The user is at the repair desk, or works for this dealership.
+pub spec fn may_see_rows_of(user: User, db: State, owner: Str) -> Bool {
+  role = roles.with_rank(user.role)
+  role is :technician | :admin or (role is :dealer and db.dealers.row(user.id) == owner)
+}
+
 spec fn role_sees(role: Role, dealership_id: Text?, db: State, machine_id: Str) -> Bool {
   db.sales.row(machine_id) is some(sale)
     and (role is :technician | :admin or (role is :dealer and dealership_id == sale.owner))
@@ -178,7 +184,38 @@ pub fn visible_document(db: State, viewer: Viewer, key: (Text, Int)) -> Document
 }
 
 pub fn documents_of(db: State, viewer: Viewer, found: Machine) -> List<Document> {
-  db.documents.all_with_key(it => it.machine, found.id).values().map(it => opened(viewer, it))
+  db.documents.all_with_key(it => it.machine, found.id).keys().map(key => opened(db, viewer, key))
+}
+
+spec fn is_in_month(row: Private<Document>?, dealership_id: Str, month: YearMonth) -> Bool {
+  row?.owner == dealership_id
+    and inside(row) is some(document)
+    and (document.issued_on.year, document.issued_on.month) == (month.year, month.month)
+}
+
+// These are the dealership's documents that are dated in the month, with none added or left out.
+pub spec fn are_all_documents_in(
+  found: [Document],
+  db: State,
+  dealership_id: Text,
+  month: YearMonth,
+) -> Bool {
+  has_each = every key: (Text, Int) {
+    if is_in_month(db.documents.row(key), dealership_id, month) {
+      any document in found { inside(db.documents.row(key)) == document }
+    }
+  }
+
+  has_no_other = every document in found {
+    any key: (Text, Int) {
+      is_in_month(db.documents.row(key), dealership_id, month)
+        and inside(db.documents.row(key)) == document
+    }
+  }
+
+  has_each
+    and has_no_other
+    and found.size == db.documents.rows_with(it => it.statement, (dealership_id, month)).size()
 }
 
 pub fn documents_in(
@@ -187,15 +224,19 @@ pub fn documents_in(
   dealership_id: Text,
   month: YearMonth,
 ) -> List<Document> {
+  claim if succeeds { are_all_documents_in(result, db, dealership_id, month) }
+
   is_own = viewer.role is :dealer and viewer.dealership_id == dealership_id
   if not (is_own or viewer.sees_every_dealership()) or not db.dealerships.has(dealership_id) {
     fail calls.not_found("That statement isn't on your list.")
   }
 
-  db.documents
-    .all_with_key(it => it.statement, (dealership_id, month))
-    .values()
-    .map(it => opened(viewer, it))
+  keys = db.documents.all_with_key(it => it.statement, (dealership_id, month)).keys()
+  prove every key: (Text, Int) {
+    keys.has(key) == is_in_month(db.documents.row(key), dealership_id, month)
+  }
+
+  keys.map(key => opened(db, viewer, key))
 }
 
 pub fn dealerships_in_overview(db: State, viewer: Viewer) -> List<Dealership> {
@@ -206,13 +247,23 @@ pub fn dealerships_in_overview(db: State, viewer: Viewer) -> List<Dealership> {
   dealerships.by_name(db)
 }
 
-// The bill that a fault of a visible machine is closed with, or none if it isn't closed.
-pub fn standing_bill(db: State, viewer: Viewer, fault_key: (Text, Text)) -> Document? {
-  stored = db.documents.get(try db.closed.get(fault_key)) else panic("a bill never disappears")
-  opened(viewer, stored)
+// The bill that one of the machine's faults is closed with, or none if it isn't closed.
+pub fn standing_bill(db: State, viewer: Viewer, found: Machine, fault_id: Text) -> Document? {
+  claim result == db.bill_for((found.id, fault_id))
+
+  key = try db.closed.get((found.id, fault_id))
+  bill = opened(db, viewer, key)
+  if bill.key() != key or key.0 != found.dealership_id or bill.fault_key() != (found.id, fault_id) {
+    panic("a fault is closed with its own bill")
+  }
+
+  bill
 }
 
-fn opened(viewer: Viewer, stored: Private<Document>) -> Document {
+fn opened(db: State, viewer: Viewer, key: (Text, Int)) -> Document {
+  claim inside(db.documents.row(key)) == result
+
+  stored = db.documents.get(key) else panic("a document never disappears")
   open(viewer, stored) else panic("a document belongs to its machine's dealership")
 }
 

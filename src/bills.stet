@@ -10,7 +10,7 @@ import ./faults
 import ./history
 import ./machine { Both, Machine }
 import ./records { Fault }
-import ./state { State }
+import ./state { State, inside }
 
 // What a technician goes by in closing a fault. The count of its documents tells a fault that has
 // since been closed and reopened from the one that they saw.
@@ -28,6 +28,27 @@ export mutation close(
   seen: Seen<Quote>,
   costs: Costs,
 ) -> Int {
+  // The fault is now closed with a bill of today's, for these costs and the payers that were seen.
+  claim if succeeds {
+    db.bill_for((machine_id, id)) is some(bill)
+      and (bill.number, bill.issued_on) == (result, zone.to_local((old tx).now).date)
+      and bill.kind is :bill
+      and (bill.repair.parts.cost, bill.repair.labor.cost) == (costs.parts, costs.labor)
+      and bill.repair.parts.payer == seen.value.payers.parts
+      and bill.repair.labor.payer == seen.value.payers.labor
+  }
+
+  claim if succeeds {
+    inside((old db).faults.row((machine_id, id))) == seen.value.fault
+      and db.bill_for((machine_id, id)) is some(bill)
+      and (old db).dealerships.row(bill.dealership_id) == bill.repair.dealership
+      and any sold: Machine {
+        sold.id == machine_id
+          and access.is_as_saved(sold, old db)
+          and is_true_to(bill.repair, sold, seen.value.fault)
+      }
+  }
+
   found = access.machine_to(:bill, db, user, machine_id, tx.now, zone)
   fault = faults.unclosed_fault(db, found, id)
   if fault.has_open_stay() {
@@ -57,6 +78,26 @@ export mutation close(
   issue_next(edit db, tx, zone, found, :bill, repair)
 }
 
+spec fn is_true_to(repair: Repair, found: Machine, fault: Fault) -> Bool {
+  sale = found.sale
+  (repair.customer, repair.product, repair.serial) == (sale.customer, sale.product, sale.serial)
+    and (repair.description, repair.reported_on) == (fault.description, fault.reported_on)
+    and any verdicts: Both<Verdict> {
+      found.has_verdicts(verdicts, fault.reported_on)
+        and follows(repair.parts, verdicts.parts)
+        and follows(repair.labor, verdicts.labor)
+    }
+}
+
+spec fn follows(charged: Charge, verdict: Verdict) -> Bool {
+  charged.payer == verdict.payer
+    and if verdict.coverage.months == 0 {
+      charged.ends_on is none
+    } else {
+      charged.ends_on == verdict.coverage.ends_on
+    }
+}
+
 // `seen` is the number of the bill that the technician saw. Returns the credit note's.
 export mutation reopen(
   user: User,
@@ -68,8 +109,18 @@ export mutation reopen(
   seen: Seen<Int?>,
   reason: Reason,
 ) -> Int {
+  // The bill that was seen is reversed today, for this reason.
+  claim if succeeds {
+    (old db).bill_for((machine_id, id)) is some(reversed)
+      and seen.value == reversed.number
+      and db.closed.row((machine_id, id)) is none
+      and inside(db.documents.row((reversed.dealership_id, result))) is some(note)
+      and note.kind == :credit_note(reversed.number, reason)
+      and (note.repair, note.issued_on) == (reversed.repair, zone.to_local((old tx).now).date)
+  }
+
   found = access.machine_to(:bill, db, user, machine_id, tx.now, zone)
-  bill = access.standing_bill(db, access.viewer_for(db, user), (machine_id, id))
+  bill = access.standing_bill(db, access.viewer_for(db, user), found, id)
     else fail calls.invalid("This fault isn't closed. It may have been reopened already.")
   seen.check_unchanged(bill.number)
   issue_next(edit db, tx, zone, found, :credit_note(bill.number, reason), bill.repair)
@@ -78,6 +129,12 @@ export mutation reopen(
 pub data DocumentDetails { document: Document, line: Line }
 
 export query get(user: User, db: State, dealership_id: Text, number: Int) -> DocumentDetails {
+  spec row = db.documents.row((dealership_id, number))
+  claim succeeds == (row is some(stored) and access.may_see_rows_of(user, db, stored.owner))
+  claim if succeeds {
+    inside(row) == result.document and result.line.is_right_for(result.document)
+  }
+
   document = access.visible_document(db, access.viewer_for(db, user), (dealership_id, number))
   DocumentDetails { document, line: document.line() }
 }

@@ -50,6 +50,8 @@ pub table Billing | label: Str {
 
 // `bill` is the one that the fault is closed with, and `verdicts` are as they stand now.
 pub fn billing(bill: Document?, verdicts: Both<Verdict>) -> Billing {
+  claim result.is_right_for(bill, verdicts.parts.payer, verdicts.labor.payer)
+
   repair = bill?.repair else return :not_closed
   is_right = repair.parts.agrees_with(verdicts.parts) and repair.labor.agrees_with(verdicts.labor)
   if is_right { :billed } else { :out_of_date }
@@ -81,6 +83,12 @@ fn Charge.share_of(self, payer: Payer) -> Money {
 }
 
 pub fn Document.line(self) -> Line {
+  claim result.is_right_for(self)
+
+  // Whoever pays, no cent is lost, or charged to both of them.
+  claim result.shares.parts.units + result.shares.labor.units + result.shares.customer.units
+    == @signed(@repair.parts.cost.units + @repair.labor.cost.units)
+
   Repair { product, serial, description, parts, labor, .. } = @repair
   is_credit_note = @kind is not :bill
   sign = if is_credit_note { -1 } else { 1 }
@@ -98,4 +106,37 @@ pub fn Document.line(self) -> Line {
       customer: (parts.share_of(:customer) + labor.share_of(:customer)) * sign,
     },
   }
+}
+
+// ## What the claims mean by a right answer
+
+spec fn Charge.cents_for(self, payer: Payer) -> Int {
+  if @payer == payer { @cost.units } else { 0 }
+}
+
+pub spec fn Repair.cents_for(self, payer: Payer) -> Int {
+  @parts.cents_for(payer) + @labor.cents_for(payer)
+}
+
+pub spec fn Document.signed(self, cents: Int) -> Int {
+  if @kind is :bill { cents } else { -cents }
+}
+
+pub spec fn Line.is_right_for(self, document: Document) -> Bool {
+  repair = document.repair
+  (@dealership_id, @number, @issued_on)
+      == (document.dealership_id, document.number, document.issued_on)
+    and @is_credit_note == (document.kind is not :bill)
+    and (@product, @serial, @description) == (repair.product, repair.serial, repair.description)
+    and @shares.parts.units == document.signed(repair.parts.cents_for(:warranty))
+    and @shares.labor.units == document.signed(repair.labor.cents_for(:warranty))
+    and @shares.customer.units == document.signed(repair.cents_for(:customer))
+}
+
+// `parts` and `labor` are the payers that the fault's verdicts name now.
+pub spec fn Billing.is_right_for(self, standing: Document?, parts: Payer, labor: Payer) -> Bool {
+  bill = standing else return self is :not_closed
+  has_moved = (bill.repair.parts.cost > 0 and bill.repair.parts.payer != parts)
+    or (bill.repair.labor.cost > 0 and bill.repair.labor.payer != labor)
+  if has_moved { self is :out_of_date } else { self is :billed }
 }

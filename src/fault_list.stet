@@ -40,6 +40,7 @@ spec fn FaultRow.is_right_about(self, found: Machine) -> Bool {
 
 spec fn FaultRow.is_right_for(self, user: User, db: State) -> Bool {
   access.may_see(user, db, @machine_id)
+    and @billing.is_right_for(db.bill_for((@machine_id, @id)), @parts, @labor)
     and any found: Machine { access.is_as_saved(found, db) and @is_right_about(found) }
 }
 
@@ -79,6 +80,11 @@ fn is_ticked(value: Str, ticked: [Text]) -> Bool { ticked.is_empty() or ticked.h
 
 fn row_for(db: State, viewer: Viewer, found: Machine, saved: SavedFault) -> FaultRow {
   claim if found.faults.has(saved) { result.is_right_about(found) }
+  claim result.billing.is_right_for(
+    db.bill_for((result.machine_id, result.id)),
+    result.parts,
+    result.labor,
+  )
 
   verdicts = found.judge(saved.fault)
   FaultRow {
@@ -91,7 +97,7 @@ fn row_for(db: State, viewer: Viewer, found: Machine, saved: SavedFault) -> Faul
     reported_on: saved.fault.reported_on,
     parts: verdicts.parts.payer,
     labor: verdicts.labor.payer,
-    billing: documents.billing(access.standing_bill(db, viewer, (found.id, saved.id)), verdicts),
+    billing: documents.billing(access.standing_bill(db, viewer, found, saved.id), verdicts),
   }
 }
 

@@ -26,6 +26,7 @@ export mutation record(
   found = access.machine_to(:repair, db, user, machine_id, tx.now, zone)
   check_fault(found, fault, calendar.today(tx.now, zone))
   id = tx.new_id()
+  if db.faults.has((machine_id, id)) { panic("a new id is never in use") }
   history.change_fault(edit db, tx, found, id, fault)
 }
 

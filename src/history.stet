@@ -1,6 +1,7 @@
 // Changing a sale or a fault, and writing that in its machine's history.
 import server/backend { ServerZone, Tx, User }
 import server/private_rows { Private }
+import ./coverage { Payer }
 import ./documents { Document }
 import ./machine { Machine }
 import ./records { Change, Fault, Sale }
@@ -78,6 +79,24 @@ pub fn change_fault(edit db: State, tx: Tx, found: Machine, id: Str, after: Faul
 
 // Closes a fault with a bill, or reopens it with a credit note.
 pub fn issue(edit db: State, tx: Tx, document: Document) {
+  spec machine_id = document.repair.machine_id
+  spec change = Change.issued(document)
+  claim is_real(old db, db, machine_id, change)
+  claim is_appended(old db, db, machine_id, document.dealership_id, change)
+  claim db.documents.differs_only_at((old db).documents, document.key())
+  claim db.documents.count_in(:under(document.dealership_id))
+    == (old db).documents.count_in(:under(document.dealership_id)) + 1
+  claim every key: (Text, Text) {
+    every payer: Payer {
+      db.total_charged(key, payer) - (old db).total_charged(key, payer)
+        == (if key == document.fault_key() {
+          document.signed(document.repair.cents_for(payer))
+        } else {
+          0
+        })
+    }
+  }
+
   db.documents.insert(document.key(), Private(document.dealership_id, document))
   match document.kind {
     :bill => db.closed.put(document.fault_key(), document.key())

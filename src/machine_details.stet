@@ -62,6 +62,14 @@ spec fn judges_each_fault(judged: [JudgedFault], found: Machine) -> Bool {
     and every it in judged { found.has_verdicts(it.verdicts, it.fault.reported_on) }
 }
 
+spec fn JudgedFault.has_right_mark(self, db: State, machine_id: Text) -> Bool {
+  @billing.is_right_for(
+    db.bill_for((machine_id, @id)),
+    @verdicts.parts.payer,
+    @verdicts.labor.payer,
+  )
+}
+
 // Each of the machine's entries is shown as it was saved, and nothing else is.
 spec fn tells_history(shown: [Event], db: State, id: Str) -> Bool {
   (every event in shown { event.is_as_saved(db, id) }) and every number: Int {
@@ -118,6 +126,10 @@ export query get(user: User, db: State, now: Now, zone: ServerZone, id: Text) ->
     }
   }
 
+  claim if succeeds {
+    every judged in result.faults { judged.has_right_mark(db, id) }
+  }
+
   claim if succeeds { tells_history(result.history, db, id) }
   claim if succeeds { result.today == zone.to_local(now).date }
   claim if succeeds and roles.with_rank(user.role) is :dealer {
@@ -159,19 +171,19 @@ export query get(user: User, db: State, now: Now, zone: ServerZone, id: Text) ->
 
 fn judged_faults(db: State, viewer: Viewer, found: Machine) -> List<JudgedFault> {
   claim judges_each_fault(result, found)
+  claim every judged in result { judged.has_right_mark(db, found.id) }
 
   newest_first = found.faults.sorted_by(saved => saved.fault.reported_on).reversed()
   newest_first.map(saved => {
-    key = (found.id, saved.id)
     verdicts = found.judge(saved.fault)
-    bill = access.standing_bill(db, viewer, key)
+    bill = access.standing_bill(db, viewer, found, saved.id)
     JudgedFault {
       id: saved.id,
       fault: saved.fault,
       verdicts,
       billing: documents.billing(bill, verdicts),
       bill_number: bill?.number,
-      document_count: db.document_count(key),
+      document_count: db.document_count((found.id, saved.id)),
     }
   })
 }

@@ -7,6 +7,7 @@ import server/private_rows { Private }
 import server/saved_state
 import server/store
 import ./calendar
+import ./coverage { Payer }
 import ./documents { Document }
 import ./records { Change, Fault, Name, Sale }
 import ./roles { Role }
@@ -133,6 +134,11 @@ pub fn State.is_billed(self, machine_id: Str) -> Bool {
   @documents.count_by(it => it.machine, machine_id) > 0
 }
 
+// The bill that a fault is closed with.
+pub spec fn State.bill_for(self, fault_key: (Text, Text)) -> Document? {
+  inside(@documents.row(try @closed.row(fault_key)))
+}
+
 pub fn State.document_count(self, fault_key: (Text, Text)) -> Int {
   @documents.count_by(it => it.fault, fault_key)
 }
@@ -252,19 +258,28 @@ pub State is saved_state.Stored {
       opened(row) is some(document) and closes_or_reopens(before, after, document)
     })
 
+    kept_charges =
+      tx.keeps_rule("a bill closes its fault, and a credit note reverses that", are_due)
+    proved require kept_charges
+
     one_each = closed.all_changes(before.closed, (key, _, _) => {
       after.document_count(key) == before.document_count(key) + 1
     })
 
-    kept_charges =
-      tx.keeps_rule("closing issues one bill, and reopening reverses it", are_due and one_each)
-    proved require kept_charges
+    tx.guard_rule("closing or reopening a fault issues just one document", one_each)
 
     none_closed = faults.all_changes(
       before.faults,
       (key, _, _) => not before.closed.has(key) and not closed.has(key),
     )
     tx.guard_rule("a closed fault is never changed or removed", none_closed)
+
+    if not tx.skips_proof {
+      proved require if before.charges_each_repair_once() { after.charges_each_repair_once() }
+      proved require if before.has_only_finished_faults_closed() {
+        none_closed and after.has_only_finished_faults_closed()
+      }
+    }
 
     respects_bills = sales.all_changes(before.sales, (id, old_sale, new_sale) => {
       old_sale is none or not after.is_billed(id) or (is_admin and new_sale is not none)
@@ -381,6 +396,47 @@ fn State.has_dates_in_order(self, machine_id: Str) -> Bool {
   @faults.all().under(machine_id).values().all(stored => {
     stored.read(reader) is some(fault) and fault.reported_on >= sale.sold_on
   })
+}
+
+// ## What's been billed
+
+// To the cent, a fault's bills less its credit notes come to what its bill charges while it's
+// closed, and to nothing otherwise. That holds for each payer.
+spec fn State.charges_each_repair_once(self) -> Bool {
+  every key: (Text, Text) {
+    (@closed.row(key) is none) == (@bill_for(key) is none) and every payer: Payer {
+      @total_charged(key, payer)
+        == (if @bill_for(key) is some(bill) { bill.repair.cents_for(payer) } else { 0 })
+    }
+  }
+}
+
+pub spec fn State.total_charged(self, fault_key: (Text, Text), payer: Payer) -> Int {
+  @documents.sum(row => cents_charged(row, fault_key, payer))
+}
+
+spec fn cents_charged(row: Private<Document>, fault_key: (Text, Text), payer: Payer) -> Int {
+  document = inside(some(row)) else return 0
+  if document.fault_key() == fault_key {
+    document.signed(document.repair.cents_for(payer))
+  } else {
+    0
+  }
+}
+
+spec fn State.has_only_finished_faults_closed(self) -> Bool {
+  every key: (Text, Text) {
+    if @closed.row(key) is not none {
+      inside(@faults.row(key)) is some(fault)
+        and every stay in fault.stays { stay.left_on is not none }
+    }
+  }
+}
+
+// Both are true of a new store, and of any that was saved before there were bills.
+pub proof fn starts_out_right(db: State) {
+  require identical(db.documents, State {}.documents) and identical(db.closed, State {}.closed)
+  claim db.charges_each_repair_once() and db.has_only_finished_faults_closed()
 }
 
 fn closes_or_reopens(before: State, after: State, document: Document) -> Bool {

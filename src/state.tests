@@ -201,7 +201,8 @@ test "no fault is reported before its machine was sold" {
 // ## Bills
 
 const misnumbered = "a document has the next number of its machine's dealership"
-const mischarged = "closing issues one bill, and reopening reverses it"
+const mischarged = "a bill closes its fault, and a credit note reverses that"
+const not_one = "closing or reopening a fault issues just one document"
 
 fn credit_note(
   number: Int,
@@ -244,17 +245,17 @@ test "a fault isn't billed twice, billed and left open, or closed with no bill" 
   row = Private("north", bill(2, "drum"))
   expect refusing_rule("ed", :technician, db => db.documents.put(("north", 2), row)) == mischarged
   expect refusing_rule("ed", :technician, db => db.closed.put(("dryer", "drum"), ("north", 1)))
-    == mischarged
+    == not_one
 }
 
 test "reopening takes one credit note, which exactly reverses the bill that stands" {
   expect filing([credit_note(2, cost: each(9.99, 10.01))]) == mischarged
   expect filing([credit_note(2, bill_number: 2)]) == mischarged
   expect filing([credit_note(2, "drum")]) == mischarged
-  expect filing([credit_note(2), credit_note(3)]) == mischarged
+  expect filing([credit_note(2), credit_note(3)]) == not_one
   row = Private("north", credit_note(2))
   expect refusing_rule("ed", :technician, db => db.documents.put(("north", 2), row)) == mischarged
-  expect refusing_rule("ed", :technician, db => db.closed.remove(("dryer", "leak"))) == mischarged
+  expect refusing_rule("ed", :technician, db => db.closed.remove(("dryer", "leak"))) == not_one
 }
 
 test "a closed fault is never changed or removed" {
