@@ -49,7 +49,7 @@ None.
 - Each dealer's account belongs to one dealership, and colleagues share its machines.
 - Two dealerships may register the same serial number, since refusing would tell one what the other has sold. The repair desk is warned of the double.
 - A sale's 14 days run through the 14th day after the day it was registered, in the desk's time zone, whatever its date of sale. They cover every field, and no correction starts them again. A sale that's removed and registered again has 14 days of its own.
-- A machine's screen tells its dealer the last day for corrections. After that it offers neither correcting nor removing, and says to ask an admin. A form that was left open is refused with the same advice.
+- A machine's screen tells its dealer the last day for corrections. After that it offers neither correcting nor removing, and says to ask an admin. A form that was left open is refused with the same advice. Once the machine has been billed, the screen says that in place of the last day.
 - A machine's screen shows the whole history of each removed sale of its dealership that at any time had its present serial number. Each is set apart and marked as removed, the latest removal first, and a notice near the top says that there is one. Like the machine's own history, they aren't printed.
 - A removed sale changes no end date and no verdict, and is in no list or count.
 
@@ -57,7 +57,7 @@ None.
 - The day of the sale is the first covered day, so 12 months from March 10 run through March 9. If the last month is too short to have that date, they run through its last day.
 - A warranty is 0 to 240 whole months. With 0, that part is never covered.
 - "Days left" includes today. Coverage is "ending soon" with 30 days left or fewer.
-- When a fault is covered, the app says "Warranty", and doesn't say whether the seller or the maker bears that.
+- When a fault is covered, the app says "Warranty pays", and its bill charges that to the dealership.
 - The day a machine arrives and the day it leaves both count, so a repair on the spot adds one day.
 - A stay that begins in time adds all of its days, even if it runs past the end date.
 - If a fault is reported in time, but the machine only arrives after the end date, the warranty pays for that fault and the stay adds nothing.
@@ -70,11 +70,11 @@ None.
 
 ### Closing, reopening and statements
 - Closing a fault issues a bill, dated today at the desk. It keeps the dealership, customer, product, serial number, fault, report day, costs, payers and both end dates when reported, as they then were. A warranty of 0 months has no end date, and the bill says "Not included".
-- Closing is refused if the fault or its payers have changed since the technician saw them. Being closed and reopened meanwhile counts as a change.
+- Closing is refused if the fault or its payers have changed since the technician saw them. Being closed and reopened meanwhile counts as a change. A fault with an open stay has no button for closing.
 - Reopening a fault issues a credit note, dated today, with the bill's number and the reason. It repeats the bill's names and dates, whatever has been corrected since. It's refused unless the technician saw the bill that now stands.
 - A closed fault is marked "Bill out of date" while a verdict differs from its bill's payer, for a cost above zero. Nothing is issued until a technician reopens it.
 - A fault is just one of not closed, billed and bill out of date, so the filter "Billed" leaves out those that are marked.
-- A machine's screen lists all of its bills and credit notes by number, even those of a removed fault. Each opens on a screen of its own, for printing.
+- A machine's screen lists all of its bills and credit notes by number, even those of a removed fault. Each opens on a screen of its own, which prints without the app's header. A credit note's reason is printed too.
 - A statement lists by number the bills and credit notes that are dated in its calendar month, with credit notes negative. Its heading has the dealership's present name, and its lines have the names on their bills.
 - The overview has every dealership, even one that owes nothing for the month.
 

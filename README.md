@@ -1,9 +1,9 @@
 # Warranty Time Remaining
 
-A repair desk's web app. It tells whether an appliance is still covered once its days in the workshop are added back, who pays for the parts and the labor of each fault, and how each end date was reached.
+A repair desk's web app. It tells whether an appliance is still covered once its days in the workshop are added back, who pays for the parts and the labor of each fault, and how each end date was reached. It bills each repair, and gives each dealership a monthly statement.
 
-- **Dealers** register sales, have 14 days to correct them, and see only what their dealership sold.
-- **Technicians** look up any machine, record its faults, check it in and hand it back.
+- **Dealers** register sales, have 14 days to correct them, and see only what their dealership sold and owes.
+- **Technicians** look up any machine, record its faults, check it in and hand it back. They close a fault with a bill, and reopen it with a credit note.
 - **Admins** give roles, name dealerships and correct sales. They can demote or disable each other.
 
 [NOTES.md](NOTES.md) has the rules.
@@ -27,7 +27,7 @@ These hold for any saved sale and faults, from the rows in the store to what the
 - **The original end date** is the eve of the same date that many months on, or the last day of a month that has no such date. It gives 28 to 31 days for each month, and is never earlier for a later sale or for more months.
 - **The end date** is the one you'd get by crossing off a day of warranty for each day that the machine wasn't in the workshop. So overlapping stays add a day once, and no stay revives coverage that had ended. The days left, and a status such as "Ending soon", follow from it.
 - **A fault's "End date when reported"** is the one that the workshop days before its report give. The warranty pays exactly when the day of the report is covered by that count, so no workshop day from then on changes who pays.
-- **The working** has a line for each stay that had begun, in order of arrival, and adds up. A line says "Began after the coverage had ended", and adds nothing, exactly when no day was left. Any other adds the days that no line above it has, and says "Overlaps an earlier stay" if that isn't all of them. Its end date is the one above it plus those days. A day before the sale would be called an overlap too, but the checks at run time keep such a stay from being saved.
+- **The working** has a line for each stay that had begun, in order of arrival and with its true dates, and adds up. A line says "Began after the coverage had ended", and adds nothing, exactly when no day was left. Any other adds those of its days, through today or before the report, that no line above it has, and says "Overlaps an earlier stay" if that isn't all of them. Its end date is the one above it plus those days. A day before the sale would be called an overlap too, but the checks at run time keep such a stay from being saved.
 
 A machine's screen is sent every one of its faults. In the three lists, each row has the right end dates, days left or payers. The workshop's list has every machine that's there and that the user may see. That the other two leave no row out is only tested, and so are the names and serial numbers in the rows.
 
@@ -49,47 +49,70 @@ For each of today's mutations, if it succeeds:
 - A check-in found just the stays that the technician saw. It keeps them, and adds one that's open from today.
 - A hand-back ends all of the machine's open stays today, each of which the technician saw, and moves none of its faults' other dates.
 
-A dealer's screen is sent the last day for corrections, and allows correcting and removing exactly while that hasn't passed and the machine has no faults. That any valid change is accepted is only tested.
+A dealer's screen is sent the last day for corrections, and allows correcting and removing exactly while that hasn't passed and the machine has no faults or bills. That any valid change is accepted is only tested.
+
+### Bills and statements
+For every mutation, including any that's added later:
+- A bill or a credit note never changes or disappears. Only a technician issues one, or closes or reopens a fault.
+- Each takes the next number of its machine's dealership, and is in that machine's history.
+- A bill closes a fault that wasn't closed. A credit note reopens one, and repeats the bill that it was closed with.
+- **No repair is charged twice.** For each payer and to the cent, a fault's bills less its credit notes come to the bill that it's closed with, or to nothing if it isn't closed.
+- A closed fault has no open stay, and is never changed or removed.
+- A billed machine's sale is never removed, and only an admin corrects it.
+
+The rules on charging twice and on closed faults are proved to hold of a store with no bills, and to be kept by each change. So they don't cover bills that other code has saved.
+
+For today's routes, if they succeed:
+- A bill is dated today, and has the costs that were sent and the payers that the technician saw, who also saw the fault just as it was. Its payers and end dates are the fault's verdicts, and its names are those that were saved then.
+- A credit note is dated today, has the reason that was sent, and reverses the bill that the technician saw.
+- A fault is marked "Bill out of date" exactly while it's closed and a verdict differs from its bill's payer, for a cost above zero. That holds for a machine's screen and the Faults list.
+- A statement has a line for each of its dealership's documents that's dated in its month, and for no other. Each cost is in its payer's column, negative on a credit note. The totals add up the lines, and the dealership owes its parts and labor. The overview gives the same amounts.
+
+It's only tested that lines are in order of number, that a machine's list has all of its documents, that the overview has every dealership, that the Faults list's filters work, and that a late closing can't undo a reopening.
 
 ### Removed sales
 A machine's screen is sent the whole history of every removed sale of its dealership that ever had its serial number, and of no other. No end date or verdict depends on them, and no list has a row for one. It's only tested that each is sent once, with the latest removal first, that the counts leave them out, and that serial numbers are compared by just their letters and digits.
 
 ### Who sees what
-A machine's screen opens for technicians, admins and the dealership that sold it, and for nobody else. No list, and no warning of a double, has a row for a machine that the user may not open. Every entry of a removed sale that a dealer is sent is their own dealership's. Queries and mutations can look inside a saved sale, fault or change through just one function, which opens it for those same people.
+A machine's screen opens for technicians, admins and the dealership that sold it, and for nobody else. No list, and no warning of a double, has a row for a machine that the user may not open. Every entry of a removed sale that a dealer is sent is their own dealership's. A bill, a credit note or a statement opens for technicians, admins and its own dealership, and for nobody else. The overview opens for no dealer. Queries and mutations can look inside a saved sale, fault, bill, credit note or change through just one function, which opens it for those same people.
 
-That a count, a search or a refusal gives nothing else away is only tested. The same goes for the indexes of present and earlier serial numbers, which any query could read. An id shows when it was made.
+That a count, a search or a refusal gives nothing else away is only tested. The same goes for the indexes of serial numbers, and for documents' numbers and months, which any query could read. An id shows when it was made.
 
 ### Long queries
 No list goes by a search, a sort or a filter that's over the limits in src/list_query.stet. That those limits keep it quick is only tested.
 
 ## What's checked at run time
-- The store checks on every change that no fault is dated before its sale, that no dealership has a serial number twice, that the history gains as many entries as there were changes, and that only an admin sets someone else's name.
-- As a fault comes in, it's checked that no stay begins before the report, or ends before it begins.
+- The store checks on every change that no fault is dated before its sale, that no dealership has a serial number twice, that the history gains as many entries as there were changes, that closing or reopening issues just one document, and that only an admin sets someone else's name.
+- As a fault comes in, it's checked that no stay begins before the report, or ends before it begins. Costs and reasons are checked against their limits likewise.
 
 ## What's only tested
-- That valid changes are accepted, that corrections are saved as they were typed, and that the lists and their counts are complete. src/model.tests compares the server with a plain model after each of a generated run of sales, faults, corrections, new days and restarts.
+- That valid changes are accepted, that corrections are saved as they were typed, and that the lists and their counts are complete. src/model.tests compares the server with a plain model after each of a generated run of sales, faults, corrections, bills, credit notes, new days and restarts.
 - Searches, sorting, how long a machine has been in the workshop, and accounts.
-- All of the page, apart from which remark a line of the working gets. Scenes read its figures back, and compare them with dates worked out by hand.
+- All of the page, apart from when a line of the working says that it overlaps or began too late. Scenes read its figures back, and compare them with dates worked out by hand.
 - That no text, however long, pushes a column out of view. src/long_text.tests measures each role's screens in Chromium, at 1,280 pixels.
+- That a bill prints by itself, and a statement of 2,000 lines whole and within a sheet's width.
 - That what an earlier release saved still opens, and that a control character in one of its names blocks no other change.
 - People acting at once, screens that are out of date, lost replies, crashes and restarts.
 
-The lists work out each visible machine afresh, and open screens do that again after each save. With 50,000 machines, a list took 0.1 to 0.25 s, and the server 114 MB (test/busy_desk.py, with MACHINES=50000).
+The lists work out each visible machine afresh, and open screens do that again after each save. With 50,000 machines, a list took 0.1 to 0.25 s, and the server 120 MB. With 25,000 bills and credit notes in one month as well, their statement took 0.13 s, and the server 205 MB (test/busy_desk.py, with MACHINES=50000).
 
-A machine's screen is sent whole, and each fault's working lists every earlier stay. With 100 faults of 20 stays each it was 22 MB, and with 300 it didn't open. Nor did it after 70,000 corrections of a sale with the longest names. Its removed sales are sent whole too, and their entries count toward the same limit. With the longest names, 1,000 of them were 2 MB and 50,000 were 105 MB, and with 60,000 the server refused. 600 faults of 20 stays on one machine slowed the desk's fault lists to 1.2 s.
+In Chromium, a statement of 2,000 lines opened in 0.3 s, and took 15 s to print on 106 sheets. Past 10,000 lines every row is drawn, so that it still prints whole, and 10,050 took 14 s to open.
+
+A machine's screen is sent whole, and each fault's working lists every earlier stay. With 100 faults of 20 stays each it was 22 MB, and with 300 it didn't open. Nor did it after 70,000 corrections of a sale with the longest names. Its removed sales are sent whole too, and their entries count toward the same limit. With the longest names, 1,000 of them were 2 MB and 50,000 were 105 MB, and with 60,000 the server refused. Its bills and credit notes count too, and 10,000 with the longest texts were 49 MB. 600 faults of 20 stays on one machine slowed the desk's fault lists to 1.2 s.
 
 ## Where things are
 | | |
 |-|-|
 | src/extension.stet, coverage.stet | The warranty's arithmetic. Start here |
 | src/machine.stet | A machine's answers, and what the claims mean by a right one |
+| src/documents.stet | Bills and credit notes, and each payer's share |
 | src/records.stet, state.stet, history.stet | What's saved, and the rules for changing it |
 | src/access.stet | Who may see and do what |
 | src/names.stet | What a new name may hold |
-| src/sales.stet, faults.stet | What dealers and technicians do |
-| src/machine_list.stet, machine_details.stet, fault_list.stet | What the screens read |
+| src/sales.stet, faults.stet, bills.stet | What dealers and technicians do |
+| src/machine_list.stet, machine_details.stet, fault_list.stet, statements.stet | What the screens read |
 | src/search.stet, list_query.stet | Searching a list, and how much it may be asked |
-| test/earlier_data/ | What an earlier release saved, which src/earlier_data.tests starts from |
+| test/earlier_data/, earlier_faults/ | What earlier releases saved, which src/earlier_data.tests starts from |
 | site/src/ | The page, which starts in app.stet |
 
 The page uses Stet's look, data tables, dialogs, menus, toasts, tooltips, avatars and icons. It leaves out three parts that might have fit:
@@ -99,6 +122,8 @@ The page uses Stet's look, data tables, dialogs, menus, toasts, tooltips, avatar
 
 ## Putting it online
 Stet's pages are experimental, and `stet doc KNOWN.pages` lists their known bugs.
+
+Once a bill has been issued, a release from before there were bills refuses the data.
 
 For a hosting service, run `stet release --verify --target x86_64-linux-gnu` and then `stet deploy docker`, which adds a Dockerfile and out/backup. Ship everything in out/, and give it these settings. `stet doc DEPLOY BACKUPS` has the rest.
 - HOST=0.0.0.0 serves other machines, and PORT is 8080 by default. HOSTS lists the names that people call it by, separated by commas, such as notes.example.com or a router's nas.lan or nas.fritz.box. The server refuses any other, apart from an address or a local name such as localhost.
