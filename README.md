@@ -98,7 +98,7 @@ The lists work out each visible machine afresh, and open screens do that again a
 
 In Chromium, a statement of 2,000 lines opened in 0.3 s, and took 15 s to print on 106 sheets. Past 10,000 lines every row is drawn, so that it still prints whole, and 10,050 took 14 s to open.
 
-A machine's screen is sent whole, and each fault's working lists every earlier stay. With 100 faults of 20 stays each it was 22 MB, and with 300 it didn't open. Nor did it after 70,000 corrections of a sale with the longest names. Its removed sales are sent whole too, and their entries count toward the same limit. With the longest names, 1,000 of them were 2 MB and 50,000 were 105 MB, and with 60,000 the server refused. Its bills and credit notes count too, and 10,000 with the longest texts were 49 MB. 600 faults of 20 stays on one machine slowed the desk's fault lists to 1.2 s.
+A machine's screen is sent whole, and each fault's working lists every earlier stay. With 100 faults of 20 stays each it was 22 MB, and with 300 it didn't open. Nor did it after 70,000 corrections of a sale with the longest names. Its removed sales are sent whole too, and their entries count toward the same limit. With the longest names, 1,000 of them were 2 MB and 50,000 were 105 MB, and with 60,000 the server refused. Its bills and credit notes count too, and 10,000 with the longest texts were 50 MB. 600 faults of 20 stays on one machine slowed the desk's fault lists to 1.2 s.
 
 ## Where things are
 | | |
