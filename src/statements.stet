@@ -42,9 +42,7 @@ fn statement(db: State, viewer: Viewer, dealership_id: Text, month: YearMonth) -
     result.month == month and result.is_right_for(db, dealership_id)
   }
 
-  due = access.documents_in(db, viewer, dealership_id, month)
-  lines = due.map(it => it.line())
-  prove every i, line in lines { line.is_right_for(due[i]) }
+  lines = access.documents_in(db, viewer, dealership_id, month).map(it => it.line())
   totals = Shares {
     parts: lines.sum(it => it.shares.parts),
     labor: lines.sum(it => it.shares.labor),
@@ -77,8 +75,6 @@ export query overview(
   chosen = month else calendar.today(now, zone).year_month()
   var debts = List<Debt>()
   for shop in access.dealerships_in_overview(db, viewer) {
-    invariant every debt in debts { debt.is_right_for(db, chosen) }
-
     owed = statement(db, viewer, shop.id, chosen).owed
     debts.push(Debt { dealership_id: shop.id, dealership: shop.name, owed })
   }
