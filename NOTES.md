@@ -1,7 +1,9 @@
 # Notes
 
 ## Open questions
-None.
+The ticket on moving faults clashes with two rules that must always hold. Each rule was kept, on just the inputs where they clash. Is that what's wanted?
+- It has a move's entry name the other machine and link to it, but a dealer never learns of another dealership's sales. So if that machine is another dealership's, a dealer reads only "another machine".
+- It lets a fault move to any other machine, but no fault is reported before its machine was sold. So a move to a machine that was sold after the day of the report is refused, until one of those dates is corrected.
 
 ## Rules that must always hold
 
@@ -10,11 +12,11 @@ None.
 |-|-|-|
 | Someone who has just joined | Nothing | Waits for an admin to give them a role |
 | Dealer | The machines that their dealership sold, with their faults, history and bills, and its statements | Registers its sales. Corrects or removes one that has no faults and was never billed, within its 14 days |
-| Technician | Every machine, bill and statement, and the overview | Records, corrects and removes faults and workshop dates. Closes and reopens faults |
+| Technician | Every machine, bill and statement, and the overview | Records, corrects and removes faults and workshop dates. Moves, closes and reopens faults |
 | Admin | The same, and everyone's account | Gives roles and names dealerships. Corrects any sale, and removes one that has no faults and was never billed |
 
 - A dealer never sees or learns anything of another dealership's sales, removed or not, or of its bills.
-- Only technicians change faults and workshop dates, or close or reopen a fault. Not even an admin can.
+- Only technicians change faults and workshop dates, or move, close or reopen a fault. Not even an admin can.
 - Only a dealer registers a sale, and it stays with their dealership.
 - Once a machine has a fault, only an admin can correct its sale, since that can change who pays.
 - Once a machine has been billed, its sale is never removed, and only an admin corrects it, even if the bill was reversed and its fault removed.
@@ -32,6 +34,8 @@ None.
 - A dealership never has the same serial number twice.
 - No fault is reported before its machine was sold. No stay begins before its fault was reported, or ends before it begins.
 - A machine that has faults is never removed.
+- A move never loses or doubles a fault or a stay.
+- A refused move changes nothing on either machine.
 - Every change to a sale or a fault is written in the machine's history, under the name of whoever made it, with what was there before and after. The history has nothing else, and is never rewritten.
 - Removing a sale and registering it again never hides its earlier terms from those who may see the new one.
 
@@ -40,7 +44,7 @@ None.
 - No repair is charged twice: to the cent, a fault's bills less its credit notes come to its costs while it's closed, and to nothing for either payer otherwise.
 - Each cost goes whole to whoever its verdict names when the fault is closed. The dealership that sold the machine bears the warranty's share.
 - Each dealership's bills and credit notes share one run of numbers, from 1, with no gaps or repeats.
-- A closed fault has no open stay, and can't be edited, removed or checked in. Its stays still extend coverage.
+- A closed fault has no open stay, and can't be edited, moved, removed or checked in. Its stays still extend coverage.
 - Closing and reopening are changes to a fault, so they're in its machine's history.
 
 ## Other rules that a user would notice
@@ -61,17 +65,25 @@ None.
 - The day a machine arrives and the day it leaves both count, so a repair on the spot adds one day.
 - A stay that begins in time adds all of its days, even if it runs past the end date.
 - If a fault is reported in time, but the machine only arrives after the end date, the warranty pays for that fault and the stay adds nothing.
-- A stay extends only the sale that it was recorded under, even if another has the same serial number.
+- A stay extends only the sale that its fault is now under, even if another has the same serial number.
 - A stay with no leaving date counts through today, so the end date moves each day, and the machine stays on the Workshop screen, until someone ends it.
 - Handing a machine back ends all of its open stays, whichever faults they're for. A leaving date that's typed for one fault doesn't end another's stay.
 - A check-in or a hand-back is refused if a colleague has changed the stays that it's about since the screen showed them. The technician can then press again.
 - A fault shows each end date as it stood when the fault was reported, so it counts only the workshop days before then.
 - A line of the working gives its stay's true dates, or says that the machine is still in the workshop. If the stay ran into the day of the report, the line says that only the days before the report count, unless it began too late for any to count.
 
+### Moving a fault
+- A technician finds the other machine with the Machines list's search, and sees its product, serial number, customer and dealership before confirming. Its screen then opens. It may be another dealership's.
+- The fault keeps its description, report day and stays, even an open one, and they count for the new machine alone.
+- Each machine's history gains one entry, with the fault and its dates. It names the other machine's product, serial number and customer as they were at the move, and links to it, for those who may see that dealership's sales.
+- Moving issues nothing. Earlier bills and credit notes stay with the machine that they were issued for, which still counts as billed.
+- A move is refused if the fault is closed, differs from what the technician saw or is no longer on that machine, or if the chosen sale has been removed. A correction to the chosen sale doesn't stop it. A closed fault has no button for moving.
+
 ### Closing, reopening and statements
 - Closing a fault issues a bill, dated today at the desk. It keeps the dealership, customer, product, serial number, fault, report day, costs, payers and both end dates when reported, as they then were. A warranty of 0 months has no end date, and the bill says "Not included".
 - Closing is refused if the fault or its payers have changed since the technician saw them. Being closed and reopened meanwhile counts as a change. A fault with an open stay has no button for closing.
 - Reopening a fault issues a credit note, dated today, with the bill's number and the reason. It repeats the bill's names and dates, whatever has been corrected since. It's refused unless the technician saw the bill that now stands.
+- A bill that has been reversed has a notice above it, printed too, which names its credit note and links to it.
 - A closed fault is marked "Bill out of date" while a verdict differs from its bill's payer, for a cost above zero. Nothing is issued until a technician reopens it.
 - A fault is just one of not closed, billed and bill out of date, so the filter "Billed" leaves out those that are marked.
 - A machine's screen lists all of its bills and credit notes by number, even those of a removed fault. Each opens on a screen of its own, which prints without the app's header. A credit note's reason is printed too.
