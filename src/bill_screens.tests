@@ -3,8 +3,9 @@ import calls { Edit, Seen }
 import test_tabs { BrowserTab, css }
 import server/scenarios { becomes_true }
 import ./account { signed_in }
-import ./billing_desk { Washer }
-import ./desk { dealer, washer }
+import ./billing_desk { Washer, bill_and_credit }
+import ./bills
+import ./desk { dealer, leak, washer }
 import ./faults
 import ./main { play }
 import ./records { Sale }
@@ -46,6 +47,39 @@ test "a credit note names its bill, and shows it reversed" {
     expect totals(tab) == ["Northgate pays", "-199,999.98", "Rosa Marin pays", "0.00"]
     tab.click("bill 1")
     expect totals(tab) == ["Northgate pays", "199,999.98", "Rosa Marin pays", "0.00"]
+  })
+}
+
+test "a reversed bill reads as before, under a notice that's printed and leads to its credit note" {
+  play(() => {
+    sold = Washer()
+    tab = sold.dealer.open_tab(sold.bill_address(sold.close("Belt", 19.99, 45.1)))
+    parts = css("main > *")
+    before = tab.texts(parts)
+    _ = sold.reopen("Belt")
+    notice = "This bill was reversed by credit note 2."
+    expect becomes_true(15s, () => tab.texts(parts) == [notice] + before)
+    tab.set_printing(true)
+    expect tab.texts(css(".notice, h1")) == [notice, "Bill 1"]
+    tab.set_printing(false)
+    tab.click("credit note 2")
+    expect tab.texts(css(".notice, h1")) == ["Credit note 2"]
+  })
+}
+
+test "each reversed bill names its own credit note, and no other bill has a notice" {
+  play(() => {
+    (sold, bo) = (Washer(), dealer("bo", "Southgate"))
+    id = bo.send(Server.sales.register(washer()))
+    sold.tess.send(Server.faults.record(id, leak("2027-01-05")))
+    bill_and_credit(sold.tess, id, "Southgate's bill 1")
+
+    _ = (sold.close("Door seal", 1, 1), sold.close("Pump", 1, 1), sold.close("Belt", 1, 1))
+    _ = (sold.reopen("Pump"), sold.close("Pump", 1, 1), sold.reopen("Belt"), sold.reopen("Pump"))
+    _ = sold.close("Pump", 1, 1)
+    notes = sold.issued()
+      .map(it => sold.dealer.send(Server.bills.get(sold.dealership_id, it.number)).reversed_by)
+    expect notes == [none, 4, 6, none, 7, none, none, none]
   })
 }
 

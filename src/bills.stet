@@ -126,7 +126,13 @@ export mutation reopen(
   issue_next(edit db, tx, zone, found, :credit_note(bill.number, reason), bill.repair)
 }
 
-pub data DocumentDetails { document: Document, line: Line }
+// `reversed_by` is a credit note's number.
+pub data DocumentDetails { document: Document, line: Line, reversed_by: Int? }
+
+spec fn reverses(db: State, dealership_id: Str, note_number: Int, bill_number: Int) -> Bool {
+  inside(db.documents.row((dealership_id, note_number)))?.kind is some(:credit_note(reversed, _))
+    and reversed == bill_number
+}
 
 export query get(user: User, db: State, dealership_id: Text, number: Int) -> DocumentDetails {
   spec row = db.documents.row((dealership_id, number))
@@ -135,8 +141,18 @@ export query get(user: User, db: State, dealership_id: Text, number: Int) -> Doc
     inside(row) == result.document and result.line.is_right_for(result.document)
   }
 
+  // If a credit note reverses this bill, it's named, and no other document ever is.
+  claim if succeeds {
+    if result.reversed_by is some(note_number) {
+      reverses(db, dealership_id, note_number, number)
+    } else {
+      every other: Int { not reverses(db, dealership_id, other, number) }
+    }
+  }
+
   document = access.visible_document(db, access.viewer_for(db, user), (dealership_id, number))
-  DocumentDetails { document, line: document.line() }
+  note_keys = db.documents.all_with_key(it => it.reversed_bill, (dealership_id, number)).keys()
+  DocumentDetails { document, line: document.line(), reversed_by: note_keys.first()?.1 }
 }
 
 fn charge(cost: Cost, verdict: Verdict) -> Charge {

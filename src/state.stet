@@ -118,14 +118,18 @@ pub data DocumentIndexes {
   machine: store.Index<Text>,
   fault: store.Index<(Text, Text)>,
   statement: store.Index<(Text, YearMonth)>,
+  reversed_bill: store.Index<(Text, Int)>,
 }
 
 pub DocumentIndexes is store.Indexes<(Text, Int), Private<Document>> {
-  fn add_keys(edit self, _key: (Text, Int), stored: Private<Document>) {
+  fn add_keys(edit self, key: (Text, Int), stored: Private<Document>) {
     document = stored.read_for_index(@fault)
     @machine.add(document.repair.machine_id)
     @fault.add(document.fault_key())
     @statement.add((stored.owner, document.issued_on.year_month()))
+    if document.kind is :credit_note(bill_number, _) {
+      @reversed_bill.add((key.0, bill_number))
+    }
   }
 }
 

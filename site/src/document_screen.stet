@@ -1,5 +1,6 @@
 // One bill or credit note, as it's printed for the customer.
 import fields
+import icons { Icon }
 import locale
 import extra/data_table
 import ../../src/bills
@@ -18,6 +19,15 @@ view DocumentScreen(
 
   <title>"{@name}, {@repair.dealership}"</title>
   <main class="flow document">
+    if @shown.reversed_by is some(note_number) {
+      <div class="alert warning notice">
+        <Icon name={icons.undo_2}/>
+        <p>
+          "This bill was reversed by "
+          <a href="/bills/{dealership_id}/{note_number}">"credit note {note_number}"</a>"."
+        </p>
+      </div>
+    }
     <header>
       <hgroup>
         <h1>{@name}</h1>
