@@ -73,6 +73,7 @@ fn try_to_repair(outsiders: [TestClient], id: Str) {
   for outsider in outsiders {
     _ = outsider.post_call(Server.faults.record(id, fault))
     _ = outsider.post_call(Server.faults.correct(id, id, Edit.of(fault, fault)))
+    _ = outsider.post_call(Server.faults.move(id, id, Seen.of(fault), id))
     _ = outsider.post_call(Server.bills.close(id, id, seen, Costs { parts: 1, labor: 1 }))
   }
 }
@@ -146,9 +147,8 @@ fn set_up_users(name: Str) -> Customer {
 fn add_machines(name: Str, seller: TestClient, repairer: TestClient) {
   (mistake, spare) = (washer("{name}-1"), washer("{name}-2"))
   seller.send(Server.sales.remove(seller.send(Server.sales.register(mistake)), Seen.of(mistake)))
-  _ = seller.send(
-    Server.sales.correct(seller.send(Server.sales.register(spare)), Edit.of(spare, spare))
-  )
+  spare_id = seller.send(Server.sales.register(spare))
+  _ = seller.send(Server.sales.correct(spare_id, Edit.of(spare, spare)))
 
   (id, rattle) = (
     seller.send(Server.sales.register(washer("{name}-3"))),
@@ -159,8 +159,9 @@ fn add_machines(name: Str, seller: TestClient, repairer: TestClient) {
     ),
   )
   repairer.send(Server.faults.record(id, leak("2027-01-05", [stay("2027-01-06")], "{name} leak")))
-  repairer.send(Server.faults.record(id, rattle))
-  rattle_id = copy details(seller, id).faults[0].id
+  repairer.send(Server.faults.record(spare_id, rattle))
+  rattle_id = copy details(seller, spare_id).faults[0].id
+  repairer.send(Server.faults.move(spare_id, rattle_id, Seen.of(rattle), id))
   _ = repairer.send(Server.faults.correct(id, rattle_id, Edit.of(rattle, rattle)))
   bill_and_credit(repairer, id, "{name} reason")
   repairer.send(Server.faults.hand_back(id, Seen.of(details(repairer, id).open_stays)))

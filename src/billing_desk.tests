@@ -12,6 +12,7 @@ import ./faults
 import ./machine { Both }
 import ./machine_details { JudgedFault }
 import ./people { invited }
+import ./records { Sale }
 import ./sales
 
 pub data Washer { id: Text, dealership_id: Text, dealer: TestClient, tess: TestClient }
@@ -67,6 +68,21 @@ pub fn Washer.shorten_first_stay(self) {
   seal = @fault("Door seal")
   shorter = leak("2026-06-01", [stay("2026-06-01", "2026-06-06")], "Door seal")
   _ = @tess.send(Server.faults.correct(@id, seal.id, Edit.of(seal.fault, shorter)))
+}
+
+// Its labor runs through February 24, 2027, and its parts through February 24, 2028.
+pub fn ivos_sale() -> Sale {
+  Sale { ..washer("WM-1010", "2026-02-25"), customer: "Ivo Lind" }
+}
+
+// The washer that this one is mistaken for, which has no faults.
+pub fn Washer.look_alike(self) -> Washer {
+  Washer { ..self, id: @dealer.send(Server.sales.register(ivos_sale())) }
+}
+
+pub fn Washer.move(self, name: Str, target_id: Str) {
+  judged = @fault(name)
+  @tess.send(Server.faults.move(@id, judged.id, Seen.of(judged.fault), target_id))
 }
 
 // What its history says was issued, oldest first.

@@ -71,6 +71,34 @@ export mutation remove(
   history.change_fault(edit db, tx, found, id, after: none)
 }
 
+// Moves a fault, with its stays, to the machine that it should have been recorded on.
+// allow(mass-assignment): what was seen is only compared.
+export mutation move(
+  user: User,
+  edit db: State,
+  edit tx: Tx,
+  zone: ServerZone,
+  machine_id: Text,
+  id: Text,
+  seen: Seen<Fault>,
+  target_id: Text,
+) {
+  source = access.machine_to(:repair, db, user, machine_id, tx.now, zone)
+  fault = unclosed_fault(db, source, id)
+  seen.check_unchanged(fault)
+  if target_id == machine_id { fail calls.invalid("The fault is already on that machine.") }
+  if not db.sales.has(target_id) {
+    fail calls.invalid("The sale that you chose has been removed. Choose another machine.")
+  }
+
+  target = access.machine_to(:repair, db, user, target_id, tx.now, zone)
+  if fault.reported_on < target.sale.sold_on {
+    fail calls.invalid("A fault can't be moved to a machine that was sold after it was reported.")
+  }
+
+  history.move_fault(edit db, tx, source, target, id, fault)
+}
+
 // Begins a stay for this fault today. `seen` is the stays that the technician saw it had, so that
 // an old screen can't put back a machine that has been and gone.
 // allow(mass-assignment): what was seen is only compared.
@@ -206,7 +234,8 @@ pub fn unclosed_fault(db: State, found: Machine, id: Str) -> Fault {
     fail calls.invalid("This fault has already been closed. Reopen it to change it.")
   }
 
-  found.fault(id) else fail calls.not_found("That fault has been removed.")
+  found.fault(id)
+    else fail calls.not_found("That fault has been removed, or moved to another machine.")
 }
 
 fn check_fault(found: Machine, fault: Fault, today: Date) {

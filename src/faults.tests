@@ -22,6 +22,7 @@ test "neither its dealer nor an admin can touch a machine's faults or workshop d
         client.post_call(Server.faults.record(id, fault)),
         client.post_call(Server.faults.correct(id, fault_id, Edit.of(fault, leak("2027-01-05")))),
         client.post_call(Server.faults.remove(id, fault_id, Seen.of(fault))),
+        client.post_call(Server.faults.move(id, fault_id, Seen.of(fault), id)),
         client.post_call(Server.faults.check_in(id, fault_id, Seen.of(fault.stays))),
         client.post_call(Server.faults.hand_back(id, Seen.of(fault.stays))),
       ]
@@ -144,7 +145,7 @@ test "a fault isn't corrected or removed from a screen that's out of date" {
       and e.code == "changed_elsewhere"
     tess.send(Server.faults.remove(id, fault_id, Seen.of(second)))
     expect tess.send(Server.faults.check_in(id, fault_id, Seen.of(second.stays))) fails e
-      and e.message == "That fault has been removed."
+      and e.message == "That fault has been removed, or moved to another machine."
   })
 }
 

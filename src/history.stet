@@ -4,7 +4,7 @@ import server/private_rows { Private }
 import ./coverage { Payer }
 import ./documents { Document }
 import ./machine { Machine }
-import ./records { Change, Fault, Sale }
+import ./records { Change, Fault, OtherMachine, Sale }
 import ./roles { Role }
 import ./state { HistoryEntry, State, inside, is_real, is_written }
 
@@ -77,6 +77,33 @@ pub fn change_fault(edit db: State, tx: Tx, found: Machine, id: Str, after: Faul
   add_entry(edit db, tx, found.id, found.dealership_id, :fault(before, after))
 }
 
+// The fault keeps its id, and from now on belongs to the dealership that sold `target`.
+pub fn move_fault(edit db: State, tx: Tx, source: Machine, target: Machine, id: Str, fault: Fault) {
+  db.faults.remove((source.id, id))
+  db.faults.insert((target.id, id), Private(target.dealership_id, fault))
+  add_entry(
+    edit db,
+    tx,
+    source.id,
+    source.dealership_id,
+    :moved_out(id, fault),
+    other_machine: named(target),
+  )
+  add_entry(
+    edit db,
+    tx,
+    target.id,
+    target.dealership_id,
+    :moved_in(id, fault),
+    other_machine: named(source),
+  )
+}
+
+fn named(found: Machine) -> Private<OtherMachine> {
+  Sale { product, serial, customer, .. } = found.sale
+  Private(found.dealership_id, OtherMachine { id: found.id, product, serial, customer })
+}
+
 // Closes a fault with a bill, or reopens it with a credit note.
 pub fn issue(edit db: State, tx: Tx, document: Document) {
   spec machine_id = document.repair.machine_id
@@ -106,7 +133,14 @@ pub fn issue(edit db: State, tx: Tx, document: Document) {
   add_entry(edit db, tx, document.repair.machine_id, document.dealership_id, :issued(document))
 }
 
-fn add_entry(edit db: State, tx: Tx, machine_id: Str, owner: Str, change: Change) {
+fn add_entry(
+  edit db: State,
+  tx: Tx,
+  machine_id: Str,
+  owner: Str,
+  change: Change,
+  other_machine: Private<OtherMachine>? = none,
+) {
   claim is_appended(old db, db, machine_id, owner, change)
 
   number = db.history.count_under(machine_id)
@@ -114,5 +148,6 @@ fn add_entry(edit db: State, tx: Tx, machine_id: Str, owner: Str, change: Change
     author_id: tx.user_id,
     at: tx.now,
     change: Private(owner, change),
+    other_machine,
   })
 }

@@ -8,7 +8,7 @@ import ./coverage { Coverage, Standing, Verdict }
 import ./dealerships
 import ./documents { Billing, Line }
 import ./machine { Both, Machine }
-import ./records { Change, Fault, Sale, Stay }
+import ./records { Change, Fault, OtherMachine, Sale, Stay }
 import ./roles
 import ./state { State, inside }
 
@@ -24,7 +24,14 @@ pub data JudgedFault {
 // Another dealership's machine that has the same serial number. A dealer never sees one.
 pub data Double { key id: Text, dealership: Text }
 
-pub data Event { key number: Int, author: Text, at: Moment, change: Change }
+// A move has `other_machine`, unless the user may not see that dealership's sales.
+pub data Event {
+  key number: Int,
+  author: Text,
+  at: Moment,
+  change: Change,
+  other_machine: OtherMachine?,
+}
 
 // Its history is newest first, so that begins with the removal.
 pub data RemovedSale { key id: Text, history: List<Event> }
@@ -229,7 +236,13 @@ fn events(db: State, viewer: Viewer, id: Str) -> List<Event> {
     change =
       access.open(viewer, entry.change) else panic("an entry belongs to its machine's dealership")
     author = account.name_of(db, entry.author_id)
-    shown.push(Event { number: row.key().1, author, at: entry.at, change })
+    other_machine = if entry.other_machine is some(stored) {
+      access.open(viewer, stored)
+    } else {
+      none
+    }
+
+    shown.push(Event { number: row.key().1, author, at: entry.at, change, other_machine })
   }
 
   shown

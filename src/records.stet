@@ -57,8 +57,15 @@ pub type Change =
   | sale(before: Sale?, after: Sale?)
   | fault(before: Fault?, after: Fault?)
   | issued(Document)
+  | moved_out(id: Text, fault: Fault)
+  | moved_in(id: Text, fault: Fault)
 
 pub Change is Json
+
+// The machine that a fault was moved to or from, with the names that it had then.
+pub data OtherMachine { id: Text, product: Text, serial: Text, customer: Text }
+
+pub OtherMachine is Json
 
 // People copy a serial number from a plate with or without its spaces, hyphens and capitals.
 pub fn serial_key(serial: Str) -> Text {

@@ -9,10 +9,17 @@ import server/store
 import ./calendar
 import ./coverage { Payer }
 import ./documents { Document }
-import ./records { Change, Fault, Name, Sale }
+import ./records { Change, Fault, Name, OtherMachine, Sale }
 import ./roles { Role }
 
-pub data HistoryEntry { author_id: Text, at: Moment, change: Private<Change> }
+pub data HistoryEntry {
+  author_id: Text,
+  at: Moment,
+  change: Private<Change>,
+
+  // Only a move has this. It's owned by that machine's dealership, which may be another.
+  other_machine: Private<OtherMachine>? = none,
+}
 
 pub type State {
   // By user id. Show these to others, and not email addresses.
@@ -127,9 +134,7 @@ pub DocumentIndexes is store.Indexes<(Text, Int), Private<Document>> {
     @machine.add(document.repair.machine_id)
     @fault.add(document.fault_key())
     @statement.add((stored.owner, document.issued_on.year_month()))
-    if document.kind is :credit_note(bill_number, _) {
-      @reversed_bill.add((key.0, bill_number))
-    }
+    if document.kind is :credit_note(bill_number, _) { @reversed_bill.add((key.0, bill_number)) }
   }
 }
 
@@ -312,7 +317,10 @@ pub State is saved_state.Stored {
     })
 
     faults_recorded = faults.all_changes(before.faults, (key, old_fault, new_fault) => {
-      has_new_entry(before, after, key.0, :fault(opened(old_fault), opened(new_fault)))
+      (was, now) = (opened(old_fault), opened(new_fault))
+      has_new_entry(before, after, key.0, :fault(was, now))
+        or (was is some(fault) and has_new_entry(before, after, key.0, :moved_out(key.1, fault)))
+        or (now is some(fault) and has_new_entry(before, after, key.0, :moved_in(key.1, fault)))
     })
 
     documents_recorded = documents.all_changes(before.documents, (_, _, row) => {
@@ -332,6 +340,32 @@ pub State is saved_state.Stored {
 
     kept_truth = tx.keeps_rule("the history has only changes that were really made", is_truthful)
     proved require kept_truth
+
+    are_paired = history.all_changes(before.history, (key, _, entry) => {
+      entry is some(added) and has_other_half(before, after, key.0, added)
+    })
+
+    kept_moves = tx.keeps_rule("a move never loses or doubles a fault", are_paired)
+    proved require kept_moves
+
+    names_truly = history.all_new_values(
+      before.history,
+      entry => entry.other_machine,
+      other => {
+        named = opened(other) else return true
+        stored = before.sales.get(named.id)
+        stored?.owner == other?.owner
+          and opened(stored) is some(sale)
+          and (named.product, named.serial, named.customer)
+            == (sale.product, sale.serial, sale.customer)
+      },
+    )
+
+    kept_other_machines = tx.keeps_rule(
+      "a move names the other machine as it is, and for its own dealership",
+      names_truly,
+    )
+    proved require kept_other_machines
 
     is_in_place = history.all_changes(before.history, ((id, number), _, entry) => {
       before.history.count_under(id) <= number < history.count_under(id)
@@ -456,6 +490,22 @@ fn closes_or_reopens(before: State, after: State, document: Document) -> Bool {
   }
 }
 
+// A fault that left one machine reached just one other, whole, whose latest entry says so.
+fn has_other_half(before: State, after: State, machine_id: Str, entry: HistoryEntry) -> Bool {
+  expected: Change = match opened(entry.change) {
+    some(:moved_out(id, fault)) => :moved_in(id, fault)
+    some(:moved_in(id, fault)) => :moved_out(id, fault)
+    else => return entry.other_machine is none
+  }
+
+  other = opened(entry.other_machine) else return false
+  number = after.history.count_under(other.id) - 1
+  latest = after.history.get((other.id, number)) else return false
+  number >= before.history.count_under(other.id)
+    and opened(latest.change) == expected
+    and opened(latest.other_machine)?.id == machine_id
+}
+
 // ## Comparing the history with the rows
 
 // Only the rules may call this, as main.stet claims.
@@ -506,11 +556,16 @@ fn has_happened(before: State, after: State, machine_id: Str, change: Change) ->
     }
     :issued(document) => not before.documents.has(document.key())
       and opened(after.documents.get(document.key())) == document
+    :moved_out(id, fault) => opened(before.faults.get((machine_id, id))) == fault
+      and not after.faults.has((machine_id, id))
+    :moved_in(id, fault) => not before.faults.has((machine_id, id))
+      and opened(after.faults.get((machine_id, id))) == fault
   }
 }
 
 // The machine's sale, or one of its faults, went from just what the change says was there before to
-// just what it says is there now. Or else just that document was issued.
+// just what it says is there now. Or else just that document was issued, or just that fault left
+// or arrived.
 pub spec fn is_real(before: State, after: State, machine_id: Str, change: Change) -> Bool {
   match change {
     :sale(was, now) => was != now
@@ -522,5 +577,9 @@ pub spec fn is_real(before: State, after: State, machine_id: Str, change: Change
     }
     :issued(document) => before.documents.row(document.key()) is none
       and inside(after.documents.row(document.key())) == document
+    :moved_out(id, fault) => inside(before.faults.row((machine_id, id))) == fault
+      and after.faults.row((machine_id, id)) is none
+    :moved_in(id, fault) => before.faults.row((machine_id, id)) is none
+      and inside(after.faults.row((machine_id, id))) == fault
   }
 }

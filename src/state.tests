@@ -390,3 +390,89 @@ test "the history is only added to, in one's own name" (role: Role) {
   expect broken_rule("bo", role, db => db.history.put(("washer", 0), by_bo)) == rewritten
   expect broken_rule("bo", role, db => db.history.put(("washer", 1), by_ann)) == rewritten
 }
+
+// ## Moves
+
+const unpaired = "a move never loses or doubles a fault"
+const misnamed = "a move names the other machine as it is, and for its own dealership"
+
+fn naming(id: Str, serial: Str, owner: Str = "north") -> Private<OtherMachine>? {
+  Private(owner, OtherMachine { id, product: "Machine", serial, customer: "Cy" })
+}
+
+// Ed takes the leak from the washer, and writes that in its history.
+fn take_leak(edit db: State, other_machine: Private<OtherMachine>? = naming("oven", "O1")) {
+  fault = opened(leak()) else panic("it's there")
+  db.faults.remove(("washer", "leak"))
+  entry = entry_by("ed", :moved_out("leak", fault))
+  db.history.put(("washer", 1), HistoryEntry { ..entry, other_machine })
+}
+
+// Ed gives a machine a fault, and writes that it came from the washer.
+fn give(edit db: State, machine_id: Text, row: Private<Fault> = leak()) {
+  fault = opened(row) else panic("it's there")
+  db.faults.put((machine_id, "leak"), row)
+  entry = entry_by("ed", :moved_in("leak", fault))
+  db.history.put((machine_id, 0), HistoryEntry { ..entry, other_machine: naming("washer", "W1") })
+}
+
+fn moving(make_edit: fn(edit State)) -> Text? { broken_rule("ed", :technician, make_edit) }
+
+test "a move never loses or doubles a fault, or changes its stays" {
+  expect moving(db => {
+    take_leak(edit db)
+    give(edit db, "oven")
+  }) is none
+
+  expect moving(db => take_leak(edit db)) == unpaired
+  expect moving(db => give(edit db, "oven")) == unpaired
+  expect moving(db => {
+    take_leak(edit db)
+    give(edit db, "oven", row: leak(left_on: "2026-06-09"))
+  }) == unpaired
+
+  // It reaches two machines.
+  var before = sample_state()
+  before.sales.insert("spare", sold("S1"))
+  var after = copy before, tx = saved_state.fake_tx("ed", Moment.epoch(), Role.technician.rank())
+  take_leak(edit after)
+  for machine_id in ["oven", "spare"] { give(edit after, machine_id) }
+  saved_state.run_rules(before, after, edit tx)
+  expect tx.broken_rule.map(rule => "{rule.text()}") == unpaired
+}
+
+test "the history can't tell of a move that left the fault behind, or that never arrived" {
+  is_left_behind = each(false, true)
+  broken = moving(db => {
+    take_leak(edit db)
+    give(edit db, "oven")
+    if is_left_behind {
+      db.faults.put(("washer", "leak"), leak())
+    } else {
+      db.faults.remove(("oven", "leak"))
+    }
+  })
+
+  expect broken == untrue
+}
+
+test "a move names the other machine as it is, and for its own dealership" {
+  mistakes: List<(Private<OtherMachine>?, Text)> = [
+    (naming("oven", "O2"), misnamed),
+    (naming("oven", "O1", owner: "harbor"), misnamed),
+    (naming("dryer", "D1"), unpaired),
+    (none, unpaired),
+  ]
+  for (other, rule) in mistakes {
+    broken = moving(db => {
+      take_leak(edit db, other_machine: other)
+      give(edit db, "oven")
+    })
+
+    expect broken == rule
+  }
+
+  entry = entry_by("ann", renumbered("O1", "O2"))
+  expect correcting_oven([(0, HistoryEntry { ..entry, other_machine: naming("washer", "W1") })])
+    == unpaired
+}

@@ -10,7 +10,15 @@ pub view HistoryList(events: List<Event>) {
     for entry in events {
       <li>
         <div>
-          <p><strong>{entry.author}</strong>" {summary(entry.change)}"</p>
+          <p>
+            <strong>{entry.author}</strong>" {summary(entry.change)}"
+            if entry.other_machine is some(other) {
+              " "
+              <a href="/machines/{other.id}">"{other.product} {other.serial}, {other.customer}"</a>
+            } else if entry.change is :moved_out(_, _) | :moved_in(_, _) {
+              " another machine"
+            }
+          </p>
           for line in differences(entry.change) { <small>{line}</small> }
         </div>
         <time class="muted">{locale.date_time(entry.at)}</time>
@@ -29,6 +37,8 @@ fn summary(change: Change) -> Text {
     :fault(_, some(fault)) => "updated “{fault.description}”"
     :issued(document) if document.kind is :bill => "closed “{document.repair.description}”"
     :issued(document) => "reopened “{document.repair.description}”"
+    :moved_out(_, fault) => "moved “{fault.description}” to"
+    :moved_in(_, fault) => "moved “{fault.description}” from"
   }
 }
 
@@ -40,6 +50,7 @@ fn differences(change: Change) -> List<Text> {
     :sale(old_sale, new_sale) => (sale_facts(old_sale), sale_facts(new_sale))
     :fault(old_fault, new_fault) => (fault_facts(old_fault), fault_facts(new_fault))
     :issued(document) => (List<Fact>(), document_facts(document))
+    :moved_out(_, fault) | :moved_in(_, fault) => (List<Fact>(), fault_facts(fault))
   }
 
   if before.is_empty() or after.is_empty() {

@@ -1,0 +1,235 @@
+// Moving a fault from Rosa's washer to Ivo's. The dates and sums were worked out by hand.
+import calls { Edit, Seen }
+import tasks
+import test_tabs { css }
+import extra/data_table { Query }
+import server/scenarios { kill, start }
+import ./account { signed_in }
+import ./billing_desk { Washer, ivos_sale }
+import ./bills
+import ./coverage { day, stay }
+import ./desk { details, leak, technician }
+import ./fault_list
+import ./faults
+import ./machine_details { MachineDetails }
+import ./machine_list
+import ./main { play }
+import ./records { Sale }
+import ./sales
+import ./statements
+
+with scenarios
+
+fn two_washers() -> (Washer, Washer) {
+  rosas = Washer()
+  ivos = rosas.look_alike()
+  (rosas, ivos)
+}
+
+fn Washer.shown(self) -> MachineDetails { details(@tess, @id) }
+
+// For parts, and then for labor.
+fn Washer.end_dates(self) -> List<Text> {
+  coverage = @shown().coverage
+  ["{coverage.parts.ends_on}", "{coverage.labor.ends_on}"]
+}
+
+fn Washer.fault_names(self) -> List<Text> { @shown().faults.map(it => it.fault.description) }
+
+fn Washer.move_count(self) -> Int {
+  @shown().history.count(it => it.change is :moved_out(_, _) | :moved_in(_, _))
+}
+
+test "each history gains one entry, which keeps the other machine's names and links to it"
+    with test_tabs {
+  play(() => {
+    (rosas, ivos) = two_washers()
+    rosas.move("Door seal", ivos.id)
+    (latest, dates) = (
+      css(".history li:first-child :is(p, small, time)"),
+      "Fault: Door seal · Reported: Jun 1, 2026 · Workshop: Jun 1 – Jun 7, 2026",
+    )
+    corrected = Edit.of(ivos_sale(), Sale { ..ivos_sale(), customer: "Ivo Lund" })
+    tab = rosas.dealer.open_tab("/machines/{ivos.id}")
+    expect tab.count(css(".history li")) == 2
+    expect tab.texts(latest) == [
+      "tess moved “Door seal” from Aqua 700 washer WM-1001, Rosa Marin",
+      dates,
+      "Mar 1, 2027, 9:00 AM",
+    ]
+
+    _ = signed_in("admin").send(Server.sales.correct(ivos.id, corrected))
+    tab.click("Aqua 700 washer WM-1001, Rosa Marin")
+    expect tab.address() == "/machines/{rosas.id}" and tab.count(css(".history li")) == 5
+    expect tab.texts(latest) == [
+      "tess moved “Door seal” to Aqua 700 washer WM-1010, Ivo Lind",
+      dates,
+      "Mar 1, 2027, 9:00 AM",
+    ]
+    tab.click("Aqua 700 washer WM-1010, Ivo Lind")
+    expect tab.address() == "/machines/{ivos.id}"
+
+    ivos.move("Door seal", rosas.id)
+    expect rosas.end_dates() == ["2028-02-19", "2027-02-16"]
+    expect (rosas.move_count(), ivos.move_count()) == (2, 2)
+  })
+}
+
+test "an open stay goes with its fault, and so does the place on the Workshop screen" {
+  play(() => {
+    (rosas, ivos) = two_washers()
+    (belt, open) = (rosas.fault("Belt"), leak("2027-02-24", [stay("2027-02-25")], "Belt"))
+    _ = rosas.tess.send(Server.faults.correct(rosas.id, belt.id, Edit.of(belt.fault, open)))
+    rosas.move("Belt", ivos.id)
+
+    visits = rosas.tess.send(Server.fault_list.in_workshop())
+    expect visits.map(it => it.serial) == ["WM-1010"]
+    expect visits[0].faults.map(it => (it.parts, it.labor)) == [(:warranty, :warranty)]
+    expect ivos.end_dates() == ["2028-02-29", "2027-02-24"]
+    expect rosas.end_dates()[0] == "2028-02-19"
+    ivos.tess.send(Server.faults.hand_back(ivos.id, Seen.of(visits[0].open_stays)))
+    expect ivos.fault("Belt").fault.stays.map(it => it.left_on) == [day("2027-03-01")]
+  })
+}
+
+test "a moved stay that overlaps one of the machine's own adds each day once" {
+  play(() => {
+    (rosas, ivos) = two_washers()
+    own = leak("2026-06-05", [stay("2026-06-05", "2026-06-10")])
+    ivos.tess.send(Server.faults.record(ivos.id, own))
+    rosas.move("Door seal", ivos.id)
+    expect ivos.end_dates() == ["2028-03-05", "2027-03-06"]
+  })
+}
+
+// ## Bills
+
+test "a closed fault isn't moved, and moving another puts its bill out of date" {
+  play(() => {
+    (rosas, ivos) = two_washers()
+    _ = rosas.close("Pump", 120.50, 80)
+    expect rosas.move("Pump", ivos.id) fails e and e.message.contains("Reopen it")
+    rosas.move("Door seal", ivos.id)
+    expect rosas.fault("Pump").billing is :out_of_date
+    expect rosas.dealer.send(Server.bills.get(rosas.dealership_id, 1)).reversed_by is none
+    march = rosas.dealer.send(Server.statements.get(rosas.dealership_id, none))
+    expect march.lines.size == 1 and march.owed == 200.50
+  })
+}
+
+test "earlier bills stay with their machine, and the next one names the new customer"
+    with test_tabs {
+  play(() => {
+    (rosas, ivos) = two_washers()
+    _ = (rosas.close("Belt", 19.99, 45.10), rosas.reopen("Belt"))
+    rosas.move("Belt", ivos.id)
+    expect ivos.close("Belt", 19.99, 45.10) == 3
+    expect ivos.shown().documents.map(it => it.number) == [3]
+    expect rosas.shown().documents.map(it => it.number) == [1, 2]
+
+    (tab, read) =
+      (rosas.dealer.open_tab(rosas.bill_address(3)), css(".notice, .serial, .stats div > *"))
+    expect tab.texts(read) == ["WM-1010", "Northgate pays", "65.09", "Ivo Lind pays", "0.00"]
+    tab.visit(rosas.bill_address(1))
+    tab.set_printing(each(false, true))
+    expect tab.texts(read) == [
+      "This bill was reversed by credit note 2.",
+      "WM-1001",
+      "Northgate pays",
+      "19.99",
+      "Rosa Marin pays",
+      "45.10",
+    ]
+
+    totals = rosas.dealer.send(Server.statements.get(rosas.dealership_id, none)).totals
+    expect [totals.parts, totals.labor, totals.customer] == [19.99, 45.10, 0]
+  })
+}
+
+// ## Refusals
+
+type Mistake = by_dealer | by_admin | to_itself | checked_in | sale_removed | sold_later | gone
+
+test "a refused move says why, and changes nothing on either machine" {
+  mistake = Mistake.all[each(0..7)]
+  play(() => {
+    (rosas, ivos) = two_washers()
+    (belt, admin) = (rosas.fault("Belt"), signed_in("admin"))
+    var sender = copy rosas.tess, target_id = copy ivos.id
+    match mistake {
+      :by_dealer => sender = copy rosas.dealer
+      :by_admin => sender = copy admin
+      :to_itself => target_id = copy rosas.id
+      :checked_in => rosas.tess.send(Server.faults.check_in(rosas.id, belt.id, Seen.of([])))
+      :sale_removed => {
+        admin.send(Server.sales.remove(ivos.id, Seen.of(ivos_sale())))
+        _ = rosas.look_alike()
+      }
+      :sold_later => {
+        later = Sale { ..ivos_sale(), sold_on: day("2027-02-25") }
+        _ = admin.send(Server.sales.correct(ivos.id, Edit.of(ivos_sale(), later)))
+      }
+      :gone => rosas.move("Belt", ivos.id)
+    }
+
+    ids = admin.send(Server.machine_list.find(Query {})).page.rows.map(it => it.id)
+    before = ids.map(id => details(admin, id))
+    expect sender.send(
+      Server.faults.move(rosas.id, belt.id, Seen.of(belt.fault), target_id)
+    ) fails e and e.message.contains(reason_for(mistake))
+    expect ids.map(id => details(admin, id)) == before
+  })
+}
+
+table reason_for(mistake: Mistake) -> Str {
+  :by_dealer or :by_admin => "Only technicians"
+  :to_itself              => "already on that machine"
+  :checked_in             => "changed"
+  :sale_removed           => "The sale that you chose has been removed."
+  :sold_later             => "sold after it was reported"
+  :gone                   => "moved to another machine"
+}
+
+test "a fault can move to a machine that was sold on the day of its report" {
+  play(() => {
+    rosas = Washer()
+    id = rosas.dealer.send(Server.sales.register(Sale {
+      ..ivos_sale(),
+      sold_on: day("2027-02-24"),
+    }))
+
+    rosas.move("Belt", id)
+    expect details(rosas.dealer, id).faults.size == 1
+  })
+}
+
+// ## At once, and again
+
+test "of two technicians who move a fault at once, one succeeds" {
+  play(() => {
+    (rosas, ivos) = two_washers()
+    (both, seal) = ([copy rosas.tess, technician("tom")], rosas.fault("Door seal"))
+    moving = Server.faults.move(rosas.id, seal.id, Seen.of(seal.fault), ivos.id)
+    replies = simulate(only: [], () => tasks.map_index(2, i => both[i].post_call(moving)))
+    expect replies.count(reply => reply.contains("moved to another machine")) == 1
+    expect_moved_once(rosas, ivos)
+  })
+}
+
+test "a move that's sent again is made once, even if the server crashes or its disk fails" {
+  play(() => {
+    (rosas, ivos) = two_washers()
+    (same_call, seal) = (rosas.tess.with_header("idempotency-key", "k1"), rosas.fault("Door seal"))
+    moving = Server.faults.move(rosas.id, seal.id, Seen.of(seal.fault), ivos.id)
+    _ = simulate(() => same_call.post_call(moving))
+    kill()
+    start([])
+    same_call.send(moving)
+    expect_moved_once(rosas, ivos)
+  })
+}
+
+fn expect_moved_once(rosas: Washer, ivos: Washer) {
+  expect rosas.fault_names() == ["Belt", "Pump"] and ivos.fault_names() == ["Door seal"]
+  expect (rosas.move_count(), ivos.move_count()) == (1, 1)
+}
