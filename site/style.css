@@ -23,6 +23,9 @@ main { overflow-wrap: anywhere }
 .serial { font-family: var(--font-mono, ui-monospace, monospace) }
 .facts { display: flex; flex-wrap: wrap; gap: .125rem 1.25rem; margin: 0; padding: 0; list-style: none; color: var(--muted-foreground) }
 .facts li { display: flex; align-items: center; gap: .375rem; margin: 0 }
+.particulars { display: grid; grid-template-columns: max-content 1fr; gap: .375rem 2rem; align-items: baseline }
+.particulars > * { margin: 0 }
+.particulars dt { color: var(--muted-foreground) }
 .notice { display: flex; flex-wrap: wrap; align-items: center; gap: .5rem .75rem }
 .notice > p { flex: 1 1 14rem; max-width: none }
 .outlined { border: 1px solid var(--border); background-color: var(--card) }

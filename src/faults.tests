@@ -250,8 +250,9 @@ test "a screen that's left open overnight offers the new day for a report" with 
 
 // Tess opens a machine that has these faults, on a slow network. This returns its id and her tab.
 fn slow_screen(reported: [Fault]) -> (Text, BrowserTab) {
-  (id, tess) =
-    (dealer("ann", "Northgate").send(Server.sales.register(washer())), technician("tess"))
+  (ann, tess) = (dealer("ann", "Northgate"), technician("tess"))
+  id = ann.send(Server.sales.register(washer()))
+  _ = ann.send(Server.sales.register(washer("WM-1010")))
   for fault in reported { tess.send(Server.faults.record(id, fault)) }
   tab = tess.open_tab("/machines/{id}")
   tab.set_network(:late_request(5s))
@@ -299,6 +300,7 @@ type Press =
   | remove_pump
   | close_pump
   | reopen_pump
+  | move_pump
 
 // This does nothing if the screen has no such button.
 fn Press.make(self, tab: BrowserTab) {
@@ -310,6 +312,7 @@ fn Press.make(self, tab: BrowserTab) {
     :remove_pump => "Remove Pump"
     :close_pump => "Close and bill Pump"
     :reopen_pump => "Reopen Pump"
+    :move_pump => "Move Pump"
   }
 
   if not tab.is_visible(button) { return }
@@ -329,6 +332,14 @@ fn Press.make(self, tab: BrowserTab) {
     tab.type("Reason", "Too dear")
     tab.click("Issue credit note")
   }
+
+  // The search is slow too, on a slow network.
+  if self is :move_pump {
+    other = css("[role=option] .serial", text: "WM-1010")
+    expect becomes_true(15s, () => tab.is_visible(other))
+    tab.click(other)
+    tab.click("Move fault")
+  }
 }
 
 // Whether what this press acts on is the same on both screens.
@@ -346,7 +357,7 @@ fn Press.finds_no_change(self, shown: MachineDetails, current: MachineDetails) -
     :hand_back => open[0] == open[1]
     :check_in_pump => is_open and pump[0]?.fault.stays == pump[1]?.fault.stays
     :check_in_seal => shown.faults.last()?.fault.stays == current.faults.last()?.fault.stays
-    :reword_pump | :remove_pump => is_open and pump[0]?.fault == pump[1]?.fault
+    :reword_pump | :remove_pump | :move_pump => is_open and pump[0]?.fault == pump[1]?.fault
     :close_pump => nothing_issued and pump[0]?.fault == pump[1]?.fault
     :reopen_pump => nothing_issued
   }
@@ -370,6 +381,15 @@ test "the same goes for a late press on a fault that's being closed or reopened"
   ]
   earlier: List<Press> = if late is :reopen_pump { [:hand_back, :close_pump] } else { [:hand_back] }
   check_late_press(earlier, late, choices[each(0..4)])
+}
+
+test "the same goes for a late move, and for a late press on a fault that has been moved"
+    with test_tabs {
+  set_time_limit(10m)
+  other =
+    each(Press.check_in_pump, :check_in_seal, :reword_pump, :remove_pump, :close_pump, :move_pump)
+  (late, meanwhile) = each((Press.move_pump, other), (other, Press.move_pump))
+  check_late_press([:hand_back], late, [meanwhile])
 }
 
 fn check_late_press(earlier: [Press], late: Press, meanwhile: [Press]) {

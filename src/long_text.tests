@@ -61,14 +61,23 @@ test "with every text at its longest, each screen fits, and a machine's shows th
 
     // This dealer's name is in their address too, which limits it.
     (seller, tess) = (invited("w".repeat(64), :dealer, dealership_id).0, technician("tess"))
-    _ = dealer("bo", "Harbor").send(Server.sales.register(washer(sale.serial)))
+    double_id = dealer("bo", "Harbor").send(Server.sales.register(washer(sale.serial)))
     seller.send(Server.sales.remove(seller.send(Server.sales.register(sale)), Seen.of(sale)))
     id = seller.send(Server.sales.register(sale))
     tess.send(Server.faults.record(id, leak("2027-02-28", [], description)))
     bill_and_credit(tess, id, description)
     tess.send(Server.faults.record(id, leak("2027-03-01", [stay("2027-03-01")], description)))
 
-    bench = tess.open_tab("/machines/{id}")
+    tess.send(
+      Server.faults.record(double_id, leak("2027-03-01", [stay("2027-03-01")], description))
+    )
+    bench = tess.open_tab("/machines/{double_id}")
+    bench.click(css("button", text: "Move"))
+    expect fits(bench) and not bench.overflows_horizontally(css("[role=listbox], [role=option]"))
+    bench.click(css("[role=option]:not([aria-disabled=true])"))
+    expect fits(bench)
+    bench.click("Move fault")
+    expect bench.address() == "/machines/{id}"
     bench.click(css("button", text: "Close and bill"))
     expect fits(bench)
     for address in ["/bills/{dealership_id}/2", "/statements/{dealership_id}"] {

@@ -20,7 +20,7 @@ import ./statements
 
 with scenarios
 
-fn two_washers() -> (Washer, Washer) {
+pub fn two_washers() -> (Washer, Washer) {
   rosas = Washer()
   ivos = rosas.look_alike()
   (rosas, ivos)
@@ -229,7 +229,7 @@ test "a move that's sent again is made once, even if the server crashes or its d
   })
 }
 
-fn expect_moved_once(rosas: Washer, ivos: Washer) {
+pub fn expect_moved_once(rosas: Washer, ivos: Washer) {
   expect rosas.fault_names() == ["Belt", "Pump"] and ivos.fault_names() == ["Door seal"]
   expect (rosas.move_count(), ivos.move_count()) == (1, 1)
 }

@@ -10,10 +10,12 @@ import ../../src/machine_details { JudgedFault, MachineDetails }
 import ../../src/records { Stay }
 import ./bill_forms { CloseFaultDialog, ReopenFaultDialog }
 import ./fault_forms { EditFaultDialog }
+import ./move_form { MoveFaultDialog }
 
 pub view FaultButtons(machine: MachineDetails, judged: JudgedFault) {
   live name = judged.fault.description
   live removal = calls.deciding_on(judged.fault)
+  live moving = calls.deciding_on(judged.fault)
   live check_in = calls.deciding_on(judged.fault.stays)
   live closing = calls.deciding_on(Quote {
     fault: judged.fault,
@@ -23,6 +25,7 @@ pub view FaultButtons(machine: MachineDetails, judged: JudgedFault) {
 
   live reopening = calls.deciding_on(judged.bill_number)
   var is_editing = false
+  var is_moving = false
   var is_closing = false
   var is_reopening = false
 
@@ -56,6 +59,9 @@ pub view FaultButtons(machine: MachineDetails, judged: JudgedFault) {
       <button class="ghost small" aria-label="Edit {@name}" on.click={@is_editing = true}>
         <Icon name={icons.pencil}/>"Edit"
       </button>
+      <button class="ghost small" aria-label="Move {@name}" on.click={@is_moving = true}>
+        <Icon name={icons.arrow_right_left}/>"Move"
+      </button>
       <button class="ghost small" aria-label="Remove {@name}" on.click={remove()}>
         <Icon name={icons.trash_2}/>"Remove"
       </button>
@@ -79,6 +85,14 @@ pub view FaultButtons(machine: MachineDetails, judged: JudgedFault) {
       judged={judged}
       seen={@reopening.seen}
       on.close={@is_reopening = false}
+    />
+  }
+  if @is_moving {
+    <MoveFaultDialog
+      machine_id={machine.id}
+      fault_id={judged.id}
+      seen={@moving.seen}
+      on.close={@is_moving = false}
     />
   }
   if @is_editing {

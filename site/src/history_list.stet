@@ -50,7 +50,7 @@ fn differences(change: Change) -> List<Text> {
     :sale(old_sale, new_sale) => (sale_facts(old_sale), sale_facts(new_sale))
     :fault(old_fault, new_fault) => (fault_facts(old_fault), fault_facts(new_fault))
     :issued(document) => (List<Fact>(), document_facts(document))
-    :moved_out(_, fault) | :moved_in(_, fault) => (List<Fact>(), fault_facts(fault))
+    :moved_out(_, fault) | :moved_in(_, fault) => (List<Fact>(), fault_facts(copy fault))
   }
 
   if before.is_empty() or after.is_empty() {

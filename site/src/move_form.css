@@ -1,0 +1,1 @@
+.picker .two-lines { min-width: 0; padding-block: .25rem; white-space: normal }

@@ -1,0 +1,126 @@
+// Moving a fault through the page.
+import calls { Seen }
+import test_tabs { BrowserTab, css }
+import server/scenarios { kill, start, wait }
+import ./account { signed_in }
+import ./billing_desk { Washer, ivos_sale }
+import ./desk { washer }
+import ./faults
+import ./main { play }
+import ./moving { expect_moved_once, two_washers }
+import ./sales
+
+with scenarios, test_tabs
+
+const search_box = "Machine to move it to"
+
+// This stops just short of confirming.
+fn choose_ivos(tab: BrowserTab, fault_name: Str) {
+  tab.click("Move {fault_name}")
+  tab.type(search_box, "wm 1010")
+  tab.click(css("[role=option]"))
+}
+
+fn end_dates(tab: BrowserTab) -> List<Text> { tab.texts(css(".coverage .total .date")) }
+
+test "a technician finds the right machine, looks it over and moves a fault there" {
+  play(() => {
+    (rosas, ivos) = two_washers()
+    tab = rosas.tess.open_tab("/machines/{rosas.id}")
+    choose_ivos(tab, "Door seal")
+    expect tab.texts(css("dialog dd")) == ["Aqua 700 washer", "WM-1010", "Ivo Lind", "Northgate"]
+    tab.click("Move fault")
+    expect tab.address() == "/machines/{ivos.id}" and tab.count(css("dialog")) == 0
+    if each(false, true) {
+      kill()
+      start([])
+      tab.reload()
+    }
+
+    expect tab.texts(css(".fault :is(h3, .facts li, .badge)")) == [
+      "Door seal", "Reported Jun 1, 2026", "Workshop Jun 1 – Jun 7, 2026 (7 days)",
+      "Warranty pays", "Warranty pays",
+    ]
+    expect end_dates(tab) == ["Mar 2, 2028", "Mar 3, 2027"] and tab.is_visible("3 days left")
+
+    tab.visit("/machines/{rosas.id}")
+    expect end_dates(tab) == ["Feb 12, 2028", "Feb 9, 2027"]
+    expect tab.texts(css("[aria-label=Pump] .badge")) == ["Warranty pays", "Customer pays"]
+    tab.click("Faults")
+    expect tab.texts(css("tbody .serial")) == ["WM-1001", "WM-1001", "WM-1010"]
+  })
+}
+
+test "after a lost reply the fault has moved once, and its new screen opens" {
+  play(() => {
+    (rosas, ivos) = two_washers()
+    tab = rosas.tess.open_tab("/machines/{rosas.id}")
+    choose_ivos(tab, "Door seal")
+    tab.set_network(:lost_reply(1))
+    tab.click("Move fault")
+    wait(45s)
+    expect tab.address() == "/machines/{ivos.id}"
+    expect tab.texts(css("[role=alert]")).all(it => it.is_empty())
+    expect_moved_once(rosas, ivos)
+  })
+}
+
+test "each of many machines that are alike can be reached, but the fault's own can't be picked" {
+  play(() => {
+    rosas = Washer()
+    for number in 2..=7 {
+      _ = rosas.dealer.send(Server.sales.register(washer("WM-100{number}")))
+    }
+
+    (tab, serials) = (rosas.tess.open_tab("/machines/{rosas.id}"), css("[role=option] .serial"))
+    tab.click("Move Belt")
+    tab.type(search_box, "marin")
+    expect tab.texts(serials) == ["WM-1007", "WM-1006", "WM-1005", "WM-1004", "WM-1003"]
+    tab.click(css("dialog nav button", text: "2"))
+    expect tab.texts(serials) == ["WM-1002", "WM-1001"]
+    expect tab.texts(css("[aria-disabled=true] .serial")) == ["WM-1001"]
+
+    tab.type(search_box, "wm1004")
+    tab.press("enter")
+    expect tab.texts(css("dialog .serial")) == ["WM-1004"]
+    tab.click("Choose another machine")
+    tab.type(search_box, "oven")
+    expect tab.is_visible("No matches")
+    tab.click("Cancel")
+    expect tab.count(css("dialog")) == 0 and tab.count(css(".fault")) == 3
+  })
+}
+
+test "only a technician has a button for moving, and not on a closed fault" {
+  play(() => {
+    rosas = Washer()
+    _ = rosas.close("Pump", 120.50, 80)
+    address = "/machines/{rosas.id}"
+    tab = rosas.tess.open_tab(address)
+    expect tab.is_visible("Move Belt") and not tab.is_visible("Move Pump")
+    for client in [copy rosas.dealer, signed_in("admin")] {
+      expect not client.open_tab(address).is_visible("Move Belt")
+    }
+  })
+}
+
+test "a form that was left open is refused once its fault or the chosen sale has changed" {
+  reason = each("already been closed", "this has changed", "has been removed")
+  play(() => {
+    (rosas, ivos) = two_washers()
+    tab = rosas.tess.open_tab("/machines/{rosas.id}")
+    choose_ivos(tab, "Belt")
+    if reason == "already been closed" {
+      _ = rosas.close("Belt", 1, 1)
+    } else if reason == "has been removed" {
+      signed_in("admin").send(Server.sales.remove(ivos.id, Seen.of(ivos_sale())))
+    } else {
+      rosas.tess.send(Server.faults.check_in(rosas.id, rosas.fault("Belt").id, Seen.of([])))
+    }
+
+    wait(15s)
+    tab.click("Move fault")
+    expect tab.screen().contains(reason) and not tab.screen().contains("You had typed")
+    expect tab.address() == "/machines/{rosas.id}" and tab.count(css(".fault")) == 3
+  })
+}
