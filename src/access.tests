@@ -65,6 +65,39 @@ test "a dealer can't tell that another dealership has been billed, even by their
   })
 }
 
+test "a dealer can't tell which of another dealership's machines a fault went to, or came back from"
+    with scenarios {
+  set_time_limit(5m)
+  two_worlds.run(play, worlds => {
+    (sold, bo) = (Washer(), dealer("bo", "Southgate"))
+    ids = ["SECRET-1", "SECRET-2"].map(serial => bo.send(Server.sales.register(washer(serial))))
+    belt = sold.fault("Belt")
+    seen = Seen.of(belt.fault)
+    there_and_back = ids.map(id => {
+      (
+        Server.faults.move(sold.id, belt.id, seen, id),
+        Server.faults.move(id, belt.id, seen, sold.id),
+      )
+    })
+
+    _ = worlds.secretly_either(
+      owner: bo,
+      outsiders: [sold.dealer, anonymous()],
+      () => {
+        sold.tess.send(there_and_back[0].0)
+        sold.tess.post_call(there_and_back[0].1)
+      },
+      () => {
+        sold.tess.send(there_and_back[1].0)
+        sold.tess.post_call(there_and_back[1].1)
+      },
+    )
+
+    _ = details(sold.dealer, sold.id)
+    try_to_repair([sold.dealer, anonymous()], ids[0])
+  })
+}
+
 // two_worlds can't make up a valid fault by itself.
 fn try_to_repair(outsiders: [TestClient], id: Str) {
   fault = leak("2027-01-05")

@@ -1,12 +1,13 @@
 // These start from what an earlier release really saved, on January 8, 2027. Ann, of "North\tgate",
 // registered a washer, removed it, and registered it again as `tabbed`. "C\ty" was invited.
-import calls { Edit }
+import calls { Edit, Seen }
 import test_tabs { css }
 import extra/data_table { Query }
 import server/scenarios { TestClient, anonymous, checkpoint }
 import ./account { mailed_code, signed_in }
 import ./dealerships
 import ./desk { details, washer }
+import ./faults
 import ./machine_list
 import ./main { play_on }
 import ./people { Invitation, Position }
@@ -95,5 +96,19 @@ test "a fault that an earlier release saved isn't closed, and can be billed" {
     tab.click("Issue bill")
     tab.click("See bill 1")
     expect tab.texts(css(".stats dd")) == ["20.00", "0.00"]
+  })
+}
+
+test "a fault that an earlier release saved can be moved" {
+  play_on([("data/state.0", first_faults_file), ("data/state.1", second_faults_file)], () => {
+    for name in ["ann", "tess"] { reset_password(name) }
+    tess = signed_in("tess")
+    before = details(tess, tess.send(Server.machine_list.find(Query {})).page.rows[0].id)
+    id = signed_in("ann").send(Server.sales.register(washer("WM-1010")))
+    tess.send(
+      Server.faults.move(before.id, before.faults[0].id, Seen.of(before.faults[0].fault), id)
+    )
+    expect details(tess, id).faults == before.faults
+    expect details(tess, before.id).history[1..] == before.history
   })
 }

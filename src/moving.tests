@@ -8,7 +8,7 @@ import ./account { signed_in }
 import ./billing_desk { Washer, ivos_sale }
 import ./bills
 import ./coverage { day, stay }
-import ./desk { details, leak, technician }
+import ./desk { dealer, details, leak, technician, washer }
 import ./fault_list
 import ./faults
 import ./machine_details { MachineDetails }
@@ -143,6 +143,51 @@ test "earlier bills stay with their machine, and the next one names the new cust
 
     totals = rosas.dealer.send(Server.statements.get(rosas.dealership_id, none)).totals
     expect [totals.parts, totals.labor, totals.customer] == [19.99, 45.10, 0]
+  })
+}
+
+// ## Between dealerships
+
+test "the desk reads where a fault went, but neither dealer learns of the other's machine"
+    with test_tabs {
+  play(() => {
+    (rosas, bo) = (Washer(), dealer("bo", "Southgate"))
+    id = bo.send(Server.sales.register(ivos_sale()))
+    _ = (rosas.close("Belt", 19.99, 45.10), rosas.reopen("Belt"))
+    rosas.move("Belt", id)
+
+    latest = css(".history li:first-child p")
+    for (client, machine_id, words) in [
+      (rosas.dealer, rosas.id, "to another machine"),
+      (bo, id, "from another machine"),
+      (rosas.tess, rosas.id, "to Aqua 700 washer WM-1010, Ivo Lind"),
+      (signed_in("admin"), id, "from Aqua 700 washer WM-1001, Rosa Marin"),
+    ] {
+      tab = client.open_tab("/machines/{machine_id}")
+      expect tab.texts(latest) == ["tess moved “Belt” {words}"]
+      expect tab.count(css(".history a")) == if words.contains("another") { 0 } else { 1 }
+    }
+
+    // The fault is now Southgate's, with none of Northgate's bills, and gets Southgate's numbers.
+    expect details(bo, id).faults.map(it => it.document_count) == [0]
+    expect rosas.dealer.send(Server.fault_list.find(Query {})).total == 2
+    expect Washer { ..rosas, id }.close("Belt", 19.99, 45.10) == 1
+  })
+}
+
+test "a removed sale's history hides another dealership's machine too" {
+  play(() => {
+    (rosas, bo) = (Washer(), dealer("bo", "Southgate"))
+    mistaken = Washer { ..rosas, id: bo.send(Server.sales.register(washer())) }
+    rosas.move("Belt", mistaken.id)
+    mistaken.move("Belt", rosas.id)
+    bo.send(Server.sales.remove(mistaken.id, Seen.of(washer())))
+    id = bo.send(Server.sales.register(washer()))
+    named = [bo, rosas.tess].map(client => {
+      details(client, id).removed_sales[0].history.count(it => it.other_machine is not none)
+    })
+
+    expect named == [0, 2]
   })
 }
 
