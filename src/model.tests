@@ -17,7 +17,7 @@ import ./faults
 import ./machine { Both, SavedFault }
 import ./machine_list
 import ./main { play }
-import ./records { Change, Fault, Sale, Stay }
+import ./records { Change, Fault, OtherMachine, Sale, Stay }
 import ./sales
 import ./statements
 
@@ -31,6 +31,7 @@ data Appliance {
   faults: List<SavedFault> = [],
   history: List<(Text, Change)> = [],
   papers: List<Paper> = [],
+  swapped_with: List<(Shop, OtherMachine)> = [],  // one for each move in its history
 }
 
 // A bill, or with negative cents a credit note. Each list is for parts, and then for labor.
@@ -101,6 +102,12 @@ fn Appliance.set_fault(edit self, at: Int, fault: Fault) {
   @faults[at].fault = fault
 }
 
+fn Appliance.note_move(edit self, change: Change, other: Appliance) {
+  Sale { product, serial, customer, .. } = other.sale
+  @history.push(("tess", change))
+  @swapped_with.push((other.shop, OtherMachine { id: other.id, product, serial, customer }))
+}
+
 // ## What people do
 // The warranties are short and the sales recent, so that reports and stays fall near the end dates.
 
@@ -153,6 +160,7 @@ type Action =
   | remove_sale(Pick)
   | record(Pick, Report)
   | change_fault(Pick, Pick, FaultAction)
+  | move(Pick, Pick, Pick)
   | hand_back(Pick)
   | close_or_reopen(Pick, Pick, Costs)
   | next_day
@@ -193,6 +201,7 @@ fn Desk.act(edit self, action: Action) {
     :remove_sale(pick) => @remove_sale(pick % count)
     :record(pick, report) => @record(pick % count, report.fault(@today))
     :change_fault(pick, fault_pick, change) => @change_fault(pick % count, fault_pick, change)
+    :move(pick, fault_pick, target_pick) => @move(pick % count, fault_pick, target_pick % count)
     :hand_back(pick) => @hand_back(pick % count)
     :close_or_reopen(pick, fault_pick, costs) => @close_or_reopen(pick % count, fault_pick, costs)
   }
@@ -306,6 +315,27 @@ fn Desk.change_fault(edit self, machine_at: Int, pick: Int, action: FaultAction)
   }
 }
 
+fn Desk.move(edit self, from: Int, pick: Int, to: Int) {
+  (source, target) = (copy @machines[from], copy @machines[to])
+  if source.faults.is_empty() { return }
+  at = pick % source.faults.size
+  SavedFault { id, fault } = source.faults[at]
+  call = Server.faults.move(source.id, id, Seen.of(fault), target.id)
+  if from == to or source.bill_for(id) is not none or not target.accepts(fault, @today) {
+    expect @tess.send(call) fails e and e.kind is :invalid
+    return
+  }
+
+  @tess.send(call)
+  @machines[from].faults.remove(at)
+  @machines[from].note_move(:moved_out(id, fault), target)
+
+  // Faults stay in the order that they were first recorded in.
+  @machines[to].faults.push(SavedFault { id, fault })
+  @machines[to].faults.sort_by(it => it.id)
+  @machines[to].note_move(:moved_in(id, fault), source)
+}
+
 fn Desk.hand_back(edit self, machine_at: Int) {
   edit sold = @machines[machine_at]
   call = Server.faults.hand_back(sold.id, Seen.of(sold.stays().filter(it => it.left_on is none)))
@@ -365,7 +395,12 @@ fn dealership_of(client: TestClient) -> Text {
 // ## What they then see
 
 fn Desk.compare(self) {
-  for sold in @machines { compare_screen(@dealers[Int(sold.shop)], sold, @today) }
+  for sold in @machines {
+    compare_screen(@dealers[Int(sold.shop)], sold, @today)
+    expect details(@tess, sold.id).history.reversed().filter_map(it => it.other_machine)
+      == sold.swapped_with.map(it => it.1)
+  }
+
   compare_lists(@tess, @machines, @today)
   for shop in Shop.all {
     compare_lists(@dealers[Int(shop)], @machines.filter(it => it.shop == shop), @today)
@@ -399,6 +434,8 @@ fn compare_screen(client: TestClient, sold: Appliance, today: Date) {
   expect shown.allowed
     == if sold.is_open_to_dealer(today) { [:correct_sale, :remove_sale] } else { [] }
   expect shown.history.map(it => (it.author, it.change)) == sold.history.reversed()
+  expect shown.history.reversed().filter_map(it => it.other_machine)
+    == sold.swapped_with.filter(it => it.0 == sold.shop).map(it => it.1)
   expect shown.faults.map(it => SavedFault { id: it.id, fault: it.fault })
     == sold.faults.sorted_by(it => it.fault.reported_on).reversed()
   compare_lines(shown.documents, sold.papers)
@@ -468,6 +505,39 @@ test "it also agrees once a fault has been billed" (terms: Terms, costs: Costs, 
     :close_or_reopen(0, 0, costs),
   ]
   play_both(billed + actions)
+}
+
+test "it also agrees once a fault has been moved" (shop: Shop, terms: Terms, actions: Actions)
+    with scenarios {
+  set_time_limit(5m)
+  moved: List<Action> = [
+    :register(:ann, Terms { days_ago: 5, parts_months: 2, labor_months: 1 }),
+    :register(shop, terms),
+    :record(0, Report { days_ago: 9, trips: [Trip { delay: 1, length: 3 }] }),
+    :record(0, Report { days_ago: 3, trips: [Trip { delay: 1, length: none }] }),
+    :move(0, 1, 1),
+  ]
+  play_both(moved + actions)
+}
+
+test "a fault that's billed on each of two dealerships' machines in turn is charged once"
+    with scenarios {
+  terms = Terms { days_ago: 5, parts_months: 2, labor_months: 1 }
+  billing = [0, 1].map(at => Action.close_or_reopen(at, 0, Costs { parts: 19.99, labor: 45.10 }))
+  play_both([
+    :register(:ann, terms),
+    :register(:bo, terms),
+    :record(0, Report { days_ago: 3, trips: [Trip { delay: 1, length: 1 }] }),
+    billing[0],
+    billing[0],
+    :move(0, 0, 1),
+    billing[1],
+    :move(1, 0, 0),
+    billing[1],
+    :move(1, 0, 0),
+    :restart,
+    billing[0],
+  ])
 }
 
 test "two faults that are just alike each get an entry when their machine is handed back"

@@ -142,6 +142,26 @@ def check_statement(dealer, technician, dealership_id, ids):
     assert timed(technician, "fault_list/find", query={"filter": "billing:billed"})["total"] == len(ids)
 
 
+def check_moves(technician, machine_ids, count=500):
+    """Eight at a time, technicians move a fault that has the most stays round three machines."""
+    judged = call(technician, "machine_details/get", id=machine_ids[0])["faults"][0]
+
+    def move(turn):
+        ends = {"machine_id": machine_ids[turn % 3], "target_id": machine_ids[(turn + 1) % 3]}
+        return send(technician, "faults/move", **ends, id=judged["id"], seen=judged["fault"])[0].status
+
+    with ThreadPoolExecutor(8) as pool:
+        statuses = list(pool.map(move, range(count)))
+    assert set(statuses) <= {200, 404}
+    moves = statuses.count(200)
+    machines = [timed(technician, "machine_details/get", id=it) for it in machine_ids]
+    assert [[it["fault"] for it in machine["faults"]] for machine in machines] == [
+        [judged["fault"]] if at == moves % 3 else [] for at in range(3)
+    ]
+    entries = [entry for machine in machines for entry in machine["history"] if entry.get("other_machine")]
+    assert len(entries) == 2 * moves > 0
+
+
 def check():
     wait_for_log("listening")
     admin = sign_in("admin")
@@ -160,6 +180,7 @@ def check():
     check_long_queries(dealer)
     check_removed_sales(dealer)
     check_statement(dealer, technician, dealership_id, ids[::10])
+    check_moves(technician, [add_machine(dealer, technician, 10 * MACHINES + n) for n in range(3)])
 
 
 settings = dict(os.environ, ADMIN_EMAIL="admin@example.com", ADMIN_PASSWORD=PASSWORD, SMTP="log")
