@@ -152,6 +152,10 @@ export query get(user: User, db: State, dealership_id: Text, number: Int) -> Doc
 
   document = access.visible_document(db, access.viewer_for(db, user), (dealership_id, number))
   note_keys = db.documents.all_with_key(it => it.reversed_bill, (dealership_id, number)).keys()
+  prove every key: (Text, Int) {
+    note_keys.has(key) == (key.0 == dealership_id and reverses(db, dealership_id, key.1, number))
+  }
+
   DocumentDetails { document, line: document.line(), reversed_by: note_keys.first()?.1 }
 }
 

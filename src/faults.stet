@@ -6,7 +6,7 @@ import ./access
 import ./calendar
 import ./history
 import ./machine { Machine }
-import ./records { Fault, Stay, Stays }
+import ./records { Change, Fault, Stay, Stays }
 import ./state { State, inside, is_real, is_written }
 
 // allow(mass-assignment): a technician sets all of a fault.
@@ -83,6 +83,38 @@ export mutation move(
   seen: Seen<Fault>,
   target_id: Text,
 ) {
+  claim if fails { identical(db, old db) }
+
+  // The fault that was seen, with all of its stays, is now on the other machine in place of this
+  // one.
+  claim if succeeds {
+    saved_fault(old db, machine_id, id) == seen.value
+      and saved_fault(db, target_id, id) == seen.value
+      and db.faults.row((machine_id, id)) is none
+  }
+
+  // No fault is lost or doubled, no other changes, and nothing is issued.
+  claim db.faults.count_in(:all) == (old db).faults.count_in(:all)
+  claim every key: (Text, Text) {
+    key == (machine_id, id)
+      or key == (target_id, id)
+      or db.faults.row(key) == (old db).faults.row(key)
+  }
+
+  claim identical(db.documents, (old db).documents)
+
+  // It wasn't closed, and each history gains just its entry.
+  claim if succeeds {
+    (old db).closed.row((machine_id, id)) is none
+      and tells_of_move(old db, db, machine_id, :moved_out(id, seen.value), target_id)
+      and tells_of_move(old db, db, target_id, :moved_in(id, seen.value), machine_id)
+  }
+
+  // Its new machine had been sold by the day of the report.
+  claim if succeeds {
+    inside(db.sales.row(target_id)) is some(sale) and sale.sold_on <= seen.value.reported_on
+  }
+
   source = access.machine_to(:repair, db, user, machine_id, tx.now, zone)
   fault = unclosed_fault(db, source, id)
   seen.check_unchanged(fault)
@@ -97,6 +129,23 @@ export mutation move(
   }
 
   history.move_fault(edit db, tx, source, target, id, fault)
+  prove tells_of_move(old db, db, source.id, :moved_out(id, fault), target.id)
+  prove tells_of_move(old db, db, target.id, :moved_in(id, fault), source.id)
+}
+
+// The machine's history has gained just one entry, which is its half of a move.
+spec fn tells_of_move(
+  before: State,
+  after: State,
+  machine_id: Str,
+  change: Change,
+  other_id: Str,
+) -> Bool {
+  number = before.history.count_in(:under(machine_id))
+  after.history.count_in(:under(machine_id)) == number + 1
+    and after.history.row((machine_id, number)) is some(entry)
+    and inside(entry.change) == change
+    and inside(entry.other_machine)?.id == other_id
 }
 
 // Begins a stay for this fault today. `seen` is the stays that the technician saw it had, so that
@@ -199,7 +248,9 @@ export mutation hand_back(
           and old_entries <= key.1 < db.history.count_in(:under(machine_id))
           and db.history.row(key) is some(entry)
           and entry.change.owner == found.dealership_id
+          and entry.other_machine is none
           and inside(entry.change) is some(change)
+          and change is :fault(_, _)
           and is_real(before, db, machine_id, change))
     }
 

@@ -65,6 +65,8 @@ pub fn change_fault(edit db: State, tx: Tx, found: Machine, id: Str, after: Faul
     is_real(old db, db, found.id, :fault(was, after))
       and is_appended(old db, db, found.id, found.dealership_id, :fault(was, after))
       and db.faults.differs_only_at((old db).faults, (found.id, id))
+      and db.history.row((found.id, (old db).history.count_in(:under(found.id))))?.other_machine
+        is none
   }
 
   before = found.fault(id)
@@ -100,6 +102,11 @@ pub fn move_fault(edit db: State, tx: Tx, source: Machine, target: Machine, id: 
 }
 
 fn named(found: Machine) -> Private<OtherMachine> {
+  claim result.owner == found.dealership_id
+    and inside(some(result)) is some(other)
+    and (other.id, other.product) == (found.id, found.sale.product)
+    and (other.serial, other.customer) == (found.sale.serial, found.sale.customer)
+
   Sale { product, serial, customer, .. } = found.sale
   Private(found.dealership_id, OtherMachine { id: found.id, product, serial, customer })
 }
@@ -142,6 +149,13 @@ fn add_entry(
   other_machine: Private<OtherMachine>? = none,
 ) {
   claim is_appended(old db, db, machine_id, owner, change)
+  claim db.history.row((machine_id, (old db).history.count_in(:under(machine_id)))) is some(entry)
+    and inside(entry.change) == change
+    and identical(entry.other_machine, other_machine)
+  claim every other_id: Text {
+    other_id == machine_id
+      or db.history.count_in(:under(other_id)) == (old db).history.count_in(:under(other_id))
+  }
 
   number = db.history.count_under(machine_id)
   db.history.insert((machine_id, number), HistoryEntry {

@@ -106,7 +106,25 @@ spec fn tells_removed_sales(shown: [RemovedSale], db: State, found: Machine) -> 
 }
 
 spec fn Event.is_for(self, viewer: Viewer, db: State, id: Str) -> Bool {
-  db.history.row((id, @number)) is some(entry) and viewer.sees_rows_of(entry.change.owner)
+  db.history.row((id, @number)) is some(entry)
+    and viewer.sees_rows_of(entry.change.owner)
+    and if entry.other_machine is some(other) and viewer.sees_rows_of(other.owner) {
+      @other_machine == inside(entry.other_machine)
+    } else {
+      @other_machine is none
+    }
+}
+
+// A move names the other machine as it was saved, just if the user may see that dealership's sales.
+spec fn names_other_machines(shown: [Event], user: User, db: State, id: Str) -> Bool {
+  every event in shown {
+    db.history.row((id, event.number)) is some(entry)
+      and if entry.other_machine is some(other) and access.may_see_rows_of(user, db, other.owner) {
+        event.other_machine == inside(entry.other_machine)
+      } else {
+        event.other_machine is none
+      }
+  }
 }
 
 spec fn owns_history(dealership_id: Text?, db: State, id: Str) -> Bool {
@@ -138,6 +156,12 @@ export query get(user: User, db: State, now: Now, zone: ServerZone, id: Text) ->
   }
 
   claim if succeeds { tells_history(result.history, db, id) }
+  claim if succeeds {
+    names_other_machines(result.history, user, db, id) and every sale in result.removed_sales {
+      names_other_machines(sale.history, user, db, sale.id)
+    }
+  }
+
   claim if succeeds { result.today == zone.to_local(now).date }
   claim if succeeds and roles.with_rank(user.role) is :dealer {
     result.last_day_to_correct is some(last_day)
