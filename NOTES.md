@@ -78,6 +78,7 @@ The ticket on moving faults clashes with two rules that must always hold. Each r
 - Each machine's history gains one entry, with the fault and its dates. It names the other machine's product, serial number and customer as they were at the move, and links to it, for those who may see that dealership's sales.
 - Moving issues nothing. Earlier bills and credit notes stay with the machine that they were issued for, which still counts as billed.
 - A move is refused if the fault is closed, differs from what the technician saw or is no longer on that machine, or if the chosen sale has been removed. A correction to the chosen sale doesn't stop it. A closed fault has no button for moving.
+- A press on a fault that's no longer on its machine says that it has been removed or moved.
 
 ### Closing, reopening and statements
 - Closing a fault issues a bill, dated today at the desk. It keeps the dealership, customer, product, serial number, fault, report day, costs, payers and both end dates when reported, as they then were. A warranty of 0 months has no end date, and the bill says "Not included".

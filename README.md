@@ -3,7 +3,7 @@
 A repair desk's web app. It tells whether an appliance is still covered once its days in the workshop are added back, who pays for the parts and the labor of each fault, and how each end date was reached. It bills each repair, and gives each dealership a monthly statement.
 
 - **Dealers** register sales, have 14 days to correct them, and see only what their dealership sold and owes.
-- **Technicians** look up any machine, record its faults, check it in and hand it back. They close a fault with a bill, and reopen it with a credit note.
+- **Technicians** look up any machine, record its faults, check it in and hand it back. They move a fault that was recorded on the wrong machine, close a fault with a bill, and reopen it with a credit note.
 - **Admins** give roles, name dealerships and correct sales. They can demote or disable each other.
 
 [NOTES.md](NOTES.md) has the rules.
@@ -41,7 +41,7 @@ For every mutation, including any that's added later:
 - No new or changed name of a product, customer, dealership or person has a control character.
 - Each change to a sale or a fault has a new entry in its machine's history, which holds just what was there before and after. Each new entry is a change that was really made, and has the caller's name and the time. No entry is changed or removed.
 
-Each change that goes through src/history.stet, as all of today's do, gets exactly one entry. A machine's screen is sent all of its entries as they were saved, though their order is only tested.
+Each change that goes through src/history.stet, as all of today's do, gets exactly one entry, and a move gets one on each machine. A machine's screen is sent all of its entries as they were saved, though their order is only tested.
 
 For each of today's mutations, if it succeeds:
 - A new sale or fault is saved as it was sent, and a correction as it's sent back to the form. None of their dates is after today. That a correction is what was typed is only tested.
@@ -50,6 +50,17 @@ For each of today's mutations, if it succeeds:
 - A hand-back ends all of the machine's open stays today, each of which the technician saw, and moves none of its faults' other dates.
 
 A dealer's screen is sent the last day for corrections, and allows correcting and removing exactly while that hasn't passed and the machine has no faults or bills. That any valid change is accepted is only tested.
+
+### Moving a fault
+For every mutation, including any that's added later:
+- **A move never loses or doubles a fault or a stay.** If a history says that a fault was moved to or from a machine, then just that fault, with all of its stays, left the one and reached the other. The other's history says so too, and no third machine's does.
+- Each of the two entries has the other machine's product, serial number and customer as they then were.
+
+For today's route:
+- A refused move changes nothing.
+- A move that succeeds takes the fault just as the technician saw it to the machine that was sent. The fault wasn't closed, and that machine had been sold by the day of the report. No other fault changes, and nothing is issued.
+
+It's only tested that a valid move is accepted, and that the form finds and sends the machine that was picked.
 
 ### Bills and statements
 For every mutation, including any that's added later:
@@ -65,6 +76,7 @@ The rules on charging twice and on closed faults are proved to hold of a store w
 For today's routes, if they succeed:
 - A bill is dated today, and has the costs that were sent and the payers that the technician saw, who also saw the fault just as it was. Its payers and end dates are the fault's verdicts, and its names are those that were saved then.
 - A credit note is dated today, has the reason that was sent, and reverses the bill that the technician saw.
+- A bill's screen is sent a credit note's number exactly if one reverses that bill, and it's the number of one that does. Showing and printing the notice is only tested.
 - A fault is marked "Bill out of date" exactly while it's closed and a verdict differs from its bill's payer, for a cost above zero. That holds for a machine's screen and the Faults list.
 - A statement has a line for each of its dealership's documents that's dated in its month, and for no other. Each cost is in its payer's column, negative on a credit note. The totals add up the lines, and the dealership owes its parts and labor. The overview gives the same amounts.
 
@@ -74,9 +86,9 @@ It's only tested that lines are in order of number, that a machine's list has al
 A machine's screen is sent the whole history of every removed sale of its dealership that ever had its serial number, and of no other. No end date or verdict depends on them, and no list has a row for one. It's only tested that each is sent once, with the latest removal first, that the counts leave them out, and that serial numbers are compared by just their letters and digits.
 
 ### Who sees what
-A machine's screen opens for technicians, admins and the dealership that sold it, and for nobody else. No list, and no warning of a double, has a row for a machine that the user may not open. Every entry of a removed sale that a dealer is sent is their own dealership's. A bill, a credit note or a statement opens for technicians, admins and its own dealership, and for nobody else. The overview opens for no dealer. Queries and mutations can look inside a saved sale, fault, bill, credit note or change through just one function, which opens it for those same people.
+A machine's screen opens for technicians, admins and the dealership that sold it, and for nobody else. No list, and no warning of a double, has a row for a machine that the user may not open. Every entry of a removed sale that a dealer is sent is their own dealership's. A move's entry, even in a removed sale's history, is sent with the other machine's names and id exactly if the user is at the desk or works for the dealership that sold it. A bill, a credit note or a statement opens for technicians, admins and its own dealership, and for nobody else. The overview opens for no dealer. Queries and mutations can look inside a saved sale, fault, bill, credit note or change through just one function, which opens it for those same people.
 
-That a count, a search or a refusal gives nothing else away is only tested. The same goes for the indexes of serial numbers, and for documents' numbers and months, which any query could read. An id shows when it was made.
+That a count, a search or a refusal gives nothing else away is only tested. The same goes for the indexes of serial numbers, and for documents' numbers and months and which bills were reversed, which any query could read. An id shows when it was made.
 
 ### Long queries
 No list goes by a search, a sort or a filter that's over the limits in src/list_query.stet. That those limits keep it quick is only tested.
@@ -86,7 +98,7 @@ No list goes by a search, a sort or a filter that's over the limits in src/list_
 - As a fault comes in, it's checked that no stay begins before the report, or ends before it begins. Costs and reasons are checked against their limits likewise.
 
 ## What's only tested
-- That valid changes are accepted, that corrections are saved as they were typed, and that the lists and their counts are complete. src/model.tests compares the server with a plain model after each of a generated run of sales, faults, corrections, bills, credit notes, new days and restarts.
+- That valid changes are accepted, that corrections are saved as they were typed, and that the lists and their counts are complete. src/model.tests compares the server with a plain model after each of a generated run of sales, faults, corrections, moves, bills, credit notes, new days and restarts.
 - Searches, sorting, how long a machine has been in the workshop, and accounts.
 - All of the page, apart from when a line of the working says that it overlaps or began too late. Scenes read its figures back, and compare them with dates worked out by hand.
 - That no text, however long, pushes a column out of view. src/long_text.tests measures each role's screens in Chromium, at 1,280 pixels.
@@ -98,7 +110,7 @@ The lists work out each visible machine afresh, and open screens do that again a
 
 In Chromium, a statement of 2,000 lines opened in 0.3 s, and took 15 s to print on 106 sheets. Past 10,000 lines every row is drawn, so that it still prints whole, and 10,050 took 14 s to open.
 
-A machine's screen is sent whole, and each fault's working lists every earlier stay. With 100 faults of 20 stays each it was 22 MB, and with 300 it didn't open. Nor did it after 70,000 corrections of a sale with the longest names. Its removed sales are sent whole too, and their entries count toward the same limit. With the longest names, 1,000 of them were 2 MB and 50,000 were 105 MB, and with 60,000 the server refused. Its bills and credit notes count too, and 10,000 with the longest texts were 50 MB. 600 faults of 20 stays on one machine slowed the desk's fault lists to 1.2 s.
+A machine's screen is sent whole, and each fault's working lists every earlier stay. With 100 faults of 20 stays each it was 22 MB, and with 300 it didn't open. Nor did it after 70,000 corrections of a sale with the longest names. Its removed sales are sent whole too, and their entries count toward the same limit. With the longest names, 1,000 of them were 2 MB and 50,000 were 105 MB, and with 60,000 the server refused. Its bills and credit notes count too, and 10,000 with the longest texts were 50 MB. So do its moves, and 10,000 of the largest fault were 48 MB, at 2 ms for each move. 600 faults of 20 stays on one machine slowed the desk's fault lists to 1.2 s.
 
 ## Where things are
 | | |
@@ -117,13 +129,13 @@ A machine's screen is sent whole, and each fault's working lists every earlier s
 
 The page uses Stet's look, data tables, dialogs, menus, toasts, tooltips, avatars and icons. It leaves out three parts that might have fit:
 - **data_table, for an end date's working.** That's a sum, which makes sense only whole and in order, so it's an ordered list.
-- **combobox, for choosing a dealership.** A seller has few enough for a plain select.
+- **combobox, for choosing a dealership.** A seller has few enough for a plain select. It's used for choosing the machine that a fault moves to.
 - **tabs, on a machine's screen.** Its coverage and its faults are read and printed together.
 
 ## Putting it online
 Stet's pages are experimental, and `stet doc KNOWN.pages` lists their known bugs.
 
-Once a bill has been issued, a release from before there were bills refuses the data.
+Once a bill has been issued, a release from before there were bills refuses the data. The same goes for a move, and a release from before there were moves.
 
 For a hosting service, run `stet release --verify --target x86_64-linux-gnu` and then `stet deploy docker`, which adds a Dockerfile and out/backup. Ship everything in out/, and give it these settings. `stet doc DEPLOY BACKUPS` has the rest.
 - HOST=0.0.0.0 serves other machines, and PORT is 8080 by default. HOSTS lists the names that people call it by, separated by commas, such as notes.example.com or a router's nas.lan or nas.fritz.box. The server refuses any other, apart from an address or a local name such as localhost.
