@@ -99,7 +99,7 @@ test "reopening needs a reason of up to 300 characters" {
     tab.click("Issue credit note")
     expect sold.issued().map(it => it.kind) == [:bill, :credit_note(1, "é".repeat(300))]
     expect tab.texts(css("[aria-label=Pump] :is(.billing, button)"))
-      == ["Not closed", "Close and bill", "Check in today", "Edit", "Remove"]
+      == ["Not closed", "Close and bill", "Check in today", "Edit", "Move", "Remove"]
   })
 }
 
