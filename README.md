@@ -20,23 +20,28 @@ Open the address that it prints, and sign in. Add a dealership, and then invite 
     stet accept                        # records the saved types, after they change
 
 ## What's proved
-The proofs cover calls that return, so they don't rule out a panic. They take the store's word that it keeps and finds rows as it says.
+All of the proofs below have these limits:
+- **They stop at the server.** That the page shows what it's sent, and sends what was typed, picked and seen, is only tested. So is signing in.
+- **They don't promise an answer.** They don't rule out a panic, or a reply that's too large to send. That a valid change is accepted, and that the lists and the overview open, is only tested.
+- They take the store's word that it keeps and finds rows as it says.
+
+A *mutation* is a request that changes what's saved.
 
 ### End dates, and who pays
 These hold for any saved sale and faults, from the rows in the store to what the queries send to the page. Each answer uses the stays of all of the machine's faults, with the parts months for parts and the labor months for labor.
 - **The original end date** is the eve of the same date that many months on, or the last day of a month that has no such date. It gives 28 to 31 days for each month, and is never earlier for a later sale or for more months.
 - **The end date** is the one you'd get by crossing off a day of warranty for each day that the machine wasn't in the workshop. So overlapping stays add a day once, and no stay revives coverage that had ended. The days left, and a status such as "Ending soon", follow from it.
 - **A fault's "End date when reported"** is the one that the workshop days before its report give. The warranty pays exactly when the day of the report is covered by that count, so no workshop day from then on changes who pays.
-- **The working** has a line for each stay that had begun, in order of arrival and with its true dates, and adds up. A line says "Began after the coverage had ended", and adds nothing, exactly when no day was left. Any other adds those of its days, through today or before the report, that no line above it has, and says "Overlaps an earlier stay" if that isn't all of them. Its end date is the one above it plus those days. A day before the sale would be called an overlap too, but the checks at run time keep such a stay from being saved.
+- **The working** has a line for each stay that had begun, in order of arrival and with its true dates, and adds up. A line says "Began after the coverage had ended", and adds nothing, exactly when no day was left. Any other line adds the days that no line above it has, and says "Overlaps an earlier stay" if that isn't all of them. The page's choice of those two phrases is proved too. Days are counted through today, or for a fault, through the eve of its report.
 
-A machine's screen is sent every one of its faults. In the three lists, each row has the right end dates, days left or payers. The workshop's list has every machine that's there and that the user may see. That the other two leave no row out is only tested, and so are the names and serial numbers in the rows.
+A machine's screen is sent every one of its faults. Each row of the Machines, Faults and Workshop lists has the right end dates, days left or payers. The Workshop list has every machine that's there and that the user may see. It's only tested that the other two leave no row out, and that the counts, names and serial numbers in the lists are right.
 
 ### Changes
 For every mutation, including any that's added later:
 - Only technicians change faults and workshop dates.
-- Only a dealer registers a sale, and it and its faults stay with their dealership.
+- Only a dealer registers a sale, and it stays with their dealership. A fault belongs to the dealership that sold the machine it's now on, so a move can take it to another.
 - A sale is changed only by an admin, or by its dealership while it has no faults. A machine that has faults is never removed.
-- After the 14th day from a sale's registering, only an admin changes or removes it. That goes by the time of the first entry in its history, and by the zone that the mutation passes. That today's pass the desk's zone is only tested.
+- After the 14th day from a sale's registering, only an admin changes or removes it. That the days are counted in the desk's time zone is only tested, and new code in src/state.stet could get around this rule.
 - Only an admin changes dealerships, or who works for them.
 - No new or changed name of a product, customer, dealership or person has a control character.
 - Each change to a sale or a fault has a new entry in its machine's history, which holds just what was there before and after. Each new entry is a change that was really made, and has the caller's name and the time. No entry is changed or removed.
@@ -44,54 +49,58 @@ For every mutation, including any that's added later:
 Each change that goes through src/history.stet, as all of today's do, gets exactly one entry, and a move gets one on each machine. A machine's screen is sent all of its entries as they were saved, though their order is only tested.
 
 For each of today's mutations, if it succeeds:
-- A new sale or fault is saved as it was sent, and a correction as it's sent back to the form. None of their dates is after today. That a correction is what was typed is only tested.
+- A new sale or fault is saved as it was sent. After a correction, the form is sent just what was saved, but that this is what was typed is only tested. No date in either is after today.
 - A sale or a fault that's removed was just as the person saw it, and is gone.
 - A check-in found just the stays that the technician saw. It keeps them, and adds one that's open from today.
 - A hand-back ends all of the machine's open stays today, each of which the technician saw, and moves none of its faults' other dates.
 
-A dealer's screen is sent the last day for corrections, and allows correcting and removing exactly while that hasn't passed and the machine has no faults or bills. That any valid change is accepted is only tested.
+A dealer's screen is sent the last day for corrections, and allows correcting and removing exactly while that hasn't passed and the machine has no faults or bills.
 
 ### Moving a fault
 For every mutation, including any that's added later:
 - **A move never loses or doubles a fault or a stay.** If a history says that a fault was moved to or from a machine, then just that fault, with all of its stays, left the one and reached the other. The other's history says so too, and no third machine's does.
 - Each of the two entries has the other machine's product, serial number and customer as they then were.
 
-For today's route:
+For today's mutation:
 - A refused move changes nothing.
 - A move that succeeds takes the fault just as the technician saw it to the machine that was sent. The fault wasn't closed, and that machine had been sold by the day of the report. No other fault changes, and nothing is issued.
 
-It's only tested that a valid move is accepted, and that the form finds and sends the machine that was picked.
+Nothing checks that the chosen machine still has the names that the technician saw.
 
 ### Bills and statements
 For every mutation, including any that's added later:
 - A bill or a credit note never changes or disappears. Only a technician issues one, or closes or reopens a fault.
 - Each takes the next number of its machine's dealership, and is in that machine's history.
 - A bill closes a fault that wasn't closed. A credit note reopens one, and repeats the bill that it was closed with.
-- **No repair is charged twice.** For each payer and to the cent, a fault's bills less its credit notes come to the bill that it's closed with, or to nothing if it isn't closed.
+- **No fault is charged twice.** For each payer and to the cent, a fault's bills less its credit notes come to the bill that it's closed with, or to nothing if it isn't closed. But a repair that's recorded as two faults can be billed as two.
 - A closed fault has no open stay, and is never changed or removed.
 - A billed machine's sale is never removed, and only an admin corrects it.
 
-The rules on charging twice and on closed faults are proved to hold of a store with no bills, and to be kept by each change. So they don't cover bills that other code has saved.
+The rules on charging twice and on closed faults assume that every saved bill was issued by this app.
 
-For today's routes, if they succeed:
-- A bill is dated today, and has the costs that were sent and the payers that the technician saw, who also saw the fault just as it was. Its payers and end dates are the fault's verdicts, and its names are those that were saved then.
+For today's mutations and queries, if they succeed:
+- A bill is dated today, and has the costs that were sent. Its payers and end dates are the fault's verdicts, and its names are those that were saved then. The fault and its payers were just as the technician saw them.
 - A credit note is dated today, has the reason that was sent, and reverses the bill that the technician saw.
-- A bill's screen is sent a credit note's number exactly if one reverses that bill, and it's the number of one that does. Showing and printing the notice is only tested.
+- A reversed bill's screen is sent the number of its credit note, and no other bill's is sent one.
 - A fault is marked "Bill out of date" exactly while it's closed and a verdict differs from its bill's payer, for a cost above zero. That holds for a machine's screen and the Faults list.
-- A statement has a line for each of its dealership's documents that's dated in its month, and for no other. Each cost is in its payer's column, negative on a credit note. The totals add up the lines, and the dealership owes its parts and labor. The overview gives the same amounts.
+- A statement has a line for each of its dealership's documents that's dated in its month, and for no other. Each cost is in its payer's column, negative on a credit note. The totals add up the lines, and the dealership owes its parts and labor. The overview gives the same amounts for the month that it names.
 
-It's only tested that lines are in order of number, that a machine's list has all of its documents, that the overview has every dealership, that the Faults list's filters work, and that a late closing can't undo a reopening.
+It's only tested that lines are in order of number, that a machine's list has all of its documents, that the overview has every dealership and the month that was asked for, that the Faults list's filters work, and that a late closing can't undo a reopening on the same machine.
 
 ### Removed sales
 A machine's screen is sent the whole history of every removed sale of its dealership that ever had its serial number, and of no other. No end date or verdict depends on them, and no list has a row for one. It's only tested that each is sent once, with the latest removal first, that the counts leave them out, and that serial numbers are compared by just their letters and digits.
 
 ### Who sees what
-A machine's screen opens for technicians, admins and the dealership that sold it, and for nobody else. No list, and no warning of a double, has a row for a machine that the user may not open. Every entry of a removed sale that a dealer is sent is their own dealership's. A move's entry, even in a removed sale's history, is sent with the other machine's names and id exactly if the user is at the desk or works for the dealership that sold it. A bill, a credit note or a statement opens for technicians, admins and its own dealership, and for nobody else. The overview opens for no dealer. Queries and mutations can look inside a saved sale, fault, bill, credit note or change through just one function, which opens it for those same people.
+- A machine's screen, a bill, a credit note or a statement opens for technicians, admins and its own dealership, and for nobody else. The overview opens for no dealer.
+- No list, and no warning of a double, has a row for a machine that the user may not open.
+- A dealer is sent only their own dealership's removed sales.
+- A move's entry names the other machine and links to it just for technicians, admins and the dealership that sold that machine. That holds in a removed sale's history too.
+- Any query or mutation, including one that's added later, can read a saved sale, fault, bill, credit note or change only on behalf of someone who may see it.
 
-That a count, a search or a refusal gives nothing else away is only tested. The same goes for the indexes of serial numbers, and for documents' numbers and months and which bills were reversed, which any query could read. An id shows when it was made.
+That last rule doesn't cover the names of dealerships and people, who made a change and when, the indexes of serial numbers, which faults are closed, or documents' numbers and months and which were reversed. Nor is it proved that a count, a search or a refusal gives nothing away. Tests check that a dealer can't tell what another dealership has sold or been billed. An id shows when it was made.
 
 ### Long queries
-No list goes by a search, a sort or a filter that's over the limits in src/list_query.stet. That those limits keep it quick is only tested.
+No list is searched, sorted or filtered by text that's longer than the limits in src/list_query.stet. That those limits keep it quick is only tested.
 
 ## What's checked at run time
 - The store checks on every change that no fault is dated before its sale, that no dealership has a serial number twice, that the history gains as many entries as there were changes, that closing or reopening issues just one document, and that only an admin sets someone else's name.
