@@ -1,10 +1,5 @@
 # Notes
 
-## Open questions
-The ticket on moving faults clashes with two rules that must always hold. Each rule was kept, on just the inputs where they clash. Is that what's wanted?
-- It has a move's entry name the other machine and link to it, but a dealer never learns of another dealership's sales. So if that machine is another dealership's, a dealer reads only "another machine".
-- It lets a fault move to any other machine, but no fault is reported before its machine was sold. So a move to a machine that was sold after the day of the report is refused, until one of those dates is corrected.
-
 ## Rules that must always hold
 
 ### Who may see and do what
@@ -41,7 +36,7 @@ The ticket on moving faults clashes with two rules that must always hold. Each r
 
 ### Bills
 - Once issued, a bill or a credit note never changes or disappears, and is on exactly one statement.
-- No repair is charged twice: to the cent, a fault's bills less its credit notes come to its costs while it's closed, and to nothing for either payer otherwise.
+- No fault is charged twice: to the cent, a fault's bills less its credit notes come to its costs while it's closed, and to nothing for either payer otherwise.
 - Each cost goes whole to whoever its verdict names when the fault is closed. The dealership that sold the machine bears the warranty's share.
 - Each dealership's bills and credit notes share one run of numbers, from 1, with no gaps or repeats.
 - A closed fault has no open stay, and can't be edited, moved, removed or checked in. Its stays still extend coverage.
@@ -75,9 +70,10 @@ The ticket on moving faults clashes with two rules that must always hold. Each r
 ### Moving a fault
 - A technician finds the other machine with the Machines list's search, and sees its product, serial number, customer and dealership before confirming. Its screen then opens. It may be another dealership's.
 - The fault keeps its description, report day and stays, even an open one, and they count for the new machine alone.
-- Each machine's history gains one entry, with the fault and its dates. It names the other machine's product, serial number and customer as they were at the move, and links to it, for those who may see that dealership's sales.
+- Each machine's history gains one entry, with the fault and its dates. It names the other machine's product, serial number and customer as they were at the move, and links to it. If that machine is another dealership's, a dealer reads only "another machine".
 - Moving issues nothing. Earlier bills and credit notes stay with the machine that they were issued for, which still counts as billed.
-- A move is refused if the fault is closed, differs from what the technician saw or is no longer on that machine, or if the chosen sale has been removed. A correction to the chosen sale doesn't stop it. A closed fault has no button for moving.
+- A move is refused if the fault is closed, differs from what the technician saw or is no longer on that machine, or if the chosen sale has been removed. A closed fault has no button for moving.
+- A move to a machine that was sold after the day of the report is refused, until one of those dates is corrected. No other correction to the chosen sale stops it.
 - A press on a fault that's no longer on its machine says that it has been removed or moved.
 
 ### Closing, reopening and statements
