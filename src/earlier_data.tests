@@ -10,7 +10,7 @@ import ./desk { details, washer }
 import ./faults
 import ./machine_list
 import ./main { play_on }
-import ./people { Invitation, Position }
+import ./people { Invitation, Position, invited }
 import ./records { Change, Sale }
 import ./reset
 import ./sales
@@ -78,6 +78,28 @@ test "a sale that an earlier release removed is shown too" {
     shown = details(signed_in("ann"), id).removed_sales
     expect shown.map(it => it.history.map(event => event.change))
       == [[Change.sale(washer(), none), Change.sale(none, washer())]]
+  })
+}
+
+test "an earlier release's invitation is withdrawn when any admin is disabled or demoted" {
+  is_demoted = each(false, true)
+  play_on_earlier_data(_ => {
+    admin = signed_in("admin")
+    (sue_id, tom_id) = (invited("sue", :admin).1, invited("tom", :technician).1)
+    position = Position { role: :admin }
+    admin.send(Server.people.set_disabled(tom_id, true))
+    _ = admin.send(Server.people.set_position(sue_id, Edit.of(position, position)))
+    expect admin.send(Server.people.list()).filter(it => it.is_invited).map(it => it.email)
+      == ["cy@example.com"]
+
+    if is_demoted {
+      demotion = Edit.of(position, Position { role: :technician })
+      _ = admin.send(Server.people.set_position(sue_id, demotion))
+    } else {
+      admin.send(Server.people.set_disabled(sue_id, true))
+    }
+
+    expect admin.send(Server.people.list()).map(it => it.name) == ["Admin", "ann", "sue", "tom"]
   })
 }
 
