@@ -77,6 +77,7 @@ Invitation is backend.Change {
     names.check_plain("name", @name, saved: db.names.get(member.id))
     _ = appoint(staff, edit db, edit tx, member.id, @position)
     db.names.put(member.id, @name)
+    db.invited_by.put(member.id, staff.id)
   }
 }
 
@@ -85,6 +86,7 @@ export mutation withdraw(staff: Staff, edit db: State, edit tx: Tx, id: Text) {
   members.withdraw_invitation(edit tx, id, members.as_staff(staff), database)
   db.names.remove(id)
   db.dealers.remove(id)
+  db.invited_by.remove(id)
 }
 
 export mutation set_position(

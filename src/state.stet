@@ -27,6 +27,9 @@ pub type State {
   pub dealerships: store.Table<Text, Name> = store.Table(),  // by id
   pub dealers: store.Table<Text, Text> = store.Table(),  // from a user's id to their dealership's
 
+  // From a user's id to that of the admin who last invited them. Earlier releases didn't save this.
+  pub invited_by: store.Table<Text, Text> = store.Table(),
+
   // Each of these rows is owned by the dealership that sold the machine.
   // By machine id. Other modules edit it with `insert_sale` and `replace_sale`.
   pub readonly sales: store.Table<Text, Private<Sale>, store.InMemory, SaleIndexes> = store.Table(),
@@ -173,11 +176,19 @@ pub State is saved_state.Stored {
   // This runs after every change, whichever mutation, job or sign-up made it. If a rule is broken,
   // nothing is saved. Each `proved require` shows that no mutation can break that rule.
   fn rules(before: State, after: State, edit tx: saved_state.Tx) {
-    State { names, dealerships, dealers, sales, faults, history, documents, closed } = after
+    State { names, dealerships, dealers, invited_by, sales, faults, history, documents, closed } =
+      after
     is_admin = tx.role >= Role.admin.rank()
 
     only_own_name = names.all_changes(before.names, (user_id, _, _) => user_id == tx.user_id)
     tx.guard_rule("only an admin can set someone else's name", only_own_name or is_admin)
+
+    // Only an admin can disable someone or give a role, so other people's changes skip this walk.
+    are_backed = not is_admin or invited_by.all().keys().all(id => {
+      tx.members.get(id)?.invited != true or is_active_admin(tx.members, invited_by.get(id))
+    })
+
+    tx.guard_rule("an open invitation's sender is still an admin who can sign in", are_backed)
 
     // Name's own `where` can't say this, since names that were saved earlier have to open.
     are_plain = names.all_new_values(before.names, name => name, name => not name.has_controls())
@@ -425,6 +436,11 @@ pub State is saved_state.Stored {
       and sales.all_changes(before.sales, (id, _, _) => after.has_dates_in_order(id))
     checks.guard_rule("no fault is reported before its machine was sold", in_order)
   }
+}
+
+fn is_active_admin(everyone: members.Members, id: Text?) -> Bool {
+  member = everyone.get(id else return false) else return false
+  member.role == Role.admin.rank() and not member.disabled
 }
 
 fn State.has_dates_in_order(self, machine_id: Str) -> Bool {

@@ -1,5 +1,6 @@
 // These tests break each rule on purpose. The mutations never do, so nothing else would notice if a
 // rule were weakened or removed.
+import server/password_reset
 import ./coverage { day, stay }
 import ./documents { Charge, Cost, Repair }
 
@@ -123,6 +124,21 @@ fn write_history(edit db: State, user_id: Str) {
 test "only an admin can set someone else's name" (role: Role) {
   expect is_allowed("ann", role, db => db.names.put("ann", "Ann"))
   expect is_allowed("bo", role, db => db.names.put("ann", "Ann")) == (role is :admin)
+}
+
+test "an open invitation's sender is still an admin who can sign in" (
+  role: Role,
+  is_disabled: Bool,
+) {
+  var db = State {}, tx = saved_state.fake_tx("di", Moment.epoch(), Role.admin.rank())
+  permission = members.allowed_by_app()
+  sender = password_reset.invite(edit tx, "sue@example.com", permission, database)
+  guest = password_reset.invite(edit tx, "tom@example.com", permission, database)
+  members.set_role(edit tx, sender.id, role.rank(), permission, database)
+  if is_disabled { members.disable(edit tx, sender.id, permission, database) }
+  db.invited_by.put(guest.id, sender.id)
+  saved_state.run_rules(db, db, edit tx)
+  expect (tx.broken_rule is none) == (role is :admin and not is_disabled)
 }
 
 test "no new or changed name has a control character" {
