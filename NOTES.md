@@ -17,6 +17,7 @@
 - Once a machine has been billed, its sale is never removed, and only an admin corrects it, even if the bill was reversed and its fault removed.
 - Once a sale's 14 days are over, nobody but an admin can change or remove it, by any route.
 - Only an admin decides who works for which dealership.
+- Disabling or demoting an admin leaves no invitation of theirs that lets anyone in.
 
 ### Coverage
 - Parts and labor each have their own length, their own end date and their own verdict.
@@ -43,6 +44,10 @@
 - Closing and reopening are changes to a fault, so they're in its machine's history.
 
 ## Other rules that a user would notice
+
+### Invitations
+- An invitation belongs to the admin who last sent it. Disabling that admin, or giving them another role, withdraws it unless it has been accepted, whatever its role. Enabling or promoting them again restores none.
+- An invitation from before senders were recorded is withdrawn whenever any admin is disabled or demoted. Someone who has only been invited as an admin isn't one yet.
 
 ### Dealers and sales
 - Each dealer's account belongs to one dealership, and colleagues share its machines.

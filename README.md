@@ -4,7 +4,7 @@ A repair desk's web app. It tells whether an appliance is still covered once its
 
 - **Dealers** register sales, have 14 days to correct them, and see only what their dealership sold and owes.
 - **Technicians** look up any machine, record its faults, check it in and hand it back. They move a fault that was recorded on the wrong machine, close a fault with a bill, and reopen it with a credit note.
-- **Admins** give roles, name dealerships and correct sales. They can demote or disable each other.
+- **Admins** give roles, name dealerships and correct sales. They can demote or disable each other, which withdraws the invitations that the other sent and nobody has accepted. **Accounts that are already in use stay,** even an admin's, so look through People afterward for any that they let in or promoted.
 
 [NOTES.md](NOTES.md) has the rules.
 
@@ -104,11 +104,12 @@ No list is searched, sorted or filtered by text that's longer than the limits in
 
 ## What's checked at run time
 - The store checks on every change that no fault is dated before its sale, that no dealership has a serial number twice, that the history gains as many entries as there were changes, that closing or reopening issues just one document, and that only an admin sets someone else's name.
+- It checks on every change by an admin that each open invitation's sender, if known, is still an admin who can sign in.
 - As a fault comes in, it's checked that no stay begins before the report, or ends before it begins. Costs and reasons are checked against their limits likewise.
 
 ## What's only tested
 - That valid changes are accepted, that corrections are saved as they were typed, and that the lists and their counts are complete. src/model.tests compares the server with a plain model after each of a generated run of sales, faults, corrections, moves, bills, credit notes, new days and restarts.
-- Searches, sorting, how long a machine has been in the workshop, and accounts.
+- Searches, sorting, how long a machine has been in the workshop, and accounts. src/invitations.tests compares whose links work with a plain model, as admins invite, disable and demote each other.
 - All of the page, apart from when a line of the working says that it overlaps or began too late. Scenes read its figures back, and compare them with dates worked out by hand.
 - That no text, however long, pushes a column out of view. src/long_text.tests measures each role's screens in Chromium, at 1,280 pixels.
 - That a bill prints by itself, and a statement of 2,000 lines whole and within a sheet's width.
@@ -144,7 +145,7 @@ The page uses Stet's look, data tables, dialogs, menus, toasts, tooltips, avatar
 ## Putting it online
 Stet's pages are experimental, and `stet doc KNOWN.pages` lists their known bugs.
 
-Once a bill has been issued, a release from before there were bills refuses the data. The same goes for a move, and a release from before there were moves.
+Once a bill has been issued, a release from before there were bills refuses the data. The same goes for a move, and a release from before there were moves, and for an invitation, and a release from before senders were recorded. Upgrading withdraws no invitation, so if an admin was disabled or demoted in the week before, withdraw theirs from People.
 
 For a hosting service, run `stet release --verify --target x86_64-linux-gnu` and then `stet deploy docker`, which adds a Dockerfile and out/backup. Ship everything in out/, and give it these settings. `stet doc DEPLOY BACKUPS` has the rest.
 - HOST=0.0.0.0 serves other machines, and PORT is 8080 by default. HOSTS lists the names that people call it by, separated by commas, such as notes.example.com or a router's nas.lan or nas.fritz.box. The server refuses any other, apart from an address or a local name such as localhost.

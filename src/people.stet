@@ -83,10 +83,30 @@ Invitation is backend.Change {
 
 // Removes someone who hasn't accepted, which ends their link and frees their address.
 export mutation withdraw(staff: Staff, edit db: State, edit tx: Tx, id: Text) {
+  remove_invited(staff, edit db, edit tx, id)
+}
+
+fn remove_invited(staff: Staff, edit db: State, edit tx: Tx, id: Str) {
   members.withdraw_invitation(edit tx, id, members.as_staff(staff), database)
   db.names.remove(id)
   db.dealers.remove(id)
   db.invited_by.remove(id)
+}
+
+// Someone who has only been invited as an admin isn't one yet, and can't have invited anyone.
+fn is_admin(tx: Tx, id: Str) -> Bool {
+  tx.members.get(id) is some(member) and member.role == Role.admin.rank() and not member.invited
+}
+
+// An admin who's disabled or demoted could come back by a link that they sent. One that has no
+// known sender may be theirs too.
+fn withdraw_invitations_of(staff: Staff, edit db: State, edit tx: Tx, admin_id: Str) {
+  for member in tx.members.list().items {
+    sender = db.invited_by.get(member.id)
+    if member.invited and (sender is none or sender == admin_id) {
+      remove_invited(staff, edit db, edit tx, member.id)
+    }
+  }
 }
 
 export mutation set_position(
@@ -103,6 +123,10 @@ export mutation set_position(
 
 // Returns the position as it's saved.
 fn appoint(staff: Staff, edit db: State, edit tx: Tx, id: Str, position: Position) -> Position {
+  if is_admin(tx, id) and position.role is not :admin {
+    withdraw_invitations_of(staff, edit db, edit tx, id)
+  }
+
   members.set_role(edit tx, id, position.role.rank(), members.as_staff(staff), database)
 
   // The replies that are kept for repeated calls may show machines that are no longer theirs.
@@ -121,12 +145,13 @@ fn appoint(staff: Staff, edit db: State, edit tx: Tx, id: Str, position: Positio
 // For someone who has left. They're signed out and can't sign in, and their rows stay.
 export mutation set_disabled(
   staff: Staff,
-  edit _db: State,
+  edit db: State,
   edit tx: Tx,
   id: Text,
   is_disabled: Bool,
 ) {
   if is_disabled {
+    if is_admin(tx, id) { withdraw_invitations_of(staff, edit db, edit tx, id) }
     members.disable(edit tx, id, members.as_staff(staff), database)
   } else {
     members.enable(edit tx, id, members.as_staff(staff), database)
