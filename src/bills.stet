@@ -5,7 +5,7 @@ import ./access
 import ./calendar
 import ./coverage { Payer, Verdict }
 import ./dealerships
-import ./documents { Charge, Cost, Costs, Document, Kind, Line, Reason, Repair }
+import ./documents { Billing, Charge, Cost, Costs, Document, Kind, Line, Reason, Repair }
 import ./faults
 import ./history
 import ./machine { Both, Machine }
@@ -127,7 +127,22 @@ export mutation reopen(
 }
 
 // `reversed_by` is a credit note's number.
-pub data DocumentDetails { document: Document, line: Line, reversed_by: Int? }
+pub data DocumentDetails { document: Document, line: Line, reversed_by: Int?, is_out_of_date: Bool }
+
+// A document is marked just if its fault is closed with it, and has the mark "Bill out of date".
+pub spec fn is_right_mark(is_marked: Bool, db: State, document: Document) -> Bool {
+  if db.closed.row(document.fault_key()) != document.key() { return not is_marked }
+  inside(db.faults.row(document.fault_key())) is some(fault) and any found: Machine {
+    found.id == document.repair.machine_id
+      and access.is_as_saved(found, db)
+      and any verdicts: Both<Verdict> {
+        found.has_verdicts(verdicts, fault.reported_on)
+          and is_marked == Billing.out_of_date.is_right_for(
+            document, verdicts.parts.payer, verdicts.labor.payer,
+          )
+      }
+  }
+}
 
 spec fn reverses(db: State, dealership_id: Str, note_number: Int, bill_number: Int) -> Bool {
   inside(db.documents.row((dealership_id, note_number)))?.kind is some(:credit_note(reversed, _))
@@ -140,6 +155,8 @@ export query get(user: User, db: State, dealership_id: Text, number: Int) -> Doc
   claim if succeeds {
     inside(row) == result.document and result.line.is_right_for(result.document)
   }
+
+  claim if succeeds { is_right_mark(result.is_out_of_date, db, result.document) }
 
   // If a credit note reverses this bill, it's named, and no other document ever is.
   claim if succeeds {
@@ -156,7 +173,12 @@ export query get(user: User, db: State, dealership_id: Text, number: Int) -> Doc
     note_keys.has(key) == (key.0 == dealership_id and reverses(db, dealership_id, key.1, number))
   }
 
-  DocumentDetails { document, line: document.line(), reversed_by: note_keys.first()?.1 }
+  DocumentDetails {
+    document,
+    line: document.line(),
+    reversed_by: note_keys.first()?.1,
+    is_out_of_date: false,
+  }
 }
 
 fn charge(cost: Cost, verdict: Verdict) -> Charge {

@@ -59,6 +59,13 @@ fn Appliance.billing(self, id: Str, fault: Fault) -> Billing {
   if has_moved { :out_of_date } else { :billed }
 }
 
+// The numbers of the bills that its marked faults are closed with.
+fn Appliance.out_of_date(self) -> List<Int> {
+  @faults
+    .filter(it => @billing(it.id, it.fault) is :out_of_date)
+    .filter_map(it => @bill_for(it.id)?.number)
+}
+
 fn after(date: Date, days: Int) -> Date { date.plus_days(days) else panic("that's too far off") }
 
 fn Appliance.stays(self) -> List<Stay> { @faults.flat_map(it => it.fault.stays) }
@@ -404,7 +411,7 @@ fn Desk.compare(self) {
   compare_lists(@tess, @machines, @today)
   for shop in Shop.all {
     compare_lists(@dealers[Int(shop)], @machines.filter(it => it.shop == shop), @today)
-    compare_statements(@dealers[Int(shop)], papers_of(shop, @machines), @today)
+    @compare_statements(shop)
   }
 }
 
@@ -416,13 +423,25 @@ fn compare_lines(lines: [Line], papers: [Paper]) {
   }
 }
 
-fn compare_statements(client: TestClient, papers: [Paper], today: Date) {
+fn Desk.compare_statements(self, shop: Shop) {
+  (client, papers) = (@dealers[Int(shop)], papers_of(shop, @machines))
   dealership_id = dealership_of(client)
-  for month in day("2027-03-01").year_month().through(today.year_month()) {
+  marked = @machines.filter(it => it.shop == shop).flat_map(it => it.out_of_date())
+  for paper in papers {
+    expect client.send(Server.bills.get(dealership_id, paper.number)).is_out_of_date
+      == marked.has(paper.number)
+  }
+
+  for month in day("2027-03-01").year_month().through(@today.year_month()) {
     shown = client.send(Server.statements.get(dealership_id, month))
     due = papers.filter(it => month.first_day() <= it.date <= month.last_day())
     compare_lines(shown.lines, due)
     expect shown.owed.units == due.sum(it => it.columns()[..2].sum())
+    numbers = due.map(it => it.number).filter(it => marked.has(it))
+    expect shown.out_of_date == Set.of(numbers)
+    debts = @tess.send(Server.statements.overview(month)).debts
+    expect debts.first_where(it => it.dealership_id == dealership_id)?.out_of_date_count
+      == numbers.size
   }
 }
 
@@ -518,6 +537,26 @@ test "it also agrees once a fault has been moved" (shop: Shop, terms: Terms, act
     :move(0, 1, 1),
   ]
   play_both(moved + actions)
+}
+
+test "it also agrees once two dealerships' bills are out of date" (actions: Actions)
+    with scenarios {
+  set_time_limit(5m)
+  covered = Terms { days_ago: 5, parts_months: 2, labor_months: 2 }
+  (report, costs) = (Report { days_ago: 3, trips: [] }, Costs { parts: 0, labor: 80 })
+  outdated: List<Action> = [
+    :register(:ann, covered),
+    :register(:bo, covered),
+    :record(0, report),
+    :record(0, report),
+    :record(1, report),
+    :close_or_reopen(0, 0, costs),
+    :close_or_reopen(0, 1, costs),
+    :close_or_reopen(1, 0, costs),
+    :correct_sale(0, Terms { ..covered, labor_months: 0 }),
+    :correct_sale(1, Terms { ..covered, labor_months: 0 }),
+  ]
+  play_both(outdated + actions)
 }
 
 test "a fault that's billed on each of two dealerships' machines in turn is charged once"

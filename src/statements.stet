@@ -3,6 +3,7 @@ import fields
 import time { YearMonth }
 import server/backend { Now, ServerZone, User }
 import ./access { Viewer }
+import ./bills { is_right_mark }
 import ./calendar
 import ./dealerships
 import ./documents { Document, Line, Money, Shares }
@@ -15,6 +16,7 @@ pub data Statement {
   lines: List<Line>,  // by number
   totals: Shares,
   owed: Money,
+  out_of_date: Set<Int>,  // those bills' numbers
 }
 
 export query get(
@@ -50,10 +52,17 @@ fn statement(db: State, viewer: Viewer, dealership_id: Text, month: YearMonth) -
   }
 
   dealership = dealerships.name_of(db, dealership_id)
-  Statement { dealership, month, lines, totals, owed: totals.parts + totals.labor }
+  Statement {
+    dealership,
+    month,
+    lines,
+    totals,
+    owed: totals.parts + totals.labor,
+    out_of_date: Set(),
+  }
 }
 
-pub data Debt { key dealership_id: Text, dealership: Text, owed: Money }
+pub data Debt { key dealership_id: Text, dealership: Text, owed: Money, out_of_date_count: Int }
 
 pub Debt is fields.Fields
 
@@ -75,8 +84,13 @@ export query overview(
   chosen = month else calendar.today(now, zone).year_month()
   var debts = List<Debt>()
   for shop in access.dealerships_in_overview(db, viewer) {
-    owed = statement(db, viewer, shop.id, chosen).owed
-    debts.push(Debt { dealership_id: shop.id, dealership: shop.name, owed })
+    Statement { owed, out_of_date, .. } = statement(db, viewer, shop.id, chosen)
+    debts.push(Debt {
+      dealership_id: shop.id,
+      dealership: shop.name,
+      owed,
+      out_of_date_count: out_of_date.size,
+    })
   }
 
   Overview { month: chosen, debts }
@@ -88,6 +102,7 @@ spec fn Statement.is_right_for(self, db: State, dealership_id: Text) -> Bool {
   has_each_line = any due: List<Document> {
     access.are_all_documents_in(due, db, dealership_id, @month)
       and @lines.size == due.size
+      and are_right_marks(@out_of_date, db, due)
       and every i, line in @lines { line.is_right_for(due[i]) }
   }
 
@@ -98,8 +113,21 @@ spec fn Statement.is_right_for(self, db: State, dealership_id: Text) -> Bool {
     and @owed == @totals.parts + @totals.labor
 }
 
+// These are the numbers of just those documents that are out of date.
+spec fn are_right_marks(numbers: Set<Int>, db: State, due: [Document]) -> Bool {
+  (every document in due {
+    numbers.has(document.number) or is_right_mark(false, db, document)
+  })
+    and every number in numbers {
+      any document in due {
+        document.number == number and is_right_mark(true, db, document)
+      }
+    }
+}
+
 spec fn Debt.is_right_for(self, db: State, month: YearMonth) -> Bool {
   any shown: Statement {
-    shown.is_right_for(db, @dealership_id) and (shown.month, shown.owed) == (month, @owed)
+    shown.is_right_for(db, @dealership_id)
+      and (shown.month, shown.owed, shown.out_of_date.size) == (month, @owed, @out_of_date_count)
   }
 }
