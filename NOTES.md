@@ -41,6 +41,7 @@
 - Each cost goes whole to whoever its verdict names when the fault is closed. The dealership that sold the machine bears the warranty's share.
 - Each dealership's bills and credit notes share one run of numbers, from 1, with no gaps or repeats.
 - A closed fault has no open stay, and can't be edited, moved, removed or checked in. Its stays still extend coverage.
+- A bill is shown as out of date exactly while its fault is closed with it and has that mark.
 - Closing and reopening are changes to a fault, so they're in its machine's history.
 
 ## Other rules that a user would notice
@@ -87,6 +88,7 @@
 - Reopening a fault issues a credit note, dated today, with the bill's number and the reason. It repeats the bill's names and dates, whatever has been corrected since. It's refused unless the technician saw the bill that now stands.
 - A bill that has been reversed has a notice above it, printed too, which names its credit note and links to it.
 - A closed fault is marked "Bill out of date" while a verdict differs from its bill's payer, for a cost above zero. Nothing is issued until a technician reopens it.
+- While a fault has that mark, its bill has a notice above it that links to the machine, and that bill's line is marked on the statement of its own month. The statement counts those bills beside what's owed, and so does the overview, unless there are none. All of these are printed, and no amount changes.
 - A fault is just one of not closed, billed and bill out of date, so the filter "Billed" leaves out those that are marked.
 - A machine's screen lists all of its bills and credit notes by number, even those of a removed fault. Each opens on a screen of its own, which prints without the app's header. A credit note's reason is printed too.
 - A statement lists by number the bills and credit notes that are dated in its calendar month, with credit notes negative. Its heading has the dealership's present name, and its lines have the names on their bills.

@@ -83,6 +83,7 @@ For today's mutations and queries, if they succeed:
 - A credit note is dated today, has the reason that was sent, and reverses the bill that the technician saw.
 - A reversed bill's screen is sent the number of its credit note, and no other bill's is sent one.
 - A fault is marked "Bill out of date" exactly while it's closed and a verdict differs from its bill's payer, for a cost above zero. That holds for a machine's screen and the Faults list.
+- A bill's screen and its statement are told that it's out of date exactly while its fault is closed with it and has that mark. The overview counts the bills that the statement marks.
 - A statement has a line for each of its dealership's documents that's dated in its month, and for no other. Each cost is in its payer's column, negative on a credit note. The totals add up the lines, and the dealership owes its parts and labor. The overview gives the same amounts for the month that it names.
 
 It's only tested that lines are in order of number, that a machine's list has all of its documents, that the overview has every dealership and the month that was asked for, that the Faults list's filters work, and that a late closing can't undo a reopening on the same machine.

@@ -247,6 +247,14 @@ pub fn dealerships_in_overview(db: State, viewer: Viewer) -> List<Dealership> {
   dealerships.by_name(db)
 }
 
+// Whoever may see a document may see the machine that it was issued for.
+pub fn billed_machine(db: State, viewer: Viewer, document: Document) -> Machine {
+  claim result.id == document.repair.machine_id and is_as_saved(result, db)
+
+  find_machine(db, viewer, document.repair.machine_id)
+    else panic("a billed machine stays with its dealership")
+}
+
 // The bill that one of the machine's faults is closed with, or none if it isn't closed.
 pub fn standing_bill(db: State, viewer: Viewer, found: Machine, fault_id: Text) -> Document? {
   claim result == db.bill_for((found.id, fault_id))

@@ -1,7 +1,7 @@
 // Closing a fault with a bill, and reopening it with a credit note.
 import calls { Seen }
 import server/backend { ServerZone, Tx, User }
-import ./access
+import ./access { Viewer }
 import ./calendar
 import ./coverage { Payer, Verdict }
 import ./dealerships
@@ -144,6 +144,15 @@ pub spec fn is_right_mark(is_marked: Bool, db: State, document: Document) -> Boo
   }
 }
 
+pub fn is_out_of_date(db: State, viewer: Viewer, document: Document) -> Bool {
+  claim is_right_mark(result, db, document)
+
+  if db.closed.get(document.fault_key()) != document.key() { return false }
+  found = access.billed_machine(db, viewer, document)
+  fault = found.fault(document.repair.fault_id) else panic("a closed fault is never removed")
+  documents.billing(document, found.judge(fault)) is :out_of_date
+}
+
 spec fn reverses(db: State, dealership_id: Str, note_number: Int, bill_number: Int) -> Bool {
   inside(db.documents.row((dealership_id, note_number)))?.kind is some(:credit_note(reversed, _))
     and reversed == bill_number
@@ -167,7 +176,8 @@ export query get(user: User, db: State, dealership_id: Text, number: Int) -> Doc
     }
   }
 
-  document = access.visible_document(db, access.viewer_for(db, user), (dealership_id, number))
+  viewer = access.viewer_for(db, user)
+  document = access.visible_document(db, viewer, (dealership_id, number))
   note_keys = db.documents.all_with_key(it => it.reversed_bill, (dealership_id, number)).keys()
   prove every key: (Text, Int) {
     note_keys.has(key) == (key.0 == dealership_id and reverses(db, dealership_id, key.1, number))
@@ -177,7 +187,7 @@ export query get(user: User, db: State, dealership_id: Text, number: Int) -> Doc
     document,
     line: document.line(),
     reversed_by: note_keys.first()?.1,
-    is_out_of_date: false,
+    is_out_of_date: is_out_of_date(db, viewer, document),
   }
 }
 

@@ -20,7 +20,8 @@ fn with_stale_bill() -> Washer {
   sold
 }
 
-const notice = "This bill is out of date. Who pays has changed since it was issued. See the machine"
+const notice =
+  "This bill is out of date. Who pays has changed since it was issued. See who pays now"
 
 fn bill(tab: BrowserTab) -> List<Text> { tab.texts(css(".notice, h1, .stats dd")) }
 

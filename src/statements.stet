@@ -44,7 +44,8 @@ fn statement(db: State, viewer: Viewer, dealership_id: Text, month: YearMonth) -
     result.month == month and result.is_right_for(db, dealership_id)
   }
 
-  lines = access.documents_in(db, viewer, dealership_id, month).map(it => it.line())
+  due = access.documents_in(db, viewer, dealership_id, month)
+  lines = due.map(it => it.line())
   totals = Shares {
     parts: lines.sum(it => it.shares.parts),
     labor: lines.sum(it => it.shares.labor),
@@ -58,8 +59,14 @@ fn statement(db: State, viewer: Viewer, dealership_id: Text, month: YearMonth) -
     lines,
     totals,
     owed: totals.parts + totals.labor,
-    out_of_date: Set(),
+    out_of_date: out_of_date_among(db, viewer, due),
   }
+}
+
+fn out_of_date_among(db: State, viewer: Viewer, due: [Document]) -> Set<Int> {
+  claim are_right_marks(result, db, due)
+
+  Set.of(due.filter(it => bills.is_out_of_date(db, viewer, it)).map(it => it.number))
 }
 
 pub data Debt { key dealership_id: Text, dealership: Text, owed: Money, out_of_date_count: Int }

@@ -140,6 +140,19 @@ def check_statement(dealer, technician, dealership_id, ids):
     assert [line["number"] for it in statements for line in it["lines"]] == list(range(1, 5 * len(ids) + 1))
     assert sum(round(it["owed"] * 100) for it in statements) == 10_000_000 * len(ids)
     assert timed(technician, "fault_list/find", query={"filter": "billing:billed"})["total"] == len(ids)
+    return sorted(months)
+
+
+def check_out_of_date(admin, dealership_id, ids, months):
+    """Once no billed machine has a warranty for labor, each one's last bill is out of date."""
+    for machine_id in ids:
+        sale = call(admin, "machine_details/get", id=machine_id)["sale"]
+        call(admin, "sales/correct", id=machine_id, change={"was": sale, "now": sale | {"labor_months": 0}})
+    statements = [timed(admin, "statements/get", dealership_id=dealership_id, month=m) for m in months]
+    overviews = [timed(admin, "statements/overview", month=m) for m in months]
+    counts = [len(it["out_of_date"]) for it in statements]
+    assert counts == [it["debts"][0]["out_of_date_count"] for it in overviews]
+    assert sum(counts) == len(ids)
 
 
 def check_moves(technician, machine_ids, count=500):
@@ -179,7 +192,8 @@ def check():
     assert (coverage["parts"]["ends_on"], coverage["labor"]["ends_on"]) == ("2040-01-21", "2021-01-21")
     check_long_queries(dealer)
     check_removed_sales(dealer)
-    check_statement(dealer, technician, dealership_id, ids[::10])
+    months = check_statement(dealer, technician, dealership_id, ids[::10])
+    check_out_of_date(admin, dealership_id, ids[::10], months)
     check_moves(technician, [add_machine(dealer, technician, 10 * MACHINES + n) for n in range(3)])
 
 

@@ -28,6 +28,13 @@ view DocumentScreen(
         </p>
       </div>
     }
+    if @shown.is_out_of_date {
+      <div class="alert warning notice">
+        <Icon name={icons.triangle_alert}/>
+        <p>"This bill is out of date. Who pays has changed since it was issued."</p>
+        <a href="/machines/{@repair.machine_id}">"See who pays now"</a>
+      </div>
+    }
     <header>
       <hgroup>
         <h1>{@name}</h1>

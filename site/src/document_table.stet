@@ -6,7 +6,8 @@ import ./wording
 
 const label = "Bills and credit notes"
 
-pub view DocumentTable(lines: List<Line>) {
+// The bills whose numbers are in `out_of_date` are marked.
+pub view DocumentTable(lines: List<Line>, out_of_date: Set<Int> = Set()) {
   live columns = [
     data_table.column("number", "Number", sortable: false, width: 150, has_data: false),
     data_table.column("issued_on", "Date", sortable: false, width: 120),
@@ -20,25 +21,36 @@ pub view DocumentTable(lines: List<Line>) {
 
   // The table's own body is quick, since it draws just the rows in view, but it prints only 10,000.
   if lines.size <= 10_000 {
-    <data_table.Table class="documents" table={@table} label={label} cell={LineCell}/>
+    <data_table.Table class="documents" table={@table} label={label}>
+      view cell(line, field) {
+        <LineCell line={line} field={field} out_of_date={out_of_date}/>
+      }
+    </data_table.Table>
   } else {
     <data_table.Table class="documents" table={@table} label={label}>
       view body() {
         for index, position in @table.positions key position {
           row = @table.row_at(position) else panic("each position has a row")
-          <data_table.TableRow table={@table} index={index} row={row} cell={LineCell}/>
+          <data_table.TableRow table={@table} index={index} row={row}>
+            view cell(line, field) {
+              <LineCell line={line} field={field} out_of_date={out_of_date}/>
+            }
+          </data_table.TableRow>
         }
       }
     </data_table.Table>
   }
 }
 
-view LineCell(line: Line, field: Text) {
+view LineCell(line: Line, field: Text, out_of_date: Set<Int>) {
   match field {
     "number" => {
       <a class="row-link" href="/bills/{line.dealership_id}/{line.number}">
         {wording.document_name(line)}
       </a>
+      if out_of_date.has(line.number) {
+        <div><span class="badge warning">"Out of date"</span></div>
+      }
     }
     "issued_on" => "{locale.date(line.issued_on)}"
     "product" => {

@@ -26,12 +26,17 @@ view StatementScreen(
       <div><dt>"Dealership's parts"</dt><dd>{wording.money(@totals.parts)}</dd></div>
       <div><dt>"Dealership's labor"</dt><dd>{wording.money(@totals.labor)}</dd></div>
       <div><dt>"Customers' share"</dt><dd>{wording.money(@totals.customer)}</dd></div>
-      <div><dt>"{@statement.dealership} owes"</dt><dd>{wording.money(@statement.owed)}</dd></div>
+      <div>
+        <dt>"{@statement.dealership} owes"</dt><dd>{wording.money(@statement.owed)}</dd>
+        if not @statement.out_of_date.is_empty() {
+          <dd class="warning">{wording.bills_out_of_date(@statement.out_of_date.size)}</dd>
+        }
+      </div>
     </dl>
     if @statement.lines.is_empty() {
       <p class="empty">"No bill or credit note was issued in this month."</p>
     } else {
-      <DocumentTable lines={@statement.lines}/>
+      <DocumentTable lines={@statement.lines} out_of_date={@statement.out_of_date}/>
     }
   </main>
 }
@@ -57,7 +62,10 @@ view OverviewScreen(edit month: YearMonth? = none) at "/statements" in Shell {
     <data_table.Table table={@table} label="Dealerships" empty="There's no dealership yet.">
       view cell(debt, field) {
         if field == "owed" {
-          "{wording.money(debt.owed)}"
+          <div>{wording.money(debt.owed)}</div>
+          if debt.out_of_date_count > 0 {
+            <small class="warning">{wording.bills_out_of_date(debt.out_of_date_count)}</small>
+          }
         } else {
           <a class="row-link" href="/statements/{debt.dealership_id}?month={@overview.month}">
             {debt.dealership}

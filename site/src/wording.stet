@@ -12,6 +12,10 @@ pub fn document_name(line: Line) -> Text {
   if line.is_credit_note { "Credit note {line.number}" } else { "Bill {line.number}" }
 }
 
+pub fn bills_out_of_date(count: Int) -> Text {
+  "{count.with_noun("bill is", "bills are")} out of date"
+}
+
 // This counts both ends.
 pub fn days_from(first: Date, last: Date) -> Text {
   days(last.day_number() + 1 - first.day_number())
