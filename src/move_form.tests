@@ -8,6 +8,7 @@ import ./desk { washer }
 import ./faults
 import ./main { play }
 import ./moving { expect_moved_once, two_washers }
+import ./records { Sale }
 import ./sales
 
 with scenarios, test_tabs
@@ -88,6 +89,40 @@ test "each of many machines that are alike can be reached, but the fault's own c
     expect tab.is_visible("No matches")
     tab.click("Cancel")
     expect tab.count(css("dialog")) == 0 and tab.count(css(".fault")) == 3
+  })
+}
+
+// ## Enter, while the search's answer is on its way
+
+const confirming = css("dialog .particulars .serial")
+
+// Door seal is about to be moved, and the list has WM-1010 first.
+fn open_picker() -> BrowserTab {
+  (rosas, _) = two_washers()
+  cys = Sale { ..washer("WM-1100", "2025-12-01"), customer: "Cy South" }
+  _ = rosas.dealer.send(Server.sales.register(cys))
+  tab = rosas.tess.open_tab("/machines/{rosas.id}")
+  tab.click("Move Door seal")
+  expect tab.texts(css("[role=option] .serial")) == ["WM-1010", "WM-1001", "WM-1100"]
+  tab
+}
+
+test "a scanner's Enter picks nothing until the answer has come, and then only what matches" {
+  (scanned, is_offline) = each(("WM-1100", false), ("ZZZ", false), ("WM-1100", true))
+  play(() => {
+    tab = open_picker()
+    if is_offline {
+      tab.set_network(:offline)
+    } else {
+      tab.set_network(:late_reply(2s), only: scanned)
+    }
+
+    tab.paste(search_box, scanned)
+    tab.press("enter")
+    expect tab.texts(confirming) == []
+    wait(if is_offline { 45s } else { 3s })
+    tab.press("enter")
+    expect tab.texts(confirming) == if is_offline or scanned == "ZZZ" { [] } else { ["WM-1100"] }
   })
 }
 
