@@ -126,6 +126,75 @@ test "a scanner's Enter picks nothing until the answer has come, and then only w
   })
 }
 
+type Search = everything | cy | ivo | both | own | nothing
+
+table Search.text(self) -> Str {
+  :everything => "aqua"
+  :cy         => "WM-1100"
+  :ivo        => "lind"
+  :both       => "wm 10"
+  :own        => "WM-1001"
+  :nothing    => "ZZZ"
+}
+
+// The machines that match, apart from the one that the fault is on.
+fn Search.targets(self) -> List<Text> {
+  match self {
+    :everything | :both => ["WM-1010", "WM-1100"]
+    :cy => ["WM-1100"]
+    :ivo => ["WM-1010"]
+    :own | :nothing => []
+  }
+}
+
+type Network = quick | slow | down
+type Key = down | up | pause
+
+// A search is pasted, some keys follow it, and then Enter. A hurried one doesn't wait for the last
+// one's answer.
+data Attempt { search: Search, network: Network, keys: List<Key>, is_hurried: Bool = false }
+  where keys.size <= 2
+
+type Attempts = List<Attempt> where it.size <= 4
+
+test "whatever is pasted and however late it's answered, Enter picks only a machine that matches" (
+  attempts: Attempts,
+) {
+  set_time_limit(5m)
+  play(() => {
+    tab = open_picker()
+    scans = Search.all.map(search => Attempt { search, network: :slow, keys: [] })
+    for Attempt { search, network, keys, is_hurried } in attempts + scans {
+      if not is_hurried { wait(3s) }
+      match network {
+        :quick => tab.set_network(:ok)
+        :slow => tab.set_network(:late_reply(2s), only: "machine_list/find", optional: true)
+        :down => tab.set_network(:offline)
+      }
+
+      tab.press_in(search_box, "ctrl+a")
+      tab.paste(search_box, search.text())
+      expect tab.value(search_box) == search.text()
+      for key in keys {
+        if key is :pause { wait(1.5s) } else { tab.press(key.name) }
+      }
+
+      tab.press("enter")
+      if tab.texts(confirming) is [picked] {
+        expect search.targets().has(picked)
+        tab.click("Choose another machine")
+      }
+    }
+
+    // Once the answer has come, Enter does pick.
+    tab.set_network(:ok)
+    tab.type(search_box, "south")
+    wait(45s)
+    tab.press("enter")
+    expect tab.texts(confirming) == ["WM-1100"]
+  })
+}
+
 test "only a technician has a button for moving, and not on a closed fault" {
   play(() => {
     rosas = Washer()
