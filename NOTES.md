@@ -75,6 +75,7 @@
 
 ### Moving a fault
 - A technician finds the other machine with the Machines list's search, and sees its product, serial number, customer and dealership before confirming. Its screen then opens. It may be another dealership's.
+- Until a search's answer has come, no machine can be picked, and Enter does nothing.
 - The fault keeps its description, report day and stays, even an open one, and they count for the new machine alone.
 - Each machine's history gains one entry, with the fault and its dates. It names the other machine's product, serial number and customer as they were at the move, and links to it. If that machine is another dealership's, a dealer reads only "another machine".
 - Moving issues nothing. Earlier bills and credit notes stay with the machine that they were issued for, which still counts as billed.

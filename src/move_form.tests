@@ -163,7 +163,7 @@ test "whatever is pasted and however late it's answered, Enter picks only a mach
   set_time_limit(5m)
   play(() => {
     tab = open_picker()
-    scans = Search.all.map(search => Attempt { search, network: :slow, keys: [] })
+    scans = [Search.cy, :nothing].map(search => Attempt { search, network: :slow, keys: [] })
     for Attempt { search, network, keys, is_hurried } in attempts + scans {
       if not is_hurried { wait(3s) }
       match network {

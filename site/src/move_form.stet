@@ -55,6 +55,8 @@ view MachinePicker(current_id: Str, on.pick: MachineRow) {
   live found = Server.machine_list.find(Query { search: @search, page: @page, page_size })
   live shown = calls.keep_previous(@found)
   live rows = @shown.value?.page.rows else []
+  // An earlier search's rows stay in view until the answer comes, and may not match.
+  live unpickable = @rows.filter(row => @shown.is_stale or row.id == current_id)
   live page_count = (@shown.value?.page.total else 0).ceil_div(page_size)
 
   // As a form that saves nothing, it's taken for a search, so nobody is warned of unsaved typing.
@@ -67,7 +69,7 @@ view MachinePicker(current_id: Str, on.pick: MachineRow) {
       popup_label="Machines"
       text={@search}
       options={@rows}
-      disabled={@rows.filter(row => row.id == current_id)}
+      disabled={@unpickable}
       on.input={(@search, @page) = (value, 1)}
       on.pick={on.pick(value)}
     >
