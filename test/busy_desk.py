@@ -1,37 +1,13 @@
 #!/usr/bin/env python3
 """Fills the built server with years of sales, and checks and times its lists."""
-import http.client
-import json
 import os
-import re
-import subprocess
 import time
 from concurrent.futures import ThreadPoolExecutor
 from datetime import date, timedelta
 
+from built_server import call, closing, invite, running, send, sign_in
+
 MACHINES = int(os.environ.get("MACHINES", 5000))
-PORT = int(os.environ["PORT"])
-PASSWORD = "a-password"
-
-
-def send(cookie, export, **arguments):
-    connection = http.client.HTTPConnection("127.0.0.1", PORT, timeout=60)
-    headers = {"content-type": "application/json", "origin": os.environ["URL"], "cookie": cookie}
-    connection.request("POST", f"/_calls/{export}", json.dumps(arguments), headers)
-    reply = connection.getresponse()
-    body = reply.read()
-    connection.close()
-    return reply, body
-
-
-def post(cookie, export, **arguments):
-    reply, body = send(cookie, export, **arguments)
-    assert reply.status == 200, (export, reply.status, body)
-    return reply, json.loads(body)
-
-
-def call(cookie, export, **arguments):
-    return post(cookie, export, **arguments)[1]
 
 
 def timed(cookie, export, **arguments):
@@ -39,29 +15,6 @@ def timed(cookie, export, **arguments):
     result = call(cookie, export, **arguments)
     print(f"{export} {arguments}: {(time.monotonic() - started) * 1000:.0f} ms")
     return result
-
-
-def wait_for_log(pattern, count=1):
-    for _ in range(600):
-        with open("server.log") as log:
-            found = re.findall(pattern, log.read())
-        if len(found) >= count:
-            return found[-1]
-        time.sleep(0.1)
-    raise TimeoutError(pattern)
-
-
-def sign_in(name):
-    reply, _ = post("", "account/sign_in", email=f"{name}@example.com", password=PASSWORD)
-    return "; ".join(cookie.split(";")[0] for cookie in reply.headers.get_all("set-cookie"))
-
-
-def invite(admin, name, number, **position):
-    invitation = {"name": name, "email": f"{name}@example.com", "position": position}
-    call(admin, "people/invite", invitation=invitation)
-    code = wait_for_log(r"/reset#([\w.-]+)", number)
-    call("", "reset/set_password", code=code, password=PASSWORD)
-    return sign_in(name)
 
 
 def add_machine(dealer, technician, number):
@@ -106,14 +59,6 @@ def check_removed_sales(dealer, count=500):
         call(dealer, "sales/remove", id=call(dealer, "sales/register", sale=sale), seen=sale)
     machine = timed(dealer, "machine_details/get", id=call(dealer, "sales/register", sale=sale))
     assert [len(removed["history"]) for removed in machine["removed_sales"]] == [2] * count
-
-
-def closing(technician, machine_id):
-    """The arguments that close a machine's fault, apart from its costs."""
-    judged = call(technician, "machine_details/get", id=machine_id)["faults"][0]
-    payers = {name: verdict["payer"] for name, verdict in judged["verdicts"].items()}
-    seen = {"fault": judged["fault"], "payers": payers, "document_count": judged["document_count"]}
-    return {"machine_id": machine_id, "id": judged["id"], "seen": seen}
 
 
 def bill_three_times(technician, machine_id):
@@ -176,7 +121,6 @@ def check_moves(technician, machine_ids, count=500):
 
 
 def check():
-    wait_for_log("listening")
     admin = sign_in("admin")
     dealership_id = call(admin, "dealerships/add", name="Northgate")
     dealer = invite(admin, "ann", 1, role="dealer", dealership_id=dealership_id)
@@ -197,11 +141,5 @@ def check():
     check_moves(technician, [add_machine(dealer, technician, 10 * MACHINES + n) for n in range(3)])
 
 
-settings = dict(os.environ, ADMIN_EMAIL="admin@example.com", ADMIN_PASSWORD=PASSWORD, SMTP="log")
-with open("server.log", "w") as output:
-    server = subprocess.Popen([os.environ["PROGRAM"]], env=settings, stdout=output, stderr=output)
-try:
+with running():
     check()
-finally:
-    server.terminate()
-    server.wait()
