@@ -46,8 +46,8 @@ def sign_in(name):
     return "; ".join(cookie.split(";")[0] for cookie in reply.headers.get_all("set-cookie"))
 
 
-def invite(admin, name, number, **position):
-    invitation = {"name": name, "email": f"{name}@example.com", "position": position}
+def invite(admin, name, number, shown_as=None, **position):
+    invitation = {"name": shown_as or name, "email": f"{name}@example.com", "position": position}
     call(admin, "people/invite", invitation=invitation)
     code = wait_for_log(r"/reset#([\w.-]+)", number)
     call("", "reset/set_password", code=code, password=PASSWORD)
