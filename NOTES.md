@@ -102,5 +102,6 @@
 - A search goes by its first 200 bytes. A list refuses a sort of over 200 bytes, or a filter of over 32,000, which is about 700 ticked dealerships.
 - A new or changed name of a product, customer, dealership or person is refused, beside its field, if it holds U+0000 to U+001F or U+007F to U+009F. One that's already saved still opens, and blocks no other change.
 - A long name, serial number or description wraps, so it pushes no column out of view. Only the header's account button cuts a name short.
+- On screen and in print, a name, description or reason never reorders the text around it, even in Hebrew or Arabic, and an arrow points from old to new. What's saved stays as it was typed.
 - A fault has at most 20 stays.
 - There are no quotas, since an admin lets each account in and can disable it. README.md has the sizes at which screens fail.

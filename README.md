@@ -9,7 +9,7 @@ A repair desk's web app. It tells whether an appliance is still covered once its
 [NOTES.md](NOTES.md) has the rules.
 
 ## Starting it
-You need Stet, and Node 22.15 or later. The tests also need Chromium.
+You need Stet, and Node 22.15 or later. The tests also need Chromium and Python 3.
 
     ADMIN_EMAIL=you@example.com ADMIN_PASSWORD=choose-one stet run --watch
 
@@ -113,6 +113,7 @@ No list is searched, sorted or filtered by text that's longer than the limits in
 - Searches, sorting, how long a machine has been in the workshop, and accounts. src/invitations.tests compares whose links work with a plain model, as admins invite, disable and demote each other.
 - All of the page, apart from when a line of the working says that it overlaps or began too late. Scenes read its figures back, and compare them with dates worked out by hand.
 - That no text, however long, pushes a column out of view. src/long_text.tests measures each role's screens in Chromium, at 1,280 pixels.
+- That no name, description or reason reorders the text around it. test/text_order.py measures each character in Chromium. Stet's own messages that quote a field, such as the one on clashing edits, are reworded for this in site/catalogs/en.json. A name can still turn the rest of one of those round, but only if it holds an unpaired U+2066 to U+2069, or U+2029.
 - That a bill prints by itself, and a statement of 2,000 lines whole and within a sheet's width.
 - That what an earlier release saved still opens, and that a control character in one of its names blocks no other change.
 - People acting at once, screens that are out of date, lost replies, crashes and restarts.

@@ -7,6 +7,9 @@ import sys
 import time
 from contextlib import contextmanager
 
+# The server's first drawing of a screen takes no clicks, and the page soon replaces it.
+IS_THERE = "selector => document.body?.firstChild?.data != 'first-draw' && !!document.querySelector(selector)"
+
 
 class Tab:
     def __init__(self, browser):
@@ -40,10 +43,10 @@ class Tab:
 
     def wait_for(self, selector):
         for _ in range(1500):
-            if self.run("selector => !!document.querySelector(selector)", selector):
+            if self.run(IS_THERE, selector):
                 return
             time.sleep(0.02)
-        raise TimeoutError(selector)
+        raise TimeoutError(f"There is no {selector} in: {self.run('() => document.body.innerText')!r}")
 
     def visit(self, cookie, path):
         self.send("Network.clearBrowserCookies")

@@ -171,8 +171,23 @@ def check_every_screen(tab, admin):
         sys.exit(f"{len(found)} texts are drawn out of order:\n" + "\n".join(map(repr, sorted(found))))
 
 
+def check_clashing_edits(tab, dealer):
+    """Stet's own message quotes what a colleague saved, and site/catalogs/en.json isolates that."""
+    machine_id, name = call(dealer, "sales/register", sale=washer("WM-1010")), "Zed\u202ebra"
+    tab.visit(dealer, f"/machines/{machine_id}")
+    tab.click("main > header button:last-child")
+    tab.wait_for("dialog input[placeholder]")
+    tab.run("() => document.querySelector('dialog input[placeholder]').select()")
+    tab.send("Input.insertText", text="Oven")
+    correct(dealer, machine_id, product=name)
+    tab.click("dialog .primary")
+    tab.wait_for(".field-error button")
+    assert tab.run(MISORDERED, [name]) == []
+
+
 with running(), open_tab() as tab:
     admin = sign_in("admin")
     dealer = invite(admin, "ann", 1, role="dealer", dealership_id=call(admin, "dealerships/add", name="Northgate"))
     check_correction_and_move(tab, dealer, invite(admin, "tess", 2, role="technician"))
+    check_clashing_edits(tab, dealer)
     check_every_screen(tab, admin)

@@ -10,6 +10,7 @@ import ../../src/machine_details { JudgedFault, MachineDetails }
 import ./fault_cards { PayerBadge }
 import ./form_dialog { FormButtons, FormDialog }
 import ./layout { Field }
+import ./typed_text { Typed }
 import ./wording
 
 pub view CloseFaultDialog(
@@ -50,11 +51,11 @@ pub view CloseFaultDialog(
       </div>
       <dl class="stats">
         <div>
-          <dt>"{machine.dealership} will pay"</dt>
+          <dt><Typed text={machine.dealership}/>" will pay"</dt>
           <dd>{amount_due(:warranty, @payers, @draft.value())}</dd>
         </div>
         <div>
-          <dt>"{machine.sale.customer} will pay"</dt>
+          <dt><Typed text={machine.sale.customer}/>" will pay"</dt>
           <dd>{amount_due(:customer, @payers, @draft.value())}</dd>
         </div>
       </dl>

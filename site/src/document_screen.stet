@@ -6,6 +6,7 @@ import extra/data_table
 import ../../src/bills
 import ../../src/documents { Charge, Repair }
 import ./layout { PrintButton, Shell }
+import ./typed_text { Typed, isolated }
 import ./wording
 
 view DocumentScreen(
@@ -17,7 +18,7 @@ view DocumentScreen(
   live shares = @shown.line.shares
   live name = wording.document_name(@shown.line)
 
-  <title>"{@name}, {@repair.dealership}"</title>
+  <title>"{@name}, {isolated(@repair.dealership)}"</title>
   <main class="flow document">
     if @shown.reversed_by is some(note_number) {
       <div class="alert warning notice">
@@ -48,7 +49,7 @@ view DocumentScreen(
     if @shown.document.kind is :credit_note(bill_number, reason) {
       <p class="reversal">
         "This reverses "<a href="/bills/{dealership_id}/{bill_number}">"bill {bill_number}"</a>
-        ". Reason: {reason}"
+        ". Reason: "<Typed text={reason}/>
       </p>
     }
     <dl class="particulars">
@@ -62,9 +63,12 @@ view DocumentScreen(
     <Charges repair={@repair} is_credit_note={@shown.line.is_credit_note}/>
     <dl class="stats">
       <div>
-        <dt>"{@repair.dealership} pays"</dt><dd>{wording.money(@shares.parts + @shares.labor)}</dd>
+        <dt><Typed text={@repair.dealership}/>" pays"</dt>
+        <dd>{wording.money(@shares.parts + @shares.labor)}</dd>
       </div>
-      <div><dt>"{@repair.customer} pays"</dt><dd>{wording.money(@shares.customer)}</dd></div>
+      <div>
+        <dt><Typed text={@repair.customer}/>" pays"</dt><dd>{wording.money(@shares.customer)}</dd>
+      </div>
     </dl>
   </main>
 }

@@ -3,6 +3,7 @@ import locale
 import ../../src/documents { Charge, Document }
 import ../../src/machine_details { Event }
 import ../../src/records { Change, Fault, Sale }
+import ./typed_text { Typed }
 import ./wording
 
 pub view HistoryList(events: List<Event>) {
@@ -11,15 +12,17 @@ pub view HistoryList(events: List<Event>) {
       <li>
         <div>
           <p>
-            <strong>{entry.author}</strong>" {summary(entry.change)}"
+            <strong><Typed text={entry.author}/></strong>" "<Summary change={entry.change}/>
             if entry.other_machine is some(other) {
               " "
-              <a href="/machines/{other.id}">"{other.product} {other.serial}, {other.customer}"</a>
+              <a href="/machines/{other.id}">
+                <Typed text={other.product}/>" {other.serial}, "<Typed text={other.customer}/>
+              </a>
             } else if entry.change is :moved_out(_, _) | :moved_in(_, _) {
               " another machine"
             }
           </p>
-          for line in differences(entry.change) { <small>{line}</small> }
+          <Differences change={entry.change}/>
         </div>
         <time class="muted">{locale.date_time(entry.at)}</time>
       </li>
@@ -27,42 +30,54 @@ pub view HistoryList(events: List<Event>) {
   </ul>
 }
 
-fn summary(change: Change) -> Text {
+view Summary(change: Change) {
   match change {
     :sale(none, _) => "registered the sale"
     :sale(_, none) => "removed the sale"
     :sale(_, _) => "corrected the sale"
     :fault(none, _) => "recorded a fault"
     :fault(_, none) => "removed a fault"
-    :fault(_, some(fault)) => "updated “{fault.description}”"
-    :issued(document) if document.kind is :bill => "closed “{document.repair.description}”"
-    :issued(document) => "reopened “{document.repair.description}”"
-    :moved_out(_, fault) => "moved “{fault.description}” to"
-    :moved_in(_, fault) => "moved “{fault.description}” from"
+    :fault(_, some(fault)) => { "updated “"<Typed text={fault.description}/>"”" }
+    :issued(document) => {
+      if document.kind is :bill { "closed" } else { "reopened" }
+      " “"<Typed text={document.repair.description}/>"”"
+    }
+    :moved_out(_, fault) => { "moved “"<Typed text={fault.description}/>"” to" }
+    :moved_in(_, fault) => { "moved “"<Typed text={fault.description}/>"” from" }
   }
 }
 
 data Fact { label: Text, value: Text }
 
-// For a correction, this gives a line for each fact that changed. Otherwise one line has them all.
-fn differences(change: Change) -> List<Text> {
-  (before, after) = match change {
+// For a correction, this draws a line for each fact that changed. Otherwise one line has them all.
+view Differences(change: Change) {
+  (before, after) = facts_before_and_after(change)
+
+  if before.is_empty() or after.is_empty() {
+    <small>
+      for i, fact in before + after key i {
+        if i > 0 { " · " }
+        "{fact.label}: "<Typed text={fact.value}/>
+      }
+    </small>
+  } else {
+    for i, fact in after key i {
+      if fact != before[i] {
+        <small>
+          "{fact.label}: "<Typed text={before[i].value}/>" → "<Typed text={fact.value}/>
+        </small>
+      }
+    }
+  }
+}
+
+fn facts_before_and_after(change: Change) -> (List<Fact>, List<Fact>) {
+  match change {
     :sale(old_sale, new_sale) => (sale_facts(old_sale), sale_facts(new_sale))
     :fault(old_fault, new_fault) => (fault_facts(old_fault), fault_facts(new_fault))
     :issued(document) => (List<Fact>(), document_facts(document))
     :moved_out(_, fault) | :moved_in(_, fault) => (List<Fact>(), fault_facts(copy fault))
   }
-
-  if before.is_empty() or after.is_empty() {
-    return [(before + after).map(fact => "{fact.label}: {fact.value}").join(" · ")]
-  }
-
-  var lines = List<Text>()
-  for i, fact in after {
-    if fact != before[i] { lines.push("{fact.label}: {before[i].value} → {fact.value}") }
-  }
-
-  lines
 }
 
 fn sale_facts(saved: Sale?) -> List<Fact> {

@@ -16,13 +16,14 @@ import ./history_list { HistoryList }
 import ./layout { PrintButton, Shell }
 import ./sale_forms { CorrectSaleDialog }
 import ./timeline { Timeline }
+import ./typed_text { Typed, isolated }
 import ../../src/sales
 
 view MachineScreen(id: Text) at "/machines/{id}" in Shell {
   live machine = await Server.machine_details.get(id)
   live sold_on = @machine.sale.sold_on
 
-  <title>"{@machine.sale.product}, {@machine.sale.serial}"</title>
+  <title>"{isolated(@machine.sale.product)}, {@machine.sale.serial}"</title>
   <main class="flow">
     <header>
       <Heading machine={@machine}/>
@@ -76,7 +77,10 @@ view Heading(machine: MachineDetails) {
       <li class="serial"><Icon name={icons.barcode}/>{machine.sale.serial}</li>
       <li><Icon name={icons.user}/>{machine.sale.customer}</li>
       <li>
-        <Icon name={icons.store}/>"Sold {locale.date(machine.sale.sold_on)} by {machine.dealership}"
+        <Icon name={icons.store}/>
+        <span>
+          "Sold {locale.date(machine.sale.sold_on)} by "<Typed text={machine.dealership}/>
+        </span>
       </li>
     </ul>
     if machine.last_day_to_correct is some(last_day) {
@@ -162,7 +166,8 @@ view Alerts(machine: MachineDetails) {
     <div class="alert warning notice">
       <Icon name={icons.triangle_alert}/>
       <p>
-        "{double.dealership} has registered this serial number too. Check the customer's receipt."
+        <Typed text={double.dealership}/>
+        " has registered this serial number too. Check the customer's receipt."
       </p>
       <a href="/machines/{double.id}">"See that sale"</a>
     </div>

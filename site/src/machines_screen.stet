@@ -7,6 +7,7 @@ import ../../src/machine_list { GroupCount, MachineRow }
 import ./coverage_cards
 import ./layout { Shell }
 import ./sale_forms { NewSaleDialog }
+import ./typed_text { Typed }
 import ../../src/account
 
 view MachinesScreen(
@@ -53,7 +54,8 @@ view MachinesScreen(
       <hgroup>
         <h1>"Machines"</h1>
         <p>
-          "Everything sold by {@me.dealership else "our dealers"}. Search by serial number, product or customer."
+          "Everything sold by "<Typed text={@me.dealership else "our dealers"}/>
+          ". Search by serial number, product or customer."
         </p>
       </hgroup>
       if @found.may_register {

@@ -10,12 +10,13 @@ import ../../src/faults
 import ../../src/machine_list { MachineRow }
 import ../../src/records { Fault }
 import ./form_dialog { FormButtons, FormDialog }
+import ./typed_text { Typed }
 
 pub view MoveFaultDialog(machine_id: Str, fault_id: Str, seen: Seen<Fault>, on.close) {
   var chosen: MachineRow? = none
 
   <FormDialog title="Move this fault" on.close={on.close()}>
-    <p>"{seen.value.description}, reported {locale.date(seen.value.reported_on)}"</p>
+    <p><Typed text={seen.value.description}/>", reported {locale.date(seen.value.reported_on)}"</p>
     if @chosen is some(target) {
       <form
         on.submit={
@@ -55,6 +56,7 @@ view MachinePicker(current_id: Str, on.pick: MachineRow) {
   live found = Server.machine_list.find(Query { search: @search, page: @page, page_size })
   live shown = calls.keep_previous(@found)
   live rows = @shown.value?.page.rows else []
+
   // An earlier search's rows stay in view until the answer comes, and may not match.
   live unpickable = @rows.filter(row => @shown.is_stale or row.id == current_id)
   live page_count = (@shown.value?.page.total else 0).ceil_div(page_size)
@@ -75,9 +77,11 @@ view MachinePicker(current_id: Str, on.pick: MachineRow) {
     >
       view row(machine) {
         <div class="two-lines">
-          <span>"{machine.product} "<span class="serial">{machine.serial}</span></span>
+          <span>
+            <Typed text={machine.product}/>" "<span class="serial">{machine.serial}</span>
+          </span>
           <small>
-            "{machine.customer} · {machine.dealership}"
+            <Typed text={machine.customer}/>" · "<Typed text={machine.dealership}/>
             if machine.id == current_id { " · The fault is here now" }
           </small>
         </div>

@@ -5,6 +5,7 @@ import ../../src/people { Invitation, Person, Position }
 import ../../src/roles { Role }
 import ./form_dialog { FormButtons, FormDialog }
 import ./layout { Field }
+import ./typed_text { isolated }
 
 pub view InviteDialog(dealerships: List<Dealership>, on.close) {
   var draft = Draft<Invitation>.blank().preset((edit new) => new.position.role.set(:dealer))
@@ -35,7 +36,7 @@ pub view InviteDialog(dealerships: List<Dealership>, on.close) {
 pub view RoleDialog(person: Person, dealerships: List<Dealership>, on.close) {
   var draft = Draft.of(person.position)
 
-  <FormDialog title="{person.name}'s role" on.close={on.close()}>
+  <FormDialog title="{isolated(person.name)}'s role" on.close={on.close()}>
     <form
       edits={edit @draft}
       key={person.id}

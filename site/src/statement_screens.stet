@@ -6,6 +6,7 @@ import extra/data_table
 import ../../src/statements
 import ./document_table { DocumentTable }
 import ./layout { PrintButton, Shell }
+import ./typed_text { Typed, isolated }
 import ./wording
 
 view StatementScreen(
@@ -16,7 +17,7 @@ view StatementScreen(
   live heading = "Statement for {month_name(@statement.month)}"
   live totals = @statement.totals
 
-  <title>"{@heading}, {@statement.dealership}"</title>
+  <title>"{@heading}, {isolated(@statement.dealership)}"</title>
   <main class="flow">
     <header>
       <hgroup><h1>{@heading}</h1><p>{@statement.dealership}</p></hgroup>
@@ -27,7 +28,8 @@ view StatementScreen(
       <div><dt>"Dealership's labor"</dt><dd>{wording.money(@totals.labor)}</dd></div>
       <div><dt>"Customers' share"</dt><dd>{wording.money(@totals.customer)}</dd></div>
       <div>
-        <dt>"{@statement.dealership} owes"</dt><dd>{wording.money(@statement.owed)}</dd>
+        <dt><Typed text={@statement.dealership}/>" owes"</dt>
+        <dd>{wording.money(@statement.owed)}</dd>
         if not @statement.out_of_date.is_empty() {
           <dd class="warning">{wording.bills_out_of_date(@statement.out_of_date.size)}</dd>
         }

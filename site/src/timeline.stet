@@ -3,6 +3,7 @@ import locale
 import time { Date }
 import ../../src/coverage { Coverage }
 import ../../src/machine_details { MachineDetails }
+import ./typed_text { isolated }
 import ./wording
 
 // The days that the drawing has room for, including both ends.
@@ -87,7 +88,7 @@ view RepairLane(machine: MachineDetails, scale: Scale) {
       <div
         class="report"
         style.left="{scale.start_of(judged.fault.reported_on)}%"
-        data-tip="{locale.date(judged.fault.reported_on)}: {judged.fault.description}"
+        data-tip="{locale.date(judged.fault.reported_on)}: {isolated(judged.fault.description)}"
       ></div>
     }
   </div>

@@ -4,6 +4,7 @@ import ../../src/fault_list { Visit }
 import ./fault_buttons { HandBackButton }
 import ./fault_cards { PayerBadge }
 import ./layout { Shell }
+import ./typed_text { Typed }
 import ./wording
 
 view WorkshopScreen() at "/workshop" in Shell {
@@ -33,7 +34,7 @@ view VisitCard(visit: Visit) {
     <header>
       <div class="two-lines">
         <h2><a href="/machines/{visit.machine_id}">{visit.product}</a></h2>
-        <small><span class="serial">{visit.serial}</span>" · {visit.customer}"</small>
+        <small><span class="serial">{visit.serial}</span>" · "<Typed text={visit.customer}/></small>
       </div>
       <strong class="days">{wording.days(visit.days)}</strong>
     </header>
