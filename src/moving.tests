@@ -3,7 +3,7 @@ import calls { Edit, Seen }
 import tasks
 import test_tabs { css }
 import extra/data_table { Query }
-import server/scenarios { kill, start }
+import server/scenarios { kill, start, wait }
 import ./account { signed_in }
 import ./billing_desk { Washer, ivos_sale }
 import ./bills
@@ -143,6 +143,34 @@ test "earlier bills stay with their machine, and the next one names the new cust
 
     totals = rosas.dealer.send(Server.statements.get(rosas.dealership_id, none)).totals
     expect [totals.parts, totals.labor, totals.customer] == [19.99, 45.10, 0]
+  })
+}
+
+test "a late closing doesn't undo a reopening that was made on another machine" with test_tabs {
+  is_harbors = each(false, true)
+  play(() => {
+    (rosas, ivos) = two_washers()
+    harbors_id = dealer("bo", "Harbor").send(Server.sales.register(washer("WM-2002")))
+    home = Washer { ..rosas, tess: technician("tom") }
+    away = Washer { ..home, id: if is_harbors { harbors_id } else { ivos.id } }
+    slow = rosas.tess.open_tab("/machines/{rosas.id}")
+    slow.click("Close and bill Belt")
+    for field in ["Parts cost", "Labor cost"] { slow.type(field, "10") }
+    slow.set_network(:late_request(5s))
+    slow.click("Issue bill")
+
+    home.move("Belt", away.id)
+    expect away.close("Belt", 19.99, 45.10) == 1 and away.reopen("Belt") == 2
+    away.move("Belt", rosas.id)
+    wait(20s)
+    expect rosas.fault("Belt").billing is :not_closed and rosas.issued().is_empty()
+    expect slow.screen().contains("That didn't go through")
+
+    fresh = rosas.tess.open_tab("/machines/{rosas.id}")
+    fresh.click("Close and bill Belt")
+    for field in ["Parts cost", "Labor cost"] { fresh.type(field, "10") }
+    fresh.click("Issue bill")
+    expect rosas.fault("Belt").bill_number == if is_harbors { 1 } else { 3 }
   })
 }
 
