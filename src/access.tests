@@ -98,6 +98,26 @@ test "a dealer can't tell which of another dealership's machines a fault went to
   })
 }
 
+test "a dealer can't tell that their fault was billed while it was on another dealership's machine"
+    with scenarios {
+  set_time_limit(5m)
+  two_worlds.run(play, worlds => {
+    (sold, bo) = (Washer(), dealer("bo", "Harbor"))
+    away = Washer { ..sold, id: bo.send(Server.sales.register(washer("WM-2002"))) }
+    sold.move("Belt", away.id)
+    reopening = Server.bills.reopen(away.id, away.fault("Belt").id, Seen.of(some(1)), "Too dear")
+    _ = worlds.secretly(owner: bo, outsiders: [sold.dealer, anonymous()], () => {
+      _ = away.close("Belt", 19.99, 45.10)
+      away.tess.post_call(reopening)
+    })
+
+    away.move("Belt", sold.id)
+    _ = details(sold.dealer, sold.id)
+    _ = (sold.close("Belt", 19.99, 45.10), details(sold.dealer, sold.id))
+    try_to_repair([sold.dealer, anonymous()], sold.id)
+  })
+}
+
 // two_worlds can't make up a valid fault by itself.
 fn try_to_repair(outsiders: [TestClient], id: Str) {
   fault = leak("2027-01-05")

@@ -5,10 +5,11 @@ import test_tabs { css }
 import extra/data_table { Query }
 import server/scenarios { kill, start, wait }
 import ./account { signed_in }
-import ./billing_desk { Washer, ivos_sale }
-import ./bills
+import ./billing_desk { Washer, ivos_sale, quote }
+import ./bills { Quote }
 import ./coverage { day, stay }
 import ./desk { dealer, details, leak, technician, washer }
+import ./documents { Costs }
 import ./fault_list
 import ./faults
 import ./machine_details { MachineDetails }
@@ -171,6 +172,46 @@ test "a late closing doesn't undo a reopening that was made on another machine" 
     for field in ["Parts cost", "Labor cost"] { fresh.type(field, "10") }
     fresh.click("Issue bill")
     expect rosas.fault("Belt").bill_number == if is_harbors { 1 } else { 3 }
+  })
+}
+
+// The third washer is Harbor's.
+type Place = Int where 0 <= it <= 2
+data Stop { place: Place, is_billed: Bool }
+type Tour = List<Stop> where it.size <= 5
+
+test "wherever a fault has been, a closing is refused just if it has been closed since it was seen" (
+  tour: Tour,
+) {
+  set_time_limit(5m)
+  there_and_back = [
+    Stop { place: each(1, 2), is_billed: true },
+    Stop { place: 0, is_billed: false },
+  ]
+  play(() => {
+    (rosas, ivos) = two_washers()
+    harbors_id = dealer("bo", "Harbor").send(Server.sales.register(washer("WM-2002")))
+    washers = [rosas, ivos, Washer { ..rosas, id: harbors_id }]
+    (belt, costs) = (washers[0].fault("Belt"), Costs { parts: 1, labor: 1 })
+
+    // Each screen that has shown the fault: where, what it showed, and after how many closings.
+    var screens: List<(Int, Seen<Quote>, Int)> = [(0, quote(belt), 0)]
+    var here = 0, closings = 0
+    for Stop { place, is_billed } in tour + there_and_back {
+      if place != here { washers[here].move("Belt", washers[place].id) }
+      here = place
+      sold = washers[here]
+      screens.push((here, quote(sold.fault("Belt")), closings))
+      for (_, seen, closings_then) in screens.filter(it => it.0 == here) {
+        closing = Server.bills.close(sold.id, belt.id, seen, costs)
+        if closings_then < closings {
+          expect sold.tess.send(closing) fails e and e.code == "changed_elsewhere"
+        } else if is_billed {
+          _ = (sold.tess.send(closing), sold.reopen("Belt"))
+          closings += 1
+        }
+      }
+    }
   })
 }
 
