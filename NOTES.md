@@ -42,6 +42,7 @@
 - Each dealership's bills and credit notes share one run of numbers, from 1, with no gaps or repeats.
 - A closed fault has no open stay, and can't be edited, moved, removed or checked in. Its stays still extend coverage.
 - A bill is shown as out of date exactly while its fault is closed with it and has that mark.
+- A closing is refused if the fault has been closed, on any machine of any dealership, since the technician saw it.
 - Closing and reopening are changes to a fault, so they're in its machine's history.
 
 ## Other rules that a user would notice
@@ -85,7 +86,7 @@
 
 ### Closing, reopening and statements
 - Closing a fault issues a bill, dated today at the desk. It keeps the dealership, customer, product, serial number, fault, report day, costs, payers and both end dates when reported, as they then were. A warranty of 0 months has no end date, and the bill says "Not included".
-- Closing is refused if the fault or its payers have changed since the technician saw them. Being closed and reopened meanwhile counts as a change. A fault with an open stay has no button for closing.
+- Closing is refused if the fault or its payers have changed since the technician saw them. A fault with an open stay has no button for closing.
 - Reopening a fault issues a credit note, dated today, with the bill's number and the reason. It repeats the bill's names and dates, whatever has been corrected since. It's refused unless the technician saw the bill that now stands.
 - A bill that has been reversed has a notice above it, printed too, which names its credit note and links to it.
 - A closed fault is marked "Bill out of date" while a verdict differs from its bill's payer, for a cost above zero. Nothing is issued until a technician reopens it.

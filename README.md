@@ -79,14 +79,14 @@ For every mutation, including any that's added later:
 The rules on charging twice and on closed faults assume that every saved bill was issued by this app.
 
 For today's mutations and queries, if they succeed:
-- A bill is dated today, and has the costs that were sent. Its payers and end dates are the fault's verdicts, and its names are those that were saved then. The fault and its payers were just as the technician saw them.
+- A bill is dated today, and has the costs that were sent. Its payers and end dates are the fault's verdicts, and its names are those that were saved then. The fault and its payers were just as the technician saw them, and it had had no bill or credit note since, on any machine.
 - A credit note is dated today, has the reason that was sent, and reverses the bill that the technician saw.
 - A reversed bill's screen is sent the number of its credit note, and no other bill's is sent one.
 - A fault is marked "Bill out of date" exactly while it's closed and a verdict differs from its bill's payer, for a cost above zero. That holds for a machine's screen and the Faults list.
 - A bill's screen and its statement are told that it's out of date exactly while its fault is closed with it and has that mark. The overview counts the bills that the statement marks.
 - A statement has a line for each of its dealership's documents that's dated in its month, and for no other. Each cost is in its payer's column, negative on a credit note. The totals add up the lines, and the dealership owes its parts and labor. The overview gives the same amounts for the month that it names.
 
-It's only tested that lines are in order of number, that a machine's list has all of its documents, that the overview has every dealership and the month that was asked for, that the Faults list's filters work, and that a late closing can't undo a reopening on the same machine.
+It's only tested that lines are in order of number, that a machine's list has all of its documents, that the overview has every dealership and the month that was asked for, and that the Faults list's filters work.
 
 ### Removed sales
 A machine's screen is sent the whole history of every removed sale of its dealership that ever had its serial number, and of no other. No end date or verdict depends on them, and no list has a row for one. It's only tested that each is sent once, with the latest removal first, that the counts leave them out, and that serial numbers are compared by just their letters and digits.
@@ -94,7 +94,7 @@ A machine's screen is sent the whole history of every removed sale of its dealer
 ### Who sees what
 - A machine's screen, a bill, a credit note or a statement opens for technicians, admins and its own dealership, and for nobody else. The overview opens for no dealer.
 - No list, and no warning of a double, has a row for a machine that the user may not open.
-- A dealer is sent only their own dealership's removed sales.
+- A dealer is sent only their own dealership's removed sales, and their machine's screen isn't told how often a fault has been billed on any machine.
 - A move's entry names the other machine and links to it just for technicians, admins and the dealership that sold that machine. That holds in a removed sale's history too.
 - Any query or mutation, including one that's added later, can read a saved sale, fault, bill, credit note or change only on behalf of someone who may see it.
 

@@ -54,7 +54,7 @@ pub spec fn Viewer.sees_rows_of(self, owner: Str) -> Bool {
   @role is :technician | :admin or (@role is :dealer and @dealership_id == owner)
 }
 
-fn Viewer.sees_every_dealership(self) -> Bool { @role is :technician | :admin }
+pub fn Viewer.sees_every_dealership(self) -> Bool { @role is :technician | :admin }
 
 // This is an export's only way to look inside a private row, as main.stet claims.
 pub fn open<T>(viewer: Viewer, stored: Private<T>) -> read T? {
@@ -266,6 +266,11 @@ pub fn standing_bill(db: State, viewer: Viewer, found: Machine, fault_id: Text) 
   }
 
   bill
+}
+
+// A dealer isn't told, since the fault may have been billed on another dealership's machine.
+pub fn document_count(db: State, viewer: Viewer, fault_id: Text) -> Int? {
+  if viewer.sees_every_dealership() { db.document_count(fault_id) } else { none }
 }
 
 fn opened(db: State, viewer: Viewer, key: (Text, Int)) -> Document {

@@ -13,8 +13,8 @@ import ./records { Fault }
 import ./state { State, inside }
 
 // What a technician goes by in closing a fault. The count of its documents tells a fault that has
-// since been closed and reopened from the one that they saw.
-pub data Quote { fault: Fault, payers: Both<Payer>, document_count: Int }
+// since been closed and reopened, on any machine, from the one that they saw.
+pub data Quote { fault: Fault, payers: Both<Payer>, document_count: Int? }
 
 // Returns the bill's number.
 // allow(mass-assignment): what was seen is only compared.
@@ -49,6 +49,9 @@ export mutation close(
       }
   }
 
+  // Nothing has been issued for it since it was seen, whichever machines it has been on.
+  claim if succeeds { (old db).is_document_count(seen.value.document_count, id) }
+
   found = access.machine_to(:bill, db, user, machine_id, tx.now, zone)
   fault = faults.unclosed_fault(db, found, id)
   if fault.has_open_stay() {
@@ -59,7 +62,7 @@ export mutation close(
   seen.check_unchanged(Quote {
     fault,
     payers: Both { parts: verdicts.parts.payer, labor: verdicts.labor.payer },
-    document_count: db.document_count((machine_id, id)),
+    document_count: db.document_count(id),
   })
 
   repair = Repair {

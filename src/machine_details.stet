@@ -18,7 +18,7 @@ pub data JudgedFault {
   verdicts: Both<Verdict>,
   billing: Billing,
   bill_number: Int?,
-  document_count: Int,
+  document_count: Int?,
 }
 
 // Another dealership's machine that has the same serial number. A dealer never sees one.
@@ -75,6 +75,10 @@ spec fn JudgedFault.has_right_mark(self, db: State, machine_id: Text) -> Bool {
     @verdicts.parts.payer,
     @verdicts.labor.payer,
   )
+}
+
+spec fn JudgedFault.has_right_count(self, db: State, is_at_desk: Bool) -> Bool {
+  if is_at_desk { db.is_document_count(@document_count, @id) } else { @document_count is none }
 }
 
 // Each of the machine's entries is shown as it was saved, and nothing else is.
@@ -155,6 +159,12 @@ export query get(user: User, db: State, now: Now, zone: ServerZone, id: Text) ->
     every judged in result.faults { judged.has_right_mark(db, id) }
   }
 
+  claim if succeeds {
+    every judged in result.faults {
+      judged.has_right_count(db, roles.with_rank(user.role) is not :dealer)
+    }
+  }
+
   claim if succeeds { tells_history(result.history, db, id) }
   claim if succeeds {
     names_other_machines(result.history, user, db, id) and every sale in result.removed_sales {
@@ -203,6 +213,7 @@ export query get(user: User, db: State, now: Now, zone: ServerZone, id: Text) ->
 fn judged_faults(db: State, viewer: Viewer, found: Machine) -> List<JudgedFault> {
   claim judges_each_fault(result, found)
   claim every judged in result { judged.has_right_mark(db, found.id) }
+  claim every judged in result { judged.has_right_count(db, viewer.sees_every_dealership()) }
 
   newest_first = found.faults.sorted_by(saved => saved.fault.reported_on).reversed()
   newest_first.map(saved => {
@@ -214,7 +225,7 @@ fn judged_faults(db: State, viewer: Viewer, found: Machine) -> List<JudgedFault>
       verdicts,
       billing: documents.billing(bill, verdicts),
       bill_number: bill?.number,
-      document_count: db.document_count((found.id, saved.id)),
+      document_count: access.document_count(db, viewer, saved.id),
     }
   })
 }

@@ -360,6 +360,7 @@ fn Desk.hand_back(edit self, machine_at: Int) {
 
 fn Desk.close_or_reopen(edit self, machine_at: Int, pick: Int, costs: Costs) {
   number = papers_of(@machines[machine_at].shop, @machines).size + 1
+  all_papers = @machines.flat_map(it => it.papers)
   edit sold = @machines[machine_at]
   if sold.faults.is_empty() { return }
   SavedFault { id, fault } = copy sold.faults[pick % sold.faults.size]
@@ -372,7 +373,7 @@ fn Desk.close_or_reopen(edit self, machine_at: Int, pick: Int, costs: Costs) {
     seen = Seen.of(Quote {
       fault,
       payers: Both { parts: payers[0], labor: payers[1] },
-      document_count: sold.papers_for(id).size,
+      document_count: all_papers.count(it => it.fault_id == id),
     })
 
     call = Server.bills.close(sold.id, id, seen, costs)

@@ -238,7 +238,7 @@ test "the desk reads where a fault went, but neither dealer learns of the other'
     }
 
     // The fault is now Southgate's, with none of Northgate's bills, and gets Southgate's numbers.
-    expect details(bo, id).faults.map(it => it.document_count) == [0]
+    expect details(bo, id).faults.map(it => it.document_count) == [none]
     expect rosas.dealer.send(Server.fault_list.find(Query {})).total == 2
     expect Washer { ..rosas, id }.close("Belt", 19.99, 45.10) == 1
   })

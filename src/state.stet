@@ -126,7 +126,7 @@ pub HistoryIndexes is store.Indexes<(Text, Int), HistoryEntry> {
 
 pub data DocumentIndexes {
   machine: store.Index<Text>,
-  fault: store.Index<(Text, Text)>,
+  fault: store.Index<Text>,
   statement: store.Index<(Text, YearMonth)>,
   reversed_bill: store.Index<(Text, Int)>,
 }
@@ -135,7 +135,7 @@ pub DocumentIndexes is store.Indexes<(Text, Int), Private<Document>> {
   fn add_keys(edit self, key: (Text, Int), stored: Private<Document>) {
     document = stored.read_for_index(@fault)
     @machine.add(document.repair.machine_id)
-    @fault.add(document.fault_key())
+    @fault.add(document.repair.fault_id)
     @statement.add((stored.owner, document.issued_on.year_month()))
     if document.kind is :credit_note(bill_number, _) { @reversed_bill.add((key.0, bill_number)) }
   }
@@ -151,8 +151,19 @@ pub spec fn State.bill_for(self, fault_key: (Text, Text)) -> Document? {
   inside(@documents.row(try @closed.row(fault_key)))
 }
 
-pub fn State.document_count(self, fault_key: (Text, Text)) -> Int {
-  @documents.count_by(it => it.fault, fault_key)
+// How many bills and credit notes a fault has had on any machine. It keeps its id when it's moved.
+pub fn State.document_count(self, fault_id: Text) -> Int {
+  claim @is_document_count(result, fault_id)
+
+  @documents.count_by(it => it.fault, fault_id)
+}
+
+// The index has each of the fault's documents and no other. The store counts up to 1 << 50 of them.
+pub spec fn State.is_document_count(self, count: Int?, fault_id: Text) -> Bool {
+  issued = @documents.rows_with(it => it.fault, fault_id)
+  count == min(issued.size(), 1 << 50) and every key: (Text, Int) {
+    issued.has(key) == (inside(@documents.row(key))?.repair.fault_id == fault_id)
+  }
 }
 
 pub const database = saved_state.Database<State>.new()
@@ -283,7 +294,7 @@ pub State is saved_state.Stored {
     proved require kept_charges
 
     one_each = closed.all_changes(before.closed, (key, _, _) => {
-      after.document_count(key) == before.document_count(key) + 1
+      after.document_count(key.1) == before.document_count(key.1) + 1
     })
 
     tx.guard_rule("closing or reopening a fault issues just one document", one_each)
