@@ -79,7 +79,7 @@ For every mutation, including any that's added later:
 The rules on charging twice and on closed faults assume that every saved bill was issued by this app.
 
 For today's mutations and queries, if they succeed:
-- A bill is dated today, and has the costs that were sent. Its payers and end dates are the fault's verdicts, and its names are those that were saved then. The fault and its payers were just as the technician saw them, and it had had no bill or credit note since, on any machine.
+- A bill is dated today, and has the costs that were sent. Its payers and end dates are the fault's verdicts, and its names are those that were saved then. The fault and its payers were just as the technician saw them. So was its count of bills and credit notes on all machines, which only grows, so it hadn't been closed anywhere since.
 - A credit note is dated today, has the reason that was sent, and reverses the bill that the technician saw.
 - A reversed bill's screen is sent the number of its credit note, and no other bill's is sent one.
 - A fault is marked "Bill out of date" exactly while it's closed and a verdict differs from its bill's payer, for a cost above zero. That holds for a machine's screen and the Faults list.
@@ -94,7 +94,7 @@ A machine's screen is sent the whole history of every removed sale of its dealer
 ### Who sees what
 - A machine's screen, a bill, a credit note or a statement opens for technicians, admins and its own dealership, and for nobody else. The overview opens for no dealer.
 - No list, and no warning of a double, has a row for a machine that the user may not open.
-- A dealer is sent only their own dealership's removed sales, and their machine's screen isn't told how often a fault has been billed on any machine.
+- A dealer is sent only their own dealership's removed sales, and isn't sent a fault's count of bills on all machines.
 - A move's entry names the other machine and links to it just for technicians, admins and the dealership that sold that machine. That holds in a removed sale's history too.
 - Any query or mutation, including one that's added later, can read a saved sale, fault, bill, credit note or change only on behalf of someone who may see it.
 
@@ -118,11 +118,11 @@ No list is searched, sorted or filtered by text that's longer than the limits in
 - That what an earlier release saved still opens, and that a control character in one of its names blocks no other change.
 - People acting at once, screens that are out of date, lost replies, crashes and restarts.
 
-The lists work out each visible machine afresh, and open screens do that again after each save. With 50,000 machines, a list took 0.1 to 0.25 s, and the server 120 MB. With 25,000 bills and credit notes in one month as well, their statement took 0.13 s, and the server 205 MB (test/busy_desk.py, with MACHINES=50000).
+The lists work out each visible machine afresh, and open screens do that again after each save. With 50,000 machines, a list took 0.1 to 0.25 s, and the server 120 MB. With 25,000 bills and credit notes in one month as well, their statement took 0.15 s, and the server 205 MB (test/busy_desk.py, with MACHINES=50000). With 5,000 open invitations, an admin's change took 10 ms, and withdrawing them all 0.1 s.
 
 In Chromium, a statement of 2,000 lines opened in 0.3 s, and took 15 s to print on 106 sheets. Past 10,000 lines every row is drawn, so that it still prints whole, and 10,050 took 14 s to open.
 
-A machine's screen is sent whole, and each fault's working lists every earlier stay. With 100 faults of 20 stays each it was 22 MB, and with 300 it didn't open. Nor did it after 70,000 corrections of a sale with the longest names. Its removed sales are sent whole too, and their entries count toward the same limit. With the longest names, 1,000 of them were 2 MB and 50,000 were 105 MB, and with 60,000 the server refused. Its bills and credit notes count too, and 10,000 with the longest texts were 50 MB. So do its moves, and 10,000 of the largest fault were 48 MB, at 2 ms for each move. 600 faults of 20 stays on one machine slowed the desk's fault lists to 1.2 s.
+A machine's screen is sent whole, and each fault's working lists every earlier stay. With 100 faults of 20 stays each it was 22 MB, and with 300 it didn't open. Nor did it after 70,000 corrections of a sale with the longest names. Its removed sales are sent whole too, and their entries count toward the same limit. With the longest names, 1,000 of them were 2 MB and 50,000 were 105 MB, and with 60,000 the server refused. Its bills and credit notes count too, and 10,000 with the longest texts were 50 MB. So do its moves, and 10,000 of the largest fault were 48 MB, at 2 ms for each move. 600 faults of 20 stays on one machine slowed the desk's fault lists to 1.2 s. Once they're billed, their month's statement and overview judge each of them too, and take about half as long again.
 
 ## Where things are
 | | |
@@ -132,6 +132,7 @@ A machine's screen is sent whole, and each fault's working lists every earlier s
 | src/documents.stet | Bills and credit notes, and each payer's share |
 | src/records.stet, state.stet, history.stet | What's saved, and the rules for changing it |
 | src/access.stet | Who may see and do what |
+| src/people.stet | Invitations, roles and disabling |
 | src/names.stet | What a new name may hold |
 | src/sales.stet, faults.stet, bills.stet | What dealers and technicians do |
 | src/machine_list.stet, machine_details.stet, fault_list.stet, statements.stet | What the screens read |
