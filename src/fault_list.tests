@@ -1,5 +1,6 @@
 import test_tabs { css }
 import server/scenarios { TestClient, becomes_true }
+import ./billing_desk { Washer }
 import ./coverage { stay }
 import ./desk { dealer, leak, technician, washer }
 import ./faults
@@ -44,6 +45,22 @@ test "the faults can be searched, reversed and narrowed by who pays" {
       expect tess.send(Server.fault_list.find(query)).rows.map(row => row.description).join(" ")
         == expected
     }
+  })
+}
+
+test "the 26th fault is on the next page, which a reload keeps" {
+  play(() => {
+    sold = Washer()
+    for _ in 0..23 {
+      sold.tess.send(Server.faults.record(sold.id, leak("2027-03-01", [], "Hose")))
+    }
+
+    (tab, names) = (sold.tess.open_tab("/faults"), css("tbody tr > :nth-child(3)"))
+    expect tab.texts(names) == List.filled(23, Text("Hose")) + ["Belt", "Pump"]
+    tab.click("Next page")
+    expect tab.texts(names) == ["Door seal"]
+    tab.reload()
+    expect tab.texts(names) == ["Door seal"]
   })
 }
 

@@ -2,6 +2,7 @@ import tasks
 import test_tabs { BrowserTab, css }
 import server/scenarios { becomes_true, kill, start, wait }
 import ./account { signed_in }
+import ./billing_desk { Washer }
 import ./coverage { day, stay }
 import ./desk { dealer, details, leak, technician, washer }
 import ./machine_details { MachineDetails }
@@ -231,6 +232,24 @@ test "correcting or removing a stay changes who pays for a later fault, on the d
     bench.click("Remove Seal")
     bench.click("Remove")
     expect becomes_true(15s, () => shop.texts(payers) == ["Warranty pays", "Customer pays"])
+  })
+}
+
+test "a stay that's removed in the form takes its days from both warranties" with test_tabs {
+  play(() => {
+    sold = Washer()
+    tab = sold.tess.open_tab("/machines/{sold.id}")
+    tab.click("Edit Door seal")
+    tab.click("Remove stay 1")
+    tab.click("Save")
+    expect tab.texts(css(".coverage .total .date")) == ["Feb 12, 2028", "Feb 9, 2027"]
+    expect tab.texts(css("[aria-label=Pump] .badge")) == ["Warranty pays", "Customer pays"]
+    expect tab.texts(css("[aria-label=Labor] li > *")) == [
+      "12 months from Feb 10, 2026", "Feb 9, 2027",
+      "Workshop, Feb 17 – Feb 19, 2027", "+0 days", "Feb 9, 2027",
+      "Began after the coverage had ended",
+      "Last covered day", "Feb 9, 2027",
+    ]
   })
 }
 

@@ -34,6 +34,25 @@ fn give_role(admin: TestClient, id: Str, was: Role, role: Role) {
   _ = admin.send(Server.people.set_position(id, Edit.of(Position { role: was }, Position { role })))
 }
 
+test "an admin withdraws an invitation, which ends its link and frees its address" with test_tabs {
+  play(() => {
+    admin = signed_in("admin")
+    first_code = invite(admin, "tom", :technician)
+    (office, menu) = (admin.open_tab("/people"), css("[role=menuitem]"))
+    office.click("Manage tom@example.com")
+    expect office.texts(menu) == ["Change role", "Disable", "Withdraw invitation"]
+    office.click("Withdraw invitation")
+    expect office.texts(css("tbody strong")) == ["Admin"]
+    expect accept(first_code) fails e and e.code == "bad-link"
+
+    accept(invite(admin, "tom", :technician))
+    expect signed_in("tom").send(Server.account.profile()).role is :technician
+    office.reload()
+    office.click("Manage tom@example.com")
+    expect office.texts(menu) == ["Change role", "Disable"]
+  })
+}
+
 test "disabling or demoting an admin withdraws their invitations for good, and nobody else's"
     with test_tabs {
   is_demoted = each(false, true)

@@ -1,6 +1,7 @@
 // These read a machine's screen, and compare it with dates that were worked out by hand.
 import test_tabs { BrowserTab, css }
 import server/scenarios { wait }
+import ./billing_desk { Washer }
 import ./coverage { stay }
 import ./desk { dealer, leak, technician, washer }
 import ./faults
@@ -117,6 +118,32 @@ test "the days left stand still while a machine is in the workshop" {
     tab.reload()
     expect tab.texts(css(".remaining")) == ["371 days left", "6 days left"]
     expect tab.texts(css(".coverage .total .date")) == ["Mar 7, 2028", "Mar 8, 2027"]
+  })
+}
+
+test "a warranty with 31 days left isn't yet ending soon, and one with none ended yesterday" {
+  play(() => {
+    tab = screen_of(Sale { ..washer(sold_on: "2026-03-01"), parts_months: 13 }, [])
+    expect tab.texts(css(".coverage :is(.badge, .remaining, .total > *)")) == [
+      "Covered", "31 days left", "Last covered day", "Mar 31, 2027",
+      "Ended", "Ended yesterday", "Last covered day", "Feb 28, 2027",
+    ]
+  })
+}
+
+test "a serial number that two dealerships registered leads the desk from each sale to the other" {
+  play(() => {
+    (sold, bo) = (Washer(), dealer("bo", "Harbor"))
+    address = "/machines/{sold.id}"
+    harbors_address = "/machines/{bo.send(Server.sales.register(washer("wm 1001")))}"
+    (tab, notice) = (sold.tess.open_tab(address), css(".notice p"))
+    warning = "has registered this serial number too. Check the customer's receipt."
+    expect tab.texts(notice) == ["Harbor {warning}"]
+    tab.click("See that sale")
+    expect tab.address() == harbors_address and tab.texts(notice) == ["Northgate {warning}"]
+    for own in [sold.dealer.open_tab(address), bo.open_tab(harbors_address)] {
+      expect own.texts(css("h1, .notice")) == ["Aqua 700 washer"]
+    }
   })
 }
 

@@ -1,6 +1,7 @@
 import test_tabs { css }
 import server/scenarios { TestClient, anonymous, checkpoint }
 import ./account { joined, mailed_code, signed_in }
+import ./billing_desk { Washer }
 import ./main { play }
 import ./people
 import ./reset
@@ -46,6 +47,22 @@ test "an admin invites a dealer to a dealership, and later disables them"
     office.click("Manage ann@example.com")
     office.click("Disable")
     expect ann.send(Server.account.profile()) fails e and e.kind is :signed_out
+  })
+}
+
+test "a dealer who's enabled again has to sign in afresh, and has their machines back"
+    with scenarios, test_tabs {
+  play(() => {
+    sold = Washer()
+    (office, marks) = (signed_in("admin").open_tab("/people"), css("tbody .badge.danger"))
+    office.click("Manage ann@example.com")
+    office.click("Disable")
+    expect office.texts(marks) == ["Disabled"]
+    office.click("Manage ann@example.com")
+    office.click("Enable")
+    expect office.texts(marks) == []
+    expect sold.dealer.send(Server.account.profile()) fails e and e.kind is :signed_out
+    expect signed_in("ann").open_tab("/").texts(css("tbody .serial")) == ["WM-1001"]
   })
 }
 

@@ -2,6 +2,7 @@ import tasks
 import test_tabs { BrowserTab, css }
 import server/scenarios { anonymous, kill, start, wait }
 import ./account { joined, signed_in }
+import ./billing_desk { Washer }
 import ./desk { dealer, details, leak, technician, washer }
 import ./main { play }
 import ./people { Position, invited }
@@ -189,5 +190,20 @@ test "a dealer is told if a fault is recorded while they're correcting the sale"
     expect tab.texts(css(".deadline")) == [
       "The last day for corrections is Mar 15, 2027, but while this machine has a fault, ask an admin.",
     ]
+  })
+}
+
+test "correcting a sale warns that it can change who pays, just if the machine has faults"
+    with test_tabs {
+  play(() => {
+    (sold, admin) = (Washer(), signed_in("admin"))
+    warnings = [sold, sold.look_alike()].map(it => {
+      tab = admin.open_tab("/machines/{it.id}")
+      tab.click("Correct sale")
+      tab.texts(css("dialog .alert"))
+    })
+
+    expect warnings[0] == ["A new date or length can change who pays for this machine's faults."]
+    expect warnings[1] == []
   })
 }
