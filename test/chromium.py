@@ -49,6 +49,9 @@ class Tab:
         raise TimeoutError(f"There is no {selector} in: {self.run('() => document.body.innerText')!r}")
 
     def visit(self, cookie, path):
+        # An open page reloads itself when its user changes, which could overtake this visit.
+        self.send("Page.navigate", url="about:blank")
+        self.wait_for("body:empty")
         self.send("Network.clearBrowserCookies")
         for pair in cookie.split("; "):
             name, value = pair.split("=", 1)
