@@ -121,10 +121,25 @@ fn write_history(edit db: State, user_id: Str) {
   }
 }
 
+// ## Names
+
 test "only an admin can set someone else's name" (role: Role) {
   expect is_allowed("ann", role, db => db.names.put("ann", "Ann"))
   expect is_allowed("bo", role, db => db.names.put("ann", "Ann")) == (role is :admin)
 }
+
+test "no new or changed name has a control character" {
+  name = each("Cy", "C\ty")
+  oven = opened(sold("O1")) else panic("it's there")
+  expect is_allowed("di", :admin, db => db.names.put("cy", name)) == (name == "Cy")
+  expect is_allowed("di", :admin, db => db.dealerships.put("north", name)) == (name == "Cy")
+  for sale in [Sale { ..oven, product: name }, Sale { ..oven, customer: name }] {
+    expect is_allowed("di", :admin, db => db.sales.put("oven", Private("north", sale)))
+      == (name == "Cy")
+  }
+}
+
+// ## People
 
 test "an open invitation's sender is still an admin who can sign in" (
   role: Role,
@@ -141,29 +156,12 @@ test "an open invitation's sender is still an admin who can sign in" (
   expect (tx.broken_rule is none) == (role is :admin and not is_disabled)
 }
 
-test "no new or changed name has a control character" {
-  name = each("Cy", "C\ty")
-  oven = opened(sold("O1")) else panic("it's there")
-  expect is_allowed("di", :admin, db => db.names.put("cy", name)) == (name == "Cy")
-  expect is_allowed("di", :admin, db => db.dealerships.put("north", name)) == (name == "Cy")
-  for sale in [Sale { ..oven, product: name }, Sale { ..oven, customer: name }] {
-    expect is_allowed("di", :admin, db => db.sales.put("oven", Private("north", sale)))
-      == (name == "Cy")
-  }
-}
-
 test "only an admin changes dealerships, or who works for them" (role: Role) {
   expect is_allowed("ann", role, db => db.dealers.put("ann", "harbor")) == (role is :admin)
   expect is_allowed("ann", role, db => db.dealerships.put("north", "Mine")) == (role is :admin)
 }
 
-test "only technicians change faults and workshop dates" (role: Role) {
-  is_technician = role is :technician
-  ended = leak(left_on: "2026-06-09")
-  expect is_allowed("ann", role, db => db.faults.put(("washer", "leak"), ended)) == is_technician
-  expect is_allowed("ann", role, db => db.faults.put(("oven", "new"), leak())) == is_technician
-  expect is_allowed("ann", role, db => db.faults.remove(("washer", "leak"))) == is_technician
-}
+// ## Sales
 
 test "only a dealer registers a sale, and it stays with their dealership" (role: Role) {
   expect is_allowed("ann", role, db => db.sales.put("new", sold("N1"))) == (role is :dealer)
@@ -182,8 +180,29 @@ test "a sale is changed only by an admin, or by its dealer while it has no fault
   expect is_allowed("bo", role, db => db.sales.remove("oven")) == (role is :admin)
 }
 
+test "a billed machine's sale is never removed, and only an admin corrects it" (role: Role) {
+  var before = sample_state()
+  before.documents.put(("north", 2), Private("north", bill(2, "removed", "oven")))
+  sale = each(none, some(sold("O2")))
+  var after = copy before, tx = saved_state.fake_tx("ann", Moment.epoch(), role.rank())
+  if sale is some(row) { after.sales.put("oven", row) } else { after.sales.remove("oven") }
+  after.history.put(("oven", 0), entry_by("ann", :sale(opened(sold("O1")), opened(sale))))
+  saved_state.run_rules(before, after, edit tx)
+  expect (tx.broken_rule is none) == (role is :admin and sale is not none)
+}
+
 test "a machine that has faults is never removed" {
   expect not is_allowed("di", :admin, db => db.sales.remove("washer"))
+}
+
+// ## Faults
+
+test "only technicians change faults and workshop dates" (role: Role) {
+  is_technician = role is :technician
+  ended = leak(left_on: "2026-06-09")
+  expect is_allowed("ann", role, db => db.faults.put(("washer", "leak"), ended)) == is_technician
+  expect is_allowed("ann", role, db => db.faults.put(("oven", "new"), leak())) == is_technician
+  expect is_allowed("ann", role, db => db.faults.remove(("washer", "leak"))) == is_technician
 }
 
 test "a fault belongs to its machine's dealership" {
@@ -283,17 +302,6 @@ test "a closed fault is never changed or removed" {
 test "a closed fault exists, and has no open stay" {
   expect filing([bill(2, each("leak", "new"), "washer")])
     == "a closed fault exists, and has no open stay"
-}
-
-test "a billed machine's sale is never removed, and only an admin corrects it" (role: Role) {
-  var before = sample_state()
-  before.documents.put(("north", 2), Private("north", bill(2, "removed", "oven")))
-  sale = each(none, some(sold("O2")))
-  var after = copy before, tx = saved_state.fake_tx("ann", Moment.epoch(), role.rank())
-  if sale is some(row) { after.sales.put("oven", row) } else { after.sales.remove("oven") }
-  after.history.put(("oven", 0), entry_by("ann", :sale(opened(sold("O1")), opened(sale))))
-  saved_state.run_rules(before, after, edit tx)
-  expect (tx.broken_rule is none) == (role is :admin and sale is not none)
 }
 
 // ## The history
