@@ -2,18 +2,18 @@ import calls { Edit, Seen }
 import server/access_test { Customer }
 import server/scenarios { TestClient, anonymous }
 import server/two_worlds
-import ./account { joined, signed_in }
-import ./billing_desk { Washer, bill_and_credit, quote }
 import ./bills { Quote }
-import ./coverage { stay }
-import ./desk { dealer, details, leak, technician, washer }
+import ./dealerships
 import ./documents { Costs }
+import ./faults
+import ./helpers/accounts { dealer, invitation, invited, joined, signed_in, technician }
+import ./helpers/desk { details }
+import ./helpers/repair_jobs { Washer, bill_and_credit, quote }
+import ./helpers/samples { leak, stay, washer }
 import ./machine { Both }
 import ./main { play }
-import ./people { Invitation, Position, invited }
+import ./people { Invitation }
 import ./sales
-import ./dealerships
-import ./faults
 
 // This fails if a user can see or change what's another's, or use what isn't for their role. It
 // finds each export by itself.
@@ -135,20 +135,12 @@ test "only an admin can tell what someone's email address is" with scenarios {
   set_time_limit(5m)
   two_worlds.run(play, worlds => {
     (admin, (bo, _)) = (signed_in("admin"), invited("bo"))
-    position = Position { role: :technician }
+    anns = invitation("ann", :technician)
     _ = worlds.secretly_either(
       owner: admin,
       outsiders: [bo, anonymous()],
-      () => admin.post_call(Server.people.invite(Invitation {
-        name: "Ann",
-        email: "ann@example.com",
-        position,
-      })),
-      () => admin.post_call(Server.people.invite(Invitation {
-        name: "Ann",
-        email: "amy@example.com",
-        position,
-      })),
+      () => admin.post_call(Server.people.invite(anns)),
+      () => admin.post_call(Server.people.invite(Invitation { ..anns, email: "amy@example.com" })),
     )
 
     try_to_repair([bo, anonymous()], "unknown")

@@ -1,8 +1,9 @@
 // Closing and reopening a fault, through the page.
 import test_tabs { BrowserTab, css }
 import server/scenarios { wait }
-import ./billing_desk { Washer }
-import ./desk { technician }
+import ./helpers/accounts { technician }
+import ./helpers/forms { type_costs }
+import ./helpers/repair_jobs { Washer }
 import ./main { play }
 
 with scenarios, test_tabs
@@ -12,11 +13,6 @@ fn pressing(sold: Washer, button: Str) -> BrowserTab {
   tab = technician("tom").open_tab("/machines/{sold.id}")
   tab.click(button)
   tab
-}
-
-fn type_costs(tab: BrowserTab, parts: Str, labor: Str) {
-  tab.type("Parts cost", parts)
-  tab.type("Labor cost", labor)
 }
 
 // The page stops a press itself if it has heard of the change. Otherwise the server refuses it.

@@ -2,11 +2,11 @@
 import calls { Edit, Seen }
 import test_tabs { BrowserTab, css }
 import server/scenarios { becomes_true }
-import ./account { signed_in }
-import ./billing_desk { Washer, bill_and_credit }
 import ./bills
-import ./desk { dealer, leak, washer }
 import ./faults
+import ./helpers/accounts { dealer, signed_in }
+import ./helpers/repair_jobs { Washer, bill_and_credit }
+import ./helpers/samples { leak, washer }
 import ./main { play }
 import ./records { Sale }
 import ./sales

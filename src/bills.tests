@@ -1,10 +1,10 @@
 import calls { Edit }
 import tasks
 import server/scenarios { kill, start, wait }
-import ./account { signed_in }
-import ./billing_desk { Washer, quote }
-import ./coverage { day }
-import ./desk { details, leak, technician, washer }
+import ./helpers/accounts { signed_in, technician }
+import ./helpers/desk { details }
+import ./helpers/repair_jobs { Washer, quote }
+import ./helpers/samples { day, leak, washer }
 import ./main { play }
 import ./records { Sale }
 import ./sales

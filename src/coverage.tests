@@ -1,13 +1,4 @@
-pub fn day(text: Str) -> Date { Date.parse(text) else panic("that isn't a date") }
-
-// With no `left_on`, the machine is still in the workshop.
-pub fn stay(arrived_on: Str, left_on: Str = "") -> Stay {
-  Stay {
-    id: "{arrived_on} {left_on}",
-    arrived_on: day(arrived_on),
-    left_on: if left_on.is_empty() { none } else { day(left_on) },
-  }
-}
+import ./helpers/samples { day, stay }
 
 test "a warranty runs through the eve of its anniversary, or the end of a month that has none" {
   expect original_end(day("2026-03-10"), 12) == day("2027-03-09")

@@ -1,8 +1,7 @@
 import test_tabs { css }
 import server/scenarios
-import ./account { signed_in }
+import ./helpers/accounts { invited, signed_in }
 import ./main { play }
-import ./people { invited }
 
 test "an admin adds and renames dealerships, but never to a name that's taken"
     with scenarios, test_tabs {

@@ -3,14 +3,16 @@
 import calls { Edit, Seen }
 import test_tabs { css }
 import extra/data_table { Query }
-import server/scenarios { TestClient, anonymous, checkpoint }
-import ./account { mailed_code, signed_in }
+import server/scenarios { anonymous, checkpoint }
 import ./dealerships
-import ./desk { details, washer }
 import ./faults
+import ./helpers/accounts { accept, invitation, invited, mailed_code, signed_in }
+import ./helpers/desk { details }
+import ./helpers/forms { fill_in_closing }
+import ./helpers/samples { washer }
 import ./machine_list
 import ./main { play_on }
-import ./people { Invitation, Position, invited }
+import ./people { Invitation, Position }
 import ./records { Change, Sale }
 import ./reset
 import ./sales
@@ -28,7 +30,7 @@ fn tabbed() -> Sale {
 fn reset_password(name: Str) {
   since = checkpoint()
   anonymous().send(Server.reset.send_link("{name}@example.com"))
-  anonymous().send(Server.reset.set_password(mailed_code(name, since), "a-password"))
+  accept(mailed_code(name, since))
 }
 
 // The scene is given the machine's id.
@@ -58,8 +60,8 @@ test "saved names that have control characters still open, and block no other ch
     shop = copy admin.send(Server.dealerships.list())[0]
     expect admin.send(Server.dealerships.rename(shop.id, Edit.of(shop.name, shop.name)))
       == "North\tgate"
-    position = Position { role: :dealer, dealership_id: shop.id }
-    admin.send(Server.people.invite(Invitation { name: "C\ty", email: "cy@example.com", position }))
+    again = Invitation { ..invitation("cy", :dealer, shop.id), name: "C\ty" }
+    admin.send(Server.people.invite(again))
   })
 }
 
@@ -113,8 +115,7 @@ test "a fault that an earlier release saved isn't closed, and can be billed" {
     tab = signed_in("tess").open_tab("/faults")
     expect tab.texts(css(".billing")) == ["Not closed"]
     tab.click("Aqua 700 washer")
-    tab.click("Close and bill Door seal")
-    for field in ["Parts cost", "Labor cost"] { tab.type(field, "10") }
+    fill_in_closing(tab, "Door seal")
     tab.click("Issue bill")
     tab.click("See bill 1")
     expect tab.texts(css(".stats dd")) == ["20.00", "0.00"]

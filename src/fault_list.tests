@@ -1,9 +1,9 @@
 import test_tabs { css }
 import server/scenarios { TestClient, becomes_true }
-import ./billing_desk { Washer }
-import ./coverage { stay }
-import ./desk { dealer, leak, technician, washer }
 import ./faults
+import ./helpers/accounts { dealer, technician }
+import ./helpers/repair_jobs { Washer }
+import ./helpers/samples { leak, stay, washer }
 import ./main { play }
 import ./sales
 

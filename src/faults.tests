@@ -1,10 +1,11 @@
 import tasks
 import test_tabs { BrowserTab, css }
 import server/scenarios { becomes_true, kill, start, wait }
-import ./account { signed_in }
-import ./billing_desk { Washer }
-import ./coverage { day, stay }
-import ./desk { dealer, details, leak, technician, washer }
+import ./helpers/accounts { dealer, signed_in, technician }
+import ./helpers/desk { details }
+import ./helpers/forms { type_costs }
+import ./helpers/repair_jobs { Washer }
+import ./helpers/samples { day, leak, stay, washer }
 import ./machine_details { MachineDetails }
 import ./main { play }
 import ./sales
@@ -343,7 +344,7 @@ fn Press.make(self, tab: BrowserTab) {
   }
 
   if self is :close_pump {
-    for field in ["Parts cost", "Labor cost"] { tab.type(field, "10") }
+    type_costs(tab, "10", "10")
     tab.click("Issue bill")
   }
 

@@ -1,9 +1,10 @@
 import calls { Edit, Seen }
 import test_tabs { css }
 import server/scenarios
-import ./coverage { day, stay }
-import ./desk { dealer, details, leak, technician, washer }
 import ./faults
+import ./helpers/accounts { dealer, technician }
+import ./helpers/desk { details }
+import ./helpers/samples { day, leak, stay, washer }
 import ./main { play }
 import ./sales
 

@@ -3,28 +3,14 @@ import calls { Edit }
 import tasks
 import test_tabs { css }
 import server/scenarios { TestClient, anonymous, checkpoint, kill, start, wait }
-import ./account { mailed_code, signed_in }
+import ./account
+import ./helpers/accounts { accept, id_of, invitation, invite, invited, signed_in }
 import ./main { play }
-import ./people { Invitation, Position, id_of, invited }
+import ./people { Position }
 import ./reset
 import ./roles { Role }
 
 with scenarios
-
-fn invitation(name: Str, role: Role) -> Invitation {
-  Invitation { name, email: "{name}@example.com", position: Position { role } }
-}
-
-// Returns the code in their link.
-fn invite(sender: TestClient, name: Str, role: Role) -> Text {
-  since = checkpoint()
-  sender.send(Server.people.invite(invitation(name, role)))
-  mailed_code(name, since)
-}
-
-fn accept(code: Str) {
-  anonymous().send(Server.reset.set_password(code, "a-password"))
-}
 
 fn listed(admin: TestClient) -> List<Text> {
   admin.send(Server.people.list()).map(it => it.name).sorted()

@@ -3,15 +3,14 @@ import calls { Seen }
 import test_tabs { BrowserTab, css }
 import extra/data_table { Query }
 import server/scenarios
-import ./account { signed_in }
-import ./billing_desk { bill_and_credit }
-import ./coverage { stay }
 import ./dealerships
-import ./desk { dealer, leak, technician, washer }
 import ./faults
+import ./helpers/accounts { dealer, invitation, invited, signed_in, technician }
+import ./helpers/repair_jobs { bill_and_credit }
+import ./helpers/samples { leak, stay, washer }
 import ./machine_list
 import ./main { play }
-import ./people { Invitation, Position, invited }
+import ./people { Invitation }
 import ./records { Sale }
 import ./sales
 
@@ -56,8 +55,8 @@ test "with every text at its longest, each screen fits, and a machine's shows th
   play(() => {
     admin = signed_in("admin")
     dealership_id = admin.send(Server.dealerships.add(name))
-    position = Position { role: :dealer, dealership_id }
-    admin.send(Server.people.invite(Invitation { name, email: "cy@example.com", position }))
+    long_named = Invitation { ..invitation("cy", :dealer, dealership_id), name }
+    admin.send(Server.people.invite(long_named))
 
     // This dealer's name is in their address too, which limits it.
     (seller, tess) = (invited("w".repeat(64), :dealer, dealership_id).0, technician("tess"))

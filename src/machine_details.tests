@@ -1,17 +1,17 @@
 // These read a machine's screen, and compare it with dates that were worked out by hand.
 import test_tabs { BrowserTab, css }
 import server/scenarios { wait }
-import ./billing_desk { Washer }
-import ./coverage { stay }
-import ./desk { dealer, leak, technician, washer }
 import ./faults
+import ./helpers/accounts { dealer, technician }
+import ./helpers/repair_jobs { Washer }
+import ./helpers/samples { leak, stay, washer }
 import ./main { play }
 import ./sales
 
 with scenarios, test_tabs
 
 // Opens the screen of a new machine, as its dealer.
-pub fn screen_of(sale: Sale, reported: [Fault]) -> BrowserTab {
+fn screen_of(sale: Sale, reported: [Fault]) -> BrowserTab {
   (ann, tess) = (dealer("ann", "Northgate"), technician("tess"))
   id = ann.send(Server.sales.register(sale))
   for fault in reported { tess.send(Server.faults.record(id, fault)) }

@@ -1,9 +1,9 @@
 import test_tabs { BrowserTab, css, open_tab }
 import server/scenarios { TestClient, becomes_true, wait }
-import ./account { join_by_form, signed_in }
-import ./coverage { stay }
-import ./desk { dealer, leak, technician, washer }
 import ./faults
+import ./helpers/accounts { dealer, signed_in, technician }
+import ./helpers/forms { join_by_form }
+import ./helpers/samples { leak, stay, washer }
 import ./main { play }
 import ./records { Sale }
 import ./sales

@@ -7,13 +7,15 @@ import calls { Edit, Seen }
 import time { Date }
 import extra/data_table { Query }
 import server/scenarios { TestClient, kill, move_clock, start }
-import ./account { signed_in }
+import ./account
 import ./bills { Quote }
-import ./coverage { Payer, day }
-import ./desk { dealer, details, technician, washer }
+import ./coverage { Payer }
 import ./documents { Billing, Costs, Line }
 import ./fault_list
 import ./faults
+import ./helpers/accounts { dealer, signed_in, technician }
+import ./helpers/desk { details }
+import ./helpers/samples { day, washer }
 import ./machine { Both, SavedFault }
 import ./machine_list
 import ./main { play }

@@ -2,12 +2,11 @@
 import calls { Seen }
 import test_tabs { BrowserTab, css }
 import server/scenarios { kill, start, wait }
-import ./account { signed_in }
-import ./billing_desk { Washer, ivos_sale }
-import ./desk { washer }
 import ./faults
+import ./helpers/accounts { signed_in }
+import ./helpers/repair_jobs { Washer, expect_moved_once, two_washers }
+import ./helpers/samples { ivos_sale, washer }
 import ./main { play }
-import ./moving { expect_moved_once, two_washers }
 import ./records { Sale }
 import ./sales
 

@@ -4,15 +4,15 @@ import tasks
 import test_tabs { css }
 import extra/data_table { Query }
 import server/scenarios { kill, start, wait }
-import ./account { signed_in }
-import ./billing_desk { Washer, ivos_sale, quote }
 import ./bills { Quote }
-import ./coverage { day, stay }
-import ./desk { dealer, details, leak, technician, washer }
 import ./documents { Costs }
 import ./fault_list
 import ./faults
-import ./machine_details { MachineDetails }
+import ./helpers/accounts { dealer, signed_in, technician }
+import ./helpers/desk { details }
+import ./helpers/forms { fill_in_closing }
+import ./helpers/repair_jobs { Washer, expect_moved_once, quote, two_washers }
+import ./helpers/samples { day, ivos_sale, leak, stay, washer }
 import ./machine_list
 import ./main { play }
 import ./records { Sale }
@@ -21,24 +21,10 @@ import ./statements
 
 with scenarios
 
-pub fn two_washers() -> (Washer, Washer) {
-  rosas = Washer()
-  ivos = rosas.look_alike()
-  (rosas, ivos)
-}
-
-fn Washer.shown(self) -> MachineDetails { details(@tess, @id) }
-
 // For parts, and then for labor.
 fn Washer.end_dates(self) -> List<Text> {
   coverage = @shown().coverage
   ["{coverage.parts.ends_on}", "{coverage.labor.ends_on}"]
-}
-
-fn Washer.fault_names(self) -> List<Text> { @shown().faults.map(it => it.fault.description) }
-
-fn Washer.move_count(self) -> Int {
-  @shown().history.count(it => it.change is :moved_out(_, _) | :moved_in(_, _))
 }
 
 test "each history gains one entry, which keeps the other machine's names and links to it"
@@ -155,8 +141,7 @@ test "a late closing doesn't undo a reopening that was made on another machine" 
     home = Washer { ..rosas, tess: technician("tom") }
     away = Washer { ..home, id: if is_harbors { harbors_id } else { ivos.id } }
     slow = rosas.tess.open_tab("/machines/{rosas.id}")
-    slow.click("Close and bill Belt")
-    for field in ["Parts cost", "Labor cost"] { slow.type(field, "10") }
+    fill_in_closing(slow, "Belt")
     slow.set_network(:late_request(5s))
     slow.click("Issue bill")
 
@@ -168,8 +153,7 @@ test "a late closing doesn't undo a reopening that was made on another machine" 
     expect slow.screen().contains("That didn't go through")
 
     fresh = rosas.tess.open_tab("/machines/{rosas.id}")
-    fresh.click("Close and bill Belt")
-    for field in ["Parts cost", "Labor cost"] { fresh.type(field, "10") }
+    fill_in_closing(fresh, "Belt")
     fresh.click("Issue bill")
     expect rosas.fault("Belt").bill_number == if is_harbors { 1 } else { 3 }
   })
@@ -341,9 +325,4 @@ test "a move that's sent again is made once, even if the server crashes or its d
     same_call.send(moving)
     expect_moved_once(rosas, ivos)
   })
-}
-
-pub fn expect_moved_once(rosas: Washer, ivos: Washer) {
-  expect rosas.fault_names() == ["Belt", "Pump"] and ivos.fault_names() == ["Door seal"]
-  expect (rosas.move_count(), ivos.move_count()) == (1, 1)
 }

@@ -2,12 +2,12 @@
 import calls { Edit }
 import test_tabs { BrowserTab, css }
 import server/scenarios { becomes_true }
-import ./account { signed_in }
-import ./billing_desk { Washer }
-import ./coverage { stay }
 import ./dealerships
-import ./desk { leak, set_clock }
 import ./faults
+import ./helpers/accounts { signed_in }
+import ./helpers/desk { set_clock }
+import ./helpers/repair_jobs { Washer }
+import ./helpers/samples { leak, stay }
 import ./main { play }
 
 with scenarios, test_tabs

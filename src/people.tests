@@ -1,30 +1,11 @@
 import test_tabs { css }
-import server/scenarios { TestClient, anonymous, checkpoint }
-import ./account { joined, mailed_code, signed_in }
-import ./billing_desk { Washer }
+import server/scenarios { checkpoint }
+import ./account
+import ./dealerships
+import ./helpers/accounts { accept, id_of, invitation, invited, joined, mailed_code, signed_in }
+import ./helpers/repair_jobs { Washer }
 import ./main { play }
 import ./people
-import ./reset
-import ./roles { Role }
-import ./dealerships
-
-// Returns someone whom the admin has invited, and their account's id.
-pub fn invited(
-  name: Str,
-  role: Role = :waiting,
-  dealership_id: Text? = none,
-) -> (TestClient, Text) {
-  (admin, since) = (signed_in("admin"), checkpoint())
-  position = Position { role, dealership_id }
-  admin.send(Server.people.invite(Invitation { name, email: "{name}@example.com", position }))
-  anonymous().send(Server.reset.set_password(mailed_code(name, since), "a-password"))
-  (signed_in(name), id_of(admin, name))
-}
-
-pub fn id_of(staff: TestClient, name: Str) -> Text {
-  everyone = staff.send(Server.people.list())
-  copy (everyone.first_where(it => it.email == "{name}@example.com") else panic("not listed")).id
-}
 
 test "an admin invites a dealer to a dealership, and later disables them"
     with scenarios, test_tabs {
@@ -39,7 +20,7 @@ test "an admin invites a dealer to a dealership, and later disables them"
     expect office.is_visible("Choose the dealership that they work for.")
     office.type("Their dealership", "Northgate")
     office.click("Send invitation")
-    anonymous().send(Server.reset.set_password(mailed_code("ann", since), "a-password"))
+    accept(mailed_code("ann", since))
 
     ann = signed_in("ann")
     profile = ann.send(Server.account.profile())
@@ -85,7 +66,7 @@ test "a technician can't invite anyone, give a role or disable an account" with 
   play(() => {
     ((ann, _), _) = (invited("ann", :technician), joined("bo"))
     position = Position { role: :admin }
-    inviting = Server.people.invite(Invitation { name: "cy", email: "cy@example.com", position })
+    inviting = Server.people.invite(invitation("cy", :admin))
     expect ann.send(inviting) fails e and e.kind is :forbidden
     for person in signed_in("admin").send(Server.people.list()) {
       promoting = Server.people.set_position(person.id, Edit.of(person.position, position))

@@ -2,9 +2,10 @@
 import calls { Edit, Seen }
 import test_tabs { css }
 import server/scenarios { TestClient, kill, start, wait }
-import ./account { signed_in }
-import ./desk { dealer, details, leak, set_clock, technician, year_old_washer }
 import ./faults
+import ./helpers/accounts { dealer, signed_in, technician }
+import ./helpers/desk { details, set_clock }
+import ./helpers/samples { leak, year_old_washer }
 import ./main { play }
 import ./records { Change, Sale }
 import ./sales

@@ -1,13 +1,14 @@
 import tasks
 import test_tabs { BrowserTab, css }
 import server/scenarios { anonymous, kill, start, wait }
-import ./account { joined, signed_in }
-import ./billing_desk { Washer }
-import ./desk { dealer, details, leak, technician, washer }
-import ./main { play }
-import ./people { Position, invited }
 import ./dealerships
 import ./faults
+import ./helpers/accounts { dealer, invited, joined, signed_in, technician }
+import ./helpers/desk { details }
+import ./helpers/repair_jobs { Washer }
+import ./helpers/samples { leak, washer }
+import ./main { play }
+import ./people { Position }
 
 with scenarios
 

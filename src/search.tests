@@ -1,5 +1,5 @@
 import extra/data_table { Query }
-import ./desk { washer }
+import ./helpers/samples { washer }
 
 fn finds(typed: Str, serial: Str) -> Bool {
   matches(Query { search: typed }.search_words(), washer(serial))

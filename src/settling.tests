@@ -3,10 +3,10 @@ import calls { Edit, Seen }
 import test_tabs { BrowserTab, css }
 import tzdata
 import server/scenarios { start }
-import ./account { signed_in }
-import ./coverage { day }
-import ./desk { dealer, details, leak, set_clock, technician, year_old_washer }
 import ./faults
+import ./helpers/accounts { dealer, signed_in, technician }
+import ./helpers/desk { details, set_clock }
+import ./helpers/samples { day, leak, year_old_washer }
 import ./main { play, play_on }
 import ./records { Sale }
 import ./sales

@@ -1,8 +1,8 @@
 // These tests break each rule on purpose. The mutations never do, so nothing else would notice if a
 // rule were weakened or removed.
 import server/password_reset
-import ./coverage { day, stay }
 import ./documents { Charge, Cost, Repair }
+import ./helpers/samples { day, stay }
 
 // Ann works for Northgate and Bo for Harbor. Northgate has sold a washer, which has a fault, an
 // oven, which has none, and a dryer, one of whose two faults was closed with bill 1.

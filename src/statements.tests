@@ -2,14 +2,14 @@ import calls { Seen }
 import test_tabs { css }
 import tzdata
 import server/scenarios { TestClient, kill, start }
-import ./account { signed_in }
-import ./billing_desk { Washer, quote }
 import ./bills { Quote }
-import ./desk { leak, set_clock, year_old_washer }
 import ./documents { Costs }
 import ./faults
+import ./helpers/accounts { invited, signed_in }
+import ./helpers/desk { set_clock }
+import ./helpers/repair_jobs { Washer, quote }
+import ./helpers/samples { leak, year_old_washer }
 import ./main { play, play_on }
-import ./people { invited }
 import ./sales
 
 with scenarios

@@ -2,18 +2,16 @@
 // all of Pump, and for just the parts of Belt.
 import calls { Edit, Seen }
 import server/scenarios { TestClient }
-import ./account { signed_in }
-import ./bills { Quote }
-import ./coverage { stay }
-import ./dealerships
-import ./desk { details, leak, technician, washer }
-import ./documents { Cost, Costs, Document }
-import ./faults
-import ./machine { Both }
-import ./machine_details { JudgedFault }
-import ./people { invited }
-import ./records { Sale }
-import ./sales
+import ../bills { Quote }
+import ../dealerships
+import ../documents { Cost, Costs, Document }
+import ../faults
+import ../machine { Both }
+import ../machine_details { JudgedFault, MachineDetails }
+import ../sales
+import ./accounts { invited, signed_in, technician }
+import ./desk { details }
+import ./samples { ivos_sale, leak, stay, washer }
 
 pub data Washer { id: Text, dealership_id: Text, dealer: TestClient, tess: TestClient }
 
@@ -32,8 +30,10 @@ pub fn Washer.new() -> Washer {
   Washer { id, dealership_id, dealer, tess }
 }
 
+pub fn Washer.shown(self) -> MachineDetails { details(@tess, @id) }
+
 pub fn Washer.fault(self, name: Str) -> JudgedFault {
-  details(@tess, @id).faults.first_where(it => it.fault.description == name)
+  @shown().faults.first_where(it => it.fault.description == name)
     else panic("there's no such fault")
 }
 
@@ -70,14 +70,15 @@ pub fn Washer.shorten_first_stay(self) {
   _ = @tess.send(Server.faults.correct(@id, seal.id, Edit.of(seal.fault, shorter)))
 }
 
-// Its labor runs through February 24, 2027, and its parts through February 24, 2028.
-pub fn ivos_sale() -> Sale {
-  Sale { ..washer("WM-1010", "2026-02-25"), customer: "Ivo Lind" }
-}
-
 // The washer that this one is mistaken for, which has no faults.
 pub fn Washer.look_alike(self) -> Washer {
   Washer { ..self, id: @dealer.send(Server.sales.register(ivos_sale())) }
+}
+
+pub fn two_washers() -> (Washer, Washer) {
+  rosas = Washer()
+  ivos = rosas.look_alike()
+  (rosas, ivos)
 }
 
 pub fn Washer.move(self, name: Str, target_id: Str) {
@@ -85,9 +86,21 @@ pub fn Washer.move(self, name: Str, target_id: Str) {
   @tess.send(Server.faults.move(@id, judged.id, Seen.of(judged.fault), target_id))
 }
 
+fn Washer.fault_names(self) -> List<Text> { @shown().faults.map(it => it.fault.description) }
+
+pub fn Washer.move_count(self) -> Int {
+  @shown().history.count(it => it.change is :moved_out(_, _) | :moved_in(_, _))
+}
+
+// Door seal has gone from Rosa's washer to Ivo's, and each history says so once.
+pub fn expect_moved_once(rosas: Washer, ivos: Washer) {
+  expect rosas.fault_names() == ["Belt", "Pump"] and ivos.fault_names() == ["Door seal"]
+  expect (rosas.move_count(), ivos.move_count()) == (1, 1)
+}
+
 // What its history says was issued, oldest first.
 pub fn Washer.issued(self) -> List<Document> {
-  details(@tess, @id).history.reversed().filter_map(event => {
+  @shown().history.reversed().filter_map(event => {
     if event.change is :issued(document) { some(copy document) } else { none }
   })
 }

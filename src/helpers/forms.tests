@@ -1,0 +1,38 @@
+// The forms that several suites fill in.
+import test_tabs { BrowserTab }
+import server/scenarios { checkpoint }
+import ../../share/joining { anyone_may_join }
+import ./accounts { invited, mailed_code }
+
+pub fn join_by_form(tab: BrowserTab, name: Str) {
+  if not anyone_may_join {
+    _ = invited(name)
+    return sign_in_by_form(tab, name, "a-password")
+  }
+
+  tab.click("Create an account")
+  tab.type("Email", "{name}@example.com")
+  tab.type("Name", name)
+  tab.type("Password", "a-password")
+  since = checkpoint()
+  tab.click("Join")
+  tab.type("Code", mailed_code(name, since))
+  tab.click("Join")
+}
+
+pub fn sign_in_by_form(tab: BrowserTab, name: Str, password: Str) {
+  tab.type("Email", "{name}@example.com")
+  tab.type("Password", password)
+  tab.click("Sign in")
+}
+
+// Opens the form that closes a fault, and stops just short of "Issue bill".
+pub fn fill_in_closing(tab: BrowserTab, fault_name: Str, parts: Str = "10", labor: Str = "10") {
+  tab.click("Close and bill {fault_name}")
+  type_costs(tab, parts, labor)
+}
+
+pub fn type_costs(tab: BrowserTab, parts: Str, labor: Str) {
+  tab.type("Parts cost", parts)
+  tab.type("Labor cost", labor)
+}
