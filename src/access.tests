@@ -8,8 +8,8 @@ import ./documents { Costs }
 import ./faults
 import ./helpers/accounts { dealer, invitation, invited, joined, signed_in, technician }
 import ./helpers/desk { details }
-import ./helpers/repair_jobs { Washer, bill_and_credit, quote }
-import ./helpers/samples { leak, stay, washer }
+import ./helpers/repair_jobs { bill_and_credit, rosas_job, seen_to_close }
+import ./helpers/samples { fault_on, stay, washer }
 import ./machine { Both }
 import ./main { play }
 import ./people { Invitation }
@@ -34,7 +34,7 @@ test "a dealer can't tell what another dealership has sold, or what went wrong w
     (ann, bo, tess) = (dealer("ann", "Northgate"), dealer("bo", "Harbor"), technician("tess"))
     id = ann.send(Server.sales.register(washer("KNOWN-1")))
     _ = worlds.secretly(owner: ann, outsiders: [bo, anonymous()], () => {
-      tess.send(Server.faults.record(id, leak("2027-01-05", [stay("2027-01-06")])))
+      tess.send(Server.faults.record(id, fault_on("2027-01-05", [stay("2027-01-06")])))
       mistake = washer("SECRET-2")
       ann.send(Server.sales.remove(ann.send(Server.sales.register(mistake)), Seen.of(mistake)))
       ann.post_call(Server.sales.register(washer("SECRET-2")))
@@ -50,18 +50,22 @@ test "a dealer can't tell that another dealership has been billed, even by their
     with scenarios {
   set_time_limit(5m)
   two_worlds.run(play, worlds => {
-    (sold, bo) = (Washer(), dealer("bo", "Southgate"))
+    (job, bo) = (rosas_job(), dealer("bo", "Harbor"))
     id = bo.send(Server.sales.register(washer()))
-    sold.tess.send(Server.faults.record(id, leak("2027-01-05")))
-    belt = sold.fault("Belt")
-    closing = Server.bills.close(sold.id, belt.id, quote(belt), Costs { parts: 19.99, labor: 45.1 })
-    _ = worlds.secretly(owner: sold.dealer, outsiders: [bo, anonymous()], () => {
-      _ = (sold.close("Pump", 120.50, 80), sold.reopen("Pump"))
-      sold.tess.post_call(closing)
+    job.technician.send(Server.faults.record(id, fault_on("2027-01-05")))
+    belt = job.fault("Belt")
+    closing = Server.bills.close(job.machine_id, belt.id, seen_to_close(belt), Costs {
+      parts: 19.99,
+      labor: 45.1,
     })
 
-    bill_and_credit(sold.tess, id, "Too dear")
-    try_to_repair([bo, anonymous()], sold.id)
+    _ = worlds.secretly(owner: job.dealer, outsiders: [bo, anonymous()], () => {
+      _ = (job.close("Pump", 120.50, 80), job.reopen("Pump"))
+      job.technician.post_call(closing)
+    })
+
+    bill_and_credit(job.technician, id, "Too dear")
+    try_to_repair([bo, anonymous()], job.machine_id)
   })
 }
 
@@ -69,32 +73,32 @@ test "a dealer can't tell which of another dealership's machines a fault went to
     with scenarios {
   set_time_limit(5m)
   two_worlds.run(play, worlds => {
-    (sold, bo) = (Washer(), dealer("bo", "Southgate"))
+    (job, bo) = (rosas_job(), dealer("bo", "Harbor"))
     ids = ["SECRET-1", "SECRET-2"].map(serial => bo.send(Server.sales.register(washer(serial))))
-    belt = sold.fault("Belt")
+    belt = job.fault("Belt")
     seen = Seen.of(belt.fault)
     there_and_back = ids.map(id => {
       (
-        Server.faults.move(sold.id, belt.id, seen, id),
-        Server.faults.move(id, belt.id, seen, sold.id),
+        Server.faults.move(job.machine_id, belt.id, seen, id),
+        Server.faults.move(id, belt.id, seen, job.machine_id),
       )
     })
 
     _ = worlds.secretly_either(
       owner: bo,
-      outsiders: [sold.dealer, anonymous()],
+      outsiders: [job.dealer, anonymous()],
       () => {
-        sold.tess.send(there_and_back[0].0)
-        sold.tess.post_call(there_and_back[0].1)
+        job.technician.send(there_and_back[0].0)
+        job.technician.post_call(there_and_back[0].1)
       },
       () => {
-        sold.tess.send(there_and_back[1].0)
-        sold.tess.post_call(there_and_back[1].1)
+        job.technician.send(there_and_back[1].0)
+        job.technician.post_call(there_and_back[1].1)
       },
     )
 
-    _ = details(sold.dealer, sold.id)
-    try_to_repair([sold.dealer, anonymous()], ids[0])
+    _ = details(job.dealer, job.machine_id)
+    try_to_repair([job.dealer, anonymous()], ids[0])
   })
 }
 
@@ -102,25 +106,26 @@ test "a dealer can't tell that their fault was billed while it was on another de
     with scenarios {
   set_time_limit(5m)
   two_worlds.run(play, worlds => {
-    (sold, bo) = (Washer(), dealer("bo", "Harbor"))
-    away = Washer { ..sold, id: bo.send(Server.sales.register(washer("WM-2002"))) }
-    sold.move("Belt", away.id)
-    reopening = Server.bills.reopen(away.id, away.fault("Belt").id, Seen.of(some(1)), "Too dear")
-    _ = worlds.secretly(owner: bo, outsiders: [sold.dealer, anonymous()], () => {
+    job = rosas_job()
+    away = job.at_harbor(washer("WM-2002"))
+    job.move("Belt", away.machine_id)
+    reopening =
+      Server.bills.reopen(away.machine_id, away.fault("Belt").id, Seen.of(some(1)), "Too dear")
+    _ = worlds.secretly(owner: away.dealer, outsiders: [job.dealer, anonymous()], () => {
       _ = away.close("Belt", 19.99, 45.10)
-      away.tess.post_call(reopening)
+      away.technician.post_call(reopening)
     })
 
-    away.move("Belt", sold.id)
-    _ = details(sold.dealer, sold.id)
-    _ = (sold.close("Belt", 19.99, 45.10), details(sold.dealer, sold.id))
-    try_to_repair([sold.dealer, anonymous()], sold.id)
+    away.move("Belt", job.machine_id)
+    _ = details(job.dealer, job.machine_id)
+    _ = (job.close("Belt", 19.99, 45.10), details(job.dealer, job.machine_id))
+    try_to_repair([job.dealer, anonymous()], job.machine_id)
   })
 }
 
 // two_worlds can't make up a valid fault by itself.
 fn try_to_repair(outsiders: [TestClient], id: Str) {
-  fault = leak("2027-01-05")
+  fault = fault_on("2027-01-05")
   seen =
     Seen.of(Quote { fault, payers: Both { parts: :warranty, labor: :warranty }, document_count: 0 })
   for outsider in outsiders {
@@ -197,13 +202,15 @@ fn add_machines(name: Str, seller: TestClient, repairer: TestClient) {
 
   (id, rattle) = (
     seller.send(Server.sales.register(washer("{name}-3"))),
-    leak(
+    fault_on(
       "2027-01-07",
       [stay("2027-01-07", "2027-01-08"), stay("2027-01-09", "2027-01-10")],
       "{name} rattle",
     ),
   )
-  repairer.send(Server.faults.record(id, leak("2027-01-05", [stay("2027-01-06")], "{name} leak")))
+  repairer.send(
+    Server.faults.record(id, fault_on("2027-01-05", [stay("2027-01-06")], "{name} leak"))
+  )
   repairer.send(Server.faults.record(spare_id, rattle))
   rattle_id = copy details(seller, spare_id).faults[0].id
   repairer.send(Server.faults.move(spare_id, rattle_id, Seen.of(rattle), id))

@@ -2,7 +2,7 @@ import test_tabs { css, open_tab }
 import server/scenarios { anonymous, checkpoint }
 import ./helpers/accounts { joined, mailed_code, post_join }
 import ./helpers/forms { sign_in_by_form }
-import ./helpers/repair_jobs { Washer }
+import ./helpers/repair_jobs { rosas_job }
 import ./main { play }
 
 test "signing in takes the right password, which its owner can change" with scenarios, test_tabs {
@@ -22,8 +22,8 @@ test "signing in takes the right password, which its owner can change" with scen
 test "after signing out, a machine's address shows it only once they've signed in there"
     with scenarios, test_tabs {
   play(() => {
-    sold = Washer()
-    (tab, address) = (sold.tess.open_tab("/"), "/machines/{sold.id}")
+    job = rosas_job()
+    (tab, address) = (job.technician.open_tab("/"), "/machines/{job.machine_id}")
     tab.click("Account menu")
     tab.click("Sign out")
     tab.visit(address)

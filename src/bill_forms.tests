@@ -3,14 +3,14 @@ import test_tabs { BrowserTab, css }
 import server/scenarios { wait }
 import ./helpers/accounts { technician }
 import ./helpers/forms { type_costs }
-import ./helpers/repair_jobs { Washer }
+import ./helpers/repair_jobs { RepairJob, rosas_job }
 import ./main { play }
 
 with scenarios, test_tabs
 
 // Tom opens the machine, and presses this button.
-fn pressing(sold: Washer, button: Str) -> BrowserTab {
-  tab = technician("tom").open_tab("/machines/{sold.id}")
+fn pressing(job: RepairJob, button: Str) -> BrowserTab {
+  tab = technician("tom").open_tab("/machines/{job.machine_id}")
   tab.click(button)
   tab
 }
@@ -22,8 +22,8 @@ fn refusal(has_heard: Bool) -> Str {
 
 test "the form shows who will pay what, and issues one bill even if its reply is lost" {
   play(() => {
-    sold = Washer()
-    tab = pressing(sold, "Close and bill Belt")
+    job = rosas_job()
+    tab = pressing(job, "Close and bill Belt")
     expect tab.texts(css("dialog .badge")) == ["Warranty pays", "Customer pays"]
     type_costs(tab, "19.99", "45.1")
     expect tab.texts(css("dialog :is(dt, dd)"))
@@ -39,8 +39,8 @@ test "the form shows who will pay what, and issues one bill even if its reply is
 test "a cost that's out of range, too exact or no number is refused beside its field" {
   set_time_limit(2m)
   play(() => {
-    sold = Washer()
-    tab = pressing(sold, "Close and bill Pump")
+    job = rosas_job()
+    tab = pressing(job, "Close and bill Pump")
     for wrong in ["-1", "100000", "1.005", "ten", "", "-0.01", "1,5"] {
       for (parts, labor, place) in [(wrong, "1", "first"), ("1", wrong, "last")] {
         type_costs(tab, parts, labor)
@@ -60,31 +60,31 @@ test "a cost that's out of range, too exact or no number is refused beside its f
 test "a technician whose form showed another payer is stopped, and can press again" {
   has_heard = each(false, true)
   play(() => {
-    sold = Washer()
-    tab = pressing(sold, "Close and bill Pump")
+    job = rosas_job()
+    tab = pressing(job, "Close and bill Pump")
     type_costs(tab, "120.50", "80")
     if not has_heard {
       tab.set_network(:late_request(5s))
       tab.click("Issue bill")
     }
 
-    sold.shorten_first_stay()
+    job.shorten_first_stay()
     wait(20s)
     if has_heard { tab.click("Issue bill") }
-    expect tab.screen().contains(refusal(has_heard)) and sold.issued().is_empty()
+    expect tab.screen().contains(refusal(has_heard)) and job.issued().is_empty()
     expect tab.texts(css("dialog dd")) == ["120.50", "80.00"]
 
     tab.set_network(:ok)
     tab.click("Issue bill")
-    expect sold.issued().map(it => it.repair.labor.payer) == [:customer]
+    expect job.issued().map(it => it.repair.labor.payer) == [:customer]
   })
 }
 
 test "reopening needs a reason of up to 300 characters" {
   play(() => {
-    sold = Washer()
-    _ = sold.close("Pump", 120.50, 80)
-    tab = pressing(sold, "Reopen Pump")
+    job = rosas_job()
+    _ = job.close("Pump", 120.50, 80)
+    tab = pressing(job, "Reopen Pump")
     for wrong in ["", "  ", "é".repeat(301)] {
       tab.type("Reason", wrong)
       tab.click("Issue credit note")
@@ -93,7 +93,7 @@ test "reopening needs a reason of up to 300 characters" {
 
     tab.type("Reason", "é".repeat(300))
     tab.click("Issue credit note")
-    expect sold.issued().map(it => it.kind) == [:bill, :credit_note(1, "é".repeat(300))]
+    expect job.issued().map(it => it.kind) == [:bill, :credit_note(1, "é".repeat(300))]
     expect tab.texts(css("[aria-label=Pump] :is(.billing, button)"))
       == ["Not closed", "Close and bill", "Check in today", "Edit", "Move", "Remove"]
   })
@@ -102,25 +102,25 @@ test "reopening needs a reason of up to 300 characters" {
 test "a form that was opened on an earlier bill doesn't reverse the one that stands" {
   has_heard = each(false, true)
   play(() => {
-    sold = Washer()
-    _ = (sold.close("Pump", 120.50, 80), sold.close("Belt", 19.99, 45.1))
-    tab = pressing(sold, "Reopen Pump")
+    job = rosas_job()
+    _ = (job.close("Pump", 120.50, 80), job.close("Belt", 19.99, 45.1))
+    tab = pressing(job, "Reopen Pump")
     tab.type("Reason", "Wrong leaving date")
-    _ = (sold.reopen("Pump"), sold.close("Pump", 120.50, 80))
+    _ = (job.reopen("Pump"), job.close("Pump", 120.50, 80))
     if has_heard { wait(20s) }
     tab.click("Issue credit note")
-    expect tab.screen().contains(refusal(has_heard)) and sold.fault("Pump").bill_number == 4
+    expect tab.screen().contains(refusal(has_heard)) and job.fault("Pump").bill_number == 4
   })
 }
 
 test "a form that was left open can't edit a fault that has since been closed" {
   play(() => {
-    sold = Washer()
-    tab = pressing(sold, "Edit Pump")
+    job = rosas_job()
+    tab = pressing(job, "Edit Pump")
     tab.type("What's wrong?", "Motor")
-    _ = sold.close("Pump", 120.50, 80)
+    _ = job.close("Pump", 120.50, 80)
     wait(20s)
     tab.click("Save")
-    expect tab.screen().contains("already been closed") and sold.fault("Pump").bill_number == 1
+    expect tab.screen().contains("already been closed") and job.fault("Pump").bill_number == 1
   })
 }

@@ -5,8 +5,8 @@ import server/scenarios { becomes_true }
 import ./bills
 import ./faults
 import ./helpers/accounts { dealer, signed_in }
-import ./helpers/repair_jobs { Washer, bill_and_credit }
-import ./helpers/samples { leak, washer }
+import ./helpers/repair_jobs { bill_and_credit, rosas_job }
+import ./helpers/samples { fault_on, washer }
 import ./main { play }
 import ./records { Sale }
 import ./sales
@@ -17,12 +17,12 @@ fn totals(tab: BrowserTab) -> List<Text> { tab.texts(css(".stats div > *")) }
 
 test "a bill shows all that it keeps, and prints by itself" {
   play(() => {
-    sold = Washer()
-    _ = (sold.close("Pump", 120.50, 80), sold.close("Belt", 19.99, 45.1))
-    tab = sold.dealer.open_tab(sold.bill_address(1))
+    job = rosas_job()
+    _ = (job.close("Pump", 120.50, 80), job.close("Belt", 19.99, 45.1))
+    tab = job.dealer.open_tab(job.bill_address(1))
     expect totals(tab) == ["Northgate pays", "200.50", "Rosa Marin pays", "0.00"]
 
-    tab.visit(sold.bill_address(2))
+    tab.visit(job.bill_address(2))
     tab.set_printing(true)
     expect tab.texts(css("hgroup > *")) == ["Bill 2", "Issued Mar 1, 2027"]
     expect tab.texts(css(".particulars dd"))
@@ -38,9 +38,9 @@ test "a bill shows all that it keeps, and prints by itself" {
 
 test "a credit note names its bill, and shows it reversed" {
   play(() => {
-    sold = Washer()
-    _ = sold.close("Pump", 99_999.99, 99_999.99)
-    tab = sold.dealer.open_tab(sold.bill_address(sold.reopen("Pump")))
+    job = rosas_job()
+    _ = job.close("Pump", 99_999.99, 99_999.99)
+    tab = job.dealer.open_tab(job.bill_address(job.reopen("Pump")))
     expect tab.texts(css("h1, .reversal"))
       == ["Credit note 2", "This reverses bill 1. Reason: Wrong leaving date"]
     expect tab.texts(css("tbody tr > :last-child")) == ["-99,999.99", "-99,999.99"]
@@ -52,11 +52,11 @@ test "a credit note names its bill, and shows it reversed" {
 
 test "a reversed bill reads as before, under a notice that's printed and leads to its credit note" {
   play(() => {
-    sold = Washer()
-    tab = sold.dealer.open_tab(sold.bill_address(sold.close("Belt", 19.99, 45.1)))
+    job = rosas_job()
+    tab = job.dealer.open_tab(job.bill_address(job.close("Belt", 19.99, 45.1)))
     parts = css("main > *")
     before = tab.texts(parts)
-    _ = sold.reopen("Belt")
+    _ = job.reopen("Belt")
     notice = "This bill was reversed by credit note 2."
     expect becomes_true(15s, () => tab.texts(parts) == [notice] + before)
     tab.set_printing(true)
@@ -69,26 +69,26 @@ test "a reversed bill reads as before, under a notice that's printed and leads t
 
 test "each reversed bill names its own credit note, and no other bill has a notice" {
   play(() => {
-    (sold, bo) = (Washer(), dealer("bo", "Southgate"))
+    (job, bo) = (rosas_job(), dealer("bo", "Harbor"))
     id = bo.send(Server.sales.register(washer()))
-    sold.tess.send(Server.faults.record(id, leak("2027-01-05")))
-    bill_and_credit(sold.tess, id, "Southgate's bill 1")
+    job.technician.send(Server.faults.record(id, fault_on("2027-01-05")))
+    bill_and_credit(job.technician, id, "Harbor's bill 1")
 
-    _ = (sold.close("Door seal", 1, 1), sold.close("Pump", 1, 1), sold.close("Belt", 1, 1))
-    _ = (sold.reopen("Pump"), sold.close("Pump", 1, 1), sold.reopen("Belt"), sold.reopen("Pump"))
-    _ = sold.close("Pump", 1, 1)
-    notes = sold.issued()
-      .map(it => sold.dealer.send(Server.bills.get(sold.dealership_id, it.number)).reversed_by)
+    _ = (job.close("Door seal", 1, 1), job.close("Pump", 1, 1), job.close("Belt", 1, 1))
+    _ = (job.reopen("Pump"), job.close("Pump", 1, 1), job.reopen("Belt"), job.reopen("Pump"))
+    _ = job.close("Pump", 1, 1)
+    notes = job.issued()
+      .map(it => job.dealer.send(Server.bills.get(job.dealership_id, it.number)).reversed_by)
     expect notes == [none, 4, 6, none, 7, none, none, none]
   })
 }
 
 test "a bill gives no end date for a warranty that the sale didn't include" {
   play(() => {
-    sold = Washer()
+    job = rosas_job()
     no_parts = Edit.of(washer(), Sale { ..washer(), parts_months: 0 })
-    _ = signed_in("admin").send(Server.sales.correct(sold.id, no_parts))
-    tab = sold.tess.open_tab(sold.bill_address(sold.close("Belt", 0.1, 0.2)))
+    _ = signed_in("admin").send(Server.sales.correct(job.machine_id, no_parts))
+    tab = job.technician.open_tab(job.bill_address(job.close("Belt", 0.1, 0.2)))
     expect tab.texts(css("tbody tr:first-child > *"))
       == ["Parts", "Not included", "Customer", "0.10"]
     expect totals(tab) == ["Northgate pays", "0.00", "Rosa Marin pays", "0.30"]
@@ -97,9 +97,9 @@ test "a bill gives no end date for a warranty that the sale didn't include" {
 
 test "another dealer is told the same of a bill as of one that doesn't exist" {
   play(() => {
-    sold = Washer()
-    _ = sold.close("Pump", 120.50, 80)
-    tab = dealer("bo", "Southgate").open_tab(sold.bill_address(each(1, 2)))
+    job = rosas_job()
+    _ = job.close("Pump", 120.50, 80)
+    tab = dealer("bo", "Harbor").open_tab(job.bill_address(each(1, 2)))
     expect tab.is_visible("That bill or credit note isn't on your list.")
   })
 }
@@ -108,14 +108,14 @@ test "another dealer is told the same of a bill as of one that doesn't exist" {
 
 test "a removed fault's bills stay listed, and keep the sale from its dealer and from removal" {
   play(() => {
-    (sold, admin) = (Washer(), signed_in("admin"))
-    _ = (sold.close("Belt", 19.99, 45.1), sold.reopen("Belt"))
+    (job, admin) = (rosas_job(), signed_in("admin"))
+    _ = (job.close("Belt", 19.99, 45.1), job.reopen("Belt"))
     for name in ["Door seal", "Pump", "Belt"] {
-      judged = sold.fault(name)
-      sold.tess.send(Server.faults.remove(sold.id, judged.id, Seen.of(judged.fault)))
+      judged = job.fault(name)
+      job.technician.send(Server.faults.remove(job.machine_id, judged.id, Seen.of(judged.fault)))
     }
 
-    tab = sold.dealer.open_tab("/machines/{sold.id}")
+    tab = job.dealer.open_tab("/machines/{job.machine_id}")
     machine = "Aqua 700 washer WM-1001"
     expect tab.texts(css("tbody tr > *")) == [
       "Bill 1", "Mar 1, 2027", machine, "Belt", "19.99", "0.00", "45.10",
@@ -131,13 +131,13 @@ test "a removed fault's bills stay listed, and keep the sale from its dealer and
     expect tab.texts(css("main > header :is(.deadline, button)"))
       == ["This machine has been billed. Ask an admin to correct its sale.", "Print"]
 
-    for client in [copy sold.dealer, copy admin] {
-      expect client.send(Server.sales.remove(sold.id, Seen.of(washer()))) fails e
+    for client in [copy job.dealer, copy admin] {
+      expect client.send(Server.sales.remove(job.machine_id, Seen.of(washer()))) fails e
         and e.message == "A machine that has been billed can't be removed."
     }
 
-    correcting = Server.sales.correct(sold.id, Edit.of(washer(), washer("WM-2")))
-    expect sold.dealer.send(correcting) fails e
+    correcting = Server.sales.correct(job.machine_id, Edit.of(washer(), washer("WM-2")))
+    expect job.dealer.send(correcting) fails e
       and e.message == "This machine has been billed, so only an admin can correct its sale."
     expect admin.send(correcting).serial == "WM-2"
     tab.click("Credit note 2")
@@ -152,10 +152,10 @@ fn marks(tab: BrowserTab) -> List<Text> { tab.texts(css(".billing")) }
 
 test "the Faults list shows each fault's billing, and filters by it" {
   play(() => {
-    sold = Washer()
-    _ = (sold.close("Pump", 120.50, 80), sold.close("Belt", 19.99, 45.1))
-    sold.shorten_first_stay()
-    tab = sold.dealer.open_tab("/faults")
+    job = rosas_job()
+    _ = (job.close("Pump", 120.50, 80), job.close("Belt", 19.99, 45.1))
+    job.shorten_first_stay()
+    tab = job.dealer.open_tab("/faults")
     expect marks(tab) == ["Billed", "Bill out of date", "Not closed"]
     for (value, name) in [
       ("billed", "Belt"), ("out_of_date", "Pump"), ("not_closed", "Door seal"),
@@ -164,7 +164,7 @@ test "the Faults list shows each fault's billing, and filters by it" {
       expect tab.texts(css("tbody tr > :nth-child(3)")) == [name]
     }
 
-    _ = (sold.reopen("Pump"), sold.close("Pump", 120.50, 80))
+    _ = (job.reopen("Pump"), job.close("Pump", 120.50, 80))
     tab.visit("/faults")
     expect marks(tab) == ["Billed", "Billed", "Not closed"]
   })
@@ -173,19 +173,19 @@ test "the Faults list shows each fault's billing, and filters by it" {
 test "a fault is marked just while a verdict differs from its bill, for a cost above zero" {
   is_free = each(false, true)
   play(() => {
-    (sold, admin) = (Washer(), signed_in("admin"))
-    _ = (sold.close("Pump", 120.50, 80), sold.close("Belt", 19.99, if is_free { 0 } else { 45.1 }))
+    (job, admin) = (rosas_job(), signed_in("admin"))
+    _ = (job.close("Pump", 120.50, 80), job.close("Belt", 19.99, if is_free { 0 } else { 45.1 }))
     longer = Sale { ..washer(), labor_months: 24, customer: "Rosa Park" }
-    _ = admin.send(Server.sales.correct(sold.id, Edit.of(washer(), longer)))
-    tab = sold.dealer.open_tab("/machines/{sold.id}")
+    _ = admin.send(Server.sales.correct(job.machine_id, Edit.of(washer(), longer)))
+    tab = job.dealer.open_tab("/machines/{job.machine_id}")
     expect marks(tab)
       == [if is_free { "Billed" } else { "Bill out of date" }, "Billed", "Not closed"]
     tab.click("See bill 2")
     expect totals(tab)[2..] == ["Rosa Marin pays", if is_free { "0.00" } else { "45.10" }]
 
     tab.click("See the machine")
-    _ = admin.send(Server.sales.correct(sold.id, Edit.of(longer, washer())))
+    _ = admin.send(Server.sales.correct(job.machine_id, Edit.of(longer, washer())))
     expect becomes_true(15s, () => marks(tab) == ["Billed", "Billed", "Not closed"])
-    expect sold.issued().size == 2
+    expect job.issued().size == 2
   })
 }

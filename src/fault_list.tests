@@ -2,8 +2,8 @@ import test_tabs { css }
 import server/scenarios { TestClient, becomes_true }
 import ./faults
 import ./helpers/accounts { dealer, technician }
-import ./helpers/repair_jobs { Washer }
-import ./helpers/samples { leak, stay, washer }
+import ./helpers/repair_jobs { rosas_job }
+import ./helpers/samples { fault_on, stay, washer }
 import ./main { play }
 import ./sales
 
@@ -14,11 +14,11 @@ fn repairs() -> (TestClient, TestClient) {
   (ann, tess) = (dealer("ann", "Northgate"), technician("tess"))
   north = ann.send(Server.sales.register(washer("N-1")))
   harbor = dealer("bo", "Harbor").send(Server.sales.register(washer("H-1", "2020-01-01")))
-  tess.send(Server.faults.record(north, leak("2027-02-25", [stay("2027-02-27")], "Pump")))
+  tess.send(Server.faults.record(north, fault_on("2027-02-25", [stay("2027-02-27")], "Pump")))
   tess.send(
-    Server.faults.record(north, leak("2026-06-01", [stay("2026-06-01", "2026-06-02")], "Seal"))
+    Server.faults.record(north, fault_on("2026-06-01", [stay("2026-06-01", "2026-06-02")], "Seal"))
   )
-  tess.send(Server.faults.record(harbor, leak("2027-02-01", [stay("2027-02-20")], "Belt")))
+  tess.send(Server.faults.record(harbor, fault_on("2027-02-01", [stay("2027-02-20")], "Belt")))
   (ann, tess)
 }
 
@@ -50,12 +50,12 @@ test "the faults can be searched, reversed and narrowed by who pays" {
 
 test "the 26th fault is on the next page, which a reload keeps" {
   play(() => {
-    sold = Washer()
+    job = rosas_job()
     for _ in 0..23 {
-      sold.tess.send(Server.faults.record(sold.id, leak("2027-03-01", [], "Hose")))
+      job.technician.send(Server.faults.record(job.machine_id, fault_on("2027-03-01", [], "Hose")))
     }
 
-    (tab, names) = (sold.tess.open_tab("/faults"), css("tbody tr > :nth-child(3)"))
+    (tab, names) = (job.technician.open_tab("/faults"), css("tbody tr > :nth-child(3)"))
     expect tab.texts(names) == List.filled(23, Text("Hose")) + ["Belt", "Pump"]
     tab.click("Next page")
     expect tab.texts(names) == ["Door seal"]
@@ -94,7 +94,7 @@ test "a fault is found by pasting in the longest description, whole" {
   play(() => {
     (ann, tess) = repairs()
     (id, description) = (ann.send(Server.sales.register(washer("N-2"))), "Тече вода ".repeat(30))
-    tess.send(Server.faults.record(id, leak("2027-01-01", [], description)))
+    tess.send(Server.faults.record(id, fault_on("2027-01-01", [], description)))
     tab = tess.open_tab("/faults")
     tab.type(css("input[type=search]"), description)
     expect becomes_true(5s, () => tab.texts(css("tbody .serial")) == ["N-2"])

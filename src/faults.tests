@@ -4,8 +4,8 @@ import server/scenarios { becomes_true, kill, start, wait }
 import ./helpers/accounts { dealer, signed_in, technician }
 import ./helpers/desk { details }
 import ./helpers/forms { type_costs }
-import ./helpers/repair_jobs { Washer }
-import ./helpers/samples { day, leak, stay, washer }
+import ./helpers/repair_jobs { rosas_job }
+import ./helpers/samples { day, fault_on, stay, washer }
 import ./machine_details { MachineDetails }
 import ./main { play }
 import ./sales
@@ -16,13 +16,15 @@ test "neither its dealer nor an admin can touch a machine's faults or workshop d
   play(() => {
     (ann, tess) = (dealer("ann", "Northgate"), technician("tess"))
     (id, fault) =
-      (ann.send(Server.sales.register(washer())), leak("2027-01-05", [stay("2027-01-06")]))
+      (ann.send(Server.sales.register(washer())), fault_on("2027-01-05", [stay("2027-01-06")]))
     tess.send(Server.faults.record(id, fault))
     fault_id = copy details(ann, id).faults[0].id
     for client in [copy ann, signed_in("admin")] {
       replies = [
         client.post_call(Server.faults.record(id, fault)),
-        client.post_call(Server.faults.correct(id, fault_id, Edit.of(fault, leak("2027-01-05")))),
+        client.post_call(
+          Server.faults.correct(id, fault_id, Edit.of(fault, fault_on("2027-01-05")))
+        ),
         client.post_call(Server.faults.remove(id, fault_id, Seen.of(fault))),
         client.post_call(Server.faults.move(id, fault_id, Seen.of(fault), id)),
         client.post_call(Server.faults.check_in(id, fault_id, Seen.of(fault.stays))),
@@ -37,7 +39,7 @@ test "once a machine has a fault, only an admin corrects its sale, and nobody re
   play(() => {
     (ann, admin) = (dealer("ann", "Northgate"), signed_in("admin"))
     id = ann.send(Server.sales.register(washer()))
-    technician("tess").send(Server.faults.record(id, leak("2026-06-01")))
+    technician("tess").send(Server.faults.record(id, fault_on("2026-06-01")))
     for client in [copy ann, copy admin] {
       expect client.send(Server.sales.remove(id, Seen.of(washer()))) fails e
         and e.message == "A machine that has faults can't be removed."
@@ -55,19 +57,19 @@ test "a fault's dates have to be between the sale and today" {
   play(() => {
     (id, tess) =
       (dealer("ann", "Northgate").send(Server.sales.register(washer())), technician("tess"))
-    widest = leak("2026-02-10", [stay("2026-02-10", "2027-03-01")])
+    widest = fault_on("2026-02-10", [stay("2026-02-10", "2027-03-01")])
     tess.send(Server.faults.record(id, widest))
     fault_id = copy details(tess, id).faults[0].id
     mistakes = [
-      (leak("2026-02-09"), "A fault can't be reported before the machine was sold."),
-      (leak("2027-03-02"), "A report can't be dated after today."),
-      (leak("2027-01-01", [stay("2027-03-02")]), "A stay can't be dated after today."),
+      (fault_on("2026-02-09"), "A fault can't be reported before the machine was sold."),
+      (fault_on("2027-03-02"), "A report can't be dated after today."),
+      (fault_on("2027-01-01", [stay("2027-03-02")]), "A stay can't be dated after today."),
       (
-        leak("2027-01-01", [stay("2027-01-01", "9999-12-31")]),
+        fault_on("2027-01-01", [stay("2027-01-01", "9999-12-31")]),
         "A stay can't be dated after today.",
       ),
       (
-        leak("2027-01-01", [stay("2027-01-01"), stay("2027-01-01")]),
+        fault_on("2027-01-01", [stay("2027-01-01"), stay("2027-01-01")]),
         "The same stay is listed twice.",
       ),
     ]
@@ -85,7 +87,7 @@ test "of two technicians who check a machine in at once, one succeeds" {
       dealer("ann", "Northgate").send(Server.sales.register(washer())),
       [technician("tess"), technician("tom")],
     )
-    both[0].send(Server.faults.record(id, leak("2027-02-27")))
+    both[0].send(Server.faults.record(id, fault_on("2027-02-27")))
     checking_in = Server.faults.check_in(id, details(both[0], id).faults[0].id, Seen.of([]))
     replies = simulate(only: [], () => tasks.map_index(2, i => both[i].post_call(checking_in)))
     expect replies.count(reply => reply.contains("already in the workshop")) == 1
@@ -99,7 +101,7 @@ test "a machine is checked in for a fault's twentieth stay, and not for another"
     (id, tess) =
       (dealer("ann", "Northgate").send(Server.sales.register(washer())), technician("tess"))
     stays = day("2027-01-01").through(day("2027-01-19")).map(date => stay("{date}", "{date}"))
-    tess.send(Server.faults.record(id, leak("2027-01-01", stays)))
+    tess.send(Server.faults.record(id, fault_on("2027-01-01", stays)))
     tess.send(Server.faults.check_in(id, details(tess, id).faults[0].id, Seen.of(stays)))
     tess.send(Server.faults.hand_back(id, Seen.of(details(tess, id).open_stays)))
     full = copy details(tess, id).faults[0]
@@ -113,10 +115,10 @@ test "handing a machine back ends all of its open stays, and leaves the others a
   play(() => {
     (id, tess) =
       (dealer("ann", "Northgate").send(Server.sales.register(washer())), technician("tess"))
-    tess.send(Server.faults.record(id, leak("2027-01-01", [
+    tess.send(Server.faults.record(id, fault_on("2027-01-01", [
       stay("2027-01-01", "2027-01-02"), stay("2027-02-25"),
     ])))
-    tess.send(Server.faults.record(id, leak("2027-02-27", [stay("2027-02-27")])))
+    tess.send(Server.faults.record(id, fault_on("2027-02-27", [stay("2027-02-27")])))
     expect tess.send(Server.faults.hand_back(id, Seen.of([stay("2027-02-25")]))) fails e
       and e.code == "changed_elsewhere"
 
@@ -136,12 +138,12 @@ test "a fault isn't corrected or removed from a screen that's out of date" {
   play(() => {
     (id, tess) =
       (dealer("ann", "Northgate").send(Server.sales.register(washer())), technician("tess"))
-    (first, second) = (leak("2027-01-01"), leak("2027-01-02"))
+    (first, second) = (fault_on("2027-01-01"), fault_on("2027-01-02"))
     tess.send(Server.faults.record(id, first))
     fault_id = copy details(tess, id).faults[0].id
     _ = technician("tom").send(Server.faults.correct(id, fault_id, Edit.of(first, second)))
     expect tess.send(
-      Server.faults.correct(id, fault_id, Edit.of(first, leak("2027-01-03")))
+      Server.faults.correct(id, fault_id, Edit.of(first, fault_on("2027-01-03")))
     ) fails e and e.code == "changed_elsewhere"
     expect tess.send(Server.faults.remove(id, fault_id, Seen.of(first))) fails e
       and e.code == "changed_elsewhere"
@@ -156,7 +158,7 @@ test "a fault is saved once, even if the server crashes or its disk fails" {
     (id, tess) =
       (dealer("ann", "Northgate").send(Server.sales.register(washer())), technician("tess"))
     (same_call, fault) =
-      (tess.with_header("idempotency-key", "k1"), leak("2027-01-01", [stay("2027-01-02")]))
+      (tess.with_header("idempotency-key", "k1"), fault_on("2027-01-01", [stay("2027-01-02")]))
     _ = simulate(() => same_call.post_call(Server.faults.record(id, fault)))
     kill()
     start([])
@@ -217,9 +219,9 @@ test "correcting or removing a stay changes who pays for a later fault, on the d
     (ann, tess) = (dealer("ann", "Northgate"), technician("tess"))
     id = ann.send(Server.sales.register(washer()))
     tess.send(
-      Server.faults.record(id, leak("2026-06-01", [stay("2026-06-01", "2026-06-02")], "Seal"))
+      Server.faults.record(id, fault_on("2026-06-01", [stay("2026-06-01", "2026-06-02")], "Seal"))
     )
-    tess.send(Server.faults.record(id, leak("2027-02-12", [], "Pump")))
+    tess.send(Server.faults.record(id, fault_on("2027-02-12", [], "Pump")))
     (shop, bench) = (ann.open_tab("/machines/{id}"), tess.open_tab("/machines/{id}"))
     payers = css("[aria-label=Pump] .badge")
     expect shop.texts(payers) == ["Warranty pays", "Customer pays"]
@@ -238,8 +240,8 @@ test "correcting or removing a stay changes who pays for a later fault, on the d
 
 test "a stay that's removed in the form takes its days from both warranties" with test_tabs {
   play(() => {
-    sold = Washer()
-    tab = sold.tess.open_tab("/machines/{sold.id}")
+    job = rosas_job()
+    tab = job.technician.open_tab("/machines/{job.machine_id}")
     tab.click("Edit Door seal")
     tab.click("Remove stay 1")
     tab.click("Save")
@@ -281,7 +283,7 @@ fn slow_screen(reported: [Fault]) -> (Text, BrowserTab) {
 
 test "a late hand-back doesn't end a second visit on the same day" with test_tabs {
   play(() => {
-    (id, slow) = slow_screen([leak("2027-03-01", [stay("2027-03-01")], "Pump")])
+    (id, slow) = slow_screen([fault_on("2027-03-01", [stay("2027-03-01")], "Pump")])
     tom = technician("tom")
     bench = tom.open_tab("/machines/{id}")
     slow.click("Hand back today: WM-1001")
@@ -301,7 +303,7 @@ test "a late hand-back doesn't end a second visit on the same day" with test_tab
 test "a late check-in doesn't put back a machine that has been repaired and has gone home"
     with test_tabs {
   play(() => {
-    (id, slow) = slow_screen([leak("2027-03-01", [], "Pump")])
+    (id, slow) = slow_screen([fault_on("2027-03-01", [], "Pump")])
     tom = technician("tom")
     bench = tom.open_tab("/machines/{id}")
     slow.click("Check in today for Pump")
@@ -415,8 +417,8 @@ test "the same goes for a late move, and for a late press on a fault that has be
 fn check_late_press(earlier: [Press], late: Press, meanwhile: [Press]) {
   play(() => {
     (id, slow) = slow_screen([
-      leak("2027-03-01", [stay("2027-03-01")], "Pump"),
-      leak("2027-02-01", [], "Seal"),
+      fault_on("2027-03-01", [stay("2027-03-01")], "Pump"),
+      fault_on("2027-02-01", [], "Seal"),
     ])
     tom = technician("tom")
     bench = tom.open_tab("/machines/{id}")

@@ -4,7 +4,7 @@ import server/scenarios
 import ./faults
 import ./helpers/accounts { dealer, technician }
 import ./helpers/desk { details }
-import ./helpers/samples { day, leak, stay, washer }
+import ./helpers/samples { day, fault_on, stay, washer }
 import ./main { play }
 import ./sales
 
@@ -13,7 +13,7 @@ test "the history has each real change, with its author, newest first" with scen
     (ann, tess) = (dealer("ann", "Northgate"), technician("tess"))
     id = ann.send(Server.sales.register(washer()))
     _ = ann.send(Server.sales.correct(id, Edit.of(washer(), washer())))
-    (untouched, open) = (leak("2027-01-01"), leak("2027-02-01", [stay("2027-02-02")]))
+    (untouched, open) = (fault_on("2027-01-01"), fault_on("2027-02-01", [stay("2027-02-02")]))
     tess.send(Server.faults.record(id, untouched))
     tess.send(Server.faults.record(id, open))
     technician("tom").send(Server.faults.hand_back(id, Seen.of([stay("2027-02-02")])))
@@ -34,7 +34,7 @@ test "the screen says what each change was" with scenarios, test_tabs {
     (ann, tess) = (dealer("ann", "Northgate"), technician("tess"))
     id = ann.send(Server.sales.register(washer()))
     _ = ann.send(Server.sales.correct(id, Edit.of(washer(), Sale { ..washer(), labor_months: 18 })))
-    tess.send(Server.faults.record(id, leak("2027-02-01", [stay("2027-02-02")], "Pump")))
+    tess.send(Server.faults.record(id, fault_on("2027-02-01", [stay("2027-02-02")], "Pump")))
     tess.send(Server.faults.hand_back(id, Seen.of([stay("2027-02-02")])))
     expect ann.open_tab("/machines/{id}").texts(css(".history div > *")) == [
       "tess updated “Pump”",
@@ -65,8 +65,8 @@ test "the screen shows every fact of a correction, and what a removed fault was"
 
     _ = ann.send(Server.sales.correct(id, Edit.of(washer(), oven)))
     (fan, lamp) = (
-      leak("2027-02-01", [], "Fan"),
-      leak("2027-02-02", [stay("2027-02-03", "2027-02-03"), stay("2027-02-05")], "Lamp"),
+      fault_on("2027-02-01", [], "Fan"),
+      fault_on("2027-02-02", [stay("2027-02-03", "2027-02-03"), stay("2027-02-05")], "Lamp"),
     )
     tess.send(Server.faults.record(id, fan))
     fault_id = copy details(tess, id).faults[0].id

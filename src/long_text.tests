@@ -7,7 +7,7 @@ import ./dealerships
 import ./faults
 import ./helpers/accounts { dealer, invitation, invited, signed_in, technician }
 import ./helpers/repair_jobs { bill_and_credit }
-import ./helpers/samples { leak, stay, washer }
+import ./helpers/samples { fault_on, stay, washer }
 import ./machine_list
 import ./main { play }
 import ./people { Invitation }
@@ -29,7 +29,9 @@ test "a machine with the longest names hides nothing in the technician's lists" 
     _ = ann.send(Server.sales.register(washer("WM-100")))
     long = Sale { ..washer("W".repeat(40)), product: "W".repeat(100), customer: "W".repeat(100) }
     id = ann.send(Server.sales.register(long))
-    tess.send(Server.faults.record(id, leak("2027-03-01", [stay("2027-03-01")], "W".repeat(300))))
+    tess.send(
+      Server.faults.record(id, fault_on("2027-03-01", [stay("2027-03-01")], "W".repeat(300)))
+    )
 
     tab = tess.open_tab("/")
     expect tab.texts(css("thead th")) == ["Machine", "Customer", "Sold", "Parts", "Labor"]
@@ -63,12 +65,12 @@ test "with every text at its longest, each screen fits, and a machine's shows th
     double_id = dealer("bo", "Harbor").send(Server.sales.register(washer(sale.serial)))
     seller.send(Server.sales.remove(seller.send(Server.sales.register(sale)), Seen.of(sale)))
     id = seller.send(Server.sales.register(sale))
-    tess.send(Server.faults.record(id, leak("2027-02-28", [], description)))
+    tess.send(Server.faults.record(id, fault_on("2027-02-28", [], description)))
     bill_and_credit(tess, id, description)
-    tess.send(Server.faults.record(id, leak("2027-03-01", [stay("2027-03-01")], description)))
+    tess.send(Server.faults.record(id, fault_on("2027-03-01", [stay("2027-03-01")], description)))
 
     tess.send(
-      Server.faults.record(double_id, leak("2027-03-01", [stay("2027-03-01")], description))
+      Server.faults.record(double_id, fault_on("2027-03-01", [stay("2027-03-01")], description))
     )
     bench = tess.open_tab("/machines/{double_id}")
     bench.click(css("button", text: "Move"))

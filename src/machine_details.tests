@@ -3,8 +3,8 @@ import test_tabs { BrowserTab, css }
 import server/scenarios { wait }
 import ./faults
 import ./helpers/accounts { dealer, technician }
-import ./helpers/repair_jobs { Washer }
-import ./helpers/samples { leak, stay, washer }
+import ./helpers/repair_jobs { rosas_job }
+import ./helpers/samples { fault_on, stay, washer }
 import ./main { play }
 import ./sales
 
@@ -22,10 +22,10 @@ fn screen_of(sale: Sale, reported: [Fault]) -> BrowserTab {
 // that day, and arrives a day too late.
 fn busy_year() -> List<Fault> {
   [
-    leak("2027-02-16", [stay("2027-02-17", "2027-02-19")], "Pump"),
-    leak("2026-06-01", [stay("2026-06-01", "2026-06-05")], "Seal"),
-    leak("2027-02-17", [], "Hose"),
-    leak("2026-06-04", [stay("2026-06-04", "2026-06-07")], "Belt"),
+    fault_on("2027-02-16", [stay("2027-02-17", "2027-02-19")], "Pump"),
+    fault_on("2026-06-01", [stay("2026-06-01", "2026-06-05")], "Seal"),
+    fault_on("2027-02-17", [], "Hose"),
+    fault_on("2026-06-04", [stay("2026-06-04", "2026-06-07")], "Belt"),
   ]
 }
 
@@ -74,8 +74,8 @@ test "a stay that's counted only up to a report keeps its true dates, and its li
   )
   play(() => {
     tab = screen_of(washer(), [
-      leak("2026-06-01", [stay("2026-06-01", left_on)]),
-      leak("2026-06-04", [], "Hose"),
+      fault_on("2026-06-01", [stay("2026-06-01", left_on)]),
+      fault_on("2026-06-04", [], "Hose"),
     ])
     labor = "[aria-label=Hose] .verdict:last-child"
     expect tab.texts(css("{labor} li > span")) == [
@@ -90,10 +90,10 @@ test "a stay that's counted only up to a report keeps its true dates, and its li
 test "an open stay's line says that the machine is still in the workshop" {
   play(() => {
     tab = screen_of(washer(), [
-      leak("2026-06-01", [stay("2026-06-01", "2026-06-07")]),
-      leak("2027-02-16", [stay("2027-02-17", "2027-02-19")]),
-      leak("2027-02-24", [stay("2027-02-25")]),
-      leak("2027-02-27", [], "Hose"),
+      fault_on("2026-06-01", [stay("2026-06-01", "2026-06-07")]),
+      fault_on("2027-02-16", [stay("2027-02-17", "2027-02-19")]),
+      fault_on("2027-02-24", [stay("2027-02-25")]),
+      fault_on("2027-02-27", [], "Hose"),
     ])
     expect tab.texts(css("[aria-label=Parts] li > *")) == [
       "24 months from Feb 10, 2026", "Feb 9, 2028",
@@ -112,7 +112,7 @@ test "an open stay's line says that the machine is still in the workshop" {
 
 test "the days left stand still while a machine is in the workshop" {
   play(() => {
-    tab = screen_of(washer(), [leak("2027-02-01", [stay("2027-02-05")])])
+    tab = screen_of(washer(), [fault_on("2027-02-01", [stay("2027-02-05")])])
     expect tab.texts(css(".remaining")) == ["371 days left", "6 days left"]
     wait(48h)
     tab.reload()
@@ -133,15 +133,15 @@ test "a warranty with 31 days left isn't yet ending soon, and one with none ende
 
 test "a serial number that two dealerships registered leads the desk from each sale to the other" {
   play(() => {
-    (sold, bo) = (Washer(), dealer("bo", "Harbor"))
-    address = "/machines/{sold.id}"
+    (job, bo) = (rosas_job(), dealer("bo", "Harbor"))
+    address = "/machines/{job.machine_id}"
     harbors_address = "/machines/{bo.send(Server.sales.register(washer("wm 1001")))}"
-    (tab, notice) = (sold.tess.open_tab(address), css(".notice p"))
+    (tab, notice) = (job.technician.open_tab(address), css(".notice p"))
     warning = "has registered this serial number too. Check the customer's receipt."
     expect tab.texts(notice) == ["Harbor {warning}"]
     tab.click("See that sale")
     expect tab.address() == harbors_address and tab.texts(notice) == ["Northgate {warning}"]
-    for own in [sold.dealer.open_tab(address), bo.open_tab(harbors_address)] {
+    for own in [job.dealer.open_tab(address), bo.open_tab(harbors_address)] {
       expect own.texts(css("h1, .notice")) == ["Aqua 700 washer"]
     }
   })
@@ -149,7 +149,7 @@ test "a serial number that two dealerships registered leads the desk from each s
 
 test "a sale with no labor warranty says so" {
   play(() => {
-    tab = screen_of(Sale { ..washer(), labor_months: 0 }, [leak("2026-02-10")])
+    tab = screen_of(Sale { ..washer(), labor_months: 0 }, [fault_on("2026-02-10")])
     expect tab.texts(css(".coverage .badge")) == ["Covered", "Not included"]
     expect tab.texts(css(".verdict .badge")) == ["Warranty pays", "Customer pays"]
   })
@@ -167,7 +167,7 @@ test "another dealer who follows a link to a machine is told that it isn't their
 test "the timeline draws each period where it belongs" {
   play(() => {
     sale = Sale { ..washer(sold_on: "2026-12-21"), parts_months: 3, labor_months: 0 }
-    tab = screen_of(sale, [leak("2026-12-31", [stay("2027-01-10", "2027-01-19")])])
+    tab = screen_of(sale, [fault_on("2026-12-31", [stay("2027-01-10", "2027-01-19")])])
     expect tab.attribute(css(".lane .bought"), "style") == "width: 90%;"
     expect tab.attribute(css(".lane .added-back"), "style") == "left: 90%; width: 10%;"
     expect tab.attribute(css(".lane .report"), "style") == "left: 10%;"

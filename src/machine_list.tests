@@ -3,7 +3,7 @@ import server/scenarios { TestClient, becomes_true, wait }
 import ./faults
 import ./helpers/accounts { dealer, signed_in, technician }
 import ./helpers/forms { join_by_form }
-import ./helpers/samples { leak, stay, washer }
+import ./helpers/samples { fault_on, stay, washer }
 import ./main { play }
 import ./records { Sale }
 import ./sales
@@ -22,7 +22,7 @@ fn stock() -> (TestClient, TestClient) {
   _ = ann.send(Server.sales.register(washer("MID-22", "2026-02-10")))
   _ = ann.send(Server.sales.register(Sale { ..washer("END-3", "2026-03-02"), parts_months: 0 }))
   newest = bo.send(Server.sales.register(washer("NEW-4", "2027-01-01")))
-  tess.send(Server.faults.record(newest, leak("2027-02-27", [stay("2027-02-28")])))
+  tess.send(Server.faults.record(newest, fault_on("2027-02-27", [stay("2027-02-28")])))
   (ann, tess)
 }
 

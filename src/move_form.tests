@@ -4,7 +4,7 @@ import test_tabs { BrowserTab, css }
 import server/scenarios { kill, start, wait }
 import ./faults
 import ./helpers/accounts { signed_in }
-import ./helpers/repair_jobs { Washer, expect_moved_once, two_washers }
+import ./helpers/repair_jobs { expect_moved_once, rosas_and_ivos, rosas_job }
 import ./helpers/samples { ivos_sale, washer }
 import ./main { play }
 import ./records { Sale }
@@ -25,12 +25,12 @@ fn end_dates(tab: BrowserTab) -> List<Text> { tab.texts(css(".coverage .total .d
 
 test "a technician finds the right machine, looks it over and moves a fault there" {
   play(() => {
-    (rosas, ivos) = two_washers()
-    tab = rosas.tess.open_tab("/machines/{rosas.id}")
+    (rosas, ivos) = rosas_and_ivos()
+    tab = rosas.technician.open_tab("/machines/{rosas.machine_id}")
     choose_ivos(tab, "Door seal")
     expect tab.texts(css("dialog dd")) == ["Aqua 700 washer", "WM-1010", "Ivo Lind", "Northgate"]
     tab.click("Move fault")
-    expect tab.address() == "/machines/{ivos.id}" and tab.count(css("dialog")) == 0
+    expect tab.address() == "/machines/{ivos.machine_id}" and tab.count(css("dialog")) == 0
     if each(false, true) {
       kill()
       start([])
@@ -43,7 +43,7 @@ test "a technician finds the right machine, looks it over and moves a fault ther
     ]
     expect end_dates(tab) == ["Mar 2, 2028", "Mar 3, 2027"] and tab.is_visible("3 days left")
 
-    tab.visit("/machines/{rosas.id}")
+    tab.visit("/machines/{rosas.machine_id}")
     expect end_dates(tab) == ["Feb 12, 2028", "Feb 9, 2027"]
     expect tab.texts(css("[aria-label=Pump] .badge")) == ["Warranty pays", "Customer pays"]
     tab.click("Faults")
@@ -53,13 +53,13 @@ test "a technician finds the right machine, looks it over and moves a fault ther
 
 test "after a lost reply the fault has moved once, and its new screen opens" {
   play(() => {
-    (rosas, ivos) = two_washers()
-    tab = rosas.tess.open_tab("/machines/{rosas.id}")
+    (rosas, ivos) = rosas_and_ivos()
+    tab = rosas.technician.open_tab("/machines/{rosas.machine_id}")
     choose_ivos(tab, "Door seal")
     tab.set_network(:lost_reply(1))
     tab.click("Move fault")
     wait(45s)
-    expect tab.address() == "/machines/{ivos.id}"
+    expect tab.address() == "/machines/{ivos.machine_id}"
     expect tab.texts(css("[role=alert]")).all(it => it.is_empty())
     expect_moved_once(rosas, ivos)
   })
@@ -67,12 +67,13 @@ test "after a lost reply the fault has moved once, and its new screen opens" {
 
 test "each of many machines that are alike can be reached, but the fault's own can't be picked" {
   play(() => {
-    rosas = Washer()
+    rosas = rosas_job()
     for number in 2..=7 {
       _ = rosas.dealer.send(Server.sales.register(washer("WM-100{number}")))
     }
 
-    (tab, serials) = (rosas.tess.open_tab("/machines/{rosas.id}"), css("[role=option] .serial"))
+    (tab, serials) =
+      (rosas.technician.open_tab("/machines/{rosas.machine_id}"), css("[role=option] .serial"))
     tab.click("Move Belt")
     tab.type(search_box, "marin")
     expect tab.texts(serials) == ["WM-1007", "WM-1006", "WM-1005", "WM-1004", "WM-1003"]
@@ -97,10 +98,10 @@ const confirming = css("dialog .particulars .serial")
 
 // Door seal is about to be moved, and the list has WM-1010 first.
 fn open_picker() -> BrowserTab {
-  (rosas, _) = two_washers()
+  (rosas, _) = rosas_and_ivos()
   cys = Sale { ..washer("WM-1100", "2025-12-01"), customer: "Cy South" }
   _ = rosas.dealer.send(Server.sales.register(cys))
-  tab = rosas.tess.open_tab("/machines/{rosas.id}")
+  tab = rosas.technician.open_tab("/machines/{rosas.machine_id}")
   tab.click("Move Door seal")
   expect tab.texts(css("[role=option] .serial")) == ["WM-1010", "WM-1001", "WM-1100"]
   tab
@@ -196,10 +197,10 @@ test "whatever is pasted and however late it's answered, Enter picks only a mach
 
 test "only a technician has a button for moving, and not on a closed fault" {
   play(() => {
-    rosas = Washer()
+    rosas = rosas_job()
     _ = rosas.close("Pump", 120.50, 80)
-    address = "/machines/{rosas.id}"
-    tab = rosas.tess.open_tab(address)
+    address = "/machines/{rosas.machine_id}"
+    tab = rosas.technician.open_tab(address)
     expect tab.is_visible("Move Belt") and not tab.is_visible("Move Pump")
     for client in [copy rosas.dealer, signed_in("admin")] {
       expect not client.open_tab(address).is_visible("Move Belt")
@@ -210,20 +211,22 @@ test "only a technician has a button for moving, and not on a closed fault" {
 test "a form that was left open is refused once its fault or the chosen sale has changed" {
   reason = each("already been closed", "this has changed", "has been removed")
   play(() => {
-    (rosas, ivos) = two_washers()
-    tab = rosas.tess.open_tab("/machines/{rosas.id}")
+    (rosas, ivos) = rosas_and_ivos()
+    tab = rosas.technician.open_tab("/machines/{rosas.machine_id}")
     choose_ivos(tab, "Belt")
     if reason == "already been closed" {
       _ = rosas.close("Belt", 1, 1)
     } else if reason == "has been removed" {
-      signed_in("admin").send(Server.sales.remove(ivos.id, Seen.of(ivos_sale())))
+      signed_in("admin").send(Server.sales.remove(ivos.machine_id, Seen.of(ivos_sale())))
     } else {
-      rosas.tess.send(Server.faults.check_in(rosas.id, rosas.fault("Belt").id, Seen.of([])))
+      rosas.technician.send(
+        Server.faults.check_in(rosas.machine_id, rosas.fault("Belt").id, Seen.of([]))
+      )
     }
 
     wait(15s)
     tab.click("Move fault")
     expect tab.screen().contains(reason) and not tab.screen().contains("You had typed")
-    expect tab.address() == "/machines/{rosas.id}" and tab.count(css(".fault")) == 3
+    expect tab.address() == "/machines/{rosas.machine_id}" and tab.count(css(".fault")) == 3
   })
 }

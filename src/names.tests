@@ -23,7 +23,7 @@ test "a name with a control character is refused, and nothing is saved" with sce
       expect ann.send(Server.sales.register(sale)) fails e and e.message == reason
     }
 
-    expect admin.send(Server.dealerships.add("South\u{0}gate")) fails e and e.message == reason
+    expect admin.send(Server.dealerships.add("Har\u{0}bor")) fails e and e.message == reason
     expect admin.send(Server.people.invite(Invitation {
       ..invitation("cy", :technician),
       name: "C\u{0}y",

@@ -3,7 +3,7 @@ import server/scenarios { checkpoint }
 import ./account
 import ./dealerships
 import ./helpers/accounts { accept, id_of, invitation, invited, joined, mailed_code, signed_in }
-import ./helpers/repair_jobs { Washer }
+import ./helpers/repair_jobs { rosas_job }
 import ./main { play }
 import ./people
 
@@ -34,7 +34,7 @@ test "an admin invites a dealer to a dealership, and later disables them"
 test "a dealer who's enabled again has to sign in afresh, and has their machines back"
     with scenarios, test_tabs {
   play(() => {
-    sold = Washer()
+    job = rosas_job()
     (office, marks) = (signed_in("admin").open_tab("/people"), css("tbody .badge.danger"))
     office.click("Manage ann@example.com")
     office.click("Disable")
@@ -42,7 +42,7 @@ test "a dealer who's enabled again has to sign in afresh, and has their machines
     office.click("Manage ann@example.com")
     office.click("Enable")
     expect office.texts(marks) == []
-    expect sold.dealer.send(Server.account.profile()) fails e and e.kind is :signed_out
+    expect job.dealer.send(Server.account.profile()) fails e and e.kind is :signed_out
     expect signed_in("ann").open_tab("/").texts(css("tbody .serial")) == ["WM-1001"]
   })
 }

@@ -5,7 +5,7 @@ import server/scenarios { TestClient, kill, start, wait }
 import ./faults
 import ./helpers/accounts { dealer, signed_in, technician }
 import ./helpers/desk { details, set_clock }
-import ./helpers/samples { leak, year_old_washer }
+import ./helpers/samples { fault_on, year_old_washer }
 import ./main { play }
 import ./records { Change, Sale }
 import ./sales
@@ -65,7 +65,7 @@ test "a sale isn't hidden by giving it another serial number before it's removed
 
 test "another dealership's removed sale isn't shown, whoever looks" with test_tabs {
   play(() => {
-    (ann, bo) = (dealer("ann", "Northgate"), dealer("bo", "Southgate"))
+    (ann, bo) = (dealer("ann", "Northgate"), dealer("bo", "Harbor"))
     old_id = register(ann, year_old_washer())
     set_clock("2027-03-02T09:00:00Z")
     ann.send(Server.sales.remove(old_id, Seen.of(year_old_washer())))
@@ -83,7 +83,7 @@ test "each removed sale is set apart with its whole history, the latest removal 
   play(() => {
     (ann, tess, sale) = (dealer("ann", "Northgate"), technician("tess"), year_old_washer())
     first_id = register(ann, sale)
-    tess.send(Server.faults.record(first_id, leak("2027-03-01")))
+    tess.send(Server.faults.record(first_id, fault_on("2027-03-01")))
     judged = copy details(tess, first_id).faults[0]
     tess.send(Server.faults.remove(first_id, judged.id, Seen.of(judged.fault)))
     ann.send(Server.sales.remove(first_id, Seen.of(sale)))
@@ -105,45 +105,45 @@ test "each removed sale is set apart with its whole history, the latest removal 
 type Pick = Int where 0 <= it <= 2
 
 type Step =
-  | register(is_south: Bool, number: Pick)
+  | register(is_harbors: Bool, number: Pick)
   | renumber(which: Pick, number: Pick)
   | remove(which: Pick)
   | restart
 
 type Steps = List<Step> where 12 <= it.size <= 24
 
-data Sold { id: Text, is_south: Bool, sale: Sale, numbers: List<Pick>, changes: List<Change> }
+data Sold { id: Text, is_harbors: Bool, sale: Sale, numbers: List<Pick>, changes: List<Change> }
 
 // `removed` has the latest removal first, and a sale's lists have the newest first too.
 data Books { listed: List<Sold> = [], removed: List<Sold> = [] }
 
-fn Books.is_taken(self, is_south: Bool, number: Pick) -> Bool {
-  @listed.any(it => it.is_south == is_south and it.numbers[0] == number)
+fn Books.is_taken(self, is_harbors: Bool, number: Pick) -> Bool {
+  @listed.any(it => it.is_harbors == is_harbors and it.numbers[0] == number)
 }
 
 test "a machine has just the removed sales that a plain model gives it" (steps: Steps) {
   set_time_limit(5m)
   play(() => {
-    (ann, bo) = (dealer("ann", "Northgate"), dealer("bo", "Southgate"))
+    (ann, bo) = (dealer("ann", "Northgate"), dealer("bo", "Harbor"))
     (tess, admin) = (technician("tess"), signed_in("admin"))
     var books = Books {}
     for at, step in steps {
       spelling = ["WM-10", "wm 10", "W/M10"][at % 3]
       wait(1s)
       match step {
-        :register(is_south, number) if not books.is_taken(is_south, number) => {
+        :register(is_harbors, number) if not books.is_taken(is_harbors, number) => {
           sale = year_old_washer("{spelling}{number}")
-          id = (if is_south { bo } else { ann }).send(Server.sales.register(sale))
+          id = (if is_harbors { bo } else { ann }).send(Server.sales.register(sale))
           books.listed.push(Sold {
             id,
-            is_south,
+            is_harbors,
             sale,
             numbers: [number],
             changes: [:sale(none, sale)],
           })
         }
         :renumber(which, number) if which < books.listed.size => {
-          if books.is_taken(books.listed[which].is_south, number) { continue }
+          if books.is_taken(books.listed[which].is_harbors, number) { continue }
           edit sold = books.listed[which]
           sale = year_old_washer("{spelling}{number}")
           _ = admin.send(Server.sales.correct(sold.id, Edit.of(sold.sale, sale)))
@@ -166,9 +166,9 @@ test "a machine has just the removed sales that a plain model gives it" (steps: 
 
       for sold in books.listed {
         expected = books.removed.filter(
-          it => it.is_south == sold.is_south and it.numbers.has(sold.numbers[0])
+          it => it.is_harbors == sold.is_harbors and it.numbers.has(sold.numbers[0])
         )
-        for client in [copy tess, copy if sold.is_south { bo } else { ann }] {
+        for client in [copy tess, copy if sold.is_harbors { bo } else { ann }] {
           shown = details(client, sold.id).removed_sales
           expect shown.map(it => it.id) == expected.map(it => it.id)
           expect shown.map(it => it.history.map(event => event.change))

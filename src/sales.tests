@@ -5,8 +5,8 @@ import ./dealerships
 import ./faults
 import ./helpers/accounts { dealer, invited, joined, signed_in, technician }
 import ./helpers/desk { details }
-import ./helpers/repair_jobs { Washer }
-import ./helpers/samples { leak, washer }
+import ./helpers/repair_jobs { rosas_job }
+import ./helpers/samples { fault_on, washer }
 import ./main { play }
 import ./people { Position }
 
@@ -183,7 +183,7 @@ test "a dealer is told if a fault is recorded while they're correcting the sale"
     tab = ann.open_tab("/machines/{id}")
     tab.click("Correct sale")
     tab.type("Labor warranty, in months", "13")
-    technician("tess").send(Server.faults.record(id, leak("2027-03-01")))
+    technician("tess").send(Server.faults.record(id, fault_on("2027-03-01")))
     tab.click("Save")
     expect tab.is_visible("This machine has a fault, so only an admin can correct its sale.")
     tab.click("Cancel")
@@ -197,9 +197,9 @@ test "a dealer is told if a fault is recorded while they're correcting the sale"
 test "correcting a sale warns that it can change who pays, just if the machine has faults"
     with test_tabs {
   play(() => {
-    (sold, admin) = (Washer(), signed_in("admin"))
-    warnings = [sold, sold.look_alike()].map(it => {
-      tab = admin.open_tab("/machines/{it.id}")
+    (job, admin) = (rosas_job(), signed_in("admin"))
+    warnings = [job, job.look_alike()].map(it => {
+      tab = admin.open_tab("/machines/{it.machine_id}")
       tab.click("Correct sale")
       tab.texts(css("dialog .alert"))
     })

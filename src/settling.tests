@@ -6,7 +6,7 @@ import server/scenarios { start }
 import ./faults
 import ./helpers/accounts { dealer, signed_in, technician }
 import ./helpers/desk { details, set_clock }
-import ./helpers/samples { day, leak, year_old_washer }
+import ./helpers/samples { day, fault_on, year_old_washer }
 import ./main { play, play_on }
 import ./records { Sale }
 import ./sales
@@ -61,7 +61,7 @@ test "after the 14 days, only an admin can lengthen a warranty that has ended" {
     set_clock("2027-03-16T09:00:00Z")
     (ann, tess) = (signed_in("ann"), technician("tess"))
     expect ann.send(Server.sales.correct(id, Edit.of(sale, longer))) fails e and e.message == advice
-    tess.send(Server.faults.record(id, leak("2027-03-16")))
+    tess.send(Server.faults.record(id, fault_on("2027-03-16")))
     judged = copy details(tess, id).faults[0]
     expect judged.verdicts.parts.payer is :customer and judged.verdicts.labor.payer is :customer
 

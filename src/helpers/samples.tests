@@ -35,6 +35,11 @@ pub fn ivos_sale() -> Sale {
   Sale { ..washer("WM-1010", "2026-02-25"), customer: "Ivo Lind" }
 }
 
-pub fn leak(reported_on: Str, stays: [Stay] = [], description: Str = "Door seal leaks") -> Fault {
+// A fault that was reported on this day.
+pub fn fault_on(
+  reported_on: Str,
+  stays: [Stay] = [],
+  description: Str = "Door seal leaks",
+) -> Fault {
   Fault { description, reported_on: day(reported_on), stays }
 }
