@@ -518,8 +518,11 @@ test "the server agrees with a plain model" (terms: Terms, report: Report, actio
   play_both([Action.register(:ann, terms), :record(0, report)] + actions)
 }
 
-test "it also agrees once a fault has been billed" (terms: Terms, costs: Costs, actions: Actions)
-    with scenarios {
+test "the server agrees with the model once a fault has been billed" (
+  terms: Terms,
+  costs: Costs,
+  actions: Actions,
+) with scenarios {
   set_time_limit(5m)
   billed: List<Action> = [
     :register(:ann, terms),
@@ -529,8 +532,11 @@ test "it also agrees once a fault has been billed" (terms: Terms, costs: Costs, 
   play_both(billed + actions)
 }
 
-test "it also agrees once a fault has been moved" (shop: Shop, terms: Terms, actions: Actions)
-    with scenarios {
+test "the server agrees with the model once a fault has been moved" (
+  shop: Shop,
+  terms: Terms,
+  actions: Actions,
+) with scenarios {
   set_time_limit(5m)
   moved: List<Action> = [
     :register(:ann, Terms { days_ago: 5, parts_months: 2, labor_months: 1 }),
@@ -542,8 +548,9 @@ test "it also agrees once a fault has been moved" (shop: Shop, terms: Terms, act
   play_both(moved + actions)
 }
 
-test "it also agrees once two dealerships' bills are out of date" (actions: Actions)
-    with scenarios {
+test "the server agrees with the model once two dealerships' bills are out of date" (
+  actions: Actions,
+) with scenarios {
   set_time_limit(5m)
   covered = Terms { days_ago: 5, parts_months: 2, labor_months: 2 }
   (report, costs) = (Report { days_ago: 3, trips: [] }, Costs { parts: 0, labor: 80 })
