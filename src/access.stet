@@ -73,12 +73,12 @@ pub fn document_count(db: State, viewer: Viewer, fault_id: Text) -> Int? {
 pub type Action = correct_sale | remove_sale | repair | bill
 
 // What has happened to a machine that limits who may change its sale.
-data Locks { has_faults: Bool, is_settled: Bool, is_billed: Bool }
+data Locks { has_faults: Bool, is_too_late_to_correct: Bool, is_billed: Bool }
 
 fn locks_on(db: State, found: Machine, now: Moment, zone: ServerZone) -> Locks {
   Locks {
     has_faults: not found.faults.is_empty(),
-    is_settled: db.is_settled(found.id, now, zone),
+    is_too_late_to_correct: db.is_too_late_to_correct(found.id, now, zone),
     is_billed: db.is_billed(found.id),
   }
 }
@@ -91,7 +91,7 @@ table refusal(action: Action, role: Role, locks: Locks) -> Str? {
   :bill            | _           | _                               => "Only technicians can close or reopen a fault."
   :remove_sale     | _           | Locks { is_billed: true, .. }   => "A machine that has been billed can't be removed."
   :correct_sale    | :dealer     | Locks { is_billed: true, .. }   => "This machine has been billed, so only an admin can correct its sale."
-  _                | :dealer     | Locks { is_settled: true, .. }  => "The last day for corrections has passed. Ask an admin to change this sale."
+  _                | :dealer     | Locks { is_too_late_to_correct: true, .. } => "The last day for corrections has passed. Ask an admin to change this sale."
   :remove_sale     | _           | Locks { has_faults: true, .. }  => "A machine that has faults can't be removed."
   _                | :admin      | _                               => none
   _                | :dealer     | Locks { has_faults: false, .. } => none
@@ -112,7 +112,7 @@ pub fn allowed_actions(
 }
 
 // The last day on which they may correct the sale. Only a dealer has one.
-pub fn deadline(db: State, viewer: Viewer, found: Machine, zone: ServerZone) -> Date? {
+pub fn last_day_to_correct(db: State, viewer: Viewer, found: Machine, zone: ServerZone) -> Date? {
   if viewer.role is not :dealer { return none }
   db.last_day_to_correct(found.id, zone)
 }

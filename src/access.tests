@@ -2,7 +2,7 @@ import calls { Edit, Seen }
 import server/access_test { Customer }
 import server/scenarios { TestClient, anonymous }
 import server/two_worlds
-import ./bills { Quote }
+import ./bills { FaultToClose }
 import ./dealerships
 import ./documents { Costs }
 import ./faults
@@ -126,8 +126,12 @@ test "a dealer can't tell that their fault was billed while it was on another de
 // two_worlds can't make up a valid fault by itself.
 fn try_to_repair(outsiders: [TestClient], id: Str) {
   fault = fault_on("2027-01-05")
-  seen =
-    Seen.of(Quote { fault, payers: Both { parts: :warranty, labor: :warranty }, document_count: 0 })
+  seen = Seen.of(FaultToClose {
+    fault,
+    payers: Both { parts: :warranty, labor: :warranty },
+    document_count: 0,
+  })
+
   for outsider in outsiders {
     _ = outsider.post_call(Server.faults.record(id, fault))
     _ = outsider.post_call(Server.faults.correct(id, id, Edit.of(fault, fault)))

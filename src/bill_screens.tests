@@ -128,7 +128,7 @@ test "a removed fault's bills stay listed, and keep the sale from its dealer and
       "Bill: 1 · Parts: 19.99 (warranty) · Labor: 45.10 (customer)",
     ]
     expect tab.texts(css(".history time"))[3..5].all(it => it.starts_with("Mar 1, 2027, 9:00"))
-    expect tab.texts(css("main > header :is(.deadline, button)"))
+    expect tab.texts(css("main > header :is(.last-day-to-correct, button)"))
       == ["This machine has been billed. Ask an admin to correct its sale.", "Print"]
 
     for client in [copy job.dealer, copy admin] {

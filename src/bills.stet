@@ -1,20 +1,21 @@
-// Closing a fault with a bill, and reopening it with a credit note.
+// Closing a fault with a bill, reopening it with a credit note, and the screen of either document.
 import calls { Seen }
 import server/backend { ServerZone, Tx, User }
-import ./access { Viewer }
+import ./access
 import ./calendar
 import ./coverage { Payer, Verdict }
 import ./dealerships
-import ./documents { Billing, Charge, Cost, Costs, Document, Kind, Line, Reason, Repair }
+import ./documents { Charge, Cost, Costs, Document, Kind, Line, Reason, Repair }
 import ./faults
 import ./history
 import ./machine { Both, Machine }
+import ./out_of_date { is_out_of_date, is_right_mark }
 import ./records { Fault }
 import ./state { State, inside }
 
 // What a technician goes by in closing a fault. The count of its documents tells a fault that has
 // since been closed and reopened, on any machine, from the one that they saw.
-pub data Quote { fault: Fault, payers: Both<Payer>, document_count: Int? }
+pub data FaultToClose { fault: Fault, payers: Both<Payer>, document_count: Int? }
 
 // Returns the bill's number.
 // allow(mass-assignment): what was seen is only compared.
@@ -25,7 +26,7 @@ export mutation close(
   zone: ServerZone,
   machine_id: Text,
   id: Text,
-  seen: Seen<Quote>,
+  seen: Seen<FaultToClose>,
   costs: Costs,
 ) -> Int {
   // The fault is now closed with a bill of today's, for these costs and the payers that were seen.
@@ -59,7 +60,7 @@ export mutation close(
   }
 
   verdicts = found.judge(fault)
-  seen.check_unchanged(Quote {
+  seen.check_unchanged(FaultToClose {
     fault,
     payers: Both { parts: verdicts.parts.payer, labor: verdicts.labor.payer },
     document_count: db.document_count(id),
@@ -131,30 +132,6 @@ export mutation reopen(
 
 // `reversed_by` is a credit note's number.
 pub data DocumentDetails { document: Document, line: Line, reversed_by: Int?, is_out_of_date: Bool }
-
-// A document is marked just if its fault is closed with it, and has the mark "Bill out of date".
-pub spec fn is_right_mark(is_marked: Bool, db: State, document: Document) -> Bool {
-  if db.closed.row(document.fault_key()) != document.key() { return not is_marked }
-  inside(db.faults.row(document.fault_key())) is some(fault) and any found: Machine {
-    found.id == document.repair.machine_id
-      and access.is_as_saved(found, db)
-      and any verdicts: Both<Verdict> {
-        found.has_verdicts(verdicts, fault.reported_on)
-          and is_marked == Billing.out_of_date.is_right_for(
-            document, verdicts.parts.payer, verdicts.labor.payer,
-          )
-      }
-  }
-}
-
-pub fn is_out_of_date(db: State, viewer: Viewer, document: Document) -> Bool {
-  claim is_right_mark(result, db, document)
-
-  if db.closed.get(document.fault_key()) != document.key() { return false }
-  found = access.billed_machine(db, viewer, document)
-  fault = found.fault(document.repair.fault_id) else panic("a closed fault is never removed")
-  documents.billing(document, found.judge(fault)) is :out_of_date
-}
 
 spec fn reverses(db: State, dealership_id: Str, note_number: Int, bill_number: Int) -> Bool {
   inside(db.documents.row((dealership_id, note_number)))?.kind is some(:credit_note(reversed, _))

@@ -69,7 +69,7 @@ test "a saved sale's 14 days count from when it was registered" {
   play_on_earlier_data(id => {
     ann = signed_in("ann")
     expect ann.open_tab("/machines/{id}")
-      .has_text(css(".deadline"), "corrections was Jan 22, 2027.")
+      .has_text(css(".last-day-to-correct"), "corrections was Jan 22, 2027.")
     expect ann.send(Server.sales.correct(id, Edit.of(tabbed(), washer()))) fails e
       and e.kind is :forbidden
   })

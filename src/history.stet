@@ -41,7 +41,7 @@ pub fn change_sale(
   found: Machine,
   after: Sale?,
 ) {
-  proved require user.role == Role.admin.rank() or db.is_in_time(found.id, tx.now, zone)
+  proved require user.role == Role.admin.rank() or db.is_in_time_to_correct(found.id, tx.now, zone)
   proved require inside(db.sales.row(found.id)) == found.sale
   spec change = Change.sale(found.sale, after)
   claim if after != found.sale { is_real(old db, db, found.id, change) }

@@ -17,7 +17,10 @@ pub data JudgedFault {
   fault: Fault,
   verdicts: Both<Verdict>,
   billing: Billing,
-  bill_number: Int?,
+  bill_number: Int?,  // that of the bill that it's closed with
+
+  // Its bills and credit notes so far, on any machine. A closing sends this back, and is refused if
+  // it has grown. It's none for a dealer, who mustn't learn of another dealership's bills.
   document_count: Int?,
 }
 
@@ -178,7 +181,7 @@ export query get(user: User, db: State, now: Now, zone: ServerZone, id: Text) ->
       and db.days_registered(id, last_day, zone) == 14
       and every action in [Action.correct_sale, :remove_sale] {
         result.allowed.has(action)
-          == (db.is_in_time(id, now, zone)
+          == (db.is_in_time_to_correct(id, now, zone)
             and result.faults.is_empty()
             and result.documents.is_empty())
       }
@@ -206,7 +209,7 @@ export query get(user: User, db: State, now: Now, zone: ServerZone, id: Text) ->
       dealership: dealerships.name_of(db, it.dealership_id),
     }),
     allowed: access.allowed_actions(db, viewer, found, now, zone),
-    last_day_to_correct: access.deadline(db, viewer, found, zone),
+    last_day_to_correct: access.last_day_to_correct(db, viewer, found, zone),
   }
 }
 

@@ -8,7 +8,7 @@ import time { Date }
 import extra/data_table { Query }
 import server/scenarios { TestClient, kill, move_clock, start }
 import ./account
-import ./bills { Quote }
+import ./bills { FaultToClose }
 import ./coverage { Payer }
 import ./documents { Billing, Costs, Line }
 import ./fault_list
@@ -372,7 +372,7 @@ fn Desk.close_or_reopen(edit self, machine_at: Int, pick: Int, costs: Costs) {
     sold.papers.push(Paper { ..bill, number, date: @today, cents: bill.cents.map(it => -it) })
   } else {
     payers = sold.payers(fault)
-    seen = Seen.of(Quote {
+    seen = Seen.of(FaultToClose {
       fault,
       payers: Both { parts: payers[0], labor: payers[1] },
       document_count: all_papers.count(it => it.fault_id == id),

@@ -4,7 +4,7 @@ import tasks
 import test_tabs { css }
 import extra/data_table { Query }
 import server/scenarios { kill, start, wait }
-import ./bills { Quote }
+import ./bills { FaultToClose }
 import ./documents { Costs }
 import ./fault_list
 import ./faults
@@ -183,7 +183,7 @@ test "wherever a fault has been, a closing is refused just if it has been closed
     (belt, costs) = (jobs[0].fault("Belt"), Costs { parts: 1, labor: 1 })
 
     // Each screen that has shown the fault: where, what it showed, and after how many closings.
-    var screens: List<(Int, Seen<Quote>, Int)> = [(0, seen_to_close(belt), 0)]
+    var screens: List<(Int, Seen<FaultToClose>, Int)> = [(0, seen_to_close(belt), 0)]
     var here = 0, closings = 0
     for Stop { place, is_billed } in tour + there_and_back {
       if place != here { jobs[here].move("Belt", jobs[place].machine_id) }

@@ -188,7 +188,7 @@ test "a dealer is told if a fault is recorded while they're correcting the sale"
     expect tab.is_visible("This machine has a fault, so only an admin can correct its sale.")
     tab.click("Cancel")
     expect not tab.is_visible("Correct sale") and not tab.is_visible("Remove sale")
-    expect tab.texts(css(".deadline")) == [
+    expect tab.texts(css(".last-day-to-correct")) == [
       "The last day for corrections is Mar 15, 2027, but while this machine has a fault, ask an admin.",
     ]
   })

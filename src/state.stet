@@ -102,8 +102,8 @@ pub State is saved_state.Stored {
 fn is_by_admin(tx: saved_state.Tx) -> Bool { tx.role >= Role.admin.rank() }
 fn is_by_technician(tx: saved_state.Tx) -> Bool { tx.role == Role.technician.rank() }
 
-// Only the rules may call this, as main.stet claims.
-fn opened<T: Copy + Owned>(row: Private<T>?) -> T? {
+// This reads any row without asking who for, so only the rules may call it, as main.stet claims.
+fn read_for_rules<T: Copy + Owned>(row: Private<T>?) -> T? {
   claim identical(result, inside(row))
 
   stored = try row

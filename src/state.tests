@@ -15,7 +15,7 @@ fn sample_state() -> State {
   sample.sales.insert("washer", sold("W1"))
   sample.sales.insert("oven", sold("O1"))
   sample.faults.insert(("washer", "leak"), leak())
-  sample.history.insert(("washer", 0), entry_by("ann", :sale(none, opened(sold("W1")))))
+  sample.history.insert(("washer", 0), entry_by("ann", :sale(none, read_for_rules(sold("W1")))))
   sample.sales.insert("dryer", sold("D1"))
   sample.faults.insert(("dryer", "leak"), leak(left_on: "2026-06-03"))
   sample.faults.insert(("dryer", "drum"), leak(left_on: "2026-06-04"))
@@ -102,14 +102,20 @@ fn write_history(edit db: State, user_id: Str) {
   for id in ["washer", "oven", "dryer", "new"] {
     var changes = List<Change>()
     (old_sale, new_sale) = (sample.sales.get(id), db.sales.get(id))
-    if old_sale != new_sale { changes.push(:sale(opened(old_sale), opened(new_sale))) }
+    if old_sale != new_sale {
+      changes.push(:sale(read_for_rules(old_sale), read_for_rules(new_sale)))
+    }
+
     for fault_id in ["leak", "new"] {
       (old_fault, new_fault) = (sample.faults.get((id, fault_id)), db.faults.get((id, fault_id)))
-      if old_fault != new_fault { changes.push(:fault(opened(old_fault), opened(new_fault))) }
+      if old_fault != new_fault {
+        changes.push(:fault(read_for_rules(old_fault), read_for_rules(new_fault)))
+      }
     }
 
     for key in db.documents.all().keys().filter(it => not sample.documents.has(it)) {
-      if opened(db.documents.get(key)) is some(document) and document.repair.machine_id == id {
+      if read_for_rules(db.documents.get(key)) is some(document)
+          and document.repair.machine_id == id {
         changes.push(:issued(document))
       }
     }
@@ -130,7 +136,7 @@ test "only an admin can set someone else's name" (role: Role) {
 
 test "no new or changed name has a control character" {
   name = each("Cy", "C\ty")
-  oven = opened(sold("O1")) else panic("it's there")
+  oven = read_for_rules(sold("O1")) else panic("it's there")
   expect is_allowed("di", :admin, db => db.names.put("cy", name)) == (name == "Cy")
   expect is_allowed("di", :admin, db => db.dealerships.put("north", name)) == (name == "Cy")
   for sale in [Sale { ..oven, product: name }, Sale { ..oven, customer: name }] {
@@ -186,7 +192,10 @@ test "a billed machine's sale is never removed, and only an admin corrects it" (
   sale = each(none, some(sold("O2")))
   var after = copy before, tx = saved_state.fake_tx("ann", Moment.epoch(), role.rank())
   if sale is some(row) { after.sales.put("oven", row) } else { after.sales.remove("oven") }
-  after.history.put(("oven", 0), entry_by("ann", :sale(opened(sold("O1")), opened(sale))))
+  after.history.put(
+    ("oven", 0),
+    entry_by("ann", :sale(read_for_rules(sold("O1")), read_for_rules(sale))),
+  )
   saved_state.run_rules(before, after, edit tx)
   expect (tx.broken_rule is none) == (role is :admin and sale is not none)
 }
@@ -331,7 +340,9 @@ fn correcting_oven(entries: [(Int, HistoryEntry)]) -> Text? {
   })
 }
 
-fn renumbered(from: Str, to: Str) -> Change { :sale(opened(sold(from)), opened(sold(to))) }
+fn renumbered(from: Str, to: Str) -> Change {
+  :sale(read_for_rules(sold(from)), read_for_rules(sold(to)))
+}
 
 test "a sale's entry has to hold what was there before and after, and no other may join it" {
   right = entry_by("ann", renumbered("O1", "O2"))
@@ -342,8 +353,8 @@ test "a sale's entry has to hold what was there before and after, and no other m
       renumbered("O2", "O2"),
       renumbered("O3", "O2"),
       renumbered("O1", "O3"),
-      Change.sale(none, opened(sold("O2"))),
-      Change.sale(opened(sold("O1")), none),
+      Change.sale(none, read_for_rules(sold("O2"))),
+      Change.sale(read_for_rules(sold("O1")), none),
       Change.fault(none, none),
     ),
   )
@@ -361,13 +372,13 @@ fn ending_stay(changes: [Change]) -> Text? {
 }
 
 test "a fault's entry has to hold what was there before and after, and no other may join it" {
-  (open, ended) = (opened(leak()), opened(leak(left_on: "2026-06-09")))
+  (open, ended) = (read_for_rules(leak()), read_for_rules(leak(left_on: "2026-06-09")))
   wrong = each(
     Change.fault(ended, open),
     Change.fault(ended, ended),
     Change.fault(none, ended),
     Change.fault(open, none),
-    Change.fault(open, opened(leak(left_on: "2026-06-10"))),
+    Change.fault(open, read_for_rules(leak(left_on: "2026-06-10"))),
     renumbered("W1", "W1"),
   )
   expect ending_stay([:fault(open, ended)]) is none
@@ -391,7 +402,7 @@ test "the history has as many new entries as there were changes" {
   broken = broken_rule("ed", :technician, db => {
     for id in ["first", "second"] { db.faults.put(("oven", id), leak()) }
     for at in 0..entries {
-      db.history.put(("oven", at), entry_by("ed", :fault(none, opened(leak()))))
+      db.history.put(("oven", at), entry_by("ed", :fault(none, read_for_rules(leak()))))
     }
   })
 
@@ -426,7 +437,7 @@ fn naming(id: Str, serial: Str, owner: Str = "north") -> Private<OtherMachine>? 
 
 // Ed takes the leak from the washer, and writes that in its history.
 fn take_leak(edit db: State, other_machine: Private<OtherMachine>? = naming("oven", "O1")) {
-  fault = opened(leak()) else panic("it's there")
+  fault = read_for_rules(leak()) else panic("it's there")
   db.faults.remove(("washer", "leak"))
   entry = entry_by("ed", :moved_out("leak", fault))
   db.history.put(("washer", 1), HistoryEntry { ..entry, other_machine })
@@ -434,7 +445,7 @@ fn take_leak(edit db: State, other_machine: Private<OtherMachine>? = naming("ove
 
 // Ed gives a machine a fault, and writes that it came from the washer.
 fn give(edit db: State, machine_id: Text, row: Private<Fault> = leak()) {
-  fault = opened(row) else panic("it's there")
+  fault = read_for_rules(row) else panic("it's there")
   db.faults.put((machine_id, "leak"), row)
   entry = entry_by("ed", :moved_in("leak", fault))
   db.history.put((machine_id, 0), HistoryEntry { ..entry, other_machine: naming("washer", "W1") })

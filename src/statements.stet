@@ -3,10 +3,10 @@ import fields
 import time { YearMonth }
 import server/backend { Now, ServerZone, User }
 import ./access { Viewer }
-import ./bills { is_right_mark }
 import ./calendar
 import ./dealerships
 import ./documents { Document, Line, Money, Shares }
+import ./out_of_date { is_out_of_date, is_right_mark }
 import ./roles
 import ./state { State }
 
@@ -66,7 +66,7 @@ fn statement(db: State, viewer: Viewer, dealership_id: Text, month: YearMonth) -
 fn out_of_date_among(db: State, viewer: Viewer, due: [Document]) -> Set<Int> {
   claim are_right_marks(result, db, due)
 
-  Set.of(due.filter(it => bills.is_out_of_date(db, viewer, it)).map(it => it.number))
+  Set.of(due.filter(it => is_out_of_date(db, viewer, it)).map(it => it.number))
 }
 
 pub data Debt { key dealership_id: Text, dealership: Text, owed: Money, out_of_date_count: Int }

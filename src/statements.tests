@@ -2,7 +2,7 @@ import calls { Seen }
 import test_tabs { css }
 import tzdata
 import server/scenarios { kill, start }
-import ./bills { Quote }
+import ./bills { FaultToClose }
 import ./documents { Costs }
 import ./faults
 import ./helpers/accounts { signed_in }
@@ -154,7 +154,7 @@ test "a statement of 2,000 lines prints them all, within the width of a sheet" w
     job = rosas_job()
     (belt, costs) = (job.fault("Belt"), Costs { parts: 99_999.99, labor: 99_999.99 })
     for document_count in 0..2000 by 2 {
-      seen = Seen.of(Quote { ..seen_to_close(belt).value, document_count })
+      seen = Seen.of(FaultToClose { ..seen_to_close(belt).value, document_count })
       number = job.technician.send(Server.bills.close(job.machine_id, belt.id, seen, costs))
       _ = job.technician.send(
         Server.bills.reopen(job.machine_id, belt.id, Seen.of(some(number)), "Too dear")

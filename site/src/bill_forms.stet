@@ -2,7 +2,7 @@
 import calls { Seen }
 import editing { Draft }
 import widgets/toasts
-import ../../src/bills { Quote }
+import ../../src/bills { FaultToClose }
 import ../../src/coverage { Payer }
 import ../../src/documents { Costs, Money }
 import ../../src/machine { Both }
@@ -16,7 +16,7 @@ import ./wording
 pub view CloseFaultDialog(
   machine: MachineDetails,
   judged: JudgedFault,
-  seen: Seen<Quote>,
+  seen: Seen<FaultToClose>,
   on.close,
 ) {
   var draft = Draft<Costs>.blank()

@@ -3,7 +3,7 @@ import calls
 import icons { Icon }
 import widgets/dialog
 import widgets/toasts
-import ../../src/bills { Quote }
+import ../../src/bills { FaultToClose }
 import ../../src/faults
 import ../../src/machine { Both }
 import ../../src/machine_details { JudgedFault, MachineDetails }
@@ -17,7 +17,7 @@ pub view FaultButtons(machine: MachineDetails, judged: JudgedFault) {
   live removal = calls.deciding_on(judged.fault)
   live moving = calls.deciding_on(judged.fault)
   live check_in = calls.deciding_on(judged.fault.stays)
-  live closing = calls.deciding_on(Quote {
+  live closing = calls.deciding_on(FaultToClose {
     fault: judged.fault,
     payers: Both { parts: judged.verdicts.parts.payer, labor: judged.verdicts.labor.payer },
     document_count: judged.document_count,

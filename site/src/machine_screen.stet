@@ -84,12 +84,12 @@ view Heading(machine: MachineDetails) {
       </li>
     </ul>
     if machine.last_day_to_correct is some(last_day) {
-      <p class="deadline screen-only">{deadline_advice(machine, last_day)}</p>
+      <p class="last-day-to-correct screen-only">{advice_on_correcting(machine, last_day)}</p>
     }
   </hgroup>
 }
 
-fn deadline_advice(machine: MachineDetails, last_day: Date) -> Text {
+fn advice_on_correcting(machine: MachineDetails, last_day: Date) -> Text {
   date = locale.date(last_day)
   if not machine.documents.is_empty() {
     "This machine has been billed. Ask an admin to correct its sale."

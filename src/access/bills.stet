@@ -10,7 +10,10 @@ pub fn visible_document(db: State, viewer: Viewer, key: (Text, Int)) -> Document
 }
 
 pub fn documents_of(db: State, viewer: Viewer, found: Machine) -> List<Document> {
-  db.documents.all_with_key(it => it.machine, found.id).keys().map(key => opened(db, viewer, key))
+  db.documents
+    .all_with_key(it => it.machine, found.id)
+    .keys()
+    .map(key => known_document(db, viewer, key))
 }
 
 pub fn documents_in(
@@ -30,7 +33,7 @@ pub fn documents_in(
     keys.has(key) == is_in_month(db.documents.row(key), dealership_id, month)
   }
 
-  keys.map(key => opened(db, viewer, key))
+  keys.map(key => known_document(db, viewer, key))
 }
 
 // Whoever may see a document may see the machine that it was issued for.
@@ -46,7 +49,7 @@ pub fn standing_bill(db: State, viewer: Viewer, found: Machine, fault_id: Text) 
   claim result == db.bill_for((found.id, fault_id))
 
   key = try db.closed.get((found.id, fault_id))
-  bill = opened(db, viewer, key)
+  bill = known_document(db, viewer, key)
   if bill.key() != key or key.0 != found.dealership_id or bill.fault_key() != (found.id, fault_id) {
     panic("a fault is closed with its own bill")
   }
@@ -54,7 +57,9 @@ pub fn standing_bill(db: State, viewer: Viewer, found: Machine, fault_id: Text) 
   bill
 }
 
-fn opened(db: State, viewer: Viewer, key: (Text, Int)) -> Document {
+// For a key that was found through a machine or a dealership that the viewer sees. It panics if
+// they may not see the document.
+fn known_document(db: State, viewer: Viewer, key: (Text, Int)) -> Document {
   claim inside(db.documents.row(key)) == result
 
   stored = db.documents.get(key) else panic("a document never disappears")

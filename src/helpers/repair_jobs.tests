@@ -1,7 +1,7 @@
 // Where the scenes about bills and moves begin, and what a technician does in them.
 import calls { Edit, Seen }
 import server/scenarios { TestClient }
-import ../bills { Quote }
+import ../bills { FaultToClose }
 import ../dealerships
 import ../documents { Cost, Costs, Document }
 import ../faults
@@ -93,8 +93,8 @@ pub fn RepairJob.bill_address(self, number: Int) -> Text { "/bills/{@dealership_
 // ## Working on it
 
 // What a screen that shows this fault sends when it's closed.
-pub fn seen_to_close(judged: JudgedFault) -> Seen<Quote> {
-  Seen.of(Quote {
+pub fn seen_to_close(judged: JudgedFault) -> Seen<FaultToClose> {
+  Seen.of(FaultToClose {
     fault: judged.fault,
     payers: Both { parts: judged.verdicts.parts.payer, labor: judged.verdicts.labor.payer },
     document_count: judged.document_count,

@@ -15,7 +15,7 @@ fn keep_bill_rules(before: State, after: State, edit tx: saved_state.Tx) {
   proved require kept_documents
 
   are_numbered = documents.all_changes(before.documents, ((owner, number), _, row) => {
-    document = opened(row) else return false
+    document = read_for_rules(row) else return false
     before.documents.count_under(owner) < number <= documents.count_under(owner)
       and document.key() == (owner, number)
       and row?.owner == owner
@@ -27,7 +27,7 @@ fn keep_bill_rules(before: State, after: State, edit tx: saved_state.Tx) {
   proved require kept_numbers
 
   are_due = documents.all_changes(before.documents, (_, _, row) => {
-    opened(row) is some(document) and closes_or_reopens(before, after, document)
+    read_for_rules(row) is some(document) and closes_or_reopens(before, after, document)
   })
 
   kept_charges = tx.keeps_rule("a bill closes its fault, and a credit note reverses that", are_due)
@@ -50,7 +50,7 @@ fn keep_bill_rules(before: State, after: State, edit tx: saved_state.Tx) {
   // that break a rule on purpose, as `keeps_rule` does by itself. No mutation can skip its proof,
   // as package.stet says.
   if not tx.skips_proof {
-    proved require if before.charges_each_repair_once() { after.charges_each_repair_once() }
+    proved require if before.charges_each_fault_once() { after.charges_each_fault_once() }
     proved require if before.has_only_finished_faults_closed() {
       none_closed and after.has_only_finished_faults_closed()
     }
@@ -61,7 +61,7 @@ fn keep_bill_invariants(before: State, after: State, edit checks: saved_state.Ch
   State { faults, closed, .. } = after
 
   are_finished = closed.all_changes(before.closed, (key, _, bill) => {
-    bill is none or (opened(faults.get(key)) is some(fault) and not fault.has_open_stay())
+    bill is none or (read_for_rules(faults.get(key)) is some(fault) and not fault.has_open_stay())
   })
 
   kept_finished = checks.keeps_rule("a closed fault exists, and has no open stay", are_finished)
@@ -76,7 +76,7 @@ fn closes_or_reopens(before: State, after: State, document: Document) -> Bool {
       bill_key = (copy document.dealership_id, bill_number)
       was == bill_key
         and now is none
-        and opened(before.documents.get(bill_key))?.repair == document.repair
+        and read_for_rules(before.documents.get(bill_key))?.repair == document.repair
     }
   }
 }
@@ -129,7 +129,7 @@ pub spec fn State.is_document_count(self, count: Int?, fault_id: Text) -> Bool {
 
 // To the cent, a fault's bills less its credit notes come to what its bill charges while it's
 // closed, and to nothing otherwise. That holds for each payer.
-spec fn State.charges_each_repair_once(self) -> Bool {
+spec fn State.charges_each_fault_once(self) -> Bool {
   every key: (Text, Text) {
     (@closed.row(key) is none) == (@bill_for(key) is none) and every payer: Payer {
       @total_charged(key, payer)
@@ -163,5 +163,5 @@ spec fn State.has_only_finished_faults_closed(self) -> Bool {
 // Both are true of a new store, and of any that was saved before there were bills.
 pub proof fn starts_out_right(db: State) {
   require identical(db.documents, State {}.documents) and identical(db.closed, State {}.closed)
-  claim db.charges_each_repair_once() and db.has_only_finished_faults_closed()
+  claim db.charges_each_fault_once() and db.has_only_finished_faults_closed()
 }

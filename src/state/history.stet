@@ -26,18 +26,18 @@ fn keep_history_rules(before: State, after: State, edit tx: saved_state.Tx) {
 
   // These compare a mutation's start with its end, so it can change each row only once.
   sales_recorded = sales.all_changes(before.sales, (id, old_sale, new_sale) => {
-    has_new_entry(before, after, id, :sale(opened(old_sale), opened(new_sale)))
+    has_new_entry(before, after, id, :sale(read_for_rules(old_sale), read_for_rules(new_sale)))
   })
 
   faults_recorded = faults.all_changes(before.faults, (key, old_fault, new_fault) => {
-    (was, now) = (opened(old_fault), opened(new_fault))
+    (was, now) = (read_for_rules(old_fault), read_for_rules(new_fault))
     has_new_entry(before, after, key.0, :fault(was, now))
       or (was is some(fault) and has_new_entry(before, after, key.0, :moved_out(key.1, fault)))
       or (now is some(fault) and has_new_entry(before, after, key.0, :moved_in(key.1, fault)))
   })
 
   documents_recorded = documents.all_changes(before.documents, (_, _, row) => {
-    opened(row) is some(document)
+    read_for_rules(row) is some(document)
       and has_new_entry(before, after, document.repair.machine_id, :issued(document))
   })
 
@@ -48,7 +48,7 @@ fn keep_history_rules(before: State, after: State, edit tx: saved_state.Tx) {
   proved require kept_record
 
   is_truthful = history.all_changes(before.history, (key, _, entry) => {
-    opened(entry?.change) is some(change) and has_happened(before, after, key.0, change)
+    read_for_rules(entry?.change) is some(change) and has_happened(before, after, key.0, change)
   })
 
   kept_truth = tx.keeps_rule("the history has only changes that were really made", is_truthful)
@@ -94,7 +94,7 @@ fn has_new_entry(before: State, after: State, machine_id: Str, change: Change) -
   claim result == is_written(before, after, machine_id, change)
 
   for number in before.history.count_under(machine_id)..after.history.count_under(machine_id) {
-    if opened(after.history.get((machine_id, number))?.change) == change { return true }
+    if read_for_rules(after.history.get((machine_id, number))?.change) == change { return true }
   }
 
   false
@@ -105,8 +105,8 @@ fn has_happened(before: State, after: State, machine_id: Str, change: Change) ->
 
   match change {
     :sale(was, now) => was != now
-      and was == opened(before.sales.get(machine_id))
-      and now == opened(after.sales.get(machine_id))
+      and was == read_for_rules(before.sales.get(machine_id))
+      and now == read_for_rules(after.sales.get(machine_id))
     :fault(was, now) => {
       keys = if was is none {
         after.faults.all().under(machine_id).keys()
@@ -116,15 +116,16 @@ fn has_happened(before: State, after: State, machine_id: Str, change: Change) ->
 
       was != now
         and keys.any(
-          key => was == opened(before.faults.get(key)) and now == opened(after.faults.get(key))
+          key => was == read_for_rules(before.faults.get(key))
+            and now == read_for_rules(after.faults.get(key))
         )
     }
     :issued(document) => not before.documents.has(document.key())
-      and opened(after.documents.get(document.key())) == document
-    :moved_out(id, fault) => opened(before.faults.get((machine_id, id))) == fault
+      and read_for_rules(after.documents.get(document.key())) == document
+    :moved_out(id, fault) => read_for_rules(before.faults.get((machine_id, id))) == fault
       and not after.faults.has((machine_id, id))
     :moved_in(id, fault) => not before.faults.has((machine_id, id))
-      and opened(after.faults.get((machine_id, id))) == fault
+      and read_for_rules(after.faults.get((machine_id, id))) == fault
   }
 }
 

@@ -15,10 +15,10 @@ fn keep_move_rules(before: State, after: State, edit tx: saved_state.Tx) {
     before.history,
     entry => entry.other_machine,
     other => {
-      named = opened(other) else return true
+      named = read_for_rules(other) else return true
       stored = before.sales.get(named.id)
       stored?.owner == other?.owner
-        and opened(stored) is some(sale)
+        and read_for_rules(stored) is some(sale)
         and (named.product, named.serial, named.customer)
           == (sale.product, sale.serial, sale.customer)
     },
@@ -33,16 +33,16 @@ fn keep_move_rules(before: State, after: State, edit tx: saved_state.Tx) {
 
 // A fault that left one machine reached just one other, whole, whose latest entry says so.
 fn has_other_half(before: State, after: State, machine_id: Str, entry: HistoryEntry) -> Bool {
-  expected: Change = match opened(entry.change) {
+  expected: Change = match read_for_rules(entry.change) {
     some(:moved_out(id, fault)) => :moved_in(id, fault)
     some(:moved_in(id, fault)) => :moved_out(id, fault)
     else => return entry.other_machine is none
   }
 
-  other = opened(entry.other_machine) else return false
+  other = read_for_rules(entry.other_machine) else return false
   number = after.history.count_under(other.id) - 1
   latest = after.history.get((other.id, number)) else return false
   number >= before.history.count_under(other.id)
-    and opened(latest.change) == expected
-    and opened(latest.other_machine)?.id == machine_id
+    and read_for_rules(latest.change) == expected
+    and read_for_rules(latest.other_machine)?.id == machine_id
 }

@@ -16,8 +16,8 @@ fn keep_name_rules(before: State, after: State, edit tx: saved_state.Tx) {
       name => not name.has_controls(),
     )
     and sales.all_changes(before.sales, (_, old_sale, new_sale) => {
-      was = opened(old_sale)
-      sale = opened(new_sale) else return true
+      was = read_for_rules(old_sale)
+      sale = read_for_rules(new_sale) else return true
       (was?.product == sale.product or not sale.product.has_controls())
         and (was?.customer == sale.customer or not sale.customer.has_controls())
     })

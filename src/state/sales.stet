@@ -56,8 +56,8 @@ pub fn State.insert_sale(edit self, id: Str, sale: Private<Sale>) { @sales.inser
 
 // ## A dealer's 14 days
 
-// The only way to change a sale, or with none to remove it. The deadline is proved here, of every
-// caller, since `rules` isn't given the desk's time zone.
+// The only way to change a sale, or with none to remove it. That a dealer does so by the last day
+// is proved here, of every caller, since `rules` isn't given the desk's time zone.
 pub fn State.replace_sale(
   edit self,
   user: User,
@@ -66,7 +66,7 @@ pub fn State.replace_sale(
   id: Str,
   sale: Private<Sale>?,
 ) {
-  proved require user.role == Role.admin.rank() or @is_in_time(id, tx.now, zone)
+  proved require user.role == Role.admin.rank() or @is_in_time_to_correct(id, tx.now, zone)
 
   match sale {
     some(row) => @sales.put(id, row)
@@ -82,8 +82,8 @@ pub fn State.last_day_to_correct(self, machine_id: Str, zone: ServerZone) -> Dat
   calendar.today(registering.at, zone).plus_days(14) else panic("the clock is past the year 9999")
 }
 
-pub fn State.is_settled(self, machine_id: Str, now: Moment, zone: ServerZone) -> Bool {
-  claim result != @is_in_time(machine_id, now, zone)
+pub fn State.is_too_late_to_correct(self, machine_id: Str, now: Moment, zone: ServerZone) -> Bool {
+  claim result != @is_in_time_to_correct(machine_id, now, zone)
 
   calendar.today(now, zone) > @last_day_to_correct(machine_id, zone)
 }
@@ -94,7 +94,12 @@ pub spec fn State.days_registered(self, machine_id: Str, date: Date, zone: Serve
   date.day_number() - zone.to_local(registering.at).date.day_number()
 }
 
-pub spec fn State.is_in_time(self, machine_id: Str, now: Moment, zone: ServerZone) -> Bool {
+pub spec fn State.is_in_time_to_correct(
+  self,
+  machine_id: Str,
+  now: Moment,
+  zone: ServerZone,
+) -> Bool {
   @days_registered(machine_id, zone.to_local(now).date, zone) is some(days) and days <= 14
 }
 

@@ -101,7 +101,7 @@ test "a machine's screen tells its dealer the last day, and afterwards to ask an
 
     office = signed_in("admin").open_tab(address)
     expect buttons(office) == ["Print", "Remove sale", "Correct sale"]
-    expect office.count(css(".deadline")) == 0
+    expect office.count(css(".last-day-to-correct")) == 0
   })
 }
 
