@@ -160,8 +160,8 @@ test "only an admin can tell what someone's email address is" with scenarios {
 const not_for_newcomers =
   "/_calls/* except /_calls/account/* /_calls/reset/* /_calls/session /_calls/sign_out"
 
-// This is called for each of two users, on one server. If the test can't make an export work, it
-// prints a line to add here, and a release waits for that.
+// This is called for each of two dealers, on one server. If the test can't make an export work, it
+// prints a line to add here.
 fn set_up_users(name: Str) -> Customer {
   (signed_out, admin) = (joined("old-{name}"), signed_in("admin"))
   dealership_id = admin.send(Server.dealerships.add("{name} shop"))

@@ -7,7 +7,6 @@ pub fn play(scene: fn()) { play_on([], scene) }
 
 // The same, on a disk that starts with these files.
 pub fn play_on(files: [(Str, [u8])], scene: fn()) {
-  // Put any settings that the server needs here, as in "LIMIT=5".
   settings: [Str] = [
     "ADMIN_EMAIL=admin@example.com",
     "ADMIN_PASSWORD=a-password",
