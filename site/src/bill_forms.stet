@@ -7,9 +7,9 @@ import ../../src/coverage { Payer }
 import ../../src/documents { Costs, Money }
 import ../../src/machine { Both }
 import ../../src/machine_details { JudgedFault, MachineDetails }
-import ./fault_cards { PayerBadge }
+import ./fault_badges { PayerBadge }
+import ./field { Field }
 import ./form_dialog { FormButtons, FormDialog }
-import ./layout { Field }
 import ./typed_text { Typed }
 import ./wording
 

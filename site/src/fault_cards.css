@@ -4,7 +4,6 @@
 .fault > header > :first-child { flex: 1 1 16rem; min-width: 0 }
 .fault .badges { column-gap: .75rem; margin-bottom: .25rem }
 .fault h3 { font-size: 1.0625rem; margin: 0 }
-.billing.warning { font-weight: 600 }
 
 .verdict { padding: .875rem 1rem; border-radius: var(--radius); background: color-mix(in srgb, var(--muted) 55%, transparent) }
 .verdict > header { display: flex; align-items: center; justify-content: space-between }

@@ -2,10 +2,10 @@
 import icons { Icon }
 import locale
 import time { Date }
-import ../../src/coverage { Payer, Verdict }
-import ../../src/documents { Billing }
+import ../../src/coverage { Verdict }
 import ../../src/machine_details { JudgedFault, MachineDetails }
 import ./coverage_cards { Working }
+import ./fault_badges { BillingMark, PayerBadge }
 import ./fault_buttons { FaultButtons }
 import ./wording
 
@@ -58,23 +58,6 @@ view VerdictPanel(title: Str, verdict: Verdict, sold_on: Date, reported_on: Date
       <Working sold_on={sold_on} coverage={verdict.coverage} is_for_report={true}/>
     }
   </div>
-}
-
-pub view PayerBadge(payer: Payer) {
-  match payer {
-    :warranty => <span class="badge success"><Icon name={icons.shield_check}/>"Warranty pays"</span>
-    :customer => <span class="badge danger"><Icon name={icons.wallet}/>"Customer pays"</span>
-  }
-}
-
-pub view BillingMark(billing: Billing) {
-  <span class="status billing {tone(billing)}">{billing.label}</span>
-}
-
-table tone(billing: Billing) -> Literal {
-  :not_closed  => "muted"
-  :billed      => "success"
-  :out_of_date => "warning"
 }
 
 fn reason(verdict: Verdict, reported_on: Date) -> Text {

@@ -6,8 +6,8 @@ import time { Date }
 import ../../src/faults
 import ../../src/machine_details { JudgedFault, MachineDetails }
 import ../../src/records { Fault }
+import ./field { Field }
 import ./form_dialog { FormButtons, FormDialog }
-import ./layout { Field }
 
 pub view NewFaultDialog(machine: MachineDetails, on.close) {
   var draft = Draft<Fault>.blank().preset((edit new) => new.reported_on.set(machine.today))

@@ -3,9 +3,9 @@ import locale
 import extra/data_table { DataTable, FilterOption, Query }
 import ../../src/documents { Billing }
 import ../../src/fault_list { FaultRow }
-import ./fault_cards { BillingMark, PayerBadge }
+import ./fault_badges { BillingMark, PayerBadge }
 import ./layout { Shell }
-import ./machines_screen { MachineLink }
+import ./machine_link { MachineLink }
 
 const payers = [
   FilterOption { value: "warranty", label: "Warranty pays" },

@@ -98,7 +98,3 @@ pub view PrintButton() {
     <Icon name={icons.printer}/>"Print"
   </button>
 }
-
-// An input and its label. If what's typed is refused, Stet puts the reason after the label, inside
-// the div.
-pub view Field(label: Str, ...input) {<div><label>{label} <input .../></label></div>}

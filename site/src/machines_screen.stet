@@ -6,6 +6,7 @@ import ../../src/coverage { Standing }
 import ../../src/machine_list { GroupCount, MachineRow }
 import ./coverage_cards
 import ./layout { Shell }
+import ./machine_link { MachineLink }
 import ./sale_forms { NewSaleDialog }
 import ./typed_text { Typed }
 import ../../src/account
@@ -126,14 +127,6 @@ view MachineCell(row: MachineRow, field: Text) {
     "labor" => <StandingCell standing={row.labor}/>
     else => "{locale.date(row.sold_on)}"
   }
-}
-
-// The link covers the whole row of a table.
-pub view MachineLink(id: Str, product: Str, serial: Str) {
-  <div class="two-lines">
-    <a class="row-link" href="/machines/{id}">{product}</a>
-    <small class="serial">{serial}</small>
-  </div>
 }
 
 view StandingCell(standing: Standing) {

@@ -3,8 +3,8 @@ import editing { Draft }
 import ../../src/dealerships { Dealership }
 import ../../src/people { Invitation, Person, Position }
 import ../../src/roles { Role }
+import ./field { Field }
 import ./form_dialog { FormButtons, FormDialog }
-import ./layout { Field }
 import ./typed_text { isolated }
 
 pub view InviteDialog(dealerships: List<Dealership>, on.close) {

@@ -5,8 +5,8 @@ import time { Date }
 import ../../src/machine_details { MachineDetails }
 import ../../src/records { Sale }
 import ../../src/sales
+import ./field { Field }
 import ./form_dialog { FormButtons, FormDialog }
-import ./layout { Field }
 
 pub view NewSaleDialog(today: Date, on.close) {
   var draft = Draft<Sale>.blank().preset((edit new) => new.sold_on.set(today))

@@ -1,8 +1,8 @@
 // The machines that are in the workshop now.
 import locale
 import ../../src/fault_list { Visit }
+import ./fault_badges { PayerBadge }
 import ./fault_buttons { HandBackButton }
-import ./fault_cards { PayerBadge }
 import ./layout { Shell }
 import ./typed_text { Typed }
 import ./wording

@@ -1,0 +1,1 @@
+.billing.warning { font-weight: 600 }
