@@ -1,11 +1,12 @@
 // Every fault that this person may see, with who pays for it.
 import locale
-import extra/data_table { DataTable, FilterOption, Query }
+import extra/data_table { DataTable, FilterOption }
 import ../../src/documents { Billing }
 import ../../src/fault_list { FaultRow }
 import ./fault_badges { BillingMark, PayerBadge }
 import ./layout { Shell }
 import ./machine_link { MachineLink }
+import ./table_query { query_of }
 
 const payers = [
   FilterOption { value: "warranty", label: "Warranty pays" },
@@ -21,22 +22,9 @@ view FaultsScreen(
   edit page: Int = 1,
   edit page_size: Int = 25,
 ) at "/faults" in Shell {
-  live found = await Server.fault_list.find(Query {
-    search: @search,
-    filter: @filter,
-    sort: @sort,
-    page: @page,
-    page_size: @page_size,
-  })
-
-  live query = Query {
-    search: @search,
-    filter: @filter,
-    sort: @sort,
-    page: @page,
-    page_size: @page_size,
-  }
-
+  // An awaited query runs before the view is drawn, so it can use the parameters but not `query`.
+  live found = await Server.fault_list.find(query_of(@search, @filter, @sort, @page, @page_size))
+  live query = query_of(@search, @filter, @sort, @page, @page_size)
   live columns = [
     data_table.column("product", "Machine", sortable: false, cell_class: "wrap"),
     data_table.column("customer", "Customer", sortable: false, cell_class: "wrap"),

@@ -2,7 +2,7 @@
 import locale
 import ../../src/documents { Charge, Document }
 import ../../src/machine_details { Event }
-import ../../src/records { Change, Fault, Sale }
+import ../../src/records { Change, Fault, OtherMachine, Sale }
 import ./typed_text { Typed }
 import ./wording
 
@@ -11,17 +11,7 @@ pub view HistoryList(events: List<Event>) {
     for entry in events {
       <li>
         <div>
-          <p>
-            <strong><Typed text={entry.author}/></strong>" "<Summary change={entry.change}/>
-            if entry.other_machine is some(other) {
-              " "
-              <a href="/machines/{other.id}">
-                <Typed text={other.product}/>" {other.serial}, "<Typed text={other.customer}/>
-              </a>
-            } else if entry.change is :moved_out(_, _) | :moved_in(_, _) {
-              " another machine"
-            }
-          </p>
+          <p><strong><Typed text={entry.author}/></strong>" "<Summary entry={entry}/></p>
           <Differences change={entry.change}/>
         </div>
         <time class="muted">{locale.date_time(entry.at)}</time>
@@ -30,8 +20,9 @@ pub view HistoryList(events: List<Event>) {
   </ul>
 }
 
-view Summary(change: Change) {
-  match change {
+// What its author did, as the rest of a sentence.
+view Summary(entry: Event) {
+  match entry.change {
     :sale(none, _) => "registered the sale"
     :sale(_, none) => "removed the sale"
     :sale(_, _) => "corrected the sale"
@@ -42,8 +33,23 @@ view Summary(change: Change) {
       if document.kind is :bill { "closed" } else { "reopened" }
       " “"<Typed text={document.repair.description}/>"”"
     }
-    :moved_out(_, fault) => { "moved “"<Typed text={fault.description}/>"” to" }
-    :moved_in(_, fault) => { "moved “"<Typed text={fault.description}/>"” from" }
+    :moved_out(_, fault) => {
+      "moved “"<Typed text={fault.description}/>"” to "<OtherEnd machine={entry.other_machine}/>
+    }
+    :moved_in(_, fault) => {
+      "moved “"<Typed text={fault.description}/>"” from "<OtherEnd machine={entry.other_machine}/>
+    }
+  }
+}
+
+// The other end of a move. A dealer isn't sent another dealership's machine.
+view OtherEnd(machine: OtherMachine?) {
+  if machine is some(other) {
+    <a href="/machines/{other.id}">
+      <Typed text={other.product}/>" {other.serial}, "<Typed text={other.customer}/>
+    </a>
+  } else {
+    "another machine"
   }
 }
 

@@ -1,13 +1,14 @@
 // The first screen: the machines that this person may see, and what's left of their warranties.
 import icons { Icon }
 import locale
-import extra/data_table { DataTable, FilterOption, Query }
+import extra/data_table { DataTable, FilterOption }
 import ../../src/coverage { Standing }
 import ../../src/machine_list { GroupCount, MachineRow }
 import ./coverage_cards
 import ./layout { Shell }
 import ./machine_link { MachineLink }
 import ./sale_forms { NewSaleDialog }
+import ./table_query { query_of }
 import ./typed_text { Typed }
 import ../../src/account
 
@@ -19,22 +20,10 @@ view MachinesScreen(
   edit page_size: Int = 25,
 ) at "/" in Shell {
   live me = await Server.account.profile()
-  live found = await Server.machine_list.find(Query {
-    search: @search,
-    filter: @filter,
-    sort: @sort,
-    page: @page,
-    page_size: @page_size,
-  })
 
-  live query = Query {
-    search: @search,
-    filter: @filter,
-    sort: @sort,
-    page: @page,
-    page_size: @page_size,
-  }
-
+  // An awaited query runs before the view is drawn, so it can use the parameters but not `query`.
+  live found = await Server.machine_list.find(query_of(@search, @filter, @sort, @page, @page_size))
+  live query = query_of(@search, @filter, @sort, @page, @page_size)
   live sellers = @found.dealerships.map(it => FilterOption { value: it.id, label: it.name })
   live table = data_table.table(
     @found.page.rows,
