@@ -82,26 +82,6 @@ export mutation close(
   issue_next(edit db, tx, zone, found, :bill, repair)
 }
 
-spec fn is_true_to(repair: Repair, found: Machine, fault: Fault) -> Bool {
-  sale = found.sale
-  (repair.customer, repair.product, repair.serial) == (sale.customer, sale.product, sale.serial)
-    and (repair.description, repair.reported_on) == (fault.description, fault.reported_on)
-    and any verdicts: Both<Verdict> {
-      found.has_verdicts(verdicts, fault.reported_on)
-        and follows(repair.parts, verdicts.parts)
-        and follows(repair.labor, verdicts.labor)
-    }
-}
-
-spec fn follows(charged: Charge, verdict: Verdict) -> Bool {
-  charged.payer == verdict.payer
-    and if verdict.coverage.months == 0 {
-      charged.ends_on is none
-    } else {
-      charged.ends_on == verdict.coverage.ends_on
-    }
-}
-
 // `seen` is the number of the bill that the technician saw. Returns the credit note's.
 export mutation reopen(
   user: User,
@@ -132,11 +112,6 @@ export mutation reopen(
 
 // `reversed_by` is a credit note's number.
 pub data DocumentDetails { document: Document, line: Line, reversed_by: Int?, is_out_of_date: Bool }
-
-spec fn reverses(db: State, dealership_id: Str, note_number: Int, bill_number: Int) -> Bool {
-  inside(db.documents.row((dealership_id, note_number)))?.kind is some(:credit_note(reversed, _))
-    and reversed == bill_number
-}
 
 export query get(user: User, db: State, dealership_id: Text, number: Int) -> DocumentDetails {
   spec row = db.documents.row((dealership_id, number))
@@ -188,4 +163,31 @@ fn issue_next(
   number = db.documents.count_under(dealership_id) + 1
   history.issue(edit db, tx, Document { dealership_id, number, issued_on, kind, repair })
   number
+}
+
+// ## What the claims mean by a right answer
+
+spec fn is_true_to(repair: Repair, found: Machine, fault: Fault) -> Bool {
+  sale = found.sale
+  (repair.customer, repair.product, repair.serial) == (sale.customer, sale.product, sale.serial)
+    and (repair.description, repair.reported_on) == (fault.description, fault.reported_on)
+    and any verdicts: Both<Verdict> {
+      found.has_verdicts(verdicts, fault.reported_on)
+        and follows(repair.parts, verdicts.parts)
+        and follows(repair.labor, verdicts.labor)
+    }
+}
+
+spec fn follows(charged: Charge, verdict: Verdict) -> Bool {
+  charged.payer == verdict.payer
+    and if verdict.coverage.months == 0 {
+      charged.ends_on is none
+    } else {
+      charged.ends_on == verdict.coverage.ends_on
+    }
+}
+
+spec fn reverses(db: State, dealership_id: Str, note_number: Int, bill_number: Int) -> Bool {
+  inside(db.documents.row((dealership_id, note_number)))?.kind is some(:credit_note(reversed, _))
+    and reversed == bill_number
 }

@@ -28,22 +28,6 @@ pub data FaultRow {
 
 pub FaultRow is fields.Fields
 
-spec fn FaultRow.is_right_about(self, found: Machine) -> Bool {
-  @machine_id == found.id
-    and (any saved in found.faults { saved.id == @id and saved.fault.reported_on == @reported_on })
-    and any verdicts: Both<Verdict> {
-      found.has_verdicts(verdicts, @reported_on)
-        and @parts == verdicts.parts.payer
-        and @labor == verdicts.labor.payer
-    }
-}
-
-spec fn FaultRow.is_right_for(self, user: User, db: State) -> Bool {
-  access.may_see(user, db, @machine_id)
-    and @billing.is_right_for(db.bill_for((@machine_id, @id)), @parts, @labor)
-    and any found: Machine { access.is_as_saved(found, db) and @is_right_about(found) }
-}
-
 export query find(user: User, db: State, query: Query) -> ServerPage<FaultRow> {
   claim if succeeds {
     every row in result.rows { row.is_right_for(user, db) }
@@ -116,18 +100,6 @@ pub data Visit {
   may_hand_back: Bool,
 }
 
-spec fn Visit.is_right_for(self, user: User, db: State) -> Bool {
-  access.may_see(user, db, @machine_id)
-    and every row in @faults { row.is_right_for(user, db) and row.machine_id == @machine_id }
-}
-
-spec fn is_in_workshop(db: State, machine_id: Str) -> Bool {
-  any id: Text {
-    inside(db.faults.row((machine_id, id))) is some(fault)
-      and any stay in fault.stays { stay.left_on is none }
-  }
-}
-
 // The machine that has waited longest is first.
 export query in_workshop(user: User, db: State, now: Now, zone: ServerZone) -> List<Visit> {
   claim if succeeds {
@@ -171,4 +143,34 @@ export query in_workshop(user: User, db: State, now: Now, zone: ServerZone) -> L
   }
 
   visits.sorted_by(visit => visit.since)
+}
+
+// ## What the claims mean by a right answer
+
+spec fn FaultRow.is_right_about(self, found: Machine) -> Bool {
+  @machine_id == found.id
+    and (any saved in found.faults { saved.id == @id and saved.fault.reported_on == @reported_on })
+    and any verdicts: Both<Verdict> {
+      found.has_verdicts(verdicts, @reported_on)
+        and @parts == verdicts.parts.payer
+        and @labor == verdicts.labor.payer
+    }
+}
+
+spec fn FaultRow.is_right_for(self, user: User, db: State) -> Bool {
+  access.may_see(user, db, @machine_id)
+    and @billing.is_right_for(db.bill_for((@machine_id, @id)), @parts, @labor)
+    and any found: Machine { access.is_as_saved(found, db) and @is_right_about(found) }
+}
+
+spec fn Visit.is_right_for(self, user: User, db: State) -> Bool {
+  access.may_see(user, db, @machine_id)
+    and every row in @faults { row.is_right_for(user, db) and row.machine_id == @machine_id }
+}
+
+spec fn is_in_workshop(db: State, machine_id: Str) -> Bool {
+  any id: Text {
+    inside(db.faults.row((machine_id, id))) is some(fault)
+      and any stay in fault.stays { stay.left_on is none }
+  }
 }

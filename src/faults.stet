@@ -133,21 +133,6 @@ export mutation move(
   prove tells_of_move(old db, db, target.id, :moved_in(id, fault), source.id)
 }
 
-// The machine's history has gained just one entry, which is its half of a move.
-spec fn tells_of_move(
-  before: State,
-  after: State,
-  machine_id: Str,
-  change: Change,
-  other_id: Str,
-) -> Bool {
-  number = before.history.count_in(:under(machine_id))
-  after.history.count_in(:under(machine_id)) == number + 1
-    and after.history.row((machine_id, number)) is some(entry)
-    and inside(entry.change) == change
-    and inside(entry.other_machine)?.id == other_id
-}
-
 // Begins a stay for this fault today. `seen` is the stays that the technician saw it had, so that
 // an old screen can't put back a machine that has been and gone.
 // allow(mass-assignment): what was seen is only compared.
@@ -260,26 +245,6 @@ export mutation hand_back(
   }
 }
 
-spec fn is_handed_back(was: Fault, saved: Fault?, today: Date) -> Bool {
-  saved is some(now)
-    and (now.description, now.reported_on) == (was.description, was.reported_on)
-    and now.stays.size == was.stays.size
-    and every i, stay in was.stays {
-      now.stays[i].arrived_on == stay.arrived_on
-        and now.stays[i].left_on == (stay.left_on else today)
-    }
-}
-
-spec fn is_dated_by(fault: Fault, today: Date) -> Bool {
-  fault.reported_on <= today and every stay in fault.stays {
-    stay.arrived_on <= today and (stay.left_on else today) <= today
-  }
-}
-
-spec fn saved_fault(db: State, machine_id: Str, id: Str) -> Fault? {
-  inside(db.faults.row((machine_id, id)))
-}
-
 pub fn unclosed_fault(db: State, found: Machine, id: Str) -> Fault {
   if db.closed.has((found.id, id)) {
     fail calls.invalid("This fault has already been closed. Reopen it to change it.")
@@ -308,4 +273,41 @@ fn check_is_past(fault: Fault, today: Date) {
   for stay in fault.stays {
     calendar.check_has_happened("A stay", stay.left_on else stay.arrived_on, today)
   }
+}
+
+// ## What the claims mean by a right answer
+
+// The machine's history has gained just one entry, which is its half of a move.
+spec fn tells_of_move(
+  before: State,
+  after: State,
+  machine_id: Str,
+  change: Change,
+  other_id: Str,
+) -> Bool {
+  number = before.history.count_in(:under(machine_id))
+  after.history.count_in(:under(machine_id)) == number + 1
+    and after.history.row((machine_id, number)) is some(entry)
+    and inside(entry.change) == change
+    and inside(entry.other_machine)?.id == other_id
+}
+
+spec fn is_handed_back(was: Fault, saved: Fault?, today: Date) -> Bool {
+  saved is some(now)
+    and (now.description, now.reported_on) == (was.description, was.reported_on)
+    and now.stays.size == was.stays.size
+    and every i, stay in was.stays {
+      now.stays[i].arrived_on == stay.arrived_on
+        and now.stays[i].left_on == (stay.left_on else today)
+    }
+}
+
+spec fn is_dated_by(fault: Fault, today: Date) -> Bool {
+  fault.reported_on <= today and every stay in fault.stays {
+    stay.arrived_on <= today and (stay.left_on else today) <= today
+  }
+}
+
+spec fn saved_fault(db: State, machine_id: Str, id: Str) -> Fault? {
+  inside(db.faults.row((machine_id, id)))
 }

@@ -8,21 +8,6 @@ import ./records { Change, Fault, OtherMachine, Sale }
 import ./roles { Role }
 import ./state { HistoryEntry, State, inside, is_real, is_written }
 
-// The machine's history has gained just one entry, which holds the change.
-spec fn is_appended(
-  before: State,
-  after: State,
-  machine_id: Str,
-  owner: Str,
-  change: Change,
-) -> Bool {
-  number = before.history.count_in(:under(machine_id))
-  after.history.count_in(:under(machine_id)) == number + 1
-    and is_written(before, after, machine_id, change)
-    and after.history.differs_only_at(before.history, (machine_id, number))
-    and after.history.row((machine_id, number))?.change.owner == owner
-}
-
 pub fn add_sale(edit db: State, tx: Tx, dealership_id: Str, id: Str, sale: Sale) {
   spec change = Change.sale(none, sale)
   claim is_real(old db, db, id, change) and is_appended(old db, db, id, dealership_id, change)
@@ -164,4 +149,21 @@ fn add_entry(
     change: Private(owner, change),
     other_machine,
   })
+}
+
+// ## What the claims mean by a right answer
+
+// The machine's history has gained just one entry, which holds the change.
+spec fn is_appended(
+  before: State,
+  after: State,
+  machine_id: Str,
+  owner: Str,
+  change: Change,
+) -> Bool {
+  number = before.history.count_in(:under(machine_id))
+  after.history.count_in(:under(machine_id)) == number + 1
+    and is_written(before, after, machine_id, change)
+    and after.history.differs_only_at(before.history, (machine_id, number))
+    and after.history.row((machine_id, number))?.change.owner == owner
 }

@@ -57,89 +57,6 @@ pub data MachineDetails {
   last_day_to_correct: Date?,
 }
 
-spec fn MachineDetails.is_right_about(self, found: Machine) -> Bool {
-  (@id, @sale) == (found.id, found.sale)
-    and found.has_coverage(@coverage, @today)
-    and found.has_standing(@standing.parts, @standing.labor, @today)
-    and judges_each_fault(@faults, found)
-}
-
-spec fn judges_each_fault(judged: [JudgedFault], found: Machine) -> Bool {
-  judged.size == found.faults.size
-    and (every saved in found.faults {
-      any it in judged { it.id == saved.id and it.fault == saved.fault }
-    })
-    and every it in judged { found.has_verdicts(it.verdicts, it.fault.reported_on) }
-}
-
-spec fn JudgedFault.has_right_mark(self, db: State, machine_id: Text) -> Bool {
-  @billing.is_right_for(
-    db.bill_for((machine_id, @id)),
-    @verdicts.parts.payer,
-    @verdicts.labor.payer,
-  )
-}
-
-spec fn JudgedFault.has_right_count(self, db: State, is_at_desk: Bool) -> Bool {
-  if is_at_desk { db.is_document_count(@document_count, @id) } else { @document_count is none }
-}
-
-// Each of the machine's entries is shown as it was saved, and nothing else is.
-spec fn tells_history(shown: [Event], db: State, id: Str) -> Bool {
-  (every event in shown { event.is_as_saved(db, id) }) and every number: Int {
-    if db.history.row((id, number)) is not none {
-      any event in shown { event.number == number }
-    }
-  }
-}
-
-spec fn Event.is_as_saved(self, db: State, id: Str) -> Bool {
-  db.history.row((id, @number)) is some(entry)
-    and @change == inside(entry.change)
-    and @at == entry.at
-    and @author == (db.names.row(entry.author_id) else "")
-}
-
-// Each of the machine's removed sales is shown with its whole history, and no other is.
-spec fn tells_removed_sales(shown: [RemovedSale], db: State, found: Machine) -> Bool {
-  (every sale in shown {
-    access.is_removed_sale_of(found, db, sale.id) and tells_history(sale.history, db, sale.id)
-  })
-    and every id: Text {
-      if access.is_removed_sale_of(found, db, id) {
-        any sale in shown { sale.id == id }
-      }
-    }
-}
-
-spec fn Event.is_for(self, viewer: Viewer, db: State, id: Str) -> Bool {
-  db.history.row((id, @number)) is some(entry)
-    and viewer.sees_rows_of(entry.change.owner)
-    and if entry.other_machine is some(other) and viewer.sees_rows_of(other.owner) {
-      @other_machine == inside(entry.other_machine)
-    } else {
-      @other_machine is none
-    }
-}
-
-// A move names the other machine as it was saved, just if the user may see that dealership's sales.
-spec fn names_other_machines(shown: [Event], user: User, db: State, id: Str) -> Bool {
-  every event in shown {
-    db.history.row((id, event.number)) is some(entry)
-      and if entry.other_machine is some(other) and access.may_see_rows_of(user, db, other.owner) {
-        event.other_machine == inside(entry.other_machine)
-      } else {
-        event.other_machine is none
-      }
-  }
-}
-
-spec fn owns_history(dealership_id: Text?, db: State, id: Str) -> Bool {
-  every number: Int {
-    if db.history.row((id, number)) is some(entry) { dealership_id == entry.change.owner }
-  }
-}
-
 export query get(user: User, db: State, now: Now, zone: ServerZone, id: Text) -> MachineDetails {
   claim succeeds == access.may_see(user, db, id)
   claim if succeeds {
@@ -284,4 +201,89 @@ fn events(db: State, viewer: Viewer, id: Str) -> List<Event> {
   }
 
   shown
+}
+
+// ## What the claims mean by a right answer
+
+spec fn MachineDetails.is_right_about(self, found: Machine) -> Bool {
+  (@id, @sale) == (found.id, found.sale)
+    and found.has_coverage(@coverage, @today)
+    and found.has_standing(@standing.parts, @standing.labor, @today)
+    and judges_each_fault(@faults, found)
+}
+
+spec fn judges_each_fault(judged: [JudgedFault], found: Machine) -> Bool {
+  judged.size == found.faults.size
+    and (every saved in found.faults {
+      any it in judged { it.id == saved.id and it.fault == saved.fault }
+    })
+    and every it in judged { found.has_verdicts(it.verdicts, it.fault.reported_on) }
+}
+
+spec fn JudgedFault.has_right_mark(self, db: State, machine_id: Text) -> Bool {
+  @billing.is_right_for(
+    db.bill_for((machine_id, @id)),
+    @verdicts.parts.payer,
+    @verdicts.labor.payer,
+  )
+}
+
+spec fn JudgedFault.has_right_count(self, db: State, is_at_desk: Bool) -> Bool {
+  if is_at_desk { db.is_document_count(@document_count, @id) } else { @document_count is none }
+}
+
+// Each of the machine's entries is shown as it was saved, and nothing else is.
+spec fn tells_history(shown: [Event], db: State, id: Str) -> Bool {
+  (every event in shown { event.is_as_saved(db, id) }) and every number: Int {
+    if db.history.row((id, number)) is not none {
+      any event in shown { event.number == number }
+    }
+  }
+}
+
+spec fn Event.is_as_saved(self, db: State, id: Str) -> Bool {
+  db.history.row((id, @number)) is some(entry)
+    and @change == inside(entry.change)
+    and @at == entry.at
+    and @author == (db.names.row(entry.author_id) else "")
+}
+
+// Each of the machine's removed sales is shown with its whole history, and no other is.
+spec fn tells_removed_sales(shown: [RemovedSale], db: State, found: Machine) -> Bool {
+  (every sale in shown {
+    access.is_removed_sale_of(found, db, sale.id) and tells_history(sale.history, db, sale.id)
+  })
+    and every id: Text {
+      if access.is_removed_sale_of(found, db, id) {
+        any sale in shown { sale.id == id }
+      }
+    }
+}
+
+spec fn Event.is_for(self, viewer: Viewer, db: State, id: Str) -> Bool {
+  db.history.row((id, @number)) is some(entry)
+    and viewer.sees_rows_of(entry.change.owner)
+    and if entry.other_machine is some(other) and viewer.sees_rows_of(other.owner) {
+      @other_machine == inside(entry.other_machine)
+    } else {
+      @other_machine is none
+    }
+}
+
+// A move names the other machine as it was saved, just if the user may see that dealership's sales.
+spec fn names_other_machines(shown: [Event], user: User, db: State, id: Str) -> Bool {
+  every event in shown {
+    db.history.row((id, event.number)) is some(entry)
+      and if entry.other_machine is some(other) and access.may_see_rows_of(user, db, other.owner) {
+        event.other_machine == inside(entry.other_machine)
+      } else {
+        event.other_machine is none
+      }
+  }
+}
+
+spec fn owns_history(dealership_id: Text?, db: State, id: Str) -> Bool {
+  every number: Int {
+    if db.history.row((id, number)) is some(entry) { dealership_id == entry.change.owner }
+  }
 }

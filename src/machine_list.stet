@@ -46,12 +46,6 @@ pub data MachineList {
   today: Date,
 }
 
-spec fn MachineRow.is_right(self, db: State, today: Date) -> Bool {
-  any found: Machine {
-    found.id == @id and access.is_as_saved(found, db) and found.has_standing(@parts, @labor, today)
-  }
-}
-
 export query find(user: User, db: State, now: Now, zone: ServerZone, query: Query) -> MachineList {
   claim if succeeds {
     every row in result.page.rows {
@@ -130,4 +124,12 @@ fn sort(edit rows: List<MachineRow>, order: data_table.Sort) {
   }
 
   if order.is_descending { rows.reverse() }
+}
+
+// ## What the claims mean by a right answer
+
+spec fn MachineRow.is_right(self, db: State, today: Date) -> Bool {
+  any found: Machine {
+    found.id == @id and access.is_as_saved(found, db) and found.has_standing(@parts, @labor, today)
+  }
 }
