@@ -7,7 +7,7 @@ import ./calendar
 import ./history
 import ./machine { Machine }
 import ./records { Change, Fault, Stay, Stays }
-import ./state { State, inside, is_real, is_written }
+import ./state { State, inside }
 
 // allow(mass-assignment): a technician sets all of a fault.
 export mutation record(
@@ -200,44 +200,10 @@ export mutation hand_back(
 
   seen.check_unchanged(open_stays)
   today = calendar.today(tx.now, zone)
-  spec (before, old_entries) = (db, db.history.count_in(:under(machine_id)))
+  spec before = db
   for at, saved in found.faults {
-    invariant db.history.count_in(:under(machine_id)) >= old_entries
-
-    invariant every i in 0..at {
-      is_handed_back(found.faults[i].fault, saved_fault(db, machine_id, found.faults[i].id), today)
-    }
-
-    // The faults that are still to come are as they were found.
-    invariant every i in at..found.faults.size {
-      db.faults.row((machine_id, found.faults[i].id))
-        == before.faults.row((machine_id, found.faults[i].id))
-    }
-
-    // Only this machine's faults have changed, and each that has is in its history.
-    invariant every key: (Text, Text) {
-      db.faults.row(key) == before.faults.row(key)
-        or (key.0 == machine_id
-          and is_written(
-            before,
-            db,
-            machine_id,
-            :fault(inside(before.faults.row(key)), inside(db.faults.row(key))),
-          ))
-    }
-
-    // Each new entry is one of those changes.
-    invariant every key: (Text, Int) {
-      db.history.row(key) == before.history.row(key)
-        or (key.0 == machine_id
-          and old_entries <= key.1 < db.history.count_in(:under(machine_id))
-          and db.history.row(key) is some(entry)
-          and entry.change.owner == found.dealership_id
-          and entry.other_machine is none
-          and inside(entry.change) is some(change)
-          and change is :fault(_, _)
-          and is_real(before, db, machine_id, change))
-    }
+    invariant has_handed_back_first(at, found, before, db, today)
+    invariant history.records_just_faults_of(found, before, db)
 
     check_is_past(saved.fault, today)
     stays = saved.fault.stays.map(stay => Stay { ..stay, left_on: stay.left_on else today })
@@ -277,7 +243,7 @@ fn check_is_past(fault: Fault, today: Date) {
 
 // ## What the claims mean by a right answer
 
-// The machine's history has gained just one entry, which is its half of a move.
+// The machine's one new entry is its half of a move.
 spec fn tells_of_move(
   before: State,
   after: State,
@@ -285,11 +251,26 @@ spec fn tells_of_move(
   change: Change,
   other_id: Str,
 ) -> Bool {
-  number = before.history.count_in(:under(machine_id))
-  after.history.count_in(:under(machine_id)) == number + 1
-    and after.history.row((machine_id, number)) is some(entry)
+  history.only_new_entry(before, after, machine_id) is some(entry)
     and inside(entry.change) == change
     and inside(entry.other_machine)?.id == other_id
+}
+
+// The machine's first `count` faults have been handed back, and the rest are as they were found.
+spec fn has_handed_back_first(
+  count: Int,
+  found: Machine,
+  before: State,
+  after: State,
+  today: Date,
+) -> Bool {
+  every at, saved in found.faults {
+    if at < count {
+      is_handed_back(saved.fault, saved_fault(after, found.id, saved.id), today)
+    } else {
+      after.faults.row((found.id, saved.id)) == before.faults.row((found.id, saved.id))
+    }
+  }
 }
 
 spec fn is_handed_back(was: Fault, saved: Fault?, today: Date) -> Bool {

@@ -32,6 +32,8 @@ pub fn change_sale(
   claim if after != found.sale { is_real(old db, db, found.id, change) }
   claim if after != found.sale {
     is_appended(old db, db, found.id, found.dealership_id, change)
+      and only_new_entry(old db, db, found.id) is some(entry)
+      and (entry.author_id, entry.at) == (tx.user_id, tx.now)
   }
 
   if after == found.sale { return }
@@ -153,7 +155,14 @@ fn add_entry(
 
 // ## What the claims mean by a right answer
 
-// The machine's history has gained just one entry, which holds the change.
+// The entry that the machine's history has gained, or none unless it has gained just one.
+pub spec fn only_new_entry(before: State, after: State, machine_id: Str) -> HistoryEntry? {
+  number = before.history.count_in(:under(machine_id))
+  if after.history.count_in(:under(machine_id)) != number + 1 { return none }
+  after.history.row((machine_id, number))
+}
+
+// That entry holds the change, and no other machine's history has changed.
 spec fn is_appended(
   before: State,
   after: State,
@@ -162,8 +171,34 @@ spec fn is_appended(
   change: Change,
 ) -> Bool {
   number = before.history.count_in(:under(machine_id))
-  after.history.count_in(:under(machine_id)) == number + 1
+  only_new_entry(before, after, machine_id)?.change.owner == owner
     and is_written(before, after, machine_id, change)
     and after.history.differs_only_at(before.history, (machine_id, number))
-    and after.history.row((machine_id, number))?.change.owner == owner
+}
+
+// Only this machine's faults have changed, and each that has is in its history. Each new entry is
+// one of those changes. A loop that calls `change_fault` needs this as its invariant.
+pub spec fn records_just_faults_of(found: Machine, before: State, after: State) -> Bool {
+  first = before.history.count_in(:under(found.id))
+  end = after.history.count_in(:under(found.id))
+  has_each_change = every key: (Text, Text) {
+    (was, now) = (before.faults.row(key), after.faults.row(key))
+    now == was
+      or (key.0 == found.id
+        and is_written(before, after, found.id, :fault(inside(was), inside(now))))
+  }
+
+  has_no_other = every key: (Text, Int) {
+    after.history.row(key) == before.history.row(key)
+      or (key.0 == found.id
+        and first <= key.1 < end
+        and after.history.row(key) is some(entry)
+        and entry.change.owner == found.dealership_id
+        and entry.other_machine is none
+        and inside(entry.change) is some(change)
+        and change is :fault(_, _)
+        and is_real(before, after, found.id, change))
+  }
+
+  first <= end and has_each_change and has_no_other
 }
