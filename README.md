@@ -1,155 +1,131 @@
 # Warranty Time Remaining
 
-A repair desk's web app. It tells whether an appliance is still covered once its days in the workshop are added back, who pays for the parts and the labor of each fault, and how each end date was reached. It bills each repair, and gives each dealership a monthly statement.
+This is a web app for an appliance seller's repair desk. A machine's warranty is extended by the days that it spends in the workshop, so it's hard to tell by hand whether it's still covered. The app works that out. For each fault, it shows who pays for the parts and the labor, and how each end date was reached. It also bills each repair, and gives each dealership a monthly statement.
 
-- **Dealers** register sales, have 14 days to correct them, and see only what their dealership sold and owes.
-- **Technicians** look up any machine, record its faults, check it in and hand it back. They move a fault that was recorded on the wrong machine, close a fault with a bill, and reopen it with a credit note.
-- **Admins** give roles, name dealerships and correct sales. They can demote or disable each other, which withdraws the invitations that the other sent and nobody has accepted. **Accounts that are already in use stay,** even an admin's, so look through People afterward for any that they let in or promoted.
+- **Dealers** register sales, and see only what their own dealership has sold and owes.
+- **Technicians** record faults and stays in the workshop. They close a fault with a bill, reopen it with a credit note, and move one that was recorded on the wrong machine.
+- **Admins** invite people, give roles, name dealerships and correct sales.
 
-[NOTES.md](NOTES.md) has the rules.
+[SPEC.md](SPEC.md) is the owner's brief, and [NOTES.md](NOTES.md) has the rules.
 
-## Starting it
-You need Stet, and Node 22.15 or later. The tests also need Chromium and Python 3.
+## A worked example
+You need Stet, and Node 22.15 or later. Start the app from this folder, where it saves its records in data/.
 
-    ADMIN_EMAIL=you@example.com ADMIN_PASSWORD=choose-one stet run --watch
+    ADMIN_EMAIL=admin@example.com ADMIN_PASSWORD=a-password stet run
 
-Open the address that it prints, and sign in. Add a dealership, and then invite a dealer and a technician from People. Until mail is set up, their links are printed in the terminal. Anyone can also join by themselves, and sees nothing until an admin gives them a role.
+**First, let in a dealer and a technician.**
+1. Open http://127.0.0.1:8080, and sign in with that address and password.
+2. Under Dealerships, type `Northgate` and press "Add".
+3. Under People, press "Invite someone". Invite `Ann`, at `ann@example.com`, as a Dealer at Northgate. Then invite `Tess`, at `tess@example.com`, as a Technician.
+4. Since mail isn't set up, their two links are printed in the terminal, in the lines marked `mail:`. Open each link, and set a password of at least 8 characters. Then press "Sign in with it".
 
-    stet prove --thorough              # proves the claims
-    stet test --thorough --scripts     # runs the tests, and the scripts in test/
-    stet accept                        # records the saved types, after they change
+**Next, register a sale.**
 
-## What's proved
-All of the proofs below have these limits:
-- **They stop at the server.** That the page shows what it's sent, and sends what was typed, picked and seen, is only tested. So is signing in.
-- **They don't promise an answer.** They don't rule out a panic, or a reply that's too large to send. That a valid change is accepted, and that the lists and the overview open, is only tested.
-- They take the store's word that it keeps and finds rows as it says.
+5. Sign in as Ann, and press "Register a sale". Enter the serial number `WM-1001`, sold on March 10, 2024, the product `Aqua 700 washer` and the customer `Rosa Marin`. Give it 24 months for parts and 12 for labor, and press "Register". Its screen shows that the last covered day for labor is Mar 9, 2025.
 
-A *mutation* is a request that changes what's saved.
+**Then record two faults.**
 
-### End dates, and who pays
-These hold for any saved sale and faults, from the rows in the store to what the queries send to the page. Each answer uses the stays of all of the machine's faults, with the parts months for parts and the labor months for labor.
-- **The original end date** is the eve of the same date that many months on, or the last day of a month that has no such date. It gives 28 to 31 days for each month, and is never earlier for a later sale or for more months.
-- **The end date** is the one you'd get by crossing off a day of warranty for each day that the machine wasn't in the workshop. So overlapping stays add a day once, and no stay revives coverage that had ended. The days left, and a status such as "Ending soon", follow from it.
-- **A fault's "End date when reported"** is the one that the workshop days before its report give. The warranty pays exactly when the day of the report is covered by that count, so no workshop day from then on changes who pays.
-- **The working** has a line for each stay that had begun, in order of arrival and with its true dates, and adds up. A line says "Began after the coverage had ended", and adds nothing, exactly when no day was left. Any other line adds the days that no line above it has, and says "Overlaps an earlier stay" if that isn't all of them. The page's choice of those two phrases is proved too. Days are counted through today, or for a fault, through the eve of its report.
+6. Sign out from the account menu, sign in as Tess, and open the washer from the list.
+7. Press "Record a fault", and enter `Door seal`, reported on June 1, 2024. Press "Add a stay", and enter that it arrived on June 1, 2024 and left on June 7, 2024. Press "Record".
+8. Record another fault, `Pump`, reported on March 14, 2025, with no stay.
 
-A machine's screen is sent every one of its faults. Each row of the Machines, Faults and Workshop lists has the right end dates, days left or payers. The Workshop list has every machine that's there and that the user may see. It's only tested that the other two leave no row out, and that the counts, names and serial numbers in the lists are right.
+**Now read who pays.** Pump was reported five days after the labor's 12 months had run out. But the earlier stay added seven days, so Pump's card says "Warranty pays" for both parts and labor. Under Labor, it shows why:
 
-### Changes
-For every mutation, including any that's added later:
-- Only technicians change faults and workshop dates.
-- Only a dealer registers a sale, and it stays with their dealership. A fault belongs to the dealership that sold the machine it's now on, so a move can take it to another.
-- A sale is changed only by an admin, or by its dealership while it has no faults. A machine that has faults is never removed.
-- After the 14th day from a sale's registering, only an admin changes or removes it. That the days are counted in the desk's time zone is only tested, and new code in src/state.stet could get around this rule.
-- Only an admin changes dealerships, or who works for them.
-- No new or changed name of a product, customer, dealership or person has a control character.
-- Each change to a sale or a fault has a new entry in its machine's history, which holds just what was there before and after. Each new entry is a change that was really made, and has the caller's name and the time. No entry is changed or removed.
+    Reported 2 days before the end date.
+    12 months from Mar 10, 2024                  Mar 9, 2025
+    Workshop, Jun 1 – Jun 7, 2024    +7 days    Mar 16, 2025
+    End date when reported                      Mar 16, 2025
 
-Each change that goes through src/history.stet, as all of today's do, gets exactly one entry, and a move gets one on each machine. A machine's screen is sent all of its entries as they were saved, though their order is only tested.
+To bill the repair, press "Close and bill" on that card. The bill is then on Northgate's statement for this month.
 
-For each of today's mutations, if it succeeds:
-- A new sale or fault is saved as it was sent. After a correction, the form is sent just what was saved, but that this is what was typed is only tested. No date in either is after today.
-- A sale or a fault that's removed was just as the person saw it, and is gone.
-- A check-in found just the stays that the technician saw. It keeps them, and adds one that's open from today.
-- A hand-back ends all of the machine's open stays today, each of which the technician saw, and moves none of its faults' other dates.
+## What's proved, and what's only tested
+These commands check it all. The tests also need Chromium and Python 3.
 
-A dealer's screen is sent the last day for corrections, and allows correcting and removing exactly while that hasn't passed and the machine has no faults or bills.
+    stet prove --thorough
+    stet test --thorough --scripts
 
-### Moving a fault
-For every mutation, including any that's added later:
-- **A move never loses or doubles a fault or a stay.** If a history says that a fault was moved to or from a machine, then just that fault, with all of its stays, left the one and reached the other. The other's history says so too, and no third machine's does.
-- Each of the two entries has the other machine's product, serial number and customer as they then were.
+### Proved
+The proofs are about what the server saves and answers. They don't promise that it answers, or that it accepts a valid change, and they trust Stet's store to keep and find rows.
 
-For today's mutation:
-- A refused move changes nothing.
-- A move that succeeds takes the fault just as the technician saw it to the machine that was sent. The fault wasn't closed, and that machine had been sold by the day of the report. No other fault changes, and nothing is issued.
+- **End dates and payers are right,** on a machine's screen and in each row of a list. An end date is the one that you'd get by crossing off a day of warranty for each day outside the workshop. The warranty pays exactly when the day of the report is covered by that count, and the working adds up.
+- **Only the right people make changes.** Only technicians change faults and issue bills, only a dealer registers a sale, and only an admin changes dealerships. A dealer can change only their own dealership's sale, within its 14 days, and only if it has no faults or bills.
+- **A dealer can't open another dealership's** machines, bills, statements or removed sales, and no list has a row for one of its machines.
+- **The history is true.** Each change to a sale or a fault is in it, under its author's name. It has no change that wasn't made, and no entry is ever altered. A move never loses or doubles a fault or a stay.
+- **No fault is charged twice, or changed while it's closed,** provided that this app issued every saved bill. A bill has the payers that the fault had when it was closed, and no bill or credit note ever changes.
+- **A statement has just its month's bills and credit notes,** and adds them up to the cent. A bill is marked as out of date exactly while its fault is closed with it and the payer of a cost above zero has changed.
+- **A decision goes by what was seen.** A removal, move, check-in, hand-back, closing or reopening succeeds only if the sale, fault, stays or bill that it acts on are as the person saw them. That doesn't cover the machine that a fault is moved to.
 
-Nothing checks that the chosen machine still has the names that the technician saw.
+### Checked on every change
+The server refuses to save a change that breaks one of these rules, but they aren't proved.
+- No fault is dated before its sale, and no stay begins before its report or ends before it begins.
+- No dealership has a serial number twice.
+- The history gains as many entries as there were changes, and a closing or a reopening issues just one document.
+- Only an admin sets someone else's name. After an admin's change, each open invitation's sender, if known, is still an admin who can sign in.
 
-### Bills and statements
-For every mutation, including any that's added later:
-- A bill or a credit note never changes or disappears. Only a technician issues one, or closes or reopens a fault.
-- Each takes the next number of its machine's dealership, and is in that machine's history.
-- A bill closes a fault that wasn't closed. A credit note reopens one, and repeats the bill that it was closed with.
-- **No fault is charged twice.** For each payer and to the cent, a fault's bills less its credit notes come to the bill that it's closed with, or to nothing if it isn't closed. But a repair that's recorded as two faults can be billed as two.
-- A closed fault has no open stay, and is never changed or removed.
-- A billed machine's sale is never removed, and only an admin corrects it.
+### Only tested
+- The page is only tested, apart from its choice of two phrases in the working. Tests read its figures back, and measure long names, right-to-left names and printed bills in Chromium.
+- Tests compare the server with plain models, to check that valid changes are accepted and saved as they were sent, and that the lists and their counts are complete.
+- Tests check that a count, a search or a refusal tells a dealer nothing about another dealership.
+- Signing in, invitations, searching, sorting, time zones and opening an earlier release's data are only tested. So are people acting at once, lost replies, crashes and restarts.
 
-The rules on charging twice and on closed faults assume that every saved bill was issued by this app.
+## Known limits
+**Sales and faults**
+- One repair can be recorded as two faults and billed twice. The form doesn't warn of a fault that's just like another.
+- If a sale is corrected while it's picked in the move form, the form goes on showing its old names. So a fault can be moved to a machine that the technician never saw.
+- A move that arrives late goes through if the fault was moved away and back meanwhile, so it can undo a colleague's decision.
+- A dealer can keep a sale's earlier terms off a machine's screen, by giving that sale another serial number and registering the first number again. Only removed sales are shown there.
+- Once a machine's only fault has been moved away, its dealer can remove the sale within the 14 days. The move's link then leads nowhere, and nobody can read that history unless the dealership registers the serial number again.
 
-For today's mutations and queries, if they succeed:
-- A bill is dated today, and has the costs that were sent. Its payers and end dates are the fault's verdicts, and its names are those that were saved then. The fault and its payers were just as the technician saw them. So was its count of bills and credit notes on all machines, which only grows, so it hadn't been closed anywhere since.
-- A credit note is dated today, has the reason that was sent, and reverses the bill that the technician saw.
-- A reversed bill's screen is sent the number of its credit note, and no other bill's is sent one.
-- A fault is marked "Bill out of date" exactly while it's closed and a verdict differs from its bill's payer, for a cost above zero. That holds for a machine's screen and the Faults list.
-- A bill's screen and its statement are told that it's out of date exactly while its fault is closed with it and has that mark. The overview counts the bills that the statement marks.
-- A statement has a line for each of its dealership's documents that's dated in its month, and for no other. Each cost is in its payer's column, negative on a credit note. The totals add up the lines, and the dealership owes its parts and labor. The overview gives the same amounts for the month that it names.
+**People**
+- The history gives only a name, so it can't tell apart two people who have the same one. Each admin that ADMIN_EMAIL adds is called "Admin", and no screen can change a name once its account is in use.
+- Any admin can demote or disable any other. The accounts that the other let in or promoted stay, so look through People afterward.
+- Anyone can create an account, though it sees nothing until an admin gives it a role. A record's id shows when it was made.
 
-It's only tested that lines are in order of number, that a machine's list has all of its documents, that the overview has every dealership and the month that was asked for, and that the Faults list's filters work.
+**Layout**
+- On upright A4 or Letter paper, the Faults list prints its dates one character to a line.
+- In a window that's 780 to 834 pixels wide, an admin has to scroll sideways to reach the account menu, which is the only way to sign out.
+- A very long name is cut off in the title of the form that changes a role.
+- A name that holds an unpaired U+2066 to U+2069, or U+2029, can turn round the rest of one of Stet's own messages that quotes it, such as the one on clashing edits.
+- Stet's pages are experimental, and `stet doc KNOWN.pages` lists their bugs.
 
-### Removed sales
-A machine's screen is sent the whole history of every removed sale of its dealership that ever had its serial number, and of no other. No end date or verdict depends on them, and no list has a row for one. It's only tested that each is sent once, with the latest removal first, that the counts leave them out, and that serial numbers are compared by just their letters and digits.
+**Size**
+- There are no quotas, and a machine's screen is sent whole, so it can fail for good. A dealer can cause that with 70,000 corrections of one sale, or by removing it 60,000 times. It also fails with 300 faults of 20 stays each, and its bills and moves count toward the same limit.
+- Each list works out every visible machine afresh. With 50,000 machines, a list took 0.1 to 0.25 seconds, and the server used 120 MB. One machine with 600 faults of 20 stays slowed the fault lists to 1.2 seconds, and slows its statements too.
+- A statement of 2,000 lines opened in 0.3 seconds, and took 15 seconds to print. Past 10,000 lines every row is drawn, and 10,050 took 14 seconds to open.
 
-### Who sees what
-- A machine's screen, a bill, a credit note or a statement opens for technicians, admins and its own dealership, and for nobody else. The overview opens for no dealer.
-- No list, and no warning of a double, has a row for a machine that the user may not open.
-- A dealer is sent only their own dealership's removed sales, and isn't sent a fault's count of bills on all machines.
-- A move's entry names the other machine and links to it just for technicians, admins and the dealership that sold that machine. That holds in a removed sale's history too.
-- Any query or mutation, including one that's added later, can read a saved sale, fault, bill, credit note or change only on behalf of someone who may see it.
-
-That last rule doesn't cover the names of dealerships and people, who made a change and when, the indexes of serial numbers, which faults are closed, or documents' numbers and months and which were reversed. Nor is it proved that a count, a search or a refusal gives nothing away. Tests check that a dealer can't tell what another dealership has sold or been billed. An id shows when it was made.
-
-### Long queries
-No list is searched, sorted or filtered by text that's longer than the limits in src/list_query.stet. That those limits keep it quick is only tested.
-
-## What's checked at run time
-- The store checks on every change that no fault is dated before its sale, that no dealership has a serial number twice, that the history gains as many entries as there were changes, that closing or reopening issues just one document, and that only an admin sets someone else's name.
-- It checks on every change by an admin that each open invitation's sender, if known, is still an admin who can sign in.
-- As a fault comes in, it's checked that no stay begins before the report, or ends before it begins. Costs and reasons are checked against their limits likewise.
-
-## What's only tested
-- That valid changes are accepted, that corrections are saved as they were typed, and that the lists and their counts are complete. src/model.tests compares the server with a plain model after each of a generated run of sales, faults, corrections, moves, bills, credit notes, new days and restarts.
-- Searches, sorting, how long a machine has been in the workshop, and accounts. src/invitations.tests compares whose links work with a plain model, as admins invite, disable and demote each other.
-- All of the page, apart from when a line of the working says that it overlaps or began too late. Scenes read its figures back, and compare them with dates worked out by hand.
-- That no text, however long, pushes a column out of view. src/long_text.tests measures each role's screens in Chromium, at 1,280 pixels.
-- That no name, description or reason reorders the text around it. test/text_order.py measures each character in Chromium. Stet's own messages that quote a field, such as the one on clashing edits, are reworded for this in site/catalogs/en.json. A name can still turn the rest of one of those round, but only if it holds an unpaired U+2066 to U+2069, or U+2029.
-- That a bill prints by itself, and a statement of 2,000 lines whole and within a sheet's width.
-- That what an earlier release saved still opens, and that a control character in one of its names blocks no other change.
-- People acting at once, screens that are out of date, lost replies, crashes and restarts.
-
-The lists work out each visible machine afresh, and open screens do that again after each save. With 50,000 machines, a list took 0.1 to 0.25 s, and the server 120 MB. With 25,000 bills and credit notes in one month as well, their statement took 0.15 s, and the server 205 MB (test/busy_desk.py, with MACHINES=50000). With 5,000 open invitations, an admin's change took 10 ms, and withdrawing them all 0.1 s.
-
-In Chromium, a statement of 2,000 lines opened in 0.3 s, and took 15 s to print on 106 sheets. Past 10,000 lines every row is drawn, so that it still prints whole, and 10,050 took 14 s to open.
-
-A machine's screen is sent whole, and each fault's working lists every earlier stay. With 100 faults of 20 stays each it was 22 MB, and with 300 it didn't open. Nor did it after 70,000 corrections of a sale with the longest names. Its removed sales are sent whole too, and their entries count toward the same limit. With the longest names, 1,000 of them were 2 MB and 50,000 were 105 MB, and with 60,000 the server refused. Its bills and credit notes count too, and 10,000 with the longest texts were 50 MB. So do its moves, and 10,000 of the largest fault were 48 MB, at 2 ms for each move. 600 faults of 20 stays on one machine slowed the desk's fault lists to 1.2 s. Once they're billed, their month's statement and overview judge each of them too, and take about half as long again.
+**Upgrading**
+- You can't always go back. Once a bill, a move or an invitation's sender has been saved, a release from before there were such records refuses the data.
+- Upgrading from a release that didn't record senders withdraws no invitation. If an admin was disabled or demoted in the week before, withdraw theirs from People.
 
 ## Where things are
-| | |
+| Files | What they hold |
 |-|-|
-| src/extension.stet, coverage.stet | The warranty's arithmetic. Start here |
-| src/machine.stet | A machine's answers, and what the claims mean by a right one |
-| src/documents.stet | Bills and credit notes, and each payer's share |
-| src/records.stet, state.stet, history.stet | What's saved, and the rules for changing it |
+| src/extension.stet, coverage.stet | The warranty's arithmetic, which is the place to start |
+| src/machine.stet | A machine's end dates and verdicts |
+| src/records.stet, documents.stet | Sales, faults, bills and credit notes |
+| src/state.stet | The tables that are saved |
+| src/state/ | The rules that every change has to pass, and the indexes, with a file for each subject |
+| src/history.stet | The functions that make a change and write it in the history |
 | src/access.stet | Who may see and do what |
-| src/people.stet | Invitations, roles and disabling |
-| src/names.stet | What a new name may hold |
-| src/sales.stet, faults.stet, bills.stet | What dealers and technicians do |
-| src/machine_list.stet, machine_details.stet, fault_list.stet, statements.stet | What the screens read |
-| src/search.stet, list_query.stet | Searching a list, and how much it may be asked |
-| test/earlier_data/, earlier_faults/ | What earlier releases saved, which src/earlier_data.tests starts from |
-| site/src/ | The page, which starts in app.stet |
+| src/access/ | The loaders of the machines and bills that someone may see |
+| src/sales.stet, faults.stet, bills.stet | What dealers and technicians do, and a bill's screen |
+| src/machine_list.stet, machine_details.stet, fault_list.stet, statements.stet | What the other screens read |
+| src/out_of_date.stet | The mark on a bill that's out of date |
+| src/search.stet, list_query.stet, names.stet, calendar.stet | Searching, and the limits on a search, a name and a date |
+| src/people.stet, dealerships.stet, roles.stet | What admins manage |
+| src/account.stet, reset.stet, account_mail.stet | Joining, signing in and passwords |
+| src/main.stet, routes.stet, mail_settings.stet | Starting the server, its routes and its settings |
+| src/*.tests | The tests, of which model.tests has the main plain model |
+| src/helpers/ | The samples, people, forms and repair jobs that the tests share |
+| test/ | Scripts that run the built server, and data that earlier releases saved |
+| site/src/ | The page, which starts in app.stet. Screens end in `_screen` or `_screens`, and the other files are their parts |
 
-The page uses Stet's look, data tables, dialogs, menus, toasts, tooltips, avatars and icons. It leaves out three parts that might have fit:
-- **data_table, for an end date's working.** That's a sum, which makes sense only whole and in order, so it's an ordered list.
-- **combobox, for choosing a dealership.** A seller has few enough for a plain select. It's used for choosing the machine that a fault moves to.
-- **tabs, on a machine's screen.** Its coverage and its faults are read and printed together.
+The page uses Stet's look, data tables, dialogs, menus, toasts, tooltips, avatars and icons. It leaves out three parts that might have fit.
+- An end date's working isn't a data_table, since it's a sum that makes sense only whole and in order.
+- A dealership isn't chosen with a combobox, since there are few enough for a plain select. The move form does use one.
+- A machine's screen has no tabs, since its coverage and its faults are read and printed together.
 
 ## Putting it online
-Stet's pages are experimental, and `stet doc KNOWN.pages` lists their known bugs.
-
-Once a bill has been issued, a release from before there were bills refuses the data. The same goes for a move, and a release from before there were moves, and for an invitation, and a release from before senders were recorded. Upgrading withdraws no invitation, so if an admin was disabled or demoted in the week before, withdraw theirs from People.
-
 For a hosting service, run `stet release --verify --target x86_64-linux-gnu` and then `stet deploy docker`, which adds a Dockerfile and out/backup. Ship everything in out/, and give it these settings. `stet doc DEPLOY BACKUPS` has the rest.
 - HOST=0.0.0.0 serves other machines, and PORT is 8080 by default. HOSTS lists the names that people call it by, separated by commas, such as notes.example.com or a router's nas.lan or nas.fritz.box. The server refuses any other, apart from an address or a local name such as localhost.
 - STET_BEHIND_PROXY=https says that a proxy in front of it handles TLS. With no proxy, as on a local network, set it to `none`. Passwords and cookies then travel unencrypted.
