@@ -139,6 +139,8 @@ fn add_entry(
   claim db.history.row((machine_id, (old db).history.count_in(:under(machine_id)))) is some(entry)
     and inside(entry.change) == change
     and identical(entry.other_machine, other_machine)
+    and (entry.author_id, entry.at) == (tx.user_id, tx.now)
+  claim (old db).history.row((machine_id, (old db).history.count_in(:under(machine_id)))) is none
   claim every other_id: Text {
     other_id == machine_id
       or db.history.count_in(:under(other_id)) == (old db).history.count_in(:under(other_id))
